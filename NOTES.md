@@ -1,0 +1,42 @@
+# Notes
+
+## Open questions
+The brief is silent on these, so each has an answer for now.
+
+- **Is a crew one account or several?** Several. A chief forms crews and puts each surveyor in one. A reading belongs to the crew, and stays with it if its reporter moves.
+- **Does the allowed error grow with a loop's length?** No. Readings have no distances, so one figure holds for every loop of a survey. A loop that's out by exactly that much closes.
+- **Can a reading that was set aside be put back?** Yes, in its old place in the order. Its crew can't put back one that a chief set aside.
+- **Is a loop checked if it has no connection to the known height?** Yes, since it can add up or fail to without any height.
+- **Should small errors be spread round a loop?** They aren't. Heights come from the earliest connecting readings alone.
+- **Can there be several chiefs?** Yes. One server is one mine, and each of its chiefs is in charge of all its surveys.
+
+## Rules that always hold
+
+### Who may do what
+| Who | Sees | Does |
+|-|-|-|
+| A visitor | Nothing | Joins, or signs in |
+| Someone who is in no crew | Their own name | Waits for a chief |
+| A surveyor in a crew | Every survey, with all crews' readings | Reports readings for their crew, and sets those aside or puts them back |
+| A chief | All that, and people's email addresses | Sets up surveys, markers and crews, enters a reading for any crew, and sets aside or puts back any reading |
+
+- Only a chief can list the markers, fix the known height or set the allowed error.
+- Only a chief can form a crew, or say who is in it.
+- Nobody reports a reading in someone else's name, and only a chief can enter one for another crew.
+- Only a chief can set aside another crew's reading, and only a chief can overrule a chief.
+
+### The record
+- A reading is never changed or removed. One that's set aside stays on record, with who did that, when and why.
+- A new reading comes after all the earlier ones.
+- A reading is a whole number of millimeters between two different markers of its survey.
+- A survey has exactly one known height, at one of its own markers.
+- A marker that has a reading or the known height is never removed.
+- Nothing in a closed survey changes until a chief reopens it.
+
+### The sums
+- A difference changes sign when it's followed backward.
+- Readings are taken in the order they were reported. One that joins two markers that no earlier readings connect is part of the network. Any other closes one loop, with the network's route between its markers.
+- A loop fails if its rises and falls add up to more than the allowed error, either way.
+- A reading is highlighted as a suspect exactly when it's in a failed loop and in no passing one.
+- A marker with no connection to the known height is given no height.
+- A reading that's set aside counts for nothing.
