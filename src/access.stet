@@ -1,7 +1,27 @@
-// Who may see and do what. Queries and mutations don't test the user themselves.
+// Who may see and do what. Queries and mutations get their rows from these functions, and don't
+// test the user themselves.
 import calls
 import server/backend { User }
 import ./roles
+import ./state { State }
+
+// Someone who may see the mine's surveys. Only `viewer` makes one, so a query can't skip its test.
+pub check Viewer { pub readonly id: Text, pub readonly crew_id: Text?, is_chief: Bool }
+
+// Anyone can make an account, so that alone lets nobody in.
+pub fn is_let_in(db: State, user: User) -> Bool {
+  roles.is_chief(user.role) or db.memberships.has(user.id)
+}
+
+pub fn viewer(db: State, user: User) -> Viewer {
+  claim succeeds == (roles.is_chief(user.role) or db.memberships.row(user.id) is not none)
+
+  if not is_let_in(db, user) {
+    fail calls.forbidden("You'll see the surveys once a chief surveyor has put you in a crew.")
+  }
+
+  Viewer { id: user.id, crew_id: db.memberships.get(user.id), is_chief: roles.is_chief(user.role) }
+}
 
 // Refuses anyone but a chief. `deed` ends the sentence that tells them so.
 pub fn check_chief(user: User, deed: Str) {

@@ -26,8 +26,8 @@ test "only a chief can tell what someone's email address is" with scenarios {
     _ = worlds.secretly_either(
       owner: chief,
       outsiders: [bo, anonymous()],
-      () => chief.post_call(Server.people.invite("Ann", "ann@example.com", :surveyor)),
-      () => chief.post_call(Server.people.invite("Ann", "amy@example.com", :surveyor)),
+      () => chief.post_call(Server.people.invite("Ann", "ann@example.com", :surveyor, none)),
+      () => chief.post_call(Server.people.invite("Ann", "amy@example.com", :surveyor, none)),
     )
   })
 }

@@ -1,18 +1,36 @@
 // Joining, signing in, and a user's own account.
-import calls
+import calls { Edit }
 import server/backend { Password, Session, User }
 import ../share/joining { anyone_may_join }
+import ./access
 import ./account_mail
 import ./roles
 import ./rows { UserName }
 import ./state { database, State }
 
-pub fn name_of(db: State, user_id: Str) -> Text { db.names.get(user_id) else "" }
+pub fn name_of(db: State, user_id: Str) -> UserName {
+  db.names.get(user_id) else "Someone who has left"
+}
 
-pub data Me { name: Text, is_chief: Bool }
+pub fn crew_name(db: State, crew_id: Str) -> Text {
+  db.crews.get(crew_id)?.name else panic("a crew is never removed")
+}
+
+pub data Me { name: UserName, crew: Text?, is_chief: Bool, is_let_in: Bool }
 
 export query me(user: User, db: State) -> Me {
-  Me { name: name_of(db, user.id), is_chief: roles.is_chief(user.role) }
+  Me {
+    name: name_of(db, user.id),
+    crew: db.memberships.get(user.id).map(id => crew_name(db, id)),
+    is_chief: roles.is_chief(user.role),
+    is_let_in: access.is_let_in(db, user),
+  }
+}
+
+export mutation rename(user: User, edit db: State, name: Edit<UserName>) -> UserName {
+  new_name = name.over(name_of(db, user.id))
+  db.names.put(user.id, new_name)
+  new_name
 }
 
 // The page calls this twice: the first call mails a code, and the second brings it. Without that, a

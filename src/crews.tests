@@ -1,22 +1,69 @@
-import server/scenarios
+import server/scenarios { TestClient }
 import ./account { joined, signed_in }
 import ./main { play }
+import ./people { id_of }
 
 with scenarios
 
-test "a chief forms crews, and no two have the same name" {
+// Returns the id of the crew with this name, which is formed if there isn't one.
+pub fn crew_named(chief: TestClient, name: CrewName) -> Text {
+  chief.send(Server.crews.list()).first_where(crew => crew.name == name)?.id
+    else chief.send(Server.crews.add(name))
+}
+
+// Has someone join, and puts them in a crew.
+pub fn surveyor(chief: TestClient, name: Str, crew: CrewName) -> TestClient {
+  newcomer = joined(name)
+  chief.send(Server.crews.assign(id_of(chief, name), crew_named(chief, crew)))
+  newcomer
+}
+
+test "a chief forms and renames crews, and no two have the same name" {
   play(() => {
     chief = signed_in("chief")
-    for name in ["Day shift", " Night shift "] { _ = chief.send(Server.crews.add(name)) }
+    (day, _) = (crew_named(chief, "Days"), crew_named(chief, " Night shift "))
+    _ = chief.send(Server.crews.rename(day, Edit.of("Days", "Day shift")))
     expect chief.send(Server.crews.add("day SHIFT")) fails e
       and e.message == "There's already a crew called Day shift."
+    expect chief.send(Server.crews.rename(day, Edit.of("Day shift", "night shift"))) fails e
+      and e.message == "There's already a crew called Night shift."
     expect chief.send(Server.crews.list()).map(crew => crew.name) == ["Day shift", "Night shift"]
   })
 }
 
-test "nobody else forms a crew" {
+test "nobody else forms a crew, or chooses their own" {
   play(() => {
-    expect joined("ann").send(Server.crews.add("Day shift")) fails e
+    chief = signed_in("chief")
+    (ann, night) = (surveyor(chief, "ann", "Day shift"), crew_named(chief, "Night shift"))
+    expect ann.send(Server.crews.add("Ann's crew")) fails e
       and e.message == "Only a chief surveyor can form a crew."
+    expect ann.send(Server.crews.assign(id_of(chief, "ann"), night)) fails e
+      and e.message == "Only a chief surveyor can say who is in a crew."
+  })
+}
+
+test "a surveyor is let in for as long as they're in a crew" {
+  play(() => {
+    chief = signed_in("chief")
+    ann = surveyor(chief, "ann", "Day shift")
+    expect ann.send(Server.account.me()).is_let_in
+    expect ann.send(Server.account.me()).crew == "Day shift"
+    chief.send(Server.crews.assign(id_of(chief, "ann"), none))
+    expect not ann.send(Server.account.me()).is_let_in
+  })
+}
+
+test "only an empty crew is disbanded, and then nobody can be put in it" {
+  play(() => {
+    chief = signed_in("chief")
+    _ = surveyor(chief, "ann", "Day shift")
+    (day, ann_id) = (crew_named(chief, "Day shift"), id_of(chief, "ann"))
+    expect chief.send(Server.crews.disband(day)) fails e
+      and e.message == "Move everyone out of Day shift before you disband it."
+    chief.send(Server.crews.assign(ann_id, none))
+    chief.send(Server.crews.disband(day))
+    expect chief.send(Server.crews.list()).is_empty()
+    expect chief.send(Server.crews.assign(ann_id, day)) fails e
+      and e.message == "Day shift has been disbanded."
   })
 }

@@ -9,12 +9,12 @@ import ./roles { Role }
 // Returns someone whom the chief has invited, and their account's id.
 pub fn invited(name: Str, role: Role = :surveyor) -> (TestClient, Text) {
   (chief, since) = (signed_in("chief"), checkpoint())
-  chief.send(Server.people.invite(name, "{name}@example.com", role))
+  chief.send(Server.people.invite(name, "{name}@example.com", role, none))
   anonymous().send(Server.reset.set_password(mailed_code(name, since), "a-password"))
   (signed_in(name), id_of(chief, name))
 }
 
-fn id_of(chief: TestClient, name: Str) -> Text {
+pub fn id_of(chief: TestClient, name: Str) -> Text {
   everyone = chief.send(Server.people.list())
   copy (everyone.first_where(it => it.email == "{name}@example.com") else panic("not listed")).id
 }
@@ -41,7 +41,7 @@ test "a chief invites another, demotes them, and disables them" with scenarios, 
 test "a surveyor can't give a role, or change an account" with scenarios {
   play(() => {
     ((ann, ann_id), (_, bo_id)) = (invited("ann"), invited("bo"))
-    inviting = Server.people.invite("cy", "cy@example.com", :chief)
+    inviting = Server.people.invite("cy", "cy@example.com", :chief, none)
     expect ann.send(inviting) fails e and e.kind is :forbidden
     expect ann.send(Server.people.set_role(ann_id, :chief)) fails e and e.kind is :forbidden
     expect ann.send(Server.people.set_disabled(bo_id, true)) fails e and e.kind is :forbidden

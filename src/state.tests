@@ -4,6 +4,10 @@
 fn sample_state() -> State {
   var sample = State {}
   for crew_id in ["day", "night"] { sample.crews.insert(crew_id, Crew { name: "A crew" }) }
+  for (user_id, crew_id) in [("ann", "day"), ("al", "day"), ("bo", "night")] {
+    sample.memberships.insert(user_id, crew_id)
+  }
+
   sample
 }
 
@@ -26,7 +30,10 @@ test "only a chief can set someone else's name" {
   expect is_only_for_chief(db => db.names.put("bo", "Bo"))
 }
 
-test "only a chief can form a crew" {
+test "only a chief can form a crew, or say who is in it" {
   crew_id = each("day", "new")
   expect is_only_for_chief(db => db.crews.put(crew_id, Crew { name: "Shaft crew" }))
+  user_id = each("ann", "bo", "newcomer")
+  expect is_only_for_chief(db => db.memberships.put(user_id, "shaft"))
+  expect is_only_for_chief(db => db.memberships.remove("bo"))
 }
