@@ -9,14 +9,14 @@ import ./state { State }
 pub check Viewer { pub readonly id: Text, pub readonly crew_id: Text?, is_chief: Bool }
 
 // Anyone can make an account, so that alone lets nobody in.
-pub fn is_let_in(db: State, user: User) -> Bool {
-  roles.is_chief(user.role) or db.memberships.has(user.id)
+pub fn is_let_in(db: State, user_id: Str, rank: Int) -> Bool {
+  roles.is_chief(rank) or db.memberships.has(user_id)
 }
 
 pub fn viewer(db: State, user: User) -> Viewer {
   claim succeeds == (roles.is_chief(user.role) or db.memberships.row(user.id) is not none)
 
-  if not is_let_in(db, user) {
+  if not is_let_in(db, user.id, user.role) {
     fail calls.forbidden("You'll see the surveys once a chief surveyor has put you in a crew.")
   }
 

@@ -23,7 +23,7 @@ export query me(user: User, db: State) -> Me {
     name: name_of(db, user.id),
     crew: db.memberships.get(user.id).map(id => crew_name(db, id)),
     is_chief: roles.is_chief(user.role),
-    is_let_in: access.is_let_in(db, user),
+    is_let_in: access.is_let_in(db, user.id, user.role),
   }
 }
 

@@ -1,3 +1,4 @@
+import test_tabs { css }
 import server/scenarios { TestClient }
 import ./account { joined, signed_in }
 import ./main { play }
@@ -65,5 +66,35 @@ test "only an empty crew is disbanded, and then nobody can be put in it" {
     expect chief.send(Server.crews.list()).is_empty()
     expect chief.send(Server.crews.assign(ann_id, day)) fails e
       and e.message == "Day shift has been disbanded."
+  })
+}
+
+// ## Through the page
+
+test "a chief forms a crew, puts a newcomer in it, and renames it" with test_tabs {
+  play(() => {
+    ann = joined("ann")
+    tab = signed_in("chief").open_tab("/people")
+    expect tab.texts(css(".alert")) == ["Waiting to be put in a crew: ann."]
+    tab.type("New crew", "Days")
+    tab.click("Form crew")
+    tab.click("Crew of ann")
+    tab.click(css("[role=option]", text: "Days"))
+    expect tab.texts(css(".crew p")) == ["ann"] and tab.count(css(".alert")) == 0
+
+    tab.click("Change Days")
+    tab.click("Rename")
+    tab.type(css("dialog input"), "Day shift")
+    tab.click("Save")
+    expect ann.send(Server.account.me()).crew == "Day shift"
+  })
+}
+
+test "a surveyor isn't offered the crews, and is told why if they go there" with test_tabs {
+  play(() => {
+    tab = surveyor(signed_in("chief"), "ann", "Day shift").open_tab("/")
+    expect tab.texts(css("header nav a")) == ["Surveys"]
+    tab.visit("/people")
+    expect tab.is_visible("Only a chief surveyor can list the crews.")
   })
 }

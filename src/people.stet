@@ -3,9 +3,11 @@
 //
 // Nothing here sets a password or an address, since whoever can do that can sign in as anyone, and
 // read what's private to them. People choose their own passwords, by a link that's mailed to them.
+import fields
 import server/backend { After, Staff, Tx }
 import server/members
 import server/password_reset
+import ./access
 import ./account
 import ./account_mail
 import ./crews
@@ -34,8 +36,11 @@ pub data Person {
   crew_id: Text?,
   is_invited: Bool,
   is_disabled: Bool,
+  is_waiting: Bool,
   may_change: Bool,
 }
+
+pub Person is fields.Fields
 
 export query list(staff: Staff) -> List<Person> {
   database.members().list().items.map(member => Person {
@@ -46,6 +51,8 @@ export query list(staff: Staff) -> List<Person> {
     crew_id: database.state().memberships.get(member.id),
     is_invited: member.invited,
     is_disabled: member.disabled,
+    is_waiting: not (member.invited or member.disabled)
+      and not access.is_let_in(database.state(), member.id, member.role),
     may_change: member.id != staff.id,
   })
 }

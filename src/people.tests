@@ -23,6 +23,7 @@ test "a chief invites another, demotes them, and disables them" with scenarios, 
   play(() => {
     (office, since) = (signed_in("chief").open_tab("/"), checkpoint())
     office.click("Crews")
+    office.click("Invite someone")
     office.type("Their name", "ann")
     office.type("Their email", "ann@example.com")
     office.type("Their role", "Chief surveyor")
@@ -31,9 +32,11 @@ test "a chief invites another, demotes them, and disables them" with scenarios, 
 
     ann = signed_in("ann")
     expect ann.send(Server.people.list()).size == 2
-    office.click("Make ann@example.com surveyor")
+    office.click("Account of ann")
+    office.click("Make surveyor")
     expect ann.send(Server.people.list()) fails e and e.kind is :forbidden
-    office.click("Disable ann@example.com")
+    office.click("Account of ann")
+    office.click("Disable")
     expect ann.send(Server.people.list()) fails e and e.kind is :signed_out
   })
 }

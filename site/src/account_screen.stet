@@ -1,13 +1,18 @@
 // A user's own account.
-import ../../src/account
-import ./layout { Field, Shell }
+import editing { Draft }
+import widgets/toasts
+import ../../src/account { Me }
+import ./forms { Field }
+import ./layout { Shell }
 
 view AccountScreen() at "/account" in Shell {
+  live me = await Server.account.me()
   var is_changed = false
 
   <title>"Your account"</title>
   <main class="flow narrow">
     <h1>"Your account"</h1>
+    <NameForm me={@me}/>
     <form
       class="card"
       on.submit={
@@ -37,4 +42,21 @@ view AccountScreen() at "/account" in Shell {
       </p>
     </form>
   </main>
+}
+
+view NameForm(me: Me) {
+  var draft = Draft.of(me.name)
+
+  <form
+    class="card"
+    edits={edit @draft}
+    key="name"
+    on.submit={
+      await Server.account.rename(form)
+      toasts.show("Your name has been saved.", kind: :success)
+    }
+  >
+    <Field label="Name" hint="It's shown beside your readings." value={edit @draft} required/>
+    <button>"Save name"</button>
+  </form>
 }

@@ -1,72 +1,66 @@
-// A chief's list of accounts. For anyone else the query is refused, and they get the error page.
-import ../../src/people { Person }
+// A chief's screen for crews and accounts. Anyone else gets the error page.
+import icons { Icon }
+import ./crew_cards { CrewCards }
+import ./forms { Field, FormDialog }
+import ./layout { Shell }
+import ./people_table { CrewOptions, PeopleTable }
+import ../../src/crews { Crew }
 import ../../src/roles { Role }
-import ./layout { Field, Shell }
+import ../../src/people
 
 view PeopleScreen() at "/people" in Shell {
+  live working_crews = await Server.crews.list()
   live everyone = await Server.people.list()
+  live waiting = @everyone.filter(person => person.is_waiting).map(person => person.name)
+  var is_inviting = false
 
-  <title>"People"</title>
-  <h1>"People"</h1>
-  <ul class="list">
-    for person in @everyone { <PersonRow person={person}/> }
-  </ul>
-  <h2>"Invite someone"</h2>
-  <form
-    class="card"
-    on.submit={
-      await Server.people.invite(form)
-      form.reset()
+  <title>"Crews"</title>
+  <main class="flow">
+    <header>
+      <hgroup>
+        <h1>"Crews"</h1>
+        <p>"Everyone in a crew sees every survey, and reports readings in that crew's name."</p>
+      </hgroup>
+      <button class="primary" on.click={@is_inviting = true}>
+        <Icon name={icons.user_plus}/>"Invite someone"
+      </button>
+    </header>
+    if not @waiting.is_empty() {
+      <p class="alert warning">"Waiting to be put in a crew: {@waiting.join(", ")}."</p>
     }
-  >
-    <Field label="Their name" name="name" required autocomplete="off"/>
-    <Field label="Their email" name="email" type="email" required autocomplete="off"/>
-    <label>
-      "Their role"
-      <select name="role">
-        for role in Role.all key role {
-          <option value={role}>{role.title}</option>
-        }
-      </select>
-    </label>
-    <p class="muted">"A chief can demote or disable any other chief, including you."</p>
-    <button class="primary">"Invite"</button>
-  </form>
+    <CrewCards working_crews={@working_crews}/>
+    <section>
+      <h2>"People"</h2>
+      <PeopleTable everyone={@everyone} working_crews={@working_crews}/>
+    </section>
+    if @is_inviting {
+      <InviteDialog working_crews={@working_crews} on.close={@is_inviting = false}/>
+    }
+  </main>
 }
 
-view PersonRow(person: Person) {
-  <li tabindex="-1">
-    <div>
-      "{person.name} ({person.email})"
-      <small>
-        {person.role.name}
-        if person.is_invited { ", invited" }
-      </small>
-    </div>
-    if person.may_change {
-      for role in Role.all.filter(it => it != person.role) key role {
-        <button
-          aria-label="Make {person.email} {role.name}"
-          on.click={await Server.people.set_role(person.id, role)}
-        >
-          "Make {role.name}"
-        </button>
+view InviteDialog(working_crews: [Crew], on.close) {
+  <FormDialog title="Invite someone" on.close={on.close()}>
+    <form
+      on.submit={
+        await Server.people.invite(form)
+        on.close()
       }
-      verb = if person.is_disabled { "Enable" } else { "Disable" }
-      <button
-        aria-label="{verb} {person.email}"
-        on.click={await Server.people.set_disabled(person.id, not person.is_disabled)}
-      >
-        {verb}
-      </button>
-      if person.is_invited {
-        <button
-          aria-label="Delete {person.email}"
-          on.click={await Server.people.withdraw(person.id)}
-        >
-          "Delete"
-        </button>
-      }
-    }
-  </li>
+    >
+      <Field label="Their name" name="name" required autocomplete="off" autofocus/>
+      <Field label="Their email" name="email" type="email" required autocomplete="off"/>
+      <label>
+        "Their crew"
+        <select name="crew_id"><CrewOptions working_crews={working_crews}/></select>
+      </label>
+      <label>
+        "Their role"
+        <select name="role">
+          for role in Role.all key role { <option value={role}>{role.title}</option> }
+        </select>
+      </label>
+      <p class="muted">"A chief can demote or disable any other chief, including you."</p>
+      <forms.Buttons submit="Invite" on.cancel={on.close()}/>
+    </form>
+  </FormDialog>
 }

@@ -1,0 +1,76 @@
+// A card for each crew, and one for forming another.
+import editing { Draft }
+import icons { Icon }
+import widgets/dialog
+import widgets/menus
+import ../../src/crews { Crew }
+import ./forms { Field, FormDialog }
+
+pub view CrewCards(working_crews: [Crew]) {
+  <div class="card-grid">
+    for crew in working_crews { <CrewCard crew={crew}/> }
+    <form
+      class="card new-crew"
+      on.submit={
+        _ = await Server.crews.add(form)
+        form.reset()
+      }
+    >
+      <Field label="New crew" name="name" placeholder="Day shift" required autocomplete="off"/>
+      <button>"Form crew"</button>
+    </form>
+  </div>
+}
+
+view CrewCard(crew: Crew) {
+  var is_renaming = false
+
+  action disband() {
+    skip if running
+
+    detail = "Its readings stay on record, under its name."
+    if await dialog.confirm(
+      "Disband {crew.name}?",
+      detail,
+      accept: "Disband",
+      is_destructive: true,
+    ) {
+      await Server.crews.disband(crew.id)
+    }
+  }
+
+  <article class="card crew">
+    <header class="row">
+      <h3>{crew.name}</h3>
+      <menus.Menu class="ghost icon small end" aria-label="Change {crew.name}">
+        view label() { <Icon name={icons.ellipsis}/> }
+        <menus.MenuItem on.click={@is_renaming = true}>"Rename"</menus.MenuItem>
+        <menus.MenuItem on.click={disband()}>"Disband"</menus.MenuItem>
+      </menus.Menu>
+    </header>
+    <p class="muted">
+      if crew.members.is_empty() { "Nobody yet" } else { "{crew.members.join(", ")}" }
+    </p>
+    if @is_renaming {
+      <RenameDialog crew={crew} on.close={@is_renaming = false}/>
+    }
+  </article>
+}
+
+view RenameDialog(crew: Crew, on.close) {
+  var draft = Draft.of(crew.name)
+
+  <FormDialog title="Rename {crew.name}" on.close={on.close()}>
+    <form
+      edits={edit @draft}
+      key={crew.id}
+      on.submit={
+        await Server.crews.rename(crew.id, form)
+        on.close()
+      }
+    >
+      <Field label="Name" value={edit @draft} required autofocus/>
+      <forms.Buttons submit="Save" on.cancel={on.close()}/>
+    </form>
+  </FormDialog>
+}
