@@ -3,10 +3,11 @@
 import calls
 import server/backend { User }
 import ./roles
+import ./rows { Marker, Survey }
 import ./state { State }
 
 // Someone who may see the mine's surveys. Only `viewer` makes one, so a query can't skip its test.
-pub check Viewer { pub readonly id: Text, pub readonly crew_id: Text?, is_chief: Bool }
+pub check Viewer { pub readonly id: Text, pub readonly crew_id: Text?, pub readonly is_chief: Bool }
 
 // Anyone can make an account, so that alone lets nobody in.
 pub fn is_let_in(db: State, user_id: Str, rank: Int) -> Bool {
@@ -28,4 +29,25 @@ pub fn check_chief(user: User, deed: Str) {
   claim succeeds == roles.is_chief(user.role)
 
   if not roles.is_chief(user.role) { fail calls.forbidden("Only a chief surveyor can {deed}.") }
+}
+
+// ## Surveys
+
+pub fn survey(db: State, _viewer: Viewer, id: Str) -> Survey {
+  db.surveys.get(id) else fail calls.not_found("There's no such survey.")
+}
+
+// Returns a survey that's about to be changed, unless it's closed.
+pub fn open_survey(db: State, user: User, id: Str) -> Survey {
+  saved = survey(db, viewer(db, user), id)
+  if saved.is_closed {
+    fail calls.invalid("{saved.name} is closed. A chief surveyor can reopen it.")
+  }
+
+  saved
+}
+
+// Each marker's id and row, in the order that they were listed.
+pub fn markers(db: State, _viewer: Viewer, survey_id: Str) -> List<(Text, Marker)> {
+  db.markers.all().under(survey_id).map(row => (row.key().1, row.value()))
 }

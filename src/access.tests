@@ -4,6 +4,7 @@ import server/two_worlds
 import ./account { joined, signed_in }
 import ./main { play }
 import ./people { invited }
+import ./surveys { start_survey }
 
 // This fails if a user can see or change what's another's, or use what's only for staff. It finds
 // each export by itself, so keep it when you replace the example. If the app is meant to share
@@ -37,10 +38,11 @@ fn set_up_users(name: Str) -> Customer {
   (user, signed_out, chief) = (joined(name), joined("old-{name}"), signed_in("chief"))
   expect signed_out.post("/_calls/sign_out", "").status() == 204
   (leaver, leaver_id) = invited("left-{name}", :chief)
+  _ = start_survey(chief, ["BM", "A"])
   Customer {
     people: [user],
     staff: [copy chief],  // They may see every user's data.
-    staff_only: ["/_calls/people/*", "/_calls/crews/*"],
+    staff_only: ["/_calls/people/*", "/_calls/crews/*", "/_calls/surveys/*", "/_calls/markers/*"],
     refused: [(signed_out, "/_calls/account/me")],
     leavers: [(leaver, chief.new_call(Server.people.set_disabled(leaver_id, true)))],
   }

@@ -1,4 +1,5 @@
 // The rows that the server saves. A form shows the message that follows each `where`.
+import ../share/measures { AllowedError, Height }
 
 pub type UserName = Text
   where not it.is_blank() and it.char_count() <= 100, "Enter a name of up to 100 characters."
@@ -8,3 +9,20 @@ pub type CrewName = Text
 
 // A crew that's disbanded is kept, since its readings still bear its name.
 pub data Crew { name: CrewName, is_disbanded: Bool = false }
+
+pub type SurveyName = Text
+  where not it.is_blank() and it.char_count() <= 80, "Enter a name of up to 80 characters."
+
+pub data Survey {
+  name: SurveyName,
+  known_marker_id: Text,
+  known_height: Height,
+  allowed_error: AllowedError,
+  is_closed: Bool = false,
+}
+
+// It has to fit in a drawing.
+pub type MarkerName = Text
+  where not it.is_blank() and it.char_count() <= 24, "Enter a name of up to 24 characters."
+
+pub data Marker { name: MarkerName }

@@ -1,11 +1,27 @@
 // These tests break each rule on purpose. The mutations never do, so nothing else would notice if
 // one were weakened.
 
+const open_survey = Survey {
+  name: "Ramp",
+  known_marker_id: "bm",
+  known_height: 0,
+  allowed_error: 5,
+}
+
 fn sample_state() -> State {
   var sample = State {}
   for crew_id in ["day", "night"] { sample.crews.insert(crew_id, Crew { name: "A crew" }) }
   for (user_id, crew_id) in [("ann", "day"), ("al", "day"), ("bo", "night")] {
     sample.memberships.insert(user_id, crew_id)
+  }
+
+  sample.surveys.insert("open", open_survey)
+  sample.surveys.insert("closed", Survey { ..open_survey, is_closed: true })
+  for survey_id in ["open", "closed"] {
+    sample.markers.insert((survey_id, "bm"), Marker { name: "BM" })
+    sample.markers.insert((survey_id, "a"), Marker { name: "A" })
+    sample.markers.insert((survey_id, "b"), Marker { name: "B" })
+    sample.markers.insert((survey_id, "spare"), Marker { name: "Spare" })
   }
 
   sample
@@ -36,4 +52,24 @@ test "only a chief can form a crew, or say who is in it" {
   user_id = each("ann", "bo", "newcomer")
   expect is_only_for_chief(db => db.memberships.put(user_id, "shaft"))
   expect is_only_for_chief(db => db.memberships.remove("bo"))
+}
+
+test "only a chief can set up a survey" {
+  expect is_only_for_chief(db => db.surveys.put("open", Survey { ..open_survey, allowed_error: 9 }))
+  expect is_only_for_chief(db => db.markers.put(("open", "c"), Marker { name: "C" }))
+  expect is_only_for_chief(db => db.markers.remove(("open", "spare")))
+}
+
+test "nothing in a closed survey changes" {
+  looser = Survey { ..open_survey, allowed_error: 9, is_closed: each(true, false) }
+  expect not is_allowed("chief", db => db.surveys.put("closed", looser))
+  expect not is_allowed("chief", db => db.markers.remove(("closed", "spare")))
+  expect is_only_for_chief(db => db.surveys.put("closed", open_survey))
+}
+
+test "a survey's known height is at one of its markers" {
+  unlisted = Survey { ..open_survey, known_marker_id: "c" }
+  expect not is_allowed("chief", db => db.surveys.put("open", unlisted))
+  expect not is_allowed("chief", db => db.markers.remove(("open", "bm")))
+  expect not is_allowed("chief", db => db.surveys.remove("open"))
 }

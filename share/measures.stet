@@ -1,0 +1,13 @@
+// The quantities of a survey, and their limits. A form shows the message that follows each `where`.
+
+// Three places make a whole number of millimeters.
+pub type Meters = Decimal(3)
+
+// Mines often add 10,000 m to their heights, so that none is negative.
+pub type Height = Meters where -100_000 <= it <= 100_000, "Enter a height within 100,000 m of zero."
+
+// In millimeters.
+pub type AllowedError = Int where 0 <= it <= 10_000, "Enter whole millimeters, from 0 to 10,000."
+
+// The page works out and draws a whole survey at once, and this keeps that quick.
+pub const max_markers = 500

@@ -1,0 +1,74 @@
+// Setting up a survey, and reading one.
+import calls { Edit }
+import server/backend { Tx, User }
+import ../share/measures { AllowedError, Height }
+import ./access
+import ./markers
+import ./rows { MarkerName, SurveyName }
+import ./state { State }
+
+// What a chief decides about a survey.
+pub data Setup {
+  name: SurveyName,
+  known_marker_id: Text,
+  known_height: Height,
+  allowed_error: AllowedError,
+}
+
+// All that the page shows of a survey. Its markers are in the order that they were listed.
+pub data Survey {
+  key id: Text,
+  setup: Setup,
+  is_closed: Bool,
+  markers: List<markers.Marker>,
+  may_set_up: Bool,
+}
+
+export query get(user: User, db: State, id: Text) -> Survey {
+  viewer = access.viewer(db, user)
+  saved = access.survey(db, viewer, id)
+  Survey {
+    id,
+    setup: Setup(saved),
+    is_closed: saved.is_closed,
+    markers: markers.listed(db, viewer, id),
+    may_set_up: viewer.is_chief,
+  }
+}
+
+pub data NewSurvey {
+  name: SurveyName,
+  known_marker: MarkerName,
+  known_height: Height,
+  allowed_error: AllowedError,
+}
+
+// A survey starts with one marker, so it's never without a known height.
+export mutation create(user: User, edit db: State, edit tx: Tx, survey: NewSurvey) -> Text {
+  access.check_chief(user, "start a survey")
+  id = tx.new_id()
+  NewSurvey { name, known_marker, known_height, allowed_error } = survey
+  known_marker_id = markers.add_one(edit db, edit tx, id, known_marker)
+  db.surveys.insert(id, rows.Survey { name, known_marker_id, known_height, allowed_error })
+  id
+}
+
+export mutation set_up(user: User, edit db: State, id: Text, change: Edit<Setup>) -> Setup {
+  access.check_chief(user, "change a survey's setup")
+  setup = change.over(Setup(access.open_survey(db, user, id)))
+  Setup { name, known_marker_id, known_height, allowed_error } = setup
+  _ = markers.find(db, id, known_marker_id)
+  db.surveys.put(id, rows.Survey { name, known_marker_id, known_height, allowed_error })
+  setup
+}
+
+export mutation set_closed(user: User, edit db: State, id: Text, is_closed: Bool) {
+  access.check_chief(user, "close or reopen a survey")
+  saved = access.survey(db, access.viewer(db, user), id)
+  db.surveys.put(id, rows.Survey { ..saved, is_closed })
+}
+
+fn Setup.new(saved: rows.Survey) -> Setup {
+  rows.Survey { name, known_marker_id, known_height, allowed_error, .. } = saved
+  Setup { name, known_marker_id, known_height, allowed_error }
+}

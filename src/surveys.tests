@@ -1,0 +1,108 @@
+import calls { Seen }
+import server/scenarios { TestClient }
+import ./account { signed_in }
+import ./crews { surveyor }
+import ./main { play }
+
+with scenarios
+
+// Starts "North ramp" with these markers, and returns its id. The first marker is at 100 m, and
+// the allowed error is 5 mm.
+pub fn start_survey(chief: TestClient, names: [Text]) -> Text {
+  known_marker = MarkerName.of(names[0]) else panic("that's no name for a marker")
+  survey = NewSurvey { name: "North ramp", known_marker, known_height: 100, allowed_error: 5 }
+  id = chief.send(Server.surveys.create(survey))
+  if names.size > 1 { chief.send(Server.markers.add(id, names[1..])) }
+  id
+}
+
+pub fn marker(client: TestClient, survey_id: Str, name: Str) -> markers.Marker {
+  client.send(Server.surveys.get(survey_id)).markers.first_where(it => it.name == name)
+    else panic("{name} isn't listed")
+}
+
+fn marker_names(client: TestClient, survey_id: Str) -> Text {
+  client.send(Server.surveys.get(survey_id)).markers.map(it => it.name).join(" ")
+}
+
+test "a chief lists markers, and a list with a repeated name adds none" {
+  play(() => {
+    chief = signed_in("chief")
+    id = start_survey(chief, ["BM", " Z1 ", "A1"])
+    expect chief.send(Server.markers.add(id, ["A2", "z1"])) fails e
+      and e.message == "There's already a marker called Z1."
+    expect chief.send(Server.markers.add(id, ["A2", each(" ", "x".repeat(25))])) fails e
+      and e.message == "Give each marker a name of up to 24 characters."
+    expect marker_names(chief, id) == "BM Z1 A1"
+    expect marker_names(chief, start_survey(chief, ["Z1"])) == "Z1"
+  })
+}
+
+test "a survey has up to 500 markers" {
+  play(() => {
+    chief = signed_in("chief")
+    id = start_survey(chief, List.filled_by(500, i => "M{i}"))
+    expect chief.send(Server.markers.add(id, ["One more"])) fails e
+      and e.message == "A survey can have up to 500 markers."
+  })
+}
+
+test "a marker can be renamed, and removed unless it has the known height" {
+  play(() => {
+    chief = signed_in("chief")
+    id = start_survey(chief, ["BM", "A", "B"])
+    as_it_was = marker(chief, id, "A")
+    _ = chief.send(Server.markers.rename(id, as_it_was.id, Edit.of("A", "a")))
+    expect chief.send(Server.markers.remove(id, Seen.of(as_it_was))) fails e
+      and e.code == "changed_elsewhere"
+    expect chief.send(Server.markers.remove(id, Seen.of(marker(chief, id, "BM")))) fails e
+      and e.message == "BM has the known height, so it can't be removed."
+    chief.send(Server.markers.remove(id, Seen.of(marker(chief, id, "B"))))
+    expect marker_names(chief, id) == "BM a"
+  })
+}
+
+test "the known height moves only to one of the survey's own markers" {
+  play(() => {
+    chief = signed_in("chief")
+    (id, other_id) = (start_survey(chief, ["BM", "A"]), start_survey(chief, ["X"]))
+    setup = chief.send(Server.surveys.get(id)).setup
+    elsewhere = Setup { ..setup, known_marker_id: marker(chief, other_id, "X").id }
+    expect chief.send(Server.surveys.set_up(id, Edit.of(setup, elsewhere))) fails e
+      and e.message.starts_with("That marker isn't on this survey's list.")
+    moved = Setup { ..setup, known_marker_id: marker(chief, id, "A").id, known_height: -12.345 }
+    _ = chief.send(Server.surveys.set_up(id, Edit.of(setup, moved)))
+    expect chief.send(Server.surveys.get(id)).setup == moved
+  })
+}
+
+test "a surveyor sees a survey's setup, but can't change any of it" {
+  play(() => {
+    chief = signed_in("chief")
+    (ann, id) = (surveyor(chief, "ann", "Day shift"), start_survey(chief, ["BM", "A"]))
+    (survey, spare) = (ann.send(Server.surveys.get(id)), marker(ann, id, "A"))
+    looser = Edit.of(survey.setup, Setup { ..survey.setup, allowed_error: 500 })
+    replies = [
+      ann.post_call(Server.surveys.set_up(id, looser)),
+      ann.post_call(Server.surveys.set_closed(id, true)),
+      ann.post_call(Server.markers.add(id, ["B"])),
+      ann.post_call(Server.markers.rename(id, spare.id, Edit.of("A", "B"))),
+      ann.post_call(Server.markers.remove(id, Seen.of(spare))),
+    ]
+
+    expect replies.all(reply => reply.contains("Only a chief surveyor can"))
+    expect not survey.may_set_up and ann.send(Server.surveys.get(id)) == survey
+  })
+}
+
+test "a closed survey's setup can't change until it's reopened" {
+  play(() => {
+    chief = signed_in("chief")
+    id = start_survey(chief, ["BM"])
+    chief.send(Server.surveys.set_closed(id, true))
+    expect chief.send(Server.markers.add(id, ["A"])) fails e
+      and e.message == "North ramp is closed. A chief surveyor can reopen it."
+    chief.send(Server.surveys.set_closed(id, false))
+    chief.send(Server.markers.add(id, ["A"]))
+  })
+}
