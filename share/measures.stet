@@ -6,8 +6,13 @@ pub type Meters = Decimal(3)
 // Mines often add 10,000 m to their heights, so that none is negative.
 pub type Height = Meters where -100_000 <= it <= 100_000, "Enter a height within 100,000 m of zero."
 
+// How many millimeters higher one marker is than another. No shaft is 10 km deep.
+pub type Difference = Int
+  where -10_000_000 <= it <= 10_000_000, "That's over 10 km. Enter the difference in millimeters."
+
 // In millimeters.
 pub type AllowedError = Int where 0 <= it <= 10_000, "Enter whole millimeters, from 0 to 10,000."
 
-// The page works out and draws a whole survey at once, and this keeps that quick.
+// The page works out and draws a whole survey at once, and these keep that quick.
 pub const max_markers = 500
+pub const max_readings = 5_000

@@ -2,8 +2,9 @@
 // test the user themselves.
 import calls
 import server/backend { User }
+import server/private_rows
 import ./roles
-import ./rows { Marker, Survey }
+import ./rows { Marker, Reading, Survey }
 import ./state { State }
 
 // Someone who may see the mine's surveys. Only `viewer` makes one, so a query can't skip its test.
@@ -50,4 +51,24 @@ pub fn open_survey(db: State, user: User, id: Str) -> Survey {
 // Each marker's id and row, in the order that they were listed.
 pub fn markers(db: State, _viewer: Viewer, survey_id: Str) -> List<(Text, Marker)> {
   db.markers.all().under(survey_id).map(row => (row.key().1, row.value()))
+}
+
+// ## Readings
+
+// Each reading's number, its crew's id and its row. Crews pool their readings, so a viewer sees
+// those of every crew.
+pub fn readings(db: State, _viewer: Viewer, survey_id: Str) -> List<(Int, Text, Reading)> {
+  db.readings.all().under(survey_id).map(row => {
+    stored = row.value()
+    reading = stored.read(private_rows.read_as(stored.owner)) else never
+    (row.key().1, copy stored.owner, copy reading)
+  })
+}
+
+pub fn Viewer.may_report_for(self, crew_id: Str) -> Bool { @is_chief or @crew_id == crew_id }
+
+pub fn check_may_report(viewer: Viewer, crew_id: Str) {
+  if not viewer.may_report_for(crew_id) {
+    fail calls.forbidden("You aren't in that crew, so you can't report for it.")
+  }
 }

@@ -42,7 +42,10 @@ fn set_up_users(name: Str) -> Customer {
   Customer {
     people: [user],
     staff: [copy chief],  // They may see every user's data.
-    staff_only: ["/_calls/people/*", "/_calls/crews/*", "/_calls/surveys/*", "/_calls/markers/*"],
+    staff_only: [
+      "/_calls/people/*", "/_calls/crews/*", "/_calls/surveys/*", "/_calls/markers/*",
+      "/_calls/readings/*",
+    ],
     refused: [(signed_out, "/_calls/account/me")],
     leavers: [(leaver, chief.new_call(Server.people.set_disabled(leaver_id, true)))],
   }

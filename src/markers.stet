@@ -44,6 +44,10 @@ export mutation remove(user: User, edit db: State, survey_id: Text, seen: Seen<M
     fail calls.invalid("{name} has the known height, so it can't be removed.")
   }
 
+  if db.is_measured(id) {
+    fail calls.invalid("{name} has readings on record, so it can't be removed.")
+  }
+
   db.markers.remove((survey_id, id))
 }
 

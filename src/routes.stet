@@ -6,6 +6,7 @@ import ./account_mail
 import ./crews
 import ./markers
 import ./people
+import ./readings
 import ./reset
 import ./state { database }
 import ./surveys
@@ -23,6 +24,7 @@ pub fn add(edit router: backend.Router) {
   crews.add_routes(edit router)
   markers.add_routes(edit router)
   people.add_routes(edit router)
+  readings.add_routes(edit router)
   reset.add_routes(edit router)
   surveys.add_routes(edit router)
   backend.add_sign_out(edit router, database)

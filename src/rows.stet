@@ -1,5 +1,5 @@
 // The rows that the server saves. A form shows the message that follows each `where`.
-import ../share/measures { AllowedError, Height }
+import ../share/measures { AllowedError, Difference, Height }
 
 pub type UserName = Text
   where not it.is_blank() and it.char_count() <= 100, "Enter a name of up to 100 characters."
@@ -26,3 +26,15 @@ pub type MarkerName = Text
   where not it.is_blank() and it.char_count() <= 24, "Enter a name of up to 24 characters."
 
 pub data Marker { name: MarkerName }
+
+pub type Note = Text where it.char_count() <= 200, "Keep the note to 200 characters."
+
+// `difference` is how much higher `to` is than `from`.
+pub data Reading {
+  from_id: Text,
+  to_id: Text,
+  difference: Difference,
+  note: Note,
+  reporter_id: Text,
+  reported_at: Moment,
+} where from_id != to_id

@@ -2,10 +2,11 @@
 // and each change is synced to a log on disk before the reply is sent.
 import unicode
 import server/members
+import server/private_rows { Private }
 import server/saved_state
 import server/store
 import ./roles { Role }
-import ./rows { Crew, Marker, Survey, UserName }
+import ./rows { Crew, Marker, Reading, Survey, UserName }
 
 // access.stet says who may see these rows.
 pub type State {
@@ -17,6 +18,9 @@ pub type State {
   pub surveys: store.Table<Text, Survey> = store.Table(),  // by id
   // By the survey's id and the marker's.
   pub markers: store.Table<(Text, Text), Marker, store.InMemory, MarkerIndexes> = store.Table(),
+  // By the survey's id and the reading's number, which counts from 1. Its owner is its crew.
+  pub readings: store.Table<(Text, Int), Private<Reading>, store.InMemory, ReadingIndexes> =
+    store.Table(),
 }
 
 pub State is store.Tables
@@ -32,6 +36,16 @@ pub data MarkerIndexes { name: store.Index<(Text, Text)> }
 pub MarkerIndexes is store.Indexes<(Text, Text), Marker> {
   fn add_keys(edit self, key: (Text, Text), marker: Marker) {
     @name.add_unique((key.0, unicode.name_key(marker.name)))
+  }
+}
+
+pub data ReadingIndexes { marker: store.Index<Text> }
+
+pub ReadingIndexes is store.Indexes<(Text, Int), Private<Reading>> {
+  fn add_keys(edit self, _key: (Text, Int), stored: Private<Reading>) {
+    reading = stored.read_for_index(@marker)
+    @marker.add(reading.from_id)
+    @marker.add(reading.to_id)
   }
 }
 
@@ -54,7 +68,7 @@ pub State is saved_state.Stored {
   // This runs after every change, and nothing is saved if a rule is broken. `stet prove` shows that
   // no mutation breaks one that has a `proved require`.
   fn rules(before: State, after: State, edit tx: saved_state.Tx) {
-    State { names, crews, memberships, surveys, markers } = after
+    State { names, crews, memberships, surveys, markers, readings } = after
     is_chief = roles.is_chief(tx.role)
 
     only_own_name = names.all_changes(before.names, (user_id, _, _) => user_id == tx.user_id)
@@ -74,15 +88,33 @@ pub State is saved_state.Stored {
     leaves_closed_alone = surveys.all_changes(before.surveys, (_, old_survey, new_survey) => {
       previous = old_survey else return true
       not previous.is_closed or new_survey == Survey { ..previous, is_closed: false }
-    }) and markers.all_changes(before.markers, (key, _, _) => not before.is_closed(key.0))
-
+    })
+      and markers.all_changes(before.markers, (key, _, _) => not before.is_closed(key.0))
+      and readings.all_changes(before.readings, (key, _, _) => not before.is_closed(key.0))
     kept_closed = tx.keeps_rule("nothing in a closed survey changes", leaves_closed_alone)
     proved require kept_closed
+
+    only_adds = readings.all_changes(before.readings, (key, old_reading, _) => {
+      old_reading is none and key.1 > before.readings.count_under(key.0)
+    })
+
+    kept_record = tx.keeps_rule("a reading is only ever added, after the others", only_adds)
+    proved require kept_record
+
+    is_honest = readings.all_changes(before.readings, (_, _, new_reading) => {
+      stored = new_reading else return true
+      reading = stored.read(private_rows.read_as(stored.owner)) else return false
+      reading.reporter_id == tx.user_id
+        and (is_chief or before.memberships.get(tx.user_id) == stored.owner)
+    })
+
+    kept_names = tx.keeps_rule("only a chief can enter a reading for another crew", is_honest)
+    proved require kept_names
   }
 
   // These run after every change too, and a new release tests them on the rows that it starts with.
   fn invariants(before: State, after: State, edit checks: saved_state.Checks) {
-    State { surveys, markers, .. } = after
+    State { crews, surveys, markers, readings, .. } = after
 
     is_known_marker_listed = surveys.all_changes(before.surveys, (id, _, survey) => {
       survey is some(kept) and markers.has((id, kept.known_marker_id))
@@ -92,7 +124,26 @@ pub State is saved_state.Stored {
       })
 
     checks.guard_rule("a survey's known height is at one of its markers", is_known_marker_listed)
+
+    are_ends_listed = readings.all_changes(before.readings, (key, _, new_reading) => {
+      stored = new_reading else return true
+      reading = stored.read(private_rows.read_as(stored.owner)) else return false
+      markers.has((key.0, reading.from_id)) and markers.has((key.0, reading.to_id))
+    })
+      and markers.all_changes(before.markers, (key, _, marker) => {
+        marker is not none or not after.is_measured(key.1)
+      })
+
+    checks.guard_rule("a reading is between two of its survey's markers", are_ends_listed)
+
+    is_crew_kept = crews.all_changes(before.crews, (_, _, crew) => crew is not none)
+      and readings.all_new_values(before.readings, stored => stored.owner, id => crews.has(id))
+    checks.guard_rule("a reading's crew stays on record", is_crew_kept)
   }
 }
 
 fn State.is_closed(self, survey_id: Str) -> Bool { @surveys.get(survey_id)?.is_closed else false }
+
+pub fn State.is_measured(self, marker_id: Str) -> Bool {
+  @readings.count_by(it => it.marker, marker_id) > 0
+}

@@ -8,6 +8,18 @@ const open_survey = Survey {
   allowed_error: 5,
 }
 
+fn reading_by(reporter_id: Str, crew_id: Str, to_id: Str = "b") -> Private<Reading> {
+  reported_at = Moment.epoch()
+  Private(crew_id, Reading {
+    from_id: "a",
+    to_id,
+    difference: 7,
+    note: "",
+    reporter_id,
+    reported_at,
+  })
+}
+
 fn sample_state() -> State {
   var sample = State {}
   for crew_id in ["day", "night"] { sample.crews.insert(crew_id, Crew { name: "A crew" }) }
@@ -22,6 +34,7 @@ fn sample_state() -> State {
     sample.markers.insert((survey_id, "a"), Marker { name: "A" })
     sample.markers.insert((survey_id, "b"), Marker { name: "B" })
     sample.markers.insert((survey_id, "spare"), Marker { name: "Spare" })
+    sample.readings.insert((survey_id, 1), reading_by("ann", "day"))
   }
 
   sample
@@ -64,6 +77,7 @@ test "nothing in a closed survey changes" {
   looser = Survey { ..open_survey, allowed_error: 9, is_closed: each(true, false) }
   expect not is_allowed("chief", db => db.surveys.put("closed", looser))
   expect not is_allowed("chief", db => db.markers.remove(("closed", "spare")))
+  expect not is_allowed("ann", db => db.readings.put(("closed", 2), reading_by("ann", "day")))
   expect is_only_for_chief(db => db.surveys.put("closed", open_survey))
 }
 
@@ -72,4 +86,31 @@ test "a survey's known height is at one of its markers" {
   expect not is_allowed("chief", db => db.surveys.put("open", unlisted))
   expect not is_allowed("chief", db => db.markers.remove(("open", "bm")))
   expect not is_allowed("chief", db => db.surveys.remove("open"))
+}
+
+test "a reading is only ever added, after the others" {
+  another = reading_by("chief", "day")
+  expect is_allowed("chief", db => db.readings.put(("open", 2), another))
+  number = each(0, 1)
+  expect not is_allowed("chief", db => db.readings.put(("open", number), another))
+  expect not is_allowed(each("chief", "ann"), db => db.readings.remove(("open", 1)))
+}
+
+test "only a chief can enter a reading for another crew, and nobody in another's name" {
+  expect is_allowed("ann", db => db.readings.put(("open", 2), reading_by("ann", "day")))
+  expect not is_allowed("ann", db => db.readings.put(("open", 2), reading_by("ann", "night")))
+  expect not is_allowed("mal", db => db.readings.put(("open", 2), reading_by("mal", "day")))
+  user_id = each("al", "chief")
+  expect not is_allowed(user_id, db => db.readings.put(("open", 2), reading_by("ann", "day")))
+}
+
+test "a reading is between two of its survey's markers" {
+  expect not is_allowed("ann", db => db.readings.put(("open", 2), reading_by("ann", "day", "c")))
+  marker_id = each("a", "b")
+  expect not is_allowed("chief", db => db.markers.remove(("open", marker_id)))
+}
+
+test "a reading's crew stays on record" {
+  expect not is_allowed("chief", db => db.crews.remove("day"))
+  expect not is_allowed("chief", db => db.readings.put(("open", 2), reading_by("chief", "none")))
 }

@@ -4,6 +4,7 @@ import server/backend { Tx, User }
 import ../share/measures { AllowedError, Height }
 import ./access
 import ./markers
+import ./readings
 import ./rows { MarkerName, SurveyName }
 import ./state { State }
 
@@ -21,17 +22,20 @@ pub data Survey {
   setup: Setup,
   is_closed: Bool,
   markers: List<markers.Marker>,
+  readings: List<readings.Reading>,
   may_set_up: Bool,
 }
 
 export query get(user: User, db: State, id: Text) -> Survey {
   viewer = access.viewer(db, user)
   saved = access.survey(db, viewer, id)
+  listed_markers = markers.listed(db, viewer, id)
   Survey {
     id,
     setup: Setup(saved),
     is_closed: saved.is_closed,
-    markers: markers.listed(db, viewer, id),
+    readings: readings.listed(db, viewer, id, listed_markers),
+    markers: listed_markers,
     may_set_up: viewer.is_chief,
   }
 }

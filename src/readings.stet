@@ -1,0 +1,94 @@
+// The height differences that crews report.
+import calls
+import server/backend { Tx, User }
+import server/private_rows { Private }
+import ../share/measures { Difference, max_readings }
+import ./access { Viewer }
+import ./account
+import ./crews
+import ./markers { Marker }
+import ./rows { Note }
+import ./state { State }
+
+// A reading as the page shows it. `from` and `to` are positions in its survey's list of markers.
+pub data Reading {
+  key number: Int,
+  from: Size,
+  to: Size,
+  difference: Difference,
+  note: Text,
+  crew: Text,
+  reporter: Text,
+  reported_at: Moment,
+}
+
+// A survey's readings, in the order that they were reported.
+pub fn listed(
+  db: State,
+  viewer: Viewer,
+  survey_id: Str,
+  listed_markers: [Marker],
+) -> List<Reading> {
+  var positions = Map<Text, Size>()
+  for position, marker in listed_markers { positions[marker.id] = position }
+
+  access.readings(db, viewer, survey_id).map(((number, crew_id, saved)) => Reading {
+    number,
+    from: positions.get(saved.from_id) else panic("a marker that has a reading is never removed"),
+    to: positions.get(saved.to_id) else panic("a marker that has a reading is never removed"),
+    difference: saved.difference,
+    note: saved.note,
+    crew: account.crew_name(db, crew_id),
+    reporter: account.name_of(db, saved.reporter_id),
+    reported_at: saved.reported_at,
+  })
+}
+
+// The crew is named even by a surveyor, who may have been moved since their form was drawn.
+pub data Report {
+  crew_id: Text,
+  from_id: Text,
+  to_id: Text,
+  difference: Difference,
+  note: Note = "",
+}
+
+// Returns the reading's number.
+export mutation report(
+  user: User,
+  edit db: State,
+  edit tx: Tx,
+  survey_id: Text,
+  report: Report,
+) -> Int {
+  _ = access.open_survey(db, user, survey_id)
+  access.check_may_report(access.viewer(db, user), report.crew_id)
+  _ = crews.working_crew(db, report.crew_id)
+  record(edit db, tx, survey_id, report)
+}
+
+pub fn record(edit db: State, tx: Tx, survey_id: Str, report: Report) -> Int {
+  Report { crew_id, from_id, to_id, difference, note } = report
+  _ = markers.find(db, survey_id, from_id)
+  _ = markers.find(db, survey_id, to_id)
+  if from_id == to_id {
+    fail calls.invalid("Choose two different markers.", field: "to_id")
+  }
+
+  number = db.readings.count_under(survey_id) + 1
+  if number > max_readings {
+    fail calls.invalid("This survey is full, at {max_readings} readings. Ask a chief for another.")
+  }
+
+  reading = rows.Reading {
+    from_id,
+    to_id,
+    difference,
+    note,
+    reporter_id: tx.user_id,
+    reported_at: tx.now,
+  }
+
+  db.readings.insert((survey_id, number), Private(crew_id, reading))
+  number
+}

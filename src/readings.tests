@@ -1,0 +1,134 @@
+import calls { Seen }
+import tasks
+import server/scenarios { TestClient, kill, start }
+import ./account { joined, signed_in }
+import ./crews { crew_named, surveyor }
+import ./main { play }
+import ./people { id_of }
+import ./surveys { marker, start_survey }
+
+with scenarios
+
+// Ann is in the day shift, and Bo in the night shift. `id` is their survey's.
+pub type Mine { pub chief: TestClient, pub ann: TestClient, pub bo: TestClient, pub id: Text }
+
+pub fn open_mine(marker_names: [Text] = ["BM", "A", "B", "C", "D"]) -> Mine {
+  chief = signed_in("chief")
+  (ann, bo) = (surveyor(chief, "ann", "Day shift"), surveyor(chief, "bo", "Night shift"))
+  id = start_survey(chief, marker_names)
+  Mine { chief, ann, bo, id }
+}
+
+pub fn Mine.form(self, crew: rows.CrewName, from: Str, to: Str, difference: Difference) -> Report {
+  (from_id, to_id) = (marker(@chief, @id, from).id, marker(@chief, @id, to).id)
+  Report { crew_id: crew_named(@chief, crew), from_id, to_id, difference }
+}
+
+pub fn Mine.ann_reports(self, from: Str, to: Str, difference: Difference) {
+  _ = @ann.send(Server.readings.report(@id, @form("Day shift", from, to, difference)))
+}
+
+pub fn Mine.bo_reports(self, from: Str, to: Str, difference: Difference) {
+  _ = @bo.send(Server.readings.report(@id, @form("Night shift", from, to, difference)))
+}
+
+pub fn Mine.readings(self) -> List<Reading> { @chief.send(Server.surveys.get(@id)).readings }
+
+fn Mine.record(self) -> List<Text> {
+  @readings().map(it => "{it.number}: {it.from}>{it.to} {it.difference}, {it.crew}, {it.reporter}")
+}
+
+test "readings are numbered in order, and a chief can enter one for a crew" {
+  play(() => {
+    mine = open_mine()
+    mine.ann_reports("BM", "A", 1200)
+    mine.bo_reports("C", "A", -35)
+    _ = mine.chief.send(Server.readings.report(mine.id, mine.form("Night shift", "B", "C", 0)))
+    expect mine.record() == [
+      "1: 0>1 1200, Day shift, ann",
+      "2: 3>1 -35, Night shift, bo",
+      "3: 2>3 0, Night shift, Chief surveyor",
+    ]
+  })
+}
+
+test "a surveyor reports only for the crew that they're in now, and old readings stay behind" {
+  play(() => {
+    mine = open_mine()
+    mine.ann_reports("BM", "A", 1200)
+    mine.chief.send(
+      Server.crews.assign(id_of(mine.chief, "ann"), crew_named(mine.chief, "Night shift"))
+    )
+    expect mine.ann_reports("A", "B", 5) fails e
+      and e.message == "You aren't in that crew, so you can't report for it."
+    expect mine.record() == ["1: 0>1 1200, Day shift, ann"]
+  })
+}
+
+test "someone who is in no crew can't report or read" {
+  play(() => {
+    (mine, stranger) = (open_mine(), joined("mal"))
+    reporting = Server.readings.report(mine.id, mine.form("Day shift", "BM", "A", 1))
+    expect stranger.send(reporting) fails e and e.kind is :forbidden
+    expect stranger.send(Server.surveys.get(mine.id)) fails e and e.kind is :forbidden
+  })
+}
+
+test "a reading needs two different markers that are still listed, in an open survey" {
+  play(() => {
+    mine = open_mine()
+    expect mine.ann_reports("A", "A", 0) fails e and e.message == "Choose two different markers."
+
+    stale = each(mine.form("Day shift", "A", "D", 7), mine.form("Day shift", "D", "A", 7))
+    mine.chief.send(Server.markers.remove(mine.id, Seen.of(marker(mine.chief, mine.id, "D"))))
+    expect mine.ann.send(Server.readings.report(mine.id, stale)) fails e
+      and e.message.contains("It may have been removed.")
+
+    mine.chief.send(Server.surveys.set_closed(mine.id, true))
+    expect mine.ann_reports("A", "B", 7) fails e and e.message.contains("North ramp is closed.")
+    expect mine.record().is_empty()
+  })
+}
+
+test "a marker that has a reading can't be removed" {
+  play(() => {
+    mine = open_mine()
+    mine.ann_reports("A", "B", 7)
+    measured = marker(mine.chief, mine.id, each("A", "B"))
+    expect mine.chief.send(Server.markers.remove(mine.id, Seen.of(measured))) fails e
+      and e.message == "{measured.name} has readings on record, so it can't be removed."
+  })
+}
+
+test "two crews that report at once get a number each" {
+  play(() => {
+    simulate(only: [], () => {
+      mine = open_mine()
+      forms = [mine.form("Day shift", "A", "B", 1), mine.form("Night shift", "A", "B", 2)]
+      clients = [copy mine.ann, copy mine.bo]
+      numbers = tasks.map_index(4, i => {
+        clients[i % 2].send(Server.readings.report(mine.id, forms[i % 2]))
+      })
+
+      expect numbers.sorted() == [1, 2, 3, 4]
+      saved = mine.readings()
+      for i, number in numbers {
+        expect saved[number - 1].difference == forms[i % 2].difference
+      }
+    })
+  })
+}
+
+test "a reading is saved once, even if the server crashes and it's sent again" {
+  play(() => {
+    mine = open_mine()
+    reporting = Server.readings.report(mine.id, mine.form("Day shift", "BM", "A", 1200))
+    same_call = mine.ann.with_header("idempotency-key", "first-reading")
+    _ = simulate(() => same_call.post_call(reporting))
+    expect same_call.send(reporting) == 1
+    kill()
+    start([])
+    expect same_call.send(reporting) == 1
+    expect mine.record() == ["1: 0>1 1200, Day shift, ann"]
+  })
+}
