@@ -5,7 +5,7 @@ The brief is silent on these, so each has an answer for now.
 
 - **Is a crew one account or several?** Several. A chief forms crews and puts each surveyor in one. A reading belongs to the crew, and stays with it if its reporter moves.
 - **Does the allowed error grow with a loop's length?** No. Readings have no distances, so one figure holds for every loop of a survey. A loop that's out by exactly that much closes.
-- **Can a reading that was set aside be put back?** Yes, in its old place in the order. Its crew can't put back one that a chief set aside.
+- **Can a reading that was set aside be put back?** Yes, in its old place in the order. Once a chief has set one aside or put it back, its crew can't change that.
 - **Is a loop checked if it has no connection to the known height?** Yes, since it can add up or fail to without any height.
 - **Should small errors be spread round a loop?** They aren't. Heights come from the earliest connecting readings alone.
 - **Can there be several chiefs?** Yes. One server is one mine, and each of its chiefs is in charge of all its surveys.

@@ -4,7 +4,7 @@ import calls
 import server/backend { User }
 import server/private_rows
 import ./roles
-import ./rows { Marker, Reading, Survey }
+import ./rows { Decision, Marker, Reading, Survey }
 import ./state { State }
 
 // Someone who may see the mine's surveys. Only `viewer` makes one, so a query can't skip its test.
@@ -71,4 +71,41 @@ pub fn check_may_report(viewer: Viewer, crew_id: Str) {
   if not viewer.may_report_for(crew_id) {
     fail calls.forbidden("You aren't in that crew, so you can't report for it.")
   }
+}
+
+// ## Decisions
+
+pub fn history(db: State, _viewer: Viewer, survey_id: Str, number: Int) -> List<Decision> {
+  db.decisions.get((survey_id, number)) else []
+}
+
+// Returns why the viewer may not set aside or put back a reading of this crew's, or none if they
+// may. The page is sent this too, so it offers only what the server would allow.
+pub fn decision_refusal(viewer: Viewer, crew_id: Str, history: [Decision]) -> Str? {
+  claim if viewer.is_chief { result is none }
+  claim if not viewer.is_chief and viewer.crew_id != crew_id { result is not none }
+  claim if viewer.crew_id == crew_id and history.is_empty() { result is none }
+
+  is_last_by_chief = history.last()?.is_by_chief else false
+  decision_rules(
+    viewer.is_chief,
+    is_own: viewer.crew_id == crew_id,
+    is_last_by_chief: is_last_by_chief,
+  )
+}
+
+table decision_rules(is_chief: Bool, is_own: Bool, is_last_by_chief: Bool) -> Str? {
+  true  | _     | _     => none
+  false | true  | false => none
+  false | true  | true  => "A chief surveyor decided on this reading, so only a chief can change that."
+  false | false | _     => "Only a chief surveyor can set aside or put back another crew's reading."
+}
+
+// Returns a reading's decisions, if the viewer may make another.
+pub fn history_to_add_to(db: State, viewer: Viewer, survey_id: Str, number: Int) -> List<Decision> {
+  stored =
+    db.readings.get((survey_id, number)) else fail calls.not_found("There's no such reading.")
+  so_far = history(db, viewer, survey_id, number)
+  if decision_refusal(viewer, stored.owner, so_far) is some(reason) { fail calls.forbidden(reason) }
+  so_far
 }

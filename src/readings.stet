@@ -6,6 +6,7 @@ import ../share/measures { Difference, max_readings }
 import ./access { Viewer }
 import ./account
 import ./crews
+import ./decisions
 import ./markers { Marker }
 import ./rows { Note }
 import ./state { State }
@@ -20,6 +21,9 @@ pub data Reading {
   crew: Text,
   reporter: Text,
   reported_at: Moment,
+  is_set_aside: Bool,
+  decisions: List<decisions.Decision>,
+  refusal: Text?,  // why the viewer may not set it aside or put it back
 }
 
 // A survey's readings, in the order that they were reported.
@@ -32,15 +36,26 @@ pub fn listed(
   var positions = Map<Text, Size>()
   for position, marker in listed_markers { positions[marker.id] = position }
 
-  access.readings(db, viewer, survey_id).map(((number, crew_id, saved)) => Reading {
-    number,
-    from: positions.get(saved.from_id) else panic("a marker that has a reading is never removed"),
-    to: positions.get(saved.to_id) else panic("a marker that has a reading is never removed"),
-    difference: saved.difference,
-    note: saved.note,
-    crew: account.crew_name(db, crew_id),
-    reporter: account.name_of(db, saved.reporter_id),
-    reported_at: saved.reported_at,
+  is_closed = access.survey(db, viewer, survey_id).is_closed
+  access.readings(db, viewer, survey_id).map(((number, crew_id, saved)) => {
+    history = access.history(db, viewer, survey_id, number)
+    Reading {
+      number,
+      from: positions.get(saved.from_id) else panic("a measured marker is never removed"),
+      to: positions.get(saved.to_id) else panic("a measured marker is never removed"),
+      difference: saved.difference,
+      note: saved.note,
+      crew: account.crew_name(db, crew_id),
+      reporter: account.name_of(db, saved.reporter_id),
+      reported_at: saved.reported_at,
+      is_set_aside: history.last()?.ruling == :set_aside,
+      decisions: history.map(decision => decisions.shown(db, decision)),
+      refusal: if is_closed {
+        "This survey is closed."
+      } else {
+        access.decision_refusal(viewer, crew_id, history)
+      },
+    }
   })
 }
 

@@ -4,6 +4,7 @@ import server/http
 import ./account
 import ./account_mail
 import ./crews
+import ./decisions
 import ./markers
 import ./people
 import ./readings
@@ -22,6 +23,7 @@ pub fn config() -> http.Config {
 pub fn add(edit router: backend.Router) {
   account.add_routes(edit router)
   crews.add_routes(edit router)
+  decisions.add_routes(edit router)
   markers.add_routes(edit router)
   people.add_routes(edit router)
   readings.add_routes(edit router)

@@ -38,3 +38,11 @@ pub data Reading {
   reporter_id: Text,
   reported_at: Moment,
 } where from_id != to_id
+
+pub type Reason = Text
+  where not it.is_blank() and it.char_count() <= 200, "Say why, in up to 200 characters."
+
+pub type Ruling = set_aside | put_back
+
+// `is_by_chief` is what they were then, so it outlasts a change of role.
+pub data Decision { ruling: Ruling, reason: Reason, by_id: Text, is_by_chief: Bool, at: Moment }

@@ -6,7 +6,7 @@ import server/private_rows { Private }
 import server/saved_state
 import server/store
 import ./roles { Role }
-import ./rows { Crew, Marker, Reading, Survey, UserName }
+import ./rows { Crew, Decision, Marker, Reading, Survey, UserName }
 
 // access.stet says who may see these rows.
 pub type State {
@@ -21,6 +21,8 @@ pub type State {
   // By the survey's id and the reading's number, which counts from 1. Its owner is its crew.
   pub readings: store.Table<(Text, Int), Private<Reading>, store.InMemory, ReadingIndexes> =
     store.Table(),
+  // Each time that a reading was set aside or put back, oldest first, by the reading's key.
+  pub decisions: store.Table<(Text, Int), List<Decision>> = store.Table(),
 }
 
 pub State is store.Tables
@@ -68,7 +70,7 @@ pub State is saved_state.Stored {
   // This runs after every change, and nothing is saved if a rule is broken. `stet prove` shows that
   // no mutation breaks one that has a `proved require`.
   fn rules(before: State, after: State, edit tx: saved_state.Tx) {
-    State { names, crews, memberships, surveys, markers, readings } = after
+    State { names, crews, memberships, surveys, markers, readings, decisions } = after
     is_chief = roles.is_chief(tx.role)
 
     only_own_name = names.all_changes(before.names, (user_id, _, _) => user_id == tx.user_id)
@@ -91,6 +93,7 @@ pub State is saved_state.Stored {
     })
       and markers.all_changes(before.markers, (key, _, _) => not before.is_closed(key.0))
       and readings.all_changes(before.readings, (key, _, _) => not before.is_closed(key.0))
+      and decisions.all_changes(before.decisions, (key, _, _) => not before.is_closed(key.0))
     kept_closed = tx.keeps_rule("nothing in a closed survey changes", leaves_closed_alone)
     proved require kept_closed
 
@@ -110,6 +113,32 @@ pub State is saved_state.Stored {
 
     kept_names = tx.keeps_rule("only a chief can enter a reading for another crew", is_honest)
     proved require kept_names
+
+    is_own_crew = decisions.all_changes(before.decisions, (key, _, _) => {
+      readings.get(key) is some(stored) and before.memberships.get(tx.user_id) == stored.owner
+    })
+
+    kept_own_crew =
+      tx.keeps_rule("only a chief can set aside another crew's reading", is_chief or is_own_crew)
+    proved require kept_own_crew
+
+    leaves_chiefs_alone =
+      decisions.all_old_rows(before.decisions, history => { history.last()?.is_by_chief != true })
+    kept_last_word =
+      tx.keeps_rule("only a chief can overrule a chief", is_chief or leaves_chiefs_alone)
+    proved require kept_last_word
+
+    adds_own_decision = decisions.all_changes(before.decisions, (_, old_history, new_history) => {
+      history = new_history else return false
+      latest = history.last() else return false
+      history[..history.size - 1] == (old_history else [])
+        and latest.by_id == tx.user_id
+        and latest.is_by_chief == is_chief
+    })
+
+    kept_decisions =
+      tx.keeps_rule("a decision stays on record, in its maker's name", adds_own_decision)
+    proved require kept_decisions
   }
 
   // These run after every change too, and a new release tests them on the rows that it starts with.

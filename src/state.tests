@@ -20,6 +20,13 @@ fn reading_by(reporter_id: Str, crew_id: Str, to_id: Str = "b") -> Private<Readi
   })
 }
 
+fn set_aside_by(by_id: Str) -> Decision {
+  is_by_chief = by_id == "chief"
+  Decision { ruling: :set_aside, reason: "Misread", by_id, is_by_chief, at: Moment.epoch() }
+}
+
+// Ann and Al are in the day crew, and Bo in the night crew. Each survey has three of Ann's
+// readings. She has set aside the second, and the chief the third.
 fn sample_state() -> State {
   var sample = State {}
   for crew_id in ["day", "night"] { sample.crews.insert(crew_id, Crew { name: "A crew" }) }
@@ -34,7 +41,12 @@ fn sample_state() -> State {
     sample.markers.insert((survey_id, "a"), Marker { name: "A" })
     sample.markers.insert((survey_id, "b"), Marker { name: "B" })
     sample.markers.insert((survey_id, "spare"), Marker { name: "Spare" })
-    sample.readings.insert((survey_id, 1), reading_by("ann", "day"))
+    for number in 1..=3 {
+      sample.readings.insert((survey_id, number), reading_by("ann", "day"))
+    }
+
+    sample.decisions.insert((survey_id, 2), [set_aside_by("ann")])
+    sample.decisions.insert((survey_id, 3), [set_aside_by("chief")])
   }
 
   sample
@@ -77,7 +89,8 @@ test "nothing in a closed survey changes" {
   looser = Survey { ..open_survey, allowed_error: 9, is_closed: each(true, false) }
   expect not is_allowed("chief", db => db.surveys.put("closed", looser))
   expect not is_allowed("chief", db => db.markers.remove(("closed", "spare")))
-  expect not is_allowed("ann", db => db.readings.put(("closed", 2), reading_by("ann", "day")))
+  expect not is_allowed("ann", db => db.readings.put(("closed", 4), reading_by("ann", "day")))
+  expect not is_allowed("ann", db => db.decisions.put(("closed", 1), [set_aside_by("ann")]))
   expect is_only_for_chief(db => db.surveys.put("closed", open_survey))
 }
 
@@ -90,27 +103,51 @@ test "a survey's known height is at one of its markers" {
 
 test "a reading is only ever added, after the others" {
   another = reading_by("chief", "day")
-  expect is_allowed("chief", db => db.readings.put(("open", 2), another))
-  number = each(0, 1)
+  expect is_allowed("chief", db => db.readings.put(("open", 4), another))
+  number = each(0, 1, 3)
   expect not is_allowed("chief", db => db.readings.put(("open", number), another))
   expect not is_allowed(each("chief", "ann"), db => db.readings.remove(("open", 1)))
 }
 
 test "only a chief can enter a reading for another crew, and nobody in another's name" {
-  expect is_allowed("ann", db => db.readings.put(("open", 2), reading_by("ann", "day")))
-  expect not is_allowed("ann", db => db.readings.put(("open", 2), reading_by("ann", "night")))
-  expect not is_allowed("mal", db => db.readings.put(("open", 2), reading_by("mal", "day")))
+  expect is_allowed("ann", db => db.readings.put(("open", 4), reading_by("ann", "day")))
+  expect not is_allowed("ann", db => db.readings.put(("open", 4), reading_by("ann", "night")))
+  expect not is_allowed("mal", db => db.readings.put(("open", 4), reading_by("mal", "day")))
   user_id = each("al", "chief")
-  expect not is_allowed(user_id, db => db.readings.put(("open", 2), reading_by("ann", "day")))
+  expect not is_allowed(user_id, db => db.readings.put(("open", 4), reading_by("ann", "day")))
 }
 
 test "a reading is between two of its survey's markers" {
-  expect not is_allowed("ann", db => db.readings.put(("open", 2), reading_by("ann", "day", "c")))
+  expect not is_allowed("ann", db => db.readings.put(("open", 4), reading_by("ann", "day", "c")))
   marker_id = each("a", "b")
   expect not is_allowed("chief", db => db.markers.remove(("open", marker_id)))
 }
 
 test "a reading's crew stays on record" {
   expect not is_allowed("chief", db => db.crews.remove("day"))
-  expect not is_allowed("chief", db => db.readings.put(("open", 2), reading_by("chief", "none")))
+  expect not is_allowed("chief", db => db.readings.put(("open", 4), reading_by("chief", "none")))
+}
+
+fn may_decide(user_id: Str, number: Int) -> Bool {
+  is_allowed(user_id, db => {
+    history = db.decisions.get(("open", number)) else []
+    db.decisions.put(("open", number), history + [set_aside_by(user_id)])
+  })
+}
+
+test "only a chief can set aside another crew's reading" {
+  expect may_decide(each("ann", "al", "chief"), each(1, 2))
+  expect not may_decide(each("bo", "mal"), each(1, 2))
+}
+
+test "only a chief can overrule a chief" {
+  expect may_decide("chief", 3) and not may_decide("ann", 3)
+}
+
+test "a decision stays on record, in its maker's name" {
+  expect not is_allowed("chief", db => db.decisions.remove(("open", 2)))
+  expect not is_allowed("chief", db => db.decisions.put(("open", 2), [set_aside_by("chief")]))
+  expect not is_allowed("al", db => db.decisions.put(("open", 1), [set_aside_by("ann")]))
+  as_chief = Decision { ..set_aside_by("ann"), is_by_chief: true }
+  expect not is_allowed("ann", db => db.decisions.put(("open", 1), [as_chief]))
 }

@@ -1,0 +1,47 @@
+// Setting a reading aside, and putting it back. The reading itself is never touched.
+import calls { Seen }
+import server/backend { Tx, User }
+import ./access
+import ./account
+import ./roles
+import ./rows { Reason, Ruling }
+import ./state { State }
+
+// A decision as the page shows it.
+pub data Decision { ruling: Ruling, reason: Text, by: Text, at: Moment }
+
+pub fn shown(db: State, saved: rows.Decision) -> Decision {
+  by = account.name_of(db, saved.by_id)
+  Decision { ruling: saved.ruling, reason: saved.reason, by, at: saved.at }
+}
+
+// What someone saw of a reading when they decided. Counting its decisions catches one that was set
+// aside and put back meanwhile.
+pub data Subject { number: Int, decision_count: Int }
+
+export mutation decide(
+  user: User,
+  edit db: State,
+  edit tx: Tx,
+  survey_id: Text,
+  seen: Seen<Subject>,
+  ruling: Ruling,
+  reason: Reason,
+) {
+  _ = access.open_survey(db, user, survey_id)
+  number = seen.value.number
+  var history = access.history_to_add_to(db, access.viewer(db, user), survey_id, number)
+  seen.check_unchanged(
+    Subject { number, decision_count: history.size },
+    message: "Someone has just set this reading aside or put it back. Look again before you decide.",
+  )
+
+  if ruling == (history.last()?.ruling else :put_back) {
+    standing = if ruling is :set_aside { "already" } else { "not" }
+    fail calls.invalid("That reading is {standing} set aside.")
+  }
+
+  is_by_chief = roles.is_chief(user.role)
+  history.push(rows.Decision { ruling, reason, by_id: user.id, is_by_chief, at: tx.now })
+  db.decisions.put((survey_id, number), history)
+}
