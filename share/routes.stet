@@ -1,0 +1,94 @@
+// The way from one marker to another along a network's connecting readings.
+import ./network { Measurement, Network }
+
+// A reading, followed one way or the other.
+pub data Leg { key reading: Size, from: Size, to: Size, rise: Int }
+
+pub fn Leg.forward(readings: [Measurement], reading: Size) -> Leg {
+  Measurement { from, to, difference, .. } = readings[reading]
+  Leg { reading, from, to, rise: difference }
+}
+
+pub fn Leg.backward(self) -> Leg { Leg { reading: @reading, from: @to, to: @from, rise: -@rise } }
+
+// A leg follows a reading that's in use, and changes its sign if it goes backward.
+pub spec fn follows(readings: [Measurement], leg: Leg) -> Bool {
+  reading = readings.get(leg.reading) else return false
+  not reading.is_set_aside
+    and ((leg.from == reading.from and leg.to == reading.to and leg.rise == reading.difference)
+      or (leg.from == reading.to and leg.to == reading.from and leg.rise == -reading.difference))
+}
+
+// Each leg starts where the one before it ended.
+pub spec fn leads(legs: [Leg], from: Size, to: Size) -> Bool {
+  if legs.is_empty() { return from == to }
+  legs[0].from == from
+    and legs[legs.size - 1].to == to
+    and every i in 1..legs.size { legs[i - 1].to == legs[i].from }
+}
+
+// Each group of markers hangs from its first one. `inward` is the leg that takes a marker toward
+// that, and `depths` is how many such legs it's away.
+pub type Routes { readings: List<Measurement>, inward: List<Leg?>, depths: List<Int> }
+  claim every marker, way in @inward {
+    if way is some(leg) { leg.from == marker and follows(@readings, leg) }
+  }
+
+pub fn Routes.new(readings: [Measurement], network: Network) -> Routes {
+  claim result.readings == readings
+
+  exits = exits_of(readings, network)
+  var inward = List<Leg?>.filled(exits.size, none), depths = List.filled(exits.size, 0)
+  for root in 0..exits.size {
+    if inward[root] is not none { continue }
+    var waiting: List<Size> = [root]
+    while waiting.pop() is some(marker) {
+      for leg in exits[marker] {
+        if inward[marker]?.reading == leg.reading { continue }
+        inward[leg.to] = leg.backward()
+        depths[leg.to] = depths[marker] + 1
+        waiting.push(leg.to)
+      }
+    }
+  }
+
+  Routes { readings, inward, depths }
+}
+
+// The network's legs that leave each marker.
+fn exits_of(readings: [Measurement], network: Network) -> List<List<Leg>> {
+  claim result.all(legs => legs.all(leg => follows(readings, leg)))
+
+  var exits = List.filled(network.groups.size, List<Leg>())
+  for i, reading in readings {
+    if reading.is_set_aside or not network.is_connecting[i] { continue }
+    leg = Leg.forward(readings, i)
+    exits[leg.from].push(leg)
+    exits[leg.to].push(leg.backward())
+  }
+
+  exits
+}
+
+// The two markers have to be connected. Both ends move inward until they meet.
+pub fn Routes.between(self, from: Size, to: Size) -> List<Leg> {
+  claim leads(result, from, to) and result.all(leg => follows(@readings, leg))
+
+  var near = from, far = to, outward = List<Leg>(), homeward = List<Leg>()
+  while near != far {
+    invariant leads(outward, from, near) and outward.all(leg => follows(@readings, leg))
+    invariant leads(homeward, far, to) and homeward.all(leg => follows(@readings, leg))
+
+    if @depths[near] >= @depths[far] {
+      leg = @inward[near] else panic("the markers aren't connected")
+      outward.push(leg)
+      near = leg.to
+    } else {
+      leg = @inward[far] else panic("only a root has no way inward, and it's the least deep")
+      homeward.insert(0, leg.backward())
+      far = leg.to
+    }
+  }
+
+  outward + homeward
+}
