@@ -93,29 +93,3 @@ pub fn Network.rise(self, from: Size, to: Size) -> Int? {
 pub fn Network.heights(self, known: Size, known_height: Int) -> List<Int?> {
   List.filled_by(@groups.size, marker => @rise(known, marker).map(rise => known_height + rise))
 }
-
-// The known marker has its height, a marker has one exactly when it's connected to that, and the
-// heights agree with each of the earliest connecting readings.
-pub proof fn heights_follow_readings(
-  marker_count: Size,
-  readings: [Measurement],
-  known: Size,
-  known_height: Int,
-) {
-  require known < marker_count
-  require readings.all(reading => reading.from < marker_count and reading.to < marker_count)
-
-  claim if build(marker_count, readings) returns network {
-    if network.heights(known, known_height) returns heights {
-      heights[known] == known_height
-        and every marker in 0..marker_count {
-          (heights[marker] is not none) == are_connected(readings, readings.size, known, marker)
-        }
-        and every i, reading in readings {
-          if is_earliest(readings, i) and heights[reading.from] is some(start) {
-            heights[reading.to] == start + reading.difference
-          }
-        }
-    }
-  }
-}

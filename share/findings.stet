@@ -1,0 +1,136 @@
+// What a survey's readings show: the heights, the loops, and the readings that are to blame.
+import ./loops { Loop }
+import ./network { Measurement }
+import ./routes { Leg, Routes }
+
+// All that the findings depend on. The known height and the allowed error are in millimeters.
+pub data Sheet {
+  marker_count: Size,
+  known_marker: Size,
+  known_height: Int,
+  allowed_error: Int,
+  readings: List<Measurement>,
+}
+
+pub type Standing = suspect | checked | unchecked | set_aside
+
+// How many loops a reading is in.
+pub data Tally { failed: Size = 0, passed: Size = 0 }
+
+// How far a marker's height can be trusted, going by the worst reading that it rests on.
+pub type Footing = known | checked | unchecked | doubtful | no_height
+
+// `heights` and `footings` have an item for each marker, and the last three one for each reading.
+pub data Findings {
+  heights: List<Int?>,
+  footings: List<Footing>,
+  loops: List<Loop>,
+  is_connecting: List<Bool>,
+  tallies: List<Tally>,
+  standings: List<Standing>,
+}
+
+spec fn is_in(found: Loop, reading: Size) -> Bool { found.legs.any(leg => leg.reading == reading) }
+
+pub fn Sheet.findings(self) -> Findings {
+  require @known_marker < @marker_count
+
+  // The heights start from the known one, reach just the markers that are connected to it, and
+  // agree with each of the earliest connecting readings.
+  claim result.heights[@known_marker] == @known_height
+  claim every marker in 0..@marker_count {
+    (result.heights[marker] is not none)
+      == network.are_connected(@readings, @readings.size, @known_marker, marker)
+  }
+
+  claim every i, reading in @readings {
+    if network.is_earliest(@readings, i) and result.heights[reading.from] is some(start) {
+      result.heights[reading.to] == start + reading.difference
+    }
+  }
+
+  // Each further reading that's in use closes one loop.
+  claim result.loops.map(it => it.closing) == range_list(0, @readings.size)
+    .filter(i => not @readings[i].is_set_aside and not network.is_earliest(@readings, i))
+  claim result.loops.all(it => loops.is_checked_loop(@readings, @allowed_error, it))
+
+  claim every i in 0..@readings.size {
+    (result.standings[i] is :suspect)
+      == (result.loops.any(it => is_in(it, i) and not it.passes)
+        and not result.loops.any(it => is_in(it, i) and it.passes))
+  }
+
+  // No crew is blamed for a reading that's been set aside, or when every loop closes.
+  claim every i, reading in @readings {
+    if reading.is_set_aside or result.loops.all(it => it.passes) {
+      result.standings[i] is not :suspect
+    }
+  }
+
+  built = network.build(@marker_count, @readings)
+  found = loops.check_all(@readings, built, @allowed_error)
+  tallies = count_loops(@readings.size, found)
+  standings = List.filled_by(@readings.size, i => standing(@readings[i], tallies[i]))
+  heights = built.heights(@known_marker, @known_height)
+  ways = Routes(@readings, built)
+  footings = List.filled_by(@marker_count, marker => {
+    if heights[marker] is none { return :no_height }
+    footing(ways.between(@known_marker, marker), standings)
+  })
+
+  Findings {
+    heights,
+    footings,
+    loops: found,
+    is_connecting: built.is_connecting,
+    tallies,
+    standings,
+  }
+}
+
+fn count_loops(reading_count: Size, found: [Loop]) -> List<Tally> {
+  claim result.size == reading_count
+  claim every i in 0..reading_count {
+    (result[i].failed > 0) == found.any(it => is_in(it, i) and not it.passes)
+      and (result[i].passed > 0) == found.any(it => is_in(it, i) and it.passes)
+  }
+
+  var tallies = List.filled(reading_count, Tally {})
+  for one in found {
+    for leg in one.legs {
+      edit tally = tallies[leg.reading]
+      if one.passes { tally.passed += 1 } else { tally.failed += 1 }
+    }
+  }
+
+  tallies
+}
+
+fn standing(reading: Measurement, tally: Tally) -> Standing {
+  if reading.is_set_aside { return :set_aside }
+  if tally.passed > 0 { return :checked }
+  if tally.failed > 0 { :suspect } else { :unchecked }
+}
+
+fn footing(route: [Leg], standings: [Standing]) -> Footing {
+  if route.is_empty() { return :known }
+  if route.any(leg => standings[leg.reading] is :suspect) { return :doubtful }
+  if route.any(leg => standings[leg.reading] is :unchecked) { :unchecked } else { :checked }
+}
+
+// The legs that a marker's height is worked out along, or none if it has no height.
+pub fn Sheet.route_to(self, marker: Size) -> List<Leg>? {
+  built = network.build(@marker_count, @readings)
+  _ = try built.rise(@known_marker, marker)
+  Routes(@readings, built).between(@known_marker, marker)
+}
+
+pub fn Findings.failed_loops(self) -> List<Loop> { @loops.filter(it => not it.passes) }
+
+// Those that the most failed loops share come first.
+pub fn Findings.suspects(self) -> List<Size> {
+  List
+    .filled_by(@standings.size, i => Size(i))
+    .filter(i => @standings[i] is :suspect)
+    .sorted_by(i => -Int(@tallies[i].failed))
+}
