@@ -9,7 +9,9 @@ pub fn Leg.forward(readings: [Measurement], reading: Size) -> Leg {
   Leg { reading, from, to, rise: difference }
 }
 
-pub fn Leg.backward(self) -> Leg { Leg { reading: @reading, from: @to, to: @from, rise: -@rise } }
+pub fn Leg.backward(self) -> Leg {
+  Leg { reading: @reading, from: @to, to: @from, rise: -@rise }
+}
 
 // A leg follows a reading that's in use, and changes its sign if it goes backward.
 pub spec fn follows(readings: [Measurement], leg: Leg) -> Bool {

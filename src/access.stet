@@ -34,6 +34,8 @@ pub fn check_chief(user: User, deed: Str) {
 
 // ## Surveys
 
+pub fn survey_ids(db: State, _viewer: Viewer) -> List<Text> { db.surveys.all().keys() }
+
 pub fn survey(db: State, _viewer: Viewer, id: Str) -> Survey {
   db.surveys.get(id) else fail calls.not_found("There's no such survey.")
 }

@@ -1,14 +1,12 @@
 // Setting a reading aside, and putting it back. The reading itself is never touched.
 import calls { Seen }
 import server/backend { Tx, User }
+import ../share/survey { Decision, Ruling }
 import ./access
 import ./account
 import ./roles
-import ./rows { Reason, Ruling }
+import ./rows { Reason }
 import ./state { State }
-
-// A decision as the page shows it.
-pub data Decision { ruling: Ruling, reason: Text, by: Text, at: Moment }
 
 pub fn shown(db: State, saved: rows.Decision) -> Decision {
   by = account.name_of(db, saved.by_id)

@@ -3,11 +3,10 @@ import calls { Edit, Seen }
 import unicode
 import server/backend { Tx, User }
 import ../share/measures { max_markers }
+import ../share/survey { Marker, MarkerName }
 import ./access { Viewer }
-import ./rows { MarkerName }
+import ./rows
 import ./state { State }
-
-pub data Marker { key id: Text, name: MarkerName }
 
 pub fn listed(db: State, viewer: Viewer, survey_id: Str) -> List<Marker> {
   access.markers(db, viewer, survey_id).map(((id, marker)) => Marker { id, name: marker.name })

@@ -3,28 +3,14 @@ import calls
 import server/backend { Tx, User }
 import server/private_rows { Private }
 import ../share/measures { Difference, max_readings }
+import ../share/survey { Marker, Reading }
 import ./access { Viewer }
 import ./account
 import ./crews
 import ./decisions
-import ./markers { Marker }
+import ./markers
 import ./rows { Note }
 import ./state { State }
-
-// A reading as the page shows it. `from` and `to` are positions in its survey's list of markers.
-pub data Reading {
-  key number: Int,
-  from: Size,
-  to: Size,
-  difference: Difference,
-  note: Text,
-  crew: Text,
-  reporter: Text,
-  reported_at: Moment,
-  is_set_aside: Bool,
-  decisions: List<decisions.Decision>,
-  refusal: Text?,  // why the viewer may not set it aside or put it back
-}
 
 // A survey's readings, in the order that they were reported.
 pub fn listed(

@@ -5,6 +5,7 @@ import ./account
 import ./account_mail
 import ./crews
 import ./decisions
+import ./example
 import ./markers
 import ./people
 import ./readings
@@ -24,6 +25,7 @@ pub fn add(edit router: backend.Router) {
   account.add_routes(edit router)
   crews.add_routes(edit router)
   decisions.add_routes(edit router)
+  example.add_routes(edit router)
   markers.add_routes(edit router)
   people.add_routes(edit router)
   readings.add_routes(edit router)

@@ -1,5 +1,6 @@
 // The rows that the server saves. A form shows the message that follows each `where`.
 import ../share/measures { AllowedError, Difference, Height }
+import ../share/survey { MarkerName, Ruling, SurveyName }
 
 pub type UserName = Text
   where not it.is_blank() and it.char_count() <= 100, "Enter a name of up to 100 characters."
@@ -10,9 +11,6 @@ pub type CrewName = Text
 // A crew that's disbanded is kept, since its readings still bear its name.
 pub data Crew { name: CrewName, is_disbanded: Bool = false }
 
-pub type SurveyName = Text
-  where not it.is_blank() and it.char_count() <= 80, "Enter a name of up to 80 characters."
-
 pub data Survey {
   name: SurveyName,
   known_marker_id: Text,
@@ -20,10 +18,6 @@ pub data Survey {
   allowed_error: AllowedError,
   is_closed: Bool = false,
 }
-
-// It has to fit in a drawing.
-pub type MarkerName = Text
-  where not it.is_blank() and it.char_count() <= 24, "Enter a name of up to 24 characters."
 
 pub data Marker { name: MarkerName }
 
@@ -41,8 +35,6 @@ pub data Reading {
 
 pub type Reason = Text
   where not it.is_blank() and it.char_count() <= 200, "Say why, in up to 200 characters."
-
-pub type Ruling = set_aside | put_back
 
 // `is_by_chief` is what they were then, so it outlasts a change of role.
 pub data Decision { ruling: Ruling, reason: Reason, by_id: Text, is_by_chief: Bool, at: Moment }

@@ -2,37 +2,35 @@
 import calls { Edit }
 import server/backend { Tx, User }
 import ../share/measures { AllowedError, Height }
-import ./access
+import ../share/survey { MarkerName, Setup, Survey, SurveyName, Totals }
+import ./access { Viewer }
 import ./markers
 import ./readings
-import ./rows { MarkerName, SurveyName }
+import ./rows
 import ./state { State }
 
-// What a chief decides about a survey.
-pub data Setup {
-  name: SurveyName,
-  known_marker_id: Text,
-  known_height: Height,
-  allowed_error: AllowedError,
-}
+pub data Summary { key id: Text, name: Text, is_closed: Bool, totals: Totals }
 
-// All that the page shows of a survey. Its markers are in the order that they were listed.
-pub data Survey {
-  key id: Text,
-  setup: Setup,
-  is_closed: Bool,
-  markers: List<markers.Marker>,
-  readings: List<readings.Reading>,
-  may_set_up: Bool,
+// The newest comes first.
+export query list(user: User, db: State) -> List<Summary> {
+  viewer = access.viewer(db, user)
+  access.survey_ids(db, viewer).reversed().map(id => {
+    whole = shown(db, viewer, id)
+    totals = Totals(whole.sheet().findings())
+    Summary { id, name: whole.setup.name, is_closed: whole.is_closed, totals }
+  })
 }
 
 export query get(user: User, db: State, id: Text) -> Survey {
-  viewer = access.viewer(db, user)
+  shown(db, access.viewer(db, user), id)
+}
+
+pub fn shown(db: State, viewer: Viewer, id: Str) -> Survey {
   saved = access.survey(db, viewer, id)
   listed_markers = markers.listed(db, viewer, id)
   Survey {
     id,
-    setup: Setup(saved),
+    setup: setup_of(saved),
     is_closed: saved.is_closed,
     readings: readings.listed(db, viewer, id, listed_markers),
     markers: listed_markers,
@@ -48,10 +46,10 @@ pub data NewSurvey {
 }
 
 // A survey starts with one marker, so it's never without a known height.
-export mutation create(user: User, edit db: State, edit tx: Tx, survey: NewSurvey) -> Text {
+export mutation create(user: User, edit db: State, edit tx: Tx, start: NewSurvey) -> Text {
   access.check_chief(user, "start a survey")
   id = tx.new_id()
-  NewSurvey { name, known_marker, known_height, allowed_error } = survey
+  NewSurvey { name, known_marker, known_height, allowed_error } = start
   known_marker_id = markers.add_one(edit db, edit tx, id, known_marker)
   db.surveys.insert(id, rows.Survey { name, known_marker_id, known_height, allowed_error })
   id
@@ -59,7 +57,7 @@ export mutation create(user: User, edit db: State, edit tx: Tx, survey: NewSurve
 
 export mutation set_up(user: User, edit db: State, id: Text, change: Edit<Setup>) -> Setup {
   access.check_chief(user, "change a survey's setup")
-  setup = change.over(Setup(access.open_survey(db, user, id)))
+  setup = change.over(setup_of(access.open_survey(db, user, id)))
   Setup { name, known_marker_id, known_height, allowed_error } = setup
   _ = markers.find(db, id, known_marker_id)
   db.surveys.put(id, rows.Survey { name, known_marker_id, known_height, allowed_error })
@@ -72,7 +70,7 @@ export mutation set_closed(user: User, edit db: State, id: Text, is_closed: Bool
   db.surveys.put(id, rows.Survey { ..saved, is_closed })
 }
 
-fn Setup.new(saved: rows.Survey) -> Setup {
+fn setup_of(saved: rows.Survey) -> Setup {
   rows.Survey { name, known_marker_id, known_height, allowed_error, .. } = saved
   Setup { name, known_marker_id, known_height, allowed_error }
 }

@@ -10,13 +10,13 @@ with scenarios
 // the allowed error is 5 mm.
 pub fn start_survey(chief: TestClient, names: [Text]) -> Text {
   known_marker = MarkerName.of(names[0]) else panic("that's no name for a marker")
-  survey = NewSurvey { name: "North ramp", known_marker, known_height: 100, allowed_error: 5 }
-  id = chief.send(Server.surveys.create(survey))
+  start = NewSurvey { name: "North ramp", known_marker, known_height: 100, allowed_error: 5 }
+  id = chief.send(Server.surveys.create(start))
   if names.size > 1 { chief.send(Server.markers.add(id, names[1..])) }
   id
 }
 
-pub fn marker(client: TestClient, survey_id: Str, name: Str) -> markers.Marker {
+pub fn marker(client: TestClient, survey_id: Str, name: Str) -> survey.Marker {
   client.send(Server.surveys.get(survey_id)).markers.first_where(it => it.name == name)
     else panic("{name} isn't listed")
 }

@@ -1,0 +1,90 @@
+// A survey as the server sends it to the page. Both work out its findings from this.
+import ./findings { Findings, Sheet }
+import ./measures { AllowedError, Difference, Height }
+import ./network { Measurement }
+
+pub type SurveyName = Text
+  where not it.is_blank() and it.char_count() <= 80, "Enter a name of up to 80 characters."
+
+// It has to fit in a drawing.
+pub type MarkerName = Text
+  where not it.is_blank() and it.char_count() <= 24, "Enter a name of up to 24 characters."
+
+// What a chief decides about a survey.
+pub data Setup {
+  name: SurveyName,
+  known_marker_id: Text,
+  known_height: Height,
+  allowed_error: AllowedError,
+}
+
+pub data Marker { key id: Text, name: MarkerName }
+
+pub type Ruling = set_aside | put_back
+pub data Decision { ruling: Ruling, reason: Text, by: Text, at: Moment }
+
+// `from` and `to` are positions in the survey's list of markers.
+pub data Reading {
+  key number: Int,
+  from: Size,
+  to: Size,
+  difference: Difference,
+  note: Text,
+  crew: Text,
+  reporter: Text,
+  reported_at: Moment,
+  is_set_aside: Bool,
+  decisions: List<Decision>,
+  refusal: Text?,  // why the viewer may not set it aside or put it back
+}
+
+// Markers are in the order that they were listed, and readings in the order they were reported.
+pub data Survey {
+  key id: Text,
+  setup: Setup,
+  is_closed: Bool,
+  markers: List<Marker>,
+  readings: List<Reading>,
+  may_set_up: Bool,
+}
+
+pub fn Survey.position_of(self, marker_id: Str) -> Size? {
+  @markers.find_where(marker => marker.id == marker_id)
+}
+
+pub fn Survey.sheet(self) -> Sheet {
+  Sheet {
+    marker_count: @markers.size,
+    known_marker: @position_of(@setup.known_marker_id) else panic("it's never removed"),
+    known_height: @setup.known_height.units,
+    allowed_error: @setup.allowed_error,
+    readings: @readings.map(Reading.measurement),
+  }
+}
+
+fn Reading.measurement(self) -> Measurement {
+  Measurement { from: @from, to: @to, difference: @difference, is_set_aside: @is_set_aside }
+}
+
+// The figures that say how a survey stands.
+pub data Totals {
+  markers: Int,
+  heights: Int,
+  readings: Int,
+  set_aside: Int,
+  loops: Int,
+  failed_loops: Int,
+  suspects: Int,
+}
+
+pub fn Totals.new(found: Findings) -> Totals {
+  Totals {
+    markers: found.heights.size,
+    heights: found.heights.count(height => height is not none),
+    readings: found.standings.size,
+    set_aside: found.standings.count(standing => standing is :set_aside),
+    loops: found.loops.size,
+    failed_loops: found.loops.count(it => not it.passes),
+    suspects: found.standings.count(standing => standing is :suspect),
+  }
+}

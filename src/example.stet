@@ -1,0 +1,74 @@
+// A made-up survey, which a chief can load to see how the app works.
+import server/backend { Tx, User }
+import ../share/measures { Difference }
+import ./access
+import ./markers
+import ./readings { Report }
+import ./rows { CrewName, Note }
+import ./state { State }
+
+const marker_names: List<Text> = [
+  "Portal", "Collar", "Ramp 1", "Ramp 2", "Ramp 3", "Ramp 4", "1 East", "1 Cross", "Shaft 1",
+  "2 East", "2 Cross", "Shaft 2", "Stope", "Sump", "North 1", "North 2", "North 3",
+]
+
+const crew_names: List<CrewName> = ["Example crew A", "Example crew B", "Example crew C"]
+
+// Each has the crew's position in `crew_names`, the two markers, the difference and a note. The
+// eighth should be -8435, and has two digits swapped.
+const field_book: List<(Size, Text, Text, Difference, Note)> = [
+  (0, "Portal", "Ramp 1", -7230, ""),
+  (0, "Ramp 1", "Ramp 2", -8275, ""),
+  (0, "Ramp 2", "1 East", 57, ""),
+  (0, "1 East", "1 Cross", 113, ""),
+  (0, "1 Cross", "Shaft 1", 49, ""),
+  (1, "Portal", "Collar", 736, "Surface run"),
+  (1, "Collar", "Shaft 1", -16025, "Steel tape down the shaft"),
+  (2, "Ramp 2", "Ramp 3", -8345, "Poor light, loader passing"),
+  (2, "Ramp 3", "Ramp 4", -8422, ""),
+  (2, "Ramp 4", "2 East", 117, ""),
+  (2, "2 East", "2 Cross", 66, ""),
+  (2, "2 Cross", "Shaft 2", 62, ""),
+  (1, "Shaft 1", "Shaft 2", -16829, "Steel tape down the shaft"),
+  (0, "Ramp 4", "Ramp 3", 8424, "Back run"),
+  (1, "1 East", "2 East", -16795, "Down the vent raise"),
+  (0, "Ramp 4", "Stope", 2310, ""),
+  (0, "Stope", "2 Cross", -2129, ""),
+  (2, "Shaft 2", "Sump", -2773, "Standing water"),
+  (1, "North 1", "North 2", 184, "New drift, not tied in yet"),
+]
+
+// Returns the survey's id.
+export mutation load(user: User, edit db: State, edit tx: Tx) -> Text {
+  access.check_chief(user, "load the example")
+  id = tx.new_id()
+  var marker_ids = Map<Text, Text>()
+  for name in marker_names {
+    marker_ids[name] = markers.add_one(edit db, edit tx, id, name)
+  }
+
+  survey = rows.Survey {
+    name: "Example: Heron decline",
+    known_marker_id: marker_ids["Portal"],
+    known_height: 412.350,
+    allowed_error: 8,
+  }
+
+  db.surveys.insert(id, survey)
+
+  // They're disbanded from the start, so that nobody is put in one by mistake.
+  var crew_ids = List<Text>()
+  for name in crew_names {
+    crew_id = tx.new_id()
+    db.crews.insert(crew_id, rows.Crew { name, is_disbanded: true })
+    crew_ids.push(crew_id)
+  }
+
+  for (crew, from, to, difference, note) in field_book {
+    (from_id, to_id) = (marker_ids[from], marker_ids[to])
+    report = Report { crew_id: crew_ids[crew], from_id, to_id, difference, note }
+    _ = readings.record(edit db, tx, id, report)
+  }
+
+  id
+}
