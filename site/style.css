@@ -18,3 +18,4 @@ fieldset[name=code] { display: contents }
 .field { display: grid; gap: .25rem; align-content: start }
 .form-dialog { width: 32rem }
 .form-dialog > h2 { margin-bottom: 1rem }
+.pair { display: grid; gap: 1rem; grid-template-columns: repeat(auto-fit, minmax(9rem, 1fr)) }

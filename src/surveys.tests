@@ -1,8 +1,11 @@
 import calls { Seen }
-import server/scenarios { TestClient }
-import ./account { signed_in }
-import ./crews { surveyor }
+import test_tabs { css }
+import server/scenarios { TestClient, becomes_true }
+import ./account { joined, signed_in }
+import ./crews { crew_named, surveyor }
+import ./example
 import ./main { play }
+import ./people { id_of }
 
 with scenarios
 
@@ -104,5 +107,46 @@ test "a closed survey's setup can't change until it's reopened" {
       and e.message == "North ramp is closed. A chief surveyor can reopen it."
     chief.send(Server.surveys.set_closed(id, false))
     chief.send(Server.markers.add(id, ["A"]))
+  })
+}
+
+// ## Through the page
+
+test "a chief starts a survey, and is told of a height that's finer than a millimeter"
+    with test_tabs {
+  play(() => {
+    chief = signed_in("chief")
+    tab = chief.open_tab("/")
+    expect tab.is_visible("No surveys yet")
+    tab.click("New survey")
+    tab.type("Name", "North ramp")
+    tab.type("Known marker", "BM 1")
+    tab.type("Known height (m)", "-12.3456")
+    tab.type("Allowed error (mm)", "6")
+    tab.click("Start survey")
+    expect tab.count(css(".field-error")) == 1
+    tab.type("Known height (m)", "-12.34")
+    tab.click("Start survey")
+
+    saved = chief.send(Server.surveys.get(chief.send(Server.surveys.list())[0].id))
+    expect saved.setup.known_height.units == -12_340 and saved.setup.allowed_error == 6
+    expect tab.address() == "/surveys/{saved.id}/markers"
+  })
+}
+
+test "a newcomer sees each survey's figures as soon as they're put in a crew" with test_tabs {
+  play(() => {
+    chief = signed_in("chief")
+    _ = chief.send(Server.example.load())
+    chief.send(Server.surveys.set_closed(start_survey(chief, ["BM", "A"]), true))
+    tab = joined("ann").open_tab("/")
+    expect tab.is_visible("You're not in a crew yet")
+
+    chief.send(Server.crews.assign(id_of(chief, "ann"), crew_named(chief, "Day shift")))
+    expect becomes_true(15s, () => tab.count(css(".survey-card")) == 2)
+    expect tab.texts(css(".status")) == ["2 of 5 loops fail", "No loops to check yet"]
+    expect tab.texts(css("dd")) == ["14 of 17", "19", "4", "1 of 2", "0", "0"]
+    expect tab.texts(css(".closed-surveys h3")) == ["North ramp"]
+    expect not tab.is_visible("New survey")
   })
 }
