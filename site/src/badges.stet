@@ -1,0 +1,21 @@
+// The words and colors for how far a reading or a height can be trusted.
+import ../../share/findings { Footing }
+
+pub table footing_label(footing: Footing) -> Str {
+  :known     => "Known"
+  :checked   => "Checked"
+  :unchecked => "Unchecked"
+  :doubtful  => "In doubt"
+  :no_height => "Not connected"
+}
+
+table footing_tone(footing: Footing) -> Literal {
+  :known                   => "primary"
+  :checked                 => "success"
+  :doubtful                => "warning"
+  :unchecked or :no_height => "neutral"
+}
+
+pub view FootingBadge(footing: Footing) {
+  <span class="badge {footing_tone(footing)}">{footing_label(footing)}</span>
+}

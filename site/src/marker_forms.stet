@@ -1,0 +1,72 @@
+// A chief's controls for the list of markers.
+import calls
+import editing { Draft }
+import icons { Icon }
+import widgets/combobox { MultiSelect }
+import widgets/menus
+import ../../share/survey { Marker }
+import ../../src/markers
+import ./forms { Field, FormDialog }
+
+pub view AddMarkersForm(survey_id: Str) {
+  var names = List<combobox.Option>()
+
+  <form
+    class="card add-markers"
+    on.submit={
+      await Server.markers.add(survey_id, form)
+      @names = []
+    }
+  >
+    <div class="field">
+      <label for="new-markers">"New markers"</label>
+      <MultiSelect
+        id="new-markers"
+        name="names"
+        placeholder="Type or paste names, with commas between"
+        allows_custom={true}
+        options={[]}
+        chosen={@names}
+        on.change={@names = value}
+      />
+    </div>
+    <button>"Add markers"</button>
+  </form>
+}
+
+// A marker is spare if it has no readings and isn't the known one.
+pub view MarkerMenu(survey_id: Str, marker: Marker, is_spare: Bool) {
+  live decision = calls.deciding_on(marker)
+  var is_renaming = false
+
+  <menus.Menu class="ghost icon small" aria-label="Change {marker.name}">
+    view label() { <Icon name={icons.ellipsis}/> }
+    <menus.MenuItem on.click={@is_renaming = true}>"Rename"</menus.MenuItem>
+    if is_spare {
+      <menus.MenuItem on.click={await Server.markers.remove(survey_id, @decision.seen)}>
+        "Remove"
+      </menus.MenuItem>
+    }
+  </menus.Menu>
+  if @is_renaming {
+    <RenameDialog survey_id={survey_id} marker={marker} on.close={@is_renaming = false}/>
+  }
+}
+
+view RenameDialog(survey_id: Str, marker: Marker, on.close) {
+  var draft = Draft.of(marker.name)
+
+  <FormDialog title="Rename {marker.name}" on.close={on.close()}>
+    <form
+      edits={edit @draft}
+      key={marker.id}
+      on.submit={
+        await Server.markers.rename(survey_id, marker.id, form)
+        on.close()
+      }
+    >
+      <Field label="Name" hint="Its readings stay with it." value={edit @draft} required autofocus/>
+      <forms.Buttons submit="Save" on.cancel={on.close()}/>
+    </form>
+  </FormDialog>
+}

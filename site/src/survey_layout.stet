@@ -1,0 +1,36 @@
+// Goes around the screens of one survey.
+import icons { Icon }
+import router
+import ../../share/figures
+import ../../src/surveys
+import ./layout { Shell }
+
+pub view SurveyLayout(id: Text, children: view()) at "/surveys/{id}" in Shell {
+  live survey = await Server.surveys.get(id)
+  live sheet = @survey.sheet()
+  live section = router.segments().get(2) else ""
+
+  <main class="flow survey">
+    <header>
+      <hgroup>
+        <h1>
+          {@survey.setup.name}
+          if @survey.is_closed {
+            <span class="badge"><Icon name={icons.lock}/>"Closed"</span>
+          }
+        </h1>
+        <p>
+          "{@survey.markers[@sheet.known_marker].name} is fixed at "
+          "{figures.meters(@sheet.known_height)} m. "
+          "A loop may be out by {@sheet.allowed_error.with_commas()} mm."
+        </p>
+      </hgroup>
+    </header>
+    <nav class="sections" aria-label="Survey">
+      <a href="/surveys/{id}/markers" aria-current={if @section == "markers" { "page" }}>
+        "Markers"
+      </a>
+    </nav>
+    children()
+  </main>
+}

@@ -1,0 +1,52 @@
+import test_tabs { BrowserTab, css }
+import server/scenarios
+import ./main { play }
+import ./readings { open_mine }
+
+with scenarios, test_tabs
+
+// The cells of a table's column, which counts from 1.
+pub fn cells(tab: BrowserTab, column: Int) -> List<Text> {
+  tab.texts(css("tbody td:nth-child({column})"))
+}
+
+test "each marker's height is shown in meters, and one that isn't connected has none" {
+  play(() => {
+    mine = open_mine(["BM", "A", "B", "C", "D", "E"])
+    mine.ann_reports("BM", "A", 1205)
+    mine.bo_reports("A", "BM", -1200)
+    mine.ann_reports("B", "A", 101_300)
+    mine.ann_reports("BM", "C", 40)
+    mine.bo_reports("BM", "C", 46)
+    mine.bo_reports("D", "E", 9)
+    tab = mine.ann.open_tab("/surveys/{mine.id}/markers")
+    expect tab.texts(css("hgroup p")) == ["BM is fixed at 100.000 m. A loop may be out by 5 mm."]
+    expect cells(tab, 1) == ["BM", "A", "B", "C", "D", "E"]
+    expect cells(tab, 2) == ["100.000", "101.205", "−0.095", "100.040", "—", "—"]
+    expect cells(tab, 4)
+      == ["Known", "Checked", "Unchecked", "In doubt", "Not connected", "Not connected"]
+    expect cells(tab, 5) == ["4", "3", "1", "2", "1", "1"]
+    expect not tab.is_visible("Add markers") and not tab.is_visible("Change A")
+  })
+}
+
+test "a chief adds, renames and removes markers" {
+  play(() => {
+    mine = open_mine(["BM"])
+    tab = mine.chief.open_tab("/surveys/{mine.id}/markers")
+    tab.type("New markers", "Ramp 1, Rmap 2, Spare")
+    tab.click("Add markers")
+    expect cells(tab, 1) == ["BM", "Ramp 1", "Rmap 2", "Spare"]
+
+    tab.click("Change Rmap 2")
+    tab.click("Rename")
+    tab.type("Name", "ramp 1")
+    tab.click("Save")
+    expect tab.is_visible("There's already a marker called Ramp 1.")
+    tab.type("Name", "Ramp 2")
+    tab.click("Save")
+    tab.click("Change Spare")
+    tab.click("Remove")
+    expect cells(tab, 1) == ["BM", "Ramp 1", "Ramp 2"]
+  })
+}
