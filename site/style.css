@@ -19,3 +19,4 @@ fieldset[name=code] { display: contents }
 .form-dialog { width: 32rem }
 .form-dialog > h2 { margin-bottom: 1rem }
 .pair { display: grid; gap: 1rem; grid-template-columns: repeat(auto-fit, minmax(9rem, 1fr)) }
+.struck { color: var(--muted-foreground); text-decoration: line-through }

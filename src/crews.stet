@@ -65,7 +65,7 @@ pub fn working_crew(db: State, id: Str) -> rows.Crew {
   crew
 }
 
-fn working_crews(db: State) -> List<(Text, rows.Crew)> {
+pub fn working_crews(db: State) -> List<(Text, rows.Crew)> {
   db.crews.all().to_list().filter(((_, crew)) => not crew.is_disbanded)
 }
 

@@ -45,6 +45,17 @@ pub fn listed(
   })
 }
 
+pub data CrewChoice { key id: Text, name: Text }
+
+// The user's own crew comes first.
+export query crews_to_report_for(user: User, db: State) -> List<CrewChoice> {
+  viewer = access.viewer(db, user)
+  crews.working_crews(db)
+    .filter(((id, _)) => viewer.may_report_for(id))
+    .map(((id, crew)) => CrewChoice { id, name: crew.name })
+    .sorted_by(crew => viewer.crew_id != crew.id)
+}
+
 // The crew is named even by a surveyor, who may have been moved since their form was drawn.
 pub data Report {
   crew_id: Text,

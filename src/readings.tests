@@ -1,9 +1,11 @@
 import calls { Seen }
 import tasks
-import server/scenarios { TestClient, kill, start }
+import test_tabs { BrowserTab, css }
+import server/scenarios { TestClient, kill, start, wait }
 import ./account { joined, signed_in }
 import ./crews { crew_named, surveyor }
 import ./main { play }
+import ./markers { cells }
 import ./people { id_of }
 import ./surveys { marker, start_survey }
 
@@ -130,5 +132,107 @@ test "a reading is saved once, even if the server crashes and it's sent again" {
     start([])
     expect same_call.send(reporting) == 1
     expect mine.record() == ["1: 0>1 1200, Day shift, ann"]
+  })
+}
+
+// ## Through the page
+
+fn fill_in(tab: BrowserTab, from: Str, to: Str, difference: Str) {
+  tab.type("From", from)
+  tab.type("To", to)
+  tab.type("Difference (mm)", difference)
+}
+
+fn open_form(client: TestClient, survey_id: Str) -> BrowserTab {
+  tab = client.open_tab("/surveys/{survey_id}/readings")
+  tab.click("Report a reading")
+  tab
+}
+
+test "a crew reports a run, and is told how each reading fits" with test_tabs {
+  play(() => {
+    mine = open_mine()
+    tab = open_form(mine.ann, mine.id)
+    expect tab.texts(css("dialog option")) == ["Day shift"]
+    fill_in(tab, "BM", "A", "-1250")
+    expect tab.is_visible("A is 1.250 m below BM.")
+    tab.click("Save reading")
+    expect tab.is_visible("Reading 1 is saved. It extends the network, and no loop checks it yet.")
+    expect (tab.value("From"), tab.value("To"), tab.value("Difference (mm)")) == ("A", "", "")
+
+    tab.type("To", "BM")
+    tab.type("Difference (mm)", "+1,256")
+    expect tab.is_visible("BM is 1.256 m above A.")
+    tab.click("Save reading")
+    expect tab.is_visible("Reading 2 is saved. Its loop fails, at +6 mm.")
+    fill_in(tab, "A", "BM", "1245")
+    tab.click("Save reading")
+    expect tab.is_visible("Reading 3 is saved. Its loop closes, at −5 mm.")
+
+    tab.click("Done")
+    expect cells(tab, 1) == ["#3", "#2", "#1"]
+    expect cells(tab, 2) == ["A", "A", "BM"] and cells(tab, 3) == ["BM", "BM", "A"]
+    expect cells(tab, 4) == ["+1,245", "+1,256", "−1,250"]
+    expect cells(tab, 5) == ["Checked", "Suspect", "Checked"]
+    expect cells(tab, 6) == ["Close a loop", "Close a loop", "Connect"]
+  })
+}
+
+test "a difference in meters, or a marker that isn't listed, is refused at its field"
+    with test_tabs {
+  play(() => {
+    mine = open_mine()
+    tab = open_form(mine.ann, mine.id)
+    (to, difference) = each(
+      ("A", "1.250"),
+      ("A", "1,25"),
+      ("A", "1.000"),
+      ("A", "10000001"),
+      ("Z", "5"),
+      ("BM", "0"),
+    )
+    fill_in(tab, "BM", to, difference)
+    tab.click("Save reading")
+    expect tab.count(css(".field .field-error")) == 1 and mine.record().is_empty()
+    expect tab.value("Difference (mm)") == difference
+  })
+}
+
+test "a chief enters a crew's field book, and the crew stays chosen" with test_tabs {
+  play(() => {
+    mine = open_mine()
+    tab = open_form(mine.chief, mine.id)
+    tab.type(css("dialog select"), "Night shift")
+    for (from, to) in [("BM", "A"), ("A", "B")] {
+      fill_in(tab, from, to, "7")
+      tab.click("Save reading")
+    }
+
+    expect mine.readings().map(reading => reading.crew) == ["Night shift", "Night shift"]
+  })
+}
+
+test "a reading is saved once, whatever the network does" with test_tabs {
+  play(() => {
+    mine = open_mine()
+    tab = open_form(mine.ann, mine.id)
+    fill_in(tab, "BM", "A", "7")
+    tab.set_network(each(:lost_request(1), :lost_reply(1), :repeat(5s)))
+    tab.click("Save reading")
+    wait(45s)
+    expect mine.record() == ["1: 0>1 7, Day shift, ann"] and tab.value("From") == "A"
+  })
+}
+
+test "a reading that's being typed isn't lost if the survey is closed meanwhile" with test_tabs {
+  play(() => {
+    mine = open_mine()
+    tab = open_form(mine.ann, mine.id)
+    fill_in(tab, "BM", "A", "7")
+    mine.chief.send(Server.surveys.set_closed(mine.id, true))
+    wait(15s)
+    tab.click("Save reading")
+    expect tab.is_visible("North ramp is closed. A chief surveyor can reopen it.")
+    expect tab.value("Difference (mm)") == "7"
   })
 }

@@ -5,6 +5,7 @@ import ./layout { Narrow }
 import ./account_screen
 import ./markers_screen
 import ./people_screen
+import ./readings_screen
 import ./reset_screens
 import ./sign_in { SignInForm }
 import ./surveys_screen

@@ -1,5 +1,5 @@
 // The words and colors for how far a reading or a height can be trusted.
-import ../../share/findings { Footing }
+import ../../share/findings { Footing, Standing }
 
 pub table footing_label(footing: Footing) -> Str {
   :known     => "Known"
@@ -18,4 +18,17 @@ table footing_tone(footing: Footing) -> Literal {
 
 pub view FootingBadge(footing: Footing) {
   <span class="badge {footing_tone(footing)}">{footing_label(footing)}</span>
+}
+
+pub table standing_label(standing: Standing) -> Str {
+  :suspect   => "Suspect"
+  :checked   => "Checked"
+  :unchecked => "Unchecked"
+  :set_aside => "Set aside"
+}
+
+pub view StandingBadge(standing: Standing) {
+  <span class="badge" class.danger={standing is :suspect} class.success={standing is :checked}>
+    {standing_label(standing)}
+  </span>
 }

@@ -4,6 +4,7 @@ import router
 import ../../share/figures
 import ../../src/surveys
 import ./layout { Shell }
+import ./report_dialog { ReportButton }
 
 pub view SurveyLayout(id: Text, children: view()) at "/surveys/{id}" in Shell {
   live survey = await Server.surveys.get(id)
@@ -25,8 +26,14 @@ pub view SurveyLayout(id: Text, children: view()) at "/surveys/{id}" in Shell {
           "A loop may be out by {@sheet.allowed_error.with_commas()} mm."
         </p>
       </hgroup>
+      <ReportButton class="primary" survey={@survey}>
+        <Icon name={icons.ruler}/>"Report a reading"
+      </ReportButton>
     </header>
     <nav class="sections" aria-label="Survey">
+      <a href="/surveys/{id}/readings" aria-current={if @section == "readings" { "page" }}>
+        "Readings"
+      </a>
       <a href="/surveys/{id}/markers" aria-current={if @section == "markers" { "page" }}>
         "Markers"
       </a>

@@ -1,0 +1,134 @@
+// Where a crew reports readings. The dialog stays open, and each reading starts where the last one
+// ended, as it does in the field.
+import ../../share/figures
+import ../../share/measures { Difference }
+import ../../share/survey { Marker, Survey }
+import ../../src/readings { CrewChoice, Report }
+import ./forms { Field, FormDialog }
+import ./marker_select { MarkerSelect }
+
+// `from` and `to` fill in the first reading's markers.
+pub view ReportButton(
+  survey: Survey,
+  from: Marker? = none,
+  to: Marker? = none,
+  children: view(),
+  ...button,
+) {
+  live crews = Server.readings.crews_to_report_for()
+  var is_open = false
+
+  // If the survey is closed while the dialog is open, that stays, with what has been typed.
+  if not survey.is_closed { <button on.click={@is_open = true} ...>children()</button> }
+  if @is_open and @crews is some(crews) {
+    <FormDialog title="Report a reading" on.close={@is_open = false}>
+      if crews.is_empty() {
+        <p>"A reading belongs to a crew, and there isn't one yet."</p>
+        <footer>
+          <button on.click={@is_open = false}>"Cancel"</button>
+          <a class="button primary" href="/people">"Form a crew"</a>
+        </footer>
+      } else {
+        <ReportForm survey={survey} crews={crews} from={from} to={to} on.close={@is_open = false}/>
+      }
+    </FormDialog>
+  }
+}
+
+view ReportForm(survey: Survey, crews: [CrewChoice], from: Marker?, to: Marker?, on.close) {
+  var first_from = from
+  var first_to = to
+  var crew_id = crews[0].id
+  var from_name = from?.name else ""
+  var to_name = to?.name else ""
+  var typed_difference = ""
+  var last_saved: Int? = none
+
+  fn save(report: Report) {
+    @last_saved = await Server.readings.report(survey.id, report)
+    @first_from = survey.markers.first_where(marker => marker.id == report.to_id)
+    @first_to = none
+    (@from_name, @to_name, @typed_difference) = (@first_from?.name else "", "", "")
+    @crew_id = report.crew_id
+  }
+
+  <form
+    on.submit={
+      await save(form)
+      form.reset()
+      Window.focus("report-to")
+    }
+  >
+    if @last_saved is some(number) { <Outcome survey={survey} number={number}/> }
+    <div class="pair">
+      <MarkerSelect
+        label="From"
+        name="from_id"
+        markers={survey.markers}
+        initial={@first_from}
+        on.choose={@from_name = value}
+      />
+      <MarkerSelect
+        label="To"
+        name="to_id"
+        id="report-to"
+        markers={survey.markers}
+        initial={@first_to}
+        on.choose={@to_name = value}
+      />
+    </div>
+    <Field
+      label="Difference (mm)"
+      hint={read_back(@from_name, @to_name, @typed_difference)}
+      name="difference"
+      required
+      autocomplete="off"
+      on.input={@typed_difference = value}
+    />
+    <Field label="Note" name="note" placeholder="Optional" autocomplete="off"/>
+    <label>
+      "Crew"
+      <select name="crew_id" value={@crew_id}>
+        for crew in crews { <option value={crew.id}>{crew.name}</option> }
+      </select>
+    </label>
+    <forms.Buttons
+      submit="Save reading"
+      cancel={if @last_saved is none { "Cancel" } else { "Done" }}
+      on.cancel={on.close()}
+    />
+  </form>
+}
+
+// Says in words what the sign means, since the wrong one is the commonest slip.
+fn read_back(from: Str, to: Str, typed: Str) -> Text {
+  number = figures.read_signed(typed) else return how_to_sign
+  difference = Difference.of(number) else return how_to_sign
+  if from.is_empty() or to.is_empty() { return how_to_sign }
+  if difference == 0 { return "{to} is level with {from}." }
+  side = if difference > 0 { "above" } else { "below" }
+  "{to} is {figures.meters(difference.abs())} m {side} {from}."
+}
+
+const how_to_sign = "Whole millimeters. Put a minus before a fall, as in -1250."
+
+// What the reading that was just saved has done to the survey.
+view Outcome(survey: Survey, number: Int) {
+  live found = survey.sheet().findings()
+  live its_loop = @found.loops.first_where(it => it.closing + 1 == number)
+
+  <p
+    role="status"
+    class="alert"
+    class.success={@its_loop?.passes == true}
+    class.danger={@its_loop?.passes == false}
+  >
+    "Reading {number} is saved. "
+    if @its_loop is some(closed) {
+      verdict = if closed.passes { "closes" } else { "fails" }
+      "Its loop {verdict}, at {figures.signed(closed.misclosure)} mm."
+    } else if @found.is_connecting.get(number - 1) == true {
+      "It extends the network, and no loop checks it yet."
+    }
+  </p>
+}
