@@ -1,0 +1,17 @@
+// Points in a drawing.
+
+pub data Point { x: F64, y: F64 }
+
+pub fn Point.plus(self, other: Point) -> Point { Point { x: @x + other.x, y: @y + other.y } }
+pub fn Point.minus(self, other: Point) -> Point { Point { x: @x - other.x, y: @y - other.y } }
+pub fn Point.times(self, factor: F64) -> Point { Point { x: @x * factor, y: @y * factor } }
+pub fn Point.length(self) -> F64 { (@x * @x + @y * @y).sqrt() }
+pub fn Point.halfway_to(self, other: Point) -> Point { @plus(other).times(0.5) }
+
+// Turns it about the origin. The angle is in radians, and clockwise on the screen.
+pub fn Point.turned(self, angle: F64) -> Point {
+  Point { x: @x * angle.cos() - @y * angle.sin(), y: @x * angle.sin() + @y * angle.cos() }
+}
+
+// As it's written in an SVG path.
+pub fn Point.text(self) -> Text { "{@x.to_fixed(1)} {@y.to_fixed(1)}" }
