@@ -134,3 +134,8 @@ pub fn Findings.suspects(self) -> List<Size> {
     .filter(i => @standings[i] is :suspect)
     .sorted_by(i => -Int(@tallies[i].failed))
 }
+
+// Whether a suspect is in more than one failed loop, which makes it the likelier culprit.
+pub fn Findings.is_shared_suspect(self, reading: Size) -> Bool {
+  @standings[reading] is :suspect and @tallies[reading].failed > 1
+}

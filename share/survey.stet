@@ -52,6 +52,10 @@ pub fn Survey.position_of(self, marker_id: Str) -> Size? {
   @markers.find_where(marker => marker.id == marker_id)
 }
 
+pub fn Survey.course(self, reading: Reading) -> Text {
+  "{@markers[reading.from].name} → {@markers[reading.to].name}"
+}
+
 pub fn Survey.sheet(self) -> Sheet {
   Sheet {
     marker_count: @markers.size,

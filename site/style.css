@@ -20,3 +20,15 @@ fieldset[name=code] { display: contents }
 .form-dialog > h2 { margin-bottom: 1rem }
 .pair { display: grid; gap: 1rem; grid-template-columns: repeat(auto-fit, minmax(9rem, 1fr)) }
 .struck { color: var(--muted-foreground); text-decoration: line-through }
+
+/* A row of small figures, each under its name. */
+.figures { display: flex; flex-wrap: wrap; justify-content: space-between; gap: .5rem 1rem; margin: 0 }
+.figures dt { font-size: .8125rem; color: var(--muted-foreground) }
+.figures dd { margin: 0; font-size: 1.0625rem; font-weight: 600; font-variant-numeric: tabular-nums }
+
+/* A list whose rows each have a title and a line under it, and then a badge or a figure. */
+.rows { margin: 0; padding: 0; list-style: none; border: 1px solid var(--border); border-radius: var(--radius); background: var(--card) }
+.rows > li { position: relative; display: flex; justify-content: space-between; align-items: center; gap: .75rem; margin: 0; padding: .5rem .75rem }
+.rows > li + li { border-top: 1px solid var(--border) }
+.rows > li > :last-child:not(:first-child) { flex: none }
+.rows small { display: block; color: var(--muted-foreground) }

@@ -1,3 +1,4 @@
+import test_tabs { css }
 import server/scenarios
 import ../share/survey { Totals }
 import ./account { signed_in }
@@ -28,5 +29,33 @@ test "the example has one blunder, which both of its failed loops share" with sc
         suspects: 4,
       },
     ]
+  })
+}
+
+// ## Through the page
+
+test "the overview draws the failed loops, and highlights the suspects" with scenarios, test_tabs {
+  play(() => {
+    tab = signed_in("chief").open_tab("/")
+    tab.click("Load the example")
+    expect tab.texts(css(".verdict h2")) == ["2 of 5 loops fail"]
+    expect tab.texts(css(".figures dd")) == ["14 of 17", "19", "2", "0"]
+    expect tab.texts(css(".suspects strong")) == [
+      "#8 Ramp 2 → Ramp 3",
+      "#12 2 Cross → Shaft 2",
+      "#13 Shaft 1 → Shaft 2",
+      "#15 1 East → 2 East",
+    ]
+    expect tab.texts(css(".suspects .badge")) == ["2 loops", "1 loop", "1 loop", "1 loop"]
+
+    expect tab.count(css(".drawing .failed-loop")) == 2
+    expect tab.texts(css(".drawing .suspect text")) == ["8", "12", "13", "15"]
+    expect tab.texts(css(".drawing .shared text")) == ["8"]
+    expect tab.texts(css(".drawing .reading.unchecked text")) == ["18", "19"]
+    expect tab.texts(css(".drawing .known text")) == ["Portal", "412.350"]
+    expect tab.texts(css(".drawing .height"))[..5]
+      == ["412.350", "413.086", "405.120", "396.845", "388.500"]
+    expect tab.texts(css(".drawing .no_height .name")) == ["North 1", "North 2"]
+    expect tab.is_visible("No readings yet: North 3")
   })
 }

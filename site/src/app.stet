@@ -4,6 +4,7 @@ import site
 import ./layout { Narrow }
 import ./account_screen
 import ./markers_screen
+import ./overview_screen
 import ./people_screen
 import ./readings_screen
 import ./reset_screens

@@ -31,6 +31,9 @@ pub view SurveyLayout(id: Text, children: view()) at "/surveys/{id}" in Shell {
       </ReportButton>
     </header>
     <nav class="sections" aria-label="Survey">
+      <a href="/surveys/{id}" aria-current={if @section == "" { "page" }}>
+        "Network"
+      </a>
       <a href="/surveys/{id}/readings" aria-current={if @section == "readings" { "page" }}>
         "Readings"
       </a>

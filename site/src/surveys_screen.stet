@@ -80,7 +80,7 @@ view Cards(summaries: [Summary]) {
       <a class="card survey-card" href="/surveys/{summary.id}" aria-label={summary.name}>
         <h3>{summary.name}</h3>
         <p class="status {Verdict(totals).tone()}">{verdict.headline(totals)}</p>
-        <dl>
+        <dl class="figures">
           <div><dt>"Heights"</dt><dd>"{totals.heights} of {totals.markers}"</dd></div>
           <div><dt>"Readings"</dt><dd>{totals.readings.with_commas()}</dd></div>
           <div><dt>"Suspects"</dt><dd>{totals.suspects.with_commas()}</dd></div>

@@ -1,0 +1,64 @@
+// The shapes that a survey's network is drawn with, in pixels.
+import ../../share/loops { Loop }
+import ./geometry { Point }
+import ./placing
+
+// A reading's line, which bends toward `control`.
+pub data Curve { start: Point, control: Point, end: Point }
+
+// The drawing is centered on the origin. It has a point for each marker that a reading names, and a
+// curve for each reading.
+pub data Chart { width: F64, height: F64, points: Map<Size, Point>, curves: List<Curve> }
+
+const link_length = 132.0
+const margin = Point { x: 84.0, y: 44.0 }
+
+// `links` has the two markers of each reading. An upright chart is tall, to suit a phone.
+pub fn Chart.new(links: [(Size, Size)], is_upright: Bool) -> Chart {
+  measured = Set.of(links.flat_map(((from, to)) => [from, to])).keys().sorted()
+  slots = Map.of(List.filled_by(measured.size, slot => Size(slot)), slot => (measured[slot], slot))
+  placed = placing.place(measured.size, links.map(((from, to)) => (slots[from], slots[to])))
+    .map(it => if is_upright { Point { x: it.y, y: it.x } } else { it })
+    .map(it => it.times(link_length))
+
+  (xs, ys) = (placed.map(it => it.x), placed.map(it => it.y))
+  low = Point { x: xs.min() else 0.0, y: ys.min() else 0.0 }.minus(margin)
+  high = Point { x: xs.max() else 0.0, y: ys.max() else 0.0 }.plus(margin)
+  points = Map.of(measured, marker => (marker, placed[slots[marker]].minus(low.halfway_to(high))))
+
+  // With a least size, a survey of two markers isn't blown up to fill the screen.
+  least = if is_upright { Point { x: 380.0, y: 300.0 } } else { Point { x: 780.0, y: 440.0 } }
+  size = high.minus(low)
+  curves = curves_for(links, points)
+  Chart { width: max(size.x, least.x), height: max(size.y, least.y), points, curves }
+}
+
+// Readings between the same two markers fan out, so that each can be seen.
+fn curves_for(links: [(Size, Size)], points: Map<Size, Point>) -> List<Curve> {
+  var totals = Map<(Size, Size), Int>(), drawn = Map<(Size, Size), Int>(), curves = List<Curve>()
+  for (from, to) in links { totals.get_or_insert((min(from, to), max(from, to)), 0) += 1 }
+
+  for (from, to) in links {
+    pair = (min(from, to), max(from, to))
+    (total, earlier) = (F64(totals[pair]), F64(drawn.get(pair) else 0))
+    drawn.get_or_insert(pair, 0) += 1
+
+    along = points[pair.1].minus(points[pair.0])
+    sideways = Point { x: -along.y, y: along.x }.times(1.0 / max(along.length(), 1.0))
+    bend = (earlier - (total - 1.0) / 2.0) * min(56.0, 200.0 / total)
+    control = points[from].halfway_to(points[to]).plus(sideways.times(bend))
+    curves.push(Curve { start: points[from], control, end: points[to] })
+  }
+
+  curves
+}
+
+pub fn Curve.path(self) -> Text { "M {@start.text()} Q {@control.text()} {@end.text()}" }
+
+pub fn Curve.middle(self) -> Point { @start.halfway_to(@end).halfway_to(@control) }
+
+// A path round a loop, along the curves of its readings.
+pub fn Chart.outline(self, around: Loop) -> Text {
+  steps = around.legs.map(leg => "Q {@curves[leg.reading].control.text()} {@points[leg.to].text()}")
+  "M {@points[around.legs[0].from].text()} {steps.join(" ")} Z"
+}
