@@ -33,3 +33,6 @@ pub fn check_all(readings: [Measurement], network: Network, allowed_error: Int) 
 }
 
 pub fn Loop.has(self, reading: Size) -> Bool { @legs.any(leg => leg.reading == reading) }
+
+// A loop goes by the number of the reading that closes it, so it keeps that as others come and go.
+pub fn Loop.number(self) -> Int { @closing + 1 }

@@ -27,8 +27,9 @@ fieldset[name=code] { display: contents }
 .figures dd { margin: 0; font-size: 1.0625rem; font-weight: 600; font-variant-numeric: tabular-nums }
 
 /* A list whose rows each have a title and a line under it, and then a badge or a figure. */
-.rows { margin: 0; padding: 0; list-style: none; border: 1px solid var(--border); border-radius: var(--radius); background: var(--card) }
-.rows > li { position: relative; display: flex; justify-content: space-between; align-items: center; gap: .75rem; margin: 0; padding: .5rem .75rem }
+.rows { margin: 0; padding: 0; list-style: none; border: 1px solid var(--border); border-radius: var(--radius); background: var(--card); overflow: auto }
+.rows > li { position: relative; display: flex; align-items: center; gap: .75rem; margin: 0; padding: .5rem .75rem }
 .rows > li + li { border-top: 1px solid var(--border) }
-.rows > li > :last-child:not(:first-child) { flex: none }
+.rows > li > div { flex: 1 }
+.rows > li > span { flex: none }
 .rows small { display: block; color: var(--muted-foreground) }

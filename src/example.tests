@@ -4,6 +4,7 @@ import ../share/survey { Totals }
 import ./account { signed_in }
 import ./crews { surveyor }
 import ./main { play }
+import ./markers { cells }
 import ./surveys
 
 test "the example has one blunder, which both of its failed loops share" with scenarios {
@@ -11,7 +12,7 @@ test "the example has one blunder, which both of its failed loops share" with sc
     chief = signed_in("chief")
     id = chief.send(Server.example.load())
     found = chief.send(Server.surveys.get(id)).sheet().findings()
-    expect found.loops.map(it => (it.closing + 1, it.misclosure))
+    expect found.loops.map(it => (it.number(), it.misclosure))
       == [(7, -3), (13, -88), (14, 2), (15, -88), (17, -2)]
     expect found.suspects().map(reading => reading + 1) == [8, 12, 13, 15]
     expect chief.send(Server.crews.list()).is_empty()
@@ -41,14 +42,15 @@ test "the overview draws the failed loops, and highlights the suspects" with sce
     expect tab.texts(css(".verdict h2")) == ["2 of 5 loops fail"]
     expect tab.texts(css(".figures dd")) == ["14 of 17", "19", "2", "0"]
     expect tab.texts(css(".suspects strong")) == [
-      "#8 Ramp 2 → Ramp 3",
-      "#12 2 Cross → Shaft 2",
-      "#13 Shaft 1 → Shaft 2",
-      "#15 1 East → 2 East",
+      "Ramp 2 → Ramp 3",
+      "2 Cross → Shaft 2",
+      "Shaft 1 → Shaft 2",
+      "1 East → 2 East",
     ]
+    expect tab.texts(css(".suspects .reading-number")) == ["8", "12", "13", "15"]
     expect tab.texts(css(".suspects .badge")) == ["2 loops", "1 loop", "1 loop", "1 loop"]
 
-    expect tab.count(css(".drawing .failed-loop")) == 2
+    expect tab.count(css(".drawing .area.failed")) == 2
     expect tab.texts(css(".drawing .suspect text")) == ["8", "12", "13", "15"]
     expect tab.texts(css(".drawing .shared text")) == ["8"]
     expect tab.texts(css(".drawing .reading.unchecked text")) == ["18", "19"]
@@ -57,5 +59,33 @@ test "the overview draws the failed loops, and highlights the suspects" with sce
       == ["412.350", "413.086", "405.120", "396.845", "388.500"]
     expect tab.texts(css(".drawing .no_height .name")) == ["North 1", "North 2"]
     expect tab.is_visible("No readings yet: North 3")
+  })
+}
+
+test "each failed loop is drawn as a ring, and can be followed leg by leg"
+    with scenarios, test_tabs {
+  play(() => {
+    tab = signed_in("chief").open_tab("/")
+    tab.click("Load the example")
+    tab.click("Loops")
+    expect cells(tab, 1) == ["Loop 13", "Loop 15", "Loop 7", "Loop 14", "Loop 17"]
+    expect cells(tab, 3) == ["9", "5", "7", "2", "4"]
+    expect cells(tab, 4) == ["−88", "−88", "−3", "+2", "−2"]
+    expect cells(tab, 5) == ["Fails", "Fails", "Closes", "Closes", "Closes"]
+    expect tab.texts(css(".loop-card .reading-number")) == ["8", "8"]
+
+    rises: List<Text> = ["−16,795", "−117", "+8,422", "+8,345", "+57"]
+    expect tab.texts(css("[aria-label='Loop 15'] .rise")) == rises
+    expect tab.texts(css("[aria-label='Loop 15'] .name"))
+      == ["1 East", "2 East", "Ramp 4", "Ramp 3", "Ramp 2"]
+    expect tab.texts(css("[aria-label='Loop 15'] .suspect text")) == ["15", "8"]
+
+    tab.click(css(".row-link", text: "Loop 15"))
+    expect tab.texts(css(".legs .number")) == rises + ["−88 mm"]
+    expect tab.texts(css(".legs small")).map(it => it.contains("backward"))
+      == [false, true, true, true, false]
+    expect tab.has_text(css(".panel"), "80 mm beyond the allowed error of 8 mm.")
+    expect tab.texts(css(".drawing :not(.faded) > .reading text")) == ["3", "8", "9", "10", "15"]
+    expect tab.count(css(".drawing .area")) == 1
   })
 }

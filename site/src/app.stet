@@ -3,6 +3,8 @@ import calls { CallError }
 import site
 import ./layout { Narrow }
 import ./account_screen
+import ./loop_panel
+import ./loops_screen
 import ./markers_screen
 import ./overview_screen
 import ./people_screen

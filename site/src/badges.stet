@@ -32,3 +32,11 @@ pub view StandingBadge(standing: Standing) {
     {standing_label(standing)}
   </span>
 }
+
+pub view LoopBadge(passes: Bool) {
+  if passes {
+    <span class="badge success">"Closes"</span>
+  } else {
+    <span class="badge danger">"Fails"</span>
+  }
+}

@@ -4,10 +4,12 @@ import ../../share/figures
 import ../../share/findings { Findings, Standing }
 import ../../share/survey { Survey }
 import ./badges
-import ./chart { Chart, Curve }
+import ./chart { Chart }
+import ./focus { Focus }
 import ./geometry { Point }
+import ./reading_line { LineSample, ReadingLine }
 
-pub view NetworkMap(survey: Survey, found: Findings) {
+pub view NetworkMap(survey: Survey, found: Findings, focus: Focus?) {
   // Readings that are set aside count here too, so that setting one aside doesn't move anything.
   live links = survey.readings.map(reading => (reading.from, reading.to))
   var is_upright = Window.matches_media("(max-width: 40rem)")
@@ -22,14 +24,18 @@ pub view NetworkMap(survey: Survey, found: Findings) {
         class="drawing"
         viewBox="{-@chart.width / 2.0} {-@chart.height / 2.0} {@chart.width} {@chart.height}"
       >
-        for failed in found.failed_loops() {
-          <path class="failed-loop" d={@chart.outline(failed)}/>
+        for shown in focus?.loops else found.failed_loops() {
+          <path class="area" class.failed={not shown.passes} d={@chart.outline(shown)}/>
         }
         for i, curve in @chart.curves key i {
-          <ReadingLine survey={survey} found={found} position={i} curve={curve}/>
+          <g class.faded={focus?.readings.has(i) == false}>
+            <ReadingLine found={found} position={i} path={curve.path()} number_at={curve.middle()}/>
+          </g>
         }
         for marker, point in @chart.points key marker {
-          <MarkerTag survey={survey} found={found} position={marker} point={point}/>
+          <g class.faded={focus?.markers.has(marker) == false}>
+            <MarkerTag survey={survey} found={found} position={marker} point={point}/>
+          </g>
         }
       </svg>
     </Zoomable>
@@ -42,18 +48,6 @@ pub view NetworkMap(survey: Survey, found: Findings) {
       }
     </figcaption>
   </figure>
-}
-
-view ReadingLine(survey: Survey, found: Findings, position: Size, curve: Curve) {
-  (reading, standing, middle) =
-    (survey.readings[position], found.standings[position], curve.middle())
-  width = 15.0 + 7.0 * F64("{reading.number}".size)
-
-  <g class="reading {standing.name}" class.shared={found.is_shared_suspect(position)}>
-    <path class="line" d={curve.path()}/>
-    <rect x={middle.x - width / 2.0} y={middle.y - 11.0} width={width} height="22" rx="11"/>
-    <text x={middle.x} y={middle.y}>{reading.number}</text>
-  </g>
 }
 
 view MarkerTag(survey: Survey, found: Findings, position: Size, point: Point) {
@@ -71,14 +65,14 @@ view MarkerTag(survey: Survey, found: Findings, position: Size, point: Point) {
 view Legend() {
   <ul class="legend">
     <li>
-      <svg viewBox="0 0 24 12"><rect class="failed-loop" width="24" height="12" rx="2"/></svg>
+      <svg viewBox="0 0 24 12" width="24">
+        <rect class="area failed" width="24" height="12" rx="2"/>
+      </svg>
       "Failed loop"
     </li>
     for standing in Standing.all key standing {
       <li>
-        <svg viewBox="0 0 24 12" class="reading {standing.name}">
-          <path class="line" d="M 2 6 H 22"/>
-        </svg>
+        <LineSample standing={standing}/>
         {badges.standing_label(standing)}
       </li>
     }

@@ -4,6 +4,7 @@ import ../../share/findings { Findings }
 import ../../share/survey { Survey, Totals }
 import ../../src/surveys
 import ./map_layout { MapLayout }
+import ./reading_line { ReadingNumber }
 import ./verdict { Verdict }
 
 view OverviewScreen(id: Text) at "/surveys/{id}" in MapLayout {
@@ -45,8 +46,9 @@ view Suspects(survey: Survey, found: Findings) {
       for position in found.suspects() key position {
         reading = survey.readings[position]
         <li>
+          <ReadingNumber found={found} position={position}/>
           <div>
-            <strong>"#{reading.number} {survey.course(reading)}"</strong>
+            <strong>"{survey.course(reading)}"</strong>
             <small>"{figures.signed(reading.difference)} mm · {reading.crew}"</small>
           </div>
           <span class="badge" class.danger={found.is_shared_suspect(position)}>

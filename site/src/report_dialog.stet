@@ -115,7 +115,7 @@ const how_to_sign = "Whole millimeters. Put a minus before a fall, as in -1250."
 // What the reading that was just saved has done to the survey.
 view Outcome(survey: Survey, number: Int) {
   live found = survey.sheet().findings()
-  live its_loop = @found.loops.first_where(it => it.closing + 1 == number)
+  live its_loop = @found.loops.first_where(it => it.number() == number)
 
   <p
     role="status"

@@ -6,6 +6,10 @@ import ../../src/surveys
 import ./layout { Shell }
 import ./report_dialog { ReportButton }
 
+const sections: List<(Text, Text)> = [
+  ("loops", "Loops"), ("readings", "Readings"), ("markers", "Markers"),
+]
+
 pub view SurveyLayout(id: Text, children: view()) at "/surveys/{id}" in Shell {
   live survey = await Server.surveys.get(id)
   live sheet = @survey.sheet()
@@ -32,14 +36,13 @@ pub view SurveyLayout(id: Text, children: view()) at "/surveys/{id}" in Shell {
     </header>
     <nav class="sections" aria-label="Survey">
       <a href="/surveys/{id}" aria-current={if @section == "" { "page" }}>
-        "Network"
+        "Overview"
       </a>
-      <a href="/surveys/{id}/readings" aria-current={if @section == "readings" { "page" }}>
-        "Readings"
-      </a>
-      <a href="/surveys/{id}/markers" aria-current={if @section == "markers" { "page" }}>
-        "Markers"
-      </a>
+      for (path, label) in sections key path {
+        <a href="/surveys/{id}/{path}" aria-current={if @section == path { "page" }}>
+          {label}
+        </a>
+      }
     </nav>
     children()
   </main>

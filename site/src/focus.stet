@@ -1,0 +1,24 @@
+// The part of the network that a panel is about, which the drawing picks out.
+import ../../share/findings { Findings }
+import ../../share/loops { Loop }
+import ../../share/survey { Survey }
+
+// Readings and markers are known by their positions.
+pub data Focus { loops: List<Loop>, readings: Set<Size>, markers: Set<Size> }
+
+// `segments` are those of the address. There's no focus on the overview, or on what doesn't exist.
+pub fn at_address(survey: Survey, found: Findings, segments: [Text]) -> Focus? {
+  match segments {
+    [_, _, "loops", number] => {
+      shown = try found.loops.first_where(it => it.number() == number.to_int())
+      on(survey, [shown], shown.legs.map(leg => leg.reading))
+    }
+    else => none
+  }
+}
+
+fn on(survey: Survey, shown: [Loop], readings: [Size]) -> Focus {
+  ends =
+    readings.flat_map(position => [survey.readings[position].from, survey.readings[position].to])
+  Focus { loops: shown, readings: Set.of(readings), markers: Set.of(ends) }
+}

@@ -1,0 +1,33 @@
+// The sum of one loop, leg by leg.
+import ../../share/figures
+import ../../src/surveys
+import ./badges { LoopBadge }
+import ./map_layout { MapLayout }
+import ./panel { Legs, PanelHeading }
+
+view LoopPanel(id: Text, number: Int) at "/surveys/{id}/loops/{number}" in MapLayout {
+  live survey = await Server.surveys.get(id)
+  live found = @survey.sheet().findings()
+  live shown = @found.loops.first_where(it => it.number() == number)
+
+  <PanelHeading survey={@survey} title="Loop {number}">
+    if @shown is some(shown) { <LoopBadge passes={shown.passes}/> }
+  </PanelHeading>
+  if @shown is some(shown) {
+    allowed = @survey.setup.allowed_error
+    excess = shown.misclosure.abs() - allowed
+    <p>
+      "Reading {number} closes this loop, which is "
+      if shown.passes { "within" } else { "{excess.with_commas()} mm beyond" }
+      " the allowed error of {allowed.with_commas()} mm."
+    </p>
+    <Legs survey={@survey} found={@found} legs={shown.legs}>
+      <div>"Adds up to"</div>
+      <span class="number" class.danger={not shown.passes}>
+        "{figures.signed(shown.misclosure)} mm"
+      </span>
+    </Legs>
+  } else {
+    <p>"There's no such loop now. Loops change when a reading is set aside or put back."</p>
+  }
+}

@@ -1,0 +1,96 @@
+// Draws each loop that fails, and lists them all.
+import fields
+import extra/data_table { column }
+import ../../share/figures
+import ../../share/findings { Findings }
+import ../../share/loops { Loop }
+import ../../share/survey { Survey }
+import ../../src/surveys
+import ./badges { LoopBadge }
+import ./loop_ring { LoopRing }
+import ./reading_line { ReadingNumber }
+import ./survey_layout { SurveyLayout }
+
+data Row { number: Int, closed_by: Text, readings: Int, misclosure: Int, passes: Bool }
+
+Row is fields.Fields
+
+const rings_at_a_time = 12
+
+view LoopsScreen(id: Text) at "/surveys/{id}/loops" in SurveyLayout {
+  live survey = await Server.surveys.get(id)
+  live found = @survey.sheet().findings()
+  live failed = @found.failed_loops()
+  var ring_count = rings_at_a_time
+
+  <title>"Loops · {@survey.setup.name}"</title>
+  if not @failed.is_empty() {
+    <p class="muted">
+      "Followed clockwise, each ring should add up to zero. Its suspects are red, and thickest if "
+      "another failed loop shares them."
+    </p>
+    <div class="card-grid">
+      for shown in @failed[..min(@ring_count, @failed.size)] {
+        <LoopCard survey={@survey} found={@found} shown={shown}/>
+      }
+    </div>
+    if @ring_count < @failed.size {
+      <p><button on.click={@ring_count += rings_at_a_time}>"Draw more"</button></p>
+    }
+  }
+  <LoopTable survey={@survey} found={@found}/>
+}
+
+view LoopCard(survey: Survey, found: Findings, shown: Loop) {
+  shared = shown.legs.filter(leg => found.is_shared_suspect(leg.reading))
+
+  <a class="card loop-card" href="/surveys/{survey.id}/loops/{shown.number()}">
+    <h3>"Loop {shown.number()}"</h3>
+    <LoopRing survey={survey} found={found} shown={shown}/>
+    <p class="row muted">
+      if shared.is_empty() {
+        "Shares no suspect with another failed loop"
+      } else {
+        "Shared suspects"
+      }
+      for leg in shared { <ReadingNumber found={found} position={leg.reading}/> }
+    </p>
+  </a>
+}
+
+view LoopTable(survey: Survey, found: Findings) {
+  live rows = found.loops.map(it => Row {
+    number: it.number(),
+    closed_by: survey.course(survey.readings[it.closing]),
+    readings: it.legs.size,
+    misclosure: it.misclosure,
+    passes: it.passes,
+  })
+
+  live columns = [
+    column("number", "Loop"),
+    column("closed_by", "Closed by"),
+    column("readings", "Readings"),
+    column("misclosure", "Adds up to (mm)"),
+    column("passes", "Result"),
+  ]
+  live table = data_table.table(@rows, row => "{row.number}", @columns, default_sort: "passes")
+
+  <data_table.Table
+    table={@table}
+    label="Loops"
+    empty="There are no loops yet. A reading between two connected markers closes one."
+  >
+    view cell(row, field) {
+      match field {
+        "number" => <a class="row-link" href="/surveys/{survey.id}/loops/{row.number}">
+          "Loop {row.number}"
+        </a>
+        "misclosure" => "{figures.signed(row.misclosure)}"
+        "passes" => <LoopBadge passes={row.passes}/>
+        else => "{@table.cell_text(row, field)}"
+      }
+    }
+  </data_table.Table>
+  if @table.page_count > 1 { <data_table.Footer table={@table}/> }
+}
