@@ -1,0 +1,40 @@
+// What would happen to a survey if one of its readings were different.
+import ./findings { Findings, Sheet }
+
+// The differences from `low` to `high`, with both included.
+pub data Span { low: Int, high: Int }
+
+pub fn Span.has(self, difference: Int) -> Bool { @low <= difference <= @high }
+
+// The differences that a reading could have for all of its loops to pass. It's none if the reading
+// is in no loop, or if its loops disagree, and then it can't be the only one that's wrong.
+pub fn differences_that_fit(sheet: Sheet, found: Findings, position: Size) -> Span? {
+  reading = sheet.readings[position]
+  perfect = found.loops.filter_map(around => {
+    leg = try around.legs.first_where(it => it.reading == position)
+    correction = if leg.from == reading.from { -around.misclosure } else { around.misclosure }
+    reading.difference + correction
+  })
+
+  low = (try perfect.max()) - sheet.allowed_error
+  high = (try perfect.min()) + sheet.allowed_error
+  if low <= high { Span { low, high } } else { none }
+}
+
+// The findings after a decision, and how many markers' heights it would move, take away or give.
+pub data Effect { found: Findings, moved: Int, lost: Int, gained: Int }
+
+pub fn effect_of_deciding(sheet: Sheet, position: Size, is_set_aside: Bool) -> Effect {
+  var decided = copy sheet
+  decided.readings[position].is_set_aside = is_set_aside
+  var effect = Effect { found: decided.findings(), moved: 0, lost: 0, gained: 0 }
+  for marker, height in sheet.findings().heights {
+    match (height, effect.found.heights[marker]) {
+      (some(_), none) => effect.lost += 1
+      (none, some(_)) => effect.gained += 1
+      (now, then) => if now != then { effect.moved += 1 }
+    }
+  }
+
+  effect
+}

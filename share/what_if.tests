@@ -1,0 +1,30 @@
+import ./findings { one_blunder, sheet }
+import ./loops { Drawn, Small, measurements }
+
+test "two loops narrow down what a reading should have been" {
+  blundered = sheet(one_blunder())
+  expect differences_that_fit(blundered, blundered.findings(), 1) == Span { low: 197, high: 205 }
+  expect differences_that_fit(blundered, blundered.findings(), each(0, 5)) is none
+}
+
+test "a difference fits just when it would make the reading's loops pass" (
+  drawn: List<Drawn>,
+  other: Small,
+) {
+  original = sheet(measurements(drawn))
+  for position in 0..original.readings.size {
+    var changed = copy original
+    changed.readings[position].difference = other
+    its_loops = changed.findings().loops.filter(around => around.has(position))
+    fits = differences_that_fit(original, original.findings(), position)?.has(other) else false
+    expect fits == (not its_loops.is_empty() and its_loops.all(around => around.passes))
+  }
+}
+
+test "a decision can move a height, take one away or give one" {
+  var blundered = sheet(one_blunder())
+  expect effect_of_deciding(blundered, 1, true) is Effect { moved: 1, lost: 0, gained: 0, .. }
+  expect effect_of_deciding(blundered, 5, true) is Effect { moved: 0, lost: 1, gained: 0, .. }
+  blundered.readings[5].is_set_aside = true
+  expect effect_of_deciding(blundered, 5, false) is Effect { moved: 0, lost: 0, gained: 1, .. }
+}
