@@ -33,3 +33,15 @@ fieldset[name=code] { display: contents }
 .rows > li > div { flex: 1 }
 .rows > li > span { flex: none }
 .rows small { display: block; color: var(--muted-foreground) }
+.rows.scrolling { max-height: 26rem }
+.rows a { color: inherit; font-weight: 500; text-decoration: none }
+.rows a::after { content: ""; position: absolute; inset: 0 }
+.rows > li:has(a:hover) { background: var(--muted) }
+
+/* A small heading, and what goes under it. */
+.titled { display: grid; gap: .375rem }
+.titled > * { margin: 0 }
+
+/* The figure that a panel is about, after a few words. */
+.measured { display: grid; font-size: 1.0625rem }
+.measured strong { font-size: 2rem; line-height: 1.2; font-variant-numeric: tabular-nums }

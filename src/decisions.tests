@@ -1,11 +1,13 @@
 import calls { ExportCall }
 import tasks
-import server/scenarios { TestClient }
+import test_tabs { BrowserTab, css }
+import server/scenarios { TestClient, becomes_true, wait }
 import ./crews { crew_named, surveyor }
 import ./main { play }
 import ./people { id_of }
 import ./readings { Mine, open_mine }
 import ./surveys
+import ../share/measures
 
 with scenarios
 
@@ -98,5 +100,89 @@ test "if a chief and a crew set a reading aside at once, it's recorded once" {
       replies = tasks.map_index(2, i => clients[i].post_call(call))
       expect replies.count(reply => reply.status() == 200) == 1 and history(mine).size == 1
     })
+  })
+}
+
+// ## Through the page
+
+// Ann's second reading should be +300, and Bo's two are right.
+fn mine_with_blunder(blunder: measures.Difference = 330) -> Mine {
+  mine = mine_with_reading()
+  mine.ann_reports("A", "B", blunder)
+  mine.bo_reports("B", "A", -301)
+  mine.bo_reports("BM", "B", 1502)
+  mine
+}
+
+fn open_reading(client: TestClient, mine: Mine, number: Int) -> BrowserTab {
+  client.open_tab("/surveys/{mine.id}/readings/{number}")
+}
+
+test "a chief follows a suspect from the drawing, sees the effect, and sets it aside"
+    with test_tabs {
+  play(() => {
+    mine = mine_with_blunder()
+    (tab, watching) =
+      (mine.chief.open_tab("/surveys/{mine.id}"), mine.bo.open_tab("/surveys/{mine.id}"))
+    tab.click(css(".drawing .shared text"))
+    expect tab.texts(css(".measured > *")) == ["A → B", "+330 mm"]
+    expect tab.is_visible("Its loops would close if it were between +297 and +306 mm.")
+    expect tab.texts(css(".its-loops .number")) == ["+29 mm", "−28 mm"]
+
+    tab.click("Set aside")
+    expect tab.texts(css(".preview dd")) == ["2 of 2 loops fail", "The only loop closes"]
+    expect tab.is_visible("1 height would change.")
+    tab.type("Reason", "Both checks disagree")
+    tab.click("Set aside reading")
+    expect tab.texts(css(".record strong")) == ["Reported for Day shift", "Set aside"]
+    expect tab.texts(css(".record q")) == ["Both checks disagree"]
+    expect tab.texts(css(".drawing .set_aside text")) == ["2"]
+
+    expect becomes_true(15s, () => watching.is_visible("The only loop closes"))
+    expect watching.texts(css(".drawing .height")) == ["100.000", "101.200", "101.501"]
+    expect watching.texts(css(".figures dd")) == ["3 of 5", "4", "0", "1"]
+  })
+}
+
+test "a reading with the wrong sign is pointed out, and can be measured again" with test_tabs {
+  play(() => {
+    mine = mine_with_blunder(-300)
+    tab = open_reading(mine.ann, mine, 2)
+    expect tab.is_visible(
+      "Its loops would close if it had the other sign. Was it entered backward?"
+    )
+    tab.click("Measure again")
+    tab.type("Difference (mm)", "300")
+    tab.click("Save reading")
+    expect mine.readings()[4] is survey.Reading { from: 1, to: 2, difference: 300, .. }
+  })
+}
+
+test "a crew is warned before it cuts a marker off, and another crew has no button" with test_tabs {
+  play(() => {
+    mine = mine_with_reading()
+    (own, other) = (open_reading(mine.ann, mine, 1), open_reading(mine.bo, mine, 1))
+    own.click("Set aside")
+    expect own.is_visible("1 marker would be left with no height.")
+    expect other.count(css(".panel button", text: "Set aside")) == 0
+    expect other.has_text(css(".panel"), "Only a chief surveyor can set aside")
+    other.visit("/surveys/{mine.id}/readings/2")
+    expect other.is_visible("This survey has no such reading.")
+  })
+}
+
+test "a dialog that was opened to set a reading aside never puts it back" with test_tabs {
+  play(() => {
+    mine = mine_with_reading()
+    tab = open_reading(mine.chief, mine, 1)
+    tab.click("Set aside")
+    tab.type("Reason", "Misread")
+    mine.ann.send(deciding(mine, 1, :set_aside))
+    wait(15s)
+    tab.click("Set aside reading")
+    expect tab.has_text(css("dialog"), "changed")
+    tab.click("Set aside reading")
+    expect tab.is_visible("That reading is already set aside.")
+    expect history(mine) == ["set_aside by ann"]
   })
 }

@@ -41,7 +41,7 @@ test "the overview draws the failed loops, and highlights the suspects" with sce
     tab.click("Load the example")
     expect tab.texts(css(".verdict h2")) == ["2 of 5 loops fail"]
     expect tab.texts(css(".figures dd")) == ["14 of 17", "19", "2", "0"]
-    expect tab.texts(css(".suspects strong")) == [
+    expect tab.texts(css(".suspects a")) == [
       "Ramp 2 → Ramp 3",
       "2 Cross → Shaft 2",
       "Shaft 1 → Shaft 2",

@@ -8,6 +8,7 @@ import ./loops_screen
 import ./markers_screen
 import ./overview_screen
 import ./people_screen
+import ./reading_panel
 import ./readings_screen
 import ./reset_screens
 import ./sign_in { SignInForm }

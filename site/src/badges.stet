@@ -1,5 +1,6 @@
 // The words and colors for how far a reading or a height can be trusted.
 import ../../share/findings { Footing, Standing }
+import ../../share/survey { Ruling }
 
 pub table footing_label(footing: Footing) -> Str {
   :known     => "Known"
@@ -39,4 +40,9 @@ pub view LoopBadge(passes: Bool) {
   } else {
     <span class="badge danger">"Fails"</span>
   }
+}
+
+pub table ruling_label(ruling: Ruling) -> Str {
+  :set_aside => "Set aside"
+  :put_back  => "Put back"
 }

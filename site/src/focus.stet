@@ -13,6 +13,11 @@ pub fn at_address(survey: Survey, found: Findings, segments: [Text]) -> Focus? {
       shown = try found.loops.first_where(it => it.number() == number.to_int())
       on(survey, [shown], shown.legs.map(leg => leg.reading))
     }
+    [_, _, "readings", number] => {
+      position = try survey.readings.find_where(it => it.number == number.to_int())
+      its_loops = found.loops.filter(it => it.has(position))
+      on(survey, its_loops, [position] + its_loops.flat_map(it => it.legs.map(leg => leg.reading)))
+    }
     else => none
   }
 }

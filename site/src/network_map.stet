@@ -28,9 +28,13 @@ pub view NetworkMap(survey: Survey, found: Findings, focus: Focus?) {
           <path class="area" class.failed={not shown.passes} d={@chart.outline(shown)}/>
         }
         for i, curve in @chart.curves key i {
-          <g class.faded={focus?.readings.has(i) == false}>
+          <a
+            href="/surveys/{survey.id}/readings/{i + 1}"
+            aria-label="Reading {i + 1}"
+            class.faded={focus?.readings.has(i) == false}
+          >
             <ReadingLine found={found} position={i} path={curve.path()} number_at={curve.middle()}/>
-          </g>
+          </a>
         }
         for marker, point in @chart.points key marker {
           <g class.faded={focus?.markers.has(marker) == false}>

@@ -4,6 +4,3 @@
 .verdict.closes h2 { color: var(--success) }
 .verdict.fails_to_close { background: var(--destructive-soft) }
 .verdict.fails_to_close h2 { color: var(--destructive) }
-
-.suspects { display: grid; gap: .25rem }
-.suspects ul { max-height: 26rem; margin-top: .25rem; overflow-y: auto }

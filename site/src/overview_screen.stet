@@ -39,16 +39,16 @@ fn advice(outcome: Verdict, unchecked: Int) -> Text {
 }
 
 view Suspects(survey: Survey, found: Findings) {
-  <div class="suspects">
+  <div class="titled suspects">
     <h3>"Suspects"</h3>
     <p class="muted">"These are in a failed loop, and in no passing one."</p>
-    <ul class="rows">
+    <ul class="rows scrolling">
       for position in found.suspects() key position {
         reading = survey.readings[position]
         <li>
           <ReadingNumber found={found} position={position}/>
           <div>
-            <strong>"{survey.course(reading)}"</strong>
+            <a href="/surveys/{survey.id}/readings/{reading.number}">{survey.course(reading)}</a>
             <small>"{figures.signed(reading.difference)} mm · {reading.crew}"</small>
           </div>
           <span class="badge" class.danger={found.is_shared_suspect(position)}>

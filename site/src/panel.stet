@@ -22,7 +22,9 @@ pub view Legs(survey: Survey, found: Findings, legs: [Leg], children: view()) {
       <li>
         <ReadingNumber found={found} position={leg.reading}/>
         <div>
-          "{survey.markers[leg.from].name} → {survey.markers[leg.to].name}"
+          <a href="/surveys/{survey.id}/readings/{reading.number}">
+            "{survey.markers[leg.from].name} → {survey.markers[leg.to].name}"
+          </a>
           <small>
             {reading.crew}
             if leg.from != reading.from { ", followed backward" }

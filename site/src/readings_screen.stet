@@ -43,7 +43,9 @@ view ReadingsScreen(id: Text) at "/surveys/{id}/readings" in SurveyLayout {
   <DataTable table={@table} label="Readings" empty="No crew has reported a reading yet.">
     view cell(row, field) {
       match field {
-        "number" => "#{row.number}"
+        "number" => <a class="row-link" href="/surveys/{id}/readings/{row.number}">
+          "#{row.number}"
+        </a>
         "difference" => <span class.struck={row.standing is :set_aside}>
           {figures.signed(row.difference)}
         </span>

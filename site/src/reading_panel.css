@@ -1,0 +1,1 @@
+q { display: block }
