@@ -50,3 +50,22 @@ test "a chief adds, renames and removes markers" {
     expect cells(tab, 1) == ["BM", "Ramp 1", "Ramp 2"]
   })
 }
+
+test "a marker's height is traced from the known one" {
+  play(() => {
+    mine = open_mine()
+    mine.ann_reports("A", "B", -40)
+    mine.bo_reports("A", "BM", 1500)
+    mine.bo_reports("BM", "C", 3)
+    tab = mine.ann.open_tab("/surveys/{mine.id}/markers")
+    tab.click(css(".row-link", text: "B"))
+    expect tab.texts(css(".measured strong")) == ["98.460 m"]
+    expect tab.texts(css(".legs a")) == ["BM → A", "A → B"]
+    expect tab.texts(css(".legs .number")) == ["−1,500", "−40", "−1,540 mm"]
+    expect tab.texts(css(".drawing .faded .name")) == ["C"]
+
+    tab.back()
+    tab.click(css(".row-link", text: "D"))
+    expect tab.count(css(".measured")) == 0 and tab.has_text(css(".panel"), "It has no height")
+  })
+}

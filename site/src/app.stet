@@ -5,6 +5,7 @@ import ./layout { Narrow }
 import ./account_screen
 import ./loop_panel
 import ./loops_screen
+import ./marker_panel
 import ./markers_screen
 import ./overview_screen
 import ./people_screen

@@ -18,6 +18,13 @@ pub fn at_address(survey: Survey, found: Findings, segments: [Text]) -> Focus? {
       its_loops = found.loops.filter(it => it.has(position))
       on(survey, its_loops, [position] + its_loops.flat_map(it => it.legs.map(leg => leg.reading)))
     }
+    [_, _, "markers", marker_id] => {
+      position = try survey.position_of(marker_id)
+      route = survey.sheet().route_to(position) else []
+      var focus = on(survey, [], route.map(leg => leg.reading))
+      _ = focus.markers.add(position)
+      focus
+    }
     else => none
   }
 }

@@ -28,7 +28,7 @@ view MarkersScreen(id: Text) at "/surveys/{id}/markers" in SurveyLayout {
   <DataTable table={@table} label="Markers">
     view cell(row, field) {
       match field {
-        "name" => <strong>{row.name}</strong>
+        "name" => <a class="row-link" href="/surveys/{id}/markers/{row.id}">{row.name}</a>
         "height" => "{row.height.map(figures.meters) else "—"}"
         "level" => if row.height is some(height) { <LevelBar height={height} extent={@extent}/> }
         "footing" => <FootingBadge footing={row.footing}/>

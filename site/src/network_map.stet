@@ -37,9 +37,9 @@ pub view NetworkMap(survey: Survey, found: Findings, focus: Focus?) {
           </a>
         }
         for marker, point in @chart.points key marker {
-          <g class.faded={focus?.markers.has(marker) == false}>
+          <a href="/surveys/{survey.id}/markers/{survey.markers[marker].id}" class.faded={focus?.markers.has(marker) == false}>
             <MarkerTag survey={survey} found={found} position={marker} point={point}/>
-          </g>
+          </a>
         }
       </svg>
     </Zoomable>

@@ -1,0 +1,43 @@
+// One marker: its height, and how that was worked out.
+import ../../share/figures
+import ../../share/findings { Footing }
+import ../../src/surveys
+import ./badges { FootingBadge }
+import ./map_layout { MapLayout }
+import ./panel { Legs, PanelHeading }
+
+view MarkerPanel(id: Text, marker_id: Text) at "/surveys/{id}/markers/{marker_id}" in MapLayout {
+  live survey = await Server.surveys.get(id)
+  live sheet = @survey.sheet()
+  live found = @sheet.findings()
+
+  if @survey.position_of(marker_id) is some(position) {
+    <PanelHeading survey={@survey} title={@survey.markers[position].name}>
+      <FootingBadge footing={@found.footings[position]}/>
+    </PanelHeading>
+    if @found.heights[position] is some(height) {
+      <p class="measured"><span>"Height"</span><strong>"{figures.meters(height)} m"</strong></p>
+    }
+    <p>{explanation(@found.footings[position])}</p>
+    if @sheet.route_to(position) is some(route) and not route.is_empty() {
+      <div class="titled">
+        <h3>"From {@survey.markers[@sheet.known_marker].name}, at {figures.meters(@sheet.known_height)} m"</h3>
+        <Legs survey={@survey} found={@found} legs={route}>
+          <div>"Adds up to"</div>
+          <span class="number">"{figures.signed(route.sum(leg => leg.rise))} mm"</span>
+        </Legs>
+      </div>
+    }
+  } else {
+    <PanelHeading survey={@survey} title="Marker"/>
+    <p>"This marker isn't on the survey's list. It may have been removed."</p>
+  }
+}
+
+table explanation(footing: Footing) -> Str {
+  :known     => "A chief surveyor fixed this height, and the others are worked out from it."
+  :checked   => "Every reading that it rests on is in a loop that closes."
+  :unchecked => "It rests on a reading that no loop checks."
+  :doubtful  => "It rests on a suspect reading, so don't rely on it yet."
+  :no_height => "It has no height, since no readings connect it to the known one."
+}
