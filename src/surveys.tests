@@ -150,3 +150,56 @@ test "a newcomer sees each survey's figures as soon as they're put in a crew" wi
     expect not tab.is_visible("New survey")
   })
 }
+
+test "a chief sees what an allowed error would do, and moves the known height" with test_tabs {
+  play(() => {
+    tab = signed_in("chief").open_tab("/")
+    tab.click("Load the example")
+    tab.click("Setup")
+    tab.type("Allowed error (mm)", "88")
+    expect tab.is_visible("All 5 loops close at 88 mm.")
+    tab.type("Allowed error (mm)", "2")
+    expect tab.is_visible("3 of 5 loops fail at 2 mm.")
+    tab.type(css("select"), "North 2")
+    tab.type("Known height (m)", "50")
+    tab.click("Save setup")
+
+    tab.click("Overview")
+    expect tab.texts(css(".verdict h2")) == ["3 of 5 loops fail"]
+    expect tab.texts(css(".drawing .marker:not(.no_height) text"))
+      == ["North 1", "49.816", "North 2", "50.000"]
+  })
+}
+
+test "a change to the setup doesn't undo one from another device" with test_tabs {
+  play(() => {
+    chief = signed_in("chief")
+    id = start_survey(chief, ["BM"])
+    address = "/surveys/{id}/setup"
+    (office, phone) = (chief.open_tab(address), chief.open_tab(address, browser: "phone"))
+    office.type("Allowed error (mm)", "3")
+    phone.type("Known height (m)", "7")
+    office.click("Save setup")
+    phone.click("Save setup")
+    expect chief.send(Server.surveys.get(id)).setup.known_height == 100
+    phone.click("Save setup")
+    saved = chief.send(Server.surveys.get(id)).setup
+    expect saved.allowed_error == 3 and saved.known_height == 7
+  })
+}
+
+test "a chief closes a survey and reopens it, and a surveyor has no setup" with test_tabs {
+  play(() => {
+    chief = signed_in("chief")
+    address = "/surveys/{start_survey(chief, ["BM"])}/setup"
+    (office, field) = (chief.open_tab(address), surveyor(chief, "ann", "Days").open_tab(address))
+    expect field.texts(css(".sections a")) == ["Overview", "Loops", "Readings", "Markers"]
+    expect field.is_visible("Only a chief surveyor can change a survey's setup.")
+
+    office.click("Close survey")
+    office.click("Close it")
+    expect becomes_true(15s, () => not field.is_visible("Report a reading"))
+    office.click("Reopen survey")
+    expect becomes_true(15s, () => field.is_visible("Report a reading"))
+  })
+}

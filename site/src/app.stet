@@ -12,6 +12,7 @@ import ./people_screen
 import ./reading_panel
 import ./readings_screen
 import ./reset_screens
+import ./setup_screen
 import ./sign_in { SignInForm }
 import ./surveys_screen
 

@@ -1,0 +1,86 @@
+// Where a chief changes a survey's setup, closes it or reopens it.
+import editing { Draft }
+import widgets/dialog
+import widgets/toasts
+import ../../share/survey { Survey, Totals }
+import ../../src/surveys
+import ./forms { Field }
+import ./survey_layout { SurveyLayout }
+import ./verdict
+
+view SetupScreen(id: Text) at "/surveys/{id}/setup" in SurveyLayout {
+  live survey = await Server.surveys.get(id)
+
+  <title>"Setup · {@survey.setup.name}"</title>
+  if @survey.may_set_up {
+    <div class="setup">
+      if not @survey.is_closed { <SetupForm survey={@survey}/> }
+      <Closing survey={@survey}/>
+    </div>
+  } else {
+    <p class="empty">"Only a chief surveyor can change a survey's setup."</p>
+  }
+}
+
+view SetupForm(survey: Survey) {
+  var draft = Draft.of(survey.setup)
+
+  <form
+    class="card"
+    edits={edit @draft}
+    key={survey.id}
+    on.submit={
+      await Server.surveys.set_up(survey.id, form)
+      toasts.show("The setup has been saved.", kind: :success)
+    }
+  >
+    <Field label="Name" value={edit @draft.name} required/>
+    <div class="pair">
+      <label>
+        "Known marker"
+        <select value={edit @draft.known_marker_id}>
+          for marker in survey.markers { <option value={marker.id}>{marker.name}</option> }
+        </select>
+      </label>
+      <Field label="Known height (m)" value={edit @draft.known_height} required/>
+    </div>
+    <Field
+      label="Allowed error (mm)"
+      hint={forecast(survey, @draft.allowed_error.value())}
+      inputmode="numeric"
+      value={edit @draft.allowed_error}
+      required
+    />
+    <footer><button class="primary">"Save setup"</button></footer>
+  </form>
+}
+
+// What the loops would do under the allowed error that has been typed.
+fn forecast(survey: Survey, allowed_error: Int?) -> Text {
+  var sheet = survey.sheet()
+  sheet.allowed_error = allowed_error else return ""
+  "{verdict.headline(Totals(sheet.findings()))} at {sheet.allowed_error.with_commas()} mm."
+}
+
+view Closing(survey: Survey) {
+  action close() {
+    skip if running
+
+    standing = "{verdict.headline(Totals(survey.sheet().findings()))}."
+    if await dialog.confirm("Close {survey.setup.name}?", standing, accept: "Close it") {
+      await Server.surveys.set_closed(survey.id, true)
+    }
+  }
+
+  <div class="card stack">
+    if survey.is_closed {
+      <h2>"This survey is closed"</h2>
+      <p class="muted">"Everyone can still read it, but nothing in it can change."</p>
+      <p><button on.click={await Server.surveys.set_closed(survey.id, false)}>"Reopen survey"</button></p>
+    } else {
+      <h2>"Finished?"</h2>
+      <p class="muted">"Closing a survey holds its readings and heights as they are. You can reopen it."</p>
+      <p><button on.click={close()}>"Close survey"</button></p>
+    }
+  </div>
+}
