@@ -12,13 +12,24 @@ pub data Sheet {
   readings: List<Measurement>,
 }
 
-pub type Standing = suspect | checked | unchecked | set_aside
+pub table Standing | label: Str {
+  suspect          | "Suspect"
+  checked          | "Checked"
+  unchecked        | "Unchecked"
+  set_aside        | "Set aside"
+}
 
 // How many loops a reading is in.
 pub data Tally { failed: Size = 0, passed: Size = 0 }
 
 // How far a marker's height can be trusted, going by the worst reading that it rests on.
-pub type Footing = known | checked | unchecked | doubtful | no_height
+pub table Footing | label: Str {
+  known           | "Known"
+  checked         | "Checked"
+  unchecked       | "Unchecked"
+  doubtful        | "In doubt"
+  no_height       | "Not connected"
+}
 
 // `heights` and `footings` have an item for each marker, and the last three one for each reading.
 pub data Findings {

@@ -20,7 +20,11 @@ pub data Setup {
 
 pub data Marker { key id: Text, name: MarkerName }
 
-pub type Ruling = set_aside | put_back
+pub table Ruling | label: Str {
+  set_aside      | "Set aside"
+  put_back       | "Put back"
+}
+
 pub data Decision { ruling: Ruling, reason: Text, by: Text, at: Moment }
 
 // `from` and `to` are positions in the survey's list of markers.

@@ -44,7 +44,7 @@ fn set_up_users(name: Str) -> Customer {
     staff: [copy chief],  // They may see every user's data.
     staff_only: [
       "/_calls/people/*", "/_calls/crews/*", "/_calls/surveys/*", "/_calls/markers/*",
-      "/_calls/readings/*", "/_calls/example/*", "/_calls/decisions/*",
+      "/_calls/readings/*", "/downloads/*", "/_calls/example/*", "/_calls/decisions/*",
     ],
     refused: [(signed_out, "/_calls/account/me")],
     leavers: [(leaver, chief.new_call(Server.people.set_disabled(leaver_id, true)))],

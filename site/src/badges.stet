@@ -1,14 +1,5 @@
-// The words and colors for how far a reading or a height can be trusted.
+// Badges for how far a height, a reading or a loop can be trusted.
 import ../../share/findings { Footing, Standing }
-import ../../share/survey { Ruling }
-
-pub table footing_label(footing: Footing) -> Str {
-  :known     => "Known"
-  :checked   => "Checked"
-  :unchecked => "Unchecked"
-  :doubtful  => "In doubt"
-  :no_height => "Not connected"
-}
 
 table footing_tone(footing: Footing) -> Literal {
   :known                   => "primary"
@@ -18,19 +9,12 @@ table footing_tone(footing: Footing) -> Literal {
 }
 
 pub view FootingBadge(footing: Footing) {
-  <span class="badge {footing_tone(footing)}">{footing_label(footing)}</span>
-}
-
-pub table standing_label(standing: Standing) -> Str {
-  :suspect   => "Suspect"
-  :checked   => "Checked"
-  :unchecked => "Unchecked"
-  :set_aside => "Set aside"
+  <span class="badge {footing_tone(footing)}">{footing.label}</span>
 }
 
 pub view StandingBadge(standing: Standing) {
   <span class="badge" class.danger={standing is :suspect} class.success={standing is :checked}>
-    {standing_label(standing)}
+    {standing.label}
   </span>
 }
 
@@ -40,9 +24,4 @@ pub view LoopBadge(passes: Bool) {
   } else {
     <span class="badge danger">"Fails"</span>
   }
-}
-
-pub table ruling_label(ruling: Ruling) -> Str {
-  :set_aside => "Set aside"
-  :put_back  => "Put back"
 }

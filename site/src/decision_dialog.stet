@@ -4,7 +4,6 @@ import icons { Icon }
 import ../../share/survey { Ruling, Survey, Totals }
 import ../../share/what_if
 import ../../src/decisions { Subject }
-import ./badges { ruling_label }
 import ./forms { Field, FormDialog }
 import ./verdict
 
@@ -20,14 +19,11 @@ pub view DecisionButton(survey: Survey, position: Size) {
     ruling: Ruling = if @reading.is_set_aside { :put_back } else { :set_aside }
     <button on.click={@intended = ruling}>
       <Icon name={if ruling is :put_back { icons.undo_2 } else { icons.ban }}/>
-      {ruling_label(ruling)}
+      {ruling.label}
     </button>
   }
   if @intended is some(ruling) {
-    <FormDialog
-      title="{ruling_label(ruling)} reading {@reading.number}?"
-      on.close={@intended = none}
-    >
+    <FormDialog title="{ruling.label} reading {@reading.number}?" on.close={@intended = none}>
       <form
         on.submit={
           await Server.decisions.decide(survey.id, @decision.seen, ruling, form)
@@ -42,7 +38,7 @@ pub view DecisionButton(survey: Survey, position: Size) {
           required
           autofocus
         />
-        <forms.Buttons submit="{ruling_label(ruling)} reading" on.cancel={@intended = none}/>
+        <forms.Buttons submit="{ruling.label} reading" on.cancel={@intended = none}/>
       </form>
     </FormDialog>
   }

@@ -21,7 +21,9 @@ view MarkerPanel(id: Text, marker_id: Text) at "/surveys/{id}/markers/{marker_id
     <p>{explanation(@found.footings[position])}</p>
     if @sheet.route_to(position) is some(route) and not route.is_empty() {
       <div class="titled">
-        <h3>"From {@survey.markers[@sheet.known_marker].name}, at {figures.meters(@sheet.known_height)} m"</h3>
+        <h3>
+          "From {@survey.markers[@sheet.known_marker].name}, at {figures.meters(@sheet.known_height)} m"
+        </h3>
         <Legs survey={@survey} found={@found} legs={route}>
           <div>"Adds up to"</div>
           <span class="number">"{figures.signed(route.sum(leg => leg.rise))} mm"</span>

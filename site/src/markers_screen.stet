@@ -1,5 +1,6 @@
 // A survey's markers, with the height of each.
 import fields
+import icons { Icon }
 import extra/data_table { DataTable, FilterOption, column }
 import ../../share/figures
 import ../../share/findings { Footing }
@@ -26,6 +27,11 @@ view MarkersScreen(id: Text) at "/surveys/{id}/markers" in SurveyLayout {
   <title>"Markers · {@survey.setup.name}"</title>
   if @may_change { <AddMarkersForm survey_id={id}/> }
   <DataTable table={@table} label="Markers">
+    view buttons() {
+      <a class="button" href="/downloads/{id}/heights.csv" download="">
+        <Icon name={icons.download}/>"CSV"
+      </a>
+    }
     view cell(row, field) {
       match field {
         "name" => <a class="row-link" href="/surveys/{id}/markers/{row.id}">{row.name}</a>
@@ -69,7 +75,7 @@ fn rows_of(survey: Survey) -> List<Row> {
 }
 
 fn columns_for(may_change: Bool) -> List<data_table.Column> {
-  footings = Footing.all.map(it => FilterOption { value: it.name, label: badges.footing_label(it) })
+  footings = Footing.all.map(it => FilterOption { value: it.name, label: it.label })
   var columns: List<data_table.Column> = [
     column("name", "Marker"),
     column("height", "Height (m)", searchable: false),

@@ -3,7 +3,6 @@ import extra/zoomable { Zoomable }
 import ../../share/figures
 import ../../share/findings { Findings, Standing }
 import ../../share/survey { Survey }
-import ./badges
 import ./chart { Chart }
 import ./focus { Focus }
 import ./geometry { Point }
@@ -37,7 +36,10 @@ pub view NetworkMap(survey: Survey, found: Findings, focus: Focus?) {
           </a>
         }
         for marker, point in @chart.points key marker {
-          <a href="/surveys/{survey.id}/markers/{survey.markers[marker].id}" class.faded={focus?.markers.has(marker) == false}>
+          <a
+            href="/surveys/{survey.id}/markers/{survey.markers[marker].id}"
+            class.faded={focus?.markers.has(marker) == false}
+          >
             <MarkerTag survey={survey} found={found} position={marker} point={point}/>
           </a>
         }
@@ -77,7 +79,7 @@ view Legend() {
     for standing in Standing.all key standing {
       <li>
         <LineSample standing={standing}/>
-        {badges.standing_label(standing)}
+        {standing.label}
       </li>
     }
   </ul>

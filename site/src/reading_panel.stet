@@ -103,7 +103,7 @@ view Record(reading: Reading) {
       />
       for i, decision in reading.decisions key i {
         <Entry
-          title={badges.ruling_label(decision.ruling)}
+          title={decision.ruling.label}
           words={decision.reason}
           by={decision.by}
           at={decision.at}

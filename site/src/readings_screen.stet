@@ -1,5 +1,6 @@
 // Every reading of a survey, including those that were set aside.
 import fields
+import icons { Icon }
 import locale
 import extra/data_table { DataTable, FilterOption, column }
 import ../../share/figures
@@ -25,8 +26,7 @@ Row is fields.Fields
 view ReadingsScreen(id: Text) at "/surveys/{id}/readings" in SurveyLayout {
   live survey = await Server.surveys.get(id)
   live rows = rows_of(@survey)
-  live standings =
-    Standing.all.map(it => FilterOption { value: it.name, label: badges.standing_label(it) })
+  live standings = Standing.all.map(it => FilterOption { value: it.name, label: it.label })
   live columns = [
     column("number", "Reading", cell_class: "card-top"),
     column("from", "From"),
@@ -41,6 +41,11 @@ view ReadingsScreen(id: Text) at "/surveys/{id}/readings" in SurveyLayout {
 
   <title>"Readings · {@survey.setup.name}"</title>
   <DataTable table={@table} label="Readings" empty="No crew has reported a reading yet.">
+    view buttons() {
+      <a class="button" href="/downloads/{id}/readings.csv" download="">
+        <Icon name={icons.download}/>"CSV"
+      </a>
+    }
     view cell(row, field) {
       match field {
         "number" => <a class="row-link" href="/surveys/{id}/readings/{row.number}">

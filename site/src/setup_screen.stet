@@ -76,10 +76,16 @@ view Closing(survey: Survey) {
     if survey.is_closed {
       <h2>"This survey is closed"</h2>
       <p class="muted">"Everyone can still read it, but nothing in it can change."</p>
-      <p><button on.click={await Server.surveys.set_closed(survey.id, false)}>"Reopen survey"</button></p>
+      <p>
+        <button on.click={await Server.surveys.set_closed(survey.id, false)}>
+          "Reopen survey"
+        </button>
+      </p>
     } else {
       <h2>"Finished?"</h2>
-      <p class="muted">"Closing a survey holds its readings and heights as they are. You can reopen it."</p>
+      <p class="muted">
+        "Closing a survey holds its readings and heights as they are. You can reopen it."
+      </p>
       <p><button on.click={close()}>"Close survey"</button></p>
     }
   </div>

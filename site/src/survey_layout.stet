@@ -44,7 +44,9 @@ pub view SurveyLayout(id: Text, children: view()) at "/surveys/{id}" in Shell {
         </a>
       }
       if @survey.may_set_up {
-        <a href="/surveys/{id}/setup" aria-current={if @section == "setup" { "page" }}>"Setup"</a>
+        <a href="/surveys/{id}/setup" aria-current={if @section == "setup" { "page" }}>
+          "Setup"
+        </a>
       }
     </nav>
     children()

@@ -1,0 +1,71 @@
+// A survey's heights and readings, as files for a spreadsheet.
+import csv
+import error
+import server/backend { Request, User }
+import server/sheets
+import server/verbs { Verbs }
+import ../share/measures { Meters }
+import ../share/survey { Survey }
+import ./access
+import ./state { database }
+import ./surveys
+
+pub fn add_routes(edit router: backend.Router) {
+  router.read("GET /downloads/:id/heights.csv", (user: User, request: Request, id: Str) => {
+    sheets.download("heights.csv", heights_sheet(read_survey(user, request, id)))
+  })
+
+  router.read("GET /downloads/:id/readings.csv", (user: User, request: Request, id: Str) => {
+    sheets.download("readings.csv", readings_sheet(read_survey(user, request, id)))
+  })
+}
+
+fn read_survey(user: User, request: Request, id: Str) -> Survey {
+  database.read(request, db => {
+    surveys.shown(db, access.viewer(db, user), id) catch refusal {
+      if refusal.kind is :not_found { fail error.not_found("There's no such survey.") }
+      fail error.forbidden("You aren't in a crew.")
+    }
+  })
+}
+
+fn heights_sheet(survey: Survey) -> csv.Writer {
+  found = survey.sheet().findings()
+  var sheet = csv.Writer.for_people(',', [:codes, :general, :words])
+  sheet.write_row(["Marker", "Height (m)", "Status"])
+  for i, marker in survey.markers {
+    height = found.heights[i].map(millimeters => Meters.units(millimeters).text()) else ""
+    sheet.write_row([marker.name, height, found.footings[i].label])
+  }
+
+  sheet
+}
+
+fn readings_sheet(survey: Survey) -> csv.Writer {
+  found = survey.sheet().findings()
+  var sheet = csv.Writer.for_people(',', [
+    :general, :codes, :codes, :general, :words, :words, :words, :words, :words, :words,
+  ])
+  sheet.write_row([
+    "Reading", "From", "To", "Difference (mm)", "Status", "Crew", "Reported by", "Reported at",
+    "Note", "Set aside because",
+  ])
+
+  for i, reading in survey.readings {
+    reason = if reading.is_set_aside { reading.decisions.last()?.reason } else { none }
+    sheet.write_row([
+      "{reading.number}",
+      survey.markers[reading.from].name,
+      survey.markers[reading.to].name,
+      "{reading.difference}",
+      found.standings[i].label,
+      reading.crew,
+      reading.reporter,
+      "{reading.reported_at}",
+      reading.note,
+      reason else "",
+    ])
+  }
+
+  sheet
+}
