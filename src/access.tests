@@ -1,15 +1,23 @@
+import calls { Edit, Seen }
 import server/access_test { Customer }
+import server/request_search
 import server/scenarios { anonymous }
 import server/two_worlds
+import ../share/survey { Setup }
 import ./account { joined, signed_in }
+import ./crews { crew_named, surveyor }
+import ./decisions { deciding }
 import ./main { play }
-import ./people { invited }
-import ./surveys { start_survey }
+import ./markers
+import ./people { id_of, invited }
+import ./readings { Mine, open_mine }
+import ./surveys { marker, start_survey }
 
-// This fails if a user can see or change what's another's, or use what's only for staff. It finds
-// each export by itself, so keep it when you replace the example. If the app is meant to share
-// something, list that here.
-test "each route keeps users apart" with scenarios {
+with scenarios
+
+// This fails if someone who is in no crew can see or change anything, or a surveyor can use what's
+// only for a chief. It finds each export by itself, so it also covers those that are added later.
+test "each route keeps users apart" {
   set_time_limit(5m)
   access_test.run(play, set_up_users, [
     :shared("/_calls/account/join"),
@@ -17,36 +25,97 @@ test "each route keeps users apart" with scenarios {
   ])
 }
 
-// The test above lets a `:shared` route send anything. This one plays a scene twice, changing only
-// a secret, and fails if any route then sends an outsider something different. Copy it for each
-// thing that your app hides, such as a private title or a bid.
-test "only a chief can tell what someone's email address is" with scenarios {
+test "no request breaks a rule or gets a 500" (seed: request_search.Seed) {
+  set_time_limit(10m)
+  request_search.run(play, seed, set_up_users)
+}
+
+// The next two play a scene twice, changing only a secret, and fail if any route then sends an
+// outsider something different.
+test "only a chief can tell what someone's email address is" {
   set_time_limit(5m)
   two_worlds.run(play, worlds => {
-    (chief, (bo, _)) = (signed_in("chief"), invited("bo"))
+    mine = open_mine()
     _ = worlds.secretly_either(
-      owner: chief,
-      outsiders: [bo, anonymous()],
-      () => chief.post_call(Server.people.invite("Ann", "ann@example.com", :surveyor, none)),
-      () => chief.post_call(Server.people.invite("Ann", "amy@example.com", :surveyor, none)),
+      owner: mine.chief,
+      outsiders: [mine.bo, invited("mal").0, anonymous()],
+      () => mine.chief.post_call(Server.people.invite("Cy", "cy@example.com", :surveyor, none)),
+      () => mine.chief.post_call(Server.people.invite("Cy", "si@example.com", :surveyor, none)),
     )
+
+    _ = mine.bo.post_call(Server.markers.remove(mine.id, Seen.of(marker(mine.bo, mine.id, "A"))))
   })
 }
 
+test "someone who is in no crew can't tell that a reading was reported" {
+  set_time_limit(5m)
+  two_worlds.run(play, worlds => {
+    (mine, stranger) = (open_mine(), invited("mal").0)
+    reporting = Server.readings.report(mine.id, mine.form("Day shift", "BM", "A", 1200))
+    _ = worlds.secretly(
+      owner: mine.ann,
+      outsiders: [copy stranger, anonymous()],
+      () => mine.ann.post_call(reporting),
+    )
+
+    measured = marker(mine.chief, mine.id, "A")
+    first_reading = Seen.of(decisions.Subject { number: 1, decision_count: 0 })
+    _ = stranger.post_call(reporting)
+    _ = stranger.post_call(Server.markers.remove(mine.id, Seen.of(measured)))
+    _ = stranger.post_call(Server.markers.rename(mine.id, measured.id, Edit.of("A", "Z")))
+    _ = stranger.post_call(Server.decisions.decide(mine.id, first_reading, :set_aside, "Why not"))
+  })
+}
+
+// These list what may be used after `except`, so that a route that's added later is refused too.
+const only_once_let_in = """
+  /downloads/* /_calls/* except /_calls/account/* /_calls/reset/* /_calls/session /_calls/sign_out
+  """
+
+const only_for_chiefs = """
+  /_calls/* except /_calls/account/* /_calls/reset/* /_calls/session /_calls/sign_out
+  /_calls/surveys/list /_calls/surveys/get /_calls/readings/* /_calls/decisions/decide
+  """
+
 // This is called for each of two users, on one server.
 fn set_up_users(name: Str) -> Customer {
-  (user, signed_out, chief) = (joined(name), joined("old-{name}"), signed_in("chief"))
+  (newcomer, signed_out, chief) = (joined(name), joined("old-{name}"), signed_in("chief"))
   expect signed_out.post("/_calls/sign_out", "").status() == 204
   (leaver, leaver_id) = invited("left-{name}", :chief)
-  _ = start_survey(chief, ["BM", "A"])
+  crew = rows.CrewName.of("Crew {name}") else panic("the name is short")
+  (ann, bo) = (surveyor(chief, "ann-{name}", crew), surveyor(chief, "bo-{name}", crew))
+  bo_id = id_of(chief, "bo-{name}")
+  chief.send(Server.people.set_role(bo_id, :surveyor))
+  id = start_survey(chief, ["BM", "A", "B", "C"])
+  use_each_route(Mine { chief: copy chief, ann: copy ann, bo: copy bo, id }, crew)
+
   Customer {
-    people: [user],
-    staff: [copy chief],  // They may see every user's data.
+    people: [copy newcomer],
+    staff: [copy chief, copy ann],  // They may see every survey.
     staff_only: [
       "/_calls/people/*", "/_calls/crews/*", "/_calls/surveys/*", "/_calls/markers/*",
-      "/_calls/readings/*", "/downloads/*", "/_calls/example/*", "/_calls/decisions/*",
+      "/_calls/readings/*", "/_calls/decisions/*", "/_calls/example/*", "/downloads/*",
     ],
-    refused: [(signed_out, "/_calls/account/me")],
-    leavers: [(leaver, chief.new_call(Server.people.set_disabled(leaver_id, true)))],
+    refused: [
+      (signed_out, "/_calls/account/me"),
+      (newcomer, only_once_let_in),
+      (ann, only_for_chiefs),
+    ],
+    leavers: [
+      (leaver, chief.new_call(Server.people.set_disabled(leaver_id, true))),
+      (bo, chief.new_call(Server.crews.assign(bo_id, none))),
+    ],
   }
+}
+
+// The tests copy these requests, which they couldn't make up by themselves.
+fn use_each_route(mine: Mine, crew: rows.CrewName) {
+  Mine { chief, ann, id, .. } = mine
+  _ = ann.send(Server.readings.report(id, mine.form(crew, "BM", "A", 1200)))
+  setup = chief.send(Server.surveys.get(id)).setup
+  _ = chief.send(Server.surveys.set_up(id, Edit.of(setup, Setup { ..setup, allowed_error: 9 })))
+  ann.send(deciding(mine, 1, :set_aside))
+  _ = chief.send(Server.markers.rename(id, marker(chief, id, "B").id, Edit.of("B", "Spare")))
+  chief.send(Server.markers.remove(id, Seen.of(marker(chief, id, "C"))))
+  _ = chief.send(Server.crews.rename(crew_named(chief, crew), Edit.of(crew, crew)))
 }
