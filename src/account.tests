@@ -1,8 +1,9 @@
 // Scenes get their users from `joined`, `signed_in` and `join_by_form`, and from people.tests.
-import test_tabs { BrowserTab, open_tab }
+import test_tabs { BrowserTab, css, open_tab }
 import server/scenarios {
   Checkpoint, Reply, TestClient, anonymous, as_user, becomes_true, checkpoint, last_as_reply,
 }
+import ./example
 import ./main { play }
 import ./people { invited }
 
@@ -88,5 +89,16 @@ test "someone changes their own name" with scenarios, test_tabs {
     tab.type("Name", "Ann Okafor")
     tab.click("Save name")
     expect ann.send(Server.account.me()).name == "Ann Okafor"
+  })
+}
+
+test "a visitor is welcomed with a loop that fails, and sees no survey" with scenarios, test_tabs {
+  play(() => {
+    tab = open_tab("/surveys/{signed_in("chief").send(Server.example.load())}")
+    expect tab.texts(css(".misclosure")) == ["+40"]
+      and tab.texts(css(".suspect text")) == ["4", "3"]
+    expect not tab.screen().contains("Heron")
+    sign_in_by_form(tab, "chief", "a-password")
+    expect tab.is_visible("2 of 5 loops fail")
   })
 }

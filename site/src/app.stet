@@ -1,7 +1,7 @@
 // The page. Each screen is a view with an address. Its file has to be imported here.
 import calls { CallError }
 import site
-import ./layout { Narrow }
+import ./layout { Layout }
 import ./account_screen
 import ./loop_panel
 import ./loops_screen
@@ -13,19 +13,23 @@ import ./reading_panel
 import ./readings_screen
 import ./reset_screens
 import ./setup_screen
-import ./sign_in { SignInForm }
 import ./surveys_screen
+import ./welcome { Welcome }
 
 const config = site.Config {}
 
 // This takes a screen's place if there's no such address, or if a query that the screen awaits is
 // refused.
-view ErrorPage(error: CallError) at else in Narrow {
+view ErrorPage(error: CallError) at else in Layout {
   // If a session has just ended, the layout is already offering a sign-in.
   if error.kind is :signed_out and not Server.session_ended {
-    <SignInForm/>
+    <Welcome/>
   } else {
-    <h1>{error.message}</h1>
-    <a href="/">"Go to the surveys"</a>
+    <main class="flow narrow">
+      <div class="empty">
+        <h1>{error.message}</h1>
+        <a class="button" href="/">"Go to the surveys"</a>
+      </div>
+    </main>
   }
 }

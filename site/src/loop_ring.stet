@@ -2,7 +2,6 @@
 import ../../share/figures
 import ../../share/findings { Findings }
 import ../../share/loops { Loop }
-import ../../share/survey { Survey }
 import ./geometry { Point }
 import ./reading_line { ReadingLine }
 
@@ -12,7 +11,8 @@ const full_turn = 6.283185307
 // A ring of more legs than this has no room for names and differences.
 const most_labeled = 10
 
-pub view LoopRing(survey: Survey, found: Findings, shown: Loop) {
+// `names` are those of all the survey's markers.
+pub view LoopRing(names: [Text], found: Findings, shown: Loop) {
   step = full_turn / F64(shown.legs.size)
   is_labeled = shown.legs.size <= most_labeled
 
@@ -35,7 +35,7 @@ pub view LoopRing(survey: Survey, found: Findings, shown: Loop) {
     }
     if is_labeled {
       for i, leg in shown.legs key i {
-        <Corner name={survey.markers[leg.from].name} angle={step * F64(i)}/>
+        <Corner name={names[leg.from]} angle={step * F64(i)}/>
       }
     }
     <text class="misclosure" y="-8">"{figures.signed(shown.misclosure)}"</text>

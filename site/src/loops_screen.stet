@@ -46,7 +46,7 @@ view LoopCard(survey: Survey, found: Findings, shown: Loop) {
 
   <a class="card loop-card" href="/surveys/{survey.id}/loops/{shown.number()}">
     <h3>"Loop {shown.number()}"</h3>
-    <LoopRing survey={survey} found={found} shown={shown}/>
+    <LoopRing names={survey.markers.map(marker => Text(marker.name))} found={found} shown={shown}/>
     <p class="row muted">
       if shared.is_empty() {
         "Shares no suspect with another failed loop"
