@@ -3,7 +3,10 @@
 /* Blue is the color of a surveyor's ink, and leaves red and green to say whether a loop closes. */
 @palette { color: #1f5f8b; gray: warm }
 
-:root { --radius: 8px }
+/* The bar and every screen are wide enough for a panel beside the network's drawing. */
+:root { --radius: 8px; --page-width: 84rem }
+.shell > header { padding-inline: max(1rem, (100% - var(--page-width)) / 2 + 1rem) }
+.shell > main:not(.narrow) { max-width: var(--page-width); padding-inline: 1rem }
 
 .sign-in { width: 100%; max-width: 24rem; margin-inline: auto }
 .signed-out { visibility: hidden }
@@ -14,8 +17,9 @@
 fieldset[name=code] { display: contents }
 
 .account-link { display: flex; gap: .5rem; align-items: center; color: inherit; text-decoration: none }
-.card-grid { display: grid; gap: 1rem; grid-template-columns: repeat(auto-fill, minmax(min(19rem, 100%), 1fr)) }
+.card-grid { display: grid; gap: 1rem; grid-template-columns: repeat(auto-fill, minmax(min(var(--card-width, 19rem), 100%), 1fr)) }
 .field { display: grid; gap: .25rem; align-content: start }
+.field input { width: 100% }
 .form-dialog { width: 32rem }
 .form-dialog > h2 { margin-bottom: 1rem }
 .pair { display: grid; gap: 1rem; grid-template-columns: repeat(auto-fit, minmax(9rem, 1fr)) }
@@ -45,3 +49,8 @@ fieldset[name=code] { display: contents }
 /* The figure that a panel is about, after a few words. */
 .measured { display: grid; font-size: 1.0625rem }
 .measured strong { font-size: 2rem; line-height: 1.2; font-variant-numeric: tabular-nums }
+
+/* A form that's one field, with its button beside it. */
+.one-field { display: grid; grid-template-columns: minmax(0, 1fr) auto; gap: .5rem; max-width: none }
+.one-field > button { align-self: end }
+.one-field > .form-error { grid-column: 1 / -1 }

@@ -1,2 +1,3 @@
-.crew { display: grid; gap: .25rem; align-content: start }
-.new-crew { display: grid; grid-template-columns: 1fr auto; gap: .5rem; align-items: end; border-style: dashed; box-shadow: none }
+.crew { display: grid; gap: .25rem; align-content: start; overflow-wrap: anywhere }
+.crew > * { margin: 0 }
+.new-crew { align-content: center; border-style: dashed; background: none }

@@ -10,13 +10,13 @@ pub view CrewCards(working_crews: [Crew]) {
   <div class="card-grid">
     for crew in working_crews { <CrewCard crew={crew}/> }
     <form
-      class="card new-crew"
+      class="card one-field new-crew"
       on.submit={
         _ = await Server.crews.add(form)
         form.reset()
       }
     >
-      <Field label="New crew" name="name" placeholder="Day shift" required autocomplete="off"/>
+      <Field label="New crew" name="name" placeholder="Its name" required autocomplete="off"/>
       <button>"Form crew"</button>
     </form>
   </div>

@@ -29,7 +29,7 @@ view LoopsScreen(id: Text) at "/surveys/{id}/loops" in SurveyLayout {
       "Followed clockwise, each ring should add up to zero. Its suspects are red, and thickest if "
       "another failed loop shares them."
     </p>
-    <div class="card-grid">
+    <div class="card-grid rings">
       for shown in @failed[..min(@ring_count, @failed.size)] {
         <LoopCard survey={@survey} found={@found} shown={shown}/>
       }

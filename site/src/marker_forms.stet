@@ -12,7 +12,7 @@ pub view AddMarkersForm(survey_id: Str) {
   var names = List<combobox.Option>()
 
   <form
-    class="card add-markers"
+    class="card one-field"
     on.submit={
       await Server.markers.add(survey_id, form)
       @names = []

@@ -1,6 +1,6 @@
 .network-map { display: grid; margin: 0; padding: 0; overflow: hidden }
 .network-map :global(.zoomable-frame) { border-radius: 0; background: radial-gradient(var(--border) 1px, transparent 1px) 0 0 / 20px 20px }
-.drawing { display: block; width: 100%; max-height: 80vh }
+.drawing { display: block; width: 100%; max-height: 72vh }
 
 figcaption { display: grid; gap: .25rem; padding: .75rem 1rem; border-top: 1px solid var(--border); font-size: .8125rem; color: var(--muted-foreground) }
 .legend { display: flex; flex-wrap: wrap; gap: .25rem 1.25rem; margin: 0; padding: 0; list-style: none }
@@ -9,7 +9,14 @@ figcaption { display: grid; gap: .25rem; padding: .75rem 1rem; border-top: 1px s
 text { text-anchor: middle; dominant-baseline: central; font-variant-numeric: tabular-nums }
 .area { fill: var(--success); fill-opacity: .11 }
 .area.failed { fill: var(--destructive) }
-.faded { opacity: .3 }
+
+/* A faded marker stays solid, so that the lines under it don't show through. */
+.faded :global(.reading), .faded .marker text { opacity: .3 }
+.faded .marker.marker rect { fill: var(--card); stroke: var(--border) }
+.faded .marker.marker text { fill: var(--foreground) }
+
+.drawing a { text-decoration: none }
+.drawing a:hover :global(rect) { stroke-width: 2.5 }
 
 .marker rect { fill: var(--card); stroke: var(--input) }
 .marker .name { fill: var(--foreground); font-size: 13px; font-weight: 600 }

@@ -35,7 +35,7 @@ pub view CrewOptions(working_crews: [Crew]) {
 }
 
 view RoleCell(person: Person) {
-  "{person.role.title} "
+  <span class="role">{person.role.title}</span>
   if person.is_invited { <span class="badge">"Invited"</span> }
   if person.is_disabled { <span class="badge danger">"Disabled"</span> }
   if person.is_waiting { <span class="badge warning">"Waiting"</span> }

@@ -15,7 +15,7 @@ pub view SurveyLayout(id: Text, children: view()) at "/surveys/{id}" in Shell {
   live sheet = @survey.sheet()
   live section = router.segments().get(2) else ""
 
-  <main class="flow survey">
+  <main class="flow">
     <header>
       <hgroup>
         <h1>

@@ -1,0 +1,1 @@
+.role { margin-inline-end: 1rem }
