@@ -31,7 +31,7 @@ The brief is silent on these, so each has an answer for now.
 - A reading is a whole number of millimeters between two different markers of its survey.
 - A survey has exactly one known height, at one of its own markers.
 - A marker that has a reading or the known height is never removed.
-- Nothing in a closed survey changes until a chief reopens it.
+- Nothing in a locked survey changes until a chief unlocks it.
 
 ### The sums
 - A difference changes sign when it's followed backward.

@@ -46,7 +46,7 @@ pub data Reading {
 pub data Survey {
   key id: Text,
   setup: Setup,
-  is_closed: Bool,
+  is_locked: Bool,
   markers: List<Marker>,
   readings: List<Reading>,
   may_set_up: Bool,
@@ -79,6 +79,8 @@ pub data Totals {
   markers: Int,
   heights: Int,
   readings: Int,
+  checked: Int,
+  unchecked: Int,
   set_aside: Int,
   loops: Int,
   failed_loops: Int,
@@ -90,6 +92,8 @@ pub fn Totals.new(found: Findings) -> Totals {
     markers: found.heights.size,
     heights: found.heights.count(height => height is not none),
     readings: found.standings.size,
+    checked: found.standings.count(standing => standing is :checked),
+    unchecked: found.standings.count(standing => standing is :unchecked),
     set_aside: found.standings.count(standing => standing is :set_aside),
     loops: found.loops.size,
     failed_loops: found.loops.count(it => not it.passes),

@@ -40,11 +40,11 @@ pub fn survey(db: State, _viewer: Viewer, id: Str) -> Survey {
   db.surveys.get(id) else fail calls.not_found("There's no such survey.")
 }
 
-// Returns a survey that's about to be changed, unless it's closed.
-pub fn open_survey(db: State, user: User, id: Str) -> Survey {
+// Returns a survey that's about to be changed, unless it's locked.
+pub fn unlocked_survey(db: State, user: User, id: Str) -> Survey {
   saved = survey(db, viewer(db, user), id)
-  if saved.is_closed {
-    fail calls.invalid("{saved.name} is closed. A chief surveyor can reopen it.")
+  if saved.is_locked {
+    fail calls.invalid("{saved.name} is locked. A chief surveyor can unlock it.")
   }
 
   saved

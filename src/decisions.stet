@@ -26,7 +26,7 @@ export mutation decide(
   ruling: Ruling,
   reason: Reason,
 ) {
-  _ = access.open_survey(db, user, survey_id)
+  _ = access.unlocked_survey(db, user, survey_id)
   number = seen.value.number
   var history = access.history_to_add_to(db, access.viewer(db, user), survey_id, number)
   seen.check_unchanged(

@@ -70,7 +70,7 @@ test "each person is offered just the decisions that the server allows them" {
       [mine.ann, mine.chief][each(0, 1)].send(deciding(mine, 1, :set_aside))
     }
 
-    mine.chief.send(Server.surveys.set_closed(mine.id, each(false, true)))
+    mine.chief.send(Server.surveys.set_locked(mine.id, each(false, true)))
 
     client = [mine.ann, mine.bo, mine.chief][each(0..3)]
     is_offered = client.send(Server.surveys.get(mine.id)).readings[0].refusal is none
@@ -125,6 +125,7 @@ test "a chief follows a suspect from the drawing, sees the effect, and sets it a
     (tab, watching) =
       (mine.chief.open_tab("/surveys/{mine.id}"), mine.bo.open_tab("/surveys/{mine.id}"))
     tab.click(css(".drawing .shared text"))
+    expect tab.attribute(css(".halo"), "d") == tab.attribute(css(".drawing .shared .line"), "d")
     expect tab.texts(css(".measured > *")) == ["A → B", "+330 mm"]
     expect tab.is_visible("Its loops would close if it were between +297 and +306 mm.")
     expect tab.texts(css(".its-loops .number")) == ["+29 mm", "−28 mm"]

@@ -24,6 +24,8 @@ test "the example has one blunder, which both of its failed loops share" with sc
         markers: 17,
         heights: 14,
         readings: 19,
+        checked: 13,
+        unchecked: 2,
         set_aside: 0,
         loops: 5,
         failed_loops: 2,

@@ -15,7 +15,7 @@ pub fn listed(db: State, viewer: Viewer, survey_id: Str) -> List<Marker> {
 // Adds all of them, or none.
 export mutation add(user: User, edit db: State, edit tx: Tx, survey_id: Text, names: List<Text>) {
   access.check_chief(user, "list markers")
-  _ = access.open_survey(db, user, survey_id)
+  _ = access.unlocked_survey(db, user, survey_id)
   if names.is_empty() { fail calls.invalid("Enter at least one marker's name.") }
   for name in names { _ = add_one(edit db, edit tx, survey_id, name) }
 }
@@ -28,7 +28,7 @@ export mutation rename(
   name: Edit<MarkerName>,
 ) -> MarkerName {
   access.check_chief(user, "rename a marker")
-  _ = access.open_survey(db, user, survey_id)
+  _ = access.unlocked_survey(db, user, survey_id)
   new_name = unused_name(db, survey_id, id, name.over(find(db, survey_id, id).name))
   db.markers.put((survey_id, id), rows.Marker { name: new_name })
   new_name
@@ -36,7 +36,7 @@ export mutation rename(
 
 export mutation remove(user: User, edit db: State, survey_id: Text, seen: Seen<Marker>) {
   access.check_chief(user, "remove a marker")
-  (survey, id) = (access.open_survey(db, user, survey_id), seen.value.id)
+  (survey, id) = (access.unlocked_survey(db, user, survey_id), seen.value.id)
   name = find(db, survey_id, id).name
   seen.check_unchanged(Marker { id, name })
   if id == survey.known_marker_id {

@@ -22,7 +22,7 @@ pub fn listed(
   var positions = Map<Text, Size>()
   for position, marker in listed_markers { positions[marker.id] = position }
 
-  is_closed = access.survey(db, viewer, survey_id).is_closed
+  is_locked = access.survey(db, viewer, survey_id).is_locked
   access.readings(db, viewer, survey_id).map(((number, crew_id, saved)) => {
     history = access.history(db, viewer, survey_id, number)
     Reading {
@@ -36,8 +36,8 @@ pub fn listed(
       reported_at: saved.reported_at,
       is_set_aside: history.last()?.ruling == :set_aside,
       decisions: history.map(decision => decisions.shown(db, decision)),
-      refusal: if is_closed {
-        "This survey is closed."
+      refusal: if is_locked {
+        "This survey is locked."
       } else {
         access.decision_refusal(viewer, crew_id, history)
       },
@@ -73,7 +73,7 @@ export mutation report(
   survey_id: Text,
   report: Report,
 ) -> Int {
-  _ = access.open_survey(db, user, survey_id)
+  _ = access.unlocked_survey(db, user, survey_id)
   access.check_may_report(access.viewer(db, user), report.crew_id)
   _ = crews.working_crew(db, report.crew_id)
   record(edit db, tx, survey_id, report)

@@ -76,7 +76,7 @@ test "someone who is in no crew can't report or read" {
   })
 }
 
-test "a reading needs two different markers that are still listed, in an open survey" {
+test "a reading needs two different markers that are still listed, in a survey that isn't locked" {
   play(() => {
     mine = open_mine()
     expect mine.ann_reports("A", "A", 0) fails e and e.message == "Choose two different markers."
@@ -86,8 +86,8 @@ test "a reading needs two different markers that are still listed, in an open su
     expect mine.ann.send(Server.readings.report(mine.id, stale)) fails e
       and e.message.contains("It may have been removed.")
 
-    mine.chief.send(Server.surveys.set_closed(mine.id, true))
-    expect mine.ann_reports("A", "B", 7) fails e and e.message.contains("North ramp is closed.")
+    mine.chief.send(Server.surveys.set_locked(mine.id, true))
+    expect mine.ann_reports("A", "B", 7) fails e and e.message.contains("North ramp is locked.")
     expect mine.record().is_empty()
   })
 }
@@ -224,15 +224,15 @@ test "a reading is saved once, whatever the network does" with test_tabs {
   })
 }
 
-test "a reading that's being typed isn't lost if the survey is closed meanwhile" with test_tabs {
+test "a reading that's being typed isn't lost if the survey is locked meanwhile" with test_tabs {
   play(() => {
     mine = open_mine()
     tab = open_form(mine.ann, mine.id)
     fill_in(tab, "BM", "A", "7")
-    mine.chief.send(Server.surveys.set_closed(mine.id, true))
+    mine.chief.send(Server.surveys.set_locked(mine.id, true))
     wait(15s)
     tab.click("Save reading")
-    expect tab.is_visible("North ramp is closed. A chief surveyor can reopen it.")
+    expect tab.is_visible("North ramp is locked. A chief surveyor can unlock it.")
     expect tab.value("Difference (mm)") == "7"
   })
 }

@@ -16,7 +16,7 @@ pub data Survey {
   known_marker_id: Text,
   known_height: Height,
   allowed_error: AllowedError,
-  is_closed: Bool = false,
+  is_locked: Bool = false,
 }
 
 pub data Marker { name: MarkerName }

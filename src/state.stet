@@ -87,15 +87,15 @@ pub State is saved_state.Stored {
     kept_setup = tx.keeps_rule("only a chief can set up a survey", is_chief or same_setup)
     proved require kept_setup
 
-    leaves_closed_alone = surveys.all_changes(before.surveys, (_, old_survey, new_survey) => {
+    leaves_locked_alone = surveys.all_changes(before.surveys, (_, old_survey, new_survey) => {
       previous = old_survey else return true
-      not previous.is_closed or new_survey == Survey { ..previous, is_closed: false }
+      not previous.is_locked or new_survey == Survey { ..previous, is_locked: false }
     })
-      and markers.all_changes(before.markers, (key, _, _) => not before.is_closed(key.0))
-      and readings.all_changes(before.readings, (key, _, _) => not before.is_closed(key.0))
-      and decisions.all_changes(before.decisions, (key, _, _) => not before.is_closed(key.0))
-    kept_closed = tx.keeps_rule("nothing in a closed survey changes", leaves_closed_alone)
-    proved require kept_closed
+      and markers.all_changes(before.markers, (key, _, _) => not before.is_locked(key.0))
+      and readings.all_changes(before.readings, (key, _, _) => not before.is_locked(key.0))
+      and decisions.all_changes(before.decisions, (key, _, _) => not before.is_locked(key.0))
+    kept_locked = tx.keeps_rule("nothing in a locked survey changes", leaves_locked_alone)
+    proved require kept_locked
 
     only_adds = readings.all_changes(before.readings, (key, old_reading, _) => {
       old_reading is none and key.1 > before.readings.count_under(key.0)
@@ -171,7 +171,7 @@ pub State is saved_state.Stored {
   }
 }
 
-fn State.is_closed(self, survey_id: Str) -> Bool { @surveys.get(survey_id)?.is_closed else false }
+fn State.is_locked(self, survey_id: Str) -> Bool { @surveys.get(survey_id)?.is_locked else false }
 
 pub fn State.is_measured(self, marker_id: Str) -> Bool {
   @readings.count_by(it => it.marker, marker_id) > 0

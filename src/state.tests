@@ -1,7 +1,7 @@
 // These tests break each rule on purpose. The mutations never do, so nothing else would notice if
 // one were weakened.
 
-const open_survey = Survey {
+const unlocked_survey = Survey {
   name: "Ramp",
   known_marker_id: "bm",
   known_height: 0,
@@ -34,9 +34,9 @@ fn sample_state() -> State {
     sample.memberships.insert(user_id, crew_id)
   }
 
-  sample.surveys.insert("open", open_survey)
-  sample.surveys.insert("closed", Survey { ..open_survey, is_closed: true })
-  for survey_id in ["open", "closed"] {
+  sample.surveys.insert("open", unlocked_survey)
+  sample.surveys.insert("locked", Survey { ..unlocked_survey, is_locked: true })
+  for survey_id in ["open", "locked"] {
     sample.markers.insert((survey_id, "bm"), Marker { name: "BM" })
     sample.markers.insert((survey_id, "a"), Marker { name: "A" })
     sample.markers.insert((survey_id, "b"), Marker { name: "B" })
@@ -80,22 +80,26 @@ test "only a chief can form a crew, or say who is in it" {
 }
 
 test "only a chief can set up a survey" {
-  expect is_only_for_chief(db => db.surveys.put("open", Survey { ..open_survey, allowed_error: 9 }))
+  expect is_only_for_chief(db => db.surveys.put("open", Survey {
+    ..unlocked_survey,
+    allowed_error: 9,
+  }))
+
   expect is_only_for_chief(db => db.markers.put(("open", "c"), Marker { name: "C" }))
   expect is_only_for_chief(db => db.markers.remove(("open", "spare")))
 }
 
-test "nothing in a closed survey changes" {
-  looser = Survey { ..open_survey, allowed_error: 9, is_closed: each(true, false) }
-  expect not is_allowed("chief", db => db.surveys.put("closed", looser))
-  expect not is_allowed("chief", db => db.markers.remove(("closed", "spare")))
-  expect not is_allowed("ann", db => db.readings.put(("closed", 4), reading_by("ann", "day")))
-  expect not is_allowed("ann", db => db.decisions.put(("closed", 1), [set_aside_by("ann")]))
-  expect is_only_for_chief(db => db.surveys.put("closed", open_survey))
+test "nothing in a locked survey changes" {
+  looser = Survey { ..unlocked_survey, allowed_error: 9, is_locked: each(true, false) }
+  expect not is_allowed("chief", db => db.surveys.put("locked", looser))
+  expect not is_allowed("chief", db => db.markers.remove(("locked", "spare")))
+  expect not is_allowed("ann", db => db.readings.put(("locked", 4), reading_by("ann", "day")))
+  expect not is_allowed("ann", db => db.decisions.put(("locked", 1), [set_aside_by("ann")]))
+  expect is_only_for_chief(db => db.surveys.put("locked", unlocked_survey))
 }
 
 test "a survey's known height is at one of its markers" {
-  unlisted = Survey { ..open_survey, known_marker_id: "c" }
+  unlisted = Survey { ..unlocked_survey, known_marker_id: "c" }
   expect not is_allowed("chief", db => db.surveys.put("open", unlisted))
   expect not is_allowed("chief", db => db.markers.remove(("open", "bm")))
   expect not is_allowed("chief", db => db.surveys.remove("open"))

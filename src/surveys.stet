@@ -9,7 +9,7 @@ import ./readings
 import ./rows
 import ./state { State }
 
-pub data Summary { key id: Text, name: Text, is_closed: Bool, totals: Totals }
+pub data Summary { key id: Text, name: Text, is_locked: Bool, totals: Totals }
 
 // The newest comes first.
 export query list(user: User, db: State) -> List<Summary> {
@@ -17,7 +17,7 @@ export query list(user: User, db: State) -> List<Summary> {
   access.survey_ids(db, viewer).reversed().map(id => {
     whole = shown(db, viewer, id)
     totals = Totals(whole.sheet().findings())
-    Summary { id, name: whole.setup.name, is_closed: whole.is_closed, totals }
+    Summary { id, name: whole.setup.name, is_locked: whole.is_locked, totals }
   })
 }
 
@@ -31,7 +31,7 @@ pub fn shown(db: State, viewer: Viewer, id: Str) -> Survey {
   Survey {
     id,
     setup: setup_of(saved),
-    is_closed: saved.is_closed,
+    is_locked: saved.is_locked,
     readings: readings.listed(db, viewer, id, listed_markers),
     markers: listed_markers,
     may_set_up: viewer.is_chief,
@@ -57,17 +57,17 @@ export mutation create(user: User, edit db: State, edit tx: Tx, start: NewSurvey
 
 export mutation set_up(user: User, edit db: State, id: Text, change: Edit<Setup>) -> Setup {
   access.check_chief(user, "change a survey's setup")
-  setup = change.over(setup_of(access.open_survey(db, user, id)))
+  setup = change.over(setup_of(access.unlocked_survey(db, user, id)))
   Setup { name, known_marker_id, known_height, allowed_error } = setup
   _ = markers.find(db, id, known_marker_id)
   db.surveys.put(id, rows.Survey { name, known_marker_id, known_height, allowed_error })
   setup
 }
 
-export mutation set_closed(user: User, edit db: State, id: Text, is_closed: Bool) {
-  access.check_chief(user, "close or reopen a survey")
+export mutation set_locked(user: User, edit db: State, id: Text, is_locked: Bool) {
+  access.check_chief(user, "lock or unlock a survey")
   saved = access.survey(db, access.viewer(db, user), id)
-  db.surveys.put(id, rows.Survey { ..saved, is_closed })
+  db.surveys.put(id, rows.Survey { ..saved, is_locked })
 }
 
 fn setup_of(saved: rows.Survey) -> Setup {

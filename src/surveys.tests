@@ -87,7 +87,7 @@ test "a surveyor sees a survey's setup, but can't change any of it" {
     looser = Edit.of(survey.setup, Setup { ..survey.setup, allowed_error: 500 })
     replies = [
       ann.post_call(Server.surveys.set_up(id, looser)),
-      ann.post_call(Server.surveys.set_closed(id, true)),
+      ann.post_call(Server.surveys.set_locked(id, true)),
       ann.post_call(Server.markers.add(id, ["B"])),
       ann.post_call(Server.markers.rename(id, spare.id, Edit.of("A", "B"))),
       ann.post_call(Server.markers.remove(id, Seen.of(spare))),
@@ -98,14 +98,14 @@ test "a surveyor sees a survey's setup, but can't change any of it" {
   })
 }
 
-test "a closed survey's setup can't change until it's reopened" {
+test "a locked survey's setup can't change until it's unlocked" {
   play(() => {
     chief = signed_in("chief")
     id = start_survey(chief, ["BM"])
-    chief.send(Server.surveys.set_closed(id, true))
+    chief.send(Server.surveys.set_locked(id, true))
     expect chief.send(Server.markers.add(id, ["A"])) fails e
-      and e.message == "North ramp is closed. A chief surveyor can reopen it."
-    chief.send(Server.surveys.set_closed(id, false))
+      and e.message == "North ramp is locked. A chief surveyor can unlock it."
+    chief.send(Server.surveys.set_locked(id, false))
     chief.send(Server.markers.add(id, ["A"]))
   })
 }
@@ -138,15 +138,15 @@ test "a newcomer sees each survey's figures as soon as they're put in a crew" wi
   play(() => {
     chief = signed_in("chief")
     _ = chief.send(Server.example.load())
-    chief.send(Server.surveys.set_closed(start_survey(chief, ["BM", "A"]), true))
+    chief.send(Server.surveys.set_locked(start_survey(chief, ["BM", "A"]), true))
     tab = joined("ann").open_tab("/")
     expect tab.is_visible("You're not in a crew yet")
 
     chief.send(Server.crews.assign(id_of(chief, "ann"), crew_named(chief, "Day shift")))
     expect becomes_true(15s, () => tab.count(css(".survey-card")) == 2)
     expect tab.texts(css(".status")) == ["2 of 5 loops fail", "No loops to check yet"]
-    expect tab.texts(css("dd")) == ["14 of 17", "19", "4", "1 of 2", "0", "0"]
-    expect tab.texts(css(".closed-surveys h3")) == ["North ramp"]
+    expect tab.texts(css("dd")) == ["14 of 17", "13 of 19", "4", "1 of 2", "0 of 0", "0"]
+    expect tab.texts(css(".locked-surveys h3")) == ["North ramp"]
     expect not tab.is_visible("New survey")
   })
 }
@@ -188,7 +188,7 @@ test "a change to the setup doesn't undo one from another device" with test_tabs
   })
 }
 
-test "a chief closes a survey and reopens it, and a surveyor has no setup" with test_tabs {
+test "a chief locks a survey and unlocks it, and a surveyor has no setup" with test_tabs {
   play(() => {
     chief = signed_in("chief")
     address = "/surveys/{start_survey(chief, ["BM"])}/setup"
@@ -196,10 +196,10 @@ test "a chief closes a survey and reopens it, and a surveyor has no setup" with 
     expect field.texts(css(".sections a")) == ["Overview", "Loops", "Readings", "Markers"]
     expect field.is_visible("Only a chief surveyor can change a survey's setup.")
 
-    office.click("Close survey")
-    office.click("Close it")
+    office.click("Lock survey")
+    office.click("Lock it")
     expect becomes_true(15s, () => not field.is_visible("Report a reading"))
-    office.click("Reopen survey")
+    office.click("Unlock survey")
     expect becomes_true(15s, () => field.is_visible("Report a reading"))
   })
 }

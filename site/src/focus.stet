@@ -3,8 +3,8 @@ import ../../share/findings { Findings }
 import ../../share/loops { Loop }
 import ../../share/survey { Survey }
 
-// Readings and markers are known by their positions.
-pub data Focus { loops: List<Loop>, readings: Set<Size>, markers: Set<Size> }
+// Readings and markers are known by their positions. `chosen` is the reading whose panel is open.
+pub data Focus { loops: List<Loop>, readings: Set<Size>, markers: Set<Size>, chosen: Size? = none }
 
 // `segments` are those of the address. There's no focus on the overview, or on what doesn't exist.
 pub fn at_address(survey: Survey, found: Findings, segments: [Text]) -> Focus? {
@@ -16,7 +16,8 @@ pub fn at_address(survey: Survey, found: Findings, segments: [Text]) -> Focus? {
     [_, _, "readings", number] => {
       position = try survey.readings.find_where(it => it.number == number.to_int())
       its_loops = found.loops.filter(it => it.has(position))
-      on(survey, its_loops, [position] + its_loops.flat_map(it => it.legs.map(leg => leg.reading)))
+      companions = its_loops.flat_map(it => it.legs.map(leg => leg.reading))
+      Focus { ..on(survey, its_loops, [position] + companions), chosen: position }
     }
     [_, _, "markers", marker_id] => {
       position = try survey.position_of(marker_id)

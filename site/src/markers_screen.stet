@@ -17,7 +17,7 @@ Row is fields.Fields
 
 view MarkersScreen(id: Text) at "/surveys/{id}/markers" in SurveyLayout {
   live survey = await Server.surveys.get(id)
-  live may_change = @survey.may_set_up and not @survey.is_closed
+  live may_change = @survey.may_set_up and not @survey.is_locked
   live rows = rows_of(@survey)
   live heights = @rows.filter_map(row => row.height)
   live extent = (@heights.min() else 0, @heights.max() else 0)

@@ -8,6 +8,7 @@ figcaption { display: grid; gap: .25rem; padding: .75rem 1rem; border-top: 1px s
 
 text { text-anchor: middle; dominant-baseline: central; font-variant-numeric: tabular-nums }
 .area { fill: var(--success); fill-opacity: .11 }
+.halo { fill: none; stroke: var(--chart-1); stroke-opacity: .35; stroke-width: 30; stroke-linecap: round }
 .area.failed { fill: var(--destructive) }
 
 /* A faded marker stays solid, so that the lines under it don't show through. */

@@ -26,6 +26,7 @@ pub view NetworkMap(survey: Survey, found: Findings, focus: Focus?) {
         for shown in focus?.loops else found.failed_loops() {
           <path class="area" class.failed={not shown.passes} d={@chart.outline(shown)}/>
         }
+        if focus?.chosen is some(chosen) { <path class="halo" d={@chart.curves[chosen].path()}/> }
         for i, curve in @chart.curves key i {
           <a
             href="/surveys/{survey.id}/readings/{i + 1}"
@@ -82,5 +83,11 @@ view Legend() {
         {standing.label}
       </li>
     }
+    <li>
+      <svg viewBox="0 0 24 12" width="24" class="marker doubtful">
+        <rect x="1" y="1" width="22" height="10" rx="2"/>
+      </svg>
+      "Height in doubt"
+    </li>
   </ul>
 }

@@ -11,17 +11,16 @@ view OverviewScreen(id: Text) at "/surveys/{id}" in MapLayout {
   live survey = await Server.surveys.get(id)
   live found = @survey.sheet().findings()
   live totals = Totals(@found)
-  live unchecked = @found.standings.count(standing => standing is :unchecked)
 
   <title>{@survey.setup.name}</title>
   <div class="verdict {Verdict(@totals).name}">
     <h2>{verdict.headline(@totals)}</h2>
-    <p>{advice(Verdict(@totals), @unchecked)}</p>
+    <p>{advice(Verdict(@totals), @totals.unchecked)}</p>
   </div>
   <dl class="figures">
     <div><dt>"Heights"</dt><dd>"{@totals.heights} of {@totals.markers}"</dd></div>
     <div><dt>"Readings"</dt><dd>{@totals.readings.with_commas()}</dd></div>
-    <div><dt>"Unchecked"</dt><dd>{@unchecked.with_commas()}</dd></div>
+    <div><dt>"Unchecked"</dt><dd>{@totals.unchecked.with_commas()}</dd></div>
     <div><dt>"Set aside"</dt><dd>{@totals.set_aside.with_commas()}</dd></div>
   </dl>
   if @totals.suspects > 0 { <Suspects survey={@survey} found={@found}/> }

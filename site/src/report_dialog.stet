@@ -18,8 +18,8 @@ pub view ReportButton(
   live crews = Server.readings.crews_to_report_for()
   var is_open = false
 
-  // If the survey is closed while the dialog is open, that stays, with what has been typed.
-  if not survey.is_closed { <button on.click={@is_open = true} ...>children()</button> }
+  // If the survey is locked while the dialog is open, that stays, with what has been typed.
+  if not survey.is_locked { <button on.click={@is_open = true} ...>children()</button> }
   if @is_open and @crews is some(crews) {
     <FormDialog title="Report a reading" on.close={@is_open = false}>
       if crews.is_empty() {

@@ -1,4 +1,4 @@
-// Where a chief changes a survey's setup, closes it or reopens it.
+// Where a chief changes a survey's setup, locks it or unlocks it.
 import editing { Draft }
 import widgets/dialog
 import widgets/toasts
@@ -14,8 +14,8 @@ view SetupScreen(id: Text) at "/surveys/{id}/setup" in SurveyLayout {
   <title>"Setup · {@survey.setup.name}"</title>
   if @survey.may_set_up {
     <div class="setup">
-      if not @survey.is_closed { <SetupForm survey={@survey}/> }
-      <Closing survey={@survey}/>
+      if not @survey.is_locked { <SetupForm survey={@survey}/> }
+      <Locking survey={@survey}/>
     </div>
   } else {
     <p class="empty">"Only a chief surveyor can change a survey's setup."</p>
@@ -62,31 +62,31 @@ fn forecast(survey: Survey, allowed_error: Int?) -> Text {
   "{verdict.headline(Totals(sheet.findings()))} at {sheet.allowed_error.with_commas()} mm."
 }
 
-view Closing(survey: Survey) {
-  action close() {
+view Locking(survey: Survey) {
+  action lock() {
     skip if running
 
     standing = "{verdict.headline(Totals(survey.sheet().findings()))}."
-    if await dialog.confirm("Close {survey.setup.name}?", standing, accept: "Close it") {
-      await Server.surveys.set_closed(survey.id, true)
+    if await dialog.confirm("Lock {survey.setup.name}?", standing, accept: "Lock it") {
+      await Server.surveys.set_locked(survey.id, true)
     }
   }
 
   <div class="card stack">
-    if survey.is_closed {
-      <h2>"This survey is closed"</h2>
+    if survey.is_locked {
+      <h2>"This survey is locked"</h2>
       <p class="muted">"Everyone can still read it, but nothing in it can change."</p>
       <p>
-        <button on.click={await Server.surveys.set_closed(survey.id, false)}>
-          "Reopen survey"
+        <button on.click={await Server.surveys.set_locked(survey.id, false)}>
+          "Unlock survey"
         </button>
       </p>
     } else {
       <h2>"Finished?"</h2>
       <p class="muted">
-        "Closing a survey holds its readings and heights as they are. You can reopen it."
+        "Locking a survey holds its readings and heights as they are. You can unlock it."
       </p>
-      <p><button on.click={close()}>"Close survey"</button></p>
+      <p><button on.click={lock()}>"Lock survey"</button></p>
     }
   </div>
 }

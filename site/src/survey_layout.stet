@@ -20,8 +20,8 @@ pub view SurveyLayout(id: Text, children: view()) at "/surveys/{id}" in Shell {
       <hgroup>
         <h1>
           {@survey.setup.name}
-          if @survey.is_closed {
-            <span class="badge"><Icon name={icons.lock}/>"Closed"</span>
+          if @survey.is_locked {
+            <span class="badge"><Icon name={icons.lock}/>"Locked"</span>
           }
         </h1>
         <p>

@@ -42,11 +42,11 @@ view SurveyList(me: Me) {
   </header>
   if @summaries is some(summaries) {
     if summaries.is_empty() { <NoSurveys is_chief={me.is_chief}/> }
-    <Cards summaries={summaries.filter(it => not it.is_closed)}/>
-    if summaries.any(it => it.is_closed) {
-      <section class="closed-surveys">
-        <h2>"Closed"</h2>
-        <Cards summaries={summaries.filter(it => it.is_closed)}/>
+    <Cards summaries={summaries.filter(it => not it.is_locked)}/>
+    if summaries.any(it => it.is_locked) {
+      <section class="locked-surveys">
+        <h2>"Locked"</h2>
+        <Cards summaries={summaries.filter(it => it.is_locked)}/>
       </section>
     }
   }
@@ -80,9 +80,19 @@ view Cards(summaries: [Summary]) {
       <a class="card survey-card" href="/surveys/{summary.id}" aria-label={summary.name}>
         <h3>{summary.name}</h3>
         <p class="status {Verdict(totals).tone()}">{verdict.headline(totals)}</p>
+        <div class="shares" aria-hidden="true">
+          <span class="checked" style.flex-grow={totals.checked}></span>
+          <span class="suspect" style.flex-grow={totals.suspects}></span>
+          <span style.flex-grow={totals.unchecked}></span>
+        </div>
         <dl class="figures">
           <div><dt>"Heights"</dt><dd>"{totals.heights} of {totals.markers}"</dd></div>
-          <div><dt>"Readings"</dt><dd>{totals.readings.with_commas()}</dd></div>
+          <div>
+            <dt>"Checked"</dt>
+            <dd>
+              "{totals.checked.with_commas()} of {(totals.readings - totals.set_aside).with_commas()}"
+            </dd>
+          </div>
           <div><dt>"Suspects"</dt><dd>{totals.suspects.with_commas()}</dd></div>
         </dl>
       </a>
