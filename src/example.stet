@@ -1,5 +1,6 @@
 // A made-up survey, which a chief can load to see how the app works.
 import server/backend { Tx, User }
+import server/private_rows
 import ../share/measures { Difference }
 import ./access
 import ./markers
@@ -65,6 +66,17 @@ export mutation load(user: User, edit db: State, edit tx: Tx) -> Text {
   }
 
   for (crew, from, to, difference, note) in field_book {
+    // The proofs of `State.rules` need these: each turn only adds a reading, in the chief's name.
+    invariant db.readings.count_under(id) >= (old db).readings.count_under(id)
+    invariant every key: (Text, Int) {
+      db.readings.row(key) == (old db).readings.row(key)
+        or ((old db).readings.row(key) is none
+          and key.0 == id
+          and key.1 > (old db).readings.count_under(id)
+          and db.readings.row(key) is some(stored)
+          and stored.read(private_rows.read_as(stored.owner))?.reporter_id == tx.user_id)
+    }
+
     (from_id, to_id) = (marker_ids[from], marker_ids[to])
     report = Report { crew_id: crew_ids[crew], from_id, to_id, difference, note }
     _ = readings.record(edit db, tx, id, report)

@@ -1,5 +1,5 @@
 // Setting a reading aside or putting it back, after seeing what that would do.
-import calls
+import calls { Seen }
 import icons { Icon }
 import ../../share/survey { Ruling, Survey, Totals }
 import ../../share/what_if
@@ -23,25 +23,35 @@ pub view DecisionButton(survey: Survey, position: Size) {
     </button>
   }
   if @intended is some(ruling) {
-    <FormDialog title="{ruling.label} reading {@reading.number}?" on.close={@intended = none}>
-      <form
-        on.submit={
-          await Server.decisions.decide(survey.id, @decision.seen, ruling, form)
-          @intended = none
-        }
-      >
-        <Preview survey={survey} position={position} ruling={ruling}/>
-        <Field
-          label="Reason"
-          hint="This goes on the reading's record."
-          name="reason"
-          required
-          autofocus
-        />
-        <forms.Buttons submit="{ruling.label} reading" on.cancel={@intended = none}/>
-      </form>
-    </FormDialog>
+    <DecisionDialog
+      survey={survey}
+      position={position}
+      seen={@decision.seen}
+      ruling={ruling}
+      on.close={@intended = none}
+    />
   }
+}
+
+view DecisionDialog(survey: Survey, position: Size, seen: Seen<Subject>, ruling: Ruling, on.close) {
+  <FormDialog title="{ruling.label} reading {seen.value.number}?" on.close={on.close()}>
+    <form
+      on.submit={
+        await Server.decisions.decide(survey.id, seen, ruling, form)
+        on.close()
+      }
+    >
+      <Preview survey={survey} position={position} ruling={ruling}/>
+      <Field
+        label="Reason"
+        hint="This goes on the reading's record."
+        name="reason"
+        required
+        autofocus
+      />
+      <forms.Buttons submit="{ruling.label} reading" on.cancel={on.close()}/>
+    </form>
+  </FormDialog>
 }
 
 view Preview(survey: Survey, position: Size, ruling: Ruling) {

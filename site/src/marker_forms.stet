@@ -14,6 +14,7 @@ pub view AddMarkersForm(survey_id: Str) {
   <form
     class="card one-field"
     on.submit={
+      // allow(unchecked-edit): it only adds markers, and shows no saved name.
       await Server.markers.add(survey_id, form)
       @names = []
     }

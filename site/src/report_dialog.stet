@@ -54,6 +54,7 @@ view ReportForm(survey: Survey, crews: [CrewChoice], from: Marker?, to: Marker?,
 
   <form
     on.submit={
+      // allow(unchecked-edit): it adds a reading, and only suggests its markers and its crew.
       await save(form)
       form.reset()
       Window.focus("report-to")
