@@ -31,7 +31,7 @@ fn read_survey(user: User, request: Request, id: Str) -> Survey {
 
 fn heights_sheet(survey: Survey) -> csv.Writer {
   found = survey.sheet().findings()
-  var sheet = csv.Writer.for_people(',', [:codes, :general, :words])
+  var sheet = csv.Writer.for_people(',', [:words, :general, :words])
   sheet.write_row(["Marker", "Height (m)", "Status"])
   for i, marker in survey.markers {
     height = found.heights[i].map(millimeters => Meters.units(millimeters).text()) else ""
@@ -44,7 +44,7 @@ fn heights_sheet(survey: Survey) -> csv.Writer {
 fn readings_sheet(survey: Survey) -> csv.Writer {
   found = survey.sheet().findings()
   var sheet = csv.Writer.for_people(',', [
-    :general, :codes, :codes, :general, :words, :words, :words, :words, :words, :words,
+    :general, :words, :words, :general, :words, :words, :words, :words, :words, :words,
   ])
   sheet.write_row([
     "Reading", "From", "To", "Difference (mm)", "Status", "Crew", "Reported by", "Reported at",

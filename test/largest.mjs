@@ -1,0 +1,83 @@
+#!/usr/bin/env node
+// Fills the built server with the largest survey that it allows, and checks what it makes of that.
+import assert from "node:assert/strict";
+import { spawn } from "node:child_process";
+import { setTimeout as sleep } from "node:timers/promises";
+
+const { PROGRAM, URL: site } = process.env;
+const [markerCount, readingCount] = [500, 5000];
+const chief = { email: "chief@example.com", password: "a-long-enough-password" };
+let cookie = "";
+
+async function send(name, body = {}) {
+  const headers = { "content-type": "application/json", origin: site, cookie };
+  return fetch(`${site}/_calls/${name}`, { method: "POST", headers, body: JSON.stringify(body) });
+}
+
+async function call(name, body) {
+  const reply = await send(name, body);
+  const text = await reply.text();
+  assert(reply.ok, `${name} got ${reply.status}: ${text}`);
+  return text ? JSON.parse(text) : null;
+}
+
+async function signIn() {
+  for (let tries = 0; tries < 300; tries++) {
+    if (await fetch(`${site}/healthz`).then(reply => reply.ok, () => false)) break;
+    await sleep(100);
+  }
+
+  const reply = await send("account/sign_in", chief);
+  assert(reply.ok, await reply.text());
+  cookie = reply.headers.getSetCookie().map(line => line.split(";")[0]).join("; ");
+}
+
+// One long run joins every marker, each 10 mm above the last. The other readings cut across it, and
+// so make long loops. Only the last of them is wrong.
+function readingAt(index) {
+  if (index < markerCount - 1) return { from: index, to: index + 1, difference: 10 };
+  const from = (index * 7) % markerCount;
+  const to = (from + 1 + (index % (markerCount - 1))) % markerCount;
+  return { from, to, difference: 10 * (to - from) + (index === readingCount - 1 ? 6 : 0) };
+}
+
+async function fillSurvey() {
+  const crew_id = await call("crews/add", { name: "Day shift" });
+  const start = { name: "Largest", known_marker: "M0", known_height: 100, allowed_error: 5 };
+  const id = await call("surveys/create", { start });
+  const names = Array.from({ length: markerCount - 1 }, (_, i) => `M${i + 1}`);
+  await call("markers/add", { survey_id: id, names });
+
+  const { markers } = await call("surveys/get", { id });
+  const reporting = index => {
+    const { from, to, difference } = readingAt(index);
+    const report = { crew_id, from_id: markers[from].id, to_id: markers[to].id, difference, note: "" };
+    return { survey_id: id, report };
+  };
+
+  // The run goes first and in order. The rest are sent twenty at a time, as several crews would.
+  for (let index = 0; index < readingCount; ) {
+    const size = index < markerCount - 1 ? 1 : Math.min(20, readingCount - index);
+    await Promise.all(Array.from({ length: size }, () => call("readings/report", reporting(index++))));
+  }
+
+  assert.match(await (await send("readings/report", reporting(0))).text(), /This survey is full/);
+  return id;
+}
+
+const settings = { ADMIN_EMAIL: chief.email, ADMIN_PASSWORD: chief.password };
+const server = spawn(PROGRAM, { env: { ...process.env, ...settings }, stdio: "ignore" });
+try {
+  await signIn();
+  const id = await fillSurvey();
+  const [{ totals }] = await call("surveys/list");
+  assert.deepEqual(
+    [totals.heights, totals.readings, totals.loops, totals.failed_loops, totals.suspects],
+    [500, 5000, 4501, 1, 1],
+  );
+
+  const heights = await fetch(`${site}/downloads/${id}/heights.csv`, { headers: { cookie } });
+  assert.equal((await heights.text()).trim().split("\r\n").at(-1), "M499,104.990,Checked");
+} finally {
+  server.kill();
+}
