@@ -11,16 +11,17 @@ pub data Curve { start: Point, control: Point, end: Point }
 pub data Chart { width: F64, height: F64, points: Map<Size, Point>, curves: List<Curve> }
 
 const link_length = 132.0
-const margin = Point { x: 84.0, y: 44.0 }
 
-// `links` has the two markers of each reading. An upright chart is tall, to suit a phone.
-pub fn Chart.new(links: [(Size, Size)], is_upright: Bool) -> Chart {
+// `links` has the two markers of each reading. The chart is stretched sideways until there's room
+// for a reading between two tags of `tag_width`. An upright chart is tall, to suit a phone.
+pub fn Chart.new(links: [(Size, Size)], tag_width: F64, is_upright: Bool) -> Chart {
   measured = Set.of(links.flat_map(((from, to)) => [from, to])).keys().sorted()
   slots = Map.of(List.filled_by(measured.size, slot => Size(slot)), slot => (measured[slot], slot))
   placed = placing.place(measured.size, links.map(((from, to)) => (slots[from], slots[to])))
     .map(it => if is_upright { Point { x: it.y, y: it.x } } else { it })
-    .map(it => it.times(link_length))
+    .map(it => Point { x: it.x * max(link_length, 1.25 * tag_width + 56.0), y: it.y * link_length })
 
+  margin = Point { x: tag_width / 2.0 + 48.0, y: 44.0 }
   (xs, ys) = (placed.map(it => it.x), placed.map(it => it.y))
   low = Point { x: xs.min() else 0.0, y: ys.min() else 0.0 }.minus(margin)
   high = Point { x: xs.max() else 0.0, y: ys.max() else 0.0 }.plus(margin)

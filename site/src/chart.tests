@@ -1,14 +1,19 @@
 test "repeated readings are drawn apart, whichever way they point" {
-  chart = Chart([(4, 2), (2, 4), (4, 2)], is_upright: false)
+  chart = Chart([(4, 2), (2, 4), (4, 2)], tag_width: 64.0, is_upright: false)
   middles = chart.curves.map(curve => curve.middle())
   expect every i in 0..3 { middles[i].minus(middles[(i + 1) % 3]).length() > 24.0 }
   expect chart.points.keys() == [2, 4] and chart.curves[1].start == chart.points[2]
 }
 
-test "every marker is inside the drawing" (drawn: List<(u8, u8)>, is_upright: Bool) {
+test "every marker's tag is inside the drawing" (drawn: List<(u8, u8)>, is_upright: Bool) {
   links = drawn.map(((a, b)) => (Size(a % 12), Size(b % 12))).filter(((a, b)) => a != b)
-  chart = Chart(links, is_upright)
+  chart = Chart(links, 200.0, is_upright)
   for _, point in chart.points {
-    expect point.x.abs() < chart.width / 2.0 and point.y.abs() < chart.height / 2.0
+    expect point.x.abs() + 100.0 < chart.width / 2.0 and point.y.abs() < chart.height / 2.0
   }
+}
+
+test "wide tags leave room for the reading between them" {
+  chart = Chart([(0, 1), (1, 2)], tag_width: 200.0, is_upright: false)
+  expect chart.points[1].x - chart.points[0].x > 240.0
 }

@@ -66,6 +66,11 @@ fn on_ring(angle: F64, distance: F64 = radius) -> Point {
   Point { x: 0.0, y: -distance }.turned(angle)
 }
 
+// The end of a name is kept, since that's often all that tells two markers apart.
 fn shortened(name: Str) -> Text {
-  if name.size <= 12 { name } else { "{name.first_bytes(10)}…" }
+  letters = name.chars.list()
+  if letters.size <= 11 { return name }
+  "{letters[..6].map(it => "{it}").join("")}…{letters[letters.size - 4..].map(it => "{it}").join("")}"
 }
+
+expect shortened("Level 3 station 12") == "Level …n 12" and shortened("Größe") == "Größe"

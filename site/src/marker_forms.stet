@@ -24,7 +24,7 @@ pub view AddMarkersForm(survey_id: Str) {
       <MultiSelect
         id="new-markers"
         name="names"
-        placeholder="Type or paste names, with commas between"
+        placeholder="Names, with commas between"
         allows_custom={true}
         options={[]}
         chosen={@names}

@@ -8,11 +8,16 @@ import ./focus { Focus }
 import ./geometry { Point }
 import ./reading_line { LineSample, ReadingLine }
 
+// One early blunder can fail thousands of long loops, and shading them all would stall the page.
+const most_shaded = 100
+
 pub view NetworkMap(survey: Survey, found: Findings, focus: Focus?) {
   // Readings that are set aside count here too, so that setting one aside doesn't move anything.
   live links = survey.readings.map(reading => (reading.from, reading.to))
   var is_upright = Window.matches_media("(max-width: 40rem)")
-  live chart = Chart(@links, @is_upright)
+  live widest_tag = survey.markers.map(marker => tag_width(marker.name)).max() else 0.0
+  live chart = Chart(@links, @widest_tag, @is_upright)
+  live shaded = focus?.loops else found.failed_loops()
   live unmeasured = List
     .filled_by(survey.markers.size, marker => Size(marker))
     .filter(marker => not @chart.points.has(marker))
@@ -23,9 +28,11 @@ pub view NetworkMap(survey: Survey, found: Findings, focus: Focus?) {
         class="drawing"
         viewBox="{-@chart.width / 2.0} {-@chart.height / 2.0} {@chart.width} {@chart.height}"
       >
-        for shown in focus?.loops else found.failed_loops() {
-          <path class="area" class.failed={not shown.passes} d={@chart.outline(shown)}/>
-        }
+        <g class="areas">
+          for shown in @shaded[..min(@shaded.size, most_shaded)] {
+            <path class="area" class.failed={not shown.passes} d={@chart.outline(shown)}/>
+          }
+        </g>
         if focus?.chosen is some(chosen) { <path class="halo" d={@chart.curves[chosen].path()}/> }
         for i, curve in @chart.curves key i {
           <a
@@ -60,7 +67,7 @@ pub view NetworkMap(survey: Survey, found: Findings, focus: Focus?) {
 view MarkerTag(survey: Survey, found: Findings, position: Size, point: Point) {
   marker = survey.markers[position]
   height = found.heights[position].map(figures.meters) else "no height"
-  width = 16.0 + max(8.0 * F64(marker.name.char_count()), 7.0 * F64(height.char_count()))
+  width = max(tag_width(marker.name), 16.0 + 7.0 * F64(height.char_count()))
 
   <g class="marker {found.footings[position].name}">
     <rect x={point.x - width / 2.0} y={point.y - 20.0} width={width} height="40" rx="6"/>
@@ -69,10 +76,12 @@ view MarkerTag(survey: Survey, found: Findings, position: Size, point: Point) {
   </g>
 }
 
+fn tag_width(name: Str) -> F64 { 16.0 + 8.0 * F64(name.char_count()) }
+
 view Legend() {
   <ul class="legend">
     <li>
-      <svg viewBox="0 0 24 12" width="24">
+      <svg viewBox="0 0 24 12" width="24" class="areas">
         <rect class="area failed" width="24" height="12" rx="2"/>
       </svg>
       "Failed loop"

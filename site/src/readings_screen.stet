@@ -28,14 +28,14 @@ view ReadingsScreen(id: Text) at "/surveys/{id}/readings" in SurveyLayout {
   live rows = rows_of(@survey)
   live standings = Standing.all.map(it => FilterOption { value: it.name, label: it.label })
   live columns = [
-    column("number", "Reading", cell_class: "card-top"),
+    column("number", "Reading"),
     column("from", "From"),
     column("to", "To"),
     column("difference", "Difference (mm)"),
-    column("standing", "Status", options: @standings),
-    column("role", "Used to"),
+    column("standing", "Status", options: @standings, cell_class: "card-top"),
+    column("role", "Used to", cell_class: "wide-only"),
     column("crew", "Crew", filter: true),
-    column("reported_at", "Reported"),
+    column("reported_at", "Reported", cell_class: "wide-only"),
   ]
   live table = data_table.table(@rows, row => "{row.number}", @columns, default_sort: "-number")
 
