@@ -115,6 +115,7 @@ fn use_each_route(mine: Mine, crew: rows.CrewName) {
   setup = chief.send(Server.surveys.get(id)).setup
   _ = chief.send(Server.surveys.set_up(id, Edit.of(setup, Setup { ..setup, allowed_error: 9 })))
   ann.send(deciding(mine, 1, :set_aside))
+  ann.send(deciding(mine, 1, :put_back))
   _ = chief.send(Server.markers.rename(id, marker(chief, id, "B").id, Edit.of("B", "Spare")))
   chief.send(Server.markers.remove(id, Seen.of(marker(chief, id, "C"))))
   _ = chief.send(Server.crews.rename(crew_named(chief, crew), Edit.of(crew, crew)))

@@ -1,8 +1,9 @@
 import test_tabs { css }
-import server/scenarios { TestClient }
-import ./account { joined, signed_in }
+import server/scenarios { TestClient, anonymous, checkpoint }
+import ./account { joined, mailed_code, signed_in }
 import ./main { play }
 import ./people { id_of }
+import ./reset
 
 with scenarios
 
@@ -69,6 +70,24 @@ test "only an empty crew is disbanded, and then nobody can be put in it" {
   })
 }
 
+test "someone who is invited into a crew is let in at once" {
+  play(() => {
+    (chief, since) = (signed_in("chief"), checkpoint())
+    chief.send(Server.people.invite("cy", "cy@example.com", :surveyor, crew_named(chief, "Days")))
+    anonymous().send(Server.reset.set_password(mailed_code("cy", since), "a-password"))
+    expect signed_in("cy").send(Server.account.me()).crew == "Days"
+  })
+}
+
+test "an invitation that's withdrawn leaves nobody in its crew" {
+  play(() => {
+    chief = signed_in("chief")
+    chief.send(Server.people.invite("cy", "cy@example.com", :surveyor, crew_named(chief, "Days")))
+    chief.send(Server.people.withdraw(id_of(chief, "cy")))
+    expect chief.send(Server.crews.list())[0].members.is_empty()
+  })
+}
+
 // ## Through the page
 
 test "a chief forms a crew, puts a newcomer in it, and renames it" with test_tabs {
@@ -87,6 +106,11 @@ test "a chief forms a crew, puts a newcomer in it, and renames it" with test_tab
     tab.type(css("dialog input"), "Day shift")
     tab.click("Save")
     expect ann.send(Server.account.me()).crew == "Day shift"
+
+    tab.click("Change Day shift")
+    tab.click("Disband")
+    tab.click(css("dialog button", text: "Disband"))
+    expect tab.has_text(css("body"), "Move everyone out of Day shift before you disband it.")
   })
 }
 

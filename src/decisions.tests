@@ -187,3 +187,20 @@ test "a dialog that was opened to set a reading aside never puts it back" with t
     expect history(mine) == ["set_aside by ann"]
   })
 }
+
+test "a crew puts its reading back, and the loop that had gone returns" with test_tabs {
+  play(() => {
+    mine = mine_with_reading()
+    mine.bo_reports("A", "BM", -1203)
+    mine.ann.send(deciding(mine, 1, :set_aside))
+    tab = mine.ann.open_tab("/surveys/{mine.id}/loops/2")
+    expect tab.has_text(css(".panel"), "There's no such loop now.")
+    tab.click(css(".drawing .set_aside text"))
+    tab.click("Put back")
+    expect tab.texts(css(".preview dd")) == ["No loops to check yet", "The only loop closes"]
+    tab.type("Reason", "It was right after all")
+    tab.click("Put back reading")
+    expect tab.texts(css(".its-loops .number")) == ["−3 mm"]
+    expect tab.texts(css(".drawing .height")) == ["100.000", "101.200"]
+  })
+}

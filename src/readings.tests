@@ -198,6 +198,29 @@ test "a difference in meters, or a marker that isn't listed, is refused at its f
   })
 }
 
+test "a marker is picked from the list by part of its name" with test_tabs {
+  play(() => {
+    mine = open_mine(["BM", "Ramp 10", "Ramp 1"])
+    tab = open_form(mine.ann, mine.id)
+    fill_in(tab, "BM", "", "0")
+    tab.type("To", "ramp")
+    expect tab.texts(css("[role=option]")) == ["Ramp 1", "Ramp 10"]
+    tab.click(css("[role=option]", text: "Ramp 10"))
+    expect tab.is_visible("Ramp 10 is level with BM.")
+    tab.click("Save reading")
+    expect mine.record() == ["1: 0>1 0, Day shift, ann"]
+  })
+}
+
+test "a chief who has no crews is sent to form one" with test_tabs {
+  play(() => {
+    chief = signed_in("chief")
+    tab = open_form(chief, start_survey(chief, ["BM", "A"]))
+    tab.click("Form a crew")
+    expect tab.address() == "/people"
+  })
+}
+
 test "a chief enters a crew's field book, and the crew stays chosen" with test_tabs {
   play(() => {
     mine = open_mine()
