@@ -60,11 +60,15 @@ pub fn Sheet.findings(self) -> Findings {
     }
   }
 
-  // Each further reading that's in use closes one loop.
+  // Each further reading that's in use closes one loop, which comes back through the network.
   claim result.loops.map(it => it.closing) == range_list(0, @readings.size)
     .filter(i => not @readings[i].is_set_aside and not network.is_earliest(@readings, i))
   claim result.loops.all(it => loops.is_checked_loop(@readings, @allowed_error, it))
+  claim every one in result.loops {
+    every i in 1..one.legs.size { network.is_earliest(@readings, one.legs[i].reading) }
+  }
 
+  // The suspects are just the readings that are in a failed loop and in no passing one.
   claim every i in 0..@readings.size {
     (result.standings[i] is :suspect)
       == (result.loops.any(it => is_in(it, i) and not it.passes)

@@ -9,6 +9,7 @@ pub data Loop { key closing: Size, legs: List<Leg>, misclosure: Int, passes: Boo
 pub spec fn is_checked_loop(readings: [Measurement], allowed_error: Int, found: Loop) -> Bool {
   first = found.legs.first() else return false
   first.reading == found.closing
+    and first.from == readings.get(found.closing)?.from
     and leads(found.legs, first.from, first.from)
     and found.legs.all(leg => follows(readings, leg))
     and found.misclosure == found.legs.sum(leg => leg.rise)
@@ -17,6 +18,10 @@ pub spec fn is_checked_loop(readings: [Measurement], allowed_error: Int, found: 
 
 pub fn check_all(readings: [Measurement], network: Network, allowed_error: Int) -> List<Loop> {
   claim result.all(found => is_checked_loop(readings, allowed_error, found))
+  claim every one in result {
+    every i in 1..one.legs.size { routes.is_in_network(readings, network, one.legs[i]) }
+  }
+
   claim result.map(found => found.closing) == range_list(0, readings.size)
     .filter(i => not readings[i].is_set_aside and not network.is_connecting[i])
 

@@ -21,6 +21,10 @@ pub spec fn follows(readings: [Measurement], leg: Leg) -> Bool {
       or (leg.from == reading.to and leg.to == reading.from and leg.rise == -reading.difference))
 }
 
+pub spec fn is_in_network(readings: [Measurement], network: Network, leg: Leg) -> Bool {
+  follows(readings, leg) and network.is_connecting.get(leg.reading) == true
+}
+
 // Each leg starts where the one before it ended.
 pub spec fn leads(legs: [Leg], from: Size, to: Size) -> Bool {
   if legs.is_empty() { return from == to }
@@ -31,13 +35,20 @@ pub spec fn leads(legs: [Leg], from: Size, to: Size) -> Bool {
 
 // Each group of markers hangs from its first one. `inward` is the leg that takes a marker toward
 // that, and `depths` is how many such legs it's away.
-pub type Routes { readings: List<Measurement>, inward: List<Leg?>, depths: List<Int> }
+pub type Routes {
+  readings: List<Measurement>,
+  network: Network,
+  inward: List<Leg?>,
+  depths: List<Int>,
+}
   claim every marker, way in @inward {
-    if way is some(leg) { leg.from == marker and follows(@readings, leg) }
+    if way is some(leg) {
+      leg.from == marker and is_in_network(@readings, @network, leg)
+    }
   }
 
 pub fn Routes.new(readings: [Measurement], network: Network) -> Routes {
-  claim result.readings == readings
+  claim result.readings == readings and result.network == network
 
   exits = exits_of(readings, network)
   var inward = List<Leg?>.filled(exits.size, none), depths = List.filled(exits.size, 0)
@@ -54,12 +65,12 @@ pub fn Routes.new(readings: [Measurement], network: Network) -> Routes {
     }
   }
 
-  Routes { readings, inward, depths }
+  Routes { readings, network, inward, depths }
 }
 
 // The network's legs that leave each marker.
 fn exits_of(readings: [Measurement], network: Network) -> List<List<Leg>> {
-  claim result.all(legs => legs.all(leg => follows(readings, leg)))
+  claim result.all(legs => legs.all(leg => is_in_network(readings, network, leg)))
 
   var exits = List.filled(network.groups.size, List<Leg>())
   for i, reading in readings {
@@ -74,12 +85,14 @@ fn exits_of(readings: [Measurement], network: Network) -> List<List<Leg>> {
 
 // The two markers have to be connected. Both ends move inward until they meet.
 pub fn Routes.between(self, from: Size, to: Size) -> List<Leg> {
-  claim leads(result, from, to) and result.all(leg => follows(@readings, leg))
+  claim leads(result, from, to) and result.all(leg => is_in_network(@readings, @network, leg))
 
   var near = from, far = to, outward = List<Leg>(), homeward = List<Leg>()
   while near != far {
-    invariant leads(outward, from, near) and outward.all(leg => follows(@readings, leg))
-    invariant leads(homeward, far, to) and homeward.all(leg => follows(@readings, leg))
+    invariant leads(outward, from, near)
+      and outward.all(leg => is_in_network(@readings, @network, leg))
+    invariant leads(homeward, far, to)
+      and homeward.all(leg => is_in_network(@readings, @network, leg))
 
     if @depths[near] >= @depths[far] {
       leg = @inward[near] else panic("the markers aren't connected")
