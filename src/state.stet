@@ -7,6 +7,7 @@ import server/saved_state
 import server/store
 import ./roles { Role }
 import ./rows { Crew, Decision, Marker, Reading, Survey, UserName }
+import ./rules
 
 // access.stet says who may see these rows.
 pub type State {
@@ -70,108 +71,77 @@ pub State is saved_state.Stored {
   // This runs after every change, and nothing is saved if a rule is broken. `stet prove` shows that
   // no mutation breaks one that has a `proved require`.
   fn rules(before: State, after: State, edit tx: saved_state.Tx) {
-    State { names, crews, memberships, surveys, markers, readings, decisions } = after
-    is_chief = roles.is_chief(tx.role)
+    // A new table won't compile until it's listed here, which is the time to give it a rule.
+    State { names, crews: _, memberships: _, surveys: _, markers: _, readings: _, decisions: _ } =
+      after
+    (user_id, is_chief) = (copy tx.user_id, roles.is_chief(tx.role))
 
-    only_own_name = names.all_changes(before.names, (user_id, _, _) => user_id == tx.user_id)
+    only_own_name = names.all_changes(before.names, (named_id, _, _) => named_id == user_id)
     tx.guard_rule("only a chief can set someone else's name", is_chief or only_own_name)
 
-    same_crews = crews.all_changes(before.crews, (_, _, _) => false)
-      and memberships.all_changes(before.memberships, (_, _, _) => false)
-    kept_crews =
-      tx.keeps_rule("only a chief can form a crew, or say who is in it", is_chief or same_crews)
+    kept_crews = tx.keeps_rule(
+      "only a chief can form a crew, or say who is in it",
+      is_chief or rules.has_same_crews(before, after),
+    )
     proved require kept_crews
 
-    same_setup = surveys.all_changes(before.surveys, (_, _, _) => false)
-      and markers.all_changes(before.markers, (_, _, _) => false)
-    kept_setup = tx.keeps_rule("only a chief can set up a survey", is_chief or same_setup)
-    proved require kept_setup
+    kept_setups = tx.keeps_rule(
+      "only a chief can set up a survey",
+      is_chief or rules.has_same_setups(before, after),
+    )
+    proved require kept_setups
 
-    leaves_locked_alone = surveys.all_changes(before.surveys, (_, old_survey, new_survey) => {
-      previous = old_survey else return true
-      not previous.is_locked or new_survey == Survey { ..previous, is_locked: false }
-    })
-      and markers.all_changes(before.markers, (key, _, _) => not before.is_locked(key.0))
-      and readings.all_changes(before.readings, (key, _, _) => not before.is_locked(key.0))
-      and decisions.all_changes(before.decisions, (key, _, _) => not before.is_locked(key.0))
-    kept_locked = tx.keeps_rule("nothing in a locked survey changes", leaves_locked_alone)
-    proved require kept_locked
+    kept_locks =
+      tx.keeps_rule("nothing in a locked survey changes", rules.leaves_locked_alone(before, after))
+    proved require kept_locks
 
-    only_adds = readings.all_changes(before.readings, (key, old_reading, _) => {
-      old_reading is none and key.1 > before.readings.count_under(key.0)
-    })
-
-    kept_record = tx.keeps_rule("a reading is only ever added, after the others", only_adds)
+    kept_record = tx.keeps_rule(
+      "a reading is only ever added, after the others",
+      rules.only_adds_readings(before, after),
+    )
     proved require kept_record
 
-    is_honest = readings.all_changes(before.readings, (_, _, new_reading) => {
-      stored = new_reading else return true
-      reading = stored.read(private_rows.read_as(stored.owner)) else return false
-      reading.reporter_id == tx.user_id
-        and (is_chief or before.memberships.get(tx.user_id) == stored.owner)
-    })
-
-    kept_names = tx.keeps_rule("only a chief can enter a reading for another crew", is_honest)
+    kept_names = tx.keeps_rule(
+      "only a chief can enter a reading for another crew",
+      rules.reports_as_self(before, after, user_id, is_chief),
+    )
     proved require kept_names
 
-    is_own_crew = decisions.all_changes(before.decisions, (key, _, _) => {
-      readings.get(key) is some(stored) and before.memberships.get(tx.user_id) == stored.owner
-    })
-
-    kept_own_crew =
-      tx.keeps_rule("only a chief can set aside another crew's reading", is_chief or is_own_crew)
+    kept_own_crew = tx.keeps_rule(
+      "only a chief can set aside another crew's reading",
+      is_chief or rules.decides_for_own_crew(before, after, user_id),
+    )
     proved require kept_own_crew
 
-    leaves_chiefs_alone =
-      decisions.all_old_rows(before.decisions, history => { history.last()?.is_by_chief != true })
-    kept_last_word =
-      tx.keeps_rule("only a chief can overrule a chief", is_chief or leaves_chiefs_alone)
+    kept_last_word = tx.keeps_rule(
+      "only a chief can overrule a chief",
+      is_chief or rules.overrules_no_chief(before, after),
+    )
     proved require kept_last_word
 
-    adds_own_decision = decisions.all_changes(before.decisions, (_, old_history, new_history) => {
-      history = new_history else return false
-      latest = history.last() else return false
-      history[..history.size - 1] == (old_history else [])
-        and latest.by_id == tx.user_id
-        and latest.is_by_chief == is_chief
-    })
-
-    kept_decisions =
-      tx.keeps_rule("a decision stays on record, in its maker's name", adds_own_decision)
+    kept_decisions = tx.keeps_rule(
+      "a decision stays on record, in its maker's name",
+      rules.only_adds_decisions(before, after, user_id, is_chief),
+    )
     proved require kept_decisions
   }
 
   // These run after every change too, and a new release tests them on the rows that it starts with.
   fn invariants(before: State, after: State, edit checks: saved_state.Checks) {
-    State { crews, surveys, markers, readings, .. } = after
-
-    is_known_marker_listed = surveys.all_changes(before.surveys, (id, _, survey) => {
-      survey is some(kept) and markers.has((id, kept.known_marker_id))
-    })
-      and markers.all_changes(before.markers, (key, _, marker) => {
-        marker is not none or surveys.get(key.0)?.known_marker_id != key.1
-      })
-
-    checks.guard_rule("a survey's known height is at one of its markers", is_known_marker_listed)
-
-    are_ends_listed = readings.all_changes(before.readings, (key, _, new_reading) => {
-      stored = new_reading else return true
-      reading = stored.read(private_rows.read_as(stored.owner)) else return false
-      markers.has((key.0, reading.from_id)) and markers.has((key.0, reading.to_id))
-    })
-      and markers.all_changes(before.markers, (key, _, marker) => {
-        marker is not none or not after.is_measured(key.1)
-      })
-
-    checks.guard_rule("a reading is between two of its survey's markers", are_ends_listed)
-
-    is_crew_kept = crews.all_changes(before.crews, (_, _, crew) => crew is not none)
-      and readings.all_new_values(before.readings, stored => stored.owner, id => crews.has(id))
-    checks.guard_rule("a reading's crew stays on record", is_crew_kept)
+    checks.guard_rule(
+      "a survey's known height is at one of its markers",
+      rules.keeps_known_markers(before, after),
+    )
+    checks.guard_rule(
+      "a reading is between two of its survey's markers",
+      rules.keeps_measured_markers(before, after),
+    )
+    checks.guard_rule(
+      "a reading's crew stays on record",
+      rules.keeps_reporting_crews(before, after),
+    )
   }
 }
-
-fn State.is_locked(self, survey_id: Str) -> Bool { @surveys.get(survey_id)?.is_locked else false }
 
 pub fn State.is_measured(self, marker_id: Str) -> Bool {
   @readings.count_by(it => it.marker, marker_id) > 0

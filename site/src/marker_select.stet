@@ -30,10 +30,10 @@ pub view MarkerSelect(
   </div>
 }
 
-pub fn option_for(marker: Marker) -> Option { Option { value: marker.id, label: marker.name } }
+fn option_for(marker: Marker) -> Option { Option { value: marker.id, label: marker.name } }
 
 // The shortest names come first while someone types, so "A1" is never crowded out by "A10".
-pub fn matching(markers: [Marker], typed: Str) -> List<Option> {
+fn matching(markers: [Marker], typed: Str) -> List<Option> {
   var found = markers.filter(marker => text_search.contains(marker.name, typed))
   if not typed.is_blank() { found.sort_by(marker => marker.name.size) }
   found.truncate(100)

@@ -1,0 +1,98 @@
+// What each of the rules in state.stet means. `before` and `after` are the two sides of one change.
+import server/private_rows
+import ./rows { Survey }
+import ./state { State }
+
+// ## How rows may change
+
+pub fn has_same_crews(before: State, after: State) -> Bool {
+  after.crews.all_changes(before.crews, (_, _, _) => false)
+    and after.memberships.all_changes(before.memberships, (_, _, _) => false)
+}
+
+pub fn has_same_setups(before: State, after: State) -> Bool {
+  after.surveys.all_changes(before.surveys, (_, _, _) => false)
+    and after.markers.all_changes(before.markers, (_, _, _) => false)
+}
+
+pub fn leaves_locked_alone(before: State, after: State) -> Bool {
+  only_unlocks = after.surveys.all_changes(before.surveys, (_, old_survey, new_survey) => {
+    previous = old_survey else return true
+    not previous.is_locked or new_survey == Survey { ..previous, is_locked: false }
+  })
+
+  only_unlocks
+    and after.markers.all_changes(before.markers, (key, _, _) => not is_locked(before, key.0))
+    and after.readings.all_changes(before.readings, (key, _, _) => not is_locked(before, key.0))
+    and after.decisions.all_changes(before.decisions, (key, _, _) => not is_locked(before, key.0))
+}
+
+fn is_locked(db: State, survey_id: Str) -> Bool { db.surveys.get(survey_id)?.is_locked else false }
+
+pub fn only_adds_readings(before: State, after: State) -> Bool {
+  after.readings.all_changes(before.readings, (key, old_reading, _) => {
+    old_reading is none and key.1 > before.readings.count_under(key.0)
+  })
+}
+
+pub fn reports_as_self(before: State, after: State, user_id: Str, is_chief: Bool) -> Bool {
+  after.readings.all_changes(before.readings, (_, _, new_reading) => {
+    stored = new_reading else return true
+    reading = stored.read(private_rows.read_as(stored.owner)) else return false
+    reading.reporter_id == user_id and (is_chief or before.memberships.get(user_id) == stored.owner)
+  })
+}
+
+pub fn decides_for_own_crew(before: State, after: State, user_id: Str) -> Bool {
+  after.decisions.all_changes(before.decisions, (key, _, _) => {
+    after.readings.get(key) is some(stored) and before.memberships.get(user_id) == stored.owner
+  })
+}
+
+pub fn overrules_no_chief(before: State, after: State) -> Bool {
+  after.decisions.all_old_rows(before.decisions, history => history.last()?.is_by_chief != true)
+}
+
+pub fn only_adds_decisions(before: State, after: State, user_id: Str, is_chief: Bool) -> Bool {
+  after.decisions.all_changes(before.decisions, (_, old_history, new_history) => {
+    history = new_history else return false
+    latest = history.last() else return false
+    history[..history.size - 1] == (old_history else [])
+      and latest.by_id == user_id
+      and latest.is_by_chief == is_chief
+  })
+}
+
+// ## How rows agree with one another
+// A reference can be broken from either end, so each of these looks at two tables.
+
+pub fn keeps_known_markers(before: State, after: State) -> Bool {
+  is_listed = after.surveys.all_changes(before.surveys, (id, _, survey) => {
+    survey is some(kept) and after.markers.has((id, kept.known_marker_id))
+  })
+
+  stays_listed = after.markers.all_changes(before.markers, (key, _, marker) => {
+    marker is not none or after.surveys.get(key.0)?.known_marker_id != key.1
+  })
+
+  is_listed and stays_listed
+}
+
+pub fn keeps_measured_markers(before: State, after: State) -> Bool {
+  are_listed = after.readings.all_changes(before.readings, (key, _, new_reading) => {
+    stored = new_reading else return true
+    reading = stored.read(private_rows.read_as(stored.owner)) else return false
+    after.markers.has((key.0, reading.from_id)) and after.markers.has((key.0, reading.to_id))
+  })
+
+  stay_listed = after.markers.all_changes(before.markers, (key, _, marker) => {
+    marker is not none or not after.is_measured(key.1)
+  })
+
+  are_listed and stay_listed
+}
+
+pub fn keeps_reporting_crews(before: State, after: State) -> Bool {
+  after.crews.all_changes(before.crews, (_, _, crew) => crew is not none)
+    and after.readings.all_new_values(before.readings, it => it.owner, id => after.crews.has(id))
+}
