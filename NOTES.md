@@ -7,6 +7,7 @@ The brief is silent on these, so each has an answer for now.
 - **Does the allowed error grow with a loop's length?** No. Readings have no distances, so one figure holds for every loop of a survey. A loop that's out by exactly that much closes.
 - **Can a reading that was set aside be put back?** Yes, in its old place in the order. Once a chief has set one aside or put it back, its crew can't change that.
 - **Is a loop checked if it has no connection to the known height?** Yes, since it can add up or fail to without any height.
+- **Is every possible loop checked?** No, only the one that each further reading closes with the network. So if two later readings agree with each other and not with the earliest, all three are suspects, and the earliest is listed first.
 - **Should small errors be spread round a loop?** They aren't. Heights come from the earliest connecting readings alone.
 - **Can there be several chiefs?** Yes. One server is one mine, and each of its chiefs is in charge of all its surveys.
 
@@ -40,3 +41,15 @@ The brief is silent on these, so each has an answer for now.
 - A reading is highlighted as a suspect exactly when it's in a failed loop and in no passing one.
 - A marker with no connection to the known height is given no height.
 - A reading that's set aside counts for nothing.
+
+## Other rules that a user would notice
+- A survey has up to 500 markers and 5,000 readings. A difference is within 10 km, the known height within 100 km of zero, and the allowed error from 0 to 10,000 mm.
+- The known height is entered in meters, to the millimeter. A difference with a decimal point is refused.
+- A mistaken reading is corrected by setting it aside and reporting another. Setting one aside or putting it back takes a reason.
+- A loop has the number of the reading that closes it. Suspects are listed with those in the most failed loops first.
+- A height is in doubt if it rests on a suspect, unchecked if it rests on a reading that's in no loop, and otherwise checked.
+- No two markers of a survey, and no two working crews, have the same name, ignoring case. Renaming a marker or a crew renames it on its old readings too.
+- A survey is never deleted. A chief locks one that's finished.
+- Only an empty crew can be disbanded. Its readings keep its name, and only a chief can then set them aside.
+- The drawing shades up to 100 loops at once. A ring names its markers and differences if it has up to 10 readings.
+- The example is offered while there are no surveys. Its crews are disbanded from the start.
