@@ -94,9 +94,9 @@ test "a late decision doesn't undo newer ones" {
 
 test "if a chief and a crew set a reading aside at once, it's recorded once" {
   play(() => {
+    mine = mine_with_reading()
+    (call, clients) = (deciding(mine, 1, :set_aside), [copy mine.ann, copy mine.chief])
     simulate(only: [], () => {
-      mine = mine_with_reading()
-      (call, clients) = (deciding(mine, 1, :set_aside), [copy mine.ann, copy mine.chief])
       replies = tasks.map_index(2, i => clients[i].post_call(call))
       expect replies.count(reply => reply.status() == 200) == 1 and history(mine).size == 1
     })

@@ -104,10 +104,10 @@ test "a marker that has a reading can't be removed" {
 
 test "two crews that report at once get a number each" {
   play(() => {
+    mine = open_mine()
+    forms = [mine.form("Day shift", "A", "B", 1), mine.form("Night shift", "A", "B", 2)]
+    clients = [copy mine.ann, copy mine.bo]
     simulate(only: [], () => {
-      mine = open_mine()
-      forms = [mine.form("Day shift", "A", "B", 1), mine.form("Night shift", "A", "B", 2)]
-      clients = [copy mine.ann, copy mine.bo]
       numbers = tasks.map_index(4, i => {
         clients[i % 2].send(Server.readings.report(mine.id, forms[i % 2]))
       })
