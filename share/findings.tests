@@ -33,6 +33,11 @@ test "setting the blunder aside rebuilds the network, and the loops close" {
   expect found.loops.map(it => it.misclosure) == [-2, 2] and found.suspects().is_empty()
 }
 
+test "the suspect that the most loops share comes first, even if it isn't the earliest" {
+  readings = [reading(0, 1, 10), reading(1, 2, 90), reading(2, 0, -20), reading(2, 1, -10)]
+  expect sheet(readings).findings().suspects() == [1, 0, 2, 3]
+}
+
 test "a survey with no readings has only its known height" {
   found = sheet([]).findings()
   expect found.loops.is_empty() and found.heights == [some(1000), none, none, none, none, none]

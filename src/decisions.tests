@@ -126,6 +126,7 @@ test "a chief follows a suspect from the drawing, sees the effect, and sets it a
       (mine.chief.open_tab("/surveys/{mine.id}"), mine.bo.open_tab("/surveys/{mine.id}"))
     tab.click(css(".drawing .shared text"))
     expect tab.attribute(css(".halo"), "d") == tab.attribute(css(".drawing .shared .line"), "d")
+    expect tab.count(css(".drawing .area")) == 2 and tab.count(css(".drawing .faded")) == 0
     expect tab.texts(css(".measured > *")) == ["A → B", "+330 mm"]
     expect tab.is_visible("Its loops would close if it were between +297 and +306 mm.")
     expect tab.texts(css(".its-loops .number")) == ["+29 mm", "−28 mm"]

@@ -26,6 +26,13 @@ test "each marker's height is shown in meters, and one that isn't connected has 
     expect cells(tab, 4)
       == ["Known", "Checked", "Unchecked", "In doubt", "Not connected", "Not connected"]
     expect cells(tab, 5) == ["4", "3", "1", "2", "1", "1"]
+
+    // BM is 100,095 mm above the lowest marker, and the highest is 101,300 mm above that.
+    for (row, percent) in [(1, 98), (2, 100), (3, 0)] {
+      style = tab.attribute(css("tbody tr:nth-child({row}) .level-bar span"), "style") else ""
+      expect style.contains("left: {percent}%")
+    }
+
     expect not tab.is_visible("Add markers") and not tab.is_visible("Change A")
   })
 }

@@ -175,6 +175,7 @@ test "a crew reports a run, and is told how each reading fits" with test_tabs {
     expect cells(tab, 4) == ["+1,245", "+1,256", "−1,250"]
     expect cells(tab, 5) == ["Checked", "Suspect", "Checked"]
     expect cells(tab, 6) == ["Close a loop", "Close a loop", "Connect"]
+    expect cells(tab, 7) == ["Day shift", "Day shift", "Day shift"]
   })
 }
 

@@ -146,6 +146,11 @@ test "a newcomer sees each survey's figures as soon as they're put in a crew" wi
     expect becomes_true(15s, () => tab.count(css(".survey-card")) == 2)
     expect tab.texts(css(".status")) == ["2 of 5 loops fail", "No loops to check yet"]
     expect tab.texts(css("dd")) == ["14 of 17", "13 of 19", "4", "1 of 2", "0 of 0", "0"]
+    for (position, count) in [(1, 13), (2, 4), (3, 2)] {
+      part = css("[aria-label^='Example'] .shares span:nth-child({position})")
+      expect (tab.attribute(part, "style") else "").contains("flex-grow: {count}")
+    }
+
     expect tab.texts(css(".locked-surveys h3")) == ["North ramp"]
     expect not tab.is_visible("New survey")
   })

@@ -1,3 +1,5 @@
+import ../../share/routes { Leg }
+
 test "repeated readings are drawn apart, whichever way they point" {
   chart = Chart([(4, 2), (2, 4), (4, 2)], tag_width: 64.0, is_upright: false)
   middles = chart.curves.map(curve => curve.middle())
@@ -16,4 +18,16 @@ test "every marker's tag is inside the drawing" (drawn: List<(u8, u8)>, is_uprig
 test "wide tags leave room for the reading between them" {
   chart = Chart([(0, 1), (1, 2)], tag_width: 200.0, is_upright: false)
   expect chart.points[1].x - chart.points[0].x > 240.0
+}
+
+test "a loop's outline follows each of its readings, and ends where it began" {
+  chart = Chart([(0, 1), (0, 1)], tag_width: 64.0, is_upright: false)
+  legs: List<Leg> = [
+    Leg { reading: 1, from: 0, to: 1, rise: 9 },
+    Leg { reading: 0, from: 1, to: 0, rise: 0 },
+  ]
+  (start, far) = (chart.points[0].text(), chart.points[1].text())
+  (out, back) = (chart.curves[1].control.text(), chart.curves[0].control.text())
+  expect chart.outline(Loop { closing: 1, legs, misclosure: 9, passes: false })
+    == "M {start} Q {out} {far} Q {back} {start} Z"
 }
