@@ -28,7 +28,7 @@ pub fn Chart.new(links: [(Size, Size)], tag_width: F64, is_upright: Bool) -> Cha
   points = Map.of(measured, marker => (marker, placed[slots[marker]].minus(low.halfway_to(high))))
 
   // With a least size, a survey of two markers isn't blown up to fill the screen.
-  least = if is_upright { Point { x: 380.0, y: 300.0 } } else { Point { x: 780.0, y: 440.0 } }
+  least = if is_upright { Point { x: 380.0, y: 300.0 } } else { Point { x: 600.0, y: 340.0 } }
   size = high.minus(low)
   curves = curves_for(links, points)
   Chart { width: max(size.x, least.x), height: max(size.y, least.y), points, curves }

@@ -15,7 +15,7 @@ view OverviewScreen(id: Text) at "/surveys/{id}" in MapLayout {
   <title>{@survey.setup.name}</title>
   <div class="verdict {Verdict(@totals).name}">
     <h2>{verdict.headline(@totals)}</h2>
-    <p>{advice(Verdict(@totals), @totals.unchecked)}</p>
+    <p>{advice(@totals)}</p>
   </div>
   <dl class="figures">
     <div><dt>"Heights"</dt><dd>"{@totals.heights} of {@totals.markers}"</dd></div>
@@ -26,10 +26,13 @@ view OverviewScreen(id: Text) at "/surveys/{id}" in MapLayout {
   if @totals.suspects > 0 { <Suspects survey={@survey} found={@found}/> }
 }
 
-fn advice(outcome: Verdict, unchecked: Int) -> Text {
-  match outcome {
+fn advice(totals: Totals) -> Text {
+  unchecked = totals.unchecked
+  match Verdict(totals) {
     :nothing_to_check =>
       "A loop is formed by a reading between two markers that are already connected."
+    :fails_to_close if totals.failed_loops == 1 =>
+      "Measure the suspects again to find which is wrong."
     :fails_to_close =>
       "Measure the suspects again, starting with those that the failed loops share."
     :closes if unchecked == 0 => "Every reading that's in use is in a loop that closes."
