@@ -61,6 +61,19 @@ pub fn Survey.course(self, reading: Reading) -> Text {
 }
 
 pub fn Survey.sheet(self) -> Sheet {
+  // The sums are given the chief's setup and the crews' readings just as they are, signs and all.
+  claim result.marker_count == @markers.size
+  claim @markers.get(result.known_marker)?.id == @setup.known_marker_id
+  claim result.known_height == @setup.known_height.units
+  claim result.allowed_error == @setup.allowed_error
+  claim result.readings.size == @readings.size
+  claim every i, reading in @readings {
+    result.readings[i].from == reading.from
+      and result.readings[i].to == reading.to
+      and result.readings[i].difference == reading.difference
+      and result.readings[i].is_set_aside == reading.is_set_aside
+  }
+
   Sheet {
     marker_count: @markers.size,
     known_marker: @position_of(@setup.known_marker_id) else panic("it's never removed"),

@@ -2,12 +2,14 @@ import server/scenarios { anonymous }
 import ./account { joined }
 import ./decisions { deciding }
 import ./main { play }
-import ./readings { open_mine }
+import ./readings { Mine, open_mine }
 
 with scenarios
 
-// The sheet may put any row's cells in quotes, and none of these needs them.
-fn rows_in(file: Str) -> List<Text> {
+// The rows of the file "heights" or "readings", as Ann gets it. The sheet may put any row's cells
+// in quotes, and no test's need them.
+pub fn downloaded(mine: Mine, name: Str) -> List<Text> {
+  file = copy mine.ann.get("/downloads/{mine.id}/{name}.csv").body
   file.replace("\u{feff}", "").replace("\"", "").lines().map(line => Text(line.trim()))
 }
 
@@ -17,14 +19,14 @@ test "the files have every marker and reading, with no height for a marker that'
     mine.ann_reports("A", "BM", 100_050)
     mine.bo_reports("A", "=B", -7)
     mine.chief.send(deciding(mine, 2, :set_aside))
-    expect rows_in(mine.ann.get("/downloads/{mine.id}/heights.csv").body) == [
+    expect downloaded(mine, "heights") == [
       "Marker,Height (m),Status",
       "BM,100.000,Known",
       "A,-0.050,Unchecked",
       "'=B,,Not connected",
     ]
 
-    lines = rows_in(mine.ann.get("/downloads/{mine.id}/readings.csv").body)
+    lines = downloaded(mine, "readings")
     expect lines.size == 3 and lines[1].starts_with("1,A,BM,100050,Unchecked,Day shift,ann,")
     expect lines[2].starts_with("2,A,'=B,-7,Set aside,Night shift,bo,")
     expect lines[2].ends_with(",,Staff was misread")

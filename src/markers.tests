@@ -1,5 +1,6 @@
 import test_tabs { BrowserTab, css }
 import server/scenarios
+import ./downloads { downloaded }
 import ./main { play }
 import ./readings { open_mine }
 
@@ -74,5 +75,19 @@ test "a marker's height is traced from the known one" {
     tab.back()
     tab.click(css(".row-link", text: "D"))
     expect tab.count(css(".measured")) == 0 and tab.has_text(css(".panel"), "It has no height")
+  })
+}
+
+test "a survey that's fixed below zero has its heights below zero, on the page and in the file" {
+  play(() => {
+    mine = open_mine(["BM", "A", "B"])
+    mine.fix_known_height(-100.500)
+    mine.ann_reports("BM", "A", 1200)
+    mine.bo_reports("B", "A", -99_305)
+    tab = mine.ann.open_tab("/surveys/{mine.id}/markers")
+    expect tab.texts(css("hgroup p")) == ["BM is fixed at −100.500 m. A loop may be out by 5 mm."]
+    expect cells(tab, 2) == ["−100.500", "−99.300", "0.005"]
+    expect downloaded(mine, "heights")[1..]
+      == ["BM,-100.500,Known", "A,-99.300,Unchecked", "B,0.005,Unchecked"]
   })
 }

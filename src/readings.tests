@@ -1,7 +1,9 @@
-import calls { Seen }
+import calls { Edit, Seen }
 import tasks
 import test_tabs { BrowserTab, css }
 import server/scenarios { TestClient, kill, start, wait }
+import ../share/measures { Height }
+import ../share/survey { Setup }
 import ./account { joined, signed_in }
 import ./crews { crew_named, surveyor }
 import ./main { play }
@@ -32,6 +34,11 @@ pub fn Mine.ann_reports(self, from: Str, to: Str, difference: Difference) {
 
 pub fn Mine.bo_reports(self, from: Str, to: Str, difference: Difference) {
   _ = @bo.send(Server.readings.report(@id, @form("Night shift", from, to, difference)))
+}
+
+pub fn Mine.fix_known_height(self, known_height: Height) {
+  setup = @chief.send(Server.surveys.get(@id)).setup
+  _ = @chief.send(Server.surveys.set_up(@id, Edit.of(setup, Setup { ..setup, known_height })))
 }
 
 pub fn Mine.readings(self) -> List<Reading> { @chief.send(Server.surveys.get(@id)).readings }
