@@ -43,6 +43,25 @@ pub data Findings {
 
 spec fn is_in(found: Loop, reading: Size) -> Bool { found.legs.any(leg => leg.reading == reading) }
 
+// Whether `route` leads from the known marker to this one, along the earliest connecting readings.
+spec fn Sheet.is_route_to(self, marker: Size, route: [Leg]) -> Bool {
+  routes.leads(route, @known_marker, marker) and route.all(leg => {
+    routes.follows(@readings, leg) and network.is_earliest(@readings, leg.reading)
+  })
+}
+
+// Whether a height that's worked out along `route` deserves this footing.
+spec fn suits(footing: Footing, route: [Leg], standings: [Standing]) -> Bool {
+  rests_on_suspect = route.any(leg => standings[leg.reading] is :suspect)
+  match footing {
+    :known => route.is_empty()
+    :doubtful => rests_on_suspect
+    :unchecked => not rests_on_suspect and route.any(leg => standings[leg.reading] is :unchecked)
+    :checked => not route.is_empty() and route.all(leg => standings[leg.reading] is :checked)
+    :no_height => false
+  }
+}
+
 pub fn Sheet.findings(self) -> Findings {
   require @known_marker < @marker_count
 
@@ -79,6 +98,23 @@ pub fn Sheet.findings(self) -> Findings {
   claim every i, reading in @readings {
     if reading.is_set_aside or result.loops.all(it => it.passes) {
       result.standings[i] is not :suspect
+    }
+  }
+
+  // A reading is called checked just when it's in a passing loop, and set aside just when it is.
+  claim every i, reading in @readings {
+    (result.standings[i] is :checked) == result.loops.any(it => is_in(it, i) and it.passes)
+      and (result.standings[i] is :set_aside) == reading.is_set_aside
+  }
+
+  // A height's footing goes by every reading on its route, and not just by the nearest.
+  claim every marker in 0..@marker_count {
+    if result.heights[marker] is none {
+      result.footings[marker] is :no_height
+    } else {
+      any route: List<Leg> {
+        @is_route_to(marker, route) and suits(result.footings[marker], route, result.standings)
+      }
     }
   }
 

@@ -38,6 +38,14 @@ test "the suspect that the most loops share comes first, even if it isn't the ea
   expect sheet(readings).findings().suspects() == [1, 0, 2, 3]
 }
 
+test "a marker in a loop that closes isn't checked while the reading that ties it in isn't" {
+  tied = [reading(0, 1, 100), reading(1, 2, 50), reading(2, 1, -50)]
+  expect sheet(tied).findings().footings[..3] == [:known, :unchecked, :unchecked]
+  expect sheet(tied + [reading(0, 1, 100)]).findings().footings[..3] == [:known, :checked, :checked]
+  expect sheet(tied + [reading(0, 1, 190)]).findings().footings[..3]
+    == [:known, :doubtful, :doubtful]
+}
+
 test "a survey with no readings has only its known height" {
   found = sheet([]).findings()
   expect found.loops.is_empty() and found.heights == [some(1000), none, none, none, none, none]
@@ -61,9 +69,19 @@ fn search(all: [Measurement], chosen: [Int], from: Int, to: Int) -> (List<Int>, 
   none
 }
 
-test "the findings match a plain search" (drawn: List<Drawn>, known: loops.Place) {
-  all = measurements(drawn)
-  var chosen = List<Int>(), sums = List<Int>(), failed = Set<Int>(), passed = Set<Int>()
+// The findings as the model has them. `ways` are the readings that each height rests on.
+pub data Plain {
+  heights: List<Int?> = [],
+  footings: List<Footing> = [],
+  ways: List<List<Int>?> = [],
+  misclosures: List<Int> = [],
+  standings: List<Standing> = [],
+  failed_counts: List<Int> = [],
+}
+
+pub fn plain_findings(given: Sheet) -> Plain {
+  all = given.readings
+  var plain = Plain {}, chosen = List<Int>(), failed = List<Int>(), passed = List<Int>()
   for i, next in all {
     if next.is_set_aside { continue }
     (way, back) = search(all, chosen, next.to, next.from) else {
@@ -72,25 +90,63 @@ test "the findings match a plain search" (drawn: List<Drawn>, known: loops.Place
     }
 
     sum = next.difference + back
-    sums.push(sum)
-    for used in way + [i] {
-      _ = if -5 <= sum <= 5 { passed.add(used) } else { failed.add(used) }
+    plain.misclosures.push(sum)
+    if -given.allowed_error <= sum <= given.allowed_error {
+      passed += way + [i]
+    } else {
+      failed += way + [i]
     }
   }
 
-  found = Sheet { ..sheet(all), known_marker: known }.findings()
-  expect found.loops.map(it => it.misclosure) == sums
-  for i in 0..all.size {
-    expect (found.standings[i] is :suspect) == (failed.has(i) and not passed.has(i))
-    expect (found.standings[i] is :checked) == passed.has(i)
+  for i, next in all {
+    plain.failed_counts.push(failed.count(it => it == i))
+    plain.standings.push(match (next.is_set_aside, passed.has(i), failed.has(i)) {
+      (true, _, _) => :set_aside
+      (false, true, _) => :checked
+      (false, false, true) => :suspect
+      (false, false, false) => :unchecked
+    })
   }
 
-  for marker in 0..6 {
-    route = search(all, chosen, known, marker)
-    expect found.heights[marker] == route.map(((_, rise)) => 1000 + rise)
-    expect (found.footings[marker] is :doubtful)
-      == (route is some((way, _)) and way.any(i => failed.has(i) and not passed.has(i)))
+  for marker in 0..given.marker_count {
+    route = search(all, chosen, given.known_marker, marker)
+    plain.heights.push(route.map(((_, rise)) => given.known_height + rise))
+    plain.ways.push(route.map(((way, _)) => way.reversed()))
+    plain.footings.push(match route {
+      none => :no_height
+      some(_) if marker == given.known_marker => :known
+      some((way, _)) if way.all(i => passed.has(i)) => :checked
+      some((way, _)) if way.all(i => passed.has(i) or not failed.has(i)) => :unchecked
+      some(_) => :doubtful
+    })
   }
+
+  plain
+}
+
+test "the findings match a plain search" (
+  drawn: List<Drawn>,
+  known_marker: loops.Place,
+  known_height: i32,
+  allowed_error: loops.Place,
+) {
+  given = Sheet { ..sheet(measurements(drawn)), known_marker, known_height, allowed_error }
+  (found, plain) = (given.findings(), plain_findings(given))
+  expect found.loops.map(it => it.misclosure) == plain.misclosures
+  expect found.standings == plain.standings
+  expect found.heights == plain.heights and found.footings == plain.footings
+  for marker in 0..6 {
+    route = given.route_to(marker)
+    expect route.map(legs => legs.map(leg => Int(leg.reading))) == plain.ways[marker]
+    expect route.map(legs => known_height + legs.sum(leg => leg.rise)) == plain.heights[marker]
+  }
+
+  // Each suspect is listed once, by how many failed loops it's in and then by its age.
+  suspects = found.suspects()
+  expect suspects.size == plain.standings.count(it => it is :suspect)
+  expect suspects.all(i => plain.standings[i] is :suspect)
+  ranks = suspects.map(i => (-plain.failed_counts[i], i))
+  for i in 1..ranks.size { expect ranks[i - 1] < ranks[i] }
 
   // A failed loop always leaves someone something to check.
   expect found.failed_loops().all(it => found.standings[it.closing] is :suspect)
