@@ -42,6 +42,17 @@ pub data Reading {
   refusal: Text?,  // why the viewer may not set it aside or put it back
 }
 
+// The reason for the decision that stands, if that set the reading aside.
+pub fn Reading.reason_set_aside(self) -> Text? {
+  claim if @is_set_aside and not @decisions.is_empty() {
+    result == @decisions[@decisions.size - 1].reason
+  } else {
+    result is none
+  }
+
+  if @is_set_aside { @decisions.last()?.reason } else { none }
+}
+
 // Markers are in the order that they were listed, and readings in the order they were reported.
 pub data Survey {
   key id: Text,

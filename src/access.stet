@@ -52,7 +52,7 @@ pub fn unlocked_survey(db: State, user: User, id: Str) -> Survey {
 
 // Each marker's id and row, in the order that they were listed.
 pub fn markers(db: State, _viewer: Viewer, survey_id: Str) -> List<(Text, Marker)> {
-  db.markers.all().under(survey_id).map(row => (row.key().1, row.value()))
+  db.markers.all().under(survey_id).to_list().map(((key, marker)) => (key.1, marker))
 }
 
 // ## Readings
@@ -60,10 +60,17 @@ pub fn markers(db: State, _viewer: Viewer, survey_id: Str) -> List<(Text, Marker
 // Each reading's number, its crew's id and its row. Crews pool their readings, so a viewer sees
 // those of every crew.
 pub fn readings(db: State, _viewer: Viewer, survey_id: Str) -> List<(Int, Text, Reading)> {
-  db.readings.all().under(survey_id).map(row => {
-    stored = row.value()
+  claim result.size == db.readings.count_under(survey_id)
+  claim every i in 1..result.size { result[i - 1].0 < result[i].0 }
+  claim every (number, crew_id, reading) in result {
+    db.readings.row((survey_id, number)) is some(stored)
+      and stored.owner == crew_id
+      and stored.read(private_rows.read_as(crew_id)) == reading
+  }
+
+  db.readings.all().under(survey_id).to_list().map(((key, stored)) => {
     reading = stored.read(private_rows.read_as(stored.owner)) else never
-    (row.key().1, copy stored.owner, copy reading)
+    (key.1, copy stored.owner, copy reading)
   })
 }
 

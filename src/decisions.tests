@@ -3,6 +3,7 @@ import tasks
 import test_tabs { BrowserTab, css }
 import server/scenarios { TestClient, becomes_true, wait }
 import ./crews { crew_named, surveyor }
+import ./downloads { downloaded }
 import ./main { play }
 import ./people { id_of }
 import ./readings { Mine, open_mine }
@@ -12,10 +13,15 @@ import ../share/measures
 with scenarios
 
 // The call that an up-to-date page would make.
-pub fn deciding(mine: Mine, number: Int, ruling: Ruling) -> ExportCall<()> {
+pub fn deciding(
+  mine: Mine,
+  number: Int,
+  ruling: Ruling,
+  reason: Reason = "Staff was misread",
+) -> ExportCall<()> {
   decision_count = mine.readings()[number - 1].decisions.size
   seen = Seen.of(Subject { number, decision_count })
-  Server.decisions.decide(mine.id, seen, ruling, "Staff was misread")
+  Server.decisions.decide(mine.id, seen, ruling, reason)
 }
 
 // Ann's crew has one reading.
@@ -37,6 +43,24 @@ test "a crew sets aside its own reading, which stays on record, and puts it back
     mine.ann.send(deciding(mine, 1, :put_back))
     expect not mine.readings()[0].is_set_aside
     expect history(mine) == ["set_aside by al", "put_back by ann"]
+  })
+}
+
+test "a reading that's set aside a second time counts for nothing, for the second reason" {
+  play(() => {
+    mine = mine_with_reading()
+    mine.bo_reports("BM", "A", 1300)
+    mine.ann.send(deciding(mine, 1, :set_aside, reason: "Misread"))
+    mine.ann.send(deciding(mine, 1, :put_back, reason: "It was right"))
+    expect downloaded(mine, "heights")[2] == "A,101.200,In doubt"
+    expect downloaded(mine, "readings")[1].ends_with("Z,,")
+
+    mine.ann.send(deciding(mine, 1, :set_aside, reason: "Wrong peg"))
+    expect downloaded(mine, "heights")[2] == "A,101.300,Unchecked"
+    row = copy downloaded(mine, "readings")[1]
+    expect row.starts_with("1,BM,A,1200,Set aside,") and row.ends_with("Z,,Wrong peg")
+    expect mine.readings()[0].decisions.map(it => it.reason)
+      == ["Misread", "It was right", "Wrong peg"]
   })
 }
 

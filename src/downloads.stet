@@ -52,7 +52,6 @@ fn readings_sheet(survey: Survey) -> csv.Writer {
   ])
 
   for i, reading in survey.readings {
-    reason = if reading.is_set_aside { reading.decisions.last()?.reason } else { none }
     sheet.write_row([
       "{reading.number}",
       survey.markers[reading.from].name,
@@ -63,7 +62,7 @@ fn readings_sheet(survey: Survey) -> csv.Writer {
       reading.reporter,
       "{reading.reported_at}",
       reading.note,
-      reason else "",
+      reading.reason_set_aside() else "",
     ])
   }
 

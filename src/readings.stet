@@ -12,17 +12,51 @@ import ./markers
 import ./rows { Note }
 import ./state { State }
 
+// A reading is shown with its own markers and difference, and all of its decisions. It's set aside
+// if the latest of those says so, however many came before.
+pub spec fn is_as_saved(
+  db: State,
+  survey_id: Str,
+  listed_markers: [Marker],
+  shown: Reading,
+) -> Bool {
+  stored = db.readings.row((survey_id, shown.number)) else return false
+  saved = stored.read(private_rows.read_as(stored.owner)) else return false
+  history = db.decisions.row((survey_id, shown.number)) else []
+  listed_markers.get(shown.from)?.id == saved.from_id
+    and listed_markers.get(shown.to)?.id == saved.to_id
+    and shown.difference == saved.difference
+    and shown.note == saved.note
+    and shown.reported_at == saved.reported_at
+    and shown.is_set_aside
+      == (not history.is_empty() and history[history.size - 1].ruling is :set_aside)
+    and shown.decisions.size == history.size
+    and every i, decision in history {
+      shown.decisions[i].ruling == decision.ruling
+        and shown.decisions[i].reason == decision.reason
+        and shown.decisions[i].at == decision.at
+    }
+}
+
 // A survey's readings, in the order that they were reported.
 pub fn listed(
   db: State,
   viewer: Viewer,
   survey_id: Str,
   listed_markers: [Marker],
+  is_locked: Bool,
 ) -> List<Reading> {
-  var positions = Map<Text, Size>()
-  for position, marker in listed_markers { positions[marker.id] = position }
+  claim result.size == db.readings.count_under(survey_id)
+  claim every i in 1..result.size { result[i - 1].number < result[i].number }
+  claim result.all(reading => is_as_saved(db, survey_id, listed_markers, reading))
 
-  is_locked = access.survey(db, viewer, survey_id).is_locked
+  var positions = Map<Text, Size>()
+  for position, marker in listed_markers {
+    invariant every id, found in positions { listed_markers.get(found)?.id == id }
+
+    positions[marker.id] = position
+  }
+
   access.readings(db, viewer, survey_id).map(((number, crew_id, saved)) => {
     history = access.history(db, viewer, survey_id, number)
     Reading {

@@ -25,14 +25,37 @@ export query get(user: User, db: State, id: Text) -> Survey {
   shown(db, access.viewer(db, user), id)
 }
 
+// The page, the totals and the files all get their survey from here.
 pub fn shown(db: State, viewer: Viewer, id: Str) -> Survey {
+  claim succeeds == (db.surveys.row(id) is not none)
+  claim if succeeds {
+    db.surveys.row(id) is some(row)
+      and has_setup(row, result.setup)
+      and result.is_locked == row.is_locked
+  }
+
+  // It has each of its markers and readings once, and the readings in the order they were reported.
+  claim if succeeds {
+    result.markers.size == db.markers.count_under(id)
+      and result.markers.all(marker => db.markers.row((id, marker.id))?.name == marker.name)
+      and every i in 1..result.markers.size { result.markers[i - 1].id < result.markers[i].id }
+  }
+
+  claim if succeeds {
+    result.readings.size == db.readings.count_under(id)
+      and result.readings.all(reading => readings.is_as_saved(db, id, result.markers, reading))
+      and every i in 1..result.readings.size {
+        result.readings[i - 1].number < result.readings[i].number
+      }
+  }
+
   saved = access.survey(db, viewer, id)
   listed_markers = markers.listed(db, viewer, id)
   Survey {
     id,
     setup: setup_of(saved),
     is_locked: saved.is_locked,
-    readings: readings.listed(db, viewer, id, listed_markers),
+    readings: readings.listed(db, viewer, id, listed_markers, is_locked: saved.is_locked),
     markers: listed_markers,
     may_set_up: viewer.is_chief,
   }
@@ -68,6 +91,13 @@ export mutation set_locked(user: User, edit db: State, id: Text, is_locked: Bool
   access.check_chief(user, "lock or unlock a survey")
   saved = access.survey(db, access.viewer(db, user), id)
   db.surveys.put(id, rows.Survey { ..saved, is_locked })
+}
+
+spec fn has_setup(row: rows.Survey, setup: Setup) -> Bool {
+  row.name == setup.name
+    and row.known_marker_id == setup.known_marker_id
+    and row.known_height == setup.known_height
+    and row.allowed_error == setup.allowed_error
 }
 
 fn setup_of(saved: rows.Survey) -> Setup {
