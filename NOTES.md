@@ -32,7 +32,7 @@ The brief is silent on these, so each has an answer for now.
 - A reading is a whole number of millimeters between two different markers of its survey.
 - A survey has exactly one known height, at one of its own markers.
 - A marker that has a reading or the known height is never removed.
-- Nothing in a locked survey changes until a chief unlocks it.
+- Nothing in a locked survey changes until a chief unlocks it. That includes the names of its crews and people.
 
 ### The sums
 - A difference changes sign when it's followed backward.
@@ -48,7 +48,7 @@ The brief is silent on these, so each has an answer for now.
 - A mistaken reading is corrected by setting it aside and reporting another. Setting one aside or putting it back takes a reason.
 - A loop has the number of the reading that closes it. Suspects are listed with those in the most failed loops first.
 - A height is in doubt if it rests on a suspect, unchecked if it rests on a reading that's in no loop, and otherwise checked.
-- No two markers of a survey, and no two working crews, have the same name, ignoring case. Renaming a marker or a crew renames it on its old readings too.
+- No two markers of a survey, and no two working crews, have the same name, ignoring case. Renaming a marker, a crew or a person renames them on their old readings too, though a locked survey only follows once it's unlocked.
 - A survey is never deleted. A chief locks one that's finished.
 - Only an empty crew can be disbanded. Its readings keep its name, and only a chief can then set them aside.
 - The drawing shades up to 100 loops at once. A ring names its markers and differences if it has up to 10 readings.

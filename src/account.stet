@@ -8,8 +8,10 @@ import ./roles
 import ./rows { UserName }
 import ./state { database, State }
 
+pub const no_name: UserName = "Someone who has left"
+
 pub fn name_of(db: State, user_id: Str) -> UserName {
-  db.names.get(user_id) else "Someone who has left"
+  db.names.get(user_id) else no_name
 }
 
 pub fn crew_name(db: State, crew_id: Str) -> Text {

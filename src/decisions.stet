@@ -3,13 +3,13 @@ import calls { Seen }
 import server/backend { Tx, User }
 import ../share/survey { Decision, Ruling }
 import ./access
-import ./account
+import ./locks
 import ./roles
-import ./rows { Reason }
+import ./rows { Names, Reason }
 import ./state { State }
 
-pub fn shown(db: State, saved: rows.Decision) -> Decision {
-  by = account.name_of(db, saved.by_id)
+pub fn shown(db: State, kept: Names?, saved: rows.Decision) -> Decision {
+  by = locks.person_name(db, kept, saved.by_id)
   Decision { ruling: saved.ruling, reason: saved.reason, by, at: saved.at }
 }
 

@@ -6,6 +6,7 @@ import ../share/measures { Difference, max_readings }
 import ../share/survey { Marker, Reading }
 import ./access { Viewer }
 import ./account
+import ./locks
 import ./crews
 import ./decisions
 import ./markers
@@ -27,6 +28,8 @@ pub spec fn is_as_saved(
     and listed_markers.get(shown.to)?.id == saved.to_id
     and shown.difference == saved.difference
     and shown.note == saved.note
+    and shown.crew == crew_called(db, survey_id, stored.owner)
+    and shown.reporter == person_called(db, survey_id, saved.reporter_id)
     and shown.reported_at == saved.reported_at
     and shown.is_set_aside
       == (not history.is_empty() and history[history.size - 1].ruling is :set_aside)
@@ -34,8 +37,26 @@ pub spec fn is_as_saved(
     and every i, decision in history {
       shown.decisions[i].ruling == decision.ruling
         and shown.decisions[i].reason == decision.reason
+        and shown.decisions[i].by == person_called(db, survey_id, decision.by_id)
         and shown.decisions[i].at == decision.at
     }
+}
+
+// In a locked survey, these two depend on nothing but the names that it has kept.
+spec fn person_called(db: State, survey_id: Str, user_id: Str) -> Str {
+  if db.surveys.row(survey_id)?.is_locked == true and db.locked_names.row(survey_id) is some(kept) {
+    return kept.people.get(user_id) else account.no_name
+  }
+
+  db.names.row(user_id) else account.no_name
+}
+
+spec fn crew_called(db: State, survey_id: Str, crew_id: Str) -> Text? {
+  if db.surveys.row(survey_id)?.is_locked == true and db.locked_names.row(survey_id) is some(kept) {
+    return kept.crews.get(crew_id)?.name
+  }
+
+  db.crews.row(crew_id)?.name
 }
 
 // A survey's readings, in the order that they were reported.
@@ -57,6 +78,7 @@ pub fn listed(
     positions[marker.id] = position
   }
 
+  kept = locks.kept_names(db, survey_id)
   access.readings(db, viewer, survey_id).map(((number, crew_id, saved)) => {
     history = access.history(db, viewer, survey_id, number)
     Reading {
@@ -65,11 +87,11 @@ pub fn listed(
       to: positions.get(saved.to_id) else panic("a measured marker is never removed"),
       difference: saved.difference,
       note: saved.note,
-      crew: account.crew_name(db, crew_id),
-      reporter: account.name_of(db, saved.reporter_id),
+      crew: locks.crew_name(db, kept, crew_id),
+      reporter: locks.person_name(db, kept, saved.reporter_id),
       reported_at: saved.reported_at,
       is_set_aside: history.last()?.ruling == :set_aside,
-      decisions: history.map(decision => decisions.shown(db, decision)),
+      decisions: history.map(decision => decisions.shown(db, kept, decision)),
       refusal: if is_locked {
         "This survey is locked."
       } else {

@@ -1,6 +1,6 @@
 // What each of the rules in state.stet means. `before` and `after` are the two sides of one change.
 import server/private_rows
-import ./rows { Survey }
+import ./rows { Names, Survey }
 import ./state { State }
 
 // ## How rows may change
@@ -25,6 +25,21 @@ pub fn leaves_locked_alone(before: State, after: State) -> Bool {
     and after.markers.all_changes(before.markers, (key, _, _) => not is_locked(before, key.0))
     and after.readings.all_changes(before.readings, (key, _, _) => not is_locked(before, key.0))
     and after.decisions.all_changes(before.decisions, (key, _, _) => not is_locked(before, key.0))
+}
+
+pub fn keeps_locked_names(before: State, after: State) -> Bool {
+  after.surveys.all_changes(before.surveys, (id, _, _) => has_same_names(before, after, id))
+    and after.locked_names.all_changes(before.locked_names, (id, _, _) => has_same_names(before, after, id))
+}
+
+fn has_same_names(before: State, after: State, survey_id: Str) -> Bool {
+  if not is_locked(after, survey_id) { return true }
+  kept = after.locked_names.get(survey_id) else return false
+  if is_locked(before, survey_id) and before.locked_names.get(survey_id) is some(earlier) {
+    return kept == earlier
+  }
+
+  kept == Names { people: before.names.all().to_map(), crews: before.crews.all().to_map() }
 }
 
 fn is_locked(db: State, survey_id: Str) -> Bool { db.surveys.get(survey_id)?.is_locked else false }

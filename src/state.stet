@@ -6,7 +6,7 @@ import server/private_rows { Private }
 import server/saved_state
 import server/store
 import ./roles { Role }
-import ./rows { Crew, Decision, Marker, Reading, Survey, UserName }
+import ./rows { Crew, Decision, Marker, Names, Reading, Survey, UserName }
 import ./rules
 
 // access.stet says who may see these rows.
@@ -17,6 +17,8 @@ pub type State {
   // The id of each person's crew, by user id.
   pub memberships: store.Table<Text, Text, store.InMemory, MembershipIndexes> = store.Table(),
   pub surveys: store.Table<Text, Survey> = store.Table(),  // by id
+  // The names that each locked survey shows, by its id, so that no renaming changes it.
+  pub locked_names: store.Table<Text, Names> = store.Table(),
   // By the survey's id and the marker's.
   pub markers: store.Table<(Text, Text), Marker, store.InMemory, MarkerIndexes> = store.Table(),
   // By the survey's id and the reading's number, which counts from 1. Its owner is its crew.
@@ -72,8 +74,17 @@ pub State is saved_state.Stored {
   // no mutation breaks one that has a `proved require`.
   fn rules(before: State, after: State, edit tx: saved_state.Tx) {
     // A new table won't compile until it's listed here, which is the time to give it a rule.
-    State { names, crews: _, memberships: _, surveys: _, markers: _, readings: _, decisions: _ } =
-      after
+    State {
+      names,
+      crews: _,
+      memberships: _,
+      surveys: _,
+      locked_names: _,
+      markers: _,
+      readings: _,
+      decisions: _,
+    } = after
+
     (user_id, is_chief) = (copy tx.user_id, roles.is_chief(tx.role))
 
     only_own_name = names.all_changes(before.names, (named_id, _, _) => named_id == user_id)
@@ -94,6 +105,12 @@ pub State is saved_state.Stored {
     kept_locks =
       tx.keeps_rule("nothing in a locked survey changes", rules.leaves_locked_alone(before, after))
     proved require kept_locks
+
+    kept_locked_names = tx.keeps_rule(
+      "a locked survey keeps the names that it showed",
+      rules.keeps_locked_names(before, after),
+    )
+    proved require kept_locked_names
 
     kept_record = tx.keeps_rule(
       "a reading is only ever added, after the others",

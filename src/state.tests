@@ -25,15 +25,29 @@ fn set_aside_by(by_id: Str) -> Decision {
   Decision { ruling: :set_aside, reason: "Misread", by_id, is_by_chief, at: Moment.epoch() }
 }
 
+fn name_for(user_id: Str) -> UserName { UserName.of(user_id) else panic("an id is short") }
+
+fn names_in(db: State) -> Names {
+  Names { people: db.names.all().to_map(), crews: db.crews.all().to_map() }
+}
+
+fn older_names(db: State) -> Names {
+  var names = names_in(db)
+  names.people["ann"] = "Annie"
+  names
+}
+
 // Ann and Al are in the day crew, and Bo in the night crew. Each survey has three of Ann's
 // readings. She has set aside the second, and the chief the third.
-fn sample_state() -> State {
+pub fn sample_state() -> State {
   var sample = State {}
   for crew_id in ["day", "night"] { sample.crews.insert(crew_id, Crew { name: "A crew" }) }
   for (user_id, crew_id) in [("ann", "day"), ("al", "day"), ("bo", "night")] {
     sample.memberships.insert(user_id, crew_id)
   }
 
+  for user_id in ["ann", "al", "bo"] { sample.names.insert(user_id, name_for(user_id)) }
+  sample.locked_names.insert("locked", older_names(sample))
   sample.surveys.insert("open", unlocked_survey)
   sample.surveys.insert("locked", Survey { ..unlocked_survey, is_locked: true })
   for survey_id in ["open", "locked"] {
@@ -96,6 +110,19 @@ test "nothing in a locked survey changes" {
   expect not is_allowed("ann", db => db.readings.put(("locked", 4), reading_by("ann", "day")))
   expect not is_allowed("ann", db => db.decisions.put(("locked", 1), [set_aside_by("ann")]))
   expect is_only_for_chief(db => db.surveys.put("locked", unlocked_survey))
+}
+
+fn lock_with(edit db: State, take names: Names?) {
+  db.surveys.put("open", Survey { ..unlocked_survey, is_locked: true })
+  if names is some(kept) { db.locked_names.put("open", kept) }
+}
+
+test "a locked survey keeps the names that it showed" {
+  expect is_only_for_chief(db => lock_with(edit db, names_in(db)))
+  expect not is_allowed("chief", db => lock_with(edit db, older_names(db)))
+  expect not is_allowed("chief", db => lock_with(edit db, none))
+  expect not is_allowed("chief", db => db.locked_names.put("locked", names_in(db)))
+  expect not is_allowed("chief", db => db.locked_names.remove("locked"))
 }
 
 test "a survey's known height is at one of its markers" {

@@ -4,6 +4,7 @@ import server/backend { Tx, User }
 import ../share/measures { AllowedError, Height }
 import ../share/survey { MarkerName, Setup, Survey, SurveyName, Totals }
 import ./access { Viewer }
+import ./locks
 import ./markers
 import ./readings
 import ./rows
@@ -90,6 +91,7 @@ export mutation set_up(user: User, edit db: State, id: Text, change: Edit<Setup>
 export mutation set_locked(user: User, edit db: State, id: Text, is_locked: Bool) {
   access.check_chief(user, "lock or unlock a survey")
   saved = access.survey(db, access.viewer(db, user), id)
+  if is_locked { locks.keep_names(edit db, id) } else { db.locked_names.remove(id) }
   db.surveys.put(id, rows.Survey { ..saved, is_locked })
 }
 

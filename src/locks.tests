@@ -1,0 +1,54 @@
+import calls { Edit }
+import server/scenarios { TestClient, kill, start }
+import ./crews { crew_named }
+import ./decisions { deciding }
+import ./downloads { downloaded }
+import ./main { play }
+import ./readings { Mine, open_mine }
+import ./state { sample_state }
+import ./surveys
+
+pub fn rename(client: TestClient, name: rows.UserName) {
+  _ = client.send(Server.account.rename(Edit.of(client.send(Server.account.me()).name, name)))
+}
+
+// The first reading's crew, its reporter and whoever set it aside.
+pub fn names_on_record(mine: Mine) -> List<Text> {
+  reading = copy mine.readings()[0]
+  [reading.crew, reading.reporter, reading.decisions[0].by]
+}
+
+test "no renaming changes a locked survey, until it's unlocked" with scenarios {
+  play(() => {
+    mine = open_mine()
+    mine.ann_reports("BM", "A", 1200)
+    mine.ann.send(deciding(mine, 1, :set_aside))
+    mine.chief.send(Server.surveys.set_locked(mine.id, true))
+    (shown, file) = (mine.bo.send(Server.surveys.get(mine.id)), downloaded(mine, "readings"))
+
+    rename(mine.ann, "Ann Okafor")
+    day = crew_named(mine.chief, "Day shift")
+    _ = mine.chief.send(Server.crews.rename(day, Edit.of("Day shift", "Shaft crew")))
+    mine.chief.send(Server.surveys.set_locked(mine.id, true))  // as from a second device
+    kill()
+    start([])
+    expect mine.bo.send(Server.surveys.get(mine.id)) == shown
+    expect downloaded(mine, "readings") == file
+    expect names_on_record(mine) == ["Day shift", "ann", "ann"]
+
+    for is_locked in [false, true] {
+      mine.chief.send(Server.surveys.set_locked(mine.id, is_locked))
+      expect names_on_record(mine) == ["Shaft crew", "Ann Okafor", "Ann Okafor"]
+    }
+  })
+}
+
+test "a survey that the first release locked gets its names, once" {
+  var db = sample_state()
+  db.locked_names.remove("locked")
+  keep_missing_names(edit db)
+  db.names.put("ann", "Ann Okafor")
+  keep_missing_names(edit db)
+  expect person_name(db, kept_names(db, "locked"), "ann") == "ann"
+  expect person_name(db, kept_names(db, "open"), "ann") == "Ann Okafor"
+}
