@@ -9,6 +9,7 @@ The brief is silent on these, so each has an answer for now.
 - **Is a loop checked if it has no connection to the known height?** Yes, since it can add up or fail to without any height.
 - **Is every possible loop checked?** No, only the one that each further reading closes with the network. So if two later readings agree with each other and not with the earliest, all three are suspects, and the earliest is listed first.
 - **Should small errors be spread round a loop?** They aren't. Heights come from the earliest connecting readings alone.
+- **Can two people have the same name?** Not once they're let in, since the record goes by names. A second John Smith has to add something to his. Names that only look alike, such as a misspelling or letters from another alphabet, count as different, and a chief can tell those apart by the email address.
 - **Can there be several chiefs?** Yes. One server is one mine, and each of its chiefs is in charge of all its surveys.
 
 ## Rules that always hold
@@ -24,6 +25,7 @@ The brief is silent on these, so each has an answer for now.
 - Only a chief can list the markers, fix the known height or set the allowed error.
 - Only a chief can form a crew, or say who is in it.
 - Nobody reports a reading in someone else's name, and only a chief can enter one for another crew.
+- Nobody who has been let in takes a name that is, or ever was, another such person's. Only a chief can set someone else's name.
 - Only a chief can set aside another crew's reading, and only a chief can overrule a chief.
 
 ### The record
@@ -49,6 +51,9 @@ The brief is silent on these, so each has an answer for now.
 - A loop has the number of the reading that closes it. Suspects are listed with those in the most failed loops first.
 - A height is in doubt if it rests on a suspect, unchecked if it rests on a reading that's in no loop, and otherwise checked.
 - No two markers of a survey, and no two working crews, have the same name, ignoring case. Renaming a marker, a crew or a person renames them on their old readings too, though a locked survey only follows once it's unlocked.
+- People's names are compared by their letters and digits alone, ignoring case. Withdrawing an invitation frees its name, and a chief who is added by a new ADMIN_EMAIL is "Chief surveyor 2", and so on.
+- A newcomer can have any name, so that a refusal doesn't tell them who works here, but can't be let in with one that's taken. Someone who has been shut out can't change theirs until they're let in again.
+- If several accounts had one name before names were kept apart, each has to save a name on their account page before they next report or decide.
 - A survey is never deleted. A chief locks one that's finished.
 - Only an empty crew can be disbanded. Its readings keep its name, and only a chief can then set them aside.
 - The drawing shades up to 100 loops at once. A ring names its markers and differences if it has up to 10 readings.

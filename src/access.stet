@@ -3,6 +3,7 @@
 import calls
 import server/backend { User }
 import server/private_rows
+import ./names
 import ./roles
 import ./rows { Decision, Marker, Reading, Survey }
 import ./state { State }
@@ -30,6 +31,14 @@ pub fn check_chief(user: User, deed: Str) {
   claim succeeds == roles.is_chief(user.role)
 
   if not roles.is_chief(user.role) { fail calls.forbidden("Only a chief surveyor can {deed}.") }
+}
+
+// Someone who has been shut out may be on the record, so they can't take just any name, and they
+// mustn't learn which are taken.
+pub fn check_may_rename_self(db: State, user: User) {
+  if names.holds_own(db, user.id) and not is_let_in(db, user.id, user.role) {
+    fail calls.forbidden("You can change your name once a chief surveyor has put you in a crew.")
+  }
 }
 
 // ## Surveys

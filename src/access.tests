@@ -30,7 +30,7 @@ test "no request breaks a rule or gets a 500" (seed: request_search.Seed) {
   request_search.run(play, seed, set_up_users)
 }
 
-// The next two play a scene twice, changing only a secret, and fail if any route then sends an
+// The next three play a scene twice, changing only a secret, and fail if any route then sends an
 // outsider something different.
 test "only a chief can tell what someone's email address is" {
   set_time_limit(5m)
@@ -64,6 +64,23 @@ test "someone who is in no crew can't tell that a reading was reported" {
     _ = stranger.post_call(Server.markers.remove(mine.id, Seen.of(measured)))
     _ = stranger.post_call(Server.markers.rename(mine.id, measured.id, Edit.of("A", "Z")))
     _ = stranger.post_call(Server.decisions.decide(mine.id, first_reading, :set_aside, "Why not"))
+  })
+}
+
+test "someone who is in no crew can't tell what anyone is called" {
+  set_time_limit(5m)
+  two_worlds.run(play, worlds => {
+    (mine, stranger) = (open_mine(), invited("mal").0)
+    mine.chief.send(Server.crews.assign(id_of(mine.chief, "bo"), none))
+    _ = worlds.secretly_either(
+      owner: mine.ann,
+      outsiders: [copy stranger, copy mine.bo, anonymous()],
+      () => mine.ann.post_call(Server.account.rename(Edit.of("ann", "Cy"))),
+      () => mine.ann.post_call(Server.account.rename(Edit.of("ann", "Di"))),
+    )
+
+    _ = stranger.post_call(Server.account.rename(Edit.of("mal", "Cy")))
+    _ = mine.bo.post_call(Server.account.rename(Edit.of("bo", "Cy")))
   })
 }
 

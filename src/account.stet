@@ -4,6 +4,7 @@ import server/backend { Password, Session, User }
 import ../share/joining { anyone_may_join }
 import ./access
 import ./account_mail
+import ./names
 import ./roles
 import ./rows { UserName }
 import ./state { database, State }
@@ -30,8 +31,9 @@ export query me(user: User, db: State) -> Me {
 }
 
 export mutation rename(user: User, edit db: State, name: Edit<UserName>) -> UserName {
+  access.check_may_rename_self(db, user)
   new_name = name.over(name_of(db, user.id))
-  db.names.put(user.id, new_name)
+  names.set(edit db, user.id, new_name, is_let_in: access.is_let_in(db, user.id, user.role))
   new_name
 }
 

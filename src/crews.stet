@@ -4,6 +4,7 @@ import unicode
 import server/backend { Tx, User }
 import ./access
 import ./account
+import ./names
 import ./rows { CrewName }
 import ./state { State }
 
@@ -56,6 +57,7 @@ export mutation assign(user: User, edit db: State, person_id: Text, crew_id: Tex
 pub fn set_crew(edit db: State, person_id: Str, crew_id: Text?) {
   id = crew_id else return db.memberships.remove(person_id)
   _ = working_crew(db, id)
+  names.hold(edit db, person_id)
   db.memberships.put(person_id, id)
 }
 

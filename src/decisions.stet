@@ -4,6 +4,7 @@ import server/backend { Tx, User }
 import ../share/survey { Decision, Ruling }
 import ./access
 import ./locks
+import ./names
 import ./roles
 import ./rows { Names, Reason }
 import ./state { State }
@@ -39,6 +40,7 @@ export mutation decide(
     fail calls.invalid("That reading is {standing} set aside.")
   }
 
+  names.check_holds_own(db, user.id)
   is_by_chief = roles.is_chief(user.role)
   history.push(rows.Decision { ruling, reason, by_id: user.id, is_by_chief, at: tx.now })
   db.decisions.put((survey_id, number), history)

@@ -15,6 +15,7 @@ import server/rules
 import server/saved_state
 import ./access
 import ./locks
+import ./names
 import ./people
 import ./routes
 import ./state { database }
@@ -37,6 +38,7 @@ fn main() {
     // After a deploy, a returning visitor then downloads only what has changed in the scripts.
     earlier_pages.remember(edit page, database.upload_folder().path)
     database.change(rules.no_caller(), (db, _) => locks.keep_missing_names(edit db))
+    database.change(rules.no_caller(), (db, _) => names.hold_earlier_names(edit db))
     people.add_first_chief()
 
     // Up to four cores serve requests. They share what's provided above, and each has its own

@@ -11,6 +11,7 @@ import ./access
 import ./account
 import ./account_mail
 import ./crews
+import ./names
 import ./roles
 import ./roles { Role }
 import ./rows { UserName }
@@ -24,7 +25,7 @@ pub fn add_first_chief() {
     "ADMIN_PASSWORD",
     database,
     Role.chief.rank(),
-    (draft, chief) => { draft.state.names.insert(chief.id, "Chief surveyor") },
+    (draft, chief) => names.give_first(edit draft.state, chief.id, "Chief surveyor"),
   )
 }
 
@@ -77,7 +78,7 @@ Invitation is backend.Change {
   fn save(self, staff: Staff, edit db: State, edit tx: Tx) {
     member = password_reset.invite(edit tx, @email, members.as_staff(staff), database)
     members.set_role(edit tx, member.id, @role.rank(), members.as_staff(staff), database)
-    db.names.put(member.id, @name)
+    names.set(edit db, member.id, @name, is_let_in: @role is :chief)
     crews.set_crew(edit db, member.id, @crew_id)
   }
 }
@@ -89,8 +90,9 @@ export mutation withdraw(staff: Staff, edit db: State, edit tx: Tx, id: Text) {
   db.memberships.remove(id)
 }
 
-export mutation set_role(staff: Staff, edit _db: State, edit tx: Tx, id: Text, role: Role) {
+export mutation set_role(staff: Staff, edit db: State, edit tx: Tx, id: Text, role: Role) {
   members.set_role(edit tx, id, role.rank(), members.as_staff(staff), database)
+  if role is :chief { names.hold(edit db, id) }
 }
 
 // For someone who has left. They're signed out and can't sign in, and their rows stay.

@@ -10,6 +10,7 @@ import ./locks
 import ./crews
 import ./decisions
 import ./markers
+import ./names
 import ./rows { Note }
 import ./state { State }
 
@@ -137,6 +138,7 @@ export mutation report(
 
 pub fn record(edit db: State, tx: Tx, survey_id: Str, report: Report) -> Int {
   Report { crew_id, from_id, to_id, difference, note } = report
+  names.check_holds_own(db, tx.user_id)
   _ = markers.find(db, survey_id, from_id)
   _ = markers.find(db, survey_id, to_id)
   if from_id == to_id {

@@ -1,9 +1,33 @@
 // What each of the rules in state.stet means. `before` and `after` are the two sides of one change.
 import server/private_rows
+import ./names
 import ./rows { Names, Survey }
 import ./state { State }
 
 // ## How rows may change
+
+pub fn sets_only_own_name(before: State, after: State, user_id: Str) -> Bool {
+  after.names.all_changes(before.names, (id, _, name) => id == user_id and name is not none)
+}
+
+pub fn keeps_names_apart(before: State, after: State) -> Bool {
+  stay_held = after.name_holders.all_old_rows(before.name_holders, id => not after.names.has(id))
+  stay_holders = after.names.all_changes(before.names, (id, _, name) => {
+    name is none or not holds_name(before, id) or holds_name(after, id)
+  })
+
+  stay_held and stay_holders
+}
+
+pub fn records_under_own_name(before: State, after: State, user_id: Str) -> Bool {
+  after.readings.all_changes(before.readings, (_, _, _) => holds_name(after, user_id))
+    and after.decisions.all_changes(before.decisions, (_, _, _) => holds_name(after, user_id))
+}
+
+fn holds_name(db: State, user_id: Str) -> Bool {
+  name = db.names.get(user_id) else return false
+  db.name_holders.get(names.key_of(name)) == user_id
+}
 
 pub fn has_same_crews(before: State, after: State) -> Bool {
   after.crews.all_changes(before.crews, (_, _, _) => false)

@@ -13,6 +13,8 @@ import ./rules
 pub type State {
   // By user id. Show these to others, and not email addresses.
   pub names: store.Table<Text, UserName> = store.Table(),
+  // The id of whoever holds each name, by `names.key_of` it.
+  pub name_holders: store.Table<Text, Text> = store.Table(),
   pub crews: store.Table<Text, Crew> = store.Table(),  // by id
   // The id of each person's crew, by user id.
   pub memberships: store.Table<Text, Text, store.InMemory, MembershipIndexes> = store.Table(),
@@ -75,7 +77,8 @@ pub State is saved_state.Stored {
   fn rules(before: State, after: State, edit tx: saved_state.Tx) {
     // A new table won't compile until it's listed here, which is the time to give it a rule.
     State {
-      names,
+      names: _,
+      name_holders: _,
       crews: _,
       memberships: _,
       surveys: _,
@@ -87,8 +90,22 @@ pub State is saved_state.Stored {
 
     (user_id, is_chief) = (copy tx.user_id, roles.is_chief(tx.role))
 
-    only_own_name = names.all_changes(before.names, (named_id, _, _) => named_id == user_id)
-    tx.guard_rule("only a chief can set someone else's name", is_chief or only_own_name)
+    tx.guard_rule(
+      "only a chief can set someone else's name",
+      is_chief or rules.sets_only_own_name(before, after, user_id),
+    )
+
+    kept_holders = tx.keeps_rule(
+      "nobody takes a name that is or was someone else's",
+      rules.keeps_names_apart(before, after),
+    )
+    proved require kept_holders
+
+    kept_signatures = tx.keeps_rule(
+      "only the holder of a name reports or decides under it",
+      rules.records_under_own_name(before, after, user_id),
+    )
+    proved require kept_signatures
 
     kept_crews = tx.keeps_rule(
       "only a chief can form a crew, or say who is in it",

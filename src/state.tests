@@ -46,7 +46,11 @@ pub fn sample_state() -> State {
     sample.memberships.insert(user_id, crew_id)
   }
 
-  for user_id in ["ann", "al", "bo"] { sample.names.insert(user_id, name_for(user_id)) }
+  for user_id in ["ann", "al", "bo", "chief", "mal"] {
+    sample.names.insert(user_id, name_for(user_id))
+    sample.name_holders.insert(user_id, user_id)
+  }
+
   sample.locked_names.insert("locked", older_names(sample))
   sample.surveys.insert("open", unlocked_survey)
   sample.surveys.insert("locked", Survey { ..unlocked_survey, is_locked: true })
@@ -68,7 +72,10 @@ pub fn sample_state() -> State {
 
 // Returns whether the rules let `user_id` make this edit. Only "chief" is a chief.
 fn is_allowed(user_id: Str, make_edit: fn(edit State)) -> Bool {
-  before = sample_state()
+  is_allowed_in(sample_state(), user_id, make_edit)
+}
+
+fn is_allowed_in(before: State, user_id: Str, make_edit: fn(edit State)) -> Bool {
   role: Role = if user_id == "chief" { :chief } else { :surveyor }
   var after = copy before, tx = saved_state.fake_tx(user_id, Moment.epoch(), role.rank())
   make_edit(edit after)
@@ -83,6 +90,35 @@ fn is_only_for_chief(make_edit: fn(edit State)) -> Bool {
 test "only a chief can set someone else's name" {
   expect is_allowed("ann", db => db.names.put("ann", "Ann"))
   expect is_only_for_chief(db => db.names.put("bo", "Bo"))
+  expect is_only_for_chief(db => db.names.remove("ann"))
+}
+
+fn take_name(edit db: State, user_id: Str, name: UserName) {
+  db.names.put(user_id, name)
+  db.name_holders.put(name, user_id)
+}
+
+test "nobody takes a name that is or was someone else's" {
+  user_id = each("ann", "chief")
+  expect is_allowed(user_id, db => take_name(edit db, "ann", "annie"))
+  expect not is_allowed(user_id, db => take_name(edit db, "ann", "bo"))
+  expect not is_allowed(user_id, db => db.names.put("ann", "bo"))
+  expect not is_allowed(user_id, db => db.names.put("ann", "annie"))
+  expect not is_allowed(user_id, db => db.name_holders.remove("ann"))
+}
+
+test "only the holder of a name reports or decides under it" {
+  before = sample_state()
+  for name in [name_for("bo"), name_for("cy")] {
+    var db = copy before
+    db.names.put("ann", name)
+    expect not is_allowed_in(
+      db,
+      "ann",
+      it => it.readings.put(("open", 4), reading_by("ann", "day")),
+    )
+    expect not is_allowed_in(db, "ann", it => it.decisions.put(("open", 1), [set_aside_by("ann")]))
+  }
 }
 
 test "only a chief can form a crew, or say who is in it" {

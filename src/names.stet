@@ -1,0 +1,89 @@
+// The record says who did what by name, so a name has to mean one person. Someone holds their name
+// from when they're let in, and goes on holding each that they've had, since locked surveys and
+// downloaded files still show those.
+//
+// Until then they may call themselves anything, since a refusal would tell a stranger who works
+// here.
+import calls
+import unicode
+import ./rows { UserName }
+import ./state { State }
+
+// Names are compared by their letters and digits alone, ignoring case.
+pub fn key_of(name: Str) -> Text {
+  var letters = ""
+  for char in unicode.nfkc(name).chars {
+    if unicode.is_word_char(char) and not unicode.is_default_ignorable(char) {
+      letters.push_char(char)
+    }
+  }
+
+  unicode.name_key(letters)
+}
+
+pub fn holds_own(db: State, user_id: Str) -> Bool {
+  db.names.get(user_id) is some(name) and db.name_holders.get(key_of(name)) == user_id
+}
+
+// An invitation that's withdrawn leaves no account, and frees its name.
+fn is_free_for(db: State, user_id: Str, name: Str) -> Bool {
+  holder = db.name_holders.get(key_of(name)) else return true
+  holder == user_id or not db.names.has(holder)
+}
+
+pub fn set(edit db: State, user_id: Str, name: UserName, is_let_in: Bool) {
+  has_to_hold = is_let_in or holds_own(db, user_id)
+  db.names.put(user_id, name)
+  if has_to_hold { hold(edit db, user_id) }
+}
+
+// Makes someone the holder of the name that they have now, or refuses.
+pub fn hold(edit db: State, user_id: Str) {
+  name = db.names.get(user_id) else fail calls.not_found("That person no longer has an account.")
+
+  // U+202E has the letters after it drawn in reverse.
+  if key_of(name).is_empty() or name.contains("\u{202e}") {
+    fail calls.invalid("Each person needs a name that others can read.")
+  }
+
+  if not is_free_for(db, user_id, name) {
+    fail calls.invalid(
+      "Someone else is or was called {name}. Each person needs a name of their own."
+    )
+  }
+
+  db.name_holders.put(key_of(name), user_id)
+}
+
+// Call this before putting anything on the record in someone's name.
+pub fn check_holds_own(db: State, user_id: Str) {
+  if not holds_own(db, user_id) {
+    fail calls.invalid("Someone else has your name too. Choose your own on your account page.")
+  }
+}
+
+// Names a new account that mustn't be refused, and puts a number after the name if it's taken.
+pub fn give_first(edit db: State, user_id: Str, name: UserName) {
+  var free = name, number = 1
+  while not is_free_for(db, user_id, free) {
+    number += 1
+    free = UserName.of("{name} {number}") else panic("only short names are numbered")
+  }
+
+  db.names.insert(user_id, free)
+  db.name_holders.put(key_of(free), user_id)
+}
+
+// The first release had no holders. Nothing says whose a name is if several people had it, so each
+// of those has to save a name before they next report or decide.
+pub fn hold_earlier_names(edit db: State) {
+  if db.name_holders.size() > 0 { return }
+  var bearers = Map<Text, List<Text>>()
+  for (user_id, name) in db.names.all().to_list() {
+    bearers.get_or_insert(key_of(name), []).push(user_id)
+  }
+
+  for key, user_ids in bearers {
+    if user_ids is [only] and not db.name_holders.has(key) { db.name_holders.insert(key, only) }
+  }
+}

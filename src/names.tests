@@ -1,0 +1,138 @@
+import calls { Edit }
+import tasks
+import server/scenarios { kill, start }
+import ./account { joined, signed_in }
+import ./crews { crew_named }
+import ./decisions { deciding }
+import ./locks { names_on_record, rename }
+import ./main { play }
+import ./people { id_of }
+import ./readings { open_mine }
+import ./state { sample_state }
+
+with scenarios
+
+fn is_taken(error: calls.CallError) -> Bool { error.message.contains("needs a name of their own") }
+
+test "a surveyor can't pass as another, or as the chief, however the name is typed" {
+  play(() => {
+    mine = open_mine()
+    mine.ann_reports("BM", "A", 1200)
+    mine.ann.send(deciding(mine, 1, :set_aside))
+    for name in [
+      "bo",
+      " BO ",
+      "b\u{200b}o",
+      "bo\u{3164}",
+      "ｂｏ",
+      "Bo.",
+      "Chief surveyor",
+      "chief  surveyor",
+    ] {
+      expect rename(mine.ann, UserName.of(name) else never) fails e and is_taken(e)
+    }
+
+    for name in ["\u{202e}ob", "..."] {
+      expect rename(mine.ann, UserName.of(name) else never) fails e
+        and e.message == "Each person needs a name that others can read."
+    }
+
+    expect names_on_record(mine) == ["Day shift", "ann", "ann"]
+  })
+}
+
+test "a name can be in any script, and as long as the form allows" {
+  play(() => {
+    ann = open_mine().ann
+    name = UserName.of(each(Text("Ann"), "Bø", "李明", "\u{fdfa}".repeat(100))) else never
+    rename(ann, name)
+    expect ann.send(Server.account.me()).name == name
+  })
+}
+
+test "an old name is kept for whoever had it" {
+  play(() => {
+    mine = open_mine()
+    rename(mine.bo, "Bo Lind")
+    expect rename(mine.ann, "bo") fails e and is_taken(e)
+    rename(mine.bo, "bo")
+    expect rename(mine.ann, "Bo Lind") fails e and is_taken(e)
+  })
+}
+
+test "a newcomer may have any name, but isn't let in with someone else's" {
+  play(() => {
+    (mine, mal) = (open_mine(), joined("mal"))
+    (chief, mal_id) = (mine.chief, id_of(mine.chief, "mal"))
+    day = crew_named(chief, "Day shift")
+    rename(mal, "cy")
+    rename(mine.ann, "cy")
+    expect chief.send(Server.crews.assign(mal_id, day)) fails e and is_taken(e)
+    expect chief.send(Server.people.set_role(mal_id, :chief)) fails e and is_taken(e)
+    expect chief.send(Server.people.invite("bo", "di@example.com", :surveyor, day)) fails e
+      and is_taken(e)
+    expect chief.send(Server.people.invite("bo", "di@example.com", :chief, none)) fails e
+      and is_taken(e)
+    expect not mal.send(Server.account.me()).is_let_in
+      and chief.send(Server.people.list()).size == 4
+
+    rename(mal, "Cy Moss")
+    chief.send(Server.crews.assign(mal_id, day))
+    expect rename(mine.bo, "Cy Moss") fails e and is_taken(e)
+  })
+}
+
+test "someone who has been shut out keeps the name that's on their readings" {
+  play(() => {
+    mine = open_mine()
+    mine.chief.send(Server.crews.assign(id_of(mine.chief, "ann"), none))
+    expect rename(mine.ann, each("bo", "cy")) fails e and e.kind is :forbidden
+    expect rename(mine.bo, "ann") fails e and is_taken(e)
+  })
+}
+
+test "an invitation that's withdrawn frees its name" {
+  play(() => {
+    chief = signed_in("chief")
+    chief.send(Server.people.invite("Cy", "typo@example.com", :chief, none))
+    chief.send(Server.people.withdraw(id_of(chief, "typo")))
+    expect chief.send(Server.people.invite("Cy", "cy@example.com", :chief, none)) succeeds
+  })
+}
+
+test "if two people take a name at once, one gets it" {
+  play(() => {
+    mine = open_mine()
+    clients = [copy mine.ann, copy mine.bo]
+    renames = [
+      Server.account.rename(Edit.of("ann", "Cy")),
+      Server.account.rename(Edit.of("bo", "cy")),
+    ]
+    simulate(only: [], () => {
+      replies = tasks.map_index(2, i => clients[i].post_call(renames[i]))
+      expect replies.count(reply => reply.status() == 200) == 1
+      expect replies.count(reply => reply.contains("needs a name of their own")) == 1
+    })
+  })
+}
+
+test "a chief who is added by a new ADMIN_EMAIL gets a name of their own" {
+  play(() => {
+    kill()
+    start(["ADMIN_EMAIL=new@example.com"])
+    expect signed_in("new").send(Server.account.me()).name == "Chief surveyor 2"
+  })
+}
+
+test "the first release's people hold their names, unless they share one" {
+  var db = sample_state()
+  db.name_holders.clear()
+  db.names.put("ann", "Bo")
+  hold_earlier_names(edit db)
+  expect ["ann", "al", "bo", "chief"].map(id => holds_own(db, id)) == [false, true, false, true]
+  expect check_holds_own(db, "bo") fails _
+
+  set(edit db, "bo", "bo", is_let_in: true)
+  expect holds_own(db, "bo")
+  expect hold(edit db, "ann") fails _
+}
