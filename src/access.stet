@@ -69,7 +69,7 @@ pub fn markers(db: State, _viewer: Viewer, survey_id: Str) -> List<(Text, Marker
 // Each reading's number, its crew's id and its row. Crews pool their readings, so a viewer sees
 // those of every crew.
 pub fn readings(db: State, _viewer: Viewer, survey_id: Str) -> List<(Int, Text, Reading)> {
-  claim result.size == db.readings.count_under(survey_id)
+  claim result.size == db.readings.count_in(:under(survey_id))
   claim every i in 1..result.size { result[i - 1].0 < result[i].0 }
   claim every (number, crew_id, reading) in result {
     db.readings.row((survey_id, number)) is some(stored)

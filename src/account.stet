@@ -11,9 +11,7 @@ import ./state { database, State }
 
 pub const no_name: UserName = "Someone who has left"
 
-pub fn name_of(db: State, user_id: Str) -> UserName {
-  db.names.get(user_id) else no_name
-}
+pub fn name_of(db: State, user_id: Str) -> UserName { db.names.get(user_id) else no_name }
 
 pub fn crew_name(db: State, crew_id: Str) -> Text {
   db.crews.get(crew_id)?.name else panic("a crew is never removed")

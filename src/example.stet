@@ -45,42 +45,79 @@ export mutation load(user: User, edit db: State, edit tx: Tx) -> Text {
   id = tx.new_id()
   var marker_ids = Map<Text, Text>()
   for name in marker_names {
+    invariant markers.only_adds(old db, db, id)
+
     marker_ids[name] = markers.add_one(edit db, edit tx, id, name)
   }
 
+  known_marker_id = marker_ids["Portal"]
+  _ = markers.find(db, id, known_marker_id)  // so that the proofs needn't follow `marker_ids`
   survey = rows.Survey {
     name: "Example: Heron decline",
-    known_marker_id: marker_ids["Portal"],
+    known_marker_id,
     known_height: 412.350,
     allowed_error: 8,
   }
 
   db.surveys.insert(id, survey)
+  crew_ids = add_crews(edit db, edit tx)
+  add_readings(edit db, tx, id, marker_ids, crew_ids)
+  id
+}
 
-  // They're disbanded from the start, so that nobody is put in one by mistake.
+// They're disbanded from the start, so that nobody is put in one by mistake.
+fn add_crews(edit db: State, edit tx: Tx) -> List<Text> {
   var crew_ids = List<Text>()
   for name in crew_names {
+    invariant crew_ids.all(id => db.crews.row(id) is not none)
+    invariant every id: Text {
+      (old db).crews.row(id) is none or db.crews.row(id) is not none
+    }
+
     crew_id = tx.new_id()
     db.crews.insert(crew_id, rows.Crew { name, is_disbanded: true })
     crew_ids.push(crew_id)
   }
 
+  crew_ids
+}
+
+fn add_readings(
+  edit db: State,
+  tx: Tx,
+  survey_id: Str,
+  marker_ids: Map<Text, Text>,
+  crew_ids: [Text],
+) {
+  proved require crew_ids.all(id => db.crews.row(id) is not none)
+  claim if succeeds { only_adds_readings(old db, db, tx, survey_id) }
+
   for (crew, from, to, difference, note) in field_book {
-    // The proofs of `State.rules` need these: each turn only adds a reading, in the chief's name.
-    invariant db.readings.count_under(id) >= (old db).readings.count_under(id)
-    invariant every key: (Text, Int) {
-      db.readings.row(key) == (old db).readings.row(key)
-        or ((old db).readings.row(key) is none
-          and key.0 == id
-          and key.1 > (old db).readings.count_under(id)
-          and db.readings.row(key) is some(stored)
-          and stored.read(private_rows.read_as(stored.owner))?.reporter_id == tx.user_id)
-    }
+    invariant db.readings.count_in(:under(survey_id))
+      >= (old db).readings.count_in(:under(survey_id))
+    invariant only_adds_readings(old db, db, tx, survey_id)
 
     (from_id, to_id) = (marker_ids[from], marker_ids[to])
     report = Report { crew_id: crew_ids[crew], from_id, to_id, difference, note }
-    _ = readings.record(edit db, tx, id, report)
+    _ = readings.record(edit db, tx, survey_id, report)
   }
+}
 
-  id
+// What the proofs of `State.rules` need to know of the readings that are added.
+spec fn only_adds_readings(before: State, after: State, tx: Tx, survey_id: Str) -> Bool {
+  every key: (Text, Int) {
+    after.readings.row(key) == before.readings.row(key)
+      or (before.readings.row(key) is none
+        and key.0 == survey_id
+        and before.readings.count_in(:under(survey_id))
+          < key.1
+          <= after.readings.count_in(:under(survey_id))
+        and after.readings.row(key) is some(stored)
+        and after.crews.row(stored.owner) is not none
+        and stored.read(private_rows.read_as(stored.owner)) is some(reading)
+        and after.markers.row((survey_id, reading.from_id)) is not none
+        and after.markers.row((survey_id, reading.to_id)) is not none
+        and reading.reporter_id == tx.user_id
+        and reading.reported_at == tx.now)
+  }
 }

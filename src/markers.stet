@@ -12,12 +12,24 @@ pub fn listed(db: State, viewer: Viewer, survey_id: Str) -> List<Marker> {
   access.markers(db, viewer, survey_id).map(((id, marker)) => Marker { id, name: marker.name })
 }
 
+// For the proofs of `State.rules`: no marker is lost, and no other survey's is touched.
+pub spec fn only_adds(before: State, after: State, survey_id: Str) -> Bool {
+  every key: (Text, Text) {
+    after.markers.row(key) == before.markers.row(key)
+      or (key.0 == survey_id and after.markers.row(key) is not none)
+  }
+}
+
 // Adds all of them, or none.
 export mutation add(user: User, edit db: State, edit tx: Tx, survey_id: Text, names: List<Text>) {
   access.check_chief(user, "list markers")
   _ = access.unlocked_survey(db, user, survey_id)
   if names.is_empty() { fail calls.invalid("Enter at least one marker's name.") }
-  for name in names { _ = add_one(edit db, edit tx, survey_id, name) }
+  for name in names {
+    invariant only_adds(old db, db, survey_id)
+
+    _ = add_one(edit db, edit tx, survey_id, name)
+  }
 }
 
 export mutation rename(

@@ -68,7 +68,7 @@ pub fn listed(
   listed_markers: [Marker],
   is_locked: Bool,
 ) -> List<Reading> {
-  claim result.size == db.readings.count_under(survey_id)
+  claim result.size == db.readings.count_in(:under(survey_id))
   claim every i in 1..result.size { result[i - 1].number < result[i].number }
   claim result.all(reading => is_as_saved(db, survey_id, listed_markers, reading))
 
@@ -136,7 +136,33 @@ export mutation report(
   record(edit db, tx, survey_id, report)
 }
 
+// The row has just what was reported, with who did that and when.
+spec fn is_recorded(db: State, tx: Tx, key: (Text, Int), report: Report) -> Bool {
+  stored = db.readings.row(key) else return false
+  saved = stored.read(private_rows.read_as(stored.owner)) else return false
+  stored.owner == report.crew_id
+    and saved.from_id == report.from_id
+    and saved.to_id == report.to_id
+    and saved.difference == report.difference
+    and saved.note == report.note
+    and saved.reporter_id == tx.user_id
+    and saved.reported_at == tx.now
+}
+
 pub fn record(edit db: State, tx: Tx, survey_id: Str, report: Report) -> Int {
+  claim if succeeds {
+    result == (old db).readings.count_in(:under(survey_id)) + 1
+      and db.readings.count_in(:under(survey_id)) == result
+      and (old db).readings.row((survey_id, result)) is none
+      and db.readings.differs_only_at((old db).readings, (survey_id, result))
+      and is_recorded(db, tx, (survey_id, result), report)
+  }
+
+  claim if succeeds {
+    db.markers.row((survey_id, report.from_id)) is not none
+      and db.markers.row((survey_id, report.to_id)) is not none
+  }
+
   Report { crew_id, from_id, to_id, difference, note } = report
   names.check_holds_own(db, tx.user_id)
   _ = markers.find(db, survey_id, from_id)

@@ -53,7 +53,10 @@ pub fn leaves_locked_alone(before: State, after: State) -> Bool {
 
 pub fn keeps_locked_names(before: State, after: State) -> Bool {
   after.surveys.all_changes(before.surveys, (id, _, _) => has_same_names(before, after, id))
-    and after.locked_names.all_changes(before.locked_names, (id, _, _) => has_same_names(before, after, id))
+    and after.locked_names.all_changes(
+      before.locked_names,
+      (id, _, _) => has_same_names(before, after, id),
+    )
 }
 
 fn has_same_names(before: State, after: State, survey_id: Str) -> Bool {
@@ -70,7 +73,9 @@ fn is_locked(db: State, survey_id: Str) -> Bool { db.surveys.get(survey_id)?.is_
 
 pub fn only_adds_readings(before: State, after: State) -> Bool {
   after.readings.all_changes(before.readings, (key, old_reading, _) => {
-    old_reading is none and key.1 > before.readings.count_under(key.0)
+    // The numbers have no gap, in which a later reading could be put before an earlier one.
+    old_reading is none
+      and before.readings.count_under(key.0) < key.1 <= after.readings.count_under(key.0)
   })
 }
 
@@ -102,12 +107,27 @@ pub fn only_adds_decisions(before: State, after: State, user_id: Str, is_chief: 
   })
 }
 
+pub fn records_the_time(before: State, after: State, now: Moment) -> Bool {
+  are_reported_now = after.readings.all_changes(before.readings, (_, _, new_reading) => {
+    stored = new_reading else return true
+    stored.read(private_rows.read_as(stored.owner))?.reported_at == now
+  })
+
+  are_decided_now = after.decisions.all_changes(before.decisions, (_, _, new_history) => {
+    history = new_history else return true
+    history.last()?.at == now
+  })
+
+  are_reported_now and are_decided_now
+}
+
 // ## How rows agree with one another
 // A reference can be broken from either end, so each of these looks at two tables.
 
 pub fn keeps_known_markers(before: State, after: State) -> Bool {
-  is_listed = after.surveys.all_changes(before.surveys, (id, _, survey) => {
-    survey is some(kept) and after.markers.has((id, kept.known_marker_id))
+  is_listed = after.surveys.all_changes(before.surveys, (id, old_survey, survey) => {
+    marker_id = survey?.known_marker_id else return false
+    old_survey?.known_marker_id == marker_id or after.markers.has((id, marker_id))
   })
 
   stays_listed = after.markers.all_changes(before.markers, (key, _, marker) => {
@@ -129,6 +149,11 @@ pub fn keeps_measured_markers(before: State, after: State) -> Bool {
   })
 
   are_listed and stay_listed
+}
+
+// Otherwise the next reading to be reported could arrive already set aside. None is ever removed.
+pub fn decides_on_readings(before: State, after: State) -> Bool {
+  after.decisions.all_changes(before.decisions, (key, _, _) => after.readings.has(key))
 }
 
 pub fn keeps_reporting_crews(before: State, after: State) -> Bool {

@@ -88,12 +88,13 @@ pub State is saved_state.Stored {
       decisions: _,
     } = after
 
-    (user_id, is_chief) = (copy tx.user_id, roles.is_chief(tx.role))
+    (user_id, is_chief, now) = (copy tx.user_id, roles.is_chief(tx.role), tx.now)
 
-    tx.guard_rule(
+    kept_own_name = tx.keeps_rule(
       "only a chief can set someone else's name",
       is_chief or rules.sets_only_own_name(before, after, user_id),
     )
+    proved require kept_own_name
 
     kept_holders = tx.keeps_rule(
       "nobody takes a name that is or was someone else's",
@@ -158,22 +159,39 @@ pub State is saved_state.Stored {
       rules.only_adds_decisions(before, after, user_id, is_chief),
     )
     proved require kept_decisions
+
+    kept_times = tx.keeps_rule(
+      "a reading or a decision has the time that it was saved",
+      rules.records_the_time(before, after, now),
+    )
+    proved require kept_times
   }
 
   // These run after every change too, and a new release tests them on the rows that it starts with.
   fn invariants(before: State, after: State, edit checks: saved_state.Checks) {
-    checks.guard_rule(
+    kept_known_markers = checks.keeps_rule(
       "a survey's known height is at one of its markers",
       rules.keeps_known_markers(before, after),
     )
-    checks.guard_rule(
+    proved require kept_known_markers
+
+    kept_measured_markers = checks.keeps_rule(
       "a reading is between two of its survey's markers",
       rules.keeps_measured_markers(before, after),
     )
-    checks.guard_rule(
+    proved require kept_measured_markers
+
+    kept_decided_readings = checks.keeps_rule(
+      "a decision is about a reading that's on record",
+      rules.decides_on_readings(before, after),
+    )
+    proved require kept_decided_readings
+
+    kept_reporting_crews = checks.keeps_rule(
       "a reading's crew stays on record",
       rules.keeps_reporting_crews(before, after),
     )
+    proved require kept_reporting_crews
   }
 }
 

@@ -171,7 +171,7 @@ test "a survey's known height is at one of its markers" {
 test "a reading is only ever added, after the others" {
   another = reading_by("chief", "day")
   expect is_allowed("chief", db => db.readings.put(("open", 4), another))
-  number = each(0, 1, 3)
+  number = each(0, 1, 3, 5)
   expect not is_allowed("chief", db => db.readings.put(("open", number), another))
   expect not is_allowed(each("chief", "ann"), db => db.readings.remove(("open", 1)))
 }
@@ -217,4 +217,23 @@ test "a decision stays on record, in its maker's name" {
   expect not is_allowed("al", db => db.decisions.put(("open", 1), [set_aside_by("ann")]))
   as_chief = Decision { ..set_aside_by("ann"), is_by_chief: true }
   expect not is_allowed("ann", db => db.decisions.put(("open", 1), [as_chief]))
+}
+
+test "a decision is about a reading that's on record" { expect not may_decide("chief", 4) }
+
+test "a reading or a decision has the time that it was saved" {
+  at = Moment.epoch() + each(1ms, -1ms)
+  reading = Reading {
+    from_id: "a",
+    to_id: "b",
+    difference: 7,
+    note: "",
+    reporter_id: "ann",
+    reported_at: at,
+  }
+
+  expect not is_allowed("ann", db => db.readings.put(("open", 4), Private("day", reading)))
+  expect not is_allowed("ann", db => db.decisions.put(("open", 1), [
+    Decision { ..set_aside_by("ann"), at },
+  ]))
 }

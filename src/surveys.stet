@@ -37,13 +37,13 @@ pub fn shown(db: State, viewer: Viewer, id: Str) -> Survey {
 
   // It has each of its markers and readings once, and the readings in the order they were reported.
   claim if succeeds {
-    result.markers.size == db.markers.count_under(id)
+    result.markers.size == db.markers.count_in(:under(id))
       and result.markers.all(marker => db.markers.row((id, marker.id))?.name == marker.name)
       and every i in 1..result.markers.size { result.markers[i - 1].id < result.markers[i].id }
   }
 
   claim if succeeds {
-    result.readings.size == db.readings.count_under(id)
+    result.readings.size == db.readings.count_in(:under(id))
       and result.readings.all(reading => readings.is_as_saved(db, id, result.markers, reading))
       and every i in 1..result.readings.size {
         result.readings[i - 1].number < result.readings[i].number
