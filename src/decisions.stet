@@ -18,6 +18,25 @@ pub fn shown(db: State, kept: Names?, saved: rows.Decision) -> Decision {
 // aside and put back meanwhile.
 pub data Subject { number: Int, decision_count: Int }
 
+spec fn is_acceptable(
+  db: State,
+  user: User,
+  survey_id: Str,
+  subject: Subject,
+  ruling: Ruling,
+) -> Bool {
+  stored = db.readings.row((survey_id, subject.number)) else return false
+  history = db.decisions.row((survey_id, subject.number)) else []
+  is_crews_to_make =
+    db.memberships.row(user.id) == stored.owner and history.last()?.is_by_chief != true
+
+  (roles.is_chief(user.role) or is_crews_to_make)
+    and names.holds_own(db, user.id)
+    and db.surveys.row(survey_id)?.is_locked == false
+    and subject.decision_count == history.size
+    and (ruling is :put_back) == (history.last()?.ruling == :set_aside)
+}
+
 export mutation decide(
   user: User,
   edit db: State,
@@ -27,6 +46,16 @@ export mutation decide(
   ruling: Ruling,
   reason: Reason,
 ) {
+  spec key = (survey_id, seen.value.number)
+  claim succeeds == is_acceptable(old db, user, survey_id, seen.value, ruling)
+  claim if succeeds {
+    db.decisions.differs_only_at((old db).decisions, key)
+      and db.decisions.row(key) is some(saved)
+      and saved.last() is some(latest)
+      and latest.ruling == ruling
+      and latest.reason == reason
+  }
+
   _ = access.unlocked_survey(db, user, survey_id)
   number = seen.value.number
   var history = access.history_to_add_to(db, access.viewer(db, user), survey_id, number)

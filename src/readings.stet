@@ -11,6 +11,7 @@ import ./crews
 import ./decisions
 import ./markers
 import ./names
+import ./roles
 import ./rows { Note }
 import ./state { State }
 
@@ -130,10 +131,25 @@ export mutation report(
   survey_id: Text,
   report: Report,
 ) -> Int {
+  // A server that refused every reading would keep all of `State.rules`, but not this.
+  claim succeeds == is_acceptable(old db, user, tx.user_id, survey_id, report)
+  claim if succeeds { is_recorded(db, tx, (survey_id, result), report) }
+
   _ = access.unlocked_survey(db, user, survey_id)
   access.check_may_report(access.viewer(db, user), report.crew_id)
   _ = crews.working_crew(db, report.crew_id)
   record(edit db, tx, survey_id, report)
+}
+
+spec fn is_acceptable(db: State, user: User, user_id: Str, survey_id: Str, report: Report) -> Bool {
+  (roles.is_chief(user.role) or db.memberships.row(user.id) == report.crew_id)
+    and names.holds_own(db, user_id)
+    and db.crews.row(report.crew_id)?.is_disbanded == false
+    and db.surveys.row(survey_id)?.is_locked == false
+    and db.markers.row((survey_id, report.from_id)) is not none
+    and db.markers.row((survey_id, report.to_id)) is not none
+    and report.from_id != report.to_id
+    and db.readings.count_in(:under(survey_id)) < 5_000
 }
 
 // The row has just what was reported, with who did that and when.

@@ -7,6 +7,7 @@ import ./access { Viewer }
 import ./locks
 import ./markers
 import ./readings
+import ./roles
 import ./rows
 import ./state { State }
 
@@ -71,6 +72,13 @@ pub data NewSurvey {
 
 // A survey starts with one marker, so it's never without a known height.
 export mutation create(user: User, edit db: State, edit tx: Tx, start: NewSurvey) -> Text {
+  claim if succeeds {
+    db.surveys.row(result) is some(row)
+      and row.known_height == start.known_height
+      and row.allowed_error == start.allowed_error
+      and not row.is_locked
+  }
+
   access.check_chief(user, "start a survey")
   id = tx.new_id()
   NewSurvey { name, known_marker, known_height, allowed_error } = start
@@ -80,6 +88,12 @@ export mutation create(user: User, edit db: State, edit tx: Tx, start: NewSurvey
 }
 
 export mutation set_up(user: User, edit db: State, id: Text, change: Edit<Setup>) -> Setup {
+  claim if succeeds {
+    db.surveys.differs_only_at((old db).surveys, id)
+      and db.surveys.row(id) is some(row)
+      and has_setup(row, result)
+  }
+
   access.check_chief(user, "change a survey's setup")
   setup = change.over(setup_of(access.unlocked_survey(db, user, id)))
   Setup { name, known_marker_id, known_height, allowed_error } = setup
@@ -89,6 +103,9 @@ export mutation set_up(user: User, edit db: State, id: Text, change: Edit<Setup>
 }
 
 export mutation set_locked(user: User, edit db: State, id: Text, is_locked: Bool) {
+  claim succeeds == (roles.is_chief(user.role) and (old db).surveys.row(id) is not none)
+  claim if succeeds { db.surveys.row(id)?.is_locked == is_locked }
+
   access.check_chief(user, "lock or unlock a survey")
   saved = access.survey(db, access.viewer(db, user), id)
   if is_locked { locks.keep_names(edit db, id) } else { db.locked_names.remove(id) }
