@@ -17,6 +17,7 @@ import ./access
 import ./locks
 import ./names
 import ./people
+import ./privacy  // so that its claim is proved
 import ./routes
 import ./state { database }
 
