@@ -1,4 +1,4 @@
-import server/scenarios { anonymous }
+import server/scenarios { TestClient, anonymous }
 import ./account { joined }
 import ./decisions { deciding }
 import ./main { play }
@@ -6,10 +6,12 @@ import ./readings { Mine, open_mine }
 
 with scenarios
 
-// The rows of the file "heights" or "readings", as Ann gets it. The sheet may put any row's cells
-// in quotes, and no test's need them.
-pub fn downloaded(mine: Mine, name: Str) -> List<Text> {
-  file = copy mine.ann.get("/downloads/{mine.id}/{name}.csv").body
+// The rows of the file "heights" or "readings", as Ann gets it.
+pub fn downloaded(mine: Mine, name: Str) -> List<Text> { downloaded_by(mine.ann, mine.id, name) }
+
+// The sheet may put any row's cells in quotes, and no test's need them.
+pub fn downloaded_by(client: TestClient, survey_id: Str, name: Str) -> List<Text> {
+  file = copy client.get("/downloads/{survey_id}/{name}.csv").body
   file.replace("\u{feff}", "").replace("\"", "").lines().map(line => Text(line.trim()))
 }
 

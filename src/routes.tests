@@ -1,0 +1,216 @@
+// Plays generated days at a mine on the real server and on a plain model of NOTES.md, which have to
+// agree on what's refused, on the record and on the files.
+import calls { Edit, Seen }
+import server/scenarios { TestClient, kill, start }
+import ../share/findings { Sheet, plain_findings }
+import ../share/loops { Small }
+import ../share/measures { Height, Meters }
+import ../share/network { Measurement }
+import ../share/survey { Ruling, Setup }
+import ./crews { crew_named }
+import ./downloads { downloaded_by }
+import ./locks
+import ./main { play }
+import ./people { id_of }
+import ./readings { Mine, Report, open_mine }
+import ./rows
+
+type Person = chief | ann | bo
+type Surveyor = Int where 1 <= it <= 2  // a Person's position
+type Shift = Int where 0 <= it <= 1
+type Place = Int where 0 <= it <= 3
+type Pick = Int where 0 <= it <= 2
+type Millimeters = Int where -100_000_000 <= it <= 100_000_000
+
+type Step =
+  | report(by: Person, shift: Shift, from: Place, to: Place, difference: Small)
+  | decide(by: Person, reading: Pick)
+  | set_up(by: Person, known: Place, height: Millimeters, allowed_error: Place)
+  | set_locked(by: Person, is_locked: Bool)
+  | move(who: Surveyor, shift: Shift?)
+  | set_role(who: Surveyor, is_chief: Bool)
+  | rename(by: Person, name: Pick)
+  | rename_crew(shift: Shift)
+  | restart
+
+type Steps = List<Step> where 30 <= it.size <= 60
+
+const marker_names: List<Text> = ["BM", "A", "B", "C"]
+const wanted_names: List<rows.UserName> = ["bo", "Cy", "Di"]
+
+data Ruled { by: Person, was_chief: Bool, reason: Text }
+data Entry { by: Person, shift: Shift, measured: Measurement, decisions: List<Ruled> = [] }
+data Called { people: List<Text>, crews: List<Text> }
+
+// `locked_as` is what everyone was called when the survey was locked.
+data Model {
+  is_chief: List<Bool> = [true, false, false],
+  shifts: List<Shift?> = [none, some(0), some(1)],
+  called: Called = Called {
+    people: ["Chief surveyor", "ann", "bo"],
+    crews: ["Day shift", "Night shift"],
+  },
+  earlier_names: List<(Text, Person)> = [("bo", :bo)],
+  locked_as: Called? = none,
+  sheet: Sheet = Sheet {
+    marker_count: 4,
+    known_marker: 0,
+    known_height: 100_000,
+    allowed_error: 5,
+    readings: [],
+  },
+  entries: List<Entry> = [],
+}
+
+// Returns whether the step is allowed. `words` are new for each step.
+fn Model.take_step(edit self, step: Step, words: Str) -> Bool {
+  is_open = @locked_as is none
+  match step {
+    :report(by, shift, from, to, difference) => {
+      if not (is_open and from != to and @speaks_for(by, shift)) { return false }
+      @entries.push(Entry { by, shift, measured: Measurement { from, to, difference } })
+    }
+    :decide(by, reading) => {
+      entry = copy @entries.get(reading) else return false
+      was_chief = @is_chief[Int(by)]
+      would_overrule = not was_chief and entry.decisions.last()?.was_chief == true
+      if not is_open or not @speaks_for(by, entry.shift) or would_overrule { return false }
+      @entries[reading].decisions.push(Ruled { by, was_chief, reason: words })
+      @entries[reading].measured.is_set_aside = not entry.measured.is_set_aside
+    }
+    :set_up(by, known_marker, known_height, allowed_error) => {
+      if not (is_open and @is_chief[Int(by)]) { return false }
+      @sheet = Sheet { ..@sheet, known_marker, known_height, allowed_error }
+    }
+    :set_locked(by, is_locked) => {
+      if not @is_chief[Int(by)] { return false }
+      if not is_locked { @locked_as = none } else if is_open { @locked_as = @called }
+    }
+    :move(who, shift) => @shifts[who] = shift
+    :set_role(who, is_chief) => @is_chief[who] = is_chief
+    :rename(by, pick) => {
+      name = wanted_names[pick]
+      is_taken = @earlier_names.any(((earlier, who)) => earlier == name and who != by)
+      if is_taken or not @is_let_in(by) { return false }
+      @earlier_names.push((name, by))
+      @called.people[Int(by)] = name
+    }
+    :rename_crew(shift) => @called.crews[shift] = words
+    :restart => {}
+  }
+
+  true
+}
+
+fn Model.speaks_for(self, who: Person, shift: Shift) -> Bool {
+  @is_chief[Int(who)] or @shifts[Int(who)] == shift
+}
+
+fn Model.is_let_in(self, who: Person) -> Bool { @speaks_for(who, 0) or @speaks_for(who, 1) }
+
+// The server, with the ids of the model's people, shifts and places.
+data Real { mine: Mine, clients: List<TestClient>, person_ids: List<Text>, crew_ids: List<Text> }
+
+fn Real.take_step(self, step: Step, words: Str) {
+  (chief, id) = (@mine.chief, @mine.id)
+  shown = chief.send(Server.surveys.get(id))
+  match step {
+    :report(by, shift, from, to, difference) => {
+      (from_id, to_id) = (shown.markers[from].id, shown.markers[to].id)
+      report = Report { crew_id: @crew_ids[shift], from_id, to_id, difference }
+      _ = @clients[Int(by)].send(Server.readings.report(id, report))
+    }
+    :decide(by, reading) => {
+      decision_count = shown.readings.get(reading)?.decisions.size else 0
+      seen = Seen.of(decisions.Subject { number: reading + 1, decision_count })
+      ruling: Ruling = if decision_count % 2 == 0 { :set_aside } else { :put_back }
+      reason = rows.Reason.of(words) else never
+      @clients[Int(by)].send(Server.decisions.decide(id, seen, ruling, reason))
+    }
+    :set_up(by, known, height, allowed_error) => {
+      known_height = Height.of(Meters.units(height)) else never
+      setup = Setup {
+        ..shown.setup,
+        known_marker_id: shown.markers[known].id,
+        known_height,
+        allowed_error,
+      }
+
+      _ = @clients[Int(by)].send(Server.surveys.set_up(id, Edit.of(shown.setup, setup)))
+    }
+    :set_locked(by, is_locked) => @clients[Int(by)].send(Server.surveys.set_locked(id, is_locked))
+    :move(who, shift) =>
+      chief.send(Server.crews.assign(@person_ids[who], shift.map(it => @crew_ids[it])))
+    :set_role(who, is_chief) => chief.send(
+      Server.people.set_role(@person_ids[who], if is_chief { :chief } else { :surveyor })
+    )
+    :rename(by, pick) => locks.rename(@clients[Int(by)], wanted_names[pick])
+    :rename_crew(shift) => {
+      was = rows.CrewName.of(chief.send(Server.crews.list())[shift].name) else never
+      name = rows.CrewName.of(words) else never
+      _ = chief.send(Server.crews.rename(@crew_ids[shift], Edit.of(was, name)))
+    }
+    :restart => {
+      kill()
+      start([])
+    }
+  }
+}
+
+fn expect_same_survey(mine: Mine, model: Model) {
+  called = model.locked_as else model.called
+  plain = plain_findings(Sheet { ..model.sheet, readings: model.entries.map(it => it.measured) })
+  expect mine.readings().map(it => it.decisions.map(made => "{made.by}: {made.reason}"))
+    == model.entries.map(
+      it => it.decisions.map(made => "{called.people[Int(made.by)]}: {made.reason}")
+    )
+
+  expect downloaded_by(mine.chief, mine.id, "heights")[1..] == List.filled_by(4, i => {
+    height = plain.heights[i].map(it => (F64(it) / 1000.0).to_fixed(3)) else ""
+    "{marker_names[i]},{height},{plain.footings[i].label}"
+  })
+
+  times = mine.readings().map(it => it.reported_at)
+  expect downloaded_by(mine.chief, mine.id, "readings")[1..]
+    == List.filled_by(model.entries.size, i => {
+      Entry { by, shift, measured, decisions } = model.entries[i]
+      course = "{marker_names[measured.from]},{marker_names[measured.to]},{measured.difference}"
+      signed = "{called.crews[shift]},{called.people[Int(by)]},{times[i]}"
+      reason = if measured.is_set_aside { decisions[decisions.size - 1].reason } else { "" }
+      "{i + 1},{course},{plain.standings[i].label},{signed},,{reason}"
+    })
+}
+
+// Every day starts with a loop, so that there's something to decide on.
+const morning: List<Step> = [
+  :report(:ann, 0, 0, 1, 4), :report(:bo, 1, 1, 2, -7), :report(:ann, 0, 2, 1, 9),
+]
+
+test "the server agrees with a plain model of the rules" (steps: Steps) with scenarios {
+  set_time_limit(5m)
+  play(() => {
+    mine = open_mine(marker_names)
+    real = Real {
+      mine,
+      clients: [mine.chief, mine.ann, mine.bo],
+      person_ids: Person.all.map(it => id_of(mine.chief, it.name)),
+      crew_ids: [crew_named(mine.chief, "Day shift"), crew_named(mine.chief, "Night shift")],
+    }
+
+    var model = Model {}
+    for i, step in morning + steps {
+      if model.take_step(step, "Step {i}") {
+        expect real.take_step(step, "Step {i}") succeeds
+      } else {
+        expect real.take_step(step, "Step {i}") fails e
+          and e.kind is :forbidden | :invalid | :not_found
+      }
+
+      expect_same_survey(mine, model)
+      for who in Person.all {
+        expect (real.clients[Int(who)].send(Server.surveys.get(mine.id)) succeeds)
+          == model.is_let_in(who)
+      }
+    }
+  })
+}
