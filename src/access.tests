@@ -136,4 +136,5 @@ fn use_each_route(mine: Mine, crew: rows.CrewName) {
   _ = chief.send(Server.markers.rename(id, marker(chief, id, "B").id, Edit.of("B", "Spare")))
   chief.send(Server.markers.remove(id, Seen.of(marker(chief, id, "C"))))
   _ = chief.send(Server.crews.rename(crew_named(chief, crew), Edit.of(crew, crew)))
+  chief.send(Server.crews.disband(crew_named(chief, "Spare")))
 }

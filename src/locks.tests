@@ -1,4 +1,5 @@
 import calls { Edit }
+import tasks
 import server/scenarios { TestClient, kill, start }
 import ./crews { crew_named }
 import ./decisions { deciding }
@@ -40,6 +41,34 @@ test "no renaming changes a locked survey, until it's unlocked" with scenarios {
       mine.chief.send(Server.surveys.set_locked(mine.id, is_locked))
       expect names_on_record(mine) == ["Shaft crew", "Ann Okafor", "Ann Okafor"]
     }
+  })
+}
+
+test "a reading that races a lock is either in the locked survey or refused" with scenarios {
+  play(() => {
+    mine = open_mine()
+    reporting = Server.readings.report(mine.id, mine.form("Day shift", "BM", "A", 1200))
+    renaming = Server.account.rename(Edit.of("ann", "Ann Okafor"))
+    simulate(only: [], () => {
+      seen = tasks.map_index(3, i => match i {
+        0 => {
+          mine.chief.send(Server.surveys.set_locked(mine.id, true))
+          mine.readings()
+        }
+        1 => {
+          reply = mine.ann.post_call(reporting)
+          expect reply.status() == 200 or reply.contains("North ramp is locked.")
+          expect mine.readings().size == if reply.status() == 200 { 1 } else { 0 }
+          []
+        }
+        else => {
+          _ = mine.ann.send(renaming)
+          []
+        }
+      })
+
+      expect mine.readings() == seen[0]
+    })
   })
 }
 
