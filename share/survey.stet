@@ -112,6 +112,13 @@ pub data Totals {
 }
 
 pub fn Totals.new(found: Findings) -> Totals {
+  // The verdict goes by these, so no failed loop is left out of it.
+  claim result.loops == found.loops.size
+  claim (result.failed_loops == 0) == found.loops.all(it => it.passes)
+
+  // Each reading is counted under one heading.
+  claim result.checked + result.unchecked + result.set_aside + result.suspects == result.readings
+
   Totals {
     markers: found.heights.size,
     heights: found.heights.count(height => height is not none),

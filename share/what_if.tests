@@ -1,5 +1,6 @@
-import ./findings { one_blunder, sheet }
+import ./findings { one_blunder, plain_findings, sheet }
 import ./loops { Drawn, Small, measurements }
+import ./network { reading }
 
 test "two loops narrow down what a reading should have been" {
   blundered = sheet(one_blunder())
@@ -27,4 +28,25 @@ test "a decision can move a height, take one away or give one" {
   expect effect_of_deciding(blundered, 5, true) is Effect { moved: 0, lost: 1, gained: 0, .. }
   blundered.readings[5].is_set_aside = true
   expect effect_of_deciding(blundered, 5, false) is Effect { moved: 0, lost: 0, gained: 1, .. }
+}
+
+test "a decision's forecast counts each height that it would change" (drawn: List<Drawn>) {
+  original = sheet(measurements(drawn))
+  now = plain_findings(original).heights
+  for position, measured in original.readings {
+    var decided = copy original
+    decided.readings[position].is_set_aside = not measured.is_set_aside
+    then = plain_findings(decided).heights
+    changed = [0, 1, 2, 3, 4, 5].filter(marker => now[marker] != then[marker])
+    effect = effect_of_deciding(original, position, not measured.is_set_aside)
+    expect effect.found.heights == then
+    expect effect.lost == changed.count(marker => then[marker] is none)
+    expect effect.gained == changed.count(marker => now[marker] is none)
+    expect effect.moved == changed.size - effect.lost - effect.gained
+  }
+}
+
+test "setting aside the first leg of a run moves every height beyond it" {
+  run = [reading(0, 1, 100), reading(1, 2, 5), reading(2, 3, 5), reading(0, 1, 140)]
+  expect effect_of_deciding(sheet(run), 0, true) is Effect { moved: 3, lost: 0, gained: 0, .. }
 }

@@ -6,7 +6,7 @@ import ./crews { crew_named, surveyor }
 import ./downloads { downloaded }
 import ./main { play }
 import ./people { id_of }
-import ./readings { Mine, open_mine }
+import ./readings { Mine, Report, open_mine }
 import ./surveys
 import ../share/measures
 
@@ -167,6 +167,22 @@ test "a chief follows a suspect from the drawing, sees the effect, and sets it a
     expect becomes_true(15s, () => watching.is_visible("The only loop closes"))
     expect watching.texts(css(".drawing .height")) == ["100.000", "101.200", "101.501"]
     expect watching.texts(css(".figures dd")) == ["3 of 5", "4", "0", "1"]
+  })
+}
+
+test "a reading's record has each person's own words, in order" with test_tabs {
+  play(() => {
+    mine = open_mine()
+    report = Report { ..mine.form("Day shift", "BM", "A", 1200), note: "Wet floor" }
+    _ = mine.ann.send(Server.readings.report(mine.id, report))
+    surveyor(mine.chief, "al", "Day shift").send(deciding(mine, 1, :set_aside, reason: "Misread"))
+    mine.chief.send(deciding(mine, 1, :put_back, reason: "It was right"))
+    tab = open_reading(mine.bo, mine, 1)
+    expect tab.texts(css(".record strong")) == ["Reported for Day shift", "Set aside", "Put back"]
+    expect tab.texts(css(".record q")) == ["Wet floor", "Misread", "It was right"]
+    expect tab.texts(css(".record small")).map(it => Text(it.cut(',').0))
+      == ["ann", "al", "Chief surveyor"]
+    expect downloaded(mine, "readings")[1].ends_with("Z,Wet floor,")
   })
 }
 

@@ -3,6 +3,7 @@ import server/scenarios
 import ./downloads { downloaded }
 import ./main { play }
 import ./readings { open_mine }
+import ./surveys { marker }
 
 with scenarios, test_tabs
 
@@ -75,6 +76,24 @@ test "a marker's height is traced from the known one" {
     tab.back()
     tab.click(css(".row-link", text: "D"))
     expect tab.count(css(".measured")) == 0 and tab.has_text(css(".panel"), "It has no height")
+  })
+}
+
+test "a marker's panel says how far its height can be trusted" {
+  play(() => {
+    mine = open_mine()
+    for (from, to) in [("BM", "A"), ("BM", "A"), ("BM", "B"), ("B", "C"), ("B", "C"), ("A", "D")] {
+      mine.ann_reports(from, to, 7)
+    }
+
+    mine.bo_reports("A", "D", 70)
+    (name, badge, words) = each(
+      ("A", "Checked", "Every reading that it rests on is in a loop that closes."),
+      ("C", "Unchecked", "It rests on a reading that no loop checks."),
+      ("D", "In doubt", "It rests on a suspect reading, so don't rely on it yet."),
+    )
+    tab = mine.ann.open_tab("/surveys/{mine.id}/markers/{marker(mine.ann, mine.id, name).id}")
+    expect tab.texts(css(".panel-heading .badge")) == [badge] and tab.is_visible(words)
   })
 }
 

@@ -1,5 +1,6 @@
 import calls { Edit }
 import tasks
+import test_tabs { css }
 import server/scenarios { kill, start }
 import ./account { joined, signed_in }
 import ./crews { crew_named }
@@ -121,6 +122,28 @@ test "a chief who is added by a new ADMIN_EMAIL gets a name of their own" {
     kill()
     start(["ADMIN_EMAIL=new@example.com"])
     expect signed_in("new").send(Server.account.me()).name == "Chief surveyor 2"
+  })
+}
+
+test "someone is told on their account page that a name is taken" with test_tabs {
+  play(() => {
+    tab = open_mine().ann.open_tab("/account")
+    tab.type("Name", "bo")
+    tab.click("Save name")
+    expect tab.is_visible(
+      "Someone else is or was called bo. Each person needs a name of their own."
+    )
+  })
+}
+
+test "a chief is told why a newcomer wasn't put in a crew" with test_tabs {
+  play(() => {
+    mine = open_mine()
+    rename(joined("mal"), "BO")
+    tab = mine.chief.open_tab("/people")
+    tab.click("Crew of BO")
+    tab.click(css("[role=option]", text: "Day shift"))
+    expect tab.has_text(css("body"), "Someone else is or was called BO.")
   })
 }
 

@@ -74,6 +74,19 @@ test "a surveyor reports only for the crew that they're in now, and old readings
   })
 }
 
+test "a chief who is in a crew is offered that first, and a disbanded crew gets no readings" {
+  play(() => {
+    mine = open_mine()
+    stale = mine.form("Shaft crew", "BM", "A", 7)
+    mine.chief.send(Server.crews.disband(stale.crew_id))
+    mine.chief.send(Server.people.set_role(id_of(mine.chief, "bo"), :chief))
+    expect mine.bo.send(Server.readings.crews_to_report_for()).map(it => it.name)
+      == ["Night shift", "Day shift"]
+    expect mine.bo.send(Server.readings.report(mine.id, stale)) fails e
+      and e.message == "Shaft crew has been disbanded."
+  })
+}
+
 test "someone who is in no crew can't report or read" {
   play(() => {
     (mine, stranger) = (open_mine(), joined("mal"))

@@ -2,7 +2,7 @@
 // agree on what's refused, on the record and on the files.
 import calls { Edit, Seen }
 import server/scenarios { TestClient, kill, start }
-import ../share/findings { Sheet, plain_findings }
+import ../share/findings { Sheet, Standing, plain_findings }
 import ../share/loops { Small }
 import ../share/measures { Height, Meters }
 import ../share/network { Measurement }
@@ -169,6 +169,10 @@ fn expect_same_survey(mine: Mine, model: Model) {
     height = plain.heights[i].map(it => (F64(it) / 1000.0).to_fixed(3)) else ""
     "{marker_names[i]},{height},{plain.footings[i].label}"
   })
+
+  totals = mine.chief.send(Server.surveys.list())[0].totals
+  expect [totals.suspects, totals.checked, totals.unchecked, totals.set_aside]
+    == Standing.all.map(standing => Int(plain.standings.count(it => it == standing)))
 
   times = mine.readings().map(it => it.reported_at)
   expect downloaded_by(mine.chief, mine.id, "readings")[1..]

@@ -41,6 +41,14 @@ test "a chief lists markers, and a list with a repeated name adds none" {
   })
 }
 
+test "markers' names are compared ignoring case in any alphabet" {
+  play(() => {
+    chief = signed_in("chief")
+    expect chief.send(Server.markers.add(start_survey(chief, ["Ö1"]), ["ö1"])) fails e
+      and e.message == "There's already a marker called Ö1."
+  })
+}
+
 test "a survey has up to 500 markers" {
   play(() => {
     chief = signed_in("chief")

@@ -4,6 +4,10 @@ import ../../share/survey { Totals }
 pub type Verdict = nothing_to_check | closes | fails_to_close
 
 pub fn Verdict.new(totals: Totals) -> Verdict {
+  // A survey isn't said to close while even one loop fails, or before there's a loop to check.
+  claim (result is :closes) == (totals.loops > 0 and totals.failed_loops <= 0)
+  claim (result is :fails_to_close) == (totals.failed_loops > 0)
+
   if totals.failed_loops > 0 { return :fails_to_close }
   if totals.loops > 0 { :closes } else { :nothing_to_check }
 }
