@@ -44,8 +44,9 @@ test "a chief lists markers, and a list with a repeated name adds none" {
 test "markers' names are compared ignoring case in any alphabet" {
   play(() => {
     chief = signed_in("chief")
-    expect chief.send(Server.markers.add(start_survey(chief, ["Ö1"]), ["ö1"])) fails e
-      and e.message == "There's already a marker called Ö1."
+    (first, second) = each(("Ö1", "ö1"), ("ö1", "Ö1"))
+    expect chief.send(Server.markers.add(start_survey(chief, [first]), [second])) fails e
+      and e.message == "There's already a marker called {first}."
   })
 }
 
