@@ -7,7 +7,7 @@ import ./crews { crew_named }
 import ./decisions { deciding }
 import ./locks { names_on_record, rename }
 import ./main { play }
-import ./people { id_of }
+import ./people { id_of, invited }
 import ./readings { open_mine }
 import ./state { sample_state }
 
@@ -27,6 +27,7 @@ test "a surveyor can't pass as another, or as the chief, however the name is typ
       "bo\u{3164}",
       "ｂｏ",
       "Bo.",
+      "bo_",
       "Chief surveyor",
       "chief  surveyor",
     ] {
@@ -89,6 +90,15 @@ test "someone who has been shut out keeps the name that's on their readings" {
     mine.chief.send(Server.crews.assign(id_of(mine.chief, "ann"), none))
     expect rename(mine.ann, each("bo", "cy")) fails e and e.kind is :forbidden
     expect rename(mine.bo, "ann") fails e and is_taken(e)
+  })
+}
+
+test "someone who has joined can't be withdrawn, which would take their name off the record" {
+  play(() => {
+    chief = signed_in("chief")
+    _ = if each(true, false) { joined("cy") } else { invited("cy").0 }
+    expect chief.send(Server.people.withdraw(id_of(chief, "cy"))) fails e and e.code == "in_use"
+    expect signed_in("cy").send(Server.account.me()).name == "cy"
   })
 }
 
