@@ -53,7 +53,7 @@ The brief is silent on these, so each has an answer for now.
 - No two markers of a survey, and no two working crews, have the same name, ignoring case. Renaming a marker, a crew or a person renames them on their old readings too, though a locked survey only follows once it's unlocked.
 - People's names are compared by their letters and digits alone, ignoring case. Withdrawing an invitation frees its name, and a chief who is added by a new ADMIN_EMAIL is "Chief surveyor 2", and so on.
 - A newcomer can have any name, so that a refusal doesn't tell them who works here, but can't be let in with one that's taken. Someone who has been shut out can't change theirs until they're let in again.
-- If several accounts had one name before names were kept apart, each has to save a name on their account page before they next report or decide.
+- An account from before names were kept apart counts as having been let in under the name that it has. If several had one name, each has to save a name on their account page before they next report or decide.
 - A survey is never deleted. A chief locks one that's finished.
 - Only an empty crew can be disbanded. Its readings keep its name, and only a chief can then set them aside.
 - The drawing shades up to 100 loops at once. A ring names its markers and differences if it has up to 10 readings.

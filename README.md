@@ -9,25 +9,39 @@ Open http://127.0.0.1:8081 and sign in with those, as the chief surveyor. Load t
 `stet prove` checks the proofs, and `stet test --scripts` runs the tests. They need Node 22.15 or later, and Chromium.
 
 ## What's proved
-For any readings, if the sums return an answer (share/findings.stet):
+Each proof is about calls that return, and takes the store's word for what its tables do.
+
+The sums, for any readings (share/findings.stet and share/survey.stet):
+- They're given a survey's known height, allowed error and readings unchanged.
 - The known marker has the known height, and a marker has a height exactly when readings connect it to that one. The heights agree with each of the earliest connecting readings.
 - Each further reading closes one loop, which comes back through the network. A difference changes sign when it's followed backward, and a loop passes exactly when its sum is within the allowed error.
-- A reading is a suspect exactly when it's in a failed loop and in no passing one.
+- A reading is a suspect exactly when it's in a failed loop and in no passing one, and is called Checked exactly when it's in a passing one.
+- A height is only called Checked if every reading on its way from the known one is. One that rests on a suspect is always In doubt.
 - A reading that's set aside connects nothing, is in no loop and is never a suspect.
+- The verdict is that a survey closes exactly when it has a loop and none fails (site/src/verdict.stet). Its wording is only tested.
 
-For every change that the server can make (src/state.stet):
-- Only a chief forms crews, says who is in them, lists markers, or sets the known height and the allowed error.
-- A saved reading is never changed or removed. A new one is in the name of whoever entered it, and only a chief can enter one for another crew.
-- Only a chief can set aside or put back another crew's reading, or overrule a chief. Each such decision stays on record.
-- A locked survey's setup, markers, readings and decisions don't change.
+Every change that the server can make (src/state.stet, where each is also checked at run time):
+- Only a chief forms crews, says who is in them, lists markers, sets the known height and the allowed error, or sets someone else's name.
+- A saved reading is never changed or removed. A new one takes the next number, and has the time that it was saved. It's in the name of whoever entered it, and only a chief can enter one for another crew.
+- Only a chief can set aside or put back another crew's reading, or overrule a chief. Each such decision stays on record, with who made it and when.
+- Nobody reports or decides under a name that they don't hold. A name stays with its holder for as long as they have an account, and they can only change to another that they hold. Which spellings count as one name is only tested.
+- A locked survey's setup, markers, readings and decisions don't change, and nor do the names that it shows for people and crews.
+- The known height and each reading are at the survey's own markers. Those markers, a survey and a crew are never removed.
+
+What's saved and what's sent back:
+- A reading or a decision is accepted exactly when the rules allow it, and is saved as it was sent (src/readings.stet and src/decisions.stet). A chief can always lock or unlock a survey.
+- The survey that's sent to the page, and that the files are made from, has the saved setup and each saved marker and reading once. Its readings are in order, with all of their decisions, and one is set aside exactly when its latest decision says so (`shown`, in src/surveys.stet).
+- Someone who isn't a chief and is in no crew is refused by each call about surveys or crews, in the same way whatever has been saved (src/privacy.stet). That covers the 17 calls that are listed there, and not the two downloads, the calls about accounts, or timing.
 
 ## What's only tested
-- That a loop visits no marker twice, and that the sums don't panic. They're compared with a plain search on generated surveys.
-- That what's typed is what's saved, that people can do what they're allowed to, and that the saved rows reach the sums intact.
-- That someone who is in no crew sees no survey. Readings are also private rows, which the compiler lets only one function and the rules open.
-- That a marker with a reading or the known height isn't removed. This is checked on every change too.
-- Which heights are in doubt, the order of the suspects, and the forecasts of what a reading should be or a decision would do.
-- Every screen, drawing and download, and what happens when people act at once, a reply is lost or the server restarts.
+- That a loop visits no marker twice, that the sums don't panic, and that no height is called In doubt or Unchecked without cause. Also the order of the suspects, the route that's shown for a height, and the forecasts of what a reading should be or a decision would do. These are tried on generated surveys, mostly against a plain search.
+- Everything between the server's functions and a person: each form, screen, drawing and file, and the counts on them. src/routes.tests compares the server and both files with a plain model of NOTES.md, over generated days.
+- That the other things that people may do are accepted, and that a setup is saved as it was typed.
+- That someone in no crew can't download a file or tell what anyone is called, and that only a chief can tell an email address. Readings are also private rows, which the compiler lets only one function and the rules open.
+- Signing in, who is a chief, and that only an invitation that was never accepted can be withdrawn. Stet's library does those, and the proofs take its word for who is calling.
+- That no two markers or working crews have one name, and that only an empty crew is disbanded. The store also checks the markers' names on every change.
+- What happens when people act at once, a reply is lost or the server restarts.
+- That a start gives holders to the first release's names, and names to its locked surveys. The two functions are tested, but starting on that release's data was only tried by hand. The proofs about names don't cover what happened before then.
 
 ## Finding your way
 - NOTES.md has the rules in full, and the questions that the brief leaves open.
