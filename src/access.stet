@@ -77,7 +77,10 @@ pub fn readings(db: State, _viewer: Viewer, survey_id: Str) -> List<(Int, Text, 
       and stored.read(private_rows.read_as(crew_id)) == reading
   }
 
-  db.readings.all().under(survey_id).to_list().map(((key, stored)) => {
+  saved = db.readings.all().under(survey_id).to_list()
+  prove every (key, stored) in saved { key.0 == survey_id and db.readings.row(key) == stored }
+  prove every i in 1..saved.size { saved[i - 1].0.1 < saved[i].0.1 }
+  saved.map(((key, stored)) => {
     reading = stored.read(private_rows.read_as(stored.owner)) else never
     (key.1, copy stored.owner, copy reading)
   })
