@@ -43,6 +43,15 @@ test "a surveyor can't pass as another, or as the chief, however the name is typ
   })
 }
 
+// A browser draws these as "Chief surveyor" and "bo".
+test "a surveyor can't pass as another by having a name drawn in another order" {
+  play(() => {
+    name = each(Text("\u{2067}surveyor\u{200f} Chief\u{2069}"), "\u{202b}o\u{200f}b\u{202c}")
+    expect rename(open_mine().ann, UserName.of(name) else never) fails e
+      and e.message == "Each person needs a name that others can read."
+  })
+}
+
 test "a name can be in any script, and as long as the form allows" {
   play(() => {
     ann = open_mine().ann
