@@ -52,6 +52,27 @@ test "a surveyor can't pass as another by having a name drawn in another order" 
   })
 }
 
+// The characters that have one of Unicode's properties.
+pub fn chars_with(property: Str) -> List<Char> {
+  ranges = unicode.property_ranges(property) else panic("there's no such property")
+  var chars = List<Char>()
+  for range in ranges.chunks(2) {
+    for code in range[0]..=range[1] { chars.push(Char.of(code) else never) }
+  }
+
+  chars
+}
+
+test "nobody is let in under, or changes to, a name with anything in it that reorders letters" {
+  for mark in chars_with("Bidi_Control") {
+    name = UserName.of(each("{mark}cy", "c{mark}y", "cy{mark}", "a{mark}nn")) else never
+    var db = sample_state()
+    set(edit db, "newcomer", name, is_let_in: false)
+    expect hold(edit db, "newcomer") fails _
+    expect set(edit db, "ann", name, is_let_in: true) fails _
+  }
+}
+
 test "a name can be in any script, and as long as the form allows" {
   play(() => {
     ann = open_mine().ann
