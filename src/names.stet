@@ -31,18 +31,26 @@ fn is_free_for(db: State, user_id: Str, name: Str) -> Bool {
   holder == user_id or not db.names.has(holder)
 }
 
+// Whether a character can have the letters round it drawn in another order.
+fn is_direction_mark(char: Char) -> Bool {
+  char is '\u{61c}' | '\u{200e}' | '\u{200f}' | '\u{202a}'..='\u{202e}' | '\u{2066}'..='\u{2069}'
+}
+
 pub fn set(edit db: State, user_id: Str, name: UserName, is_let_in: Bool) {
   has_to_hold = is_let_in or holds_own(db, user_id)
   db.names.put(user_id, name)
-  if has_to_hold { hold(edit db, user_id) }
+  if has_to_hold { take_name(edit db, user_id, name) }
 }
 
-// Makes someone the holder of the name that they have now, or refuses.
+// Makes someone the holder of the name that they have now, or refuses. One that they already hold
+// isn't judged again, since someone who is shut out couldn't change it.
 pub fn hold(edit db: State, user_id: Str) {
   name = db.names.get(user_id) else fail calls.not_found("That person no longer has an account.")
+  if not holds_own(db, user_id) { take_name(edit db, user_id, name) }
+}
 
-  // U+202E has the letters after it drawn in reverse.
-  if key_of(name).is_empty() or name.contains("\u{202e}") {
+fn take_name(edit db: State, user_id: Str, name: Str) {
+  if key_of(name).is_empty() or name.chars.any(is_direction_mark) {
     fail calls.invalid("Each person needs a name that others can read.")
   }
 

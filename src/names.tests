@@ -64,8 +64,9 @@ pub fn chars_with(property: Str) -> List<Char> {
 }
 
 test "nobody is let in under, or changes to, a name with anything in it that reorders letters" {
+  (start, end) = each(("", "cy"), ("c", "y"), ("cy", ""), ("a", "nn"))
   for mark in chars_with("Bidi_Control") {
-    name = UserName.of(each("{mark}cy", "c{mark}y", "cy{mark}", "a{mark}nn")) else never
+    name = UserName.of("{start}{mark}{end}") else never
     var db = sample_state()
     set(edit db, "newcomer", name, is_let_in: false)
     expect hold(edit db, "newcomer") fails _
@@ -73,10 +74,17 @@ test "nobody is let in under, or changes to, a name with anything in it that reo
   }
 }
 
+test "someone who already holds a name that would now be refused can be let in again" {
+  var db = sample_state()
+  db.names.put("ann", "\u{202a}ann\u{202c}")
+  expect hold(edit db, "ann") succeeds
+}
+
 test "a name can be in any script, and as long as the form allows" {
   play(() => {
     ann = open_mine().ann
-    name = UserName.of(each(Text("Ann"), "Bø", "李明", "\u{fdfa}".repeat(100))) else never
+    name =
+      UserName.of(each(Text("Ann"), "Bø", "李明", "שרה לוי", "\u{fdfa}".repeat(100))) else never
     rename(ann, name)
     expect ann.send(Server.account.me()).name == name
   })
