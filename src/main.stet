@@ -11,15 +11,13 @@ import server/config
 import server/earlier_pages
 import server/http
 import server/private_rows
-import server/rules
 import server/saved_state
 import ./access
-import ./locks
-import ./names
 import ./people
 import ./privacy  // so that its claim is proved
 import ./routes
 import ./state { database }
+import ./upgrade
 
 // Apart from the rules, only access.readings can look inside a saved reading, and it takes a
 // Viewer.
@@ -38,8 +36,7 @@ fn main() {
   with saved_state.Store = database.open(state.store_options) {
     // After a deploy, a returning visitor then downloads only what has changed in the scripts.
     earlier_pages.remember(edit page, database.upload_folder().path)
-    database.change(rules.no_caller(), (db, _) => locks.keep_missing_names(edit db))
-    database.change(rules.no_caller(), (db, _) => names.hold_earlier_names(edit db))
+    upgrade.fill_newer_tables()
     people.add_first_chief()
 
     // Up to four cores serve requests. They share what's provided above, and each has its own

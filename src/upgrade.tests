@@ -1,0 +1,130 @@
+// Starts the real server on data that's saved as the first release saved it.
+import server/members
+import server/private_rows { Private }
+import server/saved_state
+import server/scenarios { TestClient, kill, start }
+import server/store
+import ./account { signed_in }
+import ./locks { rename }
+import ./main { play }
+import ./roles { Role }
+import ./rows { Crew, Decision, Marker, Reading, Survey, UserName }
+import ./surveys
+import ./crews
+import ./people
+
+with scenarios
+
+type FirstState {
+  names: store.Table<Text, UserName> = store.Table(),
+  crews: store.Table<Text, Crew> = store.Table(),
+  memberships: store.Table<Text, Text> = store.Table(),
+  surveys: store.Table<Text, Survey> = store.Table(),
+  markers: store.Table<(Text, Text), Marker> = store.Table(),
+  readings: store.Table<(Text, Int), Private<Reading>> = store.Table(),
+  decisions: store.Table<(Text, Int), List<Decision>> = store.Table(),
+}
+
+FirstState is store.Tables
+
+FirstState is saved_state.Stored {
+  keeps_members = true
+  keeps_jobs = true
+
+  fn rules(_before: FirstState, _after: FirstState, edit _tx: saved_state.Tx) {}
+}
+
+const first_database = saved_state.Database<FirstState>.new()
+
+// In the order that they joined. Ann, Bo and Cy are in a crew, and Mal never was. Di and Ed have
+// been shut out, since she reported a reading and he set it aside.
+const accounts: List<Text> = ["mal", "chief", "ann", "bo", "cy", "di", "ed"]
+
+// A program that `play` installs. NAMES has a name for each of `accounts`, with commas between.
+pub fn first_release(_program: Str) -> u8 {
+  save_first_mine(Env.get("NAMES") else "") catch e { panic("{e}") }
+  0
+}
+
+fn save_first_mine(called: Str) {
+  with saved_state.Store = first_database.open(state.store_options) {
+    password = members.hash_password("a-password", first_database)
+    first_database.change(rules.no_caller(), (db, tx) => {
+      var ids = Map<Text, Text>()
+      for i, name in called.split(',').list() {
+        id = copy members.add_account(
+          edit tx,
+          "{accounts[i]}@example.com",
+          password,
+          first_database,
+        ).id
+        db.names.insert(id, UserName.of(name) else panic("that's no name"))
+        ids[accounts[i]] = id
+      }
+
+      members.set_role(
+        edit tx,
+        ids["chief"],
+        Role.chief.rank(),
+        members.allowed_by_app(),
+        first_database,
+      )
+      db.crews.insert("day", Crew { name: "Day shift" })
+      for account in ["ann", "bo", "cy"] { db.memberships.insert(ids[account], "day") }
+      add_surveys(edit db, reporter_id: ids["di"], decider_id: ids["ed"], at: tx.now)
+    })
+  }
+}
+
+fn add_surveys(edit db: FirstState, reporter_id: Str, decider_id: Str, at: Moment) {
+  for id in ["open", "locked"] {
+    db.markers.insert((id, "bm"), Marker { name: "BM" })
+    db.markers.insert((id, "a"), Marker { name: "A" })
+    db.surveys.insert(id, Survey {
+      name: "Ramp",
+      known_marker_id: "bm",
+      known_height: 0,
+      allowed_error: 5,
+      is_locked: id == "locked",
+    })
+
+    db.readings.insert((id, 1), Private("day", Reading {
+      from_id: "bm",
+      to_id: "a",
+      difference: 7,
+      note: "",
+      reporter_id,
+      reported_at: at,
+    }))
+
+    db.decisions.insert((id, 1), [
+      Decision { ruling: :set_aside, reason: "Misread", by_id: decider_id, is_by_chief: false, at },
+    ])
+  }
+}
+
+fn start_on_first_data(called: [Str]) {
+  kill()
+  expect scenarios.run_command("DATA=first NAMES='{called.join(",")}'", program: "first").exit_code
+    == 0
+  start(["DATA=first"])
+}
+
+// Who reported a survey's reading, and who set it aside.
+fn on_record(survey_id: Str) -> List<Text> {
+  reading = copy signed_in("chief").send(Server.surveys.get(survey_id)).readings[0]
+  [reading.reporter, reading.decisions[0].by]
+}
+
+test "a start keeps the first release's names apart, and its locked surveys as they were" {
+  play(() => {
+    start_on_first_data(["Mal", "Chief surveyor", "Ann", "Bo", "Cy", "Di", "Ed"])
+    expect rename(signed_in("ann"), each("Chief surveyor", "Bo", "Di", "Ed")) fails e
+      and e.kind is :invalid
+
+    chief = signed_in("chief")
+    chief.send(Server.crews.assign(people.id_of(chief, "di"), "day"))
+    rename(signed_in("di"), "Di Moss")
+    expect on_record("open") == ["Di Moss", "Ed"] and on_record("locked") == ["Di", "Ed"]
+  })
+}
