@@ -128,3 +128,26 @@ test "a start keeps the first release's names apart, and its locked surveys as t
     expect on_record("open") == ["Di Moss", "Ed"] and on_record("locked") == ["Di", "Ed"]
   })
 }
+
+test "someone who shared a name and was shut out can't put their reading in the chief's name" {
+  play(() => {
+    start_on_first_data(["Mal", "Chief surveyor", "Ann", "Bo", "Cy", "Bo", "Ed"])
+    expect rename(signed_in("di"), "Chief surveyor") fails e and e.kind is :invalid
+    expect on_record("open") == ["Bo", "Ed"]
+  })
+}
+
+test "a third person can't take a name that two people shared" {
+  play(() => {
+    start_on_first_data(["Mal", "Chief surveyor", "Ann", "Bo", "Cy", "Bo", "Ed"])
+    expect rename(signed_in("ann"), "Bo") fails e and e.kind is :invalid
+  })
+}
+
+test "someone who was still waiting can change their name, and hasn't used it up" {
+  play(() => {
+    start_on_first_data(["Mal", "Chief surveyor", "Ann", "Bo", "Cy", "Di", "Ed"])
+    expect rename(signed_in("mal"), "Mal Reed") succeeds
+    expect rename(signed_in("ann"), "Mal") succeeds
+  })
+}
