@@ -19,6 +19,12 @@ pub fn keeps_names_apart(before: State, after: State) -> Bool {
   stay_held and stay_holders
 }
 
+pub fn renames_record_to_own_name(before: State, after: State) -> Bool {
+  after.names.all_changes(before.names, (id, old_name, name) => {
+    old_name is none or name is none or not before.is_on_record(id) or holds_name(after, id)
+  })
+}
+
 pub fn records_under_own_name(before: State, after: State, user_id: Str) -> Bool {
   after.readings.all_changes(before.readings, (_, _, _) => holds_name(after, user_id))
     and after.decisions.all_changes(before.decisions, (_, _, _) => holds_name(after, user_id))

@@ -27,7 +27,8 @@ pub type State {
   pub readings: store.Table<(Text, Int), Private<Reading>, store.InMemory, ReadingIndexes> =
     store.Table(),
   // Each time that a reading was set aside or put back, oldest first, by the reading's key.
-  pub decisions: store.Table<(Text, Int), List<Decision>> = store.Table(),
+  pub decisions: store.Table<(Text, Int), List<Decision>, store.InMemory, DecisionIndexes> =
+    store.Table(),
 }
 
 pub State is store.Tables
@@ -46,13 +47,22 @@ pub MarkerIndexes is store.Indexes<(Text, Text), Marker> {
   }
 }
 
-pub data ReadingIndexes { marker: store.Index<Text> }
+pub data ReadingIndexes { marker: store.Index<Text>, reporter: store.Index<Text> }
 
 pub ReadingIndexes is store.Indexes<(Text, Int), Private<Reading>> {
   fn add_keys(edit self, _key: (Text, Int), stored: Private<Reading>) {
     reading = stored.read_for_index(@marker)
     @marker.add(reading.from_id)
     @marker.add(reading.to_id)
+    @reporter.add(stored.read_for_index(@reporter).reporter_id)
+  }
+}
+
+pub data DecisionIndexes { maker: store.Index<Text> }
+
+pub DecisionIndexes is store.Indexes<(Text, Int), List<Decision>> {
+  fn add_keys(edit self, _key: (Text, Int), history: List<Decision>) {
+    for decision in history { @maker.add(decision.by_id) }
   }
 }
 
@@ -101,6 +111,12 @@ pub State is saved_state.Stored {
       rules.keeps_names_apart(before, after),
     )
     proved require kept_holders
+
+    kept_old_signatures = tx.keeps_rule(
+      "someone who is on the record only changes to a name that they hold",
+      rules.renames_record_to_own_name(before, after),
+    )
+    proved require kept_old_signatures
 
     kept_signatures = tx.keeps_rule(
       "only the holder of a name reports or decides under it",
@@ -197,4 +213,10 @@ pub State is saved_state.Stored {
 
 pub fn State.is_measured(self, marker_id: Str) -> Bool {
   @readings.count_by(it => it.marker, marker_id) > 0
+}
+
+// Whether someone has ever reported a reading or decided on one.
+pub fn State.is_on_record(self, user_id: Str) -> Bool {
+  @readings.count_by(it => it.reporter, user_id) > 0
+    or @decisions.count_by(it => it.maker, user_id) > 0
 }

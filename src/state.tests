@@ -107,6 +107,17 @@ test "nobody takes a name that is or was someone else's" {
   expect not is_allowed(user_id, db => db.name_holders.remove("ann"))
 }
 
+test "someone who is on the record only changes to a name that they hold" {
+  var before = sample_state()
+  before.name_holders.clear()
+  before.readings.insert(("open", 4), reading_by("al", "day"))
+  expect is_allowed_in(before, "mal", db => db.names.put("mal", "bo"))
+
+  user_id = each("al", "chief")  // One has only reported, and the other has only decided.
+  expect not is_allowed_in(before, user_id, db => db.names.put(user_id, "bo"))
+  expect is_allowed_in(before, user_id, db => take_name(edit db, user_id, "cy"))
+}
+
 test "only the holder of a name reports or decides under it" {
   before = sample_state()
   for name in [name_for("bo"), name_for("cy")] {

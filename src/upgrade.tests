@@ -103,7 +103,7 @@ fn add_surveys(edit db: FirstState, reporter_id: Str, decider_id: Str, at: Momen
   }
 }
 
-fn start_on_first_data(called: [Str]) {
+fn start_on_first_data(called: [Text]) {
   kill()
   expect scenarios.run_command("DATA=first NAMES='{called.join(",")}'", program: "first").exit_code
     == 0
@@ -149,5 +149,34 @@ test "someone who was still waiting can change their name, and hasn't used it up
     start_on_first_data(["Mal", "Chief surveyor", "Ann", "Bo", "Cy", "Di", "Ed"])
     expect rename(signed_in("mal"), "Mal Reed") succeeds
     expect rename(signed_in("ann"), "Mal") succeeds
+  })
+}
+
+type Pick = Int where 0 <= it <= 4
+type Account = Int where 0 <= it <= 6
+
+// Mal doesn't count, since he's in no crew and on no record.
+test "whatever the first release's people were called, none takes a name that was only others'" (
+  first_picks: [Pick; 7],
+  turns: [Account; 7],
+) {
+  set_time_limit(5m)
+  play(() => {
+    start_on_first_data(first_picks.map(pick => "Name {pick}"))
+    var known_as = List.filled_by(7, who => (Int(who), Int(first_picks[who])))
+    known_as.retain(((who, _)) => accounts[who] != "mal")
+    for who in turns {
+      client = signed_in(accounts[who])
+      for pick in 0..=4 {
+        rename(client, UserName.of("Name {pick}") else never) catch refusal {
+          expect refusal.kind is :invalid | :forbidden
+          continue
+        }
+
+        if accounts[who] == "mal" { continue }
+        expect known_as.has((who, pick)) or known_as.all(((_, other)) => other != pick)
+        known_as.push((who, pick))
+      }
+    }
   })
 }
