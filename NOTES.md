@@ -53,7 +53,7 @@ The brief is silent on these, so each has an answer for now.
 - No two markers of a survey, and no two working crews, have the same name, ignoring case. Renaming a marker, a crew or a person renames them on their old readings too, though a locked survey only follows once it's unlocked.
 - People's names are compared by their letters and digits alone, ignoring case. One with a hidden mark that changes the direction of text is refused. Withdrawing an invitation frees its name, and a chief who is added by a new ADMIN_EMAIL is "Chief surveyor 2", and so on.
 - A newcomer can have any name, so that a refusal doesn't tell them who works here, but can't be let in with one that's taken. Someone who has been shut out can't change theirs until they're let in again.
-- An account from before names were kept apart counts as having been let in under the name that it has. If several had one name, each has to save a name on their account page before they next report or decide.
+- An account from before names were kept apart holds its name, if it's let in or is on the record. If several had one name, the oldest account holds it, and each of the others has to choose another before they next report or decide. One who has been shut out may do that too, and is told if it's taken.
 - A survey is never deleted. A chief locks one that's finished.
 - Only an empty crew can be disbanded. Its readings keep its name, and only a chief can then set them aside.
 - The drawing shades up to 100 loops at once. A ring names its markers and differences if it has up to 10 readings.

@@ -37,7 +37,7 @@ fn is_direction_mark(char: Char) -> Bool {
 }
 
 pub fn set(edit db: State, user_id: Str, name: UserName, is_let_in: Bool) {
-  has_to_hold = is_let_in or holds_own(db, user_id)
+  has_to_hold = is_let_in or holds_own(db, user_id) or db.is_on_record(user_id)
   db.names.put(user_id, name)
   if has_to_hold { take_name(edit db, user_id, name) }
 }
@@ -82,16 +82,13 @@ pub fn give_first(edit db: State, user_id: Str, name: UserName) {
   db.name_holders.put(key_of(free), user_id)
 }
 
-// The first release had no holders. Nothing says whose a name is if several people had it, so each
-// of those has to save a name before they next report or decide.
-pub fn hold_earlier_names(edit db: State) {
-  if db.name_holders.size() > 0 { return }
-  var bearers = Map<Text, List<Text>>()
+// The first release had no holders. Its newcomers get none now. If several others had one name, it
+// goes to the oldest account, and the rest have to choose another before they report or decide.
+pub fn hold_earlier_names(edit db: State, let_in: Set<Text>) {
   for (user_id, name) in db.names.all().to_list() {
-    bearers.get_or_insert(key_of(name), []).push(user_id)
-  }
-
-  for key, user_ids in bearers {
-    if user_ids is [only] and not db.name_holders.has(key) { db.name_holders.insert(key, only) }
+    key = key_of(name)
+    if (let_in.has(user_id) or db.is_on_record(user_id)) and not db.name_holders.has(key) {
+      db.name_holders.insert(key, user_id)
+    }
   }
 }

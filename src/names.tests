@@ -195,15 +195,16 @@ test "a chief is told why a newcomer wasn't put in a crew" with test_tabs {
   })
 }
 
-test "the first release's people hold their names, unless they share one" {
+test "the first release's people hold their names, and one that's shared goes to the oldest" {
   var db = sample_state()
   db.name_holders.clear()
-  db.names.put("ann", "Bo")
-  hold_earlier_names(edit db)
-  expect ["ann", "al", "bo", "chief"].map(id => holds_own(db, id)) == [false, true, false, true]
+  db.names.put("bo", "Ann")
+  hold_earlier_names(edit db, let_in: Set.of(["al", "bo"]))
+  expect ["ann", "al", "bo", "chief", "mal"].map(id => holds_own(db, id))
+    == [true, true, false, true, false]
   expect check_holds_own(db, "bo") fails _
+  expect hold(edit db, "bo") fails _
 
   set(edit db, "bo", "bo", is_let_in: true)
   expect holds_own(db, "bo")
-  expect hold(edit db, "ann") fails _
 }

@@ -134,6 +134,11 @@ test "someone who shared a name and was shut out can't put their reading in the 
     start_on_first_data(["Mal", "Chief surveyor", "Ann", "Bo", "Cy", "Bo", "Ed"])
     expect rename(signed_in("di"), "Chief surveyor") fails e and e.kind is :invalid
     expect on_record("open") == ["Bo", "Ed"]
+
+    // She needs a name of her own to be let in again.
+    rename(signed_in("di"), "Di")
+    chief = signed_in("chief")
+    expect chief.send(Server.crews.assign(people.id_of(chief, "di"), "day")) succeeds
   })
 }
 
