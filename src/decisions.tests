@@ -77,6 +77,23 @@ test "only a chief sets aside another crew's reading, and only a chief overrules
   })
 }
 
+test "a crew can't add to a reading's record without end, and a chief can still decide" {
+  play(() => {
+    mine = mine_with_reading()
+    for _ in 0..3 {
+      mine.ann.send(deciding(mine, 1, :set_aside))
+      mine.ann.send(deciding(mine, 1, :put_back))
+    }
+
+    why =
+      "This reading has been set aside and put back so often that only a chief can change it now."
+    expect mine.ann.send(deciding(mine, 1, :set_aside)) fails e and e.message == why
+    expect mine.ann.send(Server.surveys.get(mine.id)).readings[0].refusal == why
+    mine.chief.send(deciding(mine, 1, :set_aside))
+    expect history(mine).size == 7
+  })
+}
+
 test "someone who moves to another crew has no say over the readings that they left" {
   play(() => {
     mine = mine_with_reading()

@@ -100,6 +100,17 @@ test "an old name is kept for whoever had it" {
   })
 }
 
+test "a surveyor can't gather names without end, but can go back to one" {
+  play(() => {
+    ann = open_mine().ann
+    for number in 2..=20 { rename(ann, UserName.of("Ann {number}") else never) }
+
+    expect rename(ann, "Ann 21") fails e
+      and e.message == "Each person can have up to 20 names in all. Go back to an earlier one."
+    expect rename(ann, each("Ann", "Ann 7")) succeeds
+  })
+}
+
 test "a newcomer may have any name, but isn't let in with someone else's" {
   play(() => {
     (mine, mal) = (open_mine(), joined("mal"))
