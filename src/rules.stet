@@ -127,6 +127,18 @@ pub fn records_the_time(before: State, after: State, now: Moment) -> Bool {
   are_reported_now and are_decided_now
 }
 
+// The figures are those in NOTES.md. The other tables have a row for each account, or are only
+// added to by a chief.
+pub fn stays_within_limits(before: State, after: State) -> Bool {
+  has_few_names = after.names.all_changes(before.names, (id, old_name, _) => {
+    old_name is none or after.count_names_held(id) <= max(20, before.count_names_held(id))
+  })
+
+  has_few_names
+    and after.readings.all_changes(before.readings, (key, _, _) => key.1 <= 5_000)
+    and after.decisions.all_changes(before.decisions, (_, _, history) => (history?.size else 0) <= 6)
+}
+
 // ## How rows agree with one another
 // A reference can be broken from either end, so each of these looks at two tables.
 

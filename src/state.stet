@@ -14,7 +14,7 @@ pub type State {
   // By user id. Show these to others, and not email addresses.
   pub names: store.Table<Text, UserName> = store.Table(),
   // The id of whoever holds each name, by `names.key_of` it.
-  pub name_holders: store.Table<Text, Text> = store.Table(),
+  pub name_holders: store.Table<Text, Text, store.InMemory, HolderIndexes> = store.Table(),
   pub crews: store.Table<Text, Crew> = store.Table(),  // by id
   // The id of each person's crew, by user id.
   pub memberships: store.Table<Text, Text, store.InMemory, MembershipIndexes> = store.Table(),
@@ -32,6 +32,12 @@ pub type State {
 }
 
 pub State is store.Tables
+
+pub data HolderIndexes { holder: store.Index<Text> }
+
+pub HolderIndexes is store.Indexes<Text, Text> {
+  fn add_keys(edit self, _name_key: Text, user_id: Text) { @holder.add(user_id) }
+}
 
 pub data MembershipIndexes { crew: store.Index<Text> }
 
@@ -181,6 +187,12 @@ pub State is saved_state.Stored {
       rules.records_the_time(before, after, now),
     )
     proved require kept_times
+
+    kept_limits = tx.keeps_rule(
+      "only a chief can add without limit to what's never removed",
+      is_chief or rules.stays_within_limits(before, after),
+    )
+    proved require kept_limits
   }
 
   // These run after every change too, and a new release tests them on the rows that it starts with.
@@ -219,4 +231,8 @@ pub fn State.is_measured(self, marker_id: Str) -> Bool {
 pub fn State.is_on_record(self, user_id: Str) -> Bool {
   @readings.count_by(it => it.reporter, user_id) > 0
     or @decisions.count_by(it => it.maker, user_id) > 0
+}
+
+pub fn State.count_names_held(self, user_id: Str) -> Int {
+  @name_holders.count_by(it => it.holder, user_id)
 }

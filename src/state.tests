@@ -248,3 +248,30 @@ test "a reading or a decision has the time that it was saved" {
     Decision { ..set_aside_by("ann"), at },
   ]))
 }
+
+test "only a chief can add without limit to what's never removed" {
+  is_full = each(false, true)
+  room = if is_full { 0 } else { 1 }
+  var before = sample_state()
+  for number in 2..=20 - room { before.name_holders.insert("ann{number}", "ann") }
+
+  for number in 4..=5_000 - room {
+    before.readings.insert(("open", number), reading_by("ann", "day"))
+  }
+
+  history = List.filled(6 - room, set_aside_by("ann"))
+  before.decisions.insert(("open", 1), history)
+
+  table_number = each(0..3)
+  expect is_full != is_allowed_in(before, "ann", db => match table_number {
+    0 => take_name(edit db, "ann", "annie")
+    1 => db.readings.put(("open", 5_001 - room), reading_by("ann", "day"))
+    else => db.decisions.put(("open", 1), history + [set_aside_by("ann")])
+  })
+
+  expect is_allowed_in(
+    before,
+    "chief",
+    db => db.decisions.put(("open", 1), history + [set_aside_by("chief")]),
+  )
+}
