@@ -96,6 +96,9 @@ pub fn check_may_report(viewer: Viewer, crew_id: Str) {
 
 // ## Decisions
 
+// Each is kept for good and sent with its survey, so without a limit one crew could swamp that.
+const most_crew_decisions = 6
+
 pub fn history(db: State, _viewer: Viewer, survey_id: Str, number: Int) -> List<Decision> {
   db.decisions.get((survey_id, number)) else []
 }
@@ -107,19 +110,20 @@ pub fn decision_refusal(viewer: Viewer, crew_id: Str, history: [Decision]) -> St
   claim if not viewer.is_chief and viewer.crew_id != crew_id { result is not none }
   claim if viewer.crew_id == crew_id and history.is_empty() { result is none }
 
-  is_last_by_chief = history.last()?.is_by_chief else false
   decision_rules(
     viewer.is_chief,
     is_own: viewer.crew_id == crew_id,
-    is_last_by_chief: is_last_by_chief,
+    is_last_by_chief: history.last()?.is_by_chief else false,
+    is_long: history.size >= most_crew_decisions,
   )
 }
 
-table decision_rules(is_chief: Bool, is_own: Bool, is_last_by_chief: Bool) -> Str? {
-  true  | _     | _     => none
-  false | true  | false => none
-  false | true  | true  => "A chief surveyor decided on this reading, so only a chief can change that."
-  false | false | _     => "Only a chief surveyor can set aside or put back another crew's reading."
+table decision_rules(is_chief: Bool, is_own: Bool, is_last_by_chief: Bool, is_long: Bool) -> Str? {
+  true  | _     | _     | _ => none
+  false | true  | false | false => none
+  false | true  | false | true => "This reading has been set aside and put back so often that only a chief can change it now."
+  false | true  | true  | _ => "A chief surveyor decided on this reading, so only a chief can change that."
+  false | false | _     | _ => "Only a chief surveyor can set aside or put back another crew's reading."
 }
 
 // Returns a reading's decisions, if the viewer may make another.

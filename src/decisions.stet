@@ -27,8 +27,9 @@ spec fn is_acceptable(
 ) -> Bool {
   stored = db.readings.row((survey_id, subject.number)) else return false
   history = db.decisions.row((survey_id, subject.number)) else []
-  is_crews_to_make =
-    db.memberships.row(user.id) == stored.owner and history.last()?.is_by_chief != true
+  is_crews_to_make = db.memberships.row(user.id) == stored.owner
+    and history.last()?.is_by_chief != true
+    and history.size < 6
 
   (roles.is_chief(user.role) or is_crews_to_make)
     and names.holds_own(db, user.id)

@@ -9,6 +9,9 @@ import unicode
 import ./rows { UserName }
 import ./state { State }
 
+// None is ever given up, so without a limit one person could fill the server.
+const most_names = 20
+
 // Names are compared by their letters and digits alone, ignoring case.
 pub fn key_of(name: Str) -> Text {
   var letters = ""
@@ -57,6 +60,13 @@ fn take_name(edit db: State, user_id: Str, name: Str) {
   if not is_free_for(db, user_id, name) {
     fail calls.invalid(
       "Someone else is or was called {name}. Each person needs a name of their own."
+    )
+  }
+
+  if db.name_holders.get(key_of(name)) == user_id { return }
+  if db.count_names_held(user_id) >= most_names {
+    fail calls.invalid(
+      "Each person can have up to {most_names} names in all. Go back to an earlier one."
     )
   }
 

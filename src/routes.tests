@@ -75,6 +75,7 @@ fn Model.take_step(edit self, step: Step, words: Str) -> Bool {
       was_chief = @is_chief[Int(by)]
       would_overrule = not was_chief and entry.decisions.last()?.was_chief == true
       if not is_open or not @speaks_for(by, entry.shift) or would_overrule { return false }
+      if not was_chief and entry.decisions.size >= 6 { return false }
       @entries[reading].decisions.push(Ruled { by, was_chief, reason: words })
       @entries[reading].measured.is_set_aside = not entry.measured.is_set_aside
     }
