@@ -1,6 +1,7 @@
 import calls { Edit }
 import tasks
-import server/scenarios { TestClient, kill, start }
+import test_tabs { css }
+import server/scenarios { TestClient, kill, start, wait }
 import ./crews { crew_named }
 import ./decisions { deciding }
 import ./downloads { downloaded }
@@ -69,6 +70,29 @@ test "a reading that races a lock is either in the locked survey or refused" wit
 
       expect mine.readings() == seen[0]
     })
+  })
+}
+
+test "a chief who was told that the loops close doesn't lock a survey that has failed since"
+    with scenarios, test_tabs {
+  play(() => {
+    mine = open_mine()
+    mine.ann_reports("BM", "A", 1200)
+    mine.ann_reports("BM", "A", 1201)
+    tab = mine.chief.open_tab("/surveys/{mine.id}/setup")
+    tab.click("Lock survey")
+    mine.bo_reports("BM", "A", 1700)
+    wait(each(0s, 15s))
+    expect tab.has_text(css("dialog"), "The only loop closes.")
+    tab.click("Lock it")
+    expect not mine.bo.send(Server.surveys.get(mine.id)).is_locked
+    expect tab.has_text(css("body"), "This survey has just changed. Look again before you lock it.")
+
+    wait(1s)
+    tab.click("Lock survey")
+    expect tab.has_text(css("dialog"), "1 of 2 loops fails.")
+    tab.click("Lock it")
+    expect mine.bo.send(Server.surveys.get(mine.id)).is_locked
   })
 }
 
