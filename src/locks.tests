@@ -2,13 +2,15 @@ import calls { Edit }
 import tasks
 import test_tabs { css }
 import server/scenarios { TestClient, kill, start, wait }
+import ../share/measures { Difference }
 import ./crews { crew_named }
 import ./decisions { deciding }
 import ./downloads { downloaded }
 import ./main { play }
 import ./readings { Mine, open_mine }
 import ./state { sample_state }
-import ./surveys
+import ./surveys { marker, start_survey }
+import ./markers
 
 pub fn rename(client: TestClient, name: rows.UserName) {
   _ = client.send(Server.account.rename(Edit.of(client.send(Server.account.me()).name, name)))
@@ -93,6 +95,58 @@ test "a chief who was told that the loops close doesn't lock a survey that has f
     expect tab.has_text(css("dialog"), "1 of 2 loops fails.")
     tab.click("Lock it")
     expect mine.bo.send(Server.surveys.get(mine.id)).is_locked
+  })
+}
+
+type Meanwhile =
+  | reading
+  | set_aside
+  | put_back
+  | both
+  | known_height
+  | known_marker
+  | allowed_error
+  | marker
+  | other_survey
+  | new_name
+
+// Ann has three readings, and the last is set aside.
+fn Meanwhile.happen(self, mine: Mine) {
+  setup = mine.chief.send(Server.surveys.get(mine.id)).setup
+  var changed = copy setup
+  match self {
+    :reading => mine.bo_reports("C", "D", 5)
+    :set_aside => mine.ann.send(deciding(mine, 1, :set_aside))
+    :put_back => mine.ann.send(deciding(mine, 3, :put_back))
+    :both => for part in [Meanwhile.set_aside, Meanwhile.put_back] { part.happen(mine) }
+    :known_height => changed.known_height = 7
+    :known_marker => changed.known_marker_id = marker(mine.chief, mine.id, "A").id
+    :allowed_error => changed.allowed_error = 6
+    :marker => mine.chief.send(Server.markers.add(mine.id, ["E"]))
+    :other_survey => _ = start_survey(mine.chief, ["X", "Y"])
+    :new_name => rename(mine.ann, "Ann Okafor")
+  }
+
+  _ = mine.chief.send(Server.surveys.set_up(mine.id, Edit.of(setup, changed)))
+}
+
+test "a lock goes through just if the sums have been given nothing new since the chief was asked"
+    with scenarios, test_tabs {
+  play(() => {
+    mine = open_mine()
+    for difference in [1200, 1201, 1202] {
+      mine.ann_reports("BM", "A", Difference.of(difference) else never)
+    }
+
+    mine.ann.send(deciding(mine, 3, :set_aside))
+    tab = mine.chief.open_tab("/surveys/{mine.id}/setup")
+    tab.click("Lock survey")
+    meanwhile = Meanwhile.all[each(0..Meanwhile.all.size)]
+    meanwhile.happen(mine)
+    wait(each(0s, 15s))
+    tab.click("Lock it")
+    expect mine.bo.send(Server.surveys.get(mine.id)).is_locked
+      == (meanwhile is :other_survey | :new_name)
   })
 }
 
