@@ -119,11 +119,11 @@ pub fn decision_refusal(viewer: Viewer, crew_id: Str, history: [Decision]) -> St
 }
 
 table decision_rules(is_chief: Bool, is_own: Bool, is_last_by_chief: Bool, is_long: Bool) -> Str? {
-  true  | _     | _     | _ => none
+  true  | _     | _     | _     => none
   false | true  | false | false => none
-  false | true  | false | true => "This reading has been set aside and put back so often that only a chief can change it now."
-  false | true  | true  | _ => "A chief surveyor decided on this reading, so only a chief can change that."
-  false | false | _     | _ => "Only a chief surveyor can set aside or put back another crew's reading."
+  false | true  | false | true  => "This reading has been set aside and put back so often that only a chief can change it now."
+  false | true  | true  | _     => "A chief surveyor decided on this reading, so only a chief can change that."
+  false | false | _     | _     => "Only a chief surveyor can set aside or put back another crew's reading."
 }
 
 // Returns a reading's decisions, if the viewer may make another.

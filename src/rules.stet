@@ -136,7 +136,10 @@ pub fn stays_within_limits(before: State, after: State) -> Bool {
 
   has_few_names
     and after.readings.all_changes(before.readings, (key, _, _) => key.1 <= 5_000)
-    and after.decisions.all_changes(before.decisions, (_, _, history) => (history?.size else 0) <= 6)
+    and after.decisions.all_changes(
+      before.decisions,
+      (_, _, history) => (history?.size else 0) <= 6,
+    )
 }
 
 // ## How rows agree with one another
