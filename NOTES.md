@@ -54,7 +54,7 @@ The brief is silent on these, so each has an answer for now.
 - People's names are compared by their letters and digits alone, ignoring case. One with a hidden mark that changes the direction of text is refused. Each person can have up to 20 names in all, and can go back to any of them. Withdrawing an invitation frees its name, and a chief who is added by a new ADMIN_EMAIL is "Chief surveyor 2", and so on.
 - A newcomer can have any name, so that a refusal doesn't tell them who works here, but can't be let in with one that's taken. Someone who has been shut out can't change theirs until they're let in again.
 - An account from before names were kept apart holds its name, if it's let in or is on the record. If several had one name, the oldest account holds it, and each of the others has to choose another before they next report or decide. One who has been shut out may do that too, and is told if it's taken.
-- A survey is never deleted. A chief locks one that's finished.
+- A survey is never deleted. A chief locks one that's finished, and is refused if its readings, markers, known height or allowed error have changed since they were asked. Changes of name don't count.
 - Only an empty crew can be disbanded. Its readings keep its name, and only a chief can then set them aside.
 - The drawing shades up to 100 loops at once. A ring names its markers and differences if it has up to 10 readings.
 - The example is offered while there are no surveys. Its crews are disbanded from the start.

@@ -11,7 +11,7 @@ import ./main { play }
 import ./markers
 import ./people { id_of, invited }
 import ./readings { Mine, open_mine }
-import ./surveys { marker, start_survey }
+import ./surveys { locking, marker, start_survey }
 
 with scenarios
 
@@ -44,6 +44,7 @@ test "only a chief can tell what someone's email address is" {
     )
 
     _ = mine.bo.post_call(Server.markers.remove(mine.id, Seen.of(marker(mine.bo, mine.id, "A"))))
+    _ = mine.bo.post_call(locking(mine.bo, mine.id))
   })
 }
 
@@ -52,6 +53,7 @@ test "someone who is in no crew can't tell that a reading was reported" {
   two_worlds.run(play, worlds => {
     (mine, stranger) = (open_mine(), invited("mal").0)
     reporting = Server.readings.report(mine.id, mine.form("Day shift", "BM", "A", 1200))
+    locking_empty = locking(mine.chief, mine.id)
     _ = worlds.secretly(
       owner: mine.ann,
       outsiders: [copy stranger, anonymous()],
@@ -61,6 +63,7 @@ test "someone who is in no crew can't tell that a reading was reported" {
     measured = marker(mine.chief, mine.id, "A")
     first_reading = Seen.of(decisions.Subject { number: 1, decision_count: 0 })
     _ = stranger.post_call(reporting)
+    _ = stranger.post_call(locking_empty)
     _ = stranger.post_call(Server.markers.remove(mine.id, Seen.of(measured)))
     _ = stranger.post_call(Server.markers.rename(mine.id, measured.id, Edit.of("A", "Z")))
     _ = stranger.post_call(Server.decisions.decide(mine.id, first_reading, :set_aside, "Why not"))
@@ -80,6 +83,7 @@ test "someone who is in no crew can't tell what anyone is called" {
     )
 
     _ = stranger.post_call(Server.account.rename(Edit.of("mal", "Cy")))
+    _ = stranger.post_call(locking(mine.chief, mine.id))
     _ = mine.bo.post_call(Server.account.rename(Edit.of("bo", "Cy")))
   })
 }
@@ -135,6 +139,8 @@ fn use_each_route(mine: Mine, crew: rows.CrewName) {
   ann.send(deciding(mine, 1, :put_back))
   _ = chief.send(Server.markers.rename(id, marker(chief, id, "B").id, Edit.of("B", "Spare")))
   chief.send(Server.markers.remove(id, Seen.of(marker(chief, id, "C"))))
+  chief.send(locking(chief, id))
+  chief.send(Server.surveys.unlock(id))
   _ = chief.send(Server.crews.rename(crew_named(chief, crew), Edit.of(crew, crew)))
   chief.send(Server.crews.disband(crew_named(chief, "Spare")))
 }

@@ -7,7 +7,7 @@ import ./downloads { downloaded }
 import ./main { play }
 import ./people { id_of }
 import ./readings { Mine, Report, open_mine }
-import ./surveys
+import ./surveys { locking }
 import ../share/measures
 
 with scenarios
@@ -111,7 +111,7 @@ test "each person is offered just the decisions that the server allows them" {
       [mine.ann, mine.chief][each(0, 1)].send(deciding(mine, 1, :set_aside))
     }
 
-    mine.chief.send(Server.surveys.set_locked(mine.id, each(false, true)))
+    if each(false, true) { mine.chief.send(locking(mine.chief, mine.id)) }
 
     client = [mine.ann, mine.bo, mine.chief][each(0..3)]
     is_offered = client.send(Server.surveys.get(mine.id)).readings[0].refusal is none

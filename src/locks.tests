@@ -9,7 +9,7 @@ import ./downloads { downloaded }
 import ./main { play }
 import ./readings { Mine, open_mine }
 import ./state { sample_state }
-import ./surveys { marker, start_survey }
+import ./surveys { locking, marker, start_survey }
 import ./markers
 
 pub fn rename(client: TestClient, name: rows.UserName) {
@@ -27,21 +27,21 @@ test "no renaming changes a locked survey, until it's unlocked" with scenarios {
     mine = open_mine()
     mine.ann_reports("BM", "A", 1200)
     mine.ann.send(deciding(mine, 1, :set_aside))
-    mine.chief.send(Server.surveys.set_locked(mine.id, true))
+    mine.chief.send(locking(mine.chief, mine.id))
     (shown, file) = (mine.bo.send(Server.surveys.get(mine.id)), downloaded(mine, "readings"))
 
     rename(mine.ann, "Ann Okafor")
     day = crew_named(mine.chief, "Day shift")
     _ = mine.chief.send(Server.crews.rename(day, Edit.of("Day shift", "Shaft crew")))
-    mine.chief.send(Server.surveys.set_locked(mine.id, true))  // as from a second device
+    mine.chief.send(locking(mine.chief, mine.id))  // as from a second device
     kill()
     start([])
     expect mine.bo.send(Server.surveys.get(mine.id)) == shown
     expect downloaded(mine, "readings") == file
     expect names_on_record(mine) == ["Day shift", "ann", "ann"]
 
-    for is_locked in [false, true] {
-      mine.chief.send(Server.surveys.set_locked(mine.id, is_locked))
+    for call in [Server.surveys.unlock(mine.id), locking(mine.chief, mine.id)] {
+      mine.chief.send(call)
       expect names_on_record(mine) == ["Shaft crew", "Ann Okafor", "Ann Okafor"]
     }
   })
@@ -52,10 +52,14 @@ test "a reading that races a lock is either in the locked survey or refused" wit
     mine = open_mine()
     reporting = Server.readings.report(mine.id, mine.form("Day shift", "BM", "A", 1200))
     renaming = Server.account.rename(Edit.of("ann", "Ann Okafor"))
+    locking_empty = locking(mine.chief, mine.id)
     simulate(only: [], () => {
       seen = tasks.map_index(3, i => match i {
         0 => {
-          mine.chief.send(Server.surveys.set_locked(mine.id, true))
+          reply = mine.chief.post_call(locking_empty)
+          expect reply.status() == 200 or reply.contains("This survey has just changed.")
+          expect mine.readings().size == if reply.status() == 200 { 0 } else { 1 }
+          if reply.status() != 200 { mine.chief.send(locking(mine.chief, mine.id)) }
           mine.readings()
         }
         1 => {

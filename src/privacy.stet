@@ -1,6 +1,7 @@
 // Proves that someone who is in no crew learns nothing of the mine. Nothing calls this code.
 import calls { CallError, Edit, Seen }
 import server/backend { Tx, User }
+import ../share/findings { Sheet }
 import ../share/survey { Marker, MarkerName, Ruling, Setup }
 import ./crews
 import ./decisions { Subject }
@@ -18,7 +19,8 @@ pub type Call =
   | get_survey(id: Text)
   | create_survey(start: NewSurvey)
   | set_up(id: Text, change: Edit<Setup>)
-  | set_locked(id: Text, is_locked: Bool)
+  | lock(id: Text, seen: Seen<Sheet>)
+  | unlock(id: Text)
   | load_example
   | add_markers(survey_id: Text, names: List<Text>)
   | rename_marker(survey_id: Text, id: Text, name: Edit<MarkerName>)
@@ -68,7 +70,8 @@ fn make(edit db: State, edit tx: Tx, user: User, call: Call) {
     :get_survey(id) => _ = surveys.get(user, db, id)
     :create_survey(start) => _ = surveys.create(user, edit db, edit tx, start)
     :set_up(id, change) => _ = surveys.set_up(user, edit db, id, change)
-    :set_locked(id, is_locked) => surveys.set_locked(user, edit db, id, is_locked)
+    :lock(id, seen) => surveys.lock(user, edit db, id, seen)
+    :unlock(id) => surveys.unlock(user, edit db, id)
     :load_example => _ = example.load(user, edit db, edit tx)
     :add_markers(survey_id, names) => markers.add(user, edit db, edit tx, survey_id, names)
     :rename_marker(survey_id, id, name) => _ = markers.rename(user, edit db, survey_id, id, name)

@@ -9,7 +9,7 @@ import ./crews { crew_named, surveyor }
 import ./main { play }
 import ./markers { cells }
 import ./people { id_of }
-import ./surveys { marker, start_survey }
+import ./surveys { locking, marker, start_survey }
 
 with scenarios
 
@@ -106,7 +106,7 @@ test "a reading needs two different markers that are still listed, in a survey t
     expect mine.ann.send(Server.readings.report(mine.id, stale)) fails e
       and e.message.contains("It may have been removed.")
 
-    mine.chief.send(Server.surveys.set_locked(mine.id, true))
+    mine.chief.send(locking(mine.chief, mine.id))
     expect mine.ann_reports("A", "B", 7) fails e and e.message.contains("North ramp is locked.")
     expect mine.record().is_empty()
   })
@@ -273,7 +273,7 @@ test "a reading that's being typed isn't lost if the survey is locked meanwhile"
     mine = open_mine()
     tab = open_form(mine.ann, mine.id)
     fill_in(tab, "BM", "A", "7")
-    mine.chief.send(Server.surveys.set_locked(mine.id, true))
+    mine.chief.send(locking(mine.chief, mine.id))
     wait(15s)
     tab.click("Save reading")
     expect tab.is_visible("North ramp is locked. A chief surveyor can unlock it.")

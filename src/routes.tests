@@ -139,7 +139,8 @@ fn Real.take_step(self, step: Step, words: Str) {
 
       _ = @clients[Int(by)].send(Server.surveys.set_up(id, Edit.of(shown.setup, setup)))
     }
-    :set_locked(by, is_locked) => @clients[Int(by)].send(Server.surveys.set_locked(id, is_locked))
+    :set_locked(by, true) => @clients[Int(by)].send(Server.surveys.lock(id, Seen.of(shown.sheet())))
+    :set_locked(by, false) => @clients[Int(by)].send(Server.surveys.unlock(id))
     :move(who, shift) =>
       chief.send(Server.crews.assign(@person_ids[who], shift.map(it => @crew_ids[it])))
     :set_role(who, is_chief) => chief.send(

@@ -1,6 +1,7 @@
 // Setting up a survey, and reading one.
-import calls { Edit }
+import calls { Edit, Seen }
 import server/backend { Tx, User }
+import ../share/findings { Sheet }
 import ../share/measures { AllowedError, Height }
 import ../share/survey { MarkerName, Setup, Survey, SurveyName, Totals }
 import ./access { Viewer }
@@ -102,14 +103,44 @@ export mutation set_up(user: User, edit db: State, id: Text, change: Edit<Setup>
   setup
 }
 
-export mutation set_locked(user: User, edit db: State, id: Text, is_locked: Bool) {
+// A chief locks a survey on the strength of its findings, so `seen` is all that those depend on.
+export mutation lock(user: User, edit db: State, id: Text, seen: Seen<Sheet>) {
+  claim if succeeds {
+    roles.is_chief(user.role) and db.surveys.row(id)?.is_locked == true
+  }
+
+  claim if succeeds { was_seen(db, id, seen.value) }
+  claim if fails and roles.is_chief(user.role) and (old db).surveys.row(id) is not none {
+    Seen.check_unchanged failed _
+  }
+
+  access.check_chief(user, "lock or unlock a survey")
+  viewer = access.viewer(db, user)
+  seen.check_unchanged(
+    shown(db, viewer, id).sheet(),
+    message: "This survey has just changed. Look again before you lock it.",
+  )
+
+  locks.keep_names(edit db, id)
+  db.surveys.put(id, rows.Survey { ..access.survey(db, viewer, id), is_locked: true })
+}
+
+// The sheet has the survey's known height and allowed error, and lacks none of its readings.
+spec fn was_seen(db: State, id: Str, sheet: Sheet) -> Bool {
+  row = db.surveys.row(id) else return false
+  sheet.known_height == row.known_height.units
+    and sheet.allowed_error == row.allowed_error
+    and sheet.readings.size == db.readings.count_in(:under(id))
+}
+
+export mutation unlock(user: User, edit db: State, id: Text) {
   claim succeeds == (roles.is_chief(user.role) and (old db).surveys.row(id) is not none)
-  claim if succeeds { db.surveys.row(id)?.is_locked == is_locked }
+  claim if succeeds { db.surveys.row(id)?.is_locked == false }
 
   access.check_chief(user, "lock or unlock a survey")
   saved = access.survey(db, access.viewer(db, user), id)
-  if is_locked { locks.keep_names(edit db, id) } else { db.locked_names.remove(id) }
-  db.surveys.put(id, rows.Survey { ..saved, is_locked })
+  db.locked_names.remove(id)
+  db.surveys.put(id, rows.Survey { ..saved, is_locked: false })
 }
 
 spec fn has_setup(row: rows.Survey, setup: Setup) -> Bool {

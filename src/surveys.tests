@@ -1,4 +1,4 @@
-import calls { Seen }
+import calls { ExportCall }
 import test_tabs { css }
 import server/scenarios { TestClient, becomes_true }
 import ./account { joined, signed_in }
@@ -22,6 +22,11 @@ pub fn start_survey(chief: TestClient, names: [Text]) -> Text {
 pub fn marker(client: TestClient, survey_id: Str, name: Str) -> survey.Marker {
   client.send(Server.surveys.get(survey_id)).markers.first_where(it => it.name == name)
     else panic("{name} isn't listed")
+}
+
+// The call that an up-to-date page would make.
+pub fn locking(client: TestClient, survey_id: Str) -> ExportCall<()> {
+  Server.surveys.lock(survey_id, Seen.of(client.send(Server.surveys.get(survey_id)).sheet()))
 }
 
 fn marker_names(client: TestClient, survey_id: Str) -> Text {
@@ -96,7 +101,8 @@ test "a surveyor sees a survey's setup, but can't change any of it" {
     looser = Edit.of(survey.setup, Setup { ..survey.setup, allowed_error: 500 })
     replies = [
       ann.post_call(Server.surveys.set_up(id, looser)),
-      ann.post_call(Server.surveys.set_locked(id, true)),
+      ann.post_call(locking(ann, id)),
+      ann.post_call(Server.surveys.unlock(id)),
       ann.post_call(Server.markers.add(id, ["B"])),
       ann.post_call(Server.markers.rename(id, spare.id, Edit.of("A", "B"))),
       ann.post_call(Server.markers.remove(id, Seen.of(spare))),
@@ -111,10 +117,10 @@ test "a locked survey's setup can't change until it's unlocked" {
   play(() => {
     chief = signed_in("chief")
     id = start_survey(chief, ["BM"])
-    chief.send(Server.surveys.set_locked(id, true))
+    chief.send(locking(chief, id))
     expect chief.send(Server.markers.add(id, ["A"])) fails e
       and e.message == "North ramp is locked. A chief surveyor can unlock it."
-    chief.send(Server.surveys.set_locked(id, false))
+    chief.send(Server.surveys.unlock(id))
     chief.send(Server.markers.add(id, ["A"]))
   })
 }
@@ -147,7 +153,7 @@ test "a newcomer sees each survey's figures as soon as they're put in a crew" wi
   play(() => {
     chief = signed_in("chief")
     _ = chief.send(Server.example.load())
-    chief.send(Server.surveys.set_locked(start_survey(chief, ["BM", "A"]), true))
+    chief.send(locking(chief, start_survey(chief, ["BM", "A"])))
     tab = joined("ann").open_tab("/")
     expect tab.is_visible("You're not in a crew yet")
 

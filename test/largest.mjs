@@ -65,11 +65,22 @@ async function fillSurvey() {
   return id;
 }
 
+// The page sends back all that the sums were given, which is the largest request that it makes.
+async function lock(id) {
+  const survey = await call("surveys/get", { id });
+  const readings = survey.readings.map(({ from, to, difference, is_set_aside }) => (
+    { from, to, difference, is_set_aside }
+  ));
+  const setup = { known_marker: 0, known_height: 100_000, allowed_error: 5 };
+  await call("surveys/lock", { id, seen: { marker_count: markerCount, ...setup, readings } });
+}
+
 const settings = { ADMIN_EMAIL: chief.email, ADMIN_PASSWORD: chief.password };
 const server = spawn(PROGRAM, { env: { ...process.env, ...settings }, stdio: "ignore" });
 try {
   await signIn();
   const id = await fillSurvey();
+  await lock(id);
   const [{ totals }] = await call("surveys/list");
   assert.deepEqual(
     [totals.heights, totals.readings, totals.loops, totals.failed_loops, totals.suspects],

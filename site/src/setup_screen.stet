@@ -1,4 +1,5 @@
 // Where a chief changes a survey's setup, locks it or unlocks it.
+import calls { Seen }
 import editing { Draft }
 import widgets/dialog
 import widgets/toasts
@@ -66,9 +67,11 @@ view Locking(survey: Survey) {
   action lock() {
     skip if running
 
-    standing = "{verdict.headline(Totals(survey.sheet().findings()))}."
+    sheet = survey.sheet()
+    standing = "{verdict.headline(Totals(sheet.findings()))}."
     if await dialog.confirm("Lock {survey.setup.name}?", standing, accept: "Lock it") {
-      await Server.surveys.set_locked(survey.id, true)
+      // allow(unchecked-edit): this is the sheet that the question was about, and no later one.
+      await Server.surveys.lock(survey.id, Seen.of(sheet))
     }
   }
 
@@ -77,9 +80,7 @@ view Locking(survey: Survey) {
       <h2>"This survey is locked"</h2>
       <p class="muted">"Everyone can still read it, but nothing in it can change."</p>
       <p>
-        <button on.click={await Server.surveys.set_locked(survey.id, false)}>
-          "Unlock survey"
-        </button>
+        <button on.click={await Server.surveys.unlock(survey.id)}>"Unlock survey"</button>
       </p>
     } else {
       <h2>"Finished?"</h2>
