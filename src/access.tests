@@ -35,16 +35,16 @@ test "no request breaks a rule or gets a 500" (seed: request_search.Seed) {
 test "only a chief can tell what someone's email address is" {
   set_time_limit(5m)
   two_worlds.run(play, worlds => {
-    mine = open_mine()
+    (mine, stranger) = (open_mine(), invited("mal").0)
     _ = worlds.secretly_either(
       owner: mine.chief,
-      outsiders: [mine.bo, invited("mal").0, anonymous()],
+      outsiders: [mine.bo, copy stranger, anonymous()],
       () => mine.chief.post_call(Server.people.invite("Cy", "cy@example.com", :surveyor, none)),
       () => mine.chief.post_call(Server.people.invite("Cy", "si@example.com", :surveyor, none)),
     )
 
     _ = mine.bo.post_call(Server.markers.remove(mine.id, Seen.of(marker(mine.bo, mine.id, "A"))))
-    _ = mine.bo.post_call(locking(mine.bo, mine.id))
+    for outsider in [mine.bo, stranger] { _ = outsider.post_call(locking(mine.bo, mine.id)) }
   })
 }
 
@@ -83,7 +83,7 @@ test "someone who is in no crew can't tell what anyone is called" {
     )
 
     _ = stranger.post_call(Server.account.rename(Edit.of("mal", "Cy")))
-    _ = stranger.post_call(locking(mine.chief, mine.id))
+    for outsider in [mine.bo, stranger] { _ = outsider.post_call(locking(mine.ann, mine.id)) }
     _ = mine.bo.post_call(Server.account.rename(Edit.of("bo", "Cy")))
   })
 }
