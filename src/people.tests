@@ -59,3 +59,70 @@ test "a chief can disable another, even the first, but not themselves" with scen
     expect ann.send(Server.people.set_disabled(ann_id, true)) fails e and e.kind is :forbidden
   })
 }
+
+type Invitee = cy | di
+
+type Event =
+  | invite(who: Invitee, called: Invitee, role: Role, is_in_crew: Bool)
+  | withdraw(who: Invitee)
+  | open_link(who: Invitee)
+
+type Events = List<Event> where 10 <= it.size <= 25
+
+// `code` is from their latest link, which is kept after it has stopped working.
+data Invited { id: Text = "", code: Text = "", is_open: Bool = false, has_joined: Bool = false }
+
+// The request search can't reach `withdraw` or `set_password`, since it can't follow a mailed code
+// or an invitee's id.
+test "an invitation can be accepted or withdrawn just while it's open" (events: Events)
+    with scenarios {
+  set_time_limit(5m)
+  play(() => {
+    chief = signed_in("chief")
+    crew_id = crews.crew_named(chief, "Days")
+    var invitations = List.filled(2, Invited {})
+    for event in events {
+      match event {
+        :invite(who, called, role, is_in_crew) => {
+          (since, name) = (checkpoint(), UserName.of(called.name) else never)
+          crew = if is_in_crew { some(copy crew_id) } else { none }
+          chief.send(Server.people.invite(name, "{who.name}@example.com", role, crew)) catch e {
+            expect if invitations[Int(who)].has_joined {
+              e.code == "taken"
+            } else {
+              e.message.contains("needs a name of their own")
+            }
+
+            continue
+          }
+
+          (id, code) = (id_of(chief, who.name), mailed_code(who.name, since))
+          expect not invitations[Int(who)].has_joined
+          invitations[Int(who)] = Invited { id, code, is_open: true }
+        }
+        :withdraw(who) => {
+          edit invitation = invitations[Int(who)]
+          status = chief.post_call(Server.people.withdraw(invitation.id)).status()
+          expect status
+            == if invitation.is_open { 200 } else if invitation.has_joined { 409 } else { 404 }
+          invitation.is_open = false
+        }
+        :open_link(who) => {
+          edit invitation = invitations[Int(who)]
+          status =
+            anonymous().post_call(Server.reset.set_password(invitation.code, "a-password")).status()
+          expect status == if invitation.is_open { 200 } else { 400 }
+          invitation.has_joined = invitation.has_joined or invitation.is_open
+          invitation.is_open = false
+        }
+      }
+
+      everyone = chief.send(Server.people.list())
+      let_in = everyone.filter(it => it.role is :chief or it.crew_id is not none)
+      expect everyone.size == 1 + invitations.count(it => it.is_open or it.has_joined)
+      expect Set.of(let_in.map(it => it.name)).size == let_in.size
+      expect chief.send(Server.crews.list())[0].members.size
+        == everyone.count(it => it.crew_id is not none)
+    }
+  })
+}
