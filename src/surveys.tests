@@ -55,6 +55,17 @@ test "markers' names are compared ignoring case in any alphabet" {
   })
 }
 
+test "a marker or a crew can't be added again with a space doubled, which a screen doesn't show" {
+  play(() => {
+    chief = signed_in("chief")
+    (id, _) = (start_survey(chief, ["Ramp 1"]), crew_named(chief, "Day shift"))
+    expect chief.send(Server.markers.add(id, ["Ramp  1"])) fails e
+      and e.message == "There's already a marker called Ramp 1."
+    expect chief.send(Server.crews.add("Day  shift")) fails e
+      and e.message == "There's already a crew called Day shift."
+  })
+}
+
 test "a survey has up to 500 markers" {
   play(() => {
     chief = signed_in("chief")
