@@ -5,6 +5,7 @@ import ./account { joined, signed_in }
 import ./crews { crew_named, surveyor }
 import ./example
 import ./main { play }
+import ./names { chars_with }
 import ./people { id_of }
 
 with scenarios
@@ -63,6 +64,30 @@ test "a marker or a crew can't be added again with a space doubled, which a scre
       and e.message == "There's already a marker called Ramp 1."
     expect chief.send(Server.crews.add("Day  shift")) fails e
       and e.message == "There's already a crew called Day shift."
+  })
+}
+
+test "no kind of space, and nothing invisible, makes a marker's or a crew's name a new one" {
+  play(() => {
+    chief = signed_in("chief")
+    (id, crew_id) = (start_survey(chief, ["A 1", "A1", "B"]), crew_named(chief, "B"))
+    (marker_id, _) = (marker(chief, id, "B").id, crew_named(chief, "A 1"))
+
+    // This leaves out the invisible characters of Unicode's last planes, which are thousands.
+    invisible = chars_with("Default_Ignorable_Code_Point").filter(char => char <= '\u{ffff}')
+    twins = chars_with("White_Space").map(space => "A{space}1")
+      + (invisible + chars_with("White_Space")).flat_map(char => ["A {char}1", "A 1{char}"])
+    for twin in twins {
+      (marker_name, crew_name) = (MarkerName.of(twin) else never, rows.CrewName.of(twin) else never)
+      replies = [
+        chief.post_call(Server.markers.add(id, [twin])),
+        chief.post_call(Server.markers.rename(id, marker_id, Edit.of("B", marker_name))),
+        chief.post_call(Server.crews.add(crew_name)),
+        chief.post_call(Server.crews.rename(crew_id, Edit.of("B", crew_name))),
+      ]
+
+      expect replies.all(reply => reply.contains("called A 1."))
+    }
   })
 }
 
