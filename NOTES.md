@@ -50,7 +50,7 @@ The brief is silent on these, so each has an answer for now.
 - A mistaken reading is corrected by setting it aside and reporting another. Setting one aside or putting it back takes a reason. Once a reading has 6 such decisions, only a chief can make more.
 - A loop has the number of the reading that closes it. Suspects are listed with those in the most failed loops first.
 - A height is in doubt if it rests on a suspect, unchecked if it rests on a reading that's in no loop, and otherwise checked.
-- No two markers of a survey, and no two working crews, have the same name, ignoring case. Renaming a marker, a crew or a person renames them on their old readings too, though a locked survey only follows once it's unlocked.
+- No two markers of a survey, and no two working crews, have the same name, ignoring case, the width of a space and invisible characters. Renaming a marker, a crew or a person renames them on their old readings too, though a locked survey only follows once it's unlocked.
 - People's names are compared by their letters and digits alone, ignoring case. One with a hidden mark that changes the direction of text is refused. Each person can have up to 20 names in all, and can go back to any of them. Withdrawing an invitation frees its name, and a chief who is added by a new ADMIN_EMAIL is "Chief surveyor 2", and so on.
 - A newcomer can have any name, so that a refusal doesn't tell them who works here, but can't be let in with one that's taken. Someone who has been shut out can't change theirs until they're let in again.
 - An account from before names were kept apart holds its name, if it's let in or is on the record. If several had one name, the oldest account holds it, and each of the others has to choose another before they next report or decide. One who has been shut out may do that too, and is told if it's taken.

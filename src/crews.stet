@@ -4,6 +4,7 @@ import unicode
 import server/backend { Tx, User }
 import ./access
 import ./account
+import ./labels
 import ./names
 import ./rows { CrewName }
 import ./state { State }
@@ -79,7 +80,7 @@ fn member_ids(db: State, crew_id: Str) -> List<Text> {
 fn unused_name(db: State, typed: CrewName, crew_id: Str) -> CrewName {
   name = CrewName.of(unicode.trim(typed)) else fail calls.invalid("Enter a name.", field: "name")
   for (other_id, other) in working_crews(db) {
-    if other_id != crew_id and unicode.name_key(other.name) == unicode.name_key(name) {
+    if other_id != crew_id and labels.key_of(other.name) == labels.key_of(name) {
       fail calls.invalid("There's already a crew called {other.name}.", field: "name")
     }
   }

@@ -5,6 +5,7 @@ import server/backend { Tx, User }
 import ../share/measures { max_markers }
 import ../share/survey { Marker, MarkerName }
 import ./access { Viewer }
+import ./labels
 import ./rows
 import ./state { State }
 
@@ -82,8 +83,8 @@ pub fn add_one(edit db: State, edit tx: Tx, survey_id: Str, name: Str) -> Text {
 fn unused_name(db: State, survey_id: Str, marker_id: Str, typed: Str) -> MarkerName {
   name = MarkerName.of(unicode.trim(typed))
     else fail calls.invalid("Give each marker a name of up to 24 characters.")
-  holder = db.markers.find(it => it.name, (survey_id, unicode.name_key(name)))
-  if holder is some(((_, other_id), other)) and other_id != marker_id {
+  alike = db.markers.all_with_key(it => it.label, (survey_id, labels.key_of(name))).to_list()
+  if alike.first_where(((key, _)) => key.1 != marker_id) is some((_, other)) {
     fail calls.invalid("There's already a marker called {other.name}.")
   }
 

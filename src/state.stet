@@ -5,6 +5,7 @@ import server/members
 import server/private_rows { Private }
 import server/saved_state
 import server/store
+import ./labels
 import ./roles { Role }
 import ./rows { Crew, Decision, Marker, Names, Reading, Survey, UserName }
 import ./rules
@@ -45,11 +46,13 @@ pub MembershipIndexes is store.Indexes<Text, Text> {
   fn add_keys(edit self, _user_id: Text, crew_id: Text) { @crew.add(crew_id) }
 }
 
-pub data MarkerIndexes { name: store.Index<(Text, Text)> }
+// `label` isn't unique, since earlier releases let in names that only looked the same.
+pub data MarkerIndexes { name: store.Index<(Text, Text)>, label: store.Index<(Text, Text)> }
 
 pub MarkerIndexes is store.Indexes<(Text, Text), Marker> {
   fn add_keys(edit self, key: (Text, Text), marker: Marker) {
     @name.add_unique((key.0, unicode.name_key(marker.name)))
+    @label.add((key.0, labels.key_of(marker.name)))
   }
 }
 
