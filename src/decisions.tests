@@ -4,6 +4,7 @@ import test_tabs { BrowserTab, css }
 import server/scenarios { TestClient, becomes_true, wait }
 import ./crews { crew_named, surveyor }
 import ./downloads { downloaded }
+import ./locks { rename }
 import ./main { play }
 import ./people { id_of }
 import ./readings { Mine, Report, open_mine }
@@ -200,6 +201,20 @@ test "a reading's record has each person's own words, in order" with test_tabs {
     expect tab.texts(css(".record small")).map(it => Text(it.cut(',').0))
       == ["ann", "al", "Chief surveyor"]
     expect downloaded(mine, "readings")[1].ends_with("Z,Wet floor,")
+  })
+}
+
+// The last o is Cyrillic.
+test "a surveyor whose name looks like the chief's can't pass a decision off as the chief's"
+    with test_tabs {
+  play(() => {
+    mine = mine_with_reading()
+    rename(mine.ann, "Chief survey\u{43e}r")
+    mine.ann.send(deciding(mine, 1, :set_aside))
+    mine.chief.send(deciding(mine, 1, :put_back))
+    mine.chief.send(deciding(mine, 1, :set_aside))
+    entries = open_reading(mine.bo, mine, 1).texts(css(".record li"))
+    expect entries[1].replace("\u{43e}", "o") != entries[3]
   })
 }
 
