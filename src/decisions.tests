@@ -218,6 +218,26 @@ test "a surveyor whose name looks like the chief's can't pass a decision off as 
   })
 }
 
+test "the record marks a decision as a chief's just if its maker was one then, whatever their name"
+    with test_tabs {
+  play(() => {
+    mine = mine_with_reading()
+    (was_chief, is_chief) = (each(false, true), each(false, true))
+    rename(mine.ann, each("Ann", "Chief surveyor 2"))
+    set_chief(mine, "ann", was_chief)
+    mine.ann.send(deciding(mine, 1, :set_aside))
+    set_chief(mine, "ann", is_chief)
+    marks = open_reading(mine.bo, mine, 1).texts(css(".record .badge"))
+    expect marks == if was_chief { ["By a chief"] } else { [] }
+  })
+}
+
+fn set_chief(mine: Mine, name: Str, is_chief: Bool) {
+  mine.chief.send(
+    Server.people.set_role(id_of(mine.chief, name), if is_chief { :chief } else { :surveyor })
+  )
+}
+
 test "a reading with the wrong sign is pointed out, and can be measured again" with test_tabs {
   play(() => {
     mine = mine_with_blunder(-300)
