@@ -29,7 +29,7 @@ The brief is silent on these, so each has an answer for now.
 - Only a chief can set aside another crew's reading, and only a chief can overrule a chief.
 
 ### The record
-- A reading is never changed or removed. One that's set aside stays on record, with who did that, when and why.
+- A reading is never changed or removed. One that's set aside stays on record, with who did that, whether they were a chief, when and why.
 - A new reading comes after all the earlier ones, and takes the next number. It has the time that it was saved, and so has each decision.
 - A reading is a whole number of millimeters between two different markers of its survey.
 - A survey has exactly one known height, at one of its own markers.

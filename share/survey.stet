@@ -25,7 +25,8 @@ pub table Ruling | label: Str {
   put_back       | "Put back"
 }
 
-pub data Decision { ruling: Ruling, reason: Text, by: Text, at: Moment }
+// `is_by_chief` is what they were then. Anyone can choose a name that looks like a chief's.
+pub data Decision { ruling: Ruling, reason: Text, by: Text, is_by_chief: Bool, at: Moment }
 
 // `from` and `to` are positions in the survey's list of markers.
 pub data Reading {

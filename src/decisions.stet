@@ -11,7 +11,13 @@ import ./state { State }
 
 pub fn shown(db: State, kept: Names?, saved: rows.Decision) -> Decision {
   by = locks.person_name(db, kept, saved.by_id)
-  Decision { ruling: saved.ruling, reason: saved.reason, by, at: saved.at }
+  Decision {
+    ruling: saved.ruling,
+    reason: saved.reason,
+    by,
+    is_by_chief: saved.is_by_chief,
+    at: saved.at,
+  }
 }
 
 // What someone saw of a reading when they decided. Counting its decisions catches one that was set

@@ -40,6 +40,7 @@ pub spec fn is_as_saved(
       shown.decisions[i].ruling == decision.ruling
         and shown.decisions[i].reason == decision.reason
         and shown.decisions[i].by == person_called(db, survey_id, decision.by_id)
+        and shown.decisions[i].is_by_chief == decision.is_by_chief
         and shown.decisions[i].at == decision.at
     }
 }

@@ -106,6 +106,7 @@ view Record(reading: Reading) {
           title={decision.ruling.label}
           words={decision.reason}
           by={decision.by}
+          is_by_chief={decision.is_by_chief}
           at={decision.at}
         />
       }
@@ -113,12 +114,13 @@ view Record(reading: Reading) {
   </div>
 }
 
-view Entry(title: Str, words: Str, by: Str, at: Moment) {
+view Entry(title: Str, words: Str, by: Str, at: Moment, is_by_chief: Bool = false) {
   <li>
     <div>
       <strong>{title}</strong>
       if not words.is_blank() { <q>{words}</q> }
       <small>"{by}, {locale.date_time(at)}"</small>
     </div>
+    if is_by_chief { <span class="badge primary">"By a chief"</span> }
   </li>
 }
