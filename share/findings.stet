@@ -107,6 +107,11 @@ pub fn Sheet.findings(self) -> Findings {
       and (result.standings[i] is :set_aside) == reading.is_set_aside
   }
 
+  // A reading is said to connect just when it's one of the earliest.
+  claim every i in 0..@readings.size {
+    result.is_connecting[i] == network.is_earliest(@readings, i)
+  }
+
   // A height's footing goes by every reading on its route, and not just by the nearest.
   claim every marker in 0..@marker_count {
     if result.heights[marker] is none {
@@ -176,10 +181,20 @@ pub fn Sheet.route_to(self, marker: Size) -> List<Leg>? {
   Routes(@readings, built).between(@known_marker, marker)
 }
 
-pub fn Findings.failed_loops(self) -> List<Loop> { @loops.filter(it => not it.passes) }
+pub fn Findings.failed_loops(self) -> List<Loop> {
+  // These are what's drawn, so no failure is left out and no loop that closes is blamed.
+  claim @loops.all(it => it.passes or result.has(it))
+  claim result.all(it => @loops.has(it) and not it.passes)
+
+  @loops.filter(it => not it.passes)
+}
 
 // Those that the most failed loops share come first.
 pub fn Findings.suspects(self) -> List<Size> {
+  // This is the list that crews measure again, so it has each suspect and nothing else.
+  claim every i, found in @standings { found is not :suspect or result.has(i) }
+  claim result.all(i => @standings.get(i) == :suspect)
+
   List
     .filled_by(@standings.size, i => Size(i))
     .filter(i => @standings[i] is :suspect)
