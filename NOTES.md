@@ -35,7 +35,7 @@ The brief is silent on these, so each has an answer for now.
 
 ### The record
 - A reading is never changed or removed. One that's set aside stays on record, with who did that, whether they were a chief, when and why.
-- Only a chief can add without limit to what's never removed.
+- A surveyor can only add so much to a survey, and hold only so many names, since neither is ever trimmed. The limits are below.
 - A new reading comes after all the earlier ones, and takes the next number. It has the time that it was saved, and so has each decision.
 - A reading is a whole number of millimeters between two different markers of its survey.
 - A survey has exactly one known height, at one of its own markers.
