@@ -1,21 +1,8 @@
 # Notes
 
 ## Open questions
-The brief is silent on these, so each has an answer for now.
-
-- **Is a crew one account or several?** Several. A chief forms crews and puts each surveyor in one. A reading belongs to the crew, and stays with it if its reporter moves.
-- **Does the allowed error grow with a loop's length?** No. Readings have no distances, so one figure holds for every loop of a survey. A loop that's out by exactly that much closes.
-- **Can a reading that was set aside be put back?** Yes, in its old place in the order. Once a chief has set one aside or put it back, its crew can't change that.
-- **Is a loop checked if it has no connection to the known height?** Yes, since it can add up or fail to without any height.
-- **Is every possible loop checked?** No, only the one that each further reading closes with the network. So if two later readings agree with each other and not with the earliest, all three are suspects, and the earliest is listed first.
 - **Is a height Checked if it rests on a reading that's in failed loops too?** Yes, as long as one of that reading's loops closes, which is how the brief clears a suspect. So if the earliest reading is wrong and is entered twice, its height is Checked, and any number of right readings after it are the suspects. The survey is still said to fail. Such a height could be called In doubt instead, as could many right ones.
-- **Should small errors be spread round a loop?** They aren't. Heights come from the earliest connecting readings alone.
-- **Can two people have the same name?** Not once they're let in, since the record goes by names. A second John Smith has to add something to his.
 - **Should only a chief change the name of someone who has been let in?** For now they change their own. Names that only look alike count as different, such as "Chief surveyor 2" or "Bo" with a Cyrillic o. So a surveyor can make their own crew's readings and decisions look like another person's. The record still names the right crew, and marks which decisions a chief made. Having a chief approve each change would close this.
-- **Should one crew be able to fill a survey?** It can. Readings that are set aside count toward the 5,000, so a runaway script leaves a chief to start another survey. A share for each crew would stop that, but would refuse a crew that does most of the work.
-- **Should the first screen sum up every survey?** It does, locked or not, and again after each save. The largest survey takes about 20 ms, so some hundreds of those would stop the screen from loading. It could list the locked ones without their figures.
-- **May anyone make an account?** Yes, though they see nothing. Each is listed on the Crews screen and can't be removed, and each lock keeps a copy of their name. Turning off `anyone_may_join`, in share/joining.stet, leaves only invitations.
-- **Can there be several chiefs?** Yes. One server is one mine, and each of its chiefs is in charge of all its surveys.
 
 ## Rules that always hold
 
@@ -64,3 +51,18 @@ The brief is silent on these, so each has an answer for now.
 - Only an empty crew can be disbanded. Its readings keep its name, and only a chief can then set them aside.
 - The drawing shades up to 100 loops at once. A ring names its markers and differences if it has up to 10 readings.
 - The example is offered while there are no surveys. Its crews are disbanded from the start.
+
+### Settled by the owner
+The brief is silent on these. The limits of 6 decisions and 20 names are settled too.
+
+- **Is a crew one account or several?** Several. A chief forms crews and puts each surveyor in one. A reading belongs to the crew, and stays with it if its reporter moves.
+- **Does the allowed error grow with a loop's length?** No. Readings have no distances, so one figure holds for every loop of a survey. A loop that's out by exactly that much closes.
+- **Can a reading that was set aside be put back?** Yes, in its old place in the order. Once a chief has set one aside or put it back, its crew can't change that.
+- **Is a loop checked if it has no connection to the known height?** Yes, since it can add up or fail to without any height.
+- **Is every possible loop checked?** No, only the one that each further reading closes with the network. So if two later readings agree with each other and not with the earliest, all three are suspects, and the earliest is listed first.
+- **Are small errors spread round a loop?** No. Heights come from the earliest connecting readings alone.
+- **Can two people have the same name?** Not once they're let in, since the record goes by names. A second John Smith has to add something to his.
+- **Can one crew fill a survey?** Yes. Readings that are set aside count toward the 5,000, so a runaway script leaves a chief to start another survey.
+- **Does the first screen sum up every survey?** Yes, locked or not, and again after each save. The largest survey takes about 20 ms, so some hundreds of those would stop the screen from loading.
+- **May anyone make an account?** Yes, though they see nothing. Each is listed on the Crews screen and can't be removed, and each lock keeps a copy of their name.
+- **Can there be several chiefs?** Yes. One server is one mine, and each of its chiefs is in charge of all its surveys.

@@ -46,7 +46,7 @@ What's saved and what's sent back:
 - That a start gives holders to the first release's names, and names to its locked surveys. src/upgrade.tests starts the server on data that's saved in that release's tables. The proofs about names don't cover what happened before then.
 
 ## Finding your way
-- NOTES.md has the rules in full, and the questions that the brief leaves open.
+- NOTES.md has the rules in full, and the owner's answers to what the brief leaves open.
 - share/ has the sums, which both sides run: network, routes, loops and then findings.stet.
 - src/ is the server. Start with state.stet and access.stet. Its .tests files also drive the page.
 - site/ is the page, which starts in site/src/app.stet. Markers have no coordinates, so the drawing is a diagram and not a plan.
@@ -55,6 +55,8 @@ The page uses Stet's own parts, apart from these. A survey's sections are links 
 
 ## Putting it online
 Stet's pages are experimental.
+
+Anyone who can reach the server can make an account, and accounts can't be removed. To allow only invitations, set `anyone_may_join` to false in share/joining.stet before you make the release. A chief then invites each person from the Crews screen, and the accounts that exist already go on working.
 
 For a hosting service, run `stet release --verify --target x86_64-linux-gnu` and then `stet deploy docker`, which adds a Dockerfile and out/backup. Ship everything in out/, and give it these settings. `stet doc DEPLOY BACKUPS` has the rest.
 - HOST=0.0.0.0 serves other machines, and PORT is 8080 by default. HOSTS lists the names that people call it by, separated by commas, such as notes.example.com or a router's nas.lan or nas.fritz.box. The server refuses any other, apart from an address or a local name such as localhost.
