@@ -1,8 +1,10 @@
 import test_tabs { BrowserTab, css }
 import server/scenarios
+import ../share/measures { Difference }
+import ./decisions { deciding }
 import ./downloads { downloaded }
 import ./main { play }
-import ./readings { open_mine }
+import ./readings { Mine, open_mine }
 import ./surveys { marker }
 
 with scenarios, test_tabs
@@ -108,5 +110,24 @@ test "a survey that's fixed below zero has its heights below zero, on the page a
     expect cells(tab, 2) == ["−100.500", "−99.300", "0.005"]
     expect downloaded(mine, "heights")[1..]
       == ["BM,-100.500,Known", "A,-99.300,Unchecked", "B,0.005,Unchecked"]
+  })
+}
+
+// Ann reports BM → A once for each difference.
+fn mine_with_repeats(differences: [Difference]) -> Mine {
+  mine = open_mine(["BM", "A"])
+  for difference in differences { mine.ann_reports("BM", "A", difference) }
+  mine
+}
+
+test "a wrong reading that's entered twice leaves its height in doubt, until both are set aside" {
+  play(() => {
+    mine = mine_with_repeats([1200, 1200, 1290, 1290, 1290])
+    expect downloaded(mine, "heights")[2] == "A,101.200,In doubt"
+    tab = mine.ann.open_tab("/surveys/{mine.id}/readings")
+    expect cells(tab, 5).reversed() == ["Checked", "Checked", "Suspect", "Suspect", "Suspect"]
+
+    for number in [1, 2] { mine.ann.send(deciding(mine, number, :set_aside)) }
+    expect downloaded(mine, "heights")[2] == "A,101.290,Checked"
   })
 }
