@@ -50,14 +50,16 @@ spec fn Sheet.is_route_to(self, marker: Size, route: [Leg]) -> Bool {
   })
 }
 
-// Whether a height that's worked out along `route` deserves this footing.
-spec fn suits(footing: Footing, route: [Leg], standings: [Standing]) -> Bool {
-  rests_on_suspect = route.any(leg => standings[leg.reading] is :suspect)
+// Whether a height that's worked out along `route` deserves this footing. It goes by the loops
+// themselves, since a reading that's wrong in both runs is in a passing loop, and so is no suspect.
+spec fn suits(footing: Footing, route: [Leg], found: [Loop]) -> Bool {
+  is_contradicted = route.any(leg => found.any(it => is_in(it, leg.reading) and not it.passes))
+  is_confirmed = route.all(leg => found.any(it => is_in(it, leg.reading) and it.passes))
   match footing {
     :known => route.is_empty()
-    :doubtful => rests_on_suspect
-    :unchecked => not rests_on_suspect and route.any(leg => standings[leg.reading] is :unchecked)
-    :checked => not route.is_empty() and route.all(leg => standings[leg.reading] is :checked)
+    :doubtful => is_contradicted
+    :unchecked => not is_contradicted and not is_confirmed
+    :checked => not is_contradicted and is_confirmed and not route.is_empty()
     :no_height => false
   }
 }
@@ -118,7 +120,7 @@ pub fn Sheet.findings(self) -> Findings {
       result.footings[marker] is :no_height
     } else {
       any route: List<Leg> {
-        @is_route_to(marker, route) and suits(result.footings[marker], route, result.standings)
+        @is_route_to(marker, route) and suits(result.footings[marker], route, result.loops)
       }
     }
   }

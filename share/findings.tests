@@ -115,9 +115,9 @@ pub fn plain_findings(given: Sheet) -> Plain {
     plain.footings.push(match route {
       none => :no_height
       some(_) if marker == given.known_marker => :known
+      some((way, _)) if way.any(i => failed.has(i)) => :doubtful
       some((way, _)) if way.all(i => passed.has(i)) => :checked
-      some((way, _)) if way.all(i => passed.has(i) or not failed.has(i)) => :unchecked
-      some(_) => :doubtful
+      some(_) => :unchecked
     })
   }
 
