@@ -1,7 +1,6 @@
 # Notes
 
 ## Open questions
-- **Is a height Checked if it rests on a reading that's in failed loops too?** Yes, as long as one of that reading's loops closes, which is how the brief clears a suspect. So if the earliest reading is wrong and is entered twice, its height is Checked, and any number of right readings after it are the suspects. The survey is still said to fail. Such a height could be called In doubt instead, as could many right ones.
 - **Should only a chief change the name of someone who has been let in?** For now they change their own. Names that only look alike count as different, such as "Chief surveyor 2" or "Bo" with a Cyrillic o. So a surveyor can make their own crew's readings and decisions look like another person's. The record still names the right crew, and marks which decisions a chief made. Having a chief approve each change would close this.
 
 ## Rules that always hold
@@ -34,6 +33,7 @@
 - Readings are taken in the order they were reported. One that joins two markers that no earlier readings connect is part of the network. Any other closes one loop, with the network's route between its markers.
 - A loop fails if its rises and falls add up to more than the allowed error, either way.
 - A reading is highlighted as a suspect exactly when it's in a failed loop and in no passing one.
+- No height is called Checked or Unchecked while a reading that it rests on is in a failed loop, and none is In doubt otherwise.
 - A marker with no connection to the known height is given no height.
 - A reading that's set aside counts for nothing.
 
@@ -42,7 +42,8 @@
 - The known height is entered in meters, to the millimeter. A difference with a decimal point is refused.
 - A mistaken reading is corrected by setting it aside and reporting another. Setting one aside or putting it back takes a reason. Once a reading has 6 such decisions, only a chief can make more.
 - A loop has the number of the reading that closes it. Suspects are listed with those in the most failed loops first.
-- A height is in doubt if it rests on a suspect, unchecked if it rests on a reading that's in no loop, and otherwise checked.
+- A height rests on the readings along its route from the known marker. It's In doubt if one of those is in a failed loop, even if it's in passing loops too, so some right heights are In doubt until the failure is dealt with. Otherwise it's Unchecked if one is in no loop, and else Checked. This goes for locked surveys too.
+- The panel of a height that's In doubt says if it rests on a suspect. If it doesn't, the panel links to the lowest-numbered failed loop that has one of its readings.
 - No two markers of a survey, and no two working crews, have the same name, ignoring case, the width of a space and invisible characters. Renaming a marker, a crew or a person renames them on their old readings too, though a locked survey only follows once it's unlocked.
 - People's names are compared by their letters and digits alone, ignoring case. One with a hidden mark that changes the direction of text is refused. Each person can have up to 20 names in all, and can go back to any of them. Withdrawing an invitation frees its name, and a chief who is added by a new ADMIN_EMAIL is "Chief surveyor 2", and so on.
 - A newcomer can have any name, so that a refusal doesn't tell them who works here, but can't be let in with one that's taken. Someone who has been shut out can't change theirs until they're let in again.

@@ -43,6 +43,10 @@ pub data Findings {
 
 spec fn is_in(found: Loop, reading: Size) -> Bool { found.legs.any(leg => leg.reading == reading) }
 
+spec fn contradicts(found: Loop, route: [Leg]) -> Bool {
+  not found.passes and route.any(leg => is_in(found, leg.reading))
+}
+
 // Whether `route` leads from the known marker to this one, along the earliest connecting readings.
 spec fn Sheet.is_route_to(self, marker: Size, route: [Leg]) -> Bool {
   routes.leads(route, @known_marker, marker) and route.all(leg => {
@@ -53,7 +57,7 @@ spec fn Sheet.is_route_to(self, marker: Size, route: [Leg]) -> Bool {
 // Whether a height that's worked out along `route` deserves this footing. It goes by the loops
 // themselves, since a reading that's wrong in both runs is in a passing loop, and so is no suspect.
 spec fn suits(footing: Footing, route: [Leg], found: [Loop]) -> Bool {
-  is_contradicted = route.any(leg => found.any(it => is_in(it, leg.reading) and not it.passes))
+  is_contradicted = found.any(it => contradicts(it, route))
   is_confirmed = route.all(leg => found.any(it => is_in(it, leg.reading) and it.passes))
   match footing {
     :known => route.is_empty()
@@ -133,7 +137,11 @@ pub fn Sheet.findings(self) -> Findings {
   ways = Routes(@readings, built)
   footings = List.filled_by(@marker_count, marker => {
     if heights[marker] is none { return :no_height }
-    footing(ways.between(@known_marker, marker), standings)
+    route = ways.between(@known_marker, marker)
+    prove @is_route_to(marker, route)
+    deserved = footing(route, tallies)
+    prove suits(deserved, route, found)
+    deserved
   })
 
   Findings {
@@ -170,10 +178,10 @@ fn standing(reading: Measurement, tally: Tally) -> Standing {
   if tally.failed > 0 { :suspect } else { :unchecked }
 }
 
-fn footing(route: [Leg], standings: [Standing]) -> Footing {
+fn footing(route: [Leg], tallies: [Tally]) -> Footing {
   if route.is_empty() { return :known }
-  if route.any(leg => standings[leg.reading] is :suspect) { return :doubtful }
-  if route.any(leg => standings[leg.reading] is :unchecked) { :unchecked } else { :checked }
+  if route.any(leg => tallies[leg.reading].failed > 0) { return :doubtful }
+  if route.all(leg => tallies[leg.reading].passed > 0) { :checked } else { :unchecked }
 }
 
 // The legs that a marker's height is worked out along, or none if it has no height.
@@ -189,6 +197,21 @@ pub fn Findings.failed_loops(self) -> List<Loop> {
   claim result.all(it => @loops.has(it) and not it.passes)
 
   @loops.filter(it => not it.passes)
+}
+
+// The lowest-numbered loop that fails and has one of the route's readings in it.
+pub fn Findings.first_failed_loop(self, route: [Leg]) -> Loop? {
+  claim (result is none) == not @loops.any(it => contradicts(it, route))
+  claim if result is some(shown) {
+    any i in 0..@loops.size {
+      @loops[i] == shown
+        and contradicts(shown, route)
+        and not @loops[..i].any(it => contradicts(it, route))
+    }
+  }
+
+  on_route = Set.of(route.map(leg => leg.reading))
+  @loops.first_where(it => not it.passes and it.legs.any(leg => on_route.has(leg.reading)))
 }
 
 // Those that the most failed loops share come first.

@@ -22,7 +22,7 @@ test "a reading in a passing loop is cleared, and the one that failed loops shar
   expect found.loops.map(it => it.misclosure) == [40, 38, 2]
   expect found.standings == [:checked, :suspect, :suspect, :suspect, :checked, :unchecked]
   expect found.tallies[0] == Tally { failed: 1, passed: 1 } and found.suspects() == [1, 2, 3]
-  expect found.footings == [:known, :checked, :doubtful, :unchecked, :no_height, :no_height]
+  expect found.footings == [:known, :doubtful, :doubtful, :doubtful, :no_height, :no_height]
 }
 
 test "setting the blunder aside rebuilds the network, and the loops close" {
@@ -69,7 +69,8 @@ fn search(all: [Measurement], chosen: [Int], from: Int, to: Int) -> (List<Int>, 
   none
 }
 
-// The findings as the model has them. `ways` are the readings that each height rests on.
+// The findings as the model has them. `ways` are the readings that each height rests on, and
+// `failures` has each failed loop's number and its readings.
 pub data Plain {
   heights: List<Int?> = [],
   footings: List<Footing> = [],
@@ -77,6 +78,7 @@ pub data Plain {
   misclosures: List<Int> = [],
   standings: List<Standing> = [],
   failed_counts: List<Int> = [],
+  failures: List<(Int, List<Int>)> = [],
 }
 
 pub fn plain_findings(given: Sheet) -> Plain {
@@ -95,6 +97,7 @@ pub fn plain_findings(given: Sheet) -> Plain {
       passed += way + [i]
     } else {
       failed += way + [i]
+      plain.failures.push((i + 1, way + [i]))
     }
   }
 
@@ -139,6 +142,10 @@ test "the findings match a plain search" (
     route = given.route_to(marker)
     expect route.map(legs => legs.map(leg => Int(leg.reading))) == plain.ways[marker]
     expect route.map(legs => known_height + legs.sum(leg => leg.rise)) == plain.heights[marker]
+
+    way = plain.ways[marker] else []
+    against = plain.failures.filter(((_, readings)) => readings.any(i => way.has(i)))
+    expect found.first_failed_loop(route else [])?.number() == against.map(it => it.0).min()
   }
 
   // Each suspect is listed once, by how many failed loops it's in and then by its age.

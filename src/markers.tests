@@ -1,6 +1,8 @@
+import calls { Edit }
 import test_tabs { BrowserTab, css }
 import server/scenarios
 import ../share/measures { Difference }
+import ../share/survey { Setup }
 import ./decisions { deciding }
 import ./downloads { downloaded }
 import ./main { play }
@@ -29,6 +31,10 @@ test "each marker's height is shown in meters, and one that isn't connected has 
     expect cells(tab, 2) == ["100.000", "101.205", "−0.095", "100.040", "—", "—"]
     expect cells(tab, 4)
       == ["Known", "Checked", "Unchecked", "In doubt", "Not connected", "Not connected"]
+    expect tab.has_text(
+      css("main"),
+      "in doubt if any reading that it rests on is in a loop that fails",
+    )
     expect cells(tab, 5) == ["4", "3", "1", "2", "1", "1"]
 
     // BM is 100,095 mm above the lowest marker, and the highest is 101,300 mm above that.
@@ -96,6 +102,7 @@ test "a marker's panel says how far its height can be trusted" {
     )
     tab = mine.ann.open_tab("/surveys/{mine.id}/markers/{marker(mine.ann, mine.id, name).id}")
     expect tab.texts(css(".panel-heading .badge")) == [badge] and tab.is_visible(words)
+    expect tab.count(css(".panel > p a")) == 0
   })
 }
 
@@ -120,14 +127,73 @@ fn mine_with_repeats(differences: [Difference]) -> Mine {
   mine
 }
 
+// Opens a marker's panel, and follows its link to the loop.
+fn expect_doubted(mine: Mine, name: Str, by_loop: Int) {
+  tab = mine.ann.open_tab("/surveys/{mine.id}/markers/{marker(mine.ann, mine.id, name).id}")
+  expect tab.texts(css(".panel-heading .badge")) == ["In doubt"]
+  expect tab.is_visible(
+    "It rests on a reading in a loop that fails, so don't rely on it yet. See loop {by_loop}."
+  )
+  tab.click("loop {by_loop}")
+  expect tab.texts(css(".panel-heading .row > *")) == ["Loop {by_loop}", "Fails"]
+}
+
 test "a wrong reading that's entered twice leaves its height in doubt, until both are set aside" {
   play(() => {
     mine = mine_with_repeats([1200, 1200, 1290, 1290, 1290])
     expect downloaded(mine, "heights")[2] == "A,101.200,In doubt"
     tab = mine.ann.open_tab("/surveys/{mine.id}/readings")
     expect cells(tab, 5).reversed() == ["Checked", "Checked", "Suspect", "Suspect", "Suspect"]
+    expect_doubted(mine, "A", by_loop: 3)
 
     for number in [1, 2] { mine.ann.send(deciding(mine, number, :set_aside)) }
     expect downloaded(mine, "heights")[2] == "A,101.290,Checked"
+  })
+}
+
+test "a loop that's out by 1 mm too much leaves a height in doubt, until that's dealt with" {
+  play(() => {
+    mine = mine_with_repeats([1200, 1200, 1206])
+    expect downloaded(mine, "heights")[2] == "A,101.200,In doubt"
+    if each(true, false) {
+      setup = mine.chief.send(Server.surveys.get(mine.id)).setup
+      looser = Edit.of(setup, Setup { ..setup, allowed_error: 6 })
+      _ = mine.chief.send(Server.surveys.set_up(mine.id, looser))
+    } else {
+      mine.ann.send(deciding(mine, 3, :set_aside))
+    }
+
+    expect downloaded(mine, "heights")[2] == "A,101.200,Checked"
+  })
+}
+
+// Each leg round BM, A and B agrees with its back run, but the three don't add up.
+pub const both_ways: List<(Text, Text, Difference)> = [
+  ("BM", "A", 1200), ("A", "BM", -1201), ("A", "B", 500), ("B", "A", -500), ("B", "BM", -1790),
+  ("BM", "B", 1791), ("BM", "C", 300), ("C", "BM", -300), ("B", "D", 40), ("C", "E", 10),
+]
+
+test "each height that a failed loop contradicts is in doubt, wherever it's shown" {
+  play(() => {
+    mine = open_mine(["BM", "A", "B", "C", "D", "E"])
+    for (from, to, difference) in both_ways { mine.ann_reports(from, to, difference) }
+
+    expect downloaded(mine, "heights")[2..] == [
+      "A,101.200,In doubt",
+      "B,101.700,In doubt",
+      "C,100.300,Checked",
+      "D,101.740,In doubt",
+      "E,100.310,Unchecked",
+    ]
+
+    tab = mine.ann.open_tab("/surveys/{mine.id}")
+    expect tab.texts(css(".drawing .doubtful .name")).sorted() == ["A", "B", "D"]
+    expect tab.texts(css(".suspects .reading-number")) == ["5", "6"]
+    tab.click("Loops")
+    expect cells(tab, 1)[..2] == ["Loop 5", "Loop 6"]
+    expect cells(tab, 5) == ["Fails", "Fails", "Closes", "Closes", "Closes"]
+    tab.click("Markers")
+    expect cells(tab, 4) == ["Known", "In doubt", "In doubt", "Checked", "In doubt", "Unchecked"]
+    expect_doubted(mine, "D", by_loop: 5)
   })
 }

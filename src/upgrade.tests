@@ -4,9 +4,12 @@ import server/private_rows { Private }
 import server/saved_state
 import server/scenarios { TestClient, kill, start }
 import server/store
+import ../share/survey { MarkerName }
 import ./account { signed_in }
+import ./downloads { downloaded_by }
 import ./locks { rename }
 import ./main { play }
+import ./markers { both_ways }
 import ./roles { Role }
 import ./rows { Crew, Decision, Marker, Reading, Survey, UserName }
 import ./surveys
@@ -72,6 +75,7 @@ fn save_first_mine(called: Str) {
       db.crews.insert("day", Crew { name: "Day shift" })
       for account in ["ann", "bo", "cy"] { db.memberships.insert(ids[account], "day") }
       add_surveys(edit db, reporter_id: ids["di"], decider_id: ids["ed"], at: tx.now)
+      add_failed_survey(edit db, reporter_id: ids["di"])
     })
   }
 }
@@ -103,6 +107,26 @@ fn add_surveys(edit db: FirstState, reporter_id: Str, decider_id: Str, at: Momen
   }
 }
 
+// It was locked when all its heights but D's and E's were called Checked.
+fn add_failed_survey(edit db: FirstState, reporter_id: Str) {
+  marker_names: List<MarkerName> = ["BM", "A", "B", "C", "D", "E"]
+  for name in marker_names { db.markers.insert(("failed", name), Marker { name }) }
+
+  db.surveys.insert("failed", Survey {
+    name: "Decline",
+    known_marker_id: "BM",
+    known_height: 100,
+    allowed_error: 5,
+    is_locked: true,
+  })
+
+  for i, (from_id, to_id, difference) in both_ways {
+    reported_at = Moment.epoch()
+    reading = Reading { from_id, to_id, difference, note: "", reporter_id, reported_at }
+    db.readings.insert(("failed", i + 1), Private("day", reading))
+  }
+}
+
 fn start_on_first_data(called: [Text]) {
   kill()
   expect scenarios.run_command("DATA=first NAMES='{called.join(",")}'", program: "first").exit_code
@@ -126,6 +150,35 @@ test "a start keeps the first release's names apart, and its locked surveys as t
     chief.send(Server.crews.assign(people.id_of(chief, "di"), "day"))
     rename(signed_in("di"), "Di Moss")
     expect on_record("open") == ["Di Moss", "Ed"] and on_record("locked") == ["Di", "Ed"]
+  })
+}
+
+test "a survey that was already locked has its heights doubted, and keeps its figures and record" {
+  play(() => {
+    start_on_first_data(["Mal", "Chief surveyor", "Ann", "Bo", "Cy", "Di", "Ed"])
+    ann = signed_in("ann")
+    expect downloaded_by(ann, "failed", "heights")[1..] == [
+      "A,101.200,In doubt",
+      "B,101.700,In doubt",
+      "BM,100.000,Known",
+      "C,100.300,Checked",
+      "D,101.740,In doubt",
+      "E,100.310,Unchecked",
+    ]
+
+    expect downloaded_by(ann, "failed", "readings")[1..]
+      == [
+        "1,BM,A,1200,Checked",
+        "2,A,BM,-1201,Checked",
+        "3,A,B,500,Checked",
+        "4,B,A,-500,Checked",
+        "5,B,BM,-1790,Suspect",
+        "6,BM,B,1791,Suspect",
+        "7,BM,C,300,Checked",
+        "8,C,BM,-300,Checked",
+        "9,B,D,40,Unchecked",
+        "10,C,E,10,Unchecked",
+      ].map(row => "{row},Day shift,Di,1970-01-01T00:00:00.000Z,,")
   })
 }
 

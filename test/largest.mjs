@@ -88,7 +88,14 @@ try {
   );
 
   const heights = await fetch(`${site}/downloads/${id}/heights.csv`, { headers: { cookie } });
-  assert.equal((await heights.text()).trim().split("\r\n").at(-1), "M499,104.990,Checked");
+  const rows = (await heights.text()).trim().split("\r\n").slice(1);
+  assert.equal(rows.at(-1), "M499,104.990,In doubt");
+
+  // The failed loop goes along the run from M3 to M493, so each height beyond M3 rests on it.
+  assert.deepEqual(
+    rows.map(row => row.split(",")[2]),
+    ["Known", ...Array(3).fill("Checked"), ...Array(496).fill("In doubt")],
+  );
 } finally {
   server.kill();
 }

@@ -1,6 +1,7 @@
 // One marker: its height, and how that was worked out.
 import ../../share/figures
-import ../../share/findings { Footing }
+import ../../share/findings { Findings, Footing }
+import ../../share/routes { Leg }
 import ../../src/surveys
 import ./badges { FootingBadge }
 import ./map_layout { MapLayout }
@@ -12,14 +13,15 @@ view MarkerPanel(id: Text, marker_id: Text) at "/surveys/{id}/markers/{marker_id
   live found = @sheet.findings()
 
   if @survey.position_of(marker_id) is some(position) {
+    route = @sheet.route_to(position) else []
     <PanelHeading survey={@survey} title={@survey.markers[position].name}>
       <FootingBadge footing={@found.footings[position]}/>
     </PanelHeading>
     if @found.heights[position] is some(height) {
       <p class="measured"><span>"Height"</span><strong>"{figures.meters(height)} m"</strong></p>
     }
-    <p>{explanation(@found.footings[position])}</p>
-    if @sheet.route_to(position) is some(route) and not route.is_empty() {
+    <Explanation survey_id={id} found={@found} position={position} route={route}/>
+    if not route.is_empty() {
       <div class="titled">
         <h3>
           "From {@survey.markers[@sheet.known_marker].name}, at {figures.meters(@sheet.known_height)} m"
@@ -34,6 +36,21 @@ view MarkerPanel(id: Text, marker_id: Text) at "/surveys/{id}/markers/{marker_id
     <PanelHeading survey={@survey} title="Marker"/>
     <p>"This marker isn't on the survey's list. It may have been removed."</p>
   }
+}
+
+// If none of a doubtful height's readings is highlighted, it takes a loop to show what's wrong.
+view Explanation(survey_id: Str, found: Findings, position: Size, route: [Leg]) {
+  rests_on_suspect = route.any(leg => found.standings[leg.reading] is :suspect)
+
+  <p>
+    if not rests_on_suspect and found.first_failed_loop(route) is some(failed) {
+      "It rests on a reading in a loop that fails, so don't rely on it yet. See "
+      <a href="/surveys/{survey_id}/loops/{failed.number()}">"loop {failed.number()}"</a>
+      "."
+    } else {
+      {explanation(found.footings[position])}
+    }
+  </p>
 }
 
 table explanation(footing: Footing) -> Str {

@@ -50,8 +50,8 @@ view MarkersScreen(id: Text) at "/surveys/{id}/markers" in SurveyLayout {
     }
   </DataTable>
   <p class="muted">
-    "A height is checked if every reading that it rests on is in a loop that closes, and in doubt if "
-    "one of them is a suspect."
+    "A height is in doubt if any reading that it rests on is in a loop that fails, even if that "
+    "reading is in loops that close too. Otherwise it's checked if each is in a loop that closes."
   </p>
 }
 
