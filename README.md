@@ -18,7 +18,7 @@ The sums, for any readings (share/findings.stet and share/survey.stet):
 - The known marker has the known height, and a marker has a height exactly when readings connect it to that one. The heights agree with each of the earliest connecting readings.
 - Each further reading closes one loop, which comes back through the network. A difference changes sign when it's followed backward, and a loop passes exactly when its sum is within the allowed error.
 - A reading is a suspect exactly when it's in a failed loop and in no passing one, and is called Checked exactly when it's in a passing one. The lists of suspects and of failed loops have all of those, and nothing else.
-- A height that rests on a reading in a failed loop is always In doubt. One is only called Checked if every reading on its way from the known one is in a passing loop, and in no failed one.
+- A height is In doubt exactly when a reading on its route from the known marker is in a failed loop. Otherwise it's Checked exactly when each of them is in a passing one. That route visits no marker twice.
 - A reading that's set aside connects nothing, is in no loop and is never a suspect.
 - The verdict is that a survey closes exactly when it has a loop and none fails (site/src/verdict.stet). Its wording is only tested.
 
@@ -38,7 +38,7 @@ What's saved and what's sent back:
 - Someone who isn't a chief and is in no crew is refused by each call about surveys or crews, in the same way whatever has been saved (src/privacy.stet). That covers the 18 calls that are listed there, and not the two downloads, the calls about accounts, or timing.
 
 ## What's only tested
-- That a loop visits no marker twice, that the sums don't panic, and that no height is called In doubt or Unchecked without cause. Also the order of the suspects, the route and the failed loop that are shown for a height, and the forecasts of what a reading should be or a decision would do. These are tried on generated surveys, mostly against a plain search.
+- That a loop visits no marker twice, and that the sums don't panic. Also the order of the suspects, the route and the failed loop that are shown for a height, and the forecasts of what a reading should be or a decision would do. These are tried on generated surveys, mostly against a plain search.
 - Everything between the server's functions and a person: each form, screen, drawing and file, and the counts on them. src/routes.tests compares the server and both files with a plain model of NOTES.md, over generated days.
 - That the other things that people may do are accepted, and that a setup is saved as it was typed.
 - That someone in no crew can't download a file or tell what anyone is called, apart from the one case in NOTES.md, and that only a chief can tell an email address. Readings are also private rows, which the compiler lets only one function and the rules open.

@@ -47,11 +47,14 @@ spec fn contradicts(found: Loop, route: [Leg]) -> Bool {
   not found.passes and route.any(leg => is_in(found, leg.reading))
 }
 
-// Whether `route` leads from the known marker to this one, along the earliest connecting readings.
+// Whether `route` leads from the known marker to this one, along the earliest connecting readings
+// and with no detour, which could bring in a reading that the height doesn't rest on.
 spec fn Sheet.is_route_to(self, marker: Size, route: [Leg]) -> Bool {
-  routes.leads(route, @known_marker, marker) and route.all(leg => {
-    routes.follows(@readings, leg) and network.is_earliest(@readings, leg.reading)
-  })
+  routes.leads(route, @known_marker, marker)
+    and routes.is_direct(route, marker)
+    and route.all(leg => {
+      routes.follows(@readings, leg) and network.is_earliest(@readings, leg.reading)
+    })
 }
 
 // Whether a height that's worked out along `route` deserves this footing. It goes by the loops
