@@ -11,7 +11,7 @@
 | A visitor | Nothing | Joins, or signs in |
 | Someone who is in no crew | Their own name | Waits for a chief |
 | A surveyor in a crew | Every survey, with all crews' readings | Reports readings for their crew, and sets those aside or puts them back |
-| A chief | All that, and people's email addresses | Sets up surveys, markers and crews, enters a reading for any crew, and sets aside or puts back any reading |
+| A chief | All that, and people's email addresses | Sets up surveys, markers and crews, renames anyone, enters a reading for any crew, and sets aside or puts back any reading |
 
 - Only a chief can list the markers, fix the known height or set the allowed error.
 - Only a chief can form a crew, or say who is in it.
@@ -46,6 +46,7 @@
 - The panel of a height that's In doubt says if it rests on a suspect. If it doesn't, the panel links to the lowest-numbered failed loop that has one of its readings.
 - No two markers of a survey, and no two working crews, have the same name, ignoring case, the width of a space and invisible characters. Renaming a marker, a crew or a person renames them on their old readings too, though a locked survey only follows once it's unlocked.
 - People's names are compared by their letters and digits alone, ignoring case. One with a hidden mark that changes the direction of text is refused. Each person can have up to 20 names in all, and can go back to any of them. Withdrawing an invitation frees its name, and a chief who is added by a new ADMIN_EMAIL is "Chief surveyor 2", and so on.
+- A chief renames anyone from the Crews screen, and is refused if the name is no longer the one that the form began with. Renaming a newcomer doesn't let them in or reserve the name.
 - A newcomer can have any name, so that a refusal doesn't tell them who works here, but can't be let in with one that's taken. Someone who has been shut out can't change theirs until they're let in again.
 - An account from before names were kept apart holds its name, if it's let in or is on the record. If several had one name, the oldest account holds it, and each of the others has to choose another before they next report or decide. One who has been shut out may do that too, and is told if it's taken.
 - A survey is never deleted. A chief locks one that's finished, and is refused if its readings, markers, known height or allowed error have changed since they were asked. Changes of name don't count.

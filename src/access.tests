@@ -9,7 +9,7 @@ import ./crews { crew_named, surveyor }
 import ./decisions { deciding }
 import ./main { play }
 import ./markers
-import ./people { id_of, invited }
+import ./people { id_of, invited, renaming }
 import ./readings { Mine, open_mine }
 import ./surveys { locking, marker, start_survey }
 
@@ -107,6 +107,7 @@ fn set_up_users(name: Str) -> Customer {
   (ann, bo) = (surveyor(chief, "ann-{name}", crew), surveyor(chief, "bo-{name}", crew))
   bo_id = id_of(chief, "bo-{name}")
   chief.send(Server.people.set_role(bo_id, :surveyor))
+  _ = chief.send(renaming(chief, "ann-{name}", ann.send(Server.account.me()).name))
   id = start_survey(chief, ["BM", "A", "B", "C"])
   use_each_route(Mine { chief: copy chief, ann: copy ann, bo: copy bo, id }, crew)
 

@@ -24,6 +24,10 @@ pub fn key_of(name: Str) -> Text {
   unicode.name_key(letters)
 }
 
+pub fn find(db: State, user_id: Str) -> UserName {
+  db.names.get(user_id) else fail calls.not_found("That person no longer has an account.")
+}
+
 pub fn holds_own(db: State, user_id: Str) -> Bool {
   db.names.get(user_id) is some(name) and db.name_holders.get(key_of(name)) == user_id
 }
@@ -48,7 +52,7 @@ pub fn set(edit db: State, user_id: Str, name: UserName, is_let_in: Bool) {
 // Makes someone the holder of the name that they have now, or refuses. One that they already hold
 // isn't judged again, since someone who is shut out couldn't change it.
 pub fn hold(edit db: State, user_id: Str) {
-  name = db.names.get(user_id) else fail calls.not_found("That person no longer has an account.")
+  name = find(db, user_id)
   if not holds_own(db, user_id) { take_name(edit db, user_id, name) }
 }
 

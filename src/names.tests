@@ -1,15 +1,16 @@
 import calls { Edit }
 import tasks
 import test_tabs { css }
-import server/scenarios { kill, start }
+import server/scenarios { kill, start, wait }
 import ./account { joined, signed_in }
 import ./crews { crew_named }
 import ./decisions { deciding }
 import ./locks { names_on_record, rename }
 import ./main { play }
-import ./people { id_of, invited }
-import ./readings { open_mine }
+import ./people { id_of, invited, renaming }
+import ./readings { Mine, open_mine }
 import ./state { sample_state }
+import ./surveys { locking, start_survey }
 
 with scenarios
 
@@ -173,6 +174,95 @@ test "if two people take a name at once, one gets it" {
       expect replies.count(reply => reply.status() == 200) == 1
       expect replies.count(reply => reply.contains("needs a name of their own")) == 1
     })
+  })
+}
+
+test "a chief renames a surveyor, and a locked survey only follows once it's unlocked" {
+  play(() => {
+    (open, second) = (open_mine(), invited("di", :chief).0)
+    locked = Mine { ..open, id: start_survey(open.chief, ["BM", "A"]) }
+    for mine in [open, locked] { mine.ann_reports("BM", "A", 1200) }
+    open.chief.send(locking(open.chief, locked.id))
+    stale = renaming(second, "ann", each("ann", "Ann Moss"))
+
+    expect open.bo.send(renaming(open.chief, "ann", "Ann Lee")) fails e and e.kind is :forbidden
+    expect open.rename("ann", "Bo") fails e and is_taken(e)
+    open.rename("ann", "Ann Lee")
+    expect second.send(stale) fails e and e.code == "changed_elsewhere"
+    expect [open, locked].map(it => it.readings()[0].reporter) == ["Ann Lee", "ann"]
+
+    open.chief.send(Server.surveys.unlock(locked.id))
+    expect locked.readings()[0].reporter == "Ann Lee"
+  })
+}
+
+test "a newcomer whom a chief renames is still a newcomer, and hasn't used the name up" {
+  play(() => {
+    (mine, mal) = (open_mine(), joined("mal"))
+    mine.rename("mal", "Cy")
+    expect mal.send(Server.account.me()).name == "Cy"
+    expect mine.rename("ann", "Cy") succeeds and rename(mal, "bo") succeeds
+  })
+}
+
+test "someone whose invitation was withdrawn can't be renamed" {
+  play(() => {
+    chief = signed_in("chief")
+    chief.send(Server.people.invite("Cy", "cy@example.com", :surveyor, none))
+    id = id_of(chief, "cy")
+    chief.send(Server.people.withdraw(id))
+    change = Edit.of(each(UserName("Cy"), account.no_name), "Di")
+    expect chief.send(Server.people.rename(id, change)) fails e and e.kind is :not_found
+  })
+}
+
+test "if two chiefs rename someone at once, one is refused" {
+  play(() => {
+    mine = open_mine()
+    chiefs = [copy mine.chief, invited("di", :chief).0]
+    wanted: List<UserName> = ["Ann Lee", "Ann Moss"]
+    renames = wanted.map(name => renaming(mine.chief, "ann", name))
+    simulate(only: [], () => {
+      replies = tasks.map_index(2, i => chiefs[i].post_call(renames[i]))
+      winner = replies.find_where(reply => reply.status() == 200) else panic("both were refused")
+      expect replies[1 - winner].contains("changed_elsewhere")
+      expect mine.ann.send(Server.account.me()).name == wanted[winner]
+    })
+  })
+}
+
+test "a chief renames anyone from the Crews screen, including themselves" with test_tabs {
+  play(() => {
+    tab = open_mine().chief.open_tab("/people")
+    (name, offered) =
+      each(("ann", "Rename, Make chief surveyor, Disable"), ("Chief surveyor", "Rename"))
+    tab.click("Account of {name}")
+    expect tab.texts(css("[role=menuitem]")).join(", ") == offered
+    tab.click("Rename")
+    expect tab.value(css("dialog input")) == name
+    tab.type(css("dialog input"), "bo")
+    tab.click("Save")
+    expect tab.is_visible(
+      "Someone else is or was called bo. Each person needs a name of their own."
+    )
+    tab.type(css("dialog input"), "Zoe")
+    tab.click("Save")
+    expect tab.count(css("dialog")) == 0 and tab.is_visible("Account of Zoe")
+    expect not tab.is_visible("Account of {name}")
+  })
+}
+
+test "a chief's form doesn't undo a rename that was made while it was open" with test_tabs {
+  play(() => {
+    mine = open_mine()
+    tab = invited("di", :chief).0.open_tab("/people")
+    tab.click("Account of ann")
+    tab.click("Rename")
+    tab.type(css("dialog input"), "Ann Moss")
+    mine.rename("ann", "Zoe")
+    wait(each(0s, 15s))
+    tab.click("Save")
+    expect mine.ann.send(Server.account.me()).name == "Zoe" and tab.count(css("dialog")) == 1
   })
 }
 

@@ -1,8 +1,9 @@
 // What a chief does to other people's accounts. Chiefs can demote or disable each other. Nobody can
-// change their own account, so a chief is always left.
+// demote or disable themselves, so a chief is always left.
 //
 // Nothing here sets a password or an address, since whoever can do that can sign in as anyone, and
 // read what's private to them. People choose their own passwords, by a link that's mailed to them.
+import calls { Edit }
 import fields
 import server/backend { After, Staff, Tx }
 import server/members
@@ -31,7 +32,7 @@ pub fn add_first_chief() {
 
 pub data Person {
   key id: Text,
-  name: Text,
+  name: UserName,
   email: Text,
   role: Role,
   crew_id: Text?,
@@ -88,6 +89,19 @@ export mutation withdraw(staff: Staff, edit db: State, edit tx: Tx, id: Text) {
   members.withdraw_invitation(edit tx, id, members.as_staff(staff), database)
   db.names.remove(id)
   db.memberships.remove(id)
+}
+
+export mutation rename(
+  _: Staff,
+  edit db: State,
+  edit tx: Tx,
+  id: Text,
+  name: Edit<UserName>,
+) -> UserName {
+  new_name = name.over(names.find(db, id))
+  is_let_in = tx.members.get(id) is some(member) and access.is_let_in(db, id, member.role)
+  names.set(edit db, id, new_name, is_let_in)
+  new_name
 }
 
 export mutation set_role(staff: Staff, edit db: State, edit tx: Tx, id: Text, role: Role) {

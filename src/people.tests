@@ -1,3 +1,4 @@
+import calls { ExportCall }
 import test_tabs { open_tab }
 import server/scenarios { TestClient, anonymous, checkpoint }
 import ./account { mailed_code, signed_in }
@@ -14,9 +15,18 @@ pub fn invited(name: Str, role: Role = :surveyor) -> (TestClient, Text) {
   (signed_in(name), id_of(chief, name))
 }
 
-pub fn id_of(chief: TestClient, name: Str) -> Text {
-  everyone = chief.send(Server.people.list())
-  copy (everyone.first_where(it => it.email == "{name}@example.com") else panic("not listed")).id
+// `account` is the start of their email address, which stays when their name changes.
+pub fn listed(chief: TestClient, account: Str) -> Person {
+  chief.send(Server.people.list()).first_where(it => it.email == "{account}@example.com")
+    else panic("not listed")
+}
+
+pub fn id_of(chief: TestClient, account: Str) -> Text { listed(chief, account).id }
+
+// The call that an up-to-date page would make.
+pub fn renaming(chief: TestClient, account: Str, name: UserName) -> ExportCall<UserName> {
+  person = listed(chief, account)
+  Server.people.rename(person.id, Edit.of(person.name, name))
 }
 
 test "a chief invites another, demotes them, and disables them" with scenarios, test_tabs {

@@ -8,7 +8,7 @@ import ./account { joined, signed_in }
 import ./crews { crew_named, surveyor }
 import ./main { play }
 import ./markers { cells }
-import ./people { id_of }
+import ./people { id_of, renaming }
 import ./surveys { locking, marker, start_survey }
 
 with scenarios
@@ -39,6 +39,11 @@ pub fn Mine.bo_reports(self, from: Str, to: Str, difference: Difference) {
 pub fn Mine.fix_known_height(self, known_height: Height) {
   setup = @chief.send(Server.surveys.get(@id)).setup
   _ = @chief.send(Server.surveys.set_up(@id, Edit.of(setup, Setup { ..setup, known_height })))
+}
+
+// The chief does the renaming.
+pub fn Mine.rename(self, account: Str, name: rows.UserName) {
+  _ = @chief.send(renaming(@chief, account, name))
 }
 
 pub fn Mine.readings(self) -> List<Reading> { @chief.send(Server.surveys.get(@id)).readings }

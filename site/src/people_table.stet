@@ -1,10 +1,12 @@
 // Everyone who has an account, with what a chief can do to each.
+import editing { Draft }
 import icons { Icon }
 import extra/data_table { column }
 import widgets/menus
 import ../../src/crews { Crew }
 import ../../src/people { Person }
 import ../../src/roles { Role }
+import ./forms { Field, FormDialog }
 
 pub view PeopleTable(everyone: List<Person>, working_crews: [Crew]) {
   live columns = [
@@ -21,7 +23,7 @@ pub view PeopleTable(everyone: List<Person>, working_crews: [Crew]) {
       match field {
         "role" => <RoleCell person={person}/>
         "crew" => <CrewCell person={person} working_crews={working_crews}/>
-        "actions" => if person.may_change { <AccountMenu person={person}/> }
+        "actions" => <AccountMenu person={person}/>
         else => "{@table.cell_text(person, field)}"
       }
     }
@@ -65,20 +67,46 @@ view CrewCell(person: Person, working_crews: [Crew]) {
 }
 
 view AccountMenu(person: Person) {
+  var is_renaming = false
+
   <menus.Menu class="ghost icon small" aria-label="Account of {person.name}">
     view label() { <Icon name={icons.ellipsis}/> }
-    for role in Role.all.filter(it => it != person.role) key role {
-      <menus.MenuItem on.click={await Server.people.set_role(person.id, role)}>
-        "Make {role.title.lower_ascii()}"
+    <menus.MenuItem on.click={@is_renaming = true}>"Rename"</menus.MenuItem>
+    if person.may_change {
+      for role in Role.all.filter(it => it != person.role) key role {
+        <menus.MenuItem on.click={await Server.people.set_role(person.id, role)}>
+          "Make {role.title.lower_ascii()}"
+        </menus.MenuItem>
+      }
+      <menus.MenuItem on.click={await Server.people.set_disabled(person.id, not person.is_disabled)}>
+        if person.is_disabled { "Enable" } else { "Disable" }
       </menus.MenuItem>
     }
-    <menus.MenuItem on.click={await Server.people.set_disabled(person.id, not person.is_disabled)}>
-      if person.is_disabled { "Enable" } else { "Disable" }
-    </menus.MenuItem>
     if person.is_invited {
       <menus.MenuItem on.click={await Server.people.withdraw(person.id)}>
         "Withdraw invitation"
       </menus.MenuItem>
     }
   </menus.Menu>
+  if @is_renaming {
+    <RenameDialog person={person} on.close={@is_renaming = false}/>
+  }
+}
+
+view RenameDialog(person: Person, on.close) {
+  var draft = Draft.of(person.name)
+
+  <FormDialog title="Rename {person.name}" on.close={on.close()}>
+    <form
+      edits={edit @draft}
+      key={person.id}
+      on.submit={
+        await Server.people.rename(person.id, form)
+        on.close()
+      }
+    >
+      <Field label="Name" hint="It's shown beside their readings, old and new, except in surveys that are locked." value={edit @draft} required autofocus/>
+      <forms.Buttons submit="Save" on.cancel={on.close()}/>
+    </form>
+  </FormDialog>
 }
