@@ -75,15 +75,20 @@ test "someone who is in no crew can't tell what anyone is called" {
   two_worlds.run(play, worlds => {
     (mine, stranger) = (open_mine(), invited("mal").0)
     mine.chief.send(Server.crews.assign(id_of(mine.chief, "bo"), none))
+    (to_cy, to_di) = (renaming(mine.chief, "ann", "Cy"), renaming(mine.chief, "ann", "Di"))
     _ = worlds.secretly_either(
-      owner: mine.ann,
+      owner: mine.chief,
       outsiders: [copy stranger, copy mine.bo, anonymous()],
-      () => mine.ann.post_call(Server.account.rename(Edit.of("ann", "Cy"))),
-      () => mine.ann.post_call(Server.account.rename(Edit.of("ann", "Di"))),
+      () => mine.chief.post_call(to_cy),
+      () => mine.chief.post_call(to_di),
     )
 
     _ = stranger.post_call(Server.account.rename(Edit.of("mal", "Cy")))
-    for outsider in [mine.bo, stranger] { _ = outsider.post_call(locking(mine.ann, mine.id)) }
+    for outsider in [mine.bo, stranger] {
+      _ = outsider.post_call(locking(mine.ann, mine.id))
+      _ = outsider.post_call(to_cy)
+    }
+
     _ = mine.bo.post_call(Server.account.rename(Edit.of("bo", "Cy")))
   })
 }

@@ -4,7 +4,6 @@ import test_tabs { BrowserTab, css }
 import server/scenarios { TestClient, becomes_true, wait }
 import ./crews { crew_named, surveyor }
 import ./downloads { downloaded }
-import ./locks { rename }
 import ./main { play }
 import ./people { id_of }
 import ./readings { Mine, Report, open_mine }
@@ -209,7 +208,7 @@ test "a surveyor whose name looks like the chief's can't pass a decision off as 
     with test_tabs {
   play(() => {
     mine = mine_with_reading()
-    rename(mine.ann, "Chief survey\u{43e}r")
+    mine.rename("ann", "Chief survey\u{43e}r")
     mine.ann.send(deciding(mine, 1, :set_aside))
     mine.chief.send(deciding(mine, 1, :put_back))
     mine.chief.send(deciding(mine, 1, :set_aside))
@@ -223,7 +222,7 @@ test "the record marks a decision as a chief's just if its maker was one then, w
   play(() => {
     mine = mine_with_reading()
     (was_chief, is_chief) = (each(false, true), each(false, true))
-    rename(mine.ann, each("Ann", "Chief surveyor 2"))
+    mine.rename("ann", each("Ann", "Chief surveyor 2"))
     set_chief(mine, "ann", was_chief)
     mine.ann.send(deciding(mine, 1, :set_aside))
     set_chief(mine, "ann", is_chief)

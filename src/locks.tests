@@ -11,6 +11,7 @@ import ./readings { Mine, open_mine }
 import ./state { sample_state }
 import ./surveys { locking, marker, start_survey }
 import ./markers
+import ./people
 
 pub fn rename(client: TestClient, name: rows.UserName) {
   _ = client.send(Server.account.rename(Edit.of(client.send(Server.account.me()).name, name)))
@@ -30,7 +31,7 @@ test "no renaming changes a locked survey, until it's unlocked" with scenarios {
     mine.chief.send(locking(mine.chief, mine.id))
     (shown, file) = (mine.bo.send(Server.surveys.get(mine.id)), downloaded(mine, "readings"))
 
-    rename(mine.ann, "Ann Okafor")
+    mine.rename("ann", "Ann Okafor")
     day = crew_named(mine.chief, "Day shift")
     _ = mine.chief.send(Server.crews.rename(day, Edit.of("Day shift", "Shaft crew")))
     mine.chief.send(locking(mine.chief, mine.id))  // as from a second device
@@ -51,7 +52,7 @@ test "a reading that races a lock is either in the locked survey or refused" wit
   play(() => {
     mine = open_mine()
     reporting = Server.readings.report(mine.id, mine.form("Day shift", "BM", "A", 1200))
-    renaming = Server.account.rename(Edit.of("ann", "Ann Okafor"))
+    renaming = people.renaming(mine.chief, "ann", "Ann Okafor")
     locking_empty = locking(mine.chief, mine.id)
     simulate(only: [], () => {
       seen = tasks.map_index(3, i => match i {
@@ -69,7 +70,7 @@ test "a reading that races a lock is either in the locked survey or refused" wit
           []
         }
         else => {
-          _ = mine.ann.send(renaming)
+          _ = mine.chief.send(renaming)
           []
         }
       })
@@ -128,7 +129,7 @@ fn Meanwhile.happen(self, mine: Mine) {
     :allowed_error => changed.allowed_error = 6
     :marker => mine.chief.send(Server.markers.add(mine.id, ["E"]))
     :other_survey => _ = start_survey(mine.chief, ["X", "Y"])
-    :new_name => rename(mine.ann, "Ann Okafor")
+    :new_name => mine.rename("ann", "Ann Okafor")
   }
 
   _ = mine.chief.send(Server.surveys.set_up(mine.id, Edit.of(setup, changed)))

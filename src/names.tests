@@ -16,7 +16,7 @@ with scenarios
 
 fn is_taken(error: calls.CallError) -> Bool { error.message.contains("needs a name of their own") }
 
-test "a surveyor can't pass as another, or as the chief, however the name is typed" {
+test "a surveyor can't be given another's name, or the chief's, however it's typed" {
   play(() => {
     mine = open_mine()
     mine.ann_reports("BM", "A", 1200)
@@ -32,11 +32,11 @@ test "a surveyor can't pass as another, or as the chief, however the name is typ
       "Chief surveyor",
       "chief  surveyor",
     ] {
-      expect rename(mine.ann, UserName.of(name) else never) fails e and is_taken(e)
+      expect mine.rename("ann", UserName.of(name) else never) fails e and is_taken(e)
     }
 
     for name in ["\u{202e}ob", "..."] {
-      expect rename(mine.ann, UserName.of(name) else never) fails e
+      expect mine.rename("ann", UserName.of(name) else never) fails e
         and e.message == "Each person needs a name that others can read."
     }
 
@@ -45,10 +45,10 @@ test "a surveyor can't pass as another, or as the chief, however the name is typ
 }
 
 // A browser draws these as "Chief surveyor" and "bo".
-test "a surveyor can't pass as another by having a name drawn in another order" {
+test "a surveyor can't be given a name that's drawn in another order" {
   play(() => {
     name = each(Text("\u{2067}surveyor\u{200f} Chief\u{2069}"), "\u{202b}o\u{200f}b\u{202c}")
-    expect rename(open_mine().ann, UserName.of(name) else never) fails e
+    expect open_mine().rename("ann", UserName.of(name) else never) fails e
       and e.message == "Each person needs a name that others can read."
   })
 }
@@ -83,32 +83,32 @@ test "someone who already holds a name that would now be refused can be let in a
 
 test "a name can be in any script, and as long as the form allows" {
   play(() => {
-    ann = open_mine().ann
+    mine = open_mine()
     name =
       UserName.of(each(Text("Ann"), "Bø", "李明", "שרה לוי", "\u{fdfa}".repeat(100))) else never
-    rename(ann, name)
-    expect ann.send(Server.account.me()).name == name
+    mine.rename("ann", name)
+    expect mine.ann.send(Server.account.me()).name == name
   })
 }
 
 test "an old name is kept for whoever had it" {
   play(() => {
     mine = open_mine()
-    rename(mine.bo, "Bo Lind")
-    expect rename(mine.ann, "bo") fails e and is_taken(e)
-    rename(mine.bo, "bo")
-    expect rename(mine.ann, "Bo Lind") fails e and is_taken(e)
+    mine.rename("bo", "Bo Lind")
+    expect mine.rename("ann", "bo") fails e and is_taken(e)
+    mine.rename("bo", "bo")
+    expect mine.rename("ann", "Bo Lind") fails e and is_taken(e)
   })
 }
 
-test "a surveyor can't gather names without end, but can go back to one" {
+test "nobody gathers names without end, but they can go back to one" {
   play(() => {
-    ann = open_mine().ann
-    for number in 2..=20 { rename(ann, UserName.of("Ann {number}") else never) }
+    mine = open_mine()
+    for number in 2..=20 { mine.rename("ann", UserName.of("Ann {number}") else never) }
 
-    expect rename(ann, "Ann 21") fails e
+    expect mine.rename("ann", "Ann 21") fails e
       and e.message == "Each person can have up to 20 names in all. Go back to an earlier one."
-    expect rename(ann, each("Ann", "Ann 7")) succeeds
+    expect mine.rename("ann", each("Ann", "Ann 7")) succeeds
   })
 }
 
@@ -118,7 +118,7 @@ test "a newcomer may have any name, but isn't let in with someone else's" {
     (chief, mal_id) = (mine.chief, id_of(mine.chief, "mal"))
     day = crew_named(chief, "Day shift")
     rename(mal, "cy")
-    rename(mine.ann, "cy")
+    mine.rename("ann", "cy")
     expect chief.send(Server.crews.assign(mal_id, day)) fails e and is_taken(e)
     expect chief.send(Server.people.set_role(mal_id, :chief)) fails e and is_taken(e)
     expect chief.send(Server.people.invite("bo", "di@example.com", :surveyor, day)) fails e
@@ -130,7 +130,7 @@ test "a newcomer may have any name, but isn't let in with someone else's" {
 
     rename(mal, "Cy Moss")
     chief.send(Server.crews.assign(mal_id, day))
-    expect rename(mine.bo, "Cy Moss") fails e and is_taken(e)
+    expect mine.rename("bo", "Cy Moss") fails e and is_taken(e)
   })
 }
 
@@ -139,7 +139,7 @@ test "someone who has been shut out keeps the name that's on their readings" {
     mine = open_mine()
     mine.chief.send(Server.crews.assign(id_of(mine.chief, "ann"), none))
     expect rename(mine.ann, each("bo", "cy")) fails e and e.kind is :forbidden
-    expect rename(mine.bo, "ann") fails e and is_taken(e)
+    expect mine.rename("bo", "ann") fails e and is_taken(e)
   })
 }
 
@@ -161,14 +161,11 @@ test "an invitation that's withdrawn frees its name" {
   })
 }
 
-test "if two people take a name at once, one gets it" {
+test "if two people are given a name at once, one gets it" {
   play(() => {
     mine = open_mine()
-    clients = [copy mine.ann, copy mine.bo]
-    renames = [
-      Server.account.rename(Edit.of("ann", "Cy")),
-      Server.account.rename(Edit.of("bo", "cy")),
-    ]
+    clients = [copy mine.chief, invited("di", :chief).0]
+    renames = [renaming(mine.chief, "ann", "Cy"), Server.account.rename(Edit.of("di", "cy"))]
     simulate(only: [], () => {
       replies = tasks.map_index(2, i => clients[i].post_call(renames[i]))
       expect replies.count(reply => reply.status() == 200) == 1
@@ -274,9 +271,9 @@ test "a chief who is added by a new ADMIN_EMAIL gets a name of their own" {
   })
 }
 
-test "someone is told on their account page that a name is taken" with test_tabs {
+test "a chief is told on their account page that a name is taken" with test_tabs {
   play(() => {
-    tab = open_mine().ann.open_tab("/account")
+    tab = open_mine().chief.open_tab("/account")
     tab.type("Name", "bo")
     tab.click("Save name")
     expect tab.is_visible(

@@ -134,6 +134,11 @@ fn start_on_first_data(called: [Text]) {
   start(["DATA=first"])
 }
 
+fn chief_renames(account: Str, name: UserName) {
+  chief = signed_in("chief")
+  _ = chief.send(people.renaming(chief, account, name))
+}
+
 // Who reported a survey's reading, and who set it aside.
 fn on_record(survey_id: Str) -> List<Text> {
   reading = copy signed_in("chief").send(Server.surveys.get(survey_id)).readings[0]
@@ -143,12 +148,12 @@ fn on_record(survey_id: Str) -> List<Text> {
 test "a start keeps the first release's names apart, and its locked surveys as they were" {
   play(() => {
     start_on_first_data(["Mal", "Chief surveyor", "Ann", "Bo", "Cy", "Di", "Ed"])
-    expect rename(signed_in("ann"), each("Chief surveyor", "Bo", "Di", "Ed")) fails e
+    expect chief_renames("ann", each("Chief surveyor", "Bo", "Di", "Ed")) fails e
       and e.kind is :invalid
 
     chief = signed_in("chief")
     chief.send(Server.crews.assign(people.id_of(chief, "di"), "day"))
-    rename(signed_in("di"), "Di Moss")
+    chief_renames("di", "Di Moss")
     expect on_record("open") == ["Di Moss", "Ed"] and on_record("locked") == ["Di", "Ed"]
   })
 }
@@ -189,7 +194,7 @@ test "someone who shared a name and was shut out can't put their reading in the 
     expect on_record("open") == ["Bo", "Ed"]
 
     // She needs a name of her own to be let in again.
-    rename(signed_in("di"), "Di")
+    chief_renames("di", "Di")
     chief = signed_in("chief")
     expect chief.send(Server.crews.assign(people.id_of(chief, "di"), "day")) succeeds
   })
@@ -198,7 +203,7 @@ test "someone who shared a name and was shut out can't put their reading in the 
 test "a third person can't take a name that two people shared" {
   play(() => {
     start_on_first_data(["Mal", "Chief surveyor", "Ann", "Bo", "Cy", "Bo", "Ed"])
-    expect rename(signed_in("ann"), "Bo") fails e and e.kind is :invalid
+    expect chief_renames("ann", "Bo") fails e and e.kind is :invalid
   })
 }
 
@@ -206,7 +211,7 @@ test "someone who was still waiting can change their name, and hasn't used it up
   play(() => {
     start_on_first_data(["Mal", "Chief surveyor", "Ann", "Bo", "Cy", "Di", "Ed"])
     expect rename(signed_in("mal"), "Mal Reed") succeeds
-    expect rename(signed_in("ann"), "Mal") succeeds
+    expect chief_renames("ann", "Mal") succeeds
   })
 }
 
@@ -223,11 +228,12 @@ test "whatever the first release's people were called, none takes a name that wa
     start_on_first_data(first_picks.map(pick => "Name {pick}"))
     var known_as = List.filled_by(7, who => (Int(who), Int(first_picks[who])))
     known_as.retain(((who, _)) => accounts[who] != "mal")
+    chief = signed_in("chief")
     for who in turns {
-      client = signed_in(accounts[who])
       for pick in 0..=4 {
-        rename(client, UserName.of("Name {pick}") else never) catch refusal {
-          expect refusal.kind is :invalid | :forbidden
+        name = UserName.of("Name {pick}") else never
+        _ = chief.send(people.renaming(chief, accounts[who], name)) catch refusal {
+          expect refusal.kind is :invalid
           continue
         }
 
