@@ -16,6 +16,26 @@ with scenarios
 
 fn is_taken(error: calls.CallError) -> Bool { error.message.contains("needs a name of their own") }
 
+pub const ask_a_chief = "Only a chief surveyor can change your name. Ask one if it's wrong."
+
+// The o of the first two is Cyrillic. Then come one that's taken, one that's free and her own.
+test "a surveyor who has been let in is refused any name alike, even after she's shut out" {
+  play(() => {
+    mine = open_mine()
+    mine.ann_reports("BM", "A", 1200)
+    if each(false, true) {
+      mine.chief.send(Server.crews.assign(id_of(mine.chief, "ann"), none))
+    }
+
+    wanted: List<UserName> = ["B\u{43e}", "Chief survey\u{43e}r", "Bo", "Ann Lee", "ann"]
+    for name in wanted {
+      expect rename(mine.ann, name) fails e and e.kind is :forbidden and e.message == ask_a_chief
+    }
+
+    expect mine.readings()[0].reporter == "ann"
+  })
+}
+
 test "a surveyor can't be given another's name, or the chief's, however it's typed" {
   play(() => {
     mine = open_mine()
