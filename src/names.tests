@@ -14,7 +14,7 @@ import ./surveys { locking, start_survey }
 
 with scenarios
 
-fn is_taken(error: calls.CallError) -> Bool { error.message.contains("needs a name of their own") }
+pub fn is_taken(error: calls.CallError) -> Bool { error.message.contains("needs a name of their own") }
 
 pub const ask_a_chief = "Only a chief surveyor can change your name. Ask one if it's wrong."
 

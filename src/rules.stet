@@ -1,6 +1,8 @@
 // What each of the rules in state.stet means. `before` and `after` are the two sides of one change.
+import server/members { NewRole }
 import server/private_rows
 import ./names
+import ./roles
 import ./rows { Names, Survey }
 import ./state { State }
 
@@ -8,6 +10,27 @@ import ./state { State }
 
 pub fn sets_only_own_name(before: State, after: State, user_id: Str) -> Bool {
   after.names.all_changes(before.names, (id, _, name) => id == user_id and name is not none)
+}
+
+pub fn renames_only_newcomers(before: State, after: State) -> Bool {
+  after.names.all_changes(before.names, (id, old_name, _) => {
+    old_name is none or not was_let_in(before, id)
+  })
+}
+
+// Letting someone in makes them the holder of their name, and a holder stays one.
+fn was_let_in(db: State, user_id: Str) -> Bool {
+  db.memberships.has(user_id) or db.is_on_record(user_id) or holds_name(db, user_id)
+}
+
+pub fn puts_only_holders_in_crews(before: State, after: State) -> Bool {
+  after.memberships.all_changes(before.memberships, (id, _, crew_id) => {
+    crew_id is none or holds_name(after, id)
+  })
+}
+
+pub fn makes_only_holders_chiefs(after: State, new_roles: [NewRole]) -> Bool {
+  new_roles.all(it => not roles.is_chief(it.role) or holds_name(after, it.id))
 }
 
 pub fn keeps_names_apart(before: State, after: State) -> Bool {
@@ -127,15 +150,16 @@ pub fn records_the_time(before: State, after: State, now: Moment) -> Bool {
   are_reported_now and are_decided_now
 }
 
+pub fn has_few_names(before: State, after: State) -> Bool {
+  after.names.all_changes(before.names, (id, old_name, _) => {
+    old_name is none or after.count_names_held(id) <= max(20, before.count_names_held(id))
+  })
+}
+
 // The figures are those in NOTES.md. The other tables have a row for each account, or are only
 // added to by a chief.
 pub fn stays_within_limits(before: State, after: State) -> Bool {
-  has_few_names = after.names.all_changes(before.names, (id, old_name, _) => {
-    old_name is none or after.count_names_held(id) <= max(20, before.count_names_held(id))
-  })
-
-  has_few_names
-    and after.readings.all_changes(before.readings, (key, _, _) => key.1 <= 5_000)
+  after.readings.all_changes(before.readings, (key, _, _) => key.1 <= 5_000)
     and after.decisions.all_changes(
       before.decisions,
       (_, _, history) => (history?.size else 0) <= 6,

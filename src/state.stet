@@ -115,11 +115,33 @@ pub State is saved_state.Stored {
     )
     proved require kept_own_name
 
+    kept_given_names = tx.keeps_rule(
+      "once someone has been let in, only a chief can change their name",
+      is_chief or rules.renames_only_newcomers(before, after),
+    )
+    proved require kept_given_names
+
+    kept_admissions = tx.keeps_rule(
+      "whoever is put in a crew holds their name",
+      rules.puts_only_holders_in_crews(before, after),
+    )
+    proved require kept_admissions
+
+    // Stet's library keeps the roles, and a proof can't tell which changes leave them alone.
+    tx.guard_rule(
+      "whoever is made a chief holds their name",
+      rules.makes_only_holders_chiefs(after, tx.members.new_roles()),
+    )
+
     kept_holders = tx.keeps_rule(
       "nobody takes a name that is or was someone else's",
       rules.keeps_names_apart(before, after),
     )
     proved require kept_holders
+
+    kept_few_names =
+      tx.keeps_rule("no renaming takes anyone past 20 names", rules.has_few_names(before, after))
+    proved require kept_few_names
 
     kept_old_signatures = tx.keeps_rule(
       "someone who is on the record only changes to a name that they hold",

@@ -37,8 +37,9 @@ fn older_names(db: State) -> Names {
   names
 }
 
-// Ann and Al are in the day crew, and Bo in the night crew. Each survey has three of Ann's
-// readings. She has set aside the second, and the chief the third.
+// Ann and Al are in the day crew, and Bo in the night crew. Mal has been shut out, and Cy has never
+// been let in. Each survey has three of Ann's readings. She has set aside the second, and the chief
+// the third.
 pub fn sample_state() -> State {
   var sample = State {}
   for crew_id in ["day", "night"] { sample.crews.insert(crew_id, Crew { name: "A crew" }) }
@@ -50,6 +51,8 @@ pub fn sample_state() -> State {
     sample.names.insert(user_id, name_for(user_id))
     sample.name_holders.insert(user_id, user_id)
   }
+
+  sample.names.insert("cy", "cy")
 
   sample.locked_names.insert("locked", older_names(sample))
   sample.surveys.insert("open", unlocked_survey)
@@ -88,7 +91,8 @@ fn is_only_for_chief(make_edit: fn(edit State)) -> Bool {
 }
 
 test "only a chief can set someone else's name" {
-  expect is_allowed("ann", db => db.names.put("ann", "Ann"))
+  expect is_allowed("cy", db => db.names.put("cy", "Cy"))
+  expect is_only_for_chief(db => db.names.put("cy", "Cy"))
   expect is_only_for_chief(db => db.names.put("bo", "Bo"))
   expect is_only_for_chief(db => db.names.remove("ann"))
 }
@@ -98,13 +102,43 @@ fn take_name(edit db: State, user_id: Str, name: UserName) {
   db.name_holders.put(name, user_id)
 }
 
+test "once someone has been let in, only a chief can change their name" {
+  var before = sample_state()
+  match each(0..3) {
+    0 => before.memberships.insert("cy", "day")
+    1 => before.readings.insert(("open", 4), reading_by("cy", "day"))
+    else => before.name_holders.insert("cy", "cy")
+  }
+
+  expect not is_allowed_in(before, "cy", db => take_name(edit db, "cy", "cyril"))
+  expect is_allowed_in(before, "chief", db => take_name(edit db, "cy", "cyril"))
+}
+
+test "whoever is put in a crew, or is made a chief, holds their name" {
+  expect is_allowed("chief", db => db.memberships.put("mal", "day"))
+  expect not is_allowed("chief", db => db.memberships.put("cy", "day"))
+
+  (db, id, role) = (sample_state(), each("mal", "cy"), each(Role.surveyor, Role.chief))
+  expect rules.makes_only_holders_chiefs(db, [members.NewRole { id, role: role.rank() }])
+    == (id == "mal" or role is :surveyor)
+}
+
 test "nobody takes a name that is or was someone else's" {
-  user_id = each("ann", "chief")
-  expect is_allowed(user_id, db => take_name(edit db, "ann", "annie"))
+  expect is_allowed("chief", db => take_name(edit db, "ann", "annie"))
+  user_id = each("ann", "cy", "chief")
+  expect not is_allowed(user_id, db => take_name(edit db, "cy", "bo"))
   expect not is_allowed(user_id, db => take_name(edit db, "ann", "bo"))
   expect not is_allowed(user_id, db => db.names.put("ann", "bo"))
   expect not is_allowed(user_id, db => db.names.put("ann", "annie"))
   expect not is_allowed(user_id, db => db.name_holders.remove("ann"))
+}
+
+test "no renaming takes anyone past 20 names" {
+  held = each(19, 20)
+  var before = sample_state()
+  for number in 2..=held { before.name_holders.insert("ann{number}", "ann") }
+
+  expect is_allowed_in(before, "chief", db => take_name(edit db, "ann", "annie")) == (held < 20)
 }
 
 test "someone who is on the record only changes to a name that they hold" {
@@ -114,8 +148,8 @@ test "someone who is on the record only changes to a name that they hold" {
   expect is_allowed_in(before, "mal", db => db.names.put("mal", "bo"))
 
   user_id = each("al", "chief")  // One has only reported, and the other has only decided.
-  expect not is_allowed_in(before, user_id, db => db.names.put(user_id, "bo"))
-  expect is_allowed_in(before, user_id, db => take_name(edit db, user_id, "cy"))
+  expect not is_allowed_in(before, "chief", db => db.names.put(user_id, "bo"))
+  expect is_allowed_in(before, "chief", db => take_name(edit db, user_id, "cy"))
 }
 
 test "only the holder of a name reports or decides under it" {
@@ -135,7 +169,7 @@ test "only the holder of a name reports or decides under it" {
 test "only a chief can form a crew, or say who is in it" {
   crew_id = each("day", "new")
   expect is_only_for_chief(db => db.crews.put(crew_id, Crew { name: "Shaft crew" }))
-  user_id = each("ann", "bo", "newcomer")
+  user_id = each("ann", "bo", "mal")
   expect is_only_for_chief(db => db.memberships.put(user_id, "shaft"))
   expect is_only_for_chief(db => db.memberships.remove("bo"))
 }
@@ -253,8 +287,6 @@ test "only a chief can add without limit to what's never removed" {
   is_full = each(false, true)
   room = if is_full { 0 } else { 1 }
   var before = sample_state()
-  for number in 2..=20 - room { before.name_holders.insert("ann{number}", "ann") }
-
   for number in 4..=5_000 - room {
     before.readings.insert(("open", number), reading_by("ann", "day"))
   }
@@ -262,10 +294,9 @@ test "only a chief can add without limit to what's never removed" {
   history = List.filled(6 - room, set_aside_by("ann"))
   before.decisions.insert(("open", 1), history)
 
-  table_number = each(0..3)
+  table_number = each(0..2)
   expect is_full != is_allowed_in(before, "ann", db => match table_number {
-    0 => take_name(edit db, "ann", "annie")
-    1 => db.readings.put(("open", 5_001 - room), reading_by("ann", "day"))
+    0 => db.readings.put(("open", 5_001 - room), reading_by("ann", "day"))
     else => db.decisions.put(("open", 1), history + [set_aside_by("ann")])
   })
 

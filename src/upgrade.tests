@@ -10,6 +10,7 @@ import ./downloads { downloaded_by }
 import ./locks { rename }
 import ./main { play }
 import ./markers { both_ways }
+import ./names { ask_a_chief }
 import ./roles { Role }
 import ./rows { Crew, Decision, Marker, Reading, Survey, UserName }
 import ./surveys
@@ -243,4 +244,48 @@ test "whatever the first release's people were called, none takes a name that wa
       }
     }
   })
+}
+
+type Move = into_crew | out_of_crew | make_chief | make_surveyor | chief_renames | restart
+
+// A name is often shared here, and only one of those who share it can hold it.
+test "whatever becomes of the first release's people, just chiefs and newcomers rename themselves" (
+  first_picks: [Pick; 7],
+  moves: [(Account, Move); 10],
+) {
+  set_time_limit(5m)
+  play(() => {
+    start_on_first_data(first_picks.map(pick => "Name {pick}"))
+    (chief, clients) = (signed_in("chief"), accounts.map(account => signed_in(account)))
+    var was_let_in = accounts.map(account => account != "mal")
+    for i, (who, move) in moves {
+      if accounts[who] != "chief" {
+        _ = move.make(chief, accounts[who], i) catch refusal { expect names.is_taken(refusal) }
+      }
+
+      me = clients[who].send(Server.account.me())
+      was_let_in[who] = was_let_in[who] or me.is_let_in
+      if me.is_chief or not was_let_in[who] {
+        expect rename(clients[who], UserName.of("Own {i}") else never) succeeds
+      } else {
+        expect rename(clients[who], UserName.of("Own {i}") else never) fails e
+          and e.message == ask_a_chief
+      }
+    }
+  })
+}
+
+fn Move.make(self, chief: TestClient, account: Str, number: Int) {
+  id = people.id_of(chief, account)
+  match self {
+    :into_crew => chief.send(Server.crews.assign(id, "day"))
+    :out_of_crew => chief.send(Server.crews.assign(id, none))
+    :make_chief => chief.send(Server.people.set_role(id, :chief))
+    :make_surveyor => chief.send(Server.people.set_role(id, :surveyor))
+    :chief_renames => chief_renames(account, UserName.of("Given {number}") else never)
+    :restart => {
+      kill()
+      start(["DATA=first"])
+    }
+  }
 }
