@@ -1,7 +1,7 @@
 # Notes
 
 ## Open questions
-- **Should only a chief change the name of someone who has been let in?** For now they change their own. Names that only look alike count as different, such as "Chief surveyor 2" or "Bo" with a Cyrillic o. So a surveyor can make their own crew's readings and decisions look like another person's. The record still names the right crew, and marks which decisions a chief made. Having a chief approve each change would close this.
+None.
 
 ## Rules that always hold
 
@@ -17,6 +17,7 @@
 - Only a chief can form a crew, or say who is in it.
 - Nobody reports a reading in someone else's name, and only a chief can enter one for another crew.
 - Nobody who has been let in takes a name that is, or ever was, another such person's. Only a chief can set someone else's name.
+- Once someone has been let in, only a chief can change their name, even if they're shut out later.
 - Only a chief can set aside another crew's reading, and only a chief can overrule a chief.
 
 ### The record
@@ -47,8 +48,9 @@
 - No two markers of a survey, and no two working crews, have the same name, ignoring case, the width of a space and invisible characters. Renaming a marker, a crew or a person renames them on their old readings too, though a locked survey only follows once it's unlocked.
 - People's names are compared by their letters and digits alone, ignoring case. One with a hidden mark that changes the direction of text is refused. Each person can have up to 20 names in all, and can go back to any of them. Withdrawing an invitation frees its name, and a chief who is added by a new ADMIN_EMAIL is "Chief surveyor 2", and so on.
 - A chief renames anyone from the Crews screen, and is refused if the name is no longer the one that the form began with. Renaming a newcomer doesn't let them in or reserve the name.
-- A newcomer can have any name, so that a refusal doesn't tell them who works here, but can't be let in with one that's taken. Someone who has been shut out can't change theirs until they're let in again.
-- An account from before names were kept apart holds its name, if it's let in or is on the record. If several had one name, the oldest account holds it, and each of the others has to choose another before they next report or decide. One who has been shut out may do that too, and is told if it's taken.
+- A newcomer can have any name, so that a refusal doesn't tell them who works here, but can't be let in with one that's taken.
+- A surveyor who has been let in is refused in the same way whatever name they try. Their account page shows their name, and says to ask a chief. A chief can rename themselves, until they're demoted.
+- An account from before names were kept apart holds its name, if it's let in or is on the record. If several had one name, the oldest account holds it, and each of the others is told to ask a chief for another before they next report or decide. One who holds no name, is on no record and was shut out by an earlier release counts as a newcomer, since nothing that was saved says otherwise.
 - A survey is never deleted. A chief locks one that's finished, and is refused if its readings, markers, known height or allowed error have changed since they were asked. Changes of name don't count.
 - Only an empty crew can be disbanded. Its readings keep its name, and only a chief can then set them aside.
 - The drawing shades up to 100 loops at once. A ring names its markers and differences if it has up to 10 readings.

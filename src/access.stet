@@ -33,11 +33,15 @@ pub fn check_chief(user: User, deed: Str) {
   if not roles.is_chief(user.role) { fail calls.forbidden("Only a chief surveyor can {deed}.") }
 }
 
-// Someone who has been shut out may be on the record, so they can't take just any name, and they
-// mustn't learn which are taken.
+// A surveyor could choose a name that looks like another's, and so pass their readings off.
+pub fn may_rename_self(db: State, user: User) -> Bool {
+  roles.is_chief(user.role) or not names.was_let_in(db, user.id)
+}
+
+// It isn't given the name, so the refusal can't tell anyone which are taken.
 pub fn check_may_rename_self(db: State, user: User) {
-  if names.holds_own(db, user.id) and not is_let_in(db, user.id, user.role) {
-    fail calls.forbidden("You can change your name once a chief surveyor has put you in a crew.")
+  if not may_rename_self(db, user) {
+    fail calls.forbidden("Only a chief surveyor can change your name. Ask one if it's wrong.")
   }
 }
 

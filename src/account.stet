@@ -17,7 +17,7 @@ pub fn crew_name(db: State, crew_id: Str) -> Text {
   db.crews.get(crew_id)?.name else panic("a crew is never removed")
 }
 
-pub data Me { name: UserName, crew: Text?, is_chief: Bool, is_let_in: Bool }
+pub data Me { name: UserName, crew: Text?, is_chief: Bool, is_let_in: Bool, may_rename: Bool }
 
 export query me(user: User, db: State) -> Me {
   Me {
@@ -25,13 +25,14 @@ export query me(user: User, db: State) -> Me {
     crew: db.memberships.get(user.id).map(id => crew_name(db, id)),
     is_chief: roles.is_chief(user.role),
     is_let_in: access.is_let_in(db, user.id, user.role),
+    may_rename: access.may_rename_self(db, user),
   }
 }
 
 export mutation rename(user: User, edit db: State, name: Edit<UserName>) -> UserName {
   access.check_may_rename_self(db, user)
   new_name = name.over(name_of(db, user.id))
-  names.set(edit db, user.id, new_name, is_let_in: access.is_let_in(db, user.id, user.role))
+  names.set(edit db, user.id, new_name)
   new_name
 }
 

@@ -3,9 +3,10 @@ import test_tabs { BrowserTab, css, open_tab }
 import server/scenarios {
   Checkpoint, Reply, TestClient, anonymous, as_user, becomes_true, checkpoint, last_as_reply,
 }
+import ./crews { surveyor }
 import ./example
 import ./main { play }
-import ./people { invited }
+import ./people { id_of, invited }
 
 // `Server.FILE.NAME(…)` makes the call that the page would. A client's `send` sends it and returns
 // the result, or fails as it would on the page. `post_call` returns the whole reply.
@@ -82,13 +83,25 @@ test "nobody joins without the code that was mailed to their address" with scena
   })
 }
 
-test "someone changes their own name" with scenarios, test_tabs {
+test "a newcomer or a chief changes their own name" with scenarios, test_tabs {
   play(() => {
-    ann = joined("ann")
+    ann = if each(true, false) { joined("ann") } else { invited("ann", :chief).0 }
     tab = ann.open_tab("/account")
     tab.type("Name", "Ann Okafor")
     tab.click("Save name")
     expect ann.send(Server.account.me()).name == "Ann Okafor"
+  })
+}
+
+test "a surveyor who has been let in is shown their name, and told to ask a chief"
+    with scenarios, test_tabs {
+  play(() => {
+    chief = signed_in("chief")
+    ann = surveyor(chief, "ann", "Day shift")
+    if each(false, true) { chief.send(Server.crews.assign(id_of(chief, "ann"), none)) }
+    tab = ann.open_tab("/account")
+    expect tab.texts(css("main strong")) == ["ann"] and not tab.is_visible("Save name")
+    expect tab.is_visible("It's shown beside your readings. To change it, ask a chief surveyor.")
   })
 }
 

@@ -1,8 +1,9 @@
 // The record says who did what by name, so a name has to mean one person. Someone holds their name
 // from when they're let in, and goes on holding each that they've had, since locked surveys and
-// downloaded files still show those.
+// downloaded files still show those. No comparison can tell which names look alike, so from then on
+// only a chief changes it.
 //
-// Until then they may call themselves anything, since a refusal would tell a stranger who works
+// Before that they may call themselves anything, since a refusal would tell a stranger who works
 // here.
 import calls
 import unicode
@@ -32,6 +33,14 @@ pub fn holds_own(db: State, user_id: Str) -> Bool {
   db.names.get(user_id) is some(name) and db.name_holders.get(key_of(name)) == user_id
 }
 
+// Whether someone has ever been in a crew or been a chief, even if they've been shut out since.
+pub fn was_let_in(db: State, user_id: Str) -> Bool {
+  holds_own(db, user_id)
+    or db.name_sharers.has(user_id)
+    or db.memberships.has(user_id)
+    or db.is_on_record(user_id)
+}
+
 // An invitation that's withdrawn leaves no account, and frees its name.
 fn is_free_for(db: State, user_id: Str, name: Str) -> Bool {
   holder = db.name_holders.get(key_of(name)) else return true
@@ -43,14 +52,14 @@ fn is_direction_mark(char: Char) -> Bool {
   char is '\u{61c}' | '\u{200e}' | '\u{200f}' | '\u{202a}'..='\u{202e}' | '\u{2066}'..='\u{2069}'
 }
 
-pub fn set(edit db: State, user_id: Str, name: UserName, is_let_in: Bool) {
-  has_to_hold = is_let_in or holds_own(db, user_id) or db.is_on_record(user_id)
+pub fn set(edit db: State, user_id: Str, name: UserName) {
+  has_to_hold = was_let_in(db, user_id)
   db.names.put(user_id, name)
   if has_to_hold { take_name(edit db, user_id, name) }
 }
 
 // Makes someone the holder of the name that they have now, or refuses. One that they already hold
-// isn't judged again, since someone who is shut out couldn't change it.
+// isn't judged again.
 pub fn hold(edit db: State, user_id: Str) {
   name = find(db, user_id)
   if not holds_own(db, user_id) { take_name(edit db, user_id, name) }
@@ -80,7 +89,7 @@ fn take_name(edit db: State, user_id: Str, name: Str) {
 // Call this before putting anything on the record in someone's name.
 pub fn check_holds_own(db: State, user_id: Str) {
   if not holds_own(db, user_id) {
-    fail calls.invalid("Someone else has your name too. Choose your own on your account page.")
+    fail calls.invalid("Someone else has your name too. Ask a chief surveyor for another.")
   }
 }
 
@@ -97,12 +106,13 @@ pub fn give_first(edit db: State, user_id: Str, name: UserName) {
 }
 
 // The first release had no holders. Its newcomers get none now. If several others had one name, it
-// goes to the oldest account, and the rest have to choose another before they report or decide.
+// goes to the oldest account, and the rest have to be given another before they report or decide.
 pub fn hold_earlier_names(edit db: State, let_in: Set<Text>) {
   for (user_id, name) in db.names.all().to_list() {
-    key = key_of(name)
-    if (let_in.has(user_id) or db.is_on_record(user_id)) and not db.name_holders.has(key) {
-      db.name_holders.insert(key, user_id)
+    if not let_in.has(user_id) and not db.is_on_record(user_id) { continue }
+    match db.name_holders.get(key_of(name)) {
+      none => db.name_holders.insert(key_of(name), user_id)
+      some(holder) => if holder != user_id { db.name_sharers.put(user_id, ()) }
     }
   }
 }

@@ -14,7 +14,9 @@ import ./surveys { locking, start_survey }
 
 with scenarios
 
-pub fn is_taken(error: calls.CallError) -> Bool { error.message.contains("needs a name of their own") }
+pub fn is_taken(error: calls.CallError) -> Bool {
+  error.message.contains("needs a name of their own")
+}
 
 pub const ask_a_chief = "Only a chief surveyor can change your name. Ask one if it's wrong."
 
@@ -89,9 +91,9 @@ test "nobody is let in under, or changes to, a name with anything in it that reo
   for mark in chars_with("Bidi_Control") {
     name = UserName.of("{start}{mark}{end}") else never
     var db = sample_state()
-    set(edit db, "newcomer", name, is_let_in: false)
+    set(edit db, "newcomer", name)
     expect hold(edit db, "newcomer") fails _
-    expect set(edit db, "ann", name, is_let_in: true) fails _
+    expect set(edit db, "ann", name) fails _
   }
 }
 
@@ -320,9 +322,10 @@ test "the first release's people hold their names, and one that's shared goes to
   hold_earlier_names(edit db, let_in: Set.of(["al", "bo"]))
   expect ["ann", "al", "bo", "chief", "mal"].map(id => holds_own(db, id))
     == [true, true, false, true, false]
-  expect check_holds_own(db, "bo") fails _
+  expect check_holds_own(db, "bo") fails e
+    and e.message == "Someone else has your name too. Ask a chief surveyor for another."
   expect hold(edit db, "bo") fails _
 
-  set(edit db, "bo", "bo", is_let_in: true)
+  set(edit db, "bo", "bo")
   expect holds_own(db, "bo")
 }

@@ -79,7 +79,8 @@ Invitation is backend.Change {
   fn save(self, staff: Staff, edit db: State, edit tx: Tx) {
     member = password_reset.invite(edit tx, @email, members.as_staff(staff), database)
     members.set_role(edit tx, member.id, @role.rank(), members.as_staff(staff), database)
-    names.set(edit db, member.id, @name, is_let_in: @role is :chief)
+    names.set(edit db, member.id, @name)
+    if @role is :chief { names.hold(edit db, member.id) }
     crews.set_crew(edit db, member.id, @crew_id)
   }
 }
@@ -91,16 +92,9 @@ export mutation withdraw(staff: Staff, edit db: State, edit tx: Tx, id: Text) {
   db.memberships.remove(id)
 }
 
-export mutation rename(
-  _: Staff,
-  edit db: State,
-  edit tx: Tx,
-  id: Text,
-  name: Edit<UserName>,
-) -> UserName {
+export mutation rename(_: Staff, edit db: State, id: Text, name: Edit<UserName>) -> UserName {
   new_name = name.over(names.find(db, id))
-  is_let_in = tx.members.get(id) is some(member) and access.is_let_in(db, id, member.role)
-  names.set(edit db, id, new_name, is_let_in)
+  names.set(edit db, id, new_name)
   new_name
 }
 

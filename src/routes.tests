@@ -11,7 +11,7 @@ import ./crews { crew_named }
 import ./downloads { downloaded_by }
 import ./locks
 import ./main { play }
-import ./people { id_of }
+import ./people { id_of, renaming }
 import ./readings { Mine, Report, open_mine }
 import ./rows
 
@@ -29,7 +29,8 @@ type Step =
   | set_locked(by: Person, is_locked: Bool)
   | move(who: Surveyor, shift: Shift?)
   | set_role(who: Surveyor, is_chief: Bool)
-  | rename(by: Person, name: Pick)
+  | rename_self(by: Person, name: Pick)
+  | rename(by: Person, who: Person, name: Pick)
   | rename_crew(shift: Shift)
   | restart
 
@@ -89,17 +90,21 @@ fn Model.take_step(edit self, step: Step, words: Str) -> Bool {
     }
     :move(who, shift) => @shifts[who] = shift
     :set_role(who, is_chief) => @is_chief[who] = is_chief
-    :rename(by, pick) => {
-      name = wanted_names[pick]
-      is_taken = @earlier_names.any(((earlier, who)) => earlier == name and who != by)
-      if is_taken or not @is_let_in(by) { return false }
-      @earlier_names.push((name, by))
-      @called.people[Int(by)] = name
-    }
+    :rename_self(by, pick) => return @rename(by, by, wanted_names[pick])
+    :rename(by, who, pick) => return @rename(by, who, wanted_names[pick])
     :rename_crew(shift) => @called.crews[shift] = words
     :restart => {}
   }
 
+  true
+}
+
+// All three have been let in, so only a chief changes any of their names.
+fn Model.rename(edit self, by: Person, who: Person, name: Str) -> Bool {
+  is_taken = @earlier_names.any(((earlier, holder)) => earlier == name and holder != who)
+  if is_taken or not @is_chief[Int(by)] { return false }
+  @earlier_names.push((name, who))
+  @called.people[Int(who)] = name
   true
 }
 
@@ -146,7 +151,9 @@ fn Real.take_step(self, step: Step, words: Str) {
     :set_role(who, is_chief) => chief.send(
       Server.people.set_role(@person_ids[who], if is_chief { :chief } else { :surveyor })
     )
-    :rename(by, pick) => locks.rename(@clients[Int(by)], wanted_names[pick])
+    :rename_self(by, pick) => locks.rename(@clients[Int(by)], wanted_names[pick])
+    :rename(by, who, pick) =>
+      _ = @clients[Int(by)].send(renaming(chief, who.name, wanted_names[pick]))
     :rename_crew(shift) => {
       was = rows.CrewName.of(chief.send(Server.crews.list())[shift].name) else never
       name = rows.CrewName.of(words) else never

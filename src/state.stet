@@ -16,6 +16,9 @@ pub type State {
   pub names: store.Table<Text, UserName> = store.Table(),
   // The id of whoever holds each name, by `names.key_of` it.
   pub name_holders: store.Table<Text, Text, store.InMemory, HolderIndexes> = store.Table(),
+  // The first release's people who were let in under a name that went to another, by user id. They
+  // may hold no name, so once they're shut out, nothing else would tell them from newcomers.
+  pub name_sharers: store.Table<Text, ()> = store.Table(),
   pub crews: store.Table<Text, Crew> = store.Table(),  // by id
   // The id of each person's crew, by user id.
   pub memberships: store.Table<Text, Text, store.InMemory, MembershipIndexes> = store.Table(),
@@ -98,6 +101,7 @@ pub State is saved_state.Stored {
     State {
       names: _,
       name_holders: _,
+      name_sharers: _,
       crews: _,
       memberships: _,
       surveys: _,
@@ -120,6 +124,12 @@ pub State is saved_state.Stored {
       is_chief or rules.renames_only_newcomers(before, after),
     )
     proved require kept_given_names
+
+    kept_sharers = tx.keeps_rule(
+      "someone who was let in under a shared name never becomes a newcomer",
+      rules.remembers_sharers(before, after),
+    )
+    proved require kept_sharers
 
     kept_admissions = tx.keeps_rule(
       "whoever is put in a crew holds their name",

@@ -104,14 +104,21 @@ fn take_name(edit db: State, user_id: Str, name: UserName) {
 
 test "once someone has been let in, only a chief can change their name" {
   var before = sample_state()
-  match each(0..3) {
+  match each(0..4) {
     0 => before.memberships.insert("cy", "day")
     1 => before.readings.insert(("open", 4), reading_by("cy", "day"))
+    2 => before.name_sharers.insert("cy", ())
     else => before.name_holders.insert("cy", "cy")
   }
 
   expect not is_allowed_in(before, "cy", db => take_name(edit db, "cy", "cyril"))
   expect is_allowed_in(before, "chief", db => take_name(edit db, "cy", "cyril"))
+}
+
+test "someone who was let in under a shared name never becomes a newcomer" {
+  var before = sample_state()
+  before.name_sharers.insert("cy", ())
+  expect not is_allowed_in(before, each("cy", "chief"), db => db.name_sharers.remove("cy"))
 }
 
 test "whoever is put in a crew, or is made a chief, holds their name" {

@@ -11,6 +11,7 @@ import ./locks { rename }
 import ./main { play }
 import ./markers { both_ways }
 import ./names { ask_a_chief }
+import ./readings { Report }
 import ./roles { Role }
 import ./rows { Crew, Decision, Marker, Reading, Survey, UserName }
 import ./surveys
@@ -191,13 +192,34 @@ test "a survey that was already locked has its heights doubted, and keeps its fi
 test "someone who shared a name and was shut out can't put their reading in the chief's name" {
   play(() => {
     start_on_first_data(["Mal", "Chief surveyor", "Ann", "Bo", "Cy", "Bo", "Ed"])
-    expect rename(signed_in("di"), "Chief surveyor") fails e and e.kind is :invalid
+    expect rename(signed_in("di"), each("Chief surveyor", "Di")) fails e
+      and e.message == ask_a_chief
+    expect chief_renames("di", "Chief surveyor") fails e and e.kind is :invalid
     expect on_record("open") == ["Bo", "Ed"]
 
     // She needs a name of her own to be let in again.
     chief_renames("di", "Di")
     chief = signed_in("chief")
     expect chief.send(Server.crews.assign(people.id_of(chief, "di"), "day")) succeeds
+  })
+}
+
+test "someone who shared a name, and is on no record, isn't a newcomer once they're shut out" {
+  play(() => {
+    start_on_first_data(["Mal", "Chief surveyor", "Ann", "Bo", "Bo", "Di", "Ed"])
+    (chief, cy) = (signed_in("chief"), signed_in("cy"))
+    report = Report { crew_id: "day", from_id: "bm", to_id: "a", difference: 7 }
+    expect cy.send(Server.readings.report("open", report)) fails e
+      and e.message == "Someone else has your name too. Ask a chief surveyor for another."
+
+    for move in [Move.out_of_crew, Move.restart] {
+      move.make(chief, "cy", 0)
+      expect rename(cy, "Cy") fails e and e.message == ask_a_chief
+    }
+
+    chief_renames("cy", "Cy")
+    Move.into_crew.make(chief, "cy", 0)
+    expect cy.send(Server.readings.report("open", report)) == 2
   })
 }
 

@@ -12,7 +12,14 @@ view AccountScreen() at "/account" in Shell {
   <title>"Your account"</title>
   <main class="flow narrow">
     <h1>"Your account"</h1>
-    <NameForm me={@me}/>
+    if @me.may_rename {
+      <NameForm me={@me}/>
+    } else {
+      <div class="card stack">
+        <p class="measured"><span>"Name"</span><strong>{@me.name}</strong></p>
+        <p class="muted">"It's shown beside your readings. To change it, ask a chief surveyor."</p>
+      </div>
+    }
     <form
       class="card"
       on.submit={
