@@ -304,6 +304,18 @@ test "a chief is told on their account page that a name is taken" with test_tabs
   })
 }
 
+// The o is Cyrillic.
+test "a newcomer who changes name just before a chief lets them in is kept out" with test_tabs {
+  play(() => {
+    (mine, cy) = (open_mine(), joined("cy"))
+    tab = mine.chief.open_tab("/people")
+    tab.click("Crew of cy")
+    rename(cy, "B\u{43e}")
+    tab.click(css("[role=option]", text: "Day shift"))
+    expect cy.send(Server.surveys.list()) fails e and e.kind is :forbidden
+  })
+}
+
 test "a chief is told why a newcomer wasn't put in a crew" with test_tabs {
   play(() => {
     mine = open_mine()
