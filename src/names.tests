@@ -316,6 +316,30 @@ test "a newcomer who changes name just before a chief lets them in is kept out" 
   })
 }
 
+// After 15 seconds the screen has the new name, but the chief may not have read it.
+test "a newcomer is let in just if they have the name that the chief was shown" with test_tabs {
+  play(() => {
+    (mine, cy) = (open_mine(), joined("cy"))
+    tab = mine.chief.open_tab("/people")
+    (menu, item) = each(("Crew of", "Day shift"), ("Account of", "Make chief surveyor"))
+    choice = css("[role=option], [role=menuitem]", text: item)
+    tab.click("{menu} cy")
+    name = each(UserName("cy"), "Cy", "cy.", "B\u{43e}", "Zoe")
+    rename(cy, name)
+    wait(each(0s, 15s))
+    tab.click(choice)
+    expect cy.send(Server.account.me()).is_let_in == (name == "cy")
+    if name == "cy" { return }
+
+    // A chief who has been told can still let them in.
+    expect tab.has_text(css("body"), "changed")
+    wait(1s)
+    tab.click("{menu} {name}")
+    tab.click(choice)
+    expect cy.send(Server.account.me()).is_let_in
+  })
+}
+
 test "a chief is told why a newcomer wasn't put in a crew" with test_tabs {
   play(() => {
     mine = open_mine()
