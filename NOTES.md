@@ -17,6 +17,7 @@ None.
 - Only a chief can form a crew, or say who is in it.
 - Nobody reports a reading in someone else's name, and only a chief can enter one for another crew.
 - Nobody who has been let in takes a name that is, or ever was, another such person's. Only a chief can set someone else's name.
+- A newcomer, who has never been let in, is only put in a crew or made a chief under the name that the chief was shown.
 - Once someone has been let in, only a chief can change their name, even if they're shut out later.
 - Only a chief can set aside another crew's reading, and only a chief can overrule a chief.
 
@@ -49,6 +50,7 @@ None.
 - People's names are compared by their letters and digits alone, ignoring case. One with a hidden mark that changes the direction of text is refused. Each person can have up to 20 names in all, and can go back to any of them. Withdrawing an invitation frees its name, and a chief who is added by a new ADMIN_EMAIL is "Chief surveyor 2", and so on.
 - A chief renames anyone from the Crews screen, and is refused if the name is no longer the one that the form began with. Renaming a newcomer doesn't let them in or reserve the name.
 - A newcomer can have any name, so that a refusal doesn't tell them who works here, but can't be let in with one that's taken.
+- If someone else changes a name while a chief has the Crews screen open, their next press that puts that person in a crew or makes them a chief is stopped once, so that they look again. A change of name never stops a chief from shutting out, demoting or disabling someone.
 - A surveyor who has been let in is refused in the same way whatever name they try. Their account page shows their name, and says to ask a chief. A chief can rename themselves, until they're demoted.
 - An account from before names were kept apart holds its name, if it's let in or is on the record. If several had one name, the oldest account holds it, and each of the others is told to ask a chief for another before they next report or decide. One who holds no name, is on no record and was shut out by an earlier release counts as a newcomer, since nothing that was saved says otherwise.
 - A survey is never deleted. A chief locks one that's finished, and is refused if its readings, markers, known height or allowed error have changed since they were asked. Changes of name don't count.

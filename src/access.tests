@@ -9,7 +9,7 @@ import ./crews { crew_named, surveyor }
 import ./decisions { deciding }
 import ./main { play }
 import ./markers
-import ./people { id_of, invited, renaming }
+import ./people { as_seen, invited, renaming }
 import ./readings { Mine, open_mine }
 import ./surveys { locking, marker, start_survey }
 
@@ -74,7 +74,7 @@ test "someone who is in no crew can't tell what anyone is called" {
   set_time_limit(5m)
   two_worlds.run(play, worlds => {
     (mine, stranger) = (open_mine(), invited("mal").0)
-    mine.chief.send(Server.crews.assign(id_of(mine.chief, "bo"), none))
+    mine.chief.send(Server.crews.assign(as_seen(mine.chief, "bo"), none))
     (to_cy, to_di) = (renaming(mine.chief, "ann", "Cy"), renaming(mine.chief, "ann", "Di"))
     _ = worlds.secretly_either(
       owner: mine.chief,
@@ -110,8 +110,8 @@ fn set_up_users(name: Str) -> Customer {
   (leaver, leaver_id) = invited("left-{name}", :chief)
   crew = rows.CrewName.of("Crew {name}") else panic("the name is short")
   (ann, bo) = (surveyor(chief, "ann-{name}", crew), surveyor(chief, "bo-{name}", crew))
-  bo_id = id_of(chief, "bo-{name}")
-  chief.send(Server.people.set_role(bo_id, :surveyor))
+  bo_listed = as_seen(chief, "bo-{name}")
+  chief.send(Server.people.set_role(bo_listed, :surveyor))
   _ = chief.send(renaming(chief, "ann-{name}", ann.send(Server.account.me()).name))
   id = start_survey(chief, ["BM", "A", "B", "C"])
   use_each_route(Mine { chief: copy chief, ann: copy ann, bo: copy bo, id }, crew)
@@ -130,7 +130,7 @@ fn set_up_users(name: Str) -> Customer {
     ],
     leavers: [
       (leaver, chief.new_call(Server.people.set_disabled(leaver_id, true))),
-      (bo, chief.new_call(Server.crews.assign(bo_id, none))),
+      (bo, chief.new_call(Server.crews.assign(bo_listed, none))),
     ],
   }
 }

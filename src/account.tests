@@ -6,7 +6,7 @@ import server/scenarios {
 import ./crews { surveyor }
 import ./example
 import ./main { play }
-import ./people { id_of, invited }
+import ./people { as_seen, invited }
 
 // `Server.FILE.NAME(…)` makes the call that the page would. A client's `send` sends it and returns
 // the result, or fails as it would on the page. `post_call` returns the whole reply.
@@ -98,7 +98,7 @@ test "a surveyor who has been let in is shown their name, and told to ask a chie
   play(() => {
     chief = signed_in("chief")
     ann = surveyor(chief, "ann", "Day shift")
-    if each(false, true) { chief.send(Server.crews.assign(id_of(chief, "ann"), none)) }
+    if each(false, true) { chief.send(Server.crews.assign(as_seen(chief, "ann"), none)) }
     tab = ann.open_tab("/account")
     expect tab.texts(css("main strong")) == ["ann"] and not tab.is_visible("Save name")
     expect tab.is_visible("It's shown beside your readings. To change it, ask a chief surveyor.")

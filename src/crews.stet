@@ -1,11 +1,11 @@
 // The crews that a chief forms, and who is in each.
-import calls { Edit }
+import calls { Edit, Seen }
 import unicode
 import server/backend { Tx, User }
 import ./access
 import ./account
 import ./labels
-import ./names
+import ./names { Named }
 import ./rows { CrewName }
 import ./state { State }
 
@@ -46,12 +46,15 @@ export mutation disband(user: User, edit db: State, id: Text) {
 }
 
 // Puts someone in a crew, which lets them in. With none, a surveyor is shut out again.
-export mutation assign(user: User, edit db: State, person_id: Text, crew_id: Text?) {
-  access.check_chief(user, "say who is in a crew")
-  if not db.names.has(person_id) {
-    fail calls.not_found("That person no longer has an account.")
+export mutation assign(user: User, edit db: State, seen: Seen<Named>, crew_id: Text?) {
+  claim if succeeds and crew_id is not none and not names.was_let_in(old db, seen.value.id) {
+    db.names.row(seen.value.id) == seen.value.name
   }
 
+  access.check_chief(user, "say who is in a crew")
+  person_id = seen.value.id
+  _ = names.find(db, person_id)
+  if crew_id is not none { names.check_as_seen(db, seen) }
   set_crew(edit db, person_id, crew_id)
 }
 

@@ -2,7 +2,7 @@ import test_tabs { css }
 import server/scenarios { TestClient, anonymous, checkpoint }
 import ./account { joined, mailed_code, signed_in }
 import ./main { play }
-import ./people { id_of }
+import ./people { as_seen, id_of }
 import ./reset
 
 with scenarios
@@ -16,7 +16,7 @@ pub fn crew_named(chief: TestClient, name: CrewName) -> Text {
 // Has someone join, and puts them in a crew.
 pub fn surveyor(chief: TestClient, name: Str, crew: CrewName) -> TestClient {
   newcomer = joined(name)
-  chief.send(Server.crews.assign(id_of(chief, name), crew_named(chief, crew)))
+  chief.send(Server.crews.assign(as_seen(chief, name), crew_named(chief, crew)))
   newcomer
 }
 
@@ -39,7 +39,7 @@ test "nobody else forms a crew, or chooses their own" {
     (ann, night) = (surveyor(chief, "ann", "Day shift"), crew_named(chief, "Night shift"))
     expect ann.send(Server.crews.add("Ann's crew")) fails e
       and e.message == "Only a chief surveyor can form a crew."
-    expect ann.send(Server.crews.assign(id_of(chief, "ann"), night)) fails e
+    expect ann.send(Server.crews.assign(as_seen(chief, "ann"), night)) fails e
       and e.message == "Only a chief surveyor can say who is in a crew."
   })
 }
@@ -50,7 +50,7 @@ test "a surveyor is let in for as long as they're in a crew" {
     ann = surveyor(chief, "ann", "Day shift")
     expect ann.send(Server.account.me()).is_let_in
     expect ann.send(Server.account.me()).crew == "Day shift"
-    chief.send(Server.crews.assign(id_of(chief, "ann"), none))
+    chief.send(Server.crews.assign(as_seen(chief, "ann"), none))
     expect not ann.send(Server.account.me()).is_let_in
   })
 }
@@ -59,13 +59,13 @@ test "only an empty crew is disbanded, and then nobody can be put in it" {
   play(() => {
     chief = signed_in("chief")
     _ = surveyor(chief, "ann", "Day shift")
-    (day, ann_id) = (crew_named(chief, "Day shift"), id_of(chief, "ann"))
+    (day, ann) = (crew_named(chief, "Day shift"), as_seen(chief, "ann"))
     expect chief.send(Server.crews.disband(day)) fails e
       and e.message == "Move everyone out of Day shift before you disband it."
-    chief.send(Server.crews.assign(ann_id, none))
+    chief.send(Server.crews.assign(ann, none))
     chief.send(Server.crews.disband(day))
     expect chief.send(Server.crews.list()).is_empty()
-    expect chief.send(Server.crews.assign(ann_id, day)) fails e
+    expect chief.send(Server.crews.assign(ann, day)) fails e
       and e.message == "Day shift has been disbanded."
   })
 }

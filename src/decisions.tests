@@ -5,7 +5,7 @@ import server/scenarios { TestClient, becomes_true, wait }
 import ./crews { crew_named, surveyor }
 import ./downloads { downloaded }
 import ./main { play }
-import ./people { id_of }
+import ./people { as_seen }
 import ./readings { Mine, Report, open_mine }
 import ./surveys { locking }
 import ../share/measures
@@ -98,7 +98,7 @@ test "someone who moves to another crew has no say over the readings that they l
   play(() => {
     mine = mine_with_reading()
     night = crew_named(mine.chief, "Night shift")
-    mine.chief.send(Server.crews.assign(id_of(mine.chief, "ann"), night))
+    mine.chief.send(Server.crews.assign(as_seen(mine.chief, "ann"), night))
     expect mine.ann.send(deciding(mine, 1, :set_aside)) fails e and e.kind is :forbidden
   })
 }
@@ -233,7 +233,7 @@ test "the record marks a decision as a chief's just if its maker was one then, w
 
 fn set_chief(mine: Mine, name: Str, is_chief: Bool) {
   mine.chief.send(
-    Server.people.set_role(id_of(mine.chief, name), if is_chief { :chief } else { :surveyor })
+    Server.people.set_role(as_seen(mine.chief, name), if is_chief { :chief } else { :surveyor })
   )
 }
 

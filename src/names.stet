@@ -5,7 +5,7 @@
 //
 // Before that they may call themselves anything, since a refusal would tell a stranger who works
 // here.
-import calls
+import calls { Seen }
 import unicode
 import ./rows { UserName }
 import ./state { State }
@@ -84,6 +84,20 @@ fn take_name(edit db: State, user_id: Str, name: Str) {
   }
 
   db.name_holders.put(key_of(name), user_id)
+}
+
+// Someone, as a chief was shown them.
+pub data Named { id: Text, name: UserName }
+
+// Call this before letting someone in. A newcomer can change their name at any moment, and it's
+// the chief who judges whether it looks like another's.
+pub fn check_as_seen(db: State, seen: Seen<Named>) {
+  id = seen.value.id
+  if was_let_in(db, id) { return }
+  seen.check_unchanged(
+    Named { id, name: find(db, id) },
+    message: "This person's name has just changed. Look again before you let them in.",
+  )
 }
 
 // Call this before putting anything on the record in someone's name.

@@ -1,13 +1,13 @@
-import calls { Edit }
+import calls { Edit, ExportCall }
 import tasks
 import test_tabs { css }
-import server/scenarios { kill, start, wait }
+import server/scenarios { TestClient, kill, start, wait }
 import ./account { joined, signed_in }
 import ./crews { crew_named }
 import ./decisions { deciding }
 import ./locks { names_on_record, rename }
 import ./main { play }
-import ./people { id_of, invited, renaming }
+import ./people { as_seen, id_of, invited, renaming }
 import ./readings { Mine, open_mine }
 import ./state { sample_state }
 import ./surveys { locking, start_survey }
@@ -26,7 +26,7 @@ test "a surveyor who has been let in is refused any name alike, even after she's
     mine = open_mine()
     mine.ann_reports("BM", "A", 1200)
     if each(false, true) {
-      mine.chief.send(Server.crews.assign(id_of(mine.chief, "ann"), none))
+      mine.chief.send(Server.crews.assign(as_seen(mine.chief, "ann"), none))
     }
 
     wanted: List<UserName> = ["B\u{43e}", "Chief survey\u{43e}r", "Bo", "Ann Lee", "ann"]
@@ -137,12 +137,12 @@ test "nobody gathers names without end, but they can go back to one" {
 test "a newcomer may have any name, but isn't let in with someone else's" {
   play(() => {
     (mine, mal) = (open_mine(), joined("mal"))
-    (chief, mal_id) = (mine.chief, id_of(mine.chief, "mal"))
+    chief = mine.chief
     day = crew_named(chief, "Day shift")
     rename(mal, "cy")
     mine.rename("ann", "cy")
-    expect chief.send(Server.crews.assign(mal_id, day)) fails e and is_taken(e)
-    expect chief.send(Server.people.set_role(mal_id, :chief)) fails e and is_taken(e)
+    expect chief.send(Server.crews.assign(as_seen(chief, "mal"), day)) fails e and is_taken(e)
+    expect chief.send(Server.people.set_role(as_seen(chief, "mal"), :chief)) fails e and is_taken(e)
     expect chief.send(Server.people.invite("bo", "di@example.com", :surveyor, day)) fails e
       and is_taken(e)
     expect chief.send(Server.people.invite("bo", "di@example.com", :chief, none)) fails e
@@ -151,15 +151,55 @@ test "a newcomer may have any name, but isn't let in with someone else's" {
       and chief.send(Server.people.list()).size == 4
 
     rename(mal, "Cy Moss")
-    chief.send(Server.crews.assign(mal_id, day))
+    chief.send(Server.crews.assign(as_seen(chief, "mal"), day))
     expect mine.rename("bo", "Cy Moss") fails e and is_taken(e)
+  })
+}
+
+// Each of the two calls that let in the newcomer Cy, as an up-to-date page would make it.
+fn letting_in(chief: TestClient, is_as_chief: Bool) -> ExportCall<()> {
+  seen = as_seen(chief, "cy")
+  if is_as_chief { return Server.people.set_role(seen, :chief) }
+  Server.crews.assign(seen, crew_named(chief, "Day shift"))
+}
+
+// The o is Cyrillic.
+test "a request to let in a newcomer is refused until they have the name that was shown again" {
+  play(() => {
+    (chief, cy) = (open_mine().chief, joined("cy"))
+    request = letting_in(chief, is_as_chief: each(false, true))
+    rename(cy, "B\u{43e}")
+    expect chief.send(request) fails e
+      and e.message == "This person's name has just changed. Look again before you let them in."
+    expect cy.send(Server.surveys.list()) fails e and e.kind is :forbidden
+
+    rename(cy, "cy")
+    chief.send(request)
+    expect cy.send(Server.surveys.list()).size == 1
+  })
+}
+
+test "if a newcomer changes name just as they're put in a crew, one of the two is refused" {
+  play(() => {
+    (chief, cy) = (signed_in("chief"), joined("cy"))
+    request = letting_in(chief, is_as_chief: false)
+    simulate(only: [], () => {
+      statuses = tasks.map_index(2, i => match i {
+        0 => chief.post_call(request).status()
+        else => cy.post_call(Server.account.rename(Edit.of("cy", "B\u{43e}"))).status()
+      })
+
+      me = cy.send(Server.account.me())
+      expect statuses == if me.is_let_in { [200, 403] } else { [400, 200] }
+      expect me.name == if me.is_let_in { "cy" } else { "B\u{43e}" }
+    })
   })
 }
 
 test "someone who has been shut out keeps the name that's on their readings" {
   play(() => {
     mine = open_mine()
-    mine.chief.send(Server.crews.assign(id_of(mine.chief, "ann"), none))
+    mine.chief.send(Server.crews.assign(as_seen(mine.chief, "ann"), none))
     expect rename(mine.ann, each("bo", "cy")) fails e and e.kind is :forbidden
     expect mine.rename("bo", "ann") fails e and is_taken(e)
   })
@@ -323,10 +363,12 @@ test "a newcomer is let in just if they have the name that the chief was shown" 
     tab = mine.chief.open_tab("/people")
     (menu, item) = each(("Crew of", "Day shift"), ("Account of", "Make chief surveyor"))
     choice = css("[role=option], [role=menuitem]", text: item)
-    tab.click("{menu} cy")
-    name = each(UserName("cy"), "Cy", "cy.", "B\u{43e}", "Zoe")
+    (name, delay, is_menu_open) =
+      (each(UserName("cy"), "Cy", "B\u{43e}", "Zoe"), each(0s, 15s), each(true, false))
+    if is_menu_open { tab.click("{menu} cy") }
     rename(cy, name)
-    wait(each(0s, 15s))
+    wait(delay)
+    if not is_menu_open { tab.click("{menu} {if delay == 0s { "cy" } else { name }}") }
     tab.click(choice)
     expect cy.send(Server.account.me()).is_let_in == (name == "cy")
     if name == "cy" { return }
@@ -337,6 +379,35 @@ test "a newcomer is let in just if they have the name that the chief was shown" 
     tab.click("{menu} {name}")
     tab.click(choice)
     expect cy.send(Server.account.me()).is_let_in
+  })
+}
+
+test "a chief who renames a newcomer can let them in at once" with test_tabs {
+  play(() => {
+    (mine, cy) = (open_mine(), joined("cy"))
+    tab = mine.chief.open_tab("/people")
+    tab.click("Account of cy")
+    tab.click("Rename")
+    tab.type(css("dialog input"), "Cy Moss")
+    tab.click("Save")
+    tab.click("Crew of Cy Moss")
+    tab.click(css("[role=option]", text: "Day shift"))
+    expect cy.send(Server.account.me()).crew == "Day shift"
+  })
+}
+
+test "a chief can't put off being demoted or shut out by changing their name" with test_tabs {
+  play(() => {
+    mine = open_mine()
+    mine.chief.send(Server.people.set_role(as_seen(mine.chief, "ann"), :chief))
+    tab = mine.chief.open_tab("/people")
+    (menu, item) = each(("Crew of", "No crew"), ("Account of", "Make surveyor"))
+    tab.click("{menu} ann")
+    rename(mine.ann, "Ann Lee")
+    wait(each(0s, 15s))
+    tab.click(css("[role=option], [role=menuitem]", text: item))
+    me = mine.ann.send(Server.account.me())
+    expect if item == "No crew" { me.crew is none } else { not me.is_chief }
   })
 }
 

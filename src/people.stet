@@ -3,7 +3,7 @@
 //
 // Nothing here sets a password or an address, since whoever can do that can sign in as anyone, and
 // read what's private to them. People choose their own passwords, by a link that's mailed to them.
-import calls { Edit }
+import calls { Edit, Seen }
 import fields
 import server/backend { After, Staff, Tx }
 import server/members
@@ -12,7 +12,7 @@ import ./access
 import ./account
 import ./account_mail
 import ./crews
-import ./names
+import ./names { Named }
 import ./roles
 import ./roles { Role }
 import ./rows { UserName }
@@ -98,9 +98,17 @@ export mutation rename(_: Staff, edit db: State, id: Text, name: Edit<UserName>)
   new_name
 }
 
-export mutation set_role(staff: Staff, edit db: State, edit tx: Tx, id: Text, role: Role) {
+export mutation set_role(staff: Staff, edit db: State, edit tx: Tx, seen: Seen<Named>, role: Role) {
+  claim if succeeds and role is :chief and not names.was_let_in(old db, seen.value.id) {
+    db.names.row(seen.value.id) == seen.value.name
+  }
+
+  id = seen.value.id
   members.set_role(edit tx, id, role.rank(), members.as_staff(staff), database)
-  if role is :chief { names.hold(edit db, id) }
+  if role is :chief {
+    names.check_as_seen(db, seen)
+    names.hold(edit db, id)
+  }
 }
 
 // For someone who has left. They're signed out and can't sign in, and their rows stay.

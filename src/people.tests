@@ -23,6 +23,11 @@ pub fn listed(chief: TestClient, account: Str) -> Person {
 
 pub fn id_of(chief: TestClient, account: Str) -> Text { listed(chief, account).id }
 
+pub fn as_seen(chief: TestClient, account: Str) -> Seen<Named> {
+  person = listed(chief, account)
+  Seen.of(Named { id: person.id, name: person.name })
+}
+
 // The call that an up-to-date page would make.
 pub fn renaming(chief: TestClient, account: Str, name: UserName) -> ExportCall<UserName> {
   person = listed(chief, account)
@@ -53,10 +58,11 @@ test "a chief invites another, demotes them, and disables them" with scenarios, 
 
 test "a surveyor can't give a role, or change an account" with scenarios {
   play(() => {
-    ((ann, ann_id), (_, bo_id)) = (invited("ann"), invited("bo"))
+    ((ann, _), (_, bo_id)) = (invited("ann"), invited("bo"))
     inviting = Server.people.invite("cy", "cy@example.com", :chief, none)
     expect ann.send(inviting) fails e and e.kind is :forbidden
-    expect ann.send(Server.people.set_role(ann_id, :chief)) fails e and e.kind is :forbidden
+    expect ann.send(Server.people.set_role(as_seen(signed_in("chief"), "ann"), :chief)) fails e
+      and e.kind is :forbidden
     expect ann.send(Server.people.set_disabled(bo_id, true)) fails e and e.kind is :forbidden
   })
 }

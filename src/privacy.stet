@@ -7,6 +7,7 @@ import ./crews
 import ./decisions { Subject }
 import ./example
 import ./markers
+import ./names { Named }
 import ./readings { Report }
 import ./roles
 import ./rows { CrewName, Reason }
@@ -32,7 +33,7 @@ pub type Call =
   | add_crew(name: CrewName)
   | rename_crew(id: Text, name: Edit<CrewName>)
   | disband(id: Text)
-  | assign(person_id: Text, crew_id: Text?)
+  | assign(seen: Seen<Named>, crew_id: Text?)
 
 // They're refused, and in the same way on any two servers, whatever those have saved.
 pub fn tells_a_stranger_nothing(
@@ -84,6 +85,6 @@ fn make(edit db: State, edit tx: Tx, user: User, call: Call) {
     :add_crew(name) => _ = crews.add(user, edit db, edit tx, name)
     :rename_crew(id, name) => _ = crews.rename(user, edit db, id, name)
     :disband(id) => crews.disband(user, edit db, id)
-    :assign(person_id, crew_id) => crews.assign(user, edit db, person_id, crew_id)
+    :assign(seen, crew_id) => crews.assign(user, edit db, seen, crew_id)
   }
 }

@@ -8,7 +8,7 @@ import ./account { joined, signed_in }
 import ./crews { crew_named, surveyor }
 import ./main { play }
 import ./markers { cells }
-import ./people { id_of, renaming }
+import ./people { as_seen, renaming }
 import ./surveys { locking, marker, start_survey }
 
 with scenarios
@@ -71,7 +71,7 @@ test "a surveyor reports only for the crew that they're in now, and old readings
     mine = open_mine()
     mine.ann_reports("BM", "A", 1200)
     mine.chief.send(
-      Server.crews.assign(id_of(mine.chief, "ann"), crew_named(mine.chief, "Night shift"))
+      Server.crews.assign(as_seen(mine.chief, "ann"), crew_named(mine.chief, "Night shift"))
     )
     expect mine.ann_reports("A", "B", 5) fails e
       and e.message == "You aren't in that crew, so you can't report for it."
@@ -84,7 +84,7 @@ test "a chief who is in a crew is offered that first, and a disbanded crew gets 
     mine = open_mine()
     stale = mine.form("Shaft crew", "BM", "A", 7)
     mine.chief.send(Server.crews.disband(stale.crew_id))
-    mine.chief.send(Server.people.set_role(id_of(mine.chief, "bo"), :chief))
+    mine.chief.send(Server.people.set_role(as_seen(mine.chief, "bo"), :chief))
     expect mine.bo.send(Server.readings.crews_to_report_for()).map(it => it.name)
       == ["Night shift", "Day shift"]
     expect mine.bo.send(Server.readings.report(mine.id, stale)) fails e

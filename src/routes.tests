@@ -11,7 +11,8 @@ import ./crews { crew_named }
 import ./downloads { downloaded_by }
 import ./locks
 import ./main { play }
-import ./people { id_of, renaming }
+import ./names
+import ./people { as_seen, renaming }
 import ./readings { Mine, Report, open_mine }
 import ./rows
 
@@ -114,8 +115,14 @@ fn Model.speaks_for(self, who: Person, shift: Shift) -> Bool {
 
 fn Model.is_let_in(self, who: Person) -> Bool { @speaks_for(who, 0) or @speaks_for(who, 1) }
 
-// The server, with the ids of the model's people, shifts and places.
-data Real { mine: Mine, clients: List<TestClient>, person_ids: List<Text>, crew_ids: List<Text> }
+// The server, with the model's people and shifts. `first_seen` goes stale as people are renamed,
+// which mustn't stop a chief from moving someone who has been let in.
+data Real {
+  mine: Mine,
+  clients: List<TestClient>,
+  first_seen: List<Seen<names.Named>>,
+  crew_ids: List<Text>,
+}
 
 fn Real.take_step(self, step: Step, words: Str) {
   (chief, id) = (@mine.chief, @mine.id)
@@ -147,9 +154,9 @@ fn Real.take_step(self, step: Step, words: Str) {
     :set_locked(by, true) => @clients[Int(by)].send(Server.surveys.lock(id, Seen.of(shown.sheet())))
     :set_locked(by, false) => @clients[Int(by)].send(Server.surveys.unlock(id))
     :move(who, shift) =>
-      chief.send(Server.crews.assign(@person_ids[who], shift.map(it => @crew_ids[it])))
+      chief.send(Server.crews.assign(@first_seen[who], shift.map(it => @crew_ids[it])))
     :set_role(who, is_chief) => chief.send(
-      Server.people.set_role(@person_ids[who], if is_chief { :chief } else { :surveyor })
+      Server.people.set_role(@first_seen[who], if is_chief { :chief } else { :surveyor })
     )
     :rename_self(by, pick) => locks.rename(@clients[Int(by)], wanted_names[pick])
     :rename(by, who, pick) =>
@@ -206,7 +213,7 @@ test "the server agrees with a plain model of the rules" (steps: Steps) with sce
     real = Real {
       mine,
       clients: [mine.chief, mine.ann, mine.bo],
-      person_ids: Person.all.map(it => id_of(mine.chief, it.name)),
+      first_seen: Person.all.map(it => as_seen(mine.chief, it.name)),
       crew_ids: [crew_named(mine.chief, "Day shift"), crew_named(mine.chief, "Night shift")],
     }
 

@@ -20,7 +20,10 @@ pub fn renames_only_newcomers(before: State, after: State) -> Bool {
 
 // Letting someone in makes them the holder of their name, and a holder stays one.
 fn was_let_in(db: State, user_id: Str) -> Bool {
-  db.memberships.has(user_id) or db.is_on_record(user_id) or holds_name(db, user_id) or db.name_sharers.has(user_id)
+  db.memberships.has(user_id)
+    or db.is_on_record(user_id)
+    or holds_name(db, user_id)
+    or db.name_sharers.has(user_id)
 }
 
 pub fn remembers_sharers(before: State, after: State) -> Bool {

@@ -6,7 +6,7 @@ import ./crews { crew_named, surveyor }
 import ./example
 import ./main { play }
 import ./names { chars_with }
-import ./people { id_of }
+import ./people { as_seen }
 
 with scenarios
 
@@ -193,7 +193,7 @@ test "a newcomer sees each survey's figures as soon as they're put in a crew" wi
     tab = joined("ann").open_tab("/")
     expect tab.is_visible("You're not in a crew yet")
 
-    chief.send(Server.crews.assign(id_of(chief, "ann"), crew_named(chief, "Day shift")))
+    chief.send(Server.crews.assign(as_seen(chief, "ann"), crew_named(chief, "Day shift")))
     expect becomes_true(15s, () => tab.count(css(".survey-card")) == 2)
     expect tab.texts(css(".status")) == ["2 of 5 loops fail", "No loops to check yet"]
     expect tab.texts(css("dd")) == ["14 of 17", "13 of 19", "4", "1 of 2", "0 of 0", "0"]

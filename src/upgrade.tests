@@ -154,7 +154,7 @@ test "a start keeps the first release's names apart, and its locked surveys as t
       and e.kind is :invalid
 
     chief = signed_in("chief")
-    chief.send(Server.crews.assign(people.id_of(chief, "di"), "day"))
+    chief.send(Server.crews.assign(people.as_seen(chief, "di"), "day"))
     chief_renames("di", "Di Moss")
     expect on_record("open") == ["Di Moss", "Ed"] and on_record("locked") == ["Di", "Ed"]
   })
@@ -200,7 +200,7 @@ test "someone who shared a name and was shut out can't put their reading in the 
     // She needs a name of her own to be let in again.
     chief_renames("di", "Di")
     chief = signed_in("chief")
-    expect chief.send(Server.crews.assign(people.id_of(chief, "di"), "day")) succeeds
+    expect chief.send(Server.crews.assign(people.as_seen(chief, "di"), "day")) succeeds
   })
 }
 
@@ -298,12 +298,12 @@ test "whatever becomes of the first release's people, just chiefs and newcomers 
 }
 
 fn Move.make(self, chief: TestClient, account: Str, number: Int) {
-  id = people.id_of(chief, account)
+  seen = people.as_seen(chief, account)
   match self {
-    :into_crew => chief.send(Server.crews.assign(id, "day"))
-    :out_of_crew => chief.send(Server.crews.assign(id, none))
-    :make_chief => chief.send(Server.people.set_role(id, :chief))
-    :make_surveyor => chief.send(Server.people.set_role(id, :surveyor))
+    :into_crew => chief.send(Server.crews.assign(seen, "day"))
+    :out_of_crew => chief.send(Server.crews.assign(seen, none))
+    :make_chief => chief.send(Server.people.set_role(seen, :chief))
+    :make_surveyor => chief.send(Server.people.set_role(seen, :surveyor))
     :chief_renames => chief_renames(account, UserName.of("Given {number}") else never)
     :restart => {
       kill()

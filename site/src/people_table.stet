@@ -1,9 +1,11 @@
 // Everyone who has an account, with what a chief can do to each.
+import calls { Seen }
 import editing { Draft }
 import icons { Icon }
 import extra/data_table { column }
 import widgets/menus
 import ../../src/crews { Crew }
+import ../../src/names { Named }
 import ../../src/people { Person }
 import ../../src/roles { Role }
 import ./forms { Field, FormDialog }
@@ -36,6 +38,8 @@ pub view CrewOptions(working_crews: [Crew]) {
   for crew in working_crews { <option value={crew.id}>{crew.name}</option> }
 }
 
+fn named(person: Person) -> Named { Named { id: person.id, name: person.name } }
+
 view RoleCell(person: Person) {
   <span class="role">{person.role.title}</span>
   if person.is_invited { <span class="badge">"Invited"</span> }
@@ -45,6 +49,8 @@ view RoleCell(person: Person) {
 
 // The choice lets someone in, so it's made by a press on an item, and not by a passing arrow key.
 view CrewCell(person: Person, working_crews: [Crew]) {
+  live decision = calls.deciding_on(named(person))
+
   <menus.Select class="small" aria-label="Crew of {person.name}">
     view label() {
       {working_crews.first_where(crew => crew.id == person.crew_id)?.name else "No crew"}
@@ -52,14 +58,17 @@ view CrewCell(person: Person, working_crews: [Crew]) {
     for crew in working_crews {
       <menus.Option
         selected={person.crew_id == crew.id}
-        on.click={await Server.crews.assign(person.id, crew.id)}
+        on.click={await Server.crews.assign(@decision.seen, crew.id)}
       >
         {crew.name}
       </menus.Option>
     }
     <menus.Option
       selected={person.crew_id is none}
-      on.click={await Server.crews.assign(person.id, none)}
+      on.click={
+        // allow(unchecked-edit): shutting someone out doesn't depend on their name.
+        await Server.crews.assign(Seen.of(named(person)), none)
+      }
     >
       "No crew"
     </menus.Option>
@@ -67,6 +76,7 @@ view CrewCell(person: Person, working_crews: [Crew]) {
 }
 
 view AccountMenu(person: Person) {
+  live decision = calls.deciding_on(named(person))
   var is_renaming = false
 
   <menus.Menu class="ghost icon small" aria-label="Account of {person.name}">
@@ -74,11 +84,19 @@ view AccountMenu(person: Person) {
     <menus.MenuItem on.click={@is_renaming = true}>"Rename"</menus.MenuItem>
     if person.may_change {
       for role in Role.all.filter(it => it != person.role) key role {
-        <menus.MenuItem on.click={await Server.people.set_role(person.id, role)}>
+        <menus.MenuItem
+          on.click={
+            // allow(unchecked-edit): a chief mustn't put off being demoted by changing their name.
+            seen = if role is :chief { @decision.seen } else { Seen.of(named(person)) }
+            await Server.people.set_role(seen, role)
+          }
+        >
           "Make {role.title.lower_ascii()}"
         </menus.MenuItem>
       }
-      <menus.MenuItem on.click={await Server.people.set_disabled(person.id, not person.is_disabled)}>
+      <menus.MenuItem
+        on.click={await Server.people.set_disabled(person.id, not person.is_disabled)}
+      >
         if person.is_disabled { "Enable" } else { "Disable" }
       </menus.MenuItem>
     }
@@ -105,7 +123,13 @@ view RenameDialog(person: Person, on.close) {
         on.close()
       }
     >
-      <Field label="Name" hint="It's shown beside their readings, old and new, except in surveys that are locked." value={edit @draft} required autofocus/>
+      <Field
+        label="Name"
+        hint="It's shown beside their readings, old and new, except in surveys that are locked."
+        value={edit @draft}
+        required
+        autofocus
+      />
       <forms.Buttons submit="Save" on.cancel={on.close()}/>
     </form>
   </FormDialog>
