@@ -20,7 +20,9 @@ fieldset[name=code] { display: contents }
 .card-grid { display: grid; gap: 1rem; grid-template-columns: repeat(auto-fill, minmax(min(var(--card-width, 19rem), 100%), 1fr)) }
 .field { display: grid; gap: .25rem; align-content: start }
 .field input { width: 100% }
-.form-dialog { width: 32rem }
+
+/* One that's opened from a table's row would otherwise be laid out like its cell. */
+.form-dialog { width: 32rem; text-align: start; white-space: normal }
 .form-dialog > h2 { margin-bottom: 1rem }
 .pair { display: grid; gap: 1rem; grid-template-columns: repeat(auto-fit, minmax(9rem, 1fr)) }
 .struck { color: var(--muted-foreground); text-decoration: line-through }

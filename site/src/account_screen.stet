@@ -15,8 +15,8 @@ view AccountScreen() at "/account" in Shell {
     if @me.may_rename {
       <NameForm me={@me}/>
     } else {
-      <div class="card stack">
-        <p class="measured"><span>"Name"</span><strong>{@me.name}</strong></p>
+      <div class="card stack given-name">
+        <p>"Your name is " <strong>{@me.name}</strong> "."</p>
         <p class="muted">"It's shown beside your readings. To change it, ask a chief surveyor."</p>
       </div>
     }
