@@ -8,6 +8,8 @@ A height is In doubt while any reading that it rests on is in a loop that fails.
 
 Open http://127.0.0.1:8081 and sign in with those, as the chief surveyor. Load the example, or start a survey. Anyone else can make an account, and sees nothing until a chief puts them in a crew. Mail is printed, and not sent. A chief can demote or disable any other chief.
 
+Once someone has been let in, only a chief can change their name, from the Crews screen. Names that only look alike, such as "Bo" with a Latin o and with a Cyrillic one, still count as different. So a chief has to judge each name as they let someone in or rename them.
+
 `stet prove` checks the proofs, and `stet test --scripts` runs the tests. They need Node 22.15 or later, and Chromium.
 
 ## What's proved
@@ -24,28 +26,31 @@ The sums, for any readings (share/findings.stet and share/survey.stet):
 
 Every change that the server can make (src/state.stet, where each is also checked at run time):
 - Only a chief forms crews, says who is in them, lists markers, sets the known height and the allowed error, or sets someone else's name.
+- Only a chief can change the name of someone who is in a crew, is on the record or holds a name. Whoever is put in a crew holds their name, so that lasts once they're shut out. That whoever is made a chief holds theirs is checked on every change, and isn't proved.
 - A saved reading is never changed or removed. A new one takes the next number, and has the time that it was saved. It's in the name of whoever entered it, and only a chief can enter one for another crew.
 - Only a chief can set aside or put back another crew's reading, or overrule a chief. Each such decision stays on record, with who made it and when.
 - Nobody reports or decides under a name that they don't hold. A name stays with its holder for as long as they have an account, and a holder, or anyone who is on the record, can only change to a name that they hold. Which spellings count as one name is only tested, and some that look alike count as two.
-- A surveyor can't take a survey past 5,000 readings, a reading past 6 decisions or, by renaming, themselves past 20 names.
+- A surveyor can't take a survey past 5,000 readings, or a reading past 6 decisions. No renaming takes anyone past 20 names.
 - A locked survey's setup, markers, readings and decisions don't change, and nor do the names that it shows for people and crews.
 - The known height and each reading are at the survey's own markers. Those markers, a survey and a crew are never removed.
 
 What's saved and what's sent back:
 - A reading or a decision is accepted exactly when the rules allow it, and is saved as it was sent (src/readings.stet and src/decisions.stet).
 - A survey is only locked if the chief saw its known height, its allowed error and its number of readings as they are, and only the comparison with what they saw can refuse a chief. That it notices the other changes, and passes when there are none, is only tested. A chief can always unlock a survey.
+- A newcomer is only put in a crew, or made a chief, if they have the name that's in the chief's request (src/crews.stet and src/people.stet). That they count as a newcomer until then, and that the page sends the name that it showed, are only tested.
 - The survey that's sent to the page, and that the files are made from, has the saved setup and each saved marker and reading once. Its readings are in order, with all of their decisions and whether a chief made each, and one is set aside exactly when its latest decision says so (`shown`, in src/surveys.stet).
 - Someone who isn't a chief and is in no crew is refused by each call about surveys or crews, in the same way whatever has been saved (src/privacy.stet). That covers the 18 calls that are listed there, and not the two downloads, the calls about accounts, or timing.
 
 ## What's only tested
 - That a loop visits no marker twice, and that the sums don't panic. Also the order of the suspects, the route and the failed loop that are shown for a height, and the forecasts of what a reading should be or a decision would do. These are tried on generated surveys, mostly against a plain search.
 - Everything between the server's functions and a person: each form, screen, drawing and file, and the counts on them. src/routes.tests compares the server and both files with a plain model of NOTES.md, over generated days.
-- That the other things that people may do are accepted, and that a setup is saved as it was typed.
-- That someone in no crew can't download a file or tell what anyone is called, apart from the one case in NOTES.md, and that only a chief can tell an email address. Readings are also private rows, which the compiler lets only one function and the rules open.
+- That the other things that people may do are accepted, and that a setup or a name is saved as it was typed.
+- That a rename is refused if the name has changed meanwhile, and that a surveyor who has been let in gets one refusal whatever name they try.
+- That someone in no crew can't download a file or tell what anyone is called, and that only a chief can tell an email address. Readings are also private rows, which the compiler lets only one function and the rules open.
 - Signing in, who is a chief, and that only an invitation that was never accepted can be withdrawn. Stet's library does those, and the proofs take its word for who is calling.
 - That no two markers or working crews have one name, and that only an empty crew is disbanded. The store also checks on every change that no two markers' names differ only in case.
 - What happens when people act at once, a reply is lost or the server restarts.
-- That a start gives holders to the first release's names, and names to its locked surveys. src/upgrade.tests starts the server on data that's saved in that release's tables. The proofs about names don't cover what happened before then.
+- That a start gives holders to the first release's names, remembers who was let in under a shared one, and gives names to its locked surveys. src/upgrade.tests starts the server on data that's saved in that release's tables. The proofs about names don't cover what happened before then.
 
 ## Finding your way
 - NOTES.md has the rules in full, and the owner's answers to what the brief leaves open.
@@ -64,6 +69,6 @@ For a hosting service, run `stet release --verify --target x86_64-linux-gnu` and
 - HOST=0.0.0.0 serves other machines, and PORT is 8080 by default. HOSTS lists the names that people call it by, separated by commas, such as notes.example.com or a router's nas.lan or nas.fritz.box. The server refuses any other, apart from an address or a local name such as localhost.
 - STET_BEHIND_PROXY=https says that a proxy in front of it handles TLS. With no proxy, as on a local network, set it to `none`. Passwords and cookies then travel unencrypted.
 - DATA is the folder that it saves in, which has to be on a disk that lasts. After the first start, set DATA_THERE=1, so that it won't start empty if that disk is missing. Back it up with `out/backup --from FOLDER --to NEW_FOLDER`, and never with cp.
-- Take a backup before you replace the first release, since that can't start on this one's data.
+- Take a backup before you replace an earlier release, since that can't start on this one's data.
 - ADMIN_EMAIL and ADMIN_PASSWORD add a chief surveyor. Use an address that's yours, since its mail can reset the password. If no chief can sign in, a new address adds another.
 - SMTP is the mail relay's HOST:PORT, and SMTP_LOGIN is user:password@HOST if it needs a login. MAIL_FROM is the sender's address, and SITE_URL is where a mail's links lead.
