@@ -113,6 +113,7 @@ fn set_up_users(name: Str) -> Customer {
   bo_listed = as_seen(chief, "bo-{name}")
   chief.send(Server.people.set_role(bo_listed, :surveyor))
   _ = chief.send(renaming(chief, "ann-{name}", ann.send(Server.account.me()).name))
+  chief.send(Server.people.invite("Typo", "typo-{name}@example.com", :surveyor, none))
   id = start_survey(chief, ["BM", "A", "B", "C"])
   use_each_route(Mine { chief: copy chief, ann: copy ann, bo: copy bo, id }, crew)
 
