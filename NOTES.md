@@ -11,9 +11,10 @@ None.
 | A visitor | Nothing | Joins, or signs in |
 | Someone who is in no crew | Their own name | Waits for a chief |
 | A surveyor in a crew | Every survey, with all crews' readings | Reports readings for their crew, and sets those aside or puts them back |
-| A chief | All that, and people's email addresses | Sets up surveys, markers and crews, renames anyone, enters a reading for any crew, and sets aside or puts back any reading |
+| A chief | All that, and people's email addresses | Sets up surveys, markers and crews, renames anyone, enters a reading for any crew, corrects any reading's distance, and sets aside or puts back any reading |
 
-- Only a chief can list the markers, fix the known height or set the allowed error.
+- Only a chief can list the markers, fix the known height, or set the allowed error or the rate.
+- Only a chief can give a saved reading a distance, or correct it.
 - Only a chief can form a crew, or say who is in it.
 - Nobody reports a reading in someone else's name, and only a chief can enter one for another crew.
 - Nobody who has been let in takes a name that is, or ever was, another such person's. Only a chief can set someone else's name.
@@ -23,26 +24,36 @@ None.
 
 ### The record
 - A reading is never changed or removed. One that's set aside stays on record, with who did that, whether they were a chief, when and why.
+- Every distance that a reading has had stays on record: the one that was reported, and each correction, with who made it, when and why. The latest counts.
+- While a survey has a rate, no reading is added without a distance.
 - A surveyor can only add so much to a survey, and hold only so many names, since neither is ever trimmed. The limits are below.
-- A new reading comes after all the earlier ones, and takes the next number. It has the time that it was saved, and so has each decision.
+- A new reading comes after all the earlier ones, and takes the next number. It has the time that it was saved, and so has each decision and correction.
 - A reading is a whole number of millimeters between two different markers of its survey.
 - A survey has exactly one known height, at one of its own markers.
 - A marker that has a reading or the known height is never removed.
-- Nothing in a locked survey changes until a chief unlocks it. That includes the names of its crews and people.
+- Nothing in a locked survey changes until a chief unlocks it. That includes its rate, its distances, and the names of its crews and people.
 
 ### The sums
 - A difference changes sign when it's followed backward.
 - Readings are taken in the order they were reported. One that joins two markers that no earlier readings connect is part of the network. Any other closes one loop, with the network's route between its markers.
-- A loop fails if its rises and falls add up to more than the allowed error, either way.
+- A loop closes exactly when its rises and falls add up to no more than its own allowance, either way.
+- A loop's allowance is the rate × √(its length in km), rounded down exactly to a whole millimeter, or the allowed error if that's more. With no rate, it's the allowed error.
+- A loop's length is the sum of its readings' distances, and a missing one counts as 0.
+- Distances never change the network or a height's figure.
 - A reading is highlighted as a suspect exactly when it's in a failed loop and in no passing one.
 - No height is called Checked or Unchecked while a reading that it rests on is in a failed loop, and none is In doubt otherwise.
 - A marker with no connection to the known height is given no height.
 - A reading that's set aside counts for nothing.
 
 ## Other rules that a user would notice
-- A survey has up to 500 markers and 5,000 readings. A difference is within 10 km, the known height within 100 km of zero, and the allowed error from 0 to 10,000 mm.
+- A survey has up to 500 markers and 5,000 readings. A difference is within 10 km, the known height within 100 km of zero, and the allowed error from 0 to 10,000 mm. A distance is whole meters from 1 to 10,000, and a rate is whole mm per √km from 1 to 1,000.
 - The known height is entered in meters, to the millimeter. A difference with a decimal point is refused.
 - A mistaken reading is corrected by setting it aside and reporting another. Setting one aside or putting it back takes a reason. Once a reading has 6 such decisions, only a chief can make more.
+- A correction of a distance takes a reason. It's refused if it changes nothing, or if another was made since its form was opened, even one that was then undone. The form then shows the new distance, and can be sent again.
+- A correction isn't one of the 6 decisions, and doesn't affect who may set the reading aside. A reading that's set aside can be corrected too. A distance can't be taken away.
+- A chief can give a survey a rate, or clear it, whether or not its readings have distances. Those that have none still count, and can still be put back.
+- A loop's length is shown as "at least" its sum if a distance is missing, with or without a rate. The loops file gives the sum, and counts the missing distances.
+- The range that would close a reading's loops uses each loop's own allowance. A Checked reading that's in a failed loop says that it may still be wrong, and gives its range if it has one.
 - A loop has the number of the reading that closes it. Suspects are listed with those in the most failed loops first.
 - A height rests on the readings along its route from the known marker. It's In doubt if one of those is in a failed loop, even if it's in passing loops too, so some right heights are In doubt until the failure is dealt with. Otherwise it's Unchecked if one is in no loop, and else Checked. This goes for locked surveys too.
 - The panel of a height that's In doubt says if it rests on a suspect. If it doesn't, the panel links to the lowest-numbered failed loop that has one of its readings.
@@ -52,17 +63,17 @@ None.
 - A newcomer can have any name, so that a refusal doesn't tell them who works here, but can't be let in with one that's taken.
 - If someone else changes a name while a chief has the Crews screen open, their next press that puts that person in a crew or makes them a chief is stopped once, so that they look again. A change of name never stops a chief from shutting out, demoting or disabling someone.
 - A surveyor who has been let in is refused in the same way whatever name they try. Their account page shows their name, and says to ask a chief. A chief can rename themselves, until they're demoted.
-- An account from before names were kept apart holds its name, if it's let in or is on the record. If several had one name, the oldest account holds it, and each of the others is told to ask a chief for another before they next report or decide. One who holds no name, is on no record and was shut out by an earlier release counts as a newcomer, since nothing that was saved says otherwise.
-- A survey is never deleted. A chief locks one that's finished, and is refused if its readings, markers, known height or allowed error have changed since they were asked. Changes of name don't count.
+- An account from before names were kept apart holds its name, if it's let in or is on the record. If several had one name, the oldest account holds it, and each of the others is told to ask a chief for another before they next report, decide or correct a distance. One who holds no name, is on no record and was shut out by an earlier release counts as a newcomer, since nothing that was saved says otherwise.
+- A survey is never deleted. A chief locks one that's finished, and is refused if its readings, distances, markers, known height, allowed error or rate have changed since they were asked. Changes of name don't count, and nor does a change that has been undone.
 - Only an empty crew can be disbanded. Its readings keep its name, and only a chief can then set them aside.
-- The drawing shades up to 100 loops at once. A ring names its markers and differences if it has up to 10 readings.
-- The example is offered while there are no surveys. Its crews are disbanded from the start.
+- The drawing shades up to 100 loops at once. A ring names its markers and differences if it has up to 20 readings.
+- The example is offered while there are no surveys. It has a rate and distances, and its crews are disbanded from the start.
 
 ### Settled by the owner
 The brief is silent on these. The limits of 6 decisions and 20 names are settled too.
 
 - **Is a crew one account or several?** Several. A chief forms crews and puts each surveyor in one. A reading belongs to the crew, and stays with it if its reporter moves.
-- **Does the allowed error grow with a loop's length?** No. Readings have no distances, so one figure holds for every loop of a survey. A loop that's out by exactly that much closes.
+- **Does the allowed error grow with a loop's length?** Only if the survey has a rate, and then the allowed error is the least that any loop gets. A loop that's out by exactly its allowance closes.
 - **Can a reading that was set aside be put back?** Yes, in its old place in the order. Once a chief has set one aside or put it back, its crew can't change that.
 - **Is a loop checked if it has no connection to the known height?** Yes, since it can add up or fail to without any height.
 - **Is every possible loop checked?** No, only the one that each further reading closes with the network. So if two later readings agree with each other and not with the earliest, all three are suspects, and the earliest is listed first.
