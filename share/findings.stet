@@ -1,5 +1,6 @@
 // What a survey's readings show: the heights, the loops, and the readings that are to blame.
 import ./loops { Loop }
+import ./measures { Rate }
 import ./network { Measurement }
 import ./routes { Leg, Routes }
 
@@ -9,6 +10,7 @@ pub data Sheet {
   known_marker: Size,
   known_height: Int,
   allowed_error: Int,
+  rate: Rate? = none,
   readings: List<Measurement>,
 }
 
@@ -91,7 +93,7 @@ pub fn Sheet.findings(self) -> Findings {
   // Each further reading that's in use closes one loop, which comes back through the network.
   claim result.loops.map(it => it.closing) == range_list(0, @readings.size)
     .filter(i => not @readings[i].is_set_aside and not network.is_earliest(@readings, i))
-  claim result.loops.all(it => loops.is_checked_loop(@readings, @allowed_error, it))
+  claim result.loops.all(it => loops.is_checked_loop(@readings, @allowed_error, @rate, it))
   claim every one in result.loops {
     every i in 1..one.legs.size { network.is_earliest(@readings, one.legs[i].reading) }
   }
@@ -133,7 +135,7 @@ pub fn Sheet.findings(self) -> Findings {
   }
 
   built = network.build(@marker_count, @readings)
-  found = loops.check_all(@readings, built, @allowed_error)
+  found = loops.check_all(@readings, built, @allowed_error, @rate)
   tallies = count_loops(@readings.size, found)
   standings = List.filled_by(@readings.size, i => standing(@readings[i], tallies[i]))
   heights = built.heights(@known_marker, @known_height)

@@ -1,4 +1,5 @@
-import ./loops { Drawn, measurements }
+import ./allowance { plain_allowance }
+import ./loops { Drawn, LowRate, measurements }
 import ./network { reading }
 
 pub fn sheet(readings: [Measurement]) -> Sheet {
@@ -69,13 +70,15 @@ fn search(all: [Measurement], chosen: [Int], from: Int, to: Int) -> (List<Int>, 
   none
 }
 
+pub data PlainLoop { number: Int, readings: Int, length: Int, missing: Int, sum: Int, allowed: Int }
+
 // The findings as the model has them. `ways` are the readings that each height rests on, and
 // `failures` has each failed loop's number and its readings.
 pub data Plain {
   heights: List<Int?> = [],
   footings: List<Footing> = [],
   ways: List<List<Int>?> = [],
-  misclosures: List<Int> = [],
+  loops: List<PlainLoop> = [],
   standings: List<Standing> = [],
   failed_counts: List<Int> = [],
   failures: List<(Int, List<Int>)> = [],
@@ -92,8 +95,12 @@ pub fn plain_findings(given: Sheet) -> Plain {
     }
 
     sum = next.difference + back
-    plain.misclosures.push(sum)
-    if -given.allowed_error <= sum <= given.allowed_error {
+    distances = (way + [i]).filter_map(it => all[it].distance)
+    length = distances.sum(it => Int(it))
+    allowed = plain_allowance(given.allowed_error, given.rate, length)
+    (readings, missing) = (way.size + 1, way.size + 1 - distances.size)
+    plain.loops.push(PlainLoop { number: i + 1, readings, length, missing, sum, allowed })
+    if -allowed <= sum <= allowed {
       passed += way + [i]
     } else {
       failed += way + [i]
@@ -132,10 +139,12 @@ test "the findings match a plain search" (
   known_marker: loops.Place,
   known_height: i32,
   allowed_error: loops.Place,
+  rate: LowRate?,
 ) {
-  given = Sheet { ..sheet(measurements(drawn)), known_marker, known_height, allowed_error }
+  given = Sheet { ..sheet(measurements(drawn)), known_marker, known_height, allowed_error, rate }
   (found, plain) = (given.findings(), plain_findings(given))
-  expect found.loops.map(it => it.misclosure) == plain.misclosures
+  expect found.loops.map(it => (it.misclosure, it.length, it.missing_distances, it.allowance))
+    == plain.loops.map(it => (it.sum, it.length, it.missing, it.allowed))
   expect found.standings == plain.standings
   expect found.heights == plain.heights and found.footings == plain.footings
   for marker in 0..6 {
@@ -157,4 +166,15 @@ test "the findings match a plain search" (
 
   // A failed loop always leaves someone something to check.
   expect found.failed_loops().all(it => found.standings[it.closing] is :suspect)
+}
+
+test "distances and a rate never change the network or a height, and never fail a loop" (
+  drawn: List<Drawn>,
+  rate: Rate,
+) {
+  with_both = Sheet { ..sheet(measurements(drawn)), rate }.findings()
+  without = sheet(measurements(drawn).map(it => Measurement { ..it, distance: none })).findings()
+  expect with_both.heights == without.heights and with_both.is_connecting == without.is_connecting
+  expect with_both.loops.map(it => it.legs) == without.loops.map(it => it.legs)
+  for i, around in with_both.loops { expect around.passes or not without.loops[i].passes }
 }

@@ -1,23 +1,48 @@
 // Checks each reading that isn't part of the network as a loop.
+import ./allowance
+import ./measures { Rate }
 import ./network { Measurement, Network }
 import ./routes { Leg, Routes, follows, leads }
 
 // It goes forward along the `closing` reading, and comes back through the network. `misclosure` is
-// what its rises and falls add up to, in millimeters.
-pub data Loop { key closing: Size, legs: List<Leg>, misclosure: Int, passes: Bool }
+// what its rises and falls add up to, and `allowance` is how far that may be from zero, both in
+// millimeters. `length` is in meters, and is short by any distances that are missing.
+pub data Loop {
+  key closing: Size,
+  legs: List<Leg>,
+  length: Int,
+  missing_distances: Int,
+  misclosure: Int,
+  allowance: Int,
+  passes: Bool,
+}
 
-pub spec fn is_checked_loop(readings: [Measurement], allowed_error: Int, found: Loop) -> Bool {
+pub spec fn is_checked_loop(
+  readings: [Measurement],
+  allowed_error: Int,
+  rate: Rate?,
+  found: Loop,
+) -> Bool {
   first = found.legs.first() else return false
   first.reading == found.closing
     and first.from == readings.get(found.closing)?.from
     and leads(found.legs, first.from, first.from)
     and found.legs.all(leg => follows(readings, leg))
     and found.misclosure == found.legs.sum(leg => leg.rise)
-    and found.passes == (-allowed_error <= found.misclosure <= allowed_error)
+    and found.length == found.legs.sum(leg => Int(readings[leg.reading].distance else 0))
+    and found.missing_distances == found.legs.count(leg => readings[leg.reading].distance is none)
+    and found.allowance == allowance.for_length(allowed_error, rate, found.length)
+    and found.passes == (-found.allowance <= found.misclosure <= found.allowance)
+    and found.passes == allowance.tolerates(allowed_error, rate, found.length, found.misclosure)
 }
 
-pub fn check_all(readings: [Measurement], network: Network, allowed_error: Int) -> List<Loop> {
-  claim result.all(found => is_checked_loop(readings, allowed_error, found))
+pub fn check_all(
+  readings: [Measurement],
+  network: Network,
+  allowed_error: Int,
+  rate: Rate?,
+) -> List<Loop> {
+  claim result.all(found => is_checked_loop(readings, allowed_error, rate, found))
   claim every one in result {
     every i in 1..one.legs.size { routes.is_in_network(readings, network, one.legs[i]) }
   }
@@ -31,7 +56,18 @@ pub fn check_all(readings: [Measurement], network: Network, allowed_error: Int) 
     if reading.is_set_aside or network.is_connecting[closing] { continue }
     legs = [Leg.forward(readings, closing)] + ways.between(reading.to, reading.from)
     misclosure = legs.sum(leg => leg.rise)
-    found.push(Loop { closing, legs, misclosure, passes: misclosure.abs() <= allowed_error })
+    length = legs.sum(leg => Int(readings[leg.reading].distance else 0))
+    missing_distances = legs.count(leg => readings[leg.reading].distance is none)
+    allowed = allowance.for_length(allowed_error, rate, length)
+    found.push(Loop {
+      closing,
+      legs,
+      length,
+      missing_distances,
+      misclosure,
+      allowance: allowed,
+      passes: misclosure.abs() <= allowed,
+    })
   }
 
   found

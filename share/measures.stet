@@ -13,6 +13,12 @@ pub type Difference = Int
 // In millimeters.
 pub type AllowedError = Int where 0 <= it <= 10_000, "Enter whole millimeters, from 0 to 10,000."
 
+// How far a reading was run, in meters.
+pub type Distance = Int where 1 <= it <= 10_000, "Enter whole meters, from 1 to 10,000."
+
+// How many millimeters a loop may be out by, for each √km of its length.
+pub type Rate = Int where 1 <= it <= 1_000, "Enter whole millimeters, from 1 to 1,000."
+
 // The page works out and draws a whole survey at once, and these keep that quick.
 pub const max_markers = 500
 pub const max_readings = 5_000

@@ -1,9 +1,15 @@
 // Builds the network of a survey from its earliest connecting readings. A marker is known here by
 // its position in the survey's list, and a reading by its position in the order of reporting.
-import ./measures { Difference }
+import ./measures { Difference, Distance }
 
 // `difference` is how much higher `to` is than `from`.
-pub data Measurement { from: Size, to: Size, difference: Difference, is_set_aside: Bool = false }
+pub data Measurement {
+  from: Size,
+  to: Size,
+  difference: Difference,
+  distance: Distance? = none,
+  is_set_aside: Bool = false,
+}
 
 // Markers that are connected have the same group. A level only means something beside another of
 // its group. `is_connecting` says which readings the network is made of.

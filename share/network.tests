@@ -2,6 +2,10 @@ pub fn reading(from: Size, to: Size, difference: Difference) -> Measurement {
   Measurement { from, to, difference }
 }
 
+pub fn run(from: Size, to: Size, difference: Difference, distance: Distance) -> Measurement {
+  Measurement { from, to, difference, distance }
+}
+
 test "a reading that's followed backward changes sign" {
   heights = build(3, [reading(0, 1, 250), reading(2, 1, 40)]).heights(0, 1000)
   expect heights == [some(1000), some(1250), some(1210)]

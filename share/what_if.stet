@@ -10,14 +10,15 @@ pub fn Span.has(self, difference: Int) -> Bool { @low <= difference <= @high }
 // is in no loop, or if its loops disagree, and then it can't be the only one that's wrong.
 pub fn differences_that_fit(sheet: Sheet, found: Findings, position: Size) -> Span? {
   reading = sheet.readings[position]
-  perfect = found.loops.filter_map(around => {
+  spans = found.loops.filter_map(around => {
     leg = try around.legs.first_where(it => it.reading == position)
     correction = if leg.from == reading.from { -around.misclosure } else { around.misclosure }
-    reading.difference + correction
+    perfect = reading.difference + correction
+    Span { low: perfect - around.allowance, high: perfect + around.allowance }
   })
 
-  low = (try perfect.max()) - sheet.allowed_error
-  high = (try perfect.min()) + sheet.allowed_error
+  low = try spans.map(it => it.low).max()
+  high = try spans.map(it => it.high).min()
   if low <= high { Span { low, high } } else { none }
 }
 

@@ -1,6 +1,7 @@
 import ./findings { one_blunder, plain_findings, sheet }
-import ./loops { Drawn, Small, measurements }
-import ./network { reading }
+import ./loops { Drawn, LowRate, Small, measurements }
+import ./measures { Difference }
+import ./network { reading, run }
 
 test "two loops narrow down what a reading should have been" {
   blundered = sheet(one_blunder())
@@ -8,11 +9,30 @@ test "two loops narrow down what a reading should have been" {
   expect differences_that_fit(blundered, blundered.findings(), each(0, 5)) is none
 }
 
+// The first reading is in a loop of 1,000 m and in one of 200 m, which are allowed 12 mm and 5 mm.
+fn first_fits(long_back: Difference, short_back: Difference) -> Span? {
+  readings = [
+    run(0, 1, 1200, 100),
+    run(1, 2, 500, 450),
+    run(2, 0, long_back, 450),
+    run(1, 0, short_back, 100),
+  ]
+  given = Sheet { ..sheet(readings), allowed_error: 3, rate: 12 }
+  differences_that_fit(given, given.findings(), 0)
+}
+
+test "each loop narrows a reading down by its own allowance" {
+  expect first_fits(-1690, -1190) == Span { low: 1185, high: 1195 }
+  expect first_fits(-1670, -1180) == Span { low: 1175, high: 1182 }
+  expect first_fits(-1670, -1190) is none
+}
+
 test "a difference fits just when it would make the reading's loops pass" (
   drawn: List<Drawn>,
   other: Small,
+  rate: LowRate?,
 ) {
-  original = sheet(measurements(drawn))
+  original = Sheet { ..sheet(measurements(drawn)), rate }
   for position in 0..original.readings.size {
     var changed = copy original
     changed.readings[position].difference = other

@@ -28,6 +28,15 @@ test "a loop's outline follows each of its readings, and ends where it began" {
   ]
   (start, far) = (chart.points[0].text(), chart.points[1].text())
   (out, back) = (chart.curves[1].control.text(), chart.curves[0].control.text())
-  expect chart.outline(Loop { closing: 1, legs, misclosure: 9, passes: false })
-    == "M {start} Q {out} {far} Q {back} {start} Z"
+  around = Loop {
+    closing: 1,
+    legs,
+    length: 0,
+    missing_distances: 2,
+    misclosure: 9,
+    allowance: 5,
+    passes: false,
+  }
+
+  expect chart.outline(around) == "M {start} Q {out} {far} Q {back} {start} Z"
 }
