@@ -19,6 +19,11 @@ pub fn meters(millimeters: Int) -> Text {
   "{sign}{(size / 1000).with_commas()}.{(size % 1000).zero_pad(3)}"
 }
 
+pub fn distance(whole_meters: Int?) -> Text {
+  whole_meters.map(it => "{it.with_commas()} m") else "no distance"
+}
+
+expect [distance(1000), distance(none)] == ["1,000 m", "no distance"]
 expect [signed(1234), signed(-7), signed(0)] == ["+1,234", "−7", "0"]
 expect [meters(10_412_050), meters(-5), meters(0)] == ["10,412.050", "−0.005", "0.000"]
 

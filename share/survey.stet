@@ -1,6 +1,6 @@
 // A survey as the server sends it to the page. Both work out its findings from this.
 import ./findings { Findings, Sheet }
-import ./measures { AllowedError, Difference, Height }
+import ./measures { AllowedError, Difference, Distance, Height }
 import ./network { Measurement }
 
 pub type SurveyName = Text
@@ -34,6 +34,7 @@ pub data Reading {
   from: Size,
   to: Size,
   difference: Difference,
+  distance: Distance?,
   note: Text,
   crew: Text,
   reporter: Text,
@@ -83,6 +84,7 @@ pub fn Survey.sheet(self) -> Sheet {
     result.readings[i].from == reading.from
       and result.readings[i].to == reading.to
       and result.readings[i].difference == reading.difference
+      and result.readings[i].distance == reading.distance
       and result.readings[i].is_set_aside == reading.is_set_aside
   }
 
@@ -96,7 +98,13 @@ pub fn Survey.sheet(self) -> Sheet {
 }
 
 fn Reading.measurement(self) -> Measurement {
-  Measurement { from: @from, to: @to, difference: @difference, is_set_aside: @is_set_aside }
+  Measurement {
+    from: @from,
+    to: @to,
+    difference: @difference,
+    distance: @distance,
+    is_set_aside: @is_set_aside,
+  }
 }
 
 // The figures that say how a survey stands.

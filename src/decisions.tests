@@ -53,12 +53,12 @@ test "a reading that's set aside a second time counts for nothing, for the secon
     mine.ann.send(deciding(mine, 1, :set_aside, reason: "Misread"))
     mine.ann.send(deciding(mine, 1, :put_back, reason: "It was right"))
     expect downloaded(mine, "heights")[2] == "A,101.200,In doubt"
-    expect downloaded(mine, "readings")[1].ends_with("Z,,")
+    expect downloaded(mine, "readings")[1].ends_with("Z,,,")
 
     mine.ann.send(deciding(mine, 1, :set_aside, reason: "Wrong peg"))
     expect downloaded(mine, "heights")[2] == "A,101.300,Unchecked"
     row = copy downloaded(mine, "readings")[1]
-    expect row.starts_with("1,BM,A,1200,Set aside,") and row.ends_with("Z,,Wrong peg")
+    expect row.starts_with("1,BM,A,1200,Set aside,") and row.ends_with("Z,,Wrong peg,")
     expect mine.readings()[0].decisions.map(it => it.reason)
       == ["Misread", "It was right", "Wrong peg"]
   })
@@ -199,7 +199,7 @@ test "a reading's record has each person's own words, in order" with test_tabs {
     expect tab.texts(css(".record q")) == ["Wet floor", "Misread", "It was right"]
     expect tab.texts(css(".record small")).map(it => Text(it.cut(',').0))
       == ["ann", "al", "Chief surveyor"]
-    expect downloaded(mine, "readings")[1].ends_with("Z,Wet floor,")
+    expect downloaded(mine, "readings")[1].ends_with("Z,Wet floor,,")
   })
 }
 

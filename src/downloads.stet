@@ -44,11 +44,11 @@ fn heights_sheet(survey: Survey) -> csv.Writer {
 fn readings_sheet(survey: Survey) -> csv.Writer {
   found = survey.sheet().findings()
   var sheet = csv.Writer.for_people(',', [
-    :general, :words, :words, :general, :words, :words, :words, :words, :words, :words,
+    :general, :words, :words, :general, :words, :words, :words, :words, :words, :words, :general,
   ])
   sheet.write_row([
     "Reading", "From", "To", "Difference (mm)", "Status", "Crew", "Reported by", "Reported at",
-    "Note", "Set aside because",
+    "Note", "Set aside because", "Distance (m)",
   ])
 
   for i, reading in survey.readings {
@@ -63,6 +63,7 @@ fn readings_sheet(survey: Survey) -> csv.Writer {
       "{reading.reported_at}",
       reading.note,
       reading.reason_set_aside() else "",
+      reading.distance.map(meters => "{meters}") else "",
     ])
   }
 

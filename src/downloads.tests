@@ -31,7 +31,7 @@ test "the files have every marker and reading, with no height for a marker that'
     lines = downloaded(mine, "readings")
     expect lines.size == 3 and lines[1].starts_with("1,A,BM,100050,Unchecked,Day shift,ann,")
     expect lines[2].starts_with("2,A,'=B,-7,Set aside,Night shift,bo,")
-    expect lines[2].ends_with(",,Staff was misread")
+    expect lines[2].ends_with(",,Staff was misread,")
   })
 }
 

@@ -143,7 +143,7 @@ test "a wrong reading that's entered twice leaves its height in doubt, until bot
     mine = mine_with_repeats([1200, 1200, 1290, 1290, 1290])
     expect downloaded(mine, "heights")[2] == "A,101.200,In doubt"
     tab = mine.ann.open_tab("/surveys/{mine.id}/readings")
-    expect cells(tab, 5).reversed() == ["Checked", "Checked", "Suspect", "Suspect", "Suspect"]
+    expect cells(tab, 6).reversed() == ["Checked", "Checked", "Suspect", "Suspect", "Suspect"]
     expect_doubted(mine, "A", by_loop: 3)
 
     for number in [1, 2] { mine.ann.send(deciding(mine, number, :set_aside)) }

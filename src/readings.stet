@@ -2,7 +2,7 @@
 import calls
 import server/backend { Tx, User }
 import server/private_rows { Private }
-import ../share/measures { Difference, max_readings }
+import ../share/measures { Difference, Distance, max_readings }
 import ../share/survey { Marker, Reading }
 import ./access { Viewer }
 import ./account
@@ -29,6 +29,7 @@ pub spec fn is_as_saved(
   listed_markers.get(shown.from)?.id == saved.from_id
     and listed_markers.get(shown.to)?.id == saved.to_id
     and shown.difference == saved.difference
+    and shown.distance == saved.distance
     and shown.note == saved.note
     and shown.crew == crew_called(db, survey_id, stored.owner)
     and shown.reporter == person_called(db, survey_id, saved.reporter_id)
@@ -89,6 +90,7 @@ pub fn listed(
       from: positions.get(saved.from_id) else panic("a measured marker is never removed"),
       to: positions.get(saved.to_id) else panic("a measured marker is never removed"),
       difference: saved.difference,
+      distance: saved.distance,
       note: saved.note,
       crew: locks.crew_name(db, kept, crew_id),
       reporter: locks.person_name(db, kept, saved.reporter_id),
@@ -121,6 +123,7 @@ pub data Report {
   from_id: Text,
   to_id: Text,
   difference: Difference,
+  distance: Distance? = none,
   note: Note = "",
 }
 
@@ -161,6 +164,7 @@ spec fn is_recorded(db: State, tx: Tx, key: (Text, Int), report: Report) -> Bool
     and saved.from_id == report.from_id
     and saved.to_id == report.to_id
     and saved.difference == report.difference
+    and saved.distance == report.distance
     and saved.note == report.note
     and saved.reporter_id == tx.user_id
     and saved.reported_at == tx.now
@@ -180,7 +184,7 @@ pub fn record(edit db: State, tx: Tx, survey_id: Str, report: Report) -> Int {
       and db.markers.row((survey_id, report.to_id)) is not none
   }
 
-  Report { crew_id, from_id, to_id, difference, note } = report
+  Report { crew_id, from_id, to_id, difference, distance, note } = report
   names.check_holds_own(db, tx.user_id)
   _ = markers.find(db, survey_id, from_id)
   _ = markers.find(db, survey_id, to_id)
@@ -197,6 +201,7 @@ pub fn record(edit db: State, tx: Tx, survey_id: Str, report: Report) -> Int {
     from_id,
     to_id,
     difference,
+    distance,
     note,
     reporter_id: tx.user_id,
     reported_at: tx.now,

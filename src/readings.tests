@@ -6,6 +6,7 @@ import ../share/measures { Height }
 import ../share/survey { Setup }
 import ./account { joined, signed_in }
 import ./crews { crew_named, surveyor }
+import ./downloads { downloaded }
 import ./main { play }
 import ./markers { cells }
 import ./people { as_seen, renaming }
@@ -28,8 +29,15 @@ pub fn Mine.form(self, crew: rows.CrewName, from: Str, to: Str, difference: Diff
   Report { crew_id: crew_named(@chief, crew), from_id, to_id, difference }
 }
 
-pub fn Mine.ann_reports(self, from: Str, to: Str, difference: Difference) {
-  _ = @ann.send(Server.readings.report(@id, @form("Day shift", from, to, difference)))
+pub fn Mine.ann_reports(
+  self,
+  from: Str,
+  to: Str,
+  difference: Difference,
+  distance: Distance? = none,
+) {
+  report = Report { ..@form("Day shift", from, to, difference), distance }
+  _ = @ann.send(Server.readings.report(@id, report))
 }
 
 pub fn Mine.bo_reports(self, from: Str, to: Str, difference: Difference) {
@@ -198,9 +206,9 @@ test "a crew reports a run, and is told how each reading fits" with test_tabs {
     expect cells(tab, 1) == ["#3", "#2", "#1"]
     expect cells(tab, 2) == ["A", "A", "BM"] and cells(tab, 3) == ["BM", "BM", "A"]
     expect cells(tab, 4) == ["+1,245", "+1,256", "−1,250"]
-    expect cells(tab, 5) == ["Checked", "Suspect", "Checked"]
-    expect cells(tab, 6) == ["Close a loop", "Close a loop", "Connect"]
-    expect cells(tab, 7) == ["Day shift", "Day shift", "Day shift"]
+    expect cells(tab, 6) == ["Checked", "Suspect", "Checked"]
+    expect cells(tab, 7) == ["Close a loop", "Close a loop", "Connect"]
+    expect cells(tab, 8) == ["Day shift", "Day shift", "Day shift"]
   })
 }
 
@@ -221,6 +229,39 @@ test "a difference in meters, or a marker that isn't listed, is refused at its f
     tab.click("Save reading")
     expect tab.count(css(".field .field-error")) == 1 and mine.record().is_empty()
     expect tab.value("Difference (mm)") == difference
+  })
+}
+
+test "a reading can be reported with a distance, which its row, its panel and the file give"
+    with test_tabs {
+  play(() => {
+    mine = open_mine()
+    tab = open_form(mine.ann, mine.id)
+    for distance in ["1", "10,000", ""] {
+      fill_in(tab, "BM", "A", "7")
+      if not distance.is_empty() { tab.type("Distance (m)", distance) }
+      tab.click("Save reading")
+    }
+
+    tab.click("Done")
+    expect cells(tab, 5).reversed() == ["1", "10,000", "—"]
+    expect downloaded(mine, "readings").map(row => Text(row.cut_last(',').1 else "?"))
+      == ["Distance (m)", "1", "10000", ""]
+    for (number, words) in [(2, "It was run over 10,000 m."), (3, "It has no distance.")] {
+      tab.visit("/surveys/{mine.id}/readings/{number}")
+      expect tab.is_visible(words)
+    }
+  })
+}
+
+test "a distance that isn't whole meters from 1 to 10,000 is refused at its field" with test_tabs {
+  play(() => {
+    mine = open_mine()
+    tab = open_form(mine.ann, mine.id)
+    fill_in(tab, "BM", "A", "7")
+    tab.type("Distance (m)", each("0", "-5", "12.5", "10,001"))
+    tab.click("Save reading")
+    expect tab.count(css(".field .field-error")) == 1 and mine.record().is_empty()
   })
 }
 

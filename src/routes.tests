@@ -4,7 +4,7 @@ import calls { Edit, Seen }
 import server/scenarios { TestClient, kill, start }
 import ../share/findings { Sheet, Standing, plain_findings }
 import ../share/loops { Small }
-import ../share/measures { Height, Meters }
+import ../share/measures { Distance, Height, Meters }
 import ../share/network { Measurement }
 import ../share/survey { Ruling, Setup }
 import ./crews { crew_named }
@@ -24,7 +24,7 @@ type Pick = Int where 0 <= it <= 2
 type Millimeters = Int where -100_000_000 <= it <= 100_000_000
 
 type Step =
-  | report(by: Person, shift: Shift, from: Place, to: Place, difference: Small)
+  | report(by: Person, shift: Shift, from: Place, to: Place, difference: Small, distance: Distance?)
   | decide(by: Person, reading: Pick)
   | set_up(by: Person, known: Place, height: Millimeters, allowed_error: Place)
   | set_locked(by: Person, is_locked: Bool)
@@ -68,9 +68,9 @@ data Model {
 fn Model.take_step(edit self, step: Step, words: Str) -> Bool {
   is_open = @locked_as is none
   match step {
-    :report(by, shift, from, to, difference) => {
+    :report(by, shift, from, to, difference, distance) => {
       if not (is_open and from != to and @speaks_for(by, shift)) { return false }
-      @entries.push(Entry { by, shift, measured: Measurement { from, to, difference } })
+      @entries.push(Entry { by, shift, measured: Measurement { from, to, difference, distance } })
     }
     :decide(by, reading) => {
       entry = copy @entries.get(reading) else return false
@@ -128,9 +128,9 @@ fn Real.take_step(self, step: Step, words: Str) {
   (chief, id) = (@mine.chief, @mine.id)
   shown = chief.send(Server.surveys.get(id))
   match step {
-    :report(by, shift, from, to, difference) => {
+    :report(by, shift, from, to, difference, distance) => {
       (from_id, to_id) = (shown.markers[from].id, shown.markers[to].id)
-      report = Report { crew_id: @crew_ids[shift], from_id, to_id, difference }
+      report = Report { crew_id: @crew_ids[shift], from_id, to_id, difference, distance }
       _ = @clients[Int(by)].send(Server.readings.report(id, report))
     }
     :decide(by, reading) => {
@@ -197,13 +197,14 @@ fn expect_same_survey(mine: Mine, model: Model) {
       course = "{marker_names[measured.from]},{marker_names[measured.to]},{measured.difference}"
       signed = "{called.crews[shift]},{called.people[Int(by)]},{times[i]}"
       reason = if measured.is_set_aside { decisions[decisions.size - 1].reason } else { "" }
-      "{i + 1},{course},{plain.standings[i].label},{signed},,{reason}"
+      distance = measured.distance.map(it => "{it}") else ""
+      "{i + 1},{course},{plain.standings[i].label},{signed},,{reason},{distance}"
     })
 }
 
 // Every day starts with a loop, so that there's something to decide on.
 const morning: List<Step> = [
-  :report(:ann, 0, 0, 1, 4), :report(:bo, 1, 1, 2, -7), :report(:ann, 0, 2, 1, 9),
+  :report(:ann, 0, 0, 1, 4, 80), :report(:bo, 1, 1, 2, -7, none), :report(:ann, 0, 2, 1, 9, 500),
 ]
 
 test "the server agrees with a plain model of the rules" (steps: Steps) with scenarios {

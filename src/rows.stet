@@ -1,5 +1,5 @@
 // The rows that the server saves. A form shows the message that follows each `where`.
-import ../share/measures { AllowedError, Difference, Height }
+import ../share/measures { AllowedError, Difference, Distance, Height }
 import ../share/survey { MarkerName, Ruling, SurveyName }
 
 pub type UserName = Text
@@ -23,7 +23,7 @@ pub data Marker { name: MarkerName }
 
 pub type Note = Text where it.char_count() <= 200, "Keep the note to 200 characters."
 
-// `difference` is how much higher `to` is than `from`.
+// `difference` is how much higher `to` is than `from`, and `distance` is the one that was reported.
 pub data Reading {
   from_id: Text,
   to_id: Text,
@@ -31,6 +31,7 @@ pub data Reading {
   note: Note,
   reporter_id: Text,
   reported_at: Moment,
+  distance: Distance? = none,
 } where from_id != to_id
 
 pub type Reason = Text

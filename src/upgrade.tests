@@ -4,7 +4,8 @@ import server/private_rows { Private }
 import server/saved_state
 import server/scenarios { TestClient, kill, start }
 import server/store
-import ../share/survey { MarkerName }
+import ../share/measures { AllowedError, Difference, Height }
+import ../share/survey { MarkerName, SurveyName }
 import ./account { signed_in }
 import ./downloads { downloaded_by }
 import ./locks { rename }
@@ -13,12 +14,30 @@ import ./markers { both_ways }
 import ./names { ask_a_chief }
 import ./readings { Report }
 import ./roles { Role }
-import ./rows { Crew, Decision, Marker, Reading, Survey, UserName }
+import ./rows { Crew, Decision, Marker, Note, UserName }
 import ./surveys
 import ./crews
 import ./people
 
 with scenarios
+
+// These two rows have gained a field since.
+data Survey {
+  name: SurveyName,
+  known_marker_id: Text,
+  known_height: Height,
+  allowed_error: AllowedError,
+  is_locked: Bool = false,
+}
+
+data Reading {
+  from_id: Text,
+  to_id: Text,
+  difference: Difference,
+  note: Note,
+  reporter_id: Text,
+  reported_at: Moment,
+}
 
 type FirstState {
   names: store.Table<Text, UserName> = store.Table(),
@@ -185,7 +204,7 @@ test "a survey that was already locked has its heights doubted, and keeps its fi
         "8,C,BM,-300,Checked",
         "9,B,D,40,Unchecked",
         "10,C,E,10,Unchecked",
-      ].map(row => "{row},Day shift,Di,1970-01-01T00:00:00.000Z,,")
+      ].map(row => "{row},Day shift,Di,1970-01-01T00:00:00.000Z,,,")
   })
 }
 

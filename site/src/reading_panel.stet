@@ -25,6 +25,13 @@ view ReadingPanel(id: Text, number: Int) at "/surveys/{id}/readings/{number}" in
       <span>{@survey.course(reading)}</span>
       <strong class.struck={reading.is_set_aside}>"{figures.signed(reading.difference)} mm"</strong>
     </p>
+    <p class="distance">
+      if reading.distance is some(meters) {
+        "It was run over {figures.distance(meters)}."
+      } else {
+        "It has no distance."
+      }
+    </p>
     <p class="assessment">{assessment(@survey, @found, position)}</p>
     <div class="row">
       <ReportButton

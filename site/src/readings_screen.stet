@@ -15,6 +15,7 @@ data Row {
   from: Text,
   to: Text,
   difference: Int,
+  distance: Int?,
   standing: Standing,
   role: Text,
   crew: Text,
@@ -32,6 +33,7 @@ view ReadingsScreen(id: Text) at "/surveys/{id}/readings" in SurveyLayout {
     column("from", "From"),
     column("to", "To"),
     column("difference", "Difference (mm)"),
+    column("distance", "Distance (m)"),
     column("standing", "Status", options: @standings, cell_class: "card-top"),
     column("role", "Used to", cell_class: "wide-only"),
     column("crew", "Crew", filter: true),
@@ -54,6 +56,7 @@ view ReadingsScreen(id: Text) at "/surveys/{id}/readings" in SurveyLayout {
         "difference" => <span class.struck={row.standing is :set_aside}>
           {figures.signed(row.difference)}
         </span>
+        "distance" => "{row.distance.map(it => it.with_commas()) else "—"}"
         "standing" => <StandingBadge standing={row.standing}/>
         "reported_at" => "{locale.date_time(row.reported_at)}"
         else => "{@table.cell_text(row, field)}"
@@ -71,6 +74,7 @@ fn rows_of(survey: Survey) -> List<Row> {
       from: survey.markers[reading.from].name,
       to: survey.markers[reading.to].name,
       difference: reading.difference,
+      distance: reading.distance.map(it => Int(it)),
       standing: found.standings[i],
       role: role(reading.is_set_aside, is_connecting: found.is_connecting[i]),
       crew: reading.crew,

@@ -86,6 +86,13 @@ view ReportForm(survey: Survey, crews: [CrewChoice], from: Marker?, to: Marker?,
       autocomplete="off"
       on.input={@typed_difference = value}
     />
+    <Field
+      label="Distance (m)"
+      name="distance"
+      inputmode="numeric"
+      placeholder="Optional"
+      autocomplete="off"
+    />
     <Field label="Note" name="note" placeholder="Optional" autocomplete="off"/>
     <label>
       "Crew"
