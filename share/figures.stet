@@ -23,6 +23,13 @@ pub fn distance(whole_meters: Int?) -> Text {
   whole_meters.map(it => "{it.with_commas()} m") else "no distance"
 }
 
+// How far a loop may be out.
+pub fn rule(allowed_error: Int, rate: Int?) -> Text {
+  least = "{allowed_error.with_commas()} mm"
+  per_root_km = rate else return least
+  "{per_root_km.with_commas()} mm × √(length in km), or {least} if that's more"
+}
+
 expect [distance(1000), distance(none)] == ["1,000 m", "no distance"]
 expect [signed(1234), signed(-7), signed(0)] == ["+1,234", "−7", "0"]
 expect [meters(10_412_050), meters(-5), meters(0)] == ["10,412.050", "−0.005", "0.000"]

@@ -1,6 +1,6 @@
 // A survey as the server sends it to the page. Both work out its findings from this.
 import ./findings { Findings, Sheet }
-import ./measures { AllowedError, Difference, Distance, Height }
+import ./measures { AllowedError, Difference, Distance, Height, Rate }
 import ./network { Measurement }
 
 pub type SurveyName = Text
@@ -16,6 +16,7 @@ pub data Setup {
   known_marker_id: Text,
   known_height: Height,
   allowed_error: AllowedError,
+  rate: Rate?,
 }
 
 pub data Marker { key id: Text, name: MarkerName }
@@ -78,7 +79,7 @@ pub fn Survey.sheet(self) -> Sheet {
   claim result.marker_count == @markers.size
   claim @markers.get(result.known_marker)?.id == @setup.known_marker_id
   claim result.known_height == @setup.known_height.units
-  claim result.allowed_error == @setup.allowed_error
+  claim result.allowed_error == @setup.allowed_error and result.rate == @setup.rate
   claim result.readings.size == @readings.size
   claim every i, reading in @readings {
     result.readings[i].from == reading.from
@@ -93,6 +94,7 @@ pub fn Survey.sheet(self) -> Sheet {
     known_marker: @position_of(@setup.known_marker_id) else panic("it's never removed"),
     known_height: @setup.known_height.units,
     allowed_error: @setup.allowed_error,
+    rate: @setup.rate,
     readings: @readings.map(Reading.measurement),
   }
 }

@@ -111,6 +111,7 @@ type Meanwhile =
   | known_height
   | known_marker
   | allowed_error
+  | rate
   | marker
   | other_survey
   | new_name
@@ -127,6 +128,7 @@ fn Meanwhile.happen(self, mine: Mine) {
     :known_height => changed.known_height = 7
     :known_marker => changed.known_marker_id = marker(mine.chief, mine.id, "A").id
     :allowed_error => changed.allowed_error = 6
+    :rate => changed.rate = 12
     :marker => mine.chief.send(Server.markers.add(mine.id, ["E"]))
     :other_survey => _ = start_survey(mine.chief, ["X", "Y"])
     :new_name => mine.rename("ann", "Ann Okafor")

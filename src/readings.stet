@@ -139,9 +139,13 @@ export mutation report(
   claim succeeds == is_acceptable(old db, user, tx.user_id, survey_id, report)
   claim if succeeds { is_recorded(db, tx, (survey_id, result), report) }
 
-  _ = access.unlocked_survey(db, user, survey_id)
+  rate = access.unlocked_survey(db, user, survey_id).rate
   access.check_may_report(access.viewer(db, user), report.crew_id)
   _ = crews.working_crew(db, report.crew_id)
+  if rate is not none and report.distance is none {
+    fail calls.invalid("This survey has a rate, so enter the distance.", field: "distance")
+  }
+
   record(edit db, tx, survey_id, report)
 }
 
@@ -153,6 +157,7 @@ spec fn is_acceptable(db: State, user: User, user_id: Str, survey_id: Str, repor
     and db.markers.row((survey_id, report.from_id)) is not none
     and db.markers.row((survey_id, report.to_id)) is not none
     and report.from_id != report.to_id
+    and (report.distance is not none or db.surveys.row(survey_id)?.rate is none)
     and db.readings.count_in(:under(survey_id)) < 5_000
 }
 

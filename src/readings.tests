@@ -1,8 +1,8 @@
-import calls { Edit, Seen }
+import calls { Edit, ExportCall, Seen }
 import tasks
 import test_tabs { BrowserTab, css }
 import server/scenarios { TestClient, kill, start, wait }
-import ../share/measures { Height }
+import ../share/measures { Height, Rate }
 import ../share/survey { Setup }
 import ./account { joined, signed_in }
 import ./crews { crew_named, surveyor }
@@ -47,6 +47,29 @@ pub fn Mine.bo_reports(self, from: Str, to: Str, difference: Difference) {
 pub fn Mine.fix_known_height(self, known_height: Height) {
   setup = @chief.send(Server.surveys.get(@id)).setup
   _ = @chief.send(Server.surveys.set_up(@id, Edit.of(setup, Setup { ..setup, known_height })))
+}
+
+// The call that gives the survey this rate, and an allowed error of 3 mm.
+pub fn Mine.rating(self, rate: Rate?) -> ExportCall<Setup> {
+  setup = @chief.send(Server.surveys.get(@id)).setup
+  Server.surveys.set_up(@id, Edit.of(setup, Setup { ..setup, allowed_error: 3, rate }))
+}
+
+pub fn rated_mine() -> Mine {
+  mine = open_mine(["BM", "A", "B"])
+  _ = mine.chief.send(mine.rating(12))
+  mine
+}
+
+// Reading 1 is in loop 3, which is 1,000 m long, and in loop 4, which is 200 m. Unless other
+// differences are given, each is out by 10 mm.
+pub fn mine_with_two_loops(third: Difference = -1690, fourth: Difference = -1190) -> Mine {
+  mine = rated_mine()
+  mine.ann_reports("BM", "A", 1200, distance: 100)
+  mine.ann_reports("A", "B", 500, distance: 450)
+  mine.ann_reports("B", "BM", third, distance: 450)
+  mine.ann_reports("A", "BM", fourth, distance: 100)
+  mine
 }
 
 // The chief does the renaming.
@@ -122,6 +145,22 @@ test "a reading needs two different markers that are still listed, in a survey t
     mine.chief.send(locking(mine.chief, mine.id))
     expect mine.ann_reports("A", "B", 7) fails e and e.message.contains("North ramp is locked.")
     expect mine.record().is_empty()
+  })
+}
+
+test "a reading needs a distance just while its survey has a rate" {
+  play(() => {
+    mine = rated_mine()
+    reporting = Server.readings.report(mine.id, mine.form("Day shift", "BM", "A", 7))
+    expect [mine.ann, mine.chief][each(0, 1)].send(reporting) fails e
+      and e.message == "This survey has a rate, so enter the distance."
+    mine.ann_reports("BM", "A", 7, distance: 10_000)
+
+    _ = mine.chief.send(mine.rating(none))
+    expect mine.ann.send(reporting) == 2
+    mine.ann_reports("BM", "A", 7, distance: 10_000)
+    loops = mine.ann.send(Server.surveys.get(mine.id)).sheet().findings().loops
+    expect loops.map(it => it.allowance) == [3, 3]
   })
 }
 
@@ -262,6 +301,21 @@ test "a distance that isn't whole meters from 1 to 10,000 is refused at its fiel
     tab.type("Distance (m)", each("0", "-5", "12.5", "10,001"))
     tab.click("Save reading")
     expect tab.count(css(".field .field-error")) == 1 and mine.record().is_empty()
+  })
+}
+
+test "a crew whose form was open before there was a rate is asked for the distance" with test_tabs {
+  play(() => {
+    mine = open_mine()
+    tab = open_form(mine.ann, mine.id)
+    fill_in(tab, "BM", "A", "7")
+    _ = mine.chief.send(mine.rating(12))
+    wait(each(0s, 15s))
+    tab.click("Save reading")
+    expect tab.count(css(".field .field-error")) == 1 and mine.record().is_empty()
+    tab.type("Distance (m)", "80")
+    tab.click("Save reading")
+    expect mine.readings().map(it => (it.difference, it.distance)) == [(7, some(80))]
   })
 }
 

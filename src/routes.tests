@@ -3,7 +3,7 @@
 import calls { Edit, Seen }
 import server/scenarios { TestClient, kill, start }
 import ../share/findings { Sheet, Standing, plain_findings }
-import ../share/loops { Small }
+import ../share/loops { LowRate, Small }
 import ../share/measures { Distance, Height, Meters }
 import ../share/network { Measurement }
 import ../share/survey { Ruling, Setup }
@@ -26,7 +26,7 @@ type Millimeters = Int where -100_000_000 <= it <= 100_000_000
 type Step =
   | report(by: Person, shift: Shift, from: Place, to: Place, difference: Small, distance: Distance?)
   | decide(by: Person, reading: Pick)
-  | set_up(by: Person, known: Place, height: Millimeters, allowed_error: Place)
+  | set_up(by: Person, known: Place, height: Millimeters, allowed_error: Place, rate: LowRate?)
   | set_locked(by: Person, is_locked: Bool)
   | move(who: Surveyor, shift: Shift?)
   | set_role(who: Surveyor, is_chief: Bool)
@@ -70,6 +70,7 @@ fn Model.take_step(edit self, step: Step, words: Str) -> Bool {
   match step {
     :report(by, shift, from, to, difference, distance) => {
       if not (is_open and from != to and @speaks_for(by, shift)) { return false }
+      if @sheet.rate is not none and distance is none { return false }
       @entries.push(Entry { by, shift, measured: Measurement { from, to, difference, distance } })
     }
     :decide(by, reading) => {
@@ -81,9 +82,9 @@ fn Model.take_step(edit self, step: Step, words: Str) -> Bool {
       @entries[reading].decisions.push(Ruled { by, was_chief, reason: words })
       @entries[reading].measured.is_set_aside = not entry.measured.is_set_aside
     }
-    :set_up(by, known_marker, known_height, allowed_error) => {
+    :set_up(by, known_marker, known_height, allowed_error, rate) => {
       if not (is_open and @is_chief[Int(by)]) { return false }
-      @sheet = Sheet { ..@sheet, known_marker, known_height, allowed_error }
+      @sheet = Sheet { ..@sheet, known_marker, known_height, allowed_error, rate }
     }
     :set_locked(by, is_locked) => {
       if not @is_chief[Int(by)] { return false }
@@ -140,13 +141,14 @@ fn Real.take_step(self, step: Step, words: Str) {
       reason = rows.Reason.of(words) else never
       @clients[Int(by)].send(Server.decisions.decide(id, seen, ruling, reason))
     }
-    :set_up(by, known, height, allowed_error) => {
+    :set_up(by, known, height, allowed_error, rate) => {
       known_height = Height.of(Meters.units(height)) else never
       setup = Setup {
         ..shown.setup,
         known_marker_id: shown.markers[known].id,
         known_height,
         allowed_error,
+        rate,
       }
 
       _ = @clients[Int(by)].send(Server.surveys.set_up(id, Edit.of(shown.setup, setup)))

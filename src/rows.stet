@@ -1,5 +1,5 @@
 // The rows that the server saves. A form shows the message that follows each `where`.
-import ../share/measures { AllowedError, Difference, Distance, Height }
+import ../share/measures { AllowedError, Difference, Distance, Height, Rate }
 import ../share/survey { MarkerName, Ruling, SurveyName }
 
 pub type UserName = Text
@@ -17,6 +17,7 @@ pub data Survey {
   known_height: Height,
   allowed_error: AllowedError,
   is_locked: Bool = false,
+  rate: Rate? = none,
 }
 
 pub data Marker { name: MarkerName }

@@ -123,6 +123,14 @@ pub fn reports_as_self(before: State, after: State, user_id: Str, is_chief: Bool
   })
 }
 
+pub fn reports_needed_distances(before: State, after: State) -> Bool {
+  after.readings.all_changes(before.readings, (key, _, new_reading) => {
+    stored = new_reading else return true
+    reading = stored.read(private_rows.read_as(stored.owner)) else return false
+    reading.distance is not none or after.surveys.get(key.0)?.rate is none
+  })
+}
+
 pub fn decides_for_own_crew(before: State, after: State, user_id: Str) -> Bool {
   after.decisions.all_changes(before.decisions, (key, _, _) => {
     after.readings.get(key) is some(stored) and before.memberships.get(user_id) == stored.owner

@@ -199,6 +199,12 @@ pub State is saved_state.Stored {
     )
     proved require kept_names
 
+    kept_distances = tx.keeps_rule(
+      "while a survey has a rate, a new reading has a distance",
+      rules.reports_needed_distances(before, after),
+    )
+    proved require kept_distances
+
     kept_own_crew = tx.keeps_rule(
       "only a chief can set aside another crew's reading",
       is_chief or rules.decides_for_own_crew(before, after, user_id),

@@ -1,5 +1,6 @@
 // These tests break each rule on purpose. The mutations never do, so nothing else would notice if
 // one were weakened.
+import ../share/measures { Distance }
 
 const unlocked_survey = Survey {
   name: "Ramp",
@@ -8,12 +9,18 @@ const unlocked_survey = Survey {
   allowed_error: 5,
 }
 
-fn reading_by(reporter_id: Str, crew_id: Str, to_id: Str = "b") -> Private<Reading> {
+fn reading_by(
+  reporter_id: Str,
+  crew_id: Str,
+  to_id: Str = "b",
+  distance: Distance? = none,
+) -> Private<Reading> {
   reported_at = Moment.epoch()
   Private(crew_id, Reading {
     from_id: "a",
     to_id,
     difference: 7,
+    distance,
     note: "",
     reporter_id,
     reported_at,
@@ -187,6 +194,7 @@ test "only a chief can set up a survey" {
     allowed_error: 9,
   }))
 
+  expect is_only_for_chief(db => db.surveys.put("open", Survey { ..unlocked_survey, rate: 12 }))
   expect is_only_for_chief(db => db.markers.put(("open", "c"), Marker { name: "C" }))
   expect is_only_for_chief(db => db.markers.remove(("open", "spare")))
 }
@@ -194,6 +202,8 @@ test "only a chief can set up a survey" {
 test "nothing in a locked survey changes" {
   looser = Survey { ..unlocked_survey, allowed_error: 9, is_locked: each(true, false) }
   expect not is_allowed("chief", db => db.surveys.put("locked", looser))
+  rated = Survey { ..unlocked_survey, rate: 12, is_locked: looser.is_locked }
+  expect not is_allowed("chief", db => db.surveys.put("locked", rated))
   expect not is_allowed("chief", db => db.markers.remove(("locked", "spare")))
   expect not is_allowed("ann", db => db.readings.put(("locked", 4), reading_by("ann", "day")))
   expect not is_allowed("ann", db => db.decisions.put(("locked", 1), [set_aside_by("ann")]))
@@ -234,6 +244,19 @@ test "only a chief can enter a reading for another crew, and nobody in another's
   expect not is_allowed("mal", db => db.readings.put(("open", 4), reading_by("mal", "day")))
   user_id = each("al", "chief")
   expect not is_allowed(user_id, db => db.readings.put(("open", 4), reading_by("ann", "day")))
+}
+
+test "while a survey has a rate, a new reading has a distance" {
+  var before = sample_state()
+  before.surveys.put("open", Survey { ..unlocked_survey, rate: 12 })
+  user_id = each("ann", "chief")
+  expect not is_allowed_in(
+    before,
+    user_id,
+    db => db.readings.put(("open", 4), reading_by(user_id, "day")),
+  )
+  measured = reading_by(user_id, "day", distance: 80)
+  expect is_allowed_in(before, user_id, db => db.readings.put(("open", 4), measured))
 }
 
 test "a reading is between two of its survey's markers" {

@@ -2,7 +2,7 @@
 import calls { Edit, Seen }
 import server/backend { Tx, User }
 import ../share/findings { Sheet }
-import ../share/measures { AllowedError, Height }
+import ../share/measures { AllowedError, Height, Rate }
 import ../share/survey { MarkerName, Setup, Survey, SurveyName, Totals }
 import ./access { Viewer }
 import ./locks
@@ -69,6 +69,7 @@ pub data NewSurvey {
   known_marker: MarkerName,
   known_height: Height,
   allowed_error: AllowedError,
+  rate: Rate? = none,
 }
 
 // A survey starts with one marker, so it's never without a known height.
@@ -77,14 +78,15 @@ export mutation create(user: User, edit db: State, edit tx: Tx, start: NewSurvey
     db.surveys.row(result) is some(row)
       and row.known_height == start.known_height
       and row.allowed_error == start.allowed_error
+      and row.rate == start.rate
       and not row.is_locked
   }
 
   access.check_chief(user, "start a survey")
   id = tx.new_id()
-  NewSurvey { name, known_marker, known_height, allowed_error } = start
+  NewSurvey { name, known_marker, known_height, allowed_error, rate } = start
   known_marker_id = markers.add_one(edit db, edit tx, id, known_marker)
-  db.surveys.insert(id, rows.Survey { name, known_marker_id, known_height, allowed_error })
+  db.surveys.insert(id, rows.Survey { name, known_marker_id, known_height, allowed_error, rate })
   id
 }
 
@@ -97,9 +99,9 @@ export mutation set_up(user: User, edit db: State, id: Text, change: Edit<Setup>
 
   access.check_chief(user, "change a survey's setup")
   setup = change.over(setup_of(access.unlocked_survey(db, user, id)))
-  Setup { name, known_marker_id, known_height, allowed_error } = setup
+  Setup { name, known_marker_id, known_height, allowed_error, rate } = setup
   _ = markers.find(db, id, known_marker_id)
-  db.surveys.put(id, rows.Survey { name, known_marker_id, known_height, allowed_error })
+  db.surveys.put(id, rows.Survey { name, known_marker_id, known_height, allowed_error, rate })
   setup
 }
 
@@ -125,11 +127,12 @@ export mutation lock(user: User, edit db: State, id: Text, seen: Seen<Sheet>) {
   db.surveys.put(id, rows.Survey { ..access.survey(db, viewer, id), is_locked: true })
 }
 
-// The sheet has the survey's known height and allowed error, and lacks none of its readings.
+// The sheet has the survey's known height, allowed error and rate, and lacks none of its readings.
 spec fn was_seen(db: State, id: Str, sheet: Sheet) -> Bool {
   row = db.surveys.row(id) else return false
   sheet.known_height == row.known_height.units
     and sheet.allowed_error == row.allowed_error
+    and sheet.rate == row.rate
     and sheet.readings.size == db.readings.count_in(:under(id))
 }
 
@@ -148,9 +151,10 @@ spec fn has_setup(row: rows.Survey, setup: Setup) -> Bool {
     and row.known_marker_id == setup.known_marker_id
     and row.known_height == setup.known_height
     and row.allowed_error == setup.allowed_error
+    and row.rate == setup.rate
 }
 
 fn setup_of(saved: rows.Survey) -> Setup {
-  rows.Survey { name, known_marker_id, known_height, allowed_error, .. } = saved
-  Setup { name, known_marker_id, known_height, allowed_error }
+  rows.Survey { name, known_marker_id, known_height, allowed_error, rate, .. } = saved
+  Setup { name, known_marker_id, known_height, allowed_error, rate }
 }

@@ -7,6 +7,7 @@ import ./example
 import ./main { play }
 import ./names { chars_with }
 import ./people { as_seen }
+import ./readings { mine_with_two_loops }
 
 with scenarios
 
@@ -135,8 +136,10 @@ test "a surveyor sees a survey's setup, but can't change any of it" {
     (ann, id) = (surveyor(chief, "ann", "Day shift"), start_survey(chief, ["BM", "A"]))
     (survey, spare) = (ann.send(Server.surveys.get(id)), marker(ann, id, "A"))
     looser = Edit.of(survey.setup, Setup { ..survey.setup, allowed_error: 500 })
+    rated = Edit.of(survey.setup, Setup { ..survey.setup, rate: 12 })
     replies = [
       ann.post_call(Server.surveys.set_up(id, looser)),
+      ann.post_call(Server.surveys.set_up(id, rated)),
       ann.post_call(locking(ann, id)),
       ann.post_call(Server.surveys.unlock(id)),
       ann.post_call(Server.markers.add(id, ["B"])),
@@ -224,6 +227,58 @@ test "a chief sees what an allowed error would do, and moves the known height" w
     expect tab.texts(css(".verdict h2")) == ["3 of 5 loops fail"]
     expect tab.texts(css(".drawing .marker:not(.no_height) text"))
       == ["North 1", "49.816", "North 2", "50.000"]
+  })
+}
+
+test "a chief starts a survey with a rate, and its heading gives the rule" with test_tabs {
+  play(() => {
+    tab = signed_in("chief").open_tab("/")
+    tab.click("New survey")
+    tab.type("Name", "North ramp")
+    tab.type("Known marker", "BM")
+    tab.type("Known height (m)", "100")
+    tab.type("Allowed error (mm)", "3")
+    tab.type("Rate (mm per √km)", each("0", "2.5", "1,001"))
+    tab.click("Start survey")
+    expect tab.count(css(".field-error")) == 1
+    tab.type("Rate (mm per √km)", "1000")
+    tab.click("Start survey")
+    expect tab.texts(css("hgroup p")) == [
+      "BM is fixed at 100.000 m. A loop may be out by 1,000 mm × √(length in km), or 3 mm if that's more.",
+    ]
+  })
+}
+
+test "a chief sees what a rate would do, and then changes it and clears it" with test_tabs {
+  play(() => {
+    mine = mine_with_two_loops()
+    tab = mine.chief.open_tab("/surveys/{mine.id}/setup")
+    expect tab.value("Rate (mm per √km)") == "12"
+    for (typed, forecast) in [
+      ("22", "1 of 2 loops fails at 22 mm × √(length in km), or 3 mm if that's more."),
+      ("23", "Both loops close at 23 mm × √(length in km), or 3 mm if that's more."),
+      ("", "2 of 2 loops fail at 3 mm."),
+    ] {
+      tab.type("Rate (mm per √km)", typed)
+      expect tab.texts(css(".forecast")) == [forecast]
+      tab.click("Save setup")
+      expect mine.ann.send(Server.surveys.get(mine.id)).setup.rate == typed.to_int()
+    }
+
+    expect tab.texts(css("hgroup p")) == ["BM is fixed at 100.000 m. A loop may be out by 3 mm."]
+  })
+}
+
+test "a rate that isn't a whole number from 1 to 1,000 has no forecast, and isn't saved"
+    with test_tabs {
+  play(() => {
+    mine = mine_with_two_loops()
+    tab = mine.chief.open_tab("/surveys/{mine.id}/setup")
+    tab.type("Rate (mm per √km)", each("0", "2.5", "1,001"))
+    expect tab.count(css(".forecast")) == 0
+    tab.click("Save setup")
+    expect tab.count(css(".field-error")) == 1
+    expect mine.ann.send(Server.surveys.get(mine.id)).setup.rate == 12
   })
 }
 

@@ -90,7 +90,8 @@ view ReportForm(survey: Survey, crews: [CrewChoice], from: Marker?, to: Marker?,
       label="Distance (m)"
       name="distance"
       inputmode="numeric"
-      placeholder="Optional"
+      placeholder={if survey.setup.rate is none { "Optional" }}
+      required={survey.setup.rate is not none}
       autocomplete="off"
     />
     <Field label="Note" name="note" placeholder="Optional" autocomplete="off"/>

@@ -3,6 +3,8 @@ import calls { Seen }
 import editing { Draft }
 import widgets/dialog
 import widgets/toasts
+import ../../share/figures
+import ../../share/measures { Rate }
 import ../../share/survey { Survey, Totals }
 import ../../src/surveys
 import ./forms { Field }
@@ -45,22 +47,37 @@ view SetupForm(survey: Survey) {
       </label>
       <Field label="Known height (m)" value={edit @draft.known_height} required/>
     </div>
-    <Field
-      label="Allowed error (mm)"
-      hint={forecast(survey, @draft.allowed_error.value())}
-      inputmode="numeric"
-      value={edit @draft.allowed_error}
-      required
-    />
+    <div class="pair">
+      <Field
+        label="Allowed error (mm)"
+        inputmode="numeric"
+        value={edit @draft.allowed_error}
+        required
+      />
+      <Field
+        label="Rate (mm per √km)"
+        hint="With a rate, each new reading needs a distance."
+        inputmode="numeric"
+        placeholder="Optional"
+        value={edit @draft.rate}
+      />
+    </div>
+    // A rate that doesn't fit has no value either, and mustn't be taken for one that was cleared.
+    if @draft.rate.value() is not none or @draft.rate.text().is_blank() {
+      <p class="muted forecast">
+        {forecast(survey, @draft.allowed_error.value(), @draft.rate.value())}
+      </p>
+    }
     <footer><button class="primary">"Save setup"</button></footer>
   </form>
 }
 
-// What the loops would do under the allowed error that has been typed.
-fn forecast(survey: Survey, allowed_error: Int?) -> Text {
+// What the loops would do under the allowed error and the rate that have been typed.
+fn forecast(survey: Survey, allowed_error: Int?, rate: Rate?) -> Text {
   var sheet = survey.sheet()
   sheet.allowed_error = allowed_error else return ""
-  "{verdict.headline(Totals(sheet.findings()))} at {sheet.allowed_error.with_commas()} mm."
+  sheet.rate = rate
+  "{verdict.headline(Totals(sheet.findings()))} at {figures.rule(sheet.allowed_error, rate)}."
 }
 
 view Locking(survey: Survey) {

@@ -27,7 +27,7 @@ pub view SurveyLayout(id: Text, children: view()) at "/surveys/{id}" in Shell {
         <p>
           "{@survey.markers[@sheet.known_marker].name} is fixed at "
           "{figures.meters(@sheet.known_height)} m. "
-          "A loop may be out by {@sheet.allowed_error.with_commas()} mm."
+          "A loop may be out by {figures.rule(@sheet.allowed_error, @sheet.rate)}."
         </p>
       </hgroup>
       <ReportButton class="primary" survey={@survey}>

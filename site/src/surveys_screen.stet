@@ -115,10 +115,17 @@ view NewSurveyDialog(on.close) {
       </div>
       <Field
         label="Allowed error (mm)"
-        hint="A loop fails if it's out by more than this, up or down."
+        hint="Any loop may be out by this much, up or down."
         name="allowed_error"
         inputmode="numeric"
         required
+      />
+      <Field
+        label="Rate (mm per √km)"
+        hint="This allows a long loop more. Each reading then needs a distance."
+        name="rate"
+        inputmode="numeric"
+        placeholder="Optional"
       />
       <forms.Buttons submit="Start survey" on.cancel={on.close()}/>
     </form>
