@@ -75,5 +75,10 @@ pub fn check_all(
 
 pub fn Loop.has(self, reading: Size) -> Bool { @legs.any(leg => leg.reading == reading) }
 
+// Its length in meters, as every screen gives it.
+pub fn Loop.length_text(self) -> Text {
+  "{if @missing_distances > 0 { "at least " } else { "" }}{@length.with_commas()}"
+}
+
 // A loop goes by the number of the reading that closes it, so it keeps that as others come and go.
 pub fn Loop.number(self) -> Int { @closing + 1 }

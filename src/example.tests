@@ -72,8 +72,8 @@ test "each failed loop is drawn as a ring, and can be followed leg by leg"
     tab.click("Loops")
     expect cells(tab, 1) == ["Loop 13", "Loop 15", "Loop 7", "Loop 14", "Loop 17"]
     expect cells(tab, 3) == ["9", "5", "7", "2", "4"]
-    expect cells(tab, 4) == ["−88", "−88", "−3", "+2", "−2"]
-    expect cells(tab, 5) == ["Fails", "Fails", "Closes", "Closes", "Closes"]
+    expect cells(tab, 5) == ["−88", "−88", "−3", "+2", "−2"]
+    expect cells(tab, 7) == ["Fails", "Fails", "Closes", "Closes", "Closes"]
     expect tab.texts(css(".loop-card .reading-number")) == ["8", "8"]
 
     rises: List<Text> = ["−16,795", "−117", "+8,422", "+8,345", "+57"]
@@ -86,7 +86,7 @@ test "each failed loop is drawn as a ring, and can be followed leg by leg"
     expect tab.texts(css(".legs .number")) == rises + ["−88 mm"]
     expect tab.texts(css(".legs small")).map(it => it.contains("backward"))
       == [false, true, true, true, false]
-    expect tab.has_text(css(".panel"), "80 mm beyond the allowed error of 8 mm.")
+    expect tab.has_text(css(".panel"), "80 mm beyond its allowance of 8 mm.")
     expect tab.texts(css(".drawing :not(.faded) > .reading text")) == ["3", "8", "9", "10", "15"]
     expect tab.count(css(".drawing .area")) == 1
   })

@@ -191,7 +191,7 @@ test "each height that a failed loop contradicts is in doubt, wherever it's show
     expect tab.texts(css(".suspects .reading-number")) == ["5", "6"]
     tab.click("Loops")
     expect cells(tab, 1)[..2] == ["Loop 5", "Loop 6"]
-    expect cells(tab, 5) == ["Fails", "Fails", "Closes", "Closes", "Closes"]
+    expect cells(tab, 7) == ["Fails", "Fails", "Closes", "Closes", "Closes"]
     tab.click("Markers")
     expect cells(tab, 4) == ["Known", "In doubt", "In doubt", "Checked", "In doubt", "Unchecked"]
     expect_doubted(mine, "D", by_loop: 5)

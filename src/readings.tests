@@ -236,10 +236,10 @@ test "a crew reports a run, and is told how each reading fits" with test_tabs {
     tab.type("Difference (mm)", "+1,256")
     expect tab.is_visible("BM is 1.256 m above A.")
     tab.click("Save reading")
-    expect tab.is_visible("Reading 2 is saved. Its loop fails, at +6 mm.")
+    expect tab.is_visible("Reading 2 is saved. Its loop fails, at +6 mm, with 5 mm allowed.")
     fill_in(tab, "A", "BM", "1245")
     tab.click("Save reading")
-    expect tab.is_visible("Reading 3 is saved. Its loop closes, at −5 mm.")
+    expect tab.is_visible("Reading 3 is saved. Its loop closes, at −5 mm, with 5 mm allowed.")
 
     tab.click("Done")
     expect cells(tab, 1) == ["#3", "#2", "#1"]
@@ -316,6 +316,49 @@ test "a crew whose form was open before there was a rate is asked for the distan
     tab.type("Distance (m)", "80")
     tab.click("Save reading")
     expect mine.readings().map(it => (it.difference, it.distance)) == [(7, some(80))]
+  })
+}
+
+test "a crew is told its loop's own allowance" with test_tabs {
+  play(() => {
+    mine = rated_mine()
+    (distance, back, outcome) = each(
+      (100, "-1205", "closes, at −5 mm, with 5 mm allowed"),
+      (100, "-1206", "fails, at −6 mm, with 5 mm allowed"),
+      (10, "-1203", "closes, at −3 mm, with 3 mm allowed"),
+      (10, "-1204", "fails, at −4 mm, with 3 mm allowed"),
+    )
+    mine.ann_reports("BM", "A", 1200, distance: Distance.of(distance))
+    tab = open_form(mine.ann, mine.id)
+    fill_in(tab, "A", "BM", back)
+    tab.type("Distance (m)", "{distance}")
+    tab.click("Save reading")
+    expect tab.is_visible("Reading 2 is saved. Its loop {outcome}.")
+  })
+}
+
+test "each loop's row, ring and panel give its length and its allowance" with test_tabs {
+  play(() => {
+    mine = mine_with_two_loops()
+    _ = mine.chief.send(mine.rating(none))
+    mine.ann_reports("B", "A", -520)
+    _ = mine.chief.send(mine.rating(12))
+
+    tab = mine.bo.open_tab("/surveys/{mine.id}/loops")
+    expect cells(tab, 1) == ["Loop 4", "Loop 5", "Loop 3"]
+    expect cells(tab, 4) == ["200", "at least 450", "1,000"]
+    expect cells(tab, 5) == ["+10", "−20", "+10"] and cells(tab, 6) == ["5", "8", "12"]
+    expect tab.texts(css(".loop-card .extent"))
+      == ["It's 200 m long, and is allowed 5 mm.", "It's at least 450 m long, and is allowed 8 mm."]
+
+    for (number, words, distances) in [
+      (3, "1,000 m long. It's within its allowance of 12 mm.", "450 m, 100 m, 450 m"),
+      (5, "at least 450 m long. It's 12 mm beyond its allowance of 8 mm.", "no distance, 450 m"),
+    ] {
+      tab.visit("/surveys/{mine.id}/loops/{number}")
+      expect tab.is_visible("Reading {number} closes this loop, which is {words}")
+      expect tab.texts(css(".legs .distance")).join(", ") == distances
+    }
   })
 }
 

@@ -14,14 +14,13 @@ view LoopPanel(id: Text, number: Int) at "/surveys/{id}/loops/{number}" in MapLa
     if @shown is some(shown) { <LoopBadge passes={shown.passes}/> }
   </PanelHeading>
   if @shown is some(shown) {
-    allowed = @survey.setup.allowed_error
-    excess = shown.misclosure.abs() - allowed
+    excess = shown.misclosure.abs() - shown.allowance
     <p>
-      "Reading {number} closes this loop, which is "
+      "Reading {number} closes this loop, which is {shown.length_text()} m long. It's "
       if shown.passes { "within" } else { "{excess.with_commas()} mm beyond" }
-      " the allowed error of {allowed.with_commas()} mm."
+      " its allowance of {shown.allowance.with_commas()} mm."
     </p>
-    <Legs survey={@survey} found={@found} legs={shown.legs}>
+    <Legs survey={@survey} found={@found} legs={shown.legs} has_distances={true}>
       <div>"Adds up to"</div>
       <span class="number" class.danger={not shown.passes}>
         "{figures.signed(shown.misclosure)} mm"

@@ -11,7 +11,16 @@ import ./loop_ring { LoopRing }
 import ./reading_line { ReadingNumber }
 import ./survey_layout { SurveyLayout }
 
-data Row { number: Int, closed_by: Text, readings: Int, misclosure: Int, passes: Bool }
+data Row {
+  number: Int,
+  closed_by: Text,
+  readings: Int,
+  length: Int,
+  length_text: Text,
+  misclosure: Int,
+  allowance: Int,
+  passes: Bool,
+}
 
 Row is fields.Fields
 
@@ -46,6 +55,9 @@ view LoopCard(survey: Survey, found: Findings, shown: Loop) {
 
   <a class="card loop-card" href="/surveys/{survey.id}/loops/{shown.number()}">
     <h3>"Loop {shown.number()}"</h3>
+    <p class="extent">
+      "It's {shown.length_text()} m long, and is allowed {shown.allowance.with_commas()} mm."
+    </p>
     <LoopRing names={survey.markers.map(marker => Text(marker.name))} found={found} shown={shown}/>
     <p class="row muted">
       if shared.is_empty() {
@@ -63,7 +75,10 @@ view LoopTable(survey: Survey, found: Findings) {
     number: it.number(),
     closed_by: survey.course(survey.readings[it.closing]),
     readings: it.legs.size,
+    length: it.length,
+    length_text: it.length_text(),
     misclosure: it.misclosure,
+    allowance: it.allowance,
     passes: it.passes,
   })
 
@@ -71,7 +86,9 @@ view LoopTable(survey: Survey, found: Findings) {
     column("number", "Loop"),
     column("closed_by", "Closed by"),
     column("readings", "Readings"),
+    column("length", "Length (m)"),
     column("misclosure", "Adds up to (mm)"),
+    column("allowance", "Allowance (mm)"),
     column("passes", "Result"),
   ]
   live table = data_table.table(@rows, row => "{row.number}", @columns, default_sort: "passes")
@@ -86,7 +103,9 @@ view LoopTable(survey: Survey, found: Findings) {
         "number" => <a class="row-link" href="/surveys/{survey.id}/loops/{row.number}">
           "Loop {row.number}"
         </a>
+        "length" => "{row.length_text}"
         "misclosure" => "{figures.signed(row.misclosure)}"
+        "allowance" => "{row.allowance.with_commas()}"
         "passes" => <LoopBadge passes={row.passes}/>
         else => "{@table.cell_text(row, field)}"
       }

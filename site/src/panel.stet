@@ -15,7 +15,13 @@ pub view PanelHeading(survey: Survey, title: Str, children: view()) {
 }
 
 // Each leg of a loop or a route, with its sign as it's followed. `children` is the last row.
-pub view Legs(survey: Survey, found: Findings, legs: [Leg], children: view()) {
+pub view Legs(
+  survey: Survey,
+  found: Findings,
+  legs: [Leg],
+  has_distances: Bool = false,
+  children: view(),
+) {
   <ol class="rows legs">
     for leg in legs {
       reading = survey.readings[leg.reading]
@@ -26,6 +32,9 @@ pub view Legs(survey: Survey, found: Findings, legs: [Leg], children: view()) {
             "{survey.markers[leg.from].name} → {survey.markers[leg.to].name}"
           </a>
           <small>
+            if has_distances {
+              <span class="distance">{figures.distance(reading.distance)}</span> " · "
+            }
             {reading.crew}
             if leg.from != reading.from { ", followed backward" }
           </small>

@@ -135,7 +135,8 @@ view Outcome(survey: Survey, number: Int) {
     "Reading {number} is saved. "
     if @its_loop is some(closed) {
       verdict = if closed.passes { "closes" } else { "fails" }
-      "Its loop {verdict}, at {figures.signed(closed.misclosure)} mm."
+      "Its loop {verdict}, at {figures.signed(closed.misclosure)} mm, "
+      "with {closed.allowance.with_commas()} mm allowed."
     } else if @found.is_connecting.get(number - 1) == true {
       "It extends the network, and no loop checks it yet."
     }
