@@ -58,7 +58,9 @@ fn assessment(survey: Survey, found: Findings, position: Size) -> Text {
     :set_aside => "It stays on record, but counts toward no height and no loop."
     :unchecked => "It's in no loop, so a mistake in it wouldn't show."
     :checked if found.tallies[position].failed == 0 => "Every loop that it's in closes."
-    :checked => "It's in a loop that closes, so it isn't a suspect."
+    // A long loop can close over a slip that a short one catches.
+    :checked => "It's in a loop that closes, so it isn't a suspect, but it may still be wrong. "
+      + diagnosis(survey, found, position)
     :suspect => diagnosis(survey, found, position)
   }
 }
@@ -67,8 +69,9 @@ fn diagnosis(survey: Survey, found: Findings, position: Size) -> Text {
   fitting = what_if.differences_that_fit(survey.sheet(), found, position)
     else return "No one value would close all of its loops, so another reading is wrong."
 
-  its_loops = if found.tallies[position].failed == 1 { "Its loop" } else { "Its loops" }
-  if fitting.has(-survey.readings[position].difference) {
+  tally = found.tallies[position]
+  its_loops = if tally.failed + tally.passed == 1 { "Its loop" } else { "Its loops" }
+  if tally.passed == 0 and fitting.has(-survey.readings[position].difference) {
     return "{its_loops} would close if it had the other sign. Was it entered backward?"
   }
 
@@ -88,6 +91,7 @@ view ItsLoops(survey_id: Str, found: Findings, position: Size) {
           <li>
             <div>
               <a href="/surveys/{survey_id}/loops/{around.number()}">"Loop {around.number()}"</a>
+              <small>"{around.allowance.with_commas()} mm allowed"</small>
             </div>
             <span class="number">"{figures.signed(around.misclosure)} mm"</span>
             <LoopBadge passes={around.passes}/>
