@@ -29,19 +29,23 @@ pub table Ruling | label: Str {
 // `is_by_chief` is what they were then. Anyone can choose a name that looks like a chief's.
 pub data Decision { ruling: Ruling, reason: Text, by: Text, is_by_chief: Bool, at: Moment }
 
+pub data Correction { distance: Distance, reason: Text, by: Text, at: Moment }
+
 // `from` and `to` are positions in the survey's list of markers.
 pub data Reading {
   key number: Int,
   from: Size,
   to: Size,
   difference: Difference,
-  distance: Distance?,
+  distance: Distance?,  // the one that counts
+  reported_distance: Distance?,
   note: Text,
   crew: Text,
   reporter: Text,
   reported_at: Moment,
   is_set_aside: Bool,
   decisions: List<Decision>,
+  corrections: List<Correction>,
   refusal: Text?,  // why the viewer may not set it aside or put it back
 }
 

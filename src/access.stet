@@ -5,7 +5,7 @@ import server/backend { User }
 import server/private_rows
 import ./names
 import ./roles
-import ./rows { Decision, Marker, Reading, Survey }
+import ./rows { Correction, Decision, Marker, Reading, Survey }
 import ./state { State }
 
 // Someone who may see the mine's surveys. Only `viewer` makes one, so a query can't skip its test.
@@ -96,6 +96,10 @@ pub fn check_may_report(viewer: Viewer, crew_id: Str) {
   if not viewer.may_report_for(crew_id) {
     fail calls.forbidden("You aren't in that crew, so you can't report for it.")
   }
+}
+
+pub fn corrections(db: State, _viewer: Viewer, survey_id: Str, number: Int) -> List<Correction> {
+  db.corrections.get((survey_id, number)) else []
 }
 
 // ## Decisions

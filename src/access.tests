@@ -7,6 +7,7 @@ import ../share/survey { Setup }
 import ./account { joined, signed_in }
 import ./crews { crew_named, surveyor }
 import ./decisions { deciding }
+import ./distances { correcting }
 import ./main { play }
 import ./markers
 import ./people { as_seen, invited, renaming }
@@ -53,7 +54,7 @@ test "someone who is in no crew can't tell that a reading was reported" {
   two_worlds.run(play, worlds => {
     (mine, stranger) = (open_mine(), invited("mal").0)
     reporting = Server.readings.report(mine.id, mine.form("Day shift", "BM", "A", 1200))
-    locking_empty = locking(mine.chief, mine.id)
+    (locking_empty, correcting_first) = (locking(mine.chief, mine.id), correcting(mine, 1, 80))
     _ = worlds.secretly(
       owner: mine.ann,
       outsiders: [copy stranger, anonymous()],
@@ -67,6 +68,7 @@ test "someone who is in no crew can't tell that a reading was reported" {
     _ = stranger.post_call(Server.markers.remove(mine.id, Seen.of(measured)))
     _ = stranger.post_call(Server.markers.rename(mine.id, measured.id, Edit.of("A", "Z")))
     _ = stranger.post_call(Server.decisions.decide(mine.id, first_reading, :set_aside, "Why not"))
+    _ = stranger.post_call(correcting_first)
   })
 }
 
@@ -122,7 +124,8 @@ fn set_up_users(name: Str) -> Customer {
     staff: [copy chief, copy ann],  // They may see every survey.
     staff_only: [
       "/_calls/people/*", "/_calls/crews/*", "/_calls/surveys/*", "/_calls/markers/*",
-      "/_calls/readings/*", "/_calls/decisions/*", "/_calls/example/*", "/downloads/*",
+      "/_calls/readings/*", "/_calls/decisions/*", "/_calls/distances/*", "/_calls/example/*",
+      "/downloads/*",
     ],
     refused: [
       (signed_out, "/_calls/account/me"),
@@ -144,6 +147,7 @@ fn use_each_route(mine: Mine, crew: rows.CrewName) {
   _ = chief.send(Server.surveys.set_up(id, Edit.of(setup, Setup { ..setup, allowed_error: 9 })))
   ann.send(deciding(mine, 1, :set_aside))
   ann.send(deciding(mine, 1, :put_back))
+  chief.send(correcting(mine, 1, 80))
   _ = chief.send(Server.markers.rename(id, marker(chief, id, "B").id, Edit.of("B", "Spare")))
   chief.send(Server.markers.remove(id, Seen.of(marker(chief, id, "C"))))
   chief.send(locking(chief, id))

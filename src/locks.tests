@@ -5,6 +5,7 @@ import server/scenarios { TestClient, kill, start, wait }
 import ../share/measures { Difference }
 import ./crews { crew_named }
 import ./decisions { deciding }
+import ./distances { correcting }
 import ./downloads { downloaded }
 import ./main { play }
 import ./readings { Mine, open_mine }
@@ -112,6 +113,7 @@ type Meanwhile =
   | known_marker
   | allowed_error
   | rate
+  | distance
   | marker
   | other_survey
   | new_name
@@ -129,6 +131,7 @@ fn Meanwhile.happen(self, mine: Mine) {
     :known_marker => changed.known_marker_id = marker(mine.chief, mine.id, "A").id
     :allowed_error => changed.allowed_error = 6
     :rate => changed.rate = 12
+    :distance => mine.chief.send(correcting(mine, each(1, 3), 80))
     :marker => mine.chief.send(Server.markers.add(mine.id, ["E"]))
     :other_survey => _ = start_survey(mine.chief, ["X", "Y"])
     :new_name => mine.rename("ann", "Ann Okafor")

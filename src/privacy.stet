@@ -2,9 +2,11 @@
 import calls { CallError, Edit, Seen }
 import server/backend { Tx, User }
 import ../share/findings { Sheet }
+import ../share/measures { Distance }
 import ../share/survey { Marker, MarkerName, Ruling, Setup }
 import ./crews
 import ./decisions { Subject }
+import ./distances
 import ./example
 import ./markers
 import ./names { Named }
@@ -29,6 +31,7 @@ pub type Call =
   | crews_to_report_for
   | report(survey_id: Text, report: Report)
   | decide(survey_id: Text, seen: Seen<Subject>, ruling: Ruling, reason: Reason)
+  | correct(survey_id: Text, seen: Seen<distances.Subject>, distance: Distance, reason: Reason)
   | list_crews
   | add_crew(name: CrewName)
   | rename_crew(id: Text, name: Edit<CrewName>)
@@ -81,6 +84,8 @@ fn make(edit db: State, edit tx: Tx, user: User, call: Call) {
     :report(survey_id, report) => _ = readings.report(user, edit db, edit tx, survey_id, report)
     :decide(survey_id, seen, ruling, reason) =>
       decisions.decide(user, edit db, edit tx, survey_id, seen, ruling, reason)
+    :correct(survey_id, seen, distance, reason) =>
+      distances.correct(user, edit db, edit tx, survey_id, seen, distance, reason)
     :list_crews => _ = crews.list(user, db)
     :add_crew(name) => _ = crews.add(user, edit db, edit tx, name)
     :rename_crew(id, name) => _ = crews.rename(user, edit db, id, name)

@@ -9,6 +9,7 @@ import ./account
 import ./locks
 import ./crews
 import ./decisions
+import ./distances
 import ./markers
 import ./names
 import ./roles
@@ -29,7 +30,7 @@ pub spec fn is_as_saved(
   listed_markers.get(shown.from)?.id == saved.from_id
     and listed_markers.get(shown.to)?.id == saved.to_id
     and shown.difference == saved.difference
-    and shown.distance == saved.distance
+    and has_distances(db, survey_id, saved.distance, shown)
     and shown.note == saved.note
     and shown.crew == crew_called(db, survey_id, stored.owner)
     and shown.reporter == person_called(db, survey_id, saved.reporter_id)
@@ -43,6 +44,21 @@ pub spec fn is_as_saved(
         and shown.decisions[i].by == person_called(db, survey_id, decision.by_id)
         and shown.decisions[i].is_by_chief == decision.is_by_chief
         and shown.decisions[i].at == decision.at
+    }
+}
+
+// It's shown with every distance that it has had, and the latest is the one that counts.
+spec fn has_distances(db: State, survey_id: Str, reported: Distance?, shown: Reading) -> Bool {
+  history = db.corrections.row((survey_id, shown.number)) else []
+  shown.reported_distance == reported
+    and shown.distance
+      == (if history.is_empty() { reported } else { some(history[history.size - 1].distance) })
+    and shown.corrections.size == history.size
+    and every i, correction in history {
+      shown.corrections[i].distance == correction.distance
+        and shown.corrections[i].reason == correction.reason
+        and shown.corrections[i].by == person_called(db, survey_id, correction.by_id)
+        and shown.corrections[i].at == correction.at
     }
 }
 
@@ -85,18 +101,21 @@ pub fn listed(
   kept = locks.kept_names(db, survey_id)
   access.readings(db, viewer, survey_id).map(((number, crew_id, saved)) => {
     history = access.history(db, viewer, survey_id, number)
+    corrections = access.corrections(db, viewer, survey_id, number)
     Reading {
       number,
       from: positions.get(saved.from_id) else panic("a measured marker is never removed"),
       to: positions.get(saved.to_id) else panic("a measured marker is never removed"),
       difference: saved.difference,
-      distance: saved.distance,
+      distance: distances.latest(saved, corrections),
+      reported_distance: saved.distance,
       note: saved.note,
       crew: locks.crew_name(db, kept, crew_id),
       reporter: locks.person_name(db, kept, saved.reporter_id),
       reported_at: saved.reported_at,
       is_set_aside: history.last()?.ruling == :set_aside,
       decisions: history.map(decision => decisions.shown(db, kept, decision)),
+      corrections: corrections.map(correction => distances.shown(db, kept, correction)),
       refusal: if is_locked {
         "This survey is locked."
       } else {

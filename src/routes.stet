@@ -5,6 +5,7 @@ import ./account
 import ./account_mail
 import ./crews
 import ./decisions
+import ./distances
 import ./downloads
 import ./example
 import ./markers
@@ -26,6 +27,7 @@ pub fn add(edit router: backend.Router) {
   account.add_routes(edit router)
   crews.add_routes(edit router)
   decisions.add_routes(edit router)
+  distances.add_routes(edit router)
   downloads.add_routes(edit router)
   example.add_routes(edit router)
   markers.add_routes(edit router)

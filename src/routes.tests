@@ -8,6 +8,7 @@ import ../share/measures { Distance, Height, Meters }
 import ../share/network { Measurement }
 import ../share/survey { Ruling, Setup }
 import ./crews { crew_named }
+import ./distances { correcting }
 import ./downloads { downloaded_by }
 import ./locks
 import ./main { play }
@@ -26,6 +27,7 @@ type Millimeters = Int where -100_000_000 <= it <= 100_000_000
 type Step =
   | report(by: Person, shift: Shift, from: Place, to: Place, difference: Small, distance: Distance?)
   | decide(by: Person, reading: Pick)
+  | correct(by: Person, reading: Pick, distance: Pick)
   | set_up(by: Person, known: Place, height: Millimeters, allowed_error: Place, rate: LowRate?)
   | set_locked(by: Person, is_locked: Bool)
   | move(who: Surveyor, shift: Shift?)
@@ -39,9 +41,20 @@ type Steps = List<Step> where 30 <= it.size <= 60
 
 const marker_names: List<Text> = ["BM", "A", "B", "C"]
 const wanted_names: List<rows.UserName> = ["bo", "Cy", "Di"]
+const wanted_distances: List<Distance> = [80, 500, 10_000]
 
+data Corrected { by: Person, distance: Distance, reason: Text }
 data Ruled { by: Person, was_chief: Bool, reason: Text }
-data Entry { by: Person, shift: Shift, measured: Measurement, decisions: List<Ruled> = [] }
+
+data Entry {
+  by: Person,
+  shift: Shift,
+  measured: Measurement,
+  reported_distance: Distance?,
+  decisions: List<Ruled> = [],
+  corrections: List<Corrected> = [],
+}
+
 data Called { people: List<Text>, crews: List<Text> }
 
 // `locked_as` is what everyone was called when the survey was locked.
@@ -71,7 +84,8 @@ fn Model.take_step(edit self, step: Step, words: Str) -> Bool {
     :report(by, shift, from, to, difference, distance) => {
       if not (is_open and from != to and @speaks_for(by, shift)) { return false }
       if @sheet.rate is not none and distance is none { return false }
-      @entries.push(Entry { by, shift, measured: Measurement { from, to, difference, distance } })
+      measured = Measurement { from, to, difference, distance }
+      @entries.push(Entry { by, shift, measured, reported_distance: distance })
     }
     :decide(by, reading) => {
       entry = copy @entries.get(reading) else return false
@@ -81,6 +95,15 @@ fn Model.take_step(edit self, step: Step, words: Str) -> Bool {
       if not was_chief and entry.decisions.size >= 6 { return false }
       @entries[reading].decisions.push(Ruled { by, was_chief, reason: words })
       @entries[reading].measured.is_set_aside = not entry.measured.is_set_aside
+    }
+    :correct(by, reading, pick) => {
+      (entry, distance) = (copy @entries.get(reading) else return false, wanted_distances[pick])
+      if not (is_open and @is_chief[Int(by)]) or entry.measured.distance == distance {
+        return false
+      }
+
+      @entries[reading].corrections.push(Corrected { by, distance, reason: words })
+      @entries[reading].measured.distance = distance
     }
     :set_up(by, known_marker, known_height, allowed_error, rate) => {
       if not (is_open and @is_chief[Int(by)]) { return false }
@@ -141,6 +164,10 @@ fn Real.take_step(self, step: Step, words: Str) {
       reason = rows.Reason.of(words) else never
       @clients[Int(by)].send(Server.decisions.decide(id, seen, ruling, reason))
     }
+    :correct(by, reading, pick) => {
+      reason = rows.Reason.of(words) else never
+      @clients[Int(by)].send(correcting(@mine, reading + 1, wanted_distances[pick], reason))
+    }
     :set_up(by, known, height, allowed_error, rate) => {
       known_height = Height.of(Meters.units(height)) else never
       setup = Setup {
@@ -183,6 +210,13 @@ fn expect_same_survey(mine: Mine, model: Model) {
       it => it.decisions.map(made => "{called.people[Int(made.by)]}: {made.reason}")
     )
 
+  for i, reading in mine.readings() {
+    entry = model.entries[i]
+    expect reading.reported_distance == entry.reported_distance
+    expect reading.corrections.map(it => "{it.distance} by {it.by}: {it.reason}")
+      == entry.corrections.map(it => "{it.distance} by {called.people[Int(it.by)]}: {it.reason}")
+  }
+
   expect downloaded_by(mine.chief, mine.id, "heights")[1..] == List.filled_by(4, i => {
     height = plain.heights[i].map(it => (F64(it) / 1000.0).to_fixed(3)) else ""
     "{marker_names[i]},{height},{plain.footings[i].label}"
@@ -195,7 +229,7 @@ fn expect_same_survey(mine: Mine, model: Model) {
   times = mine.readings().map(it => it.reported_at)
   expect downloaded_by(mine.chief, mine.id, "readings")[1..]
     == List.filled_by(model.entries.size, i => {
-      Entry { by, shift, measured, decisions } = model.entries[i]
+      Entry { by, shift, measured, decisions, .. } = model.entries[i]
       course = "{marker_names[measured.from]},{marker_names[measured.to]},{measured.difference}"
       signed = "{called.crews[shift]},{called.people[Int(by)]},{times[i]}"
       reason = if measured.is_set_aside { decisions[decisions.size - 1].reason } else { "" }

@@ -41,5 +41,8 @@ pub type Reason = Text
 // `is_by_chief` is what they were then, so it outlasts a change of role.
 pub data Decision { ruling: Ruling, reason: Reason, by_id: Text, is_by_chief: Bool, at: Moment }
 
+// A distance that a chief gave a saved reading.
+pub data Correction { distance: Distance, reason: Reason, by_id: Text, at: Moment }
+
 // What each person and each crew was called at one time, by id.
 pub data Names { people: Map<Text, UserName>, crews: Map<Text, Crew> }

@@ -58,6 +58,7 @@ pub fn renames_record_to_own_name(before: State, after: State) -> Bool {
 pub fn records_under_own_name(before: State, after: State, user_id: Str) -> Bool {
   after.readings.all_changes(before.readings, (_, _, _) => holds_name(after, user_id))
     and after.decisions.all_changes(before.decisions, (_, _, _) => holds_name(after, user_id))
+    and after.corrections.all_changes(before.corrections, (_, _, _) => holds_name(after, user_id))
 }
 
 fn holds_name(db: State, user_id: Str) -> Bool {
@@ -85,6 +86,10 @@ pub fn leaves_locked_alone(before: State, after: State) -> Bool {
     and after.markers.all_changes(before.markers, (key, _, _) => not is_locked(before, key.0))
     and after.readings.all_changes(before.readings, (key, _, _) => not is_locked(before, key.0))
     and after.decisions.all_changes(before.decisions, (key, _, _) => not is_locked(before, key.0))
+    and after.corrections.all_changes(
+      before.corrections,
+      (key, _, _) => not is_locked(before, key.0),
+    )
 }
 
 pub fn keeps_locked_names(before: State, after: State) -> Bool {
@@ -151,6 +156,19 @@ pub fn only_adds_decisions(before: State, after: State, user_id: Str, is_chief: 
   })
 }
 
+// The distance that was reported is in the reading's own row, which never changes.
+pub fn has_same_corrections(before: State, after: State) -> Bool {
+  after.corrections.all_changes(before.corrections, (_, _, _) => false)
+}
+
+pub fn only_adds_corrections(before: State, after: State, user_id: Str) -> Bool {
+  after.corrections.all_changes(before.corrections, (_, old_history, new_history) => {
+    history = new_history else return false
+    latest = history.last() else return false
+    history[..history.size - 1] == (old_history else []) and latest.by_id == user_id
+  })
+}
+
 pub fn records_the_time(before: State, after: State, now: Moment) -> Bool {
   are_reported_now = after.readings.all_changes(before.readings, (_, _, new_reading) => {
     stored = new_reading else return true
@@ -162,7 +180,12 @@ pub fn records_the_time(before: State, after: State, now: Moment) -> Bool {
     history.last()?.at == now
   })
 
-  are_reported_now and are_decided_now
+  are_corrected_now = after.corrections.all_changes(before.corrections, (_, _, new_history) => {
+    history = new_history else return true
+    history.last()?.at == now
+  })
+
+  are_reported_now and are_decided_now and are_corrected_now
 }
 
 pub fn has_few_names(before: State, after: State) -> Bool {
@@ -214,6 +237,10 @@ pub fn keeps_measured_markers(before: State, after: State) -> Bool {
 // Otherwise the next reading to be reported could arrive already set aside. None is ever removed.
 pub fn decides_on_readings(before: State, after: State) -> Bool {
   after.decisions.all_changes(before.decisions, (key, _, _) => after.readings.has(key))
+}
+
+pub fn corrects_readings(before: State, after: State) -> Bool {
+  after.corrections.all_changes(before.corrections, (key, _, _) => after.readings.has(key))
 }
 
 pub fn keeps_reporting_crews(before: State, after: State) -> Bool {

@@ -7,7 +7,7 @@ import server/saved_state
 import server/store
 import ./labels
 import ./roles { Role }
-import ./rows { Crew, Decision, Marker, Names, Reading, Survey, UserName }
+import ./rows { Correction, Crew, Decision, Marker, Names, Reading, Survey, UserName }
 import ./rules
 
 // access.stet says who may see these rows.
@@ -32,6 +32,9 @@ pub type State {
     store.Table(),
   // Each time that a reading was set aside or put back, oldest first, by the reading's key.
   pub decisions: store.Table<(Text, Int), List<Decision>, store.InMemory, DecisionIndexes> =
+    store.Table(),
+  // Each distance that a reading was given after it was reported, oldest first, by its key.
+  pub corrections: store.Table<(Text, Int), List<Correction>, store.InMemory, CorrectionIndexes> =
     store.Table(),
 }
 
@@ -78,6 +81,14 @@ pub DecisionIndexes is store.Indexes<(Text, Int), List<Decision>> {
   }
 }
 
+pub data CorrectionIndexes { maker: store.Index<Text> }
+
+pub CorrectionIndexes is store.Indexes<(Text, Int), List<Correction>> {
+  fn add_keys(edit self, _key: (Text, Int), history: List<Correction>) {
+    for correction in history { @maker.add(correction.by_id) }
+  }
+}
+
 pub const database = saved_state.Database<State>.new()
 
 // Users sign in with an email address that they've shown is theirs. Their session is in a cookie.
@@ -109,6 +120,7 @@ pub State is saved_state.Stored {
       markers: _,
       readings: _,
       decisions: _,
+      corrections: _,
     } = after
 
     (user_id, is_chief, now) = (copy tx.user_id, roles.is_chief(tx.role), tx.now)
@@ -160,7 +172,7 @@ pub State is saved_state.Stored {
     proved require kept_old_signatures
 
     kept_signatures = tx.keeps_rule(
-      "only the holder of a name reports or decides under it",
+      "only the holder of a name reports, decides or corrects under it",
       rules.records_under_own_name(before, after, user_id),
     )
     proved require kept_signatures
@@ -223,8 +235,20 @@ pub State is saved_state.Stored {
     )
     proved require kept_decisions
 
+    kept_reported_distances = tx.keeps_rule(
+      "only a chief can change a saved reading's distance",
+      is_chief or rules.has_same_corrections(before, after),
+    )
+    proved require kept_reported_distances
+
+    kept_corrections = tx.keeps_rule(
+      "a correction stays on record, in its maker's name",
+      rules.only_adds_corrections(before, after, user_id),
+    )
+    proved require kept_corrections
+
     kept_times = tx.keeps_rule(
-      "a reading or a decision has the time that it was saved",
+      "a reading, a decision or a correction has the time that it was saved",
       rules.records_the_time(before, after, now),
     )
     proved require kept_times
@@ -256,6 +280,12 @@ pub State is saved_state.Stored {
     )
     proved require kept_decided_readings
 
+    kept_corrected_readings = checks.keeps_rule(
+      "a correction is about a reading that's on record",
+      rules.corrects_readings(before, after),
+    )
+    proved require kept_corrected_readings
+
     kept_reporting_crews = checks.keeps_rule(
       "a reading's crew stays on record",
       rules.keeps_reporting_crews(before, after),
@@ -268,10 +298,11 @@ pub fn State.is_measured(self, marker_id: Str) -> Bool {
   @readings.count_by(it => it.marker, marker_id) > 0
 }
 
-// Whether someone has ever reported a reading or decided on one.
+// Whether someone has ever reported a reading, decided on one or corrected one.
 pub fn State.is_on_record(self, user_id: Str) -> Bool {
   @readings.count_by(it => it.reporter, user_id) > 0
     or @decisions.count_by(it => it.maker, user_id) > 0
+    or @corrections.count_by(it => it.maker, user_id) > 0
 }
 
 pub fn State.count_names_held(self, user_id: Str) -> Int {

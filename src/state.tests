@@ -32,6 +32,10 @@ fn set_aside_by(by_id: Str) -> Decision {
   Decision { ruling: :set_aside, reason: "Misread", by_id, is_by_chief, at: Moment.epoch() }
 }
 
+fn corrected_by(by_id: Str) -> Correction {
+  Correction { distance: 100, reason: "Extra zero", by_id, at: Moment.epoch() }
+}
+
 fn name_for(user_id: Str) -> UserName { UserName.of(user_id) else panic("an id is short") }
 
 fn names_in(db: State) -> Names {
@@ -166,7 +170,7 @@ test "someone who is on the record only changes to a name that they hold" {
   expect is_allowed_in(before, "chief", db => take_name(edit db, user_id, "cy"))
 }
 
-test "only the holder of a name reports or decides under it" {
+test "only the holder of a name reports, decides or corrects under it" {
   before = sample_state()
   for name in [name_for("bo"), name_for("cy")] {
     var db = copy before
@@ -177,6 +181,10 @@ test "only the holder of a name reports or decides under it" {
       it => it.readings.put(("open", 4), reading_by("ann", "day")),
     )
     expect not is_allowed_in(db, "ann", it => it.decisions.put(("open", 1), [set_aside_by("ann")]))
+    db.names.put("chief", name)
+    expect not is_allowed_in(db, "chief", it => it.corrections.put(("open", 1), [
+      corrected_by("chief"),
+    ]))
   }
 }
 
@@ -207,6 +215,7 @@ test "nothing in a locked survey changes" {
   expect not is_allowed("chief", db => db.markers.remove(("locked", "spare")))
   expect not is_allowed("ann", db => db.readings.put(("locked", 4), reading_by("ann", "day")))
   expect not is_allowed("ann", db => db.decisions.put(("locked", 1), [set_aside_by("ann")]))
+  expect not is_allowed("chief", db => db.corrections.put(("locked", 1), [corrected_by("chief")]))
   expect is_only_for_chief(db => db.surveys.put("locked", unlocked_survey))
 }
 
@@ -296,7 +305,30 @@ test "a decision stays on record, in its maker's name" {
 
 test "a decision is about a reading that's on record" { expect not may_decide("chief", 4) }
 
-test "a reading or a decision has the time that it was saved" {
+fn may_correct(user_id: Str, number: Int) -> Bool {
+  is_allowed(user_id, db => db.corrections.put(("open", number), [corrected_by(user_id)]))
+}
+
+test "only a chief can change a saved reading's distance" {
+  expect may_correct("chief", 1) and not may_correct(each("ann", "bo"), 1)
+}
+
+test "a correction stays on record, in its maker's name" {
+  var before = sample_state()
+  key: (Text, Int) = ("open", 1)
+  (first, next) = (corrected_by("bo"), corrected_by("chief"))
+  before.corrections.insert(key, [first])
+  expect is_allowed_in(before, "chief", db => db.corrections.put(key, [first, next]))
+  expect not is_allowed_in(before, "chief", db => db.corrections.remove(key))
+  histories: List<List<Correction>> = [[], [next], [next, next], [first, first]]
+  for history in histories {
+    expect not is_allowed_in(before, "chief", db => db.corrections.put(key, history))
+  }
+}
+
+test "a correction is about a reading that's on record" { expect not may_correct("chief", 4) }
+
+test "a reading, a decision or a correction has the time that it was saved" {
   at = Moment.epoch() + each(1ms, -1ms)
   reading = Reading {
     from_id: "a",
@@ -310,6 +342,9 @@ test "a reading or a decision has the time that it was saved" {
   expect not is_allowed("ann", db => db.readings.put(("open", 4), Private("day", reading)))
   expect not is_allowed("ann", db => db.decisions.put(("open", 1), [
     Decision { ..set_aside_by("ann"), at },
+  ]))
+  expect not is_allowed("chief", db => db.corrections.put(("open", 1), [
+    Correction { ..corrected_by("chief"), at },
   ]))
 }
 
