@@ -1,11 +1,12 @@
 import calls { ExportCall }
 import tasks
-import server/scenarios { kill, start }
+import test_tabs { BrowserTab, css }
+import server/scenarios { TestClient, kill, start, wait }
 import ./decisions { deciding }
 import ./downloads { downloaded }
 import ./main { play }
 import ./people { as_seen }
-import ./readings { Mine, rated_mine }
+import ./readings { Mine, open_mine, rated_mine }
 import ./surveys { locking }
 
 with scenarios
@@ -118,5 +119,95 @@ test "a locked survey keeps its rate, its distances and the name of whoever corr
 
     mine.chief.send(Server.surveys.unlock(mine.id))
     expect history(mine) == ["100 by Bo Lund: Extra zero"]
+  })
+}
+
+// ## Through the page
+
+fn open_form(client: TestClient, mine: Mine) -> BrowserTab {
+  tab = client.open_tab("/surveys/{mine.id}/readings/2")
+  tab.click("Correct distance")
+  tab
+}
+
+fn send_form(tab: BrowserTab, distance: Str, reason: Str) {
+  tab.type("Distance (m)", distance)
+  tab.type("Reason", reason)
+  tab.click("Save distance")
+}
+
+test "a chief corrects a distance with a reason, and the record has all that happened in order"
+    with test_tabs {
+  play(() => {
+    mine = mine_with_extra_zero()
+    mine.ann.send(deciding(mine, 2, :set_aside, reason: "Too far"))
+    wait(1h)
+    tab = open_form(mine.chief, mine)
+    send_form(tab, "100", each("", " "))
+    expect tab.count(css(".field-error")) == 1 and history(mine).is_empty()
+    send_form(tab, "100", "Extra zero")
+    wait(1h)
+    mine.ann.send(deciding(mine, 2, :put_back, reason: "Mended"))
+    wait(15s)
+
+    expect tab.is_visible("It was run over 100 m.")
+      and tab.texts(css(".its-loops .badge")) == ["Fails"]
+    expect tab.texts(css(".record strong"))
+      == ["Reported for Day shift, over 1,000 m", "Set aside", "Distance set to 100 m", "Put back"]
+    expect tab.texts(css(".record q")) == ["Too far", "Extra zero", "Mended"]
+    signed = tab.texts(css(".record small"))
+    expect signed.map(it => Text(it.cut(',').0)) == ["ann", "ann", "Chief surveyor", "ann"]
+    expect signed[2].contains("2027") and signed[2].contains("10:00")
+  })
+}
+
+test "a correction is whole meters from 1 to 10,000" with test_tabs {
+  play(() => {
+    mine = mine_with_extra_zero()
+    tab = open_form(mine.chief, mine)
+    for typed in ["0", "-5", "12.5", "10,001", "1,000"] {
+      send_form(tab, typed, "Taped again")
+      expect tab.count(css(".field-error")) == 1 and history(mine).is_empty()
+    }
+
+    (typed, meters) = each(("1", 1), ("10,000", 10_000))
+    send_form(tab, typed, "Taped again")
+    expect mine.readings()[1].distance == meters
+  })
+}
+
+test "a chief whose form was opened before another's correction is stopped, and shown that"
+    with test_tabs {
+  play(() => {
+    mine = mine_with_extra_zero()
+    tab = open_form(mine.bo, mine)
+    expect tab.is_visible("It has 1,000 m on record now.")
+    mine.chief.send(correcting(mine, 2, 100))
+    wait(each(0s, 15s))
+    send_form(tab, "110", "Taped again")
+    expect tab.has_text(css("dialog"), "changed") and history(mine).size == 1
+
+    wait(1s)
+    expect tab.is_visible("It has 100 m on record now.")
+    tab.click("Save distance")
+    expect history(mine)[1] == "110 by bo: Taped again"
+  })
+}
+
+test "only a chief is offered a distance to give, and only while the survey isn't locked"
+    with test_tabs {
+  play(() => {
+    mine = open_mine()
+    mine.ann_reports("BM", "A", 1200)
+    address = "/surveys/{mine.id}/readings/1"
+    expect not mine.ann.open_tab(address).is_visible("Give distance")
+    tab = mine.chief.open_tab(address)
+    tab.click("Give distance")
+    send_form(tab, "250", "From the field book")
+    expect tab.texts(css(".record strong")) == ["Reported for Day shift", "Distance set to 250 m"]
+
+    mine.chief.send(locking(mine.chief, mine.id))
+    wait(15s)
+    expect tab.texts(css(".panel button")).is_empty()
   })
 }

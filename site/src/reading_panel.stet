@@ -8,6 +8,7 @@ import ../../share/what_if
 import ../../src/surveys
 import ./badges { LoopBadge, StandingBadge }
 import ./decision_dialog { DecisionButton }
+import ./distance_dialog { DistanceButton }
 import ./map_layout { MapLayout }
 import ./panel { PanelHeading }
 import ./report_dialog { ReportButton }
@@ -43,6 +44,7 @@ view ReadingPanel(id: Text, number: Int) at "/surveys/{id}/readings/{number}" in
         <Icon name={icons.repeat}/>"Measure again"
       </ReportButton>
       <DecisionButton survey={@survey} position={position}/>
+      <DistanceButton survey={@survey} reading={reading}/>
     </div>
     if reading.refusal is some(reason) { <small class="muted">{reason}</small> }
     <ItsLoops survey_id={id} found={@found} position={position}/>
@@ -102,36 +104,55 @@ view ItsLoops(survey_id: Str, found: Findings, position: Size) {
   }
 }
 
+data Entry { title: Text, words: Text, by: Text, at: Moment, is_by_chief: Bool = false }
+
 view Record(reading: Reading) {
   <div class="titled">
     <h3>"Record"</h3>
     <ol class="rows record">
-      <Entry
-        title="Reported for {reading.crew}"
-        words={reading.note}
-        by={reading.reporter}
-        at={reading.reported_at}
-      />
-      for i, decision in reading.decisions key i {
-        <Entry
-          title={decision.ruling.label}
-          words={decision.reason}
-          by={decision.by}
-          is_by_chief={decision.is_by_chief}
-          at={decision.at}
-        />
+      for i, entry in entries_of(reading) key i {
+        <li>
+          <div>
+            <strong>{entry.title}</strong>
+            if not entry.words.is_blank() { <q>{entry.words}</q> }
+            <small>"{entry.by}, {locale.date_time(entry.at)}"</small>
+          </div>
+          if entry.is_by_chief { <span class="badge primary">"By a chief"</span> }
+        </li>
       }
     </ol>
   </div>
 }
 
-view Entry(title: Str, words: Str, by: Str, at: Moment, is_by_chief: Bool = false) {
-  <li>
-    <div>
-      <strong>{title}</strong>
-      if not words.is_blank() { <q>{words}</q> }
-      <small>"{by}, {locale.date_time(at)}"</small>
-    </div>
-    if is_by_chief { <span class="badge primary">"By a chief"</span> }
-  </li>
+// The report, and then the decisions and corrections by their times. They're merged and not sorted,
+// so the last of each kind is the one that stands, even if the server's clock was once put back.
+fn entries_of(reading: Reading) -> List<Entry> {
+  over = reading.reported_distance.map(it => ", over {figures.distance(it)}") else ""
+  report = Entry {
+    title: "Reported for {reading.crew}{over}",
+    words: reading.note,
+    by: reading.reporter,
+    at: reading.reported_at,
+  }
+
+  decided = reading.decisions.map(it => Entry {
+    title: it.ruling.label,
+    words: it.reason,
+    by: it.by,
+    at: it.at,
+    is_by_chief: it.is_by_chief,
+  })
+
+  var later = List<Entry>(), merged = 0
+  for it in reading.corrections {
+    while merged < decided.size and decided[merged].at <= it.at {
+      later.push(decided[merged])
+      merged += 1
+    }
+
+    title = "Distance set to {figures.distance(it.distance)}"
+    later.push(Entry { title, words: it.reason, by: it.by, at: it.at, is_by_chief: true })
+  }
+
+  [report] + later + decided[merged..]
 }
