@@ -1,4 +1,4 @@
-// A survey's heights and readings, as files for a spreadsheet.
+// A survey's heights, readings and loops, as files for a spreadsheet.
 import csv
 import error
 import server/backend { Request, User }
@@ -17,6 +17,10 @@ pub fn add_routes(edit router: backend.Router) {
 
   router.read("GET /downloads/:id/readings.csv", (user: User, request: Request, id: Str) => {
     sheets.download("readings.csv", readings_sheet(read_survey(user, request, id)))
+  })
+
+  router.read("GET /downloads/:id/loops.csv", (user: User, request: Request, id: Str) => {
+    sheets.download("loops.csv", loops_sheet(read_survey(user, request, id)))
   })
 }
 
@@ -64,6 +68,29 @@ fn readings_sheet(survey: Survey) -> csv.Writer {
       reading.note,
       reading.reason_set_aside() else "",
       reading.distance.map(meters => "{meters}") else "",
+    ])
+  }
+
+  sheet
+}
+
+fn loops_sheet(survey: Survey) -> csv.Writer {
+  var sheet =
+    csv.Writer.for_people(',', [:general, :general, :general, :general, :general, :general, :words])
+  sheet.write_row([
+    "Loop", "Readings", "Length (m)", "Missing distances", "Adds up to (mm)", "Allowance (mm)",
+    "Result",
+  ])
+
+  for around in survey.sheet().findings().loops {
+    sheet.write_row([
+      "{around.number()}",
+      "{around.legs.size}",
+      "{around.length}",
+      "{around.missing_distances}",
+      "{around.misclosure}",
+      "{around.allowance}",
+      if around.passes { "Closes" } else { "Fails" },
     ])
   }
 

@@ -1,12 +1,13 @@
+import test_tabs { css }
 import server/scenarios { TestClient, anonymous }
 import ./account { joined }
 import ./decisions { deciding }
 import ./main { play }
-import ./readings { Mine, open_mine }
+import ./readings { Mine, mine_with_two_loops, open_mine }
 
 with scenarios
 
-// The rows of the file "heights" or "readings", as Ann gets it.
+// The rows of the file "heights", "readings" or "loops", as Ann gets it.
 pub fn downloaded(mine: Mine, name: Str) -> List<Text> { downloaded_by(mine.ann, mine.id, name) }
 
 // The sheet may put any row's cells in quotes, and no test's need them.
@@ -35,9 +36,22 @@ test "the files have every marker and reading, with no height for a marker that'
   })
 }
 
-test "a stranger can't download either file" {
+test "the Loops screen's file has a row for each loop, in number order" with test_tabs {
   play(() => {
-    address = "/downloads/{open_mine().id}/{each("heights", "readings")}.csv"
+    mine = mine_with_two_loops()
+    tab = mine.ann.open_tab("/surveys/{mine.id}/loops")
+    expect tab.attribute(css("a[download]"), "href") == "/downloads/{mine.id}/loops.csv"
+    heading = "Loop,Readings,Length (m),Missing distances,Adds up to (mm),Allowance (mm),Result"
+    expect downloaded(mine, "loops") == [heading, "3,3,1000,0,10,12,Closes", "4,2,200,0,10,5,Fails"]
+
+    for number in [3, 4] { mine.ann.send(deciding(mine, number, :set_aside)) }
+    expect downloaded(mine, "loops") == [heading]
+  })
+}
+
+test "a stranger can't download any file" {
+  play(() => {
+    address = "/downloads/{open_mine().id}/{each("heights", "readings", "loops")}.csv"
     expect anonymous().get(address).status() == 401 and joined("mal").get(address).status() == 403
   })
 }

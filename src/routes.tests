@@ -222,6 +222,11 @@ fn expect_same_survey(mine: Mine, model: Model) {
     "{marker_names[i]},{height},{plain.footings[i].label}"
   })
 
+  expect downloaded_by(mine.chief, mine.id, "loops")[1..] == plain.loops.map(it => {
+    outcome = if it.sum.abs() > it.allowed { "Fails" } else { "Closes" }
+    "{it.number},{it.readings},{it.length},{it.missing},{it.sum},{it.allowed},{outcome}"
+  })
+
   totals = mine.chief.send(Server.surveys.list())[0].totals
   expect [totals.suspects, totals.checked, totals.unchecked, totals.set_aside]
     == Standing.all.map(standing => Int(plain.standings.count(it => it == standing)))

@@ -7,12 +7,13 @@ import server/store
 import ../share/measures { AllowedError, Difference, Height }
 import ../share/survey { MarkerName, SurveyName }
 import ./account { signed_in }
-import ./downloads { downloaded_by }
+import ./distances { correcting }
+import ./downloads { downloaded, downloaded_by }
 import ./locks { rename }
 import ./main { play }
 import ./markers { both_ways }
 import ./names { ask_a_chief }
-import ./readings { Report }
+import ./readings { Mine, Report }
 import ./roles { Role }
 import ./rows { Crew, Decision, Marker, Note, UserName }
 import ./surveys
@@ -97,6 +98,7 @@ fn save_first_mine(called: Str) {
       for account in ["ann", "bo", "cy"] { db.memberships.insert(ids[account], "day") }
       add_surveys(edit db, reporter_id: ids["di"], decider_id: ids["ed"], at: tx.now)
       add_failed_survey(edit db, reporter_id: ids["di"])
+      add_short_survey(edit db, reporter_id: ids["di"])
     })
   }
 }
@@ -146,6 +148,32 @@ fn add_failed_survey(edit db: FirstState, reporter_id: Str) {
     reading = Reading { from_id, to_id, difference, note: "", reporter_id, reported_at }
     db.readings.insert(("failed", i + 1), Private("day", reading))
   }
+}
+
+// Its one loop is out by 8 mm.
+fn add_short_survey(edit db: FirstState, reporter_id: Str) {
+  marker_names: List<MarkerName> = ["BM", "A"]
+  for name in marker_names { db.markers.insert(("short", name), Marker { name }) }
+
+  db.surveys.insert("short", Survey {
+    name: "Crosscut",
+    known_marker_id: "BM",
+    known_height: 100,
+    allowed_error: 3,
+  })
+
+  out = Reading {
+    from_id: "BM",
+    to_id: "A",
+    difference: 1200,
+    note: "",
+    reporter_id,
+    reported_at: Moment.epoch(),
+  }
+
+  back = Reading { ..out, from_id: "A", to_id: "BM", difference: -1208 }
+  db.readings.insert(("short", 1), Private("day", out))
+  db.readings.insert(("short", 2), Private("day", back))
 }
 
 fn start_on_first_data(called: [Text]) {
@@ -205,6 +233,30 @@ test "a survey that was already locked has its heights doubted, and keeps its fi
         "9,B,D,40,Unchecked",
         "10,C,E,10,Unchecked",
       ].map(row => "{row},Day shift,Di,1970-01-01T00:00:00.000Z,,,")
+  })
+}
+
+fn short_survey() -> Mine {
+  Mine { chief: signed_in("chief"), ann: signed_in("ann"), bo: signed_in("bo"), id: "short" }
+}
+
+test "an old survey opens with no rate and no distances, and a chief can give it both" {
+  play(() => {
+    start_on_first_data(["Mal", "Chief surveyor", "Ann", "Bo", "Cy", "Di", "Ed"])
+    mine = short_survey()
+    expect mine.ann.send(Server.surveys.get(mine.id)).setup.rate is none
+    expect downloaded(mine, "readings")[1..].all(row => row.ends_with("Z,,,"))
+    expect downloaded(mine, "loops")[1..] == ["2,2,0,2,-8,3,Fails"]
+
+    _ = mine.chief.send(mine.rating(12))
+    expect downloaded(mine, "loops")[1..] == ["2,2,0,2,-8,3,Fails"]
+    expect mine.ann_reports("BM", "A", 1200) fails e and e.message.contains("enter the distance")
+
+    mine.chief.send(correcting(mine, 1, 250))
+    expect downloaded(mine, "loops")[1..] == ["2,2,250,1,-8,6,Fails"]
+    mine.chief.send(correcting(mine, 2, 250))
+    expect downloaded(mine, "loops")[1..] == ["2,2,500,0,-8,8,Closes"]
+    expect downloaded(mine, "heights").has("A,101.200,Checked")
   })
 }
 

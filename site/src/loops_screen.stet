@@ -1,5 +1,6 @@
 // Draws each loop that fails, and lists them all.
 import fields
+import icons { Icon }
 import extra/data_table { column }
 import ../../share/figures
 import ../../share/findings { Findings }
@@ -93,6 +94,11 @@ view LoopTable(survey: Survey, found: Findings) {
   ]
   live table = data_table.table(@rows, row => "{row.number}", @columns, default_sort: "passes")
 
+  <div class="row">
+    <a class="button end" href="/downloads/{survey.id}/loops.csv" download="">
+      <Icon name={icons.download}/>"CSV"
+    </a>
+  </div>
   <data_table.Table
     table={@table}
     label="Loops"
