@@ -14,6 +14,9 @@ test "the example has one blunder, which both of its failed loops share" with sc
     found = chief.send(Server.surveys.get(id)).sheet().findings()
     expect found.loops.map(it => (it.number(), it.misclosure))
       == [(7, -3), (13, -88), (14, 2), (15, -88), (17, -2)]
+    expect found.loops.map(it => (it.length, it.allowance, it.passes))
+      == [(741, 10, true), (854, 11, false), (120, 8, true), (389, 8, false), (570, 9, true)]
+    expect found.loops.all(it => it.missing_distances == 0)
     expect found.suspects().map(reading => reading + 1) == [8, 12, 13, 15]
     expect chief.send(Server.crews.list()).is_empty()
 

@@ -215,6 +215,7 @@ test "a chief sees what an allowed error would do, and moves the known height" w
     tab = signed_in("chief").open_tab("/")
     tab.click("Load the example")
     tab.click("Setup")
+    tab.type("Rate (mm per √km)", "")
     tab.type("Allowed error (mm)", "88")
     expect tab.is_visible("All 5 loops close at 88 mm.")
     tab.type("Allowed error (mm)", "2")
