@@ -362,6 +362,21 @@ test "each loop's row, ring and panel give its length and its allowance" with te
   })
 }
 
+test "a ring names its markers and differences if it has up to 20 readings" with test_tabs {
+  play(() => {
+    count = each(15, 20, 21)
+    stations = List.filled_by(count, i => "Station {i}")
+    mine = open_mine(stations)
+    for i in 0..count { mine.ann_reports(stations[i], stations[(i + 1) % count], 7) }
+
+    tab = mine.ann.open_tab("/surveys/{mine.id}/loops")
+    named: List<Text> = if count <= 20 { stations[count - 1..] + stations[..count - 1] } else { [] }
+    expect tab.texts(css(".ring .name")) == named
+    expect tab.texts(css(".ring .rise")) == List<Text>.filled(named.size, "+7")
+    expect tab.count(css(".ring .reading text")) == count
+  })
+}
+
 test "a marker is picked from the list by part of its name" with test_tabs {
   play(() => {
     mine = open_mine(["BM", "Ramp 10", "Ramp 1"])

@@ -1,4 +1,4 @@
-.ring { display: block; width: 100% }
+.ring { display: block; width: 100%; overflow: visible }
 text { text-anchor: middle; dominant-baseline: central; font-variant-numeric: tabular-nums }
 .inside { fill: var(--destructive); fill-opacity: .08 }
 .corner { fill: var(--foreground); stroke: var(--card); stroke-width: 2 }

@@ -4,38 +4,51 @@ import ../../share/findings { Findings }
 import ../../share/loops { Loop }
 import ./geometry { Point }
 import ./reading_line { ReadingLine }
+import ./track { Place, Track, radius }
 
-const radius = 122.0
-const full_turn = 6.283185307
-
-// A ring of more legs than this has no room for names and differences.
-const most_labeled = 10
+// A ring of more legs than these has no names and differences, or numbers only its shared suspects.
+const most_labeled = 20
+const most_numbered = 30
 
 // `names` are those of all the survey's markers.
 pub view LoopRing(names: [Text], found: Findings, shown: Loop) {
-  step = full_turn / F64(shown.legs.size)
   is_labeled = shown.legs.size <= most_labeled
+  ring = if is_labeled { Track.with_room_for(shown.legs.size) } else { Track {} }
+  step = ring.length() / F64(shown.legs.size)
 
-  <svg class="ring" viewBox="-230 -160 460 320" role="img" aria-label="Loop {shown.number()}">
-    <circle class="inside" r={radius}/>
+  <svg
+    class="ring"
+    viewBox="-230 {-160.0 - ring.side / 2.0} 460 {320.0 + ring.side}"
+    role="img"
+    aria-label="Loop {shown.number()}"
+  >
+    <rect
+      class="inside"
+      x={-radius}
+      y={-radius - ring.side / 2.0}
+      width={2.0 * radius}
+      height={2.0 * radius + ring.side}
+      rx={radius}
+    />
     for i, leg in shown.legs key i {
-      (start, middle, end) = (step * F64(i), step * (F64(i) + 0.5), step * F64(i + 1))
-      arc = "M {on_ring(start).text()} A {radius} {radius} 0 0 1 {on_ring(end).text()}"
-      has_number = shown.legs.size <= 3 * most_labeled or found.is_shared_suspect(leg.reading)
+      middle = ring.place(step * (F64(i) + 0.5))
+      has_number = shown.legs.size <= most_numbered or found.is_shared_suspect(leg.reading)
       <ReadingLine
         found={found}
         position={leg.reading}
-        path={arc}
-        number_at={if has_number { some(on_ring(middle)) } else { none }}
+        path={ring.path(step * F64(i), step * F64(i + 1))}
+        number_at={if has_number { some(middle.point) } else { none }}
       />
       if is_labeled {
-        at = on_ring(middle, radius - 26.0 - 14.0 * middle.sin().abs())
+        // At the sides, a difference is beside its reading's number and has to clear that.
+        clearance = 11.0 + 3.5 * F64("{leg.reading + 1}".size)
+        at = middle.outward(-26.0 - clearance * middle.angle.sin().abs())
         <text class="rise" x={at.x} y={at.y}>{figures.signed(leg.rise)}</text>
       }
     }
     if is_labeled {
       for i, leg in shown.legs key i {
-        <Corner name={names[leg.from]} angle={step * F64(i)}/>
+        <Corner name={names[leg.from]} place={ring.place(step * F64(i))}/>
       }
     }
     <text class="misclosure" y="-8">"{figures.signed(shown.misclosure)}"</text>
@@ -44,10 +57,10 @@ pub view LoopRing(names: [Text], found: Findings, shown: Loop) {
 }
 
 // A marker, as an arrowhead that shows which way the loop is followed.
-view Corner(name: Str, angle: F64) {
-  (tip, label) = (on_ring(angle), on_ring(angle, radius + 18.0))
+view Corner(name: Str, place: Place) {
+  label = place.outward(18.0)
   corners = [Point { x: 10.0, y: 0.0 }, Point { x: -7.0, y: 8.0 }, Point { x: -7.0, y: -8.0 }].map(
-    corner => corner.turned(angle).plus(tip).text()
+    corner => corner.turned(place.angle).plus(place.point).text()
   )
 
   <path class="corner" d="M {corners.join(" L ")} Z"/>
@@ -60,10 +73,6 @@ view Corner(name: Str, angle: F64) {
   >
     {shortened(name)}
   </text>
-}
-
-fn on_ring(angle: F64, distance: F64 = radius) -> Point {
-  Point { x: 0.0, y: -distance }.turned(angle)
 }
 
 // The end of a name is kept, since that's often all that tells two markers apart.
