@@ -7,6 +7,7 @@ import { setTimeout as sleep } from "node:timers/promises";
 const { PROGRAM, URL: site } = process.env;
 const [markerCount, readingCount] = [500, 5000];
 const chief = { email: "chief@example.com", password: "a-long-enough-password" };
+const badDistances = [0, -5, 12.5, 10_001];
 let cookie = "";
 
 async function send(name, body = {}) {
@@ -33,27 +34,35 @@ async function signIn() {
 }
 
 // One long run joins every marker, each 10 mm above the last. The other readings cut across it, and
-// so make long loops. Only the last of them is wrong.
+// so make long loops. Only the last of them is wrong, by 1 mm more than its 4,910 km are allowed.
 function readingAt(index) {
   if (index < markerCount - 1) return { from: index, to: index + 1, difference: 10 };
   const from = (index * 7) % markerCount;
   const to = (from + 1 + (index % (markerCount - 1))) % markerCount;
-  return { from, to, difference: 10 * (to - from) + (index === readingCount - 1 ? 6 : 0) };
+  return { from, to, difference: 10 * (to - from) + (index === readingCount - 1 ? 71 : 0) };
 }
 
 async function fillSurvey() {
   const crew_id = await call("crews/add", { name: "Day shift" });
-  const start = { name: "Largest", known_marker: "M0", known_height: 100, allowed_error: 5 };
+  const start = { name: "Largest", known_marker: "M0", known_height: 100, allowed_error: 5, rate: 1 };
+  for (const rate of [0, 2.5, 1001]) {
+    assert.equal((await send("surveys/create", { start: { ...start, rate } })).status, 400);
+  }
+
   const id = await call("surveys/create", { start });
   const names = Array.from({ length: markerCount - 1 }, (_, i) => `M${i + 1}`);
   await call("markers/add", { survey_id: id, names });
 
   const { markers } = await call("surveys/get", { id });
-  const reporting = index => {
+  const reporting = (index, distance = 10_000) => {
     const { from, to, difference } = readingAt(index);
-    const report = { crew_id, from_id: markers[from].id, to_id: markers[to].id, difference, note: "" };
-    return { survey_id: id, report };
+    const ends = { from_id: markers[from].id, to_id: markers[to].id };
+    return { survey_id: id, report: { crew_id, ...ends, difference, distance, note: "" } };
   };
+
+  for (const distance of [...badDistances, null]) {
+    assert.equal((await send("readings/report", reporting(0, distance))).status, 400);
+  }
 
   // The run goes first and in order. The rest are sent twenty at a time, as several crews would.
   for (let index = 0; index < readingCount; ) {
@@ -65,13 +74,29 @@ async function fillSurvey() {
   return id;
 }
 
+// The first reading is in no loop that fails, so this changes no result.
+async function correct(id) {
+  const seen = { number: 1, correction_count: 0 };
+  const correcting = distance => ({ survey_id: id, seen, distance, reason: "Taped again" });
+  for (const distance of badDistances) {
+    assert.equal((await send("distances/correct", correcting(distance))).status, 400);
+  }
+
+  await call("distances/correct", correcting(9_999));
+}
+
+async function download(id, name) {
+  const file = await fetch(`${site}/downloads/${id}/${name}.csv`, { headers: { cookie } });
+  return (await file.text()).trim().split("\r\n").slice(1);
+}
+
 // The page sends back all that the sums were given, which is the largest request that it makes.
 async function lock(id) {
   const survey = await call("surveys/get", { id });
-  const readings = survey.readings.map(({ from, to, difference, is_set_aside }) => (
-    { from, to, difference, is_set_aside }
+  const readings = survey.readings.map(({ from, to, difference, distance, is_set_aside }) => (
+    { from, to, difference, distance, is_set_aside }
   ));
-  const setup = { known_marker: 0, known_height: 100_000, allowed_error: 5 };
+  const setup = { known_marker: 0, known_height: 100_000, allowed_error: 5, rate: 1 };
   await call("surveys/lock", { id, seen: { marker_count: markerCount, ...setup, readings } });
 }
 
@@ -80,6 +105,7 @@ const server = spawn(PROGRAM, { env: { ...process.env, ...settings }, stdio: "ig
 try {
   await signIn();
   const id = await fillSurvey();
+  await correct(id);
   await lock(id);
   const [{ totals }] = await call("surveys/list");
   assert.deepEqual(
@@ -87,8 +113,12 @@ try {
     [500, 5000, 4501, 1, 1],
   );
 
-  const heights = await fetch(`${site}/downloads/${id}/heights.csv`, { headers: { cookie } });
-  const rows = (await heights.text()).trim().split("\r\n").slice(1);
+  const loops = await download(id, "loops");
+  assert.equal(loops.length, 4501);
+  assert.match(loops.filter(row => !row.endsWith("Closes")).join(), /^\d+,491,4910000,0,71,70,Fails$/);
+  assert.match((await download(id, "readings"))[0], /,9999$/);
+
+  const rows = await download(id, "heights");
   assert.equal(rows.at(-1), "M499,104.990,In doubt");
 
   // The failed loop goes along the run from M3 to M493, so each height beyond M3 rests on it.
