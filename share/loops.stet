@@ -56,8 +56,7 @@ pub fn check_all(
     if reading.is_set_aside or network.is_connecting[closing] { continue }
     legs = [Leg.forward(readings, closing)] + ways.between(reading.to, reading.from)
     misclosure = legs.sum(leg => leg.rise)
-    length = legs.sum(leg => Int(readings[leg.reading].distance else 0))
-    missing_distances = legs.count(leg => readings[leg.reading].distance is none)
+    (length, missing_distances) = measure(readings, legs)
     allowed = allowance.for_length(allowed_error, rate, length)
     found.push(Loop {
       closing,
@@ -71,6 +70,20 @@ pub fn check_all(
   }
 
   found
+}
+
+// The sum of the legs' distances, and how many have none. One pass does both, since the largest
+// survey's loops have most of a million legs.
+fn measure(readings: [Measurement], legs: [Leg]) -> (Int, Int) {
+  claim result.0 == legs.sum(leg => Int(readings[leg.reading].distance else 0))
+  claim result.1 == legs.count(leg => readings[leg.reading].distance is none)
+
+  var length = 0, missing = 0
+  for leg in legs {
+    if readings[leg.reading].distance is some(meters) { length += meters } else { missing += 1 }
+  }
+
+  (length, missing)
 }
 
 pub fn Loop.has(self, reading: Size) -> Bool { @legs.any(leg => leg.reading == reading) }

@@ -81,6 +81,10 @@ pub fn readings(db: State, _viewer: Viewer, survey_id: Str) -> List<(Int, Text, 
       and stored.read(private_rows.read_as(crew_id)) == reading
   }
 
+  claim every number: Int {
+    db.readings.row((survey_id, number)) is none or result.any(it => it.0 == number)
+  }
+
   saved = db.readings.all().under(survey_id).to_list()
   prove every (key, stored) in saved { key.0 == survey_id and db.readings.row(key) == stored }
   prove every i in 1..saved.size { saved[i - 1].0.1 < saved[i].0.1 }
