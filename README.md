@@ -2,6 +2,8 @@
 
 A web app for the surveyors of one mine. Crews report the height differences that they've measured between markers. The app builds a network from the earliest readings, works out the heights, and checks each further reading as a loop. It draws the loops that fail, highlights the readings to blame, and says what a suspect would have to read for its loops to close.
 
+A chief sets an allowed error, and can add a rate, which allows a long loop more: so many millimeters times the square root of its length in km. Each new reading then needs the distance that was run. Distances are taken on trust, so an overstated one loosens every loop that its reading is in. Only a chief can correct one, and the record keeps what was reported. A long loop can also close over a slip that a short one catches, so a Checked reading may still be wrong.
+
 A height is In doubt while any reading that it rests on is in a loop that fails. Checked doesn't mean right, though: a mistake that makes no loop fail, such as one in both runs to a dead end, can still be Checked.
 
     ADMIN_EMAIL=you@example.com ADMIN_PASSWORD=a-long-password stet run --watch
@@ -16,45 +18,48 @@ Once someone has been let in, only a chief can change their name, from the Crews
 Each proof is about calls that return, and takes the store's word for what its tables do.
 
 The sums, for any readings (share/findings.stet and share/survey.stet):
-- They're given a survey's known height, allowed error and readings unchanged.
+- They're given a survey's known height, allowed error, rate, readings and distances unchanged.
 - The known marker has the known height, and a marker has a height exactly when readings connect it to that one. The heights agree with each of the earliest connecting readings.
-- Each further reading closes one loop, which comes back through the network. A difference changes sign when it's followed backward, and a loop passes exactly when its sum is within the allowed error.
+- Each further reading closes one loop, which comes back through the network. A difference changes sign when it's followed backward, and a loop passes exactly when its sum is within its own allowance, either way.
+- A loop's length is the sum of its readings' distances, with a missing one as 0. Its allowance is the rate × √(length in km), rounded down exactly, or the allowed error if that's more or there's no rate (share/allowance.stet). So a rate never fails a loop that the allowed error would let by.
 - A reading is a suspect exactly when it's in a failed loop and in no passing one, and is called Checked exactly when it's in a passing one. The lists of suspects and of failed loops have all of those, and nothing else.
 - A height is In doubt exactly when a reading on its route from the known marker is in a failed loop. Otherwise it's Checked exactly when each of them is in a passing one. That route visits no marker twice.
 - A reading that's set aside connects nothing, is in no loop and is never a suspect.
 - The verdict is that a survey closes exactly when it has a loop and none fails (site/src/verdict.stet). Its wording is only tested.
 
 Every change that the server can make (src/state.stet, where each is also checked at run time):
-- Only a chief forms crews, says who is in them, lists markers, sets the known height and the allowed error, or sets someone else's name.
+- Only a chief forms crews, says who is in them, lists markers, sets the known height, the allowed error and the rate, or sets someone else's name.
 - Only a chief can change the name of someone who is in a crew, is on the record or holds a name. Whoever is put in a crew holds their name, so that lasts once they're shut out. That whoever is made a chief holds theirs is checked on every change, and isn't proved.
-- A saved reading is never changed or removed. A new one takes the next number, and has the time that it was saved. It's in the name of whoever entered it, and only a chief can enter one for another crew.
+- A saved reading is never changed or removed. A new one takes the next number, and has the time that it was saved. It's in the name of whoever entered it, and only a chief can enter one for another crew. It has a distance if its survey has a rate.
+- Only a chief can give a saved reading a distance or correct it. The one that was reported stays on record, and so does each correction, with who made it and when.
 - Only a chief can set aside or put back another crew's reading, or overrule a chief. Each such decision stays on record, with who made it and when.
-- Nobody reports or decides under a name that they don't hold. A name stays with its holder for as long as they have an account, and a holder, or anyone who is on the record, can only change to a name that they hold. Which spellings count as one name is only tested, and some that look alike count as two.
+- Nobody reports, decides or corrects under a name that they don't hold. A name stays with its holder for as long as they have an account, and a holder, or anyone who is on the record, can only change to a name that they hold. Which spellings count as one name is only tested, and some that look alike count as two.
 - A surveyor can't take a survey past 5,000 readings, or a reading past 6 decisions. No renaming takes anyone past 20 names.
-- A locked survey's setup, markers, readings and decisions don't change, and nor do the names that it shows for people and crews.
+- A locked survey's setup, rate, markers, readings, distances and decisions don't change, and nor do the names that it shows for people and crews.
 - The known height and each reading are at the survey's own markers. Those markers, a survey and a crew are never removed.
 
 What's saved and what's sent back:
-- A reading or a decision is accepted exactly when the rules allow it, and is saved as it was sent (src/readings.stet and src/decisions.stet).
-- A survey is only locked if the chief saw its known height, its allowed error and its number of readings as they are, and only the comparison with what they saw can refuse a chief. That it notices the other changes, and passes when there are none, is only tested. A chief can always unlock a survey.
+- A reading, a decision or a correction is accepted exactly when the rules allow it, and is saved as it was sent (src/readings.stet, src/decisions.stet and src/distances.stet). A correction leaves the decisions alone.
+- A survey is only locked if the chief saw its known height, its allowed error, its rate and its number of readings as they are, and only the comparison with what they saw can refuse a chief. That it notices the other changes, such as to a distance, and passes when there are none, is only tested. A chief can always unlock a survey.
 - A newcomer is only put in a crew, or made a chief, if they have the name that's in the chief's request (src/crews.stet and src/people.stet). That they count as a newcomer until then, and that the page sends the name that it showed, are only tested.
-- The survey that's sent to the page, and that the files are made from, has the saved setup and each saved marker and reading once. Its readings are in order, with all of their decisions and whether a chief made each, and one is set aside exactly when its latest decision says so (`shown`, in src/surveys.stet).
-- Someone who isn't a chief and is in no crew is refused by each call about surveys or crews, in the same way whatever has been saved (src/privacy.stet). That covers the 18 calls that are listed there, and not the two downloads, the calls about accounts, or timing.
+- The survey that's sent to the page, and that the files are made from, has the saved setup and each saved marker and reading once. Its readings are in order, with all of their decisions and whether a chief made each, and one is set aside exactly when its latest decision says so. Each has every distance that it has had, and the latest is the one that counts (`shown`, in src/surveys.stet).
+- Someone who isn't a chief and is in no crew is refused by each call about surveys or crews, in the same way whatever has been saved (src/privacy.stet). That covers the 19 calls that are listed there, and not the three downloads, the calls about accounts, or timing.
 
 ## What's only tested
 - That a loop visits no marker twice, and that the sums don't panic. Also the order of the suspects, the route and the failed loop that are shown for a height, and the forecasts of what a reading should be or a decision would do. These are tried on generated surveys, mostly against a plain search.
-- Everything between the server's functions and a person: each form, screen, drawing and file, and the counts on them. src/routes.tests compares the server and both files with a plain model of NOTES.md, over generated days.
+- Everything between the server's functions and a person: each form, screen, drawing and file, and the counts on them. src/routes.tests compares the server and the three files with a plain model of NOTES.md, over generated days.
 - That the other things that people may do are accepted, and that a setup or a name is saved as it was typed.
 - That a rename is refused if the name has changed meanwhile, and that a surveyor who has been let in gets one refusal whatever name they try.
 - That someone in no crew can't download a file or tell what anyone is called, and that only a chief can tell an email address. Readings are also private rows, which the compiler lets only one function and the rules open.
 - Signing in, who is a chief, and that only an invitation that was never accepted can be withdrawn. Stet's library does those, and the proofs take its word for who is calling.
 - That no two markers or working crews have one name, and that only an empty crew is disbanded. The store also checks on every change that no two markers' names differ only in case.
 - What happens when people act at once, a reply is lost or the server restarts.
+- That a survey from an earlier release opens with no rate and no distances, and keeps its results.
 - That a start gives holders to the first release's names, remembers who was let in under a shared one, and gives names to its locked surveys. src/upgrade.tests starts the server on data that's saved in that release's tables. The proofs about names don't cover what happened before then.
 
 ## Finding your way
 - NOTES.md has the rules in full, and the owner's answers to what the brief leaves open.
-- share/ has the sums, which both sides run: network, routes, loops and then findings.stet.
+- share/ has the sums, which both sides run: network, routes, allowance, loops and then findings.stet.
 - src/ is the server. Start with state.stet and access.stet. Its .tests files also drive the page.
 - site/ is the page, which starts in site/src/app.stet. Markers have no coordinates, so the drawing is a diagram and not a plan.
 
