@@ -1,7 +1,7 @@
 # Notes
 
 ## Open questions
-None.
+- **What should a surveyor's "Set aside its readings" do at a marker where one of them isn't theirs to set aside?** That's another crew's reading, one that a chief put back, or one that has had 6 decisions. The ticket gives the button to surveyors, but doesn't lift the rules that keep those for a chief. So for now the form lists them all and says which need a chief, and sending it is refused and changes nothing. Listing only the surveyor's own would let them do part of the job, but would leave the marker looking dealt with while bad readings still count.
 
 ## Rules that always hold
 
@@ -24,6 +24,7 @@ None.
 
 ### The record
 - A reading is never changed or removed. One that's set aside stays on record, with who did that, whether they were a chief, when and why.
+- When a marker's readings are set aside in one go, those that the form listed are all set aside, or none is. No other reading is touched.
 - Every distance that a reading has had stays on record: the one that was reported, and each correction, with who made it, when and why. The latest counts.
 - While a survey has a rate, no reading is added without a distance.
 - A surveyor can only add so much to a survey, and hold only so many names, since neither is ever trimmed. The limits are below.
@@ -49,6 +50,9 @@ None.
 - A survey has up to 500 markers and 5,000 readings. A difference is within 10 km, the known height within 100 km of zero, and the allowed error from 0 to 10,000 mm. A distance is whole meters from 1 to 10,000, and a rate is whole mm per √km from 1 to 1,000.
 - The known height is entered in meters, to the millimeter. A difference with a decimal point is refused.
 - A mistaken reading is corrected by setting it aside and reporting another. Setting one aside or putting it back takes a reason. Once a reading has 6 such decisions, only a chief can make more.
+- A marker's panel has "Set aside its readings" while the survey is unlocked and a reading to or from the marker isn't set aside. The form lists those in number order, and takes one reason. Each gets an ordinary decision, which counts toward its 6, and can be put back by itself. The marker stays listed, and the known one keeps its height.
+- That form's forecast counts the markers that would lose their heights, and also the heights that would change.
+- That form is refused if its list has changed, or if a listed reading was set aside and put back meanwhile. It then shows the new list, and can be sent again. A corrected distance, a new name or a reading elsewhere doesn't stop it.
 - A correction of a distance takes a reason. It's refused if it changes nothing, or if another was made since its form was opened, even one that was then undone. The form then shows the new distance, and can be sent again.
 - A correction isn't one of the 6 decisions, and doesn't affect who may set the reading aside. A reading that's set aside can be corrected too. A distance can't be taken away.
 - A chief can give a survey a rate, or clear it, whether or not its readings have distances. Those that have none still count, and can still be put back.
@@ -66,7 +70,7 @@ None.
 - An account from before names were kept apart holds its name, if it's let in or is on the record. If several had one name, the oldest account holds it, and each of the others is told to ask a chief for another before they next report, decide or correct a distance. One who holds no name, is on no record and was shut out by an earlier release counts as a newcomer, since nothing that was saved says otherwise.
 - A survey is never deleted. A chief locks one that's finished, and is refused if its readings, distances, markers, known height, allowed error or rate have changed since they were asked. Changes of name don't count, and nor does a change that has been undone.
 - Only an empty crew can be disbanded. Its readings keep its name, and only a chief can then set them aside.
-- The drawing shades up to 100 loops at once. A ring names its markers and differences if it has up to 20 readings.
+- The drawing shades up to 100 loops at once. A ring names its markers and differences if it has up to 20 readings. Each name is given in full, on as many lines as it needs.
 - The example is offered while there are no surveys. It has a rate and distances, and its crews are disbanded from the start.
 
 ### Settled by the owner
