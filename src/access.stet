@@ -146,3 +146,10 @@ pub fn history_to_add_to(db: State, viewer: Viewer, survey_id: Str, number: Int)
   if decision_refusal(viewer, stored.owner, so_far) is some(reason) { fail calls.forbidden(reason) }
   so_far
 }
+
+// Refuses a list of readings for the sake of one that the viewer may not decide on, and says which.
+pub fn check_may_include(db: State, viewer: Viewer, survey_id: Str, number: Int) {
+  _ = history_to_add_to(db, viewer, survey_id, number) catch refusal {
+    fail calls.forbidden("Nothing was set aside, because of reading {number}. {refusal.message}")
+  }
+}

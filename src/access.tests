@@ -8,6 +8,7 @@ import ./account { joined, signed_in }
 import ./crews { crew_named, surveyor }
 import ./decisions { deciding }
 import ./distances { correcting }
+import ./disturbed { Listing, setting_aside }
 import ./main { play }
 import ./markers
 import ./people { as_seen, invited, renaming }
@@ -69,6 +70,8 @@ test "someone who is in no crew can't tell that a reading was reported" {
     _ = stranger.post_call(Server.markers.rename(mine.id, measured.id, Edit.of("A", "Z")))
     _ = stranger.post_call(Server.decisions.decide(mine.id, first_reading, :set_aside, "Why not"))
     _ = stranger.post_call(correcting_first)
+    at_marker = Seen.of(Listing { marker_id: measured.id, readings: [first_reading.value] })
+    _ = stranger.post_call(Server.disturbed.set_aside(mine.id, at_marker, "Why not"))
   })
 }
 
@@ -103,6 +106,7 @@ const only_once_let_in = """
 const only_for_chiefs = """
   /_calls/* except /_calls/account/* /_calls/reset/* /_calls/session /_calls/sign_out
   /_calls/surveys/list /_calls/surveys/get /_calls/readings/* /_calls/decisions/decide
+  /_calls/disturbed/set_aside
   """
 
 // This is called for each of two users, on one server.
@@ -124,8 +128,8 @@ fn set_up_users(name: Str) -> Customer {
     staff: [copy chief, copy ann],  // They may see every survey.
     staff_only: [
       "/_calls/people/*", "/_calls/crews/*", "/_calls/surveys/*", "/_calls/markers/*",
-      "/_calls/readings/*", "/_calls/decisions/*", "/_calls/distances/*", "/_calls/example/*",
-      "/downloads/*",
+      "/_calls/readings/*", "/_calls/decisions/*", "/_calls/distances/*", "/_calls/disturbed/*",
+      "/_calls/example/*", "/downloads/*",
     ],
     refused: [
       (signed_out, "/_calls/account/me"),
@@ -146,6 +150,8 @@ fn use_each_route(mine: Mine, crew: rows.CrewName) {
   setup = chief.send(Server.surveys.get(id)).setup
   _ = chief.send(Server.surveys.set_up(id, Edit.of(setup, Setup { ..setup, allowed_error: 9 })))
   ann.send(deciding(mine, 1, :set_aside))
+  ann.send(deciding(mine, 1, :put_back))
+  ann.send(setting_aside(mine, "A"))
   ann.send(deciding(mine, 1, :put_back))
   chief.send(correcting(mine, 1, 80))
   _ = chief.send(Server.markers.rename(id, marker(chief, id, "B").id, Edit.of("B", "Spare")))

@@ -65,7 +65,7 @@ export mutation decide(
 
   _ = access.unlocked_survey(db, user, survey_id)
   number = seen.value.number
-  var history = access.history_to_add_to(db, access.viewer(db, user), survey_id, number)
+  history = access.history_to_add_to(db, access.viewer(db, user), survey_id, number)
   seen.check_unchanged(
     Subject { number, decision_count: history.size },
     message: "Someone has just set this reading aside or put it back. Look again before you decide.",
@@ -77,6 +77,20 @@ export mutation decide(
   }
 
   names.check_holds_own(db, user.id)
+  record(user, edit db, tx, survey_id, number, ruling, reason)
+}
+
+// Adds a decision to a reading's record. The caller has checked that the user may make it.
+pub fn record(
+  user: User,
+  edit db: State,
+  tx: Tx,
+  survey_id: Str,
+  number: Int,
+  ruling: Ruling,
+  reason: Reason,
+) {
+  var history = db.decisions.get((survey_id, number)) else []
   is_by_chief = roles.is_chief(user.role)
   history.push(rows.Decision { ruling, reason, by_id: user.id, is_by_chief, at: tx.now })
   db.decisions.put((survey_id, number), history)

@@ -7,6 +7,7 @@ import ../share/survey { Marker, MarkerName, Ruling, Setup }
 import ./crews
 import ./decisions { Subject }
 import ./distances
+import ./disturbed { Listing }
 import ./example
 import ./markers
 import ./names { Named }
@@ -31,6 +32,7 @@ pub type Call =
   | crews_to_report_for
   | report(survey_id: Text, report: Report)
   | decide(survey_id: Text, seen: Seen<Subject>, ruling: Ruling, reason: Reason)
+  | set_aside_at_marker(survey_id: Text, seen: Seen<Listing>, reason: Reason)
   | correct(survey_id: Text, seen: Seen<distances.Subject>, distance: Distance, reason: Reason)
   | list_crews
   | add_crew(name: CrewName)
@@ -84,6 +86,8 @@ fn make(edit db: State, edit tx: Tx, user: User, call: Call) {
     :report(survey_id, report) => _ = readings.report(user, edit db, edit tx, survey_id, report)
     :decide(survey_id, seen, ruling, reason) =>
       decisions.decide(user, edit db, edit tx, survey_id, seen, ruling, reason)
+    :set_aside_at_marker(survey_id, seen, reason) =>
+      disturbed.set_aside(user, edit db, edit tx, survey_id, seen, reason)
     :correct(survey_id, seen, distance, reason) =>
       distances.correct(user, edit db, edit tx, survey_id, seen, distance, reason)
     :list_crews => _ = crews.list(user, db)

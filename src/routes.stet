@@ -6,6 +6,7 @@ import ./account_mail
 import ./crews
 import ./decisions
 import ./distances
+import ./disturbed
 import ./downloads
 import ./example
 import ./markers
@@ -28,6 +29,7 @@ pub fn add(edit router: backend.Router) {
   crews.add_routes(edit router)
   decisions.add_routes(edit router)
   distances.add_routes(edit router)
+  disturbed.add_routes(edit router)
   downloads.add_routes(edit router)
   example.add_routes(edit router)
   markers.add_routes(edit router)

@@ -1,0 +1,237 @@
+import calls { Edit, ExportCall }
+import tasks
+import server/scenarios { kill, start, wait }
+import ./crews { surveyor }
+import ./decisions { deciding }
+import ./distances { correcting }
+import ./downloads { downloaded }
+import ./main { play }
+import ./readings { Mine, open_mine }
+import ./surveys { locking, marker }
+
+with scenarios
+
+// The call that a form at this marker would make, if it listed these readings as they are now.
+fn listing(mine: Mine, name: Str, numbers: [Int], reason: Reason) -> ExportCall<()> {
+  saved = mine.readings()
+  readings =
+    numbers.map(number => Subject { number, decision_count: saved[number - 1].decisions.size })
+  seen = Seen.of(Listing { marker_id: marker(mine.chief, mine.id, name).id, readings })
+  Server.disturbed.set_aside(mine.id, seen, reason)
+}
+
+// The call that an up-to-date page would make.
+pub fn setting_aside(
+  mine: Mine,
+  name: Str,
+  reason: Reason = "Hit by the loader",
+) -> ExportCall<()> {
+  shown = mine.chief.send(Server.surveys.get(mine.id))
+  listed = shown.readings.filter(it => {
+    not it.is_set_aside
+      and (shown.markers[it.from].name == name or shown.markers[it.to].name == name)
+  })
+
+  listing(mine, name, listed.map(it => it.number), reason)
+}
+
+// Loop 3 closes, and loop 5 fails at +40 mm.
+fn mine_with_five() -> Mine {
+  mine = open_mine(["BM", "A", "B", "C"])
+  mine.ann_reports("BM", "A", 1200)
+  mine.ann_reports("A", "B", 500)
+  mine.ann_reports("BM", "B", 1700)
+  mine.ann_reports("B", "C", 300)
+  mine.ann_reports("A", "C", 840)
+  mine
+}
+
+fn set_aside_numbers(mine: Mine) -> List<Int> {
+  mine.readings().filter(it => it.is_set_aside).map(it => it.number)
+}
+
+// Each reading's decisions, in a line.
+fn records(mine: Mine) -> List<Text> {
+  mine.readings().map(reading => {
+    reading.decisions.map(it => "{it.ruling.name} by {it.by}: {it.reason}").join(", ")
+  })
+}
+
+fn heights(mine: Mine) -> List<Text> { downloaded(mine, "heights")[1..] }
+
+const hit = "set_aside by ann: Hit by the loader"
+
+test "each of a marker's readings gets a decision of its own, and the others get none" {
+  play(() => {
+    mine = mine_with_five()
+    wait(1h)
+    began = Clock.now()
+    mine.ann.send(listing(mine, "A", [1, 2, 5], "Hit by the loader"))
+    ended = Clock.now()
+    kill()
+    start([])
+
+    expect records(mine) == [hit, hit, "", "", hit]
+    expect mine.readings()
+      .flat_map(it => it.decisions)
+      .all(it => { began <= it.at <= ended and not it.is_by_chief })
+
+    expect downloaded(mine, "readings")[1..].map(row => row.ends_with(",Hit by the loader,"))
+      == [true, true, false, false, true]
+    expect heights(mine)
+      == ["BM,100.000,Known", "A,,Not connected", "B,101.700,Unchecked", "C,102.000,Unchecked"]
+  })
+}
+
+test "a marker whose readings were set aside can be measured again" {
+  play(() => {
+    mine = mine_with_five()
+    mine.ann.send(setting_aside(mine, "A"))
+    mine.ann_reports("BM", "A", 1160)
+    mine.ann_reports("A", "C", 840)
+    expect downloaded(mine, "loops")[1..] == ["7,4,0,4,0,5,Closes"]
+    expect heights(mine)[1..] == ["A,101.160,Checked", "B,101.700,Checked", "C,102.000,Checked"]
+  })
+}
+
+test "one of a marker's readings can be put back by itself" {
+  play(() => {
+    mine = mine_with_five()
+    mine.ann.send(setting_aside(mine, "A"))
+    mine.ann.send(deciding(mine, 1, :put_back))
+    expect set_aside_numbers(mine) == [2, 5] and heights(mine)[1] == "A,101.200,Unchecked"
+  })
+}
+
+test "a reading that's set aside already keeps its own reason, whoever's it is" {
+  play(() => {
+    mine = mine_with_five()
+    mine.bo_reports("C", "A", -800)
+    mine.ann.send(deciding(mine, 2, :set_aside, reason: "Bad setup"))
+    mine.bo.send(deciding(mine, 6, :set_aside, reason: "Misread"))
+    mine.ann.send(listing(mine, "A", [1, 5], "Hit by the loader"))
+    expect records(mine)
+      == [hit, "set_aside by ann: Bad setup", "", "", hit, "set_aside by bo: Misread"]
+  })
+}
+
+test "the known marker keeps its height, and a chief's decisions are marked as a chief's" {
+  play(() => {
+    mine = mine_with_five()
+    mine.chief.send(listing(mine, "BM", [1, 3], "Blasted"))
+    expect mine.readings().map(it => it.decisions.count(made => made.is_by_chief))
+      == [1, 0, 1, 0, 0]
+    expect heights(mine)
+      == ["BM,100.000,Known", "A,,Not connected", "B,,Not connected", "C,,Not connected"]
+    expect downloaded(mine, "loops")[1..] == ["5,3,0,3,40,5,Fails"]
+    expect downloaded(mine, "readings")[1..].map(row => row.contains(",Suspect,"))
+      == [false, true, false, true, true]
+  })
+}
+
+const out_of_date = "The readings at A have just changed. Look again before you set them aside."
+
+test "a list that's out of date is refused, even if a decision has been undone since" {
+  play(() => {
+    mine = mine_with_five()
+    (late, al) = (setting_aside(mine, "A"), surveyor(mine.chief, "al", "Day shift"))
+    match each(0..3) {
+      0 => _ = al.send(Server.readings.report(mine.id, mine.form("Day shift", "A", "B", 540)))
+      1 => al.send(deciding(mine, 5, :set_aside))
+      else => {
+        al.send(deciding(mine, 5, :set_aside))
+        al.send(deciding(mine, 5, :put_back))
+      }
+    }
+
+    before = mine.readings()
+    expect mine.ann.send(late) fails e and e.message == out_of_date
+    expect mine.readings() == before and not before[0].is_set_aside and not before[1].is_set_aside
+  })
+}
+
+test "a reading elsewhere, a corrected distance or a new name doesn't put a list out of date" {
+  play(() => {
+    mine = mine_with_five()
+    (late, al) = (setting_aside(mine, "A"), surveyor(mine.chief, "al", "Day shift"))
+    _ = al.send(Server.readings.report(mine.id, mine.form("Day shift", "B", "C", 301)))
+    mine.chief.send(correcting(mine, 1, 80))
+    id = marker(mine.chief, mine.id, "A").id
+    _ = mine.chief.send(Server.markers.rename(mine.id, id, Edit.of("A", "Old A")))
+    mine.ann.send(late)
+    expect records(mine) == [hit, hit, "", "", hit, ""]
+  })
+}
+
+test "a list that no form would show is refused" {
+  play(() => {
+    mine = mine_with_five()
+    numbers = each<List<Int>>([], [1, 2], [1, 2, 4, 5], [1, 1, 2, 5], [5, 2, 1])
+    expect mine.chief.send(listing(mine, "A", numbers, "Blasted")) fails e
+      and e.message == out_of_date
+    expect set_aside_numbers(mine).is_empty()
+  })
+}
+
+test "it's refused with nothing to set aside, and in a survey that has been locked" {
+  play(() => {
+    mine = mine_with_five()
+    mine.ann.send(setting_aside(mine, "C"))
+    before = records(mine)
+    expect mine.ann.send(setting_aside(mine, "C")) fails e
+      and e.message == "C has no readings left to set aside."
+
+    late = setting_aside(mine, "A")
+    mine.chief.send(locking(mine.chief, mine.id))
+    expect [mine.ann, mine.chief][each(0, 1)].send(late) fails e
+      and e.message == "North ramp is locked. A chief surveyor can unlock it."
+    expect records(mine) == before
+  })
+}
+
+test "one reading that needs a chief stops a surveyor's whole list, and a chief can send that" {
+  play(() => {
+    mine = mine_with_five()
+    why = match each(0..3) {
+      0 => {
+        mine.bo_reports("C", "A", -800)
+        "6. Only a chief surveyor can set aside or put back another crew's reading."
+      }
+      1 => {
+        mine.ann.send(deciding(mine, 5, :set_aside))
+        mine.chief.send(deciding(mine, 5, :put_back))
+        "5. A chief surveyor decided on this reading, so only a chief can change that."
+      }
+      else => {
+        for _ in 0..3 {
+          mine.ann.send(deciding(mine, 2, :set_aside))
+          mine.ann.send(deciding(mine, 2, :put_back))
+        }
+
+        "2. This reading has been set aside and put back so often that only a chief can change it now."
+      }
+    }
+
+    before = records(mine)
+    expect mine.ann.send(setting_aside(mine, "A")) fails e
+      and e.kind is :forbidden
+      and e.message == "Nothing was set aside, because of reading {why}"
+    expect records(mine) == before
+    mine.chief.send(setting_aside(mine, "A"))
+    expect mine.readings().filter(it => not it.is_set_aside).map(it => it.number) == [3, 4]
+  })
+}
+
+test "if two markers that share a reading are sent at once, one list goes and the other stays" {
+  play(() => {
+    mine = mine_with_five()
+    sent = [setting_aside(mine, "A"), setting_aside(mine, "C")]
+    clients = [copy mine.ann, copy mine.chief]
+    simulate(only: [], () => {
+      went = tasks.map_index(2, i => clients[i].post_call(sent[i]).status() == 200)
+      expect went[0] != went[1]
+      expect mine.readings().map(it => it.decisions.size)
+        == if went[0] { [1, 1, 0, 0, 1] } else { [0, 0, 0, 1, 1] }
+    })
+  })
+}
