@@ -9,6 +9,7 @@ import ../share/network { Measurement }
 import ../share/survey { Ruling, Setup }
 import ./crews { crew_named }
 import ./distances { correcting }
+import ./disturbed { setting_aside }
 import ./downloads { downloaded_by }
 import ./locks
 import ./main { play }
@@ -27,6 +28,7 @@ type Millimeters = Int where -100_000_000 <= it <= 100_000_000
 type Step =
   | report(by: Person, shift: Shift, from: Place, to: Place, difference: Small, distance: Distance?)
   | decide(by: Person, reading: Pick)
+  | set_aside_at(by: Person, place: Place)
   | correct(by: Person, reading: Pick, distance: Pick)
   | set_up(by: Person, known: Place, height: Millimeters, allowed_error: Place, rate: LowRate?)
   | set_locked(by: Person, is_locked: Bool)
@@ -87,14 +89,18 @@ fn Model.take_step(edit self, step: Step, words: Str) -> Bool {
       measured = Measurement { from, to, difference, distance }
       @entries.push(Entry { by, shift, measured, reported_distance: distance })
     }
-    :decide(by, reading) => {
-      entry = copy @entries.get(reading) else return false
-      was_chief = @is_chief[Int(by)]
-      would_overrule = not was_chief and entry.decisions.last()?.was_chief == true
-      if not is_open or not @speaks_for(by, entry.shift) or would_overrule { return false }
-      if not was_chief and entry.decisions.size >= 6 { return false }
-      @entries[reading].decisions.push(Ruled { by, was_chief, reason: words })
-      @entries[reading].measured.is_set_aside = not entry.measured.is_set_aside
+    :decide(by, reading) => return @decide(by, reading, words)
+    :set_aside_at(by, place) => {
+      // It's the same as setting each one aside by itself, so long as all of that is allowed.
+      var tried = copy self
+      for reading, entry in @entries {
+        Measurement { from, to, is_set_aside, .. } = entry.measured
+        if is_set_aside or (from != place and to != place) { continue }
+        if not tried.decide(by, reading, words) { return false }
+      }
+
+      if tried.entries == @entries { return false }
+      @entries = tried.entries
     }
     :correct(by, reading, pick) => {
       (entry, distance) = (copy @entries.get(reading) else return false, wanted_distances[pick])
@@ -121,6 +127,17 @@ fn Model.take_step(edit self, step: Step, words: Str) -> Bool {
     :restart => {}
   }
 
+  true
+}
+
+fn Model.decide(edit self, by: Person, reading: Int, words: Str) -> Bool {
+  entry = copy @entries.get(reading) else return false
+  was_chief = @is_chief[Int(by)]
+  would_overrule = not was_chief and entry.decisions.last()?.was_chief == true
+  if @locked_as is not none or not @speaks_for(by, entry.shift) or would_overrule { return false }
+  if not was_chief and entry.decisions.size >= 6 { return false }
+  @entries[reading].decisions.push(Ruled { by, was_chief, reason: words })
+  @entries[reading].measured.is_set_aside = not entry.measured.is_set_aside
   true
 }
 
@@ -163,6 +180,10 @@ fn Real.take_step(self, step: Step, words: Str) {
       ruling: Ruling = if decision_count % 2 == 0 { :set_aside } else { :put_back }
       reason = rows.Reason.of(words) else never
       @clients[Int(by)].send(Server.decisions.decide(id, seen, ruling, reason))
+    }
+    :set_aside_at(by, place) => {
+      reason = rows.Reason.of(words) else never
+      @clients[Int(by)].send(setting_aside(@mine, marker_names[place], reason))
     }
     :correct(by, reading, pick) => {
       reason = rows.Reason.of(words) else never
