@@ -1,4 +1,4 @@
-// What would happen to a survey if one of its readings were different.
+// What would happen to a survey if some of its readings were different.
 import ./findings { Findings, Sheet }
 
 // The differences from `low` to `high`, with both included.
@@ -25,9 +25,10 @@ pub fn differences_that_fit(sheet: Sheet, found: Findings, position: Size) -> Sp
 // The findings after a decision, and how many markers' heights it would move, take away or give.
 pub data Effect { found: Findings, moved: Int, lost: Int, gained: Int }
 
-pub fn effect_of_deciding(sheet: Sheet, position: Size, is_set_aside: Bool) -> Effect {
+// `positions` are those of the readings that are decided on together.
+pub fn effect_of_deciding(sheet: Sheet, positions: [Size], is_set_aside: Bool) -> Effect {
   var decided = copy sheet
-  decided.readings[position].is_set_aside = is_set_aside
+  for position in positions { decided.readings[position].is_set_aside = is_set_aside }
   var effect = Effect { found: decided.findings(), moved: 0, lost: 0, gained: 0 }
   for marker, height in sheet.findings().heights {
     match (height, effect.found.heights[marker]) {

@@ -44,10 +44,10 @@ test "a difference fits just when it would make the reading's loops pass" (
 
 test "a decision can move a height, take one away or give one" {
   var blundered = sheet(one_blunder())
-  expect effect_of_deciding(blundered, 1, true) is Effect { moved: 1, lost: 0, gained: 0, .. }
-  expect effect_of_deciding(blundered, 5, true) is Effect { moved: 0, lost: 1, gained: 0, .. }
+  expect effect_of_deciding(blundered, [1], true) is Effect { moved: 1, lost: 0, gained: 0, .. }
+  expect effect_of_deciding(blundered, [5], true) is Effect { moved: 0, lost: 1, gained: 0, .. }
   blundered.readings[5].is_set_aside = true
-  expect effect_of_deciding(blundered, 5, false) is Effect { moved: 0, lost: 0, gained: 1, .. }
+  expect effect_of_deciding(blundered, [5], false) is Effect { moved: 0, lost: 0, gained: 1, .. }
 }
 
 test "a decision's forecast counts each height that it would change" (drawn: List<Drawn>) {
@@ -58,7 +58,7 @@ test "a decision's forecast counts each height that it would change" (drawn: Lis
     decided.readings[position].is_set_aside = not measured.is_set_aside
     then = plain_findings(decided).heights
     changed = [0, 1, 2, 3, 4, 5].filter(marker => now[marker] != then[marker])
-    effect = effect_of_deciding(original, position, not measured.is_set_aside)
+    effect = effect_of_deciding(original, [position], not measured.is_set_aside)
     expect effect.found.heights == then
     expect effect.lost == changed.count(marker => then[marker] is none)
     expect effect.gained == changed.count(marker => now[marker] is none)
@@ -68,5 +68,27 @@ test "a decision's forecast counts each height that it would change" (drawn: Lis
 
 test "setting aside the first leg of a run moves every height beyond it" {
   run = [reading(0, 1, 100), reading(1, 2, 5), reading(2, 3, 5), reading(0, 1, 140)]
-  expect effect_of_deciding(sheet(run), 0, true) is Effect { moved: 3, lost: 0, gained: 0, .. }
+  expect effect_of_deciding(sheet(run), [0], true) is Effect { moved: 3, lost: 0, gained: 0, .. }
+}
+
+test "the forecast for all of a marker's readings counts each height that would go or move" (
+  drawn: List<Drawn>,
+) {
+  original = sheet(measurements(drawn))
+  now = plain_findings(original).heights
+  for disturbed in 0..6 {
+    var decided = copy original, positions = List<Size>()
+    for position, measured in original.readings {
+      if measured.from != disturbed and measured.to != disturbed { continue }
+      decided.readings[position].is_set_aside = true
+      positions.push(position)
+    }
+
+    then = plain_findings(decided).heights
+    changed = [0, 1, 2, 3, 4, 5].filter(marker => now[marker] != then[marker])
+    effect = effect_of_deciding(original, positions, true)
+    expect effect.found.heights == then and effect.gained == 0
+    expect effect.lost == changed.count(marker => then[marker] is none)
+    expect effect.moved == changed.size - effect.lost
+  }
 }

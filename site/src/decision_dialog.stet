@@ -1,11 +1,10 @@
 // Setting a reading aside or putting it back, after seeing what that would do.
 import calls { Seen }
 import icons { Icon }
-import ../../share/survey { Ruling, Survey, Totals }
-import ../../share/what_if
+import ../../share/survey { Ruling, Survey }
 import ../../src/decisions { Subject }
 import ./forms { Field, FormDialog }
-import ./verdict
+import ./preview { Preview }
 
 pub view DecisionButton(survey: Survey, position: Size) {
   live reading = survey.readings[position]
@@ -41,7 +40,7 @@ view DecisionDialog(survey: Survey, position: Size, seen: Seen<Subject>, ruling:
         on.close()
       }
     >
-      <Preview survey={survey} position={position} ruling={ruling}/>
+      <Preview survey={survey} positions={[position]} ruling={ruling}/>
       <Field
         label="Reason"
         hint="This goes on the reading's record."
@@ -52,30 +51,4 @@ view DecisionDialog(survey: Survey, position: Size, seen: Seen<Subject>, ruling:
       <forms.Buttons submit="{ruling.label} reading" on.cancel={on.close()}/>
     </form>
   </FormDialog>
-}
-
-view Preview(survey: Survey, position: Size, ruling: Ruling) {
-  live effect = what_if.effect_of_deciding(survey.sheet(), position, ruling is :set_aside)
-
-  <dl class="figures preview">
-    <div><dt>"Now"</dt><dd>{verdict.headline(Totals(survey.sheet().findings()))}</dd></div>
-    <div><dt>"Afterward"</dt><dd>{verdict.headline(Totals(@effect.found))}</dd></div>
-  </dl>
-  <p class="effect" class.warning={@effect.lost > 0}>{heights_after(@effect)}</p>
-}
-
-fn heights_after(effect: what_if.Effect) -> Text {
-  if effect.lost > 0 {
-    return "{effect.lost.with_noun("marker", "markers")} would be left with no height."
-  }
-
-  if effect.gained > 0 {
-    return "{effect.gained.with_noun("marker", "markers")} would get a height."
-  }
-
-  if effect.moved > 0 {
-    return "{effect.moved.with_noun("height", "heights")} would change."
-  }
-
-  "No height would change."
 }
