@@ -78,6 +78,14 @@ pub fn Survey.course(self, reading: Reading) -> Text {
   "{@markers[reading.from].name} → {@markers[reading.to].name}"
 }
 
+// The positions of the readings to and from a marker, without those that are set aside.
+pub fn Survey.still_counting_at(self, marker: Size) -> List<Size> {
+  List.filled_by(@readings.size, position => Size(position)).filter(position => {
+    reading = @readings[position]
+    not reading.is_set_aside and (reading.from == marker or reading.to == marker)
+  })
+}
+
 pub fn Survey.sheet(self) -> Sheet {
   // The sums are given the chief's setup and the crews' readings just as they are, signs and all.
   claim result.marker_count == @markers.size

@@ -4,6 +4,7 @@ import ../../share/findings { Findings, Footing }
 import ../../share/routes { Leg }
 import ../../src/surveys
 import ./badges { FootingBadge }
+import ./disturbed_dialog { DisturbedButton }
 import ./map_layout { MapLayout }
 import ./panel { Legs, PanelHeading }
 
@@ -21,6 +22,7 @@ view MarkerPanel(id: Text, marker_id: Text) at "/surveys/{id}/markers/{marker_id
       <p class="measured"><span>"Height"</span><strong>"{figures.meters(height)} m"</strong></p>
     }
     <Explanation survey_id={id} found={@found} position={position} route={route}/>
+    <DisturbedButton survey={@survey} found={@found} position={position}/>
     if not route.is_empty() {
       <div class="titled">
         <h3>
