@@ -262,7 +262,7 @@ test "a surveyor sees a marker's readings and the forecast, and sets them aside"
   play(() => {
     mine = mine_with_five()
     tab = open_form(mine.ann, mine, "A")
-    expect listed_numbers(tab) == "1 2 5"
+    expect tab.is_visible("Set aside 3 readings at A?") and listed_numbers(tab) == "1 2 5"
     expect tab.texts(css(".listed .course")) == ["BM → A", "A → B", "A → C"]
     expect tab.texts(css(".listed .number")) == ["+1,200 mm", "+500 mm", "+840 mm"]
     expect tab.texts(css(".preview dd")) == ["1 of 2 loops fails", "No loops to check yet"]
@@ -337,6 +337,20 @@ test "a form whose list has changed is stopped once, whether or not the page had
     expect listed_numbers(tab) == numbers
     tab.click("Set aside readings")
     expect mine.readings().filter(it => not it.is_set_aside).map(it => it.number) == [3, 4]
+  })
+}
+
+test "a form whose readings have all gone says so, and adds to no record" with test_tabs {
+  play(() => {
+    mine = mine_with_five()
+    tab = open_form(mine.ann, mine, "A")
+    mine.chief.send(setting_aside(mine, "A"))
+    wait(15s)
+    expect tab.is_visible("They've all been set aside now.")
+    send_form(tab)
+    send_form(tab)
+    expect tab.is_visible("A has no readings left to set aside.")
+    expect mine.readings().map(it => it.decisions.size) == [1, 1, 0, 0, 1]
   })
 }
 

@@ -13,21 +13,25 @@ import ./reading_line { ReadingNumber }
 // `position` is the marker's.
 pub view DisturbedButton(survey: Survey, found: Findings, position: Size) {
   live listed = survey.still_counting_at(position)
+  live is_offered = not survey.is_locked and not @listed.is_empty()
   var is_open = false
 
-  if not survey.is_locked and not @listed.is_empty() {
+  // The dialog stays if the button goes, so that it can say why it's refused.
+  if @is_offered or @is_open {
     <div class="row">
-      <button on.click={@is_open = true}><Icon name={icons.ban}/>"Set aside its readings"</button>
+      if @is_offered {
+        <button on.click={@is_open = true}><Icon name={icons.ban}/>"Set aside its readings"</button>
+      }
+      if @is_open {
+        <DisturbedDialog
+          survey={survey}
+          found={found}
+          marker={survey.markers[position]}
+          listed={@listed}
+          on.close={@is_open = false}
+        />
+      }
     </div>
-  }
-  if @is_open {
-    <DisturbedDialog
-      survey={survey}
-      found={found}
-      marker={survey.markers[position]}
-      listed={@listed}
-      on.close={@is_open = false}
-    />
   }
 }
 
@@ -39,7 +43,10 @@ view DisturbedDialog(survey: Survey, found: Findings, marker: Marker, listed: [S
     readings: @readings.map(it => Subject { number: it.number, decision_count: it.decisions.size }),
   })
 
-  <FormDialog title="Set aside the readings at {marker.name}?" on.close={on.close()}>
+  <FormDialog
+    title="Set aside {listed.size.with_noun("reading", "readings")} at {marker.name}?"
+    on.close={on.close()}
+  >
     <form
       on.submit={
         await Server.disturbed.set_aside(survey.id, @decision.seen, form)
