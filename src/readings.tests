@@ -377,6 +377,46 @@ test "a ring names its markers and differences if it has up to 20 readings" with
   })
 }
 
+// Opens the Loops screen of a survey whose one loop goes through these markers, and fails.
+fn open_ring(names: [Text]) -> BrowserTab {
+  mine = open_mine(names)
+  for i, name in names { mine.ann_reports(name, names[(i + 1) % names.size], 7) }
+  mine.ann.open_tab("/surveys/{mine.id}/loops")
+}
+
+// Each name is whole and inside its card, and is clear of the other names and of every figure.
+fn expect_legible_names(tab: BrowserTab, names: [Text]) {
+  expect tab.texts(css(".ring .name")).sorted() == names.sorted()
+  for width in [1280, 800, 390, 320] {
+    tab.resize(width, 800)
+    (card, boxes) = (tab.bounding_box(css(".loop-card")), tab.bounding_boxes(css(".ring .name")))
+    others = tab.bounding_boxes(css(".ring text, .ring .reading rect, .loop-card > p"))
+    expect card.x + card.width <= F64(width) and not tab.overflows_horizontally(css(".loop-card"))
+    for i, box in boxes {
+      expect card.x < box.x and box.x + box.width < card.x + card.width
+      expect card.y < box.y and box.y + box.height < card.y + card.height
+      expect not (others + boxes[..i]).any(other => other.overlaps(box))
+    }
+  }
+}
+
+test "a ring gives long names in full, on a phone too" with test_tabs {
+  play(() => {
+    names = ["BM"] + List.filled_by(16, i => "Level {3 + i / 8} station {10 + i % 8}")
+    expect_legible_names(open_ring(names), names)
+  })
+}
+
+test "a ring has room for the widest names, whether or not they have spaces" with test_tabs {
+  set_time_limit(2m)
+  play(() => {
+    stem = each("W".repeat(23), "WWWW WWWW WWWW WWWW WWW", "W".repeat(10))
+    names =
+      List.filled_by(each(2, 7, 9, 10, 19, 20), i => "{stem}{"ABCDEFGHIJKLMNOPQRST"[i..i + 1]}")
+    expect_legible_names(open_ring(names), names)
+  })
+}
+
 test "a marker is picked from the list by part of its name" with test_tabs {
   play(() => {
     mine = open_mine(["BM", "Ramp 10", "Ramp 1"])

@@ -10,15 +10,23 @@ import ./track { Place, Track, radius }
 const most_labeled = 20
 const most_numbered = 30
 
+// A name of more characters than this is likely to take several lines, so its ring gets more room.
+const longest_short_name = 11
+const line_height = 15.0
+const name_height = 6.0 * line_height
+
 // `names` are those of all the survey's markers.
 pub view LoopRing(names: [Text], found: Findings, shown: Loop) {
   is_labeled = shown.legs.size <= most_labeled
-  ring = if is_labeled { Track.with_room_for(shown.legs.size) } else { Track {} }
+  has_long_names =
+    is_labeled and shown.legs.any(leg => names[leg.from].char_count() > longest_short_name)
+  ring = if is_labeled { Track.with_room_for(shown.legs.size, has_long_names) } else { Track {} }
+  height = ring.side + if has_long_names { 400.0 } else { 320.0 }
   step = ring.length() / F64(shown.legs.size)
 
   <svg
     class="ring"
-    viewBox="-230 {-160.0 - ring.side / 2.0} 460 {320.0 + ring.side}"
+    viewBox="-230 {-height / 2.0} 460 {height}"
     role="img"
     aria-label="Loop {shown.number()}"
   >
@@ -58,28 +66,37 @@ pub view LoopRing(names: [Text], found: Findings, shown: Loop) {
 
 // A marker, as an arrowhead that shows which way the loop is followed.
 view Corner(name: Str, place: Place) {
-  label = place.outward(18.0)
   corners = [Point { x: 10.0, y: 0.0 }, Point { x: -7.0, y: 8.0 }, Point { x: -7.0, y: -8.0 }].map(
     corner => corner.turned(place.angle).plus(place.point).text()
   )
 
   <path class="corner" d="M {corners.join(" L ")} Z"/>
-  <text
-    class="name"
-    class.right={label.x > 20.0}
-    class.left={label.x < -20.0}
-    x={label.x}
-    y={label.y}
+  <Name name={name} place={place}/>
+}
+
+// It's HTML, since SVG's text doesn't wrap. Its extra lines go away from the ring: upward at the
+// top, downward at the bottom, and both ways at the sides.
+view Name(name: Str, place: Place) {
+  at = place.outward(18.0)
+  (is_right, is_left) = (at.x > 20.0, at.x < -20.0)
+  width = if is_right or is_left { 100.0 } else { 160.0 }
+  share_above = (1.0 + place.angle.cos()) / 2.0
+
+  <foreignObject
+    x={if is_right { at.x } else if is_left { at.x - width } else { at.x - width / 2.0 }}
+    y={at.y - line_height / 2.0 - share_above * (name_height - line_height)}
+    width={width}
+    height={name_height}
   >
-    {shortened(name)}
-  </text>
+    <div
+      class="name-box"
+      class.right={is_right}
+      class.left={is_left}
+      style.line-height="{line_height}px"
+    >
+      <div style.flex-grow={share_above}></div>
+      <span class="name">{name}</span>
+      <div style.flex-grow={1.0 - share_above}></div>
+    </div>
+  </foreignObject>
 }
-
-// The end of a name is kept, since that's often all that tells two markers apart.
-fn shortened(name: Str) -> Text {
-  letters = name.chars.list()
-  if letters.size <= 11 { return name }
-  "{letters[..6].map(it => "{it}").join("")}…{letters[letters.size - 4..].map(it => "{it}").join("")}"
-}
-
-expect shortened("Level 3 station 12") == "Level …n 12" and shortened("Größe") == "Größe"

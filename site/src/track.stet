@@ -6,16 +6,15 @@ import ./geometry { Point }
 pub const radius = 122.0
 const quarter = radius * 1.570796327
 
-// A circle has room for the names and differences of this many legs.
-const most_on_circle = 10
-
 // `side` is the length of each straight side. The track is centered on the origin.
 pub data Track { side: F64 = 0.0 }
 
 // A place on the track. `angle` is how far it has turned by then, in radians.
 pub data Place { point: Point, angle: F64 }
 
-pub fn Track.with_room_for(leg_count: Int) -> Track {
+pub fn Track.with_room_for(leg_count: Int, has_long_names: Bool = false) -> Track {
+  // A circle has room for the names and differences of this many legs.
+  most_on_circle = if has_long_names { 8 } else { 10 }
   Track { side: 2.0 * quarter * F64(max(leg_count - most_on_circle, 0)) / F64(most_on_circle) }
 }
 
