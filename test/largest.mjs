@@ -42,8 +42,13 @@ function readingAt(index) {
   return { from, to, difference: 10 * (to - from) + (index === readingCount - 1 ? 71 : 0) };
 }
 
-async function fillSurvey() {
-  const crew_id = await call("crews/add", { name: "Day shift" });
+// Every reading is from the known marker, which makes the longest list that can be set aside.
+function spokeAt(index) {
+  const to = 1 + (index % (markerCount - 1));
+  return { from: 0, to, difference: 10 * to };
+}
+
+async function fillSurvey(crew_id, readingAt) {
   const start = { name: "Largest", known_marker: "M0", known_height: 100, allowed_error: 5, rate: 1 };
   for (const rate of [0, 2.5, 1001]) {
     assert.equal((await send("surveys/create", { start: { ...start, rate } })).status, 400);
@@ -100,11 +105,32 @@ async function lock(id) {
   await call("surveys/lock", { id, seen: { marker_count: markerCount, ...setup, readings } });
 }
 
+async function setAsideAll(id) {
+  const { markers, readings } = await call("surveys/get", { id });
+  const listed = readings.map(({ number }) => ({ number, decision_count: 0 }));
+  const reason = "𠮷".repeat(200);
+  const sending = (readings, reason) => (
+    { survey_id: id, seen: { marker_id: markers[0].id, readings }, reason }
+  );
+
+  assert.equal((await send("disturbed/set_aside", sending(listed, " "))).status, 400);
+  const stale = await send("disturbed/set_aside", sending(listed.slice(0, -1), reason));
+  assert.match(await stale.text(), /have just changed/);
+  await call("disturbed/set_aside", sending(listed, reason));
+
+  const saved = (await call("surveys/get", { id })).readings;
+  assert.deepEqual(
+    saved.map(it => [it.is_set_aside, ...it.decisions.map(made => made.reason)]),
+    Array(readingCount).fill([true, reason]),
+  );
+}
+
 const settings = { ADMIN_EMAIL: chief.email, ADMIN_PASSWORD: chief.password };
 const server = spawn(PROGRAM, { env: { ...process.env, ...settings }, stdio: "ignore" });
 try {
   await signIn();
-  const id = await fillSurvey();
+  const crew_id = await call("crews/add", { name: "Day shift" });
+  const id = await fillSurvey(crew_id, readingAt);
   await correct(id);
   await lock(id);
   const [{ totals }] = await call("surveys/list");
@@ -126,6 +152,8 @@ try {
     rows.map(row => row.split(",")[2]),
     ["Known", ...Array(3).fill("Checked"), ...Array(496).fill("In doubt")],
   );
+
+  await setAsideAll(await fillSurvey(crew_id, spokeAt));
 } finally {
   server.kill();
 }
