@@ -80,6 +80,11 @@ pub fn Survey.course(self, reading: Reading) -> Text {
 
 // The positions of the readings to and from a marker, without those that are set aside.
 pub fn Survey.still_counting_at(self, marker: Size) -> List<Size> {
+  claim every i in 1..result.size { result[i - 1] < result[i] }
+  claim every i, reading in @readings {
+    result.has(i) == (not reading.is_set_aside and (reading.from == marker or reading.to == marker))
+  }
+
   List.filled_by(@readings.size, position => Size(position)).filter(position => {
     reading = @readings[position]
     not reading.is_set_aside and (reading.from == marker or reading.to == marker)

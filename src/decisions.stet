@@ -24,20 +24,25 @@ pub fn shown(db: State, kept: Names?, saved: rows.Decision) -> Decision {
 // aside and put back meanwhile.
 pub data Subject { number: Int, decision_count: Int }
 
-spec fn is_acceptable(
+pub spec fn is_theirs_to_make(db: State, user: User, survey_id: Str, number: Int) -> Bool {
+  stored = db.readings.row((survey_id, number)) else return false
+  history = db.decisions.row((survey_id, number)) else []
+  is_crews_to_make = db.memberships.row(user.id) == stored.owner
+    and history.last()?.is_by_chief != true
+    and history.size < 6
+
+  roles.is_chief(user.role) or is_crews_to_make
+}
+
+pub spec fn is_acceptable(
   db: State,
   user: User,
   survey_id: Str,
   subject: Subject,
   ruling: Ruling,
 ) -> Bool {
-  stored = db.readings.row((survey_id, subject.number)) else return false
   history = db.decisions.row((survey_id, subject.number)) else []
-  is_crews_to_make = db.memberships.row(user.id) == stored.owner
-    and history.last()?.is_by_chief != true
-    and history.size < 6
-
-  (roles.is_chief(user.role) or is_crews_to_make)
+  is_theirs_to_make(db, user, survey_id, subject.number)
     and names.holds_own(db, user.id)
     and db.surveys.row(survey_id)?.is_locked == false
     and subject.decision_count == history.size
