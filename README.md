@@ -4,6 +4,8 @@ A web app for the surveyors of one mine. Crews report the height differences tha
 
 A chief sets an allowed error, and can add a rate, which allows a long loop more: so many millimeters times the square root of its length in km. Each new reading then needs the distance that was run. Distances are taken on trust, so an overstated one loosens every loop that its reading is in. Only a chief can correct one, and the record keeps what was reported. A long loop can also close over a slip that a short one catches, so a Checked reading may still be wrong.
 
+If a marker is knocked out of place, its panel sets aside all of its readings in one go. A surveyor can only do that if each is theirs to set aside, so a marker that has another crew's reading takes a chief.
+
 A height is In doubt while any reading that it rests on is in a loop that fails. Checked doesn't mean right, though: a mistake that makes no loop fail, such as one in both runs to a dead end, can still be Checked.
 
     ADMIN_EMAIL=you@example.com ADMIN_PASSWORD=a-long-password stet run --watch
@@ -40,14 +42,16 @@ Every change that the server can make (src/state.stet, where each is also checke
 
 What's saved and what's sent back:
 - A reading, a decision or a correction is accepted exactly when the rules allow it, and is saved as it was sent (src/readings.stet, src/decisions.stet and src/distances.stet). A correction leaves the decisions alone.
+- A marker's readings are set aside together exactly when the list that's sent has just those to or from it that aren't set aside, in number order, none has been decided on since, there's at least one, and the sender could set each aside by itself (src/disturbed.stet). Each then gains one decision, with the reason, the sender and the time, and none that counts is left at the marker. No other reading is touched, and a refusal changes nothing. That the page sends the list that it shows is only tested.
 - A survey is only locked if the chief saw its known height, its allowed error, its rate and its number of readings as they are, and only the comparison with what they saw can refuse a chief. That it notices the other changes, such as to a distance, and passes when there are none, is only tested. A chief can always unlock a survey.
 - A newcomer is only put in a crew, or made a chief, if they have the name that's in the chief's request (src/crews.stet and src/people.stet). That they count as a newcomer until then, and that the page sends the name that it showed, are only tested.
 - The survey that's sent to the page, and that the files are made from, has the saved setup and each saved marker and reading once. Its readings are in order, with all of their decisions and whether a chief made each, and one is set aside exactly when its latest decision says so. Each has every distance that it has had, and the latest is the one that counts (`shown`, in src/surveys.stet).
-- Someone who isn't a chief and is in no crew is refused by each call about surveys or crews, in the same way whatever has been saved (src/privacy.stet). That covers the 19 calls that are listed there, and not the three downloads, the calls about accounts, or timing.
+- Someone who isn't a chief and is in no crew is refused by each call about surveys or crews, in the same way whatever has been saved (src/privacy.stet). That covers the 20 calls that are listed there, and not the three downloads, the calls about accounts, or timing.
 
 ## What's only tested
 - That a loop visits no marker twice, and that the sums don't panic. Also the order of the suspects, the route and the failed loop that are shown for a height, and the forecasts of what a reading should be or a decision would do. These are tried on generated surveys, mostly against a plain search.
 - Everything between the server's functions and a person: each form, screen, drawing and file, and the counts on them. src/routes.tests compares the server and the three files with a plain model of NOTES.md, over generated days.
+- That a ring's names don't overlap and aren't cut off. That's measured in Chromium, from a phone's width to a desktop's, on names of up to 24 wide Latin letters.
 - That the other things that people may do are accepted, and that a setup or a name is saved as it was typed.
 - That a rename is refused if the name has changed meanwhile, and that a surveyor who has been let in gets one refusal whatever name they try.
 - That someone in no crew can't download a file or tell what anyone is called, and that only a chief can tell an email address. Readings are also private rows, which the compiler lets only one function and the rules open.
@@ -63,7 +67,7 @@ What's saved and what's sent back:
 - src/ is the server. Start with state.stet and access.stet. Its .tests files also drive the page.
 - site/ is the page, which starts in site/src/app.stet. Markers have no coordinates, so the drawing is a diagram and not a plan.
 
-The page uses Stet's own parts, apart from these. A survey's sections are links and not widgets/tabs, since each has an address. The panel beside the drawing isn't in extra/panes, since it runs down the page and goes above the drawing on a phone. A loop's legs are a list and not an extra/data_table, since sorting them would make nonsense of the route.
+The page uses Stet's own parts, apart from these. A survey's sections are links and not widgets/tabs, since each has an address. The panel beside the drawing isn't in extra/panes, since it runs down the page and goes above the drawing on a phone. A loop's legs are a list and not an extra/data_table, since sorting them would make nonsense of the route. So are the readings in a marker's form, which stay in number order and all on one page, since they all go.
 
 ## Putting it online
 Stet's pages are experimental.
