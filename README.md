@@ -17,10 +17,10 @@ Once someone has been let in, only a chief can change their name, from the Crews
 `stet prove` checks the proofs, and `stet test --scripts` runs the tests. They need Node 22.15 or later, and Chromium.
 
 ## What's proved
-Each proof is about calls that return, and takes the store's word for what its tables do.
+Each proof is about calls that return, and takes the store's word for what its tables do. The proofs cover the sums and the server's functions, but not the screens or files. So it's only tested that a screen shows their answers rightly, and that a form sends what it showed.
 
 The sums, for any readings (share/findings.stet and share/survey.stet):
-- They're given a survey's known height, allowed error, rate, readings and distances unchanged.
+- They use the survey's own known height, allowed error, rate, readings and distances.
 - The known marker has the known height, and a marker has a height exactly when readings connect it to that one. The heights agree with each of the earliest connecting readings.
 - Each further reading closes one loop, which comes back through the network. A difference changes sign when it's followed backward, and a loop passes exactly when its sum is within its own allowance, either way.
 - A loop's length is the sum of its readings' distances, with a missing one as 0. Its allowance is the rate × √(length in km), rounded down exactly, or the allowed error if that's more or there's no rate (share/allowance.stet). So a rate never fails a loop that the allowed error would let by.
@@ -29,22 +29,25 @@ The sums, for any readings (share/findings.stet and share/survey.stet):
 - A reading that's set aside connects nothing, is in no loop and is never a suspect.
 - The verdict is that a survey closes exactly when it has a loop and none fails (site/src/verdict.stet). Its wording is only tested.
 
-Every change that the server can make (src/state.stet, where each is also checked at run time):
+Every change that the server can make (src/state.stet, where each rule is also checked at run time). To *hold* a name is to have it reserved, so that nobody else can be let in under it.
 - Only a chief forms crews, says who is in them, lists markers, sets the known height, the allowed error and the rate, or sets someone else's name.
-- Only a chief can change the name of someone who is in a crew, is on the record or holds a name. Whoever is put in a crew holds their name, so that lasts once they're shut out. That whoever is made a chief holds theirs is checked on every change, and isn't proved.
-- A saved reading is never changed or removed. A new one takes the next number, and has the time that it was saved. It's in the name of whoever entered it, and only a chief can enter one for another crew. It has a distance if its survey has a rate.
+- Whoever is put in a crew holds their name. For whoever is made a chief, that's checked on every change, and isn't proved.
+- Only a chief can change the name of someone who is in a crew, is on a reading's record or holds a name. That lasts once they're shut out.
+- A saved reading is never changed or removed. A new one takes the next number, and has the time that it was saved and the name of whoever entered it. Only a chief can enter one for another crew.
+- While a survey has a rate, no reading is added without a distance. Earlier readings may still have none.
 - Only a chief can give a saved reading a distance or correct it. The one that was reported stays on record, and so does each correction, with who made it and when.
-- Only a chief can set aside or put back another crew's reading, or overrule a chief. Each such decision stays on record, with who made it and when.
-- Nobody reports, decides or corrects under a name that they don't hold. A name stays with its holder for as long as they have an account, and a holder, or anyone who is on the record, can only change to a name that they hold. Which spellings count as one name is only tested, and some that look alike count as two.
+- Only a chief can set aside or put back another crew's reading, or overrule a chief. Every decision to set aside or put back stays on record, with who made it and when.
+- Nobody reports, decides or corrects under a name that they don't hold. A name stays with its holder for as long as they have an account. When a holder, or anyone on a reading's record, is renamed, they hold the new name too. Which spellings count as one name is only tested, and some that look alike count as two.
 - A surveyor can't take a survey past 5,000 readings, or a reading past 6 decisions. No renaming takes anyone past 20 names.
 - A locked survey's setup, rate, markers, readings, distances and decisions don't change, and nor do the names that it shows for people and crews.
-- The known height and each reading are at the survey's own markers. Those markers, a survey and a crew are never removed.
+- The known height and each reading are at the survey's own markers, and a marker that has either can't be removed. No survey or crew is ever removed.
 
 What's saved and what's sent back:
 - A reading, a decision or a correction is accepted exactly when the rules allow it, and is saved as it was sent (src/readings.stet, src/decisions.stet and src/distances.stet). A correction leaves the decisions alone.
-- A marker's readings are set aside together exactly when the list that's sent has just those to or from it that aren't set aside, in number order, none has been decided on since, there's at least one, and the sender could set each aside by itself (src/disturbed.stet). Each then gains one decision, with the reason, the sender and the time, and none that counts is left at the marker. No other reading is touched, and a refusal changes nothing. That the page sends the list that it shows is only tested.
-- A survey is only locked if the chief saw its known height, its allowed error, its rate and its number of readings as they are, and only the comparison with what they saw can refuse a chief. That it notices the other changes, such as to a distance, and passes when there are none, is only tested. A chief can always unlock a survey.
-- A newcomer is only put in a crew, or made a chief, if they have the name that's in the chief's request (src/crews.stet and src/people.stet). That they count as a newcomer until then, and that the page sends the name that it showed, are only tested.
+- When a marker's readings are set aside in one go, all of the listed ones go or none does, and no other reading is touched (src/disturbed.stet). Each gains one decision, with the reason, who sent it and when. None is left counting at the marker, and a refusal changes nothing.
+- That list is accepted exactly when it's up to date, isn't empty, and the sender could set each reading aside by itself. It's up to date if it has just the marker's readings that aren't set aside, in number order, and none has been decided on since.
+- A lock is refused if the known height's figure, the allowed error, the rate or the number of readings isn't what the chief saw (src/surveys.stet). It's only tested that it's refused for the other changes, such as a reading set aside, a corrected distance or another known marker, and that it's accepted when nothing has changed. A chief can always unlock a survey.
+- A newcomer, who has never been let in, is only put in a crew or made a chief under the name that the chief saw (src/crews.stet and src/people.stet). That they count as a newcomer until then is only tested.
 - The survey that's sent to the page, and that the files are made from, has the saved setup and each saved marker and reading once. Its readings are in order, with all of their decisions and whether a chief made each, and one is set aside exactly when its latest decision says so. Each has every distance that it has had, and the latest is the one that counts (`shown`, in src/surveys.stet).
 - Someone who isn't a chief and is in no crew is refused by each call about surveys or crews, in the same way whatever has been saved (src/privacy.stet). That covers the 20 calls that are listed there, and not the three downloads, the calls about accounts, or timing.
 
