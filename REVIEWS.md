@@ -27,3 +27,38 @@ All of it was on the built server, with Chromium for the page.
 - **Other forms.** Odd ways to type a difference or a height, two chiefs in the setup, and a chosen crew or marker that's removed meanwhile. Names and notes that look like formulas are escaped in the files.
 - **Locking.** A lock isn't refused if a marker with no readings was replaced by another meanwhile. That comes to the same as a rename, so I don't count it.
 - **The largest survey.** With 500 markers, 5,000 readings and 4,500 long failed loops, the slowest screen took about 6 s, and a marker's form under 1 s. A survey with seven long reasons on each of 5,000 readings still opens after a restart.
+
+## 2027-01-09, a second look at the same code
+This one looked at the network's drawing, the report form, the tables and the accounts. Three bugs, all in what the page shows. I found no lost data, and nothing saved or summed wrongly. The last two are small.
+
+### Bug 1: the drawing puts a good reading's number on the chief suspect
+- **Input.** BM is known at 100.000 m, with 5 mm allowed. Report BM → A 1240, A → B 500, B → C 300, C → BM −2000, BM → B 1700 and A → C 800. That's four markers with every pair measured, and reading 1 is 40 mm out. Open the Overview.
+- **Right answer.** Reading 1 is the one that both failed loops share, so its thick red line has a red 1 on it, as the list of suspects does. Drawing that reading is what the app is for (SPEC.md).
+- **What it did.** The thick red line from BM to A has a green 3 at its middle, and no 1 is to be seen. Reading 3's number covers it exactly, at a phone's width too, and even in reading 1's own panel. A click on that number opens reading 3, B → C, which is Checked and right. So someone who goes by the drawing takes down the wrong number. The list of suspects is right.
+- It isn't only this shape. In 18 of 60 random branching surveys of 15 to about 60 markers, a reading's number was mostly or wholly under another number or a marker. In 5 of them it was a suspect's.
+
+### Bug 2: the report form says that no loop checks a reading that's in a failed loop
+- **Input.** In a survey with only BM → A 1200, Ann reports BM → B 1700. Her form stays open for the next reading, as it's meant to. The night shift then reports BM → B 1740.
+- **Right answer.** Her form stops saying that no loop checks reading 2, since loop 3 does, and fails.
+- **What it did.** It goes on saying "Reading 2 is saved. It extends the network, and no loop checks it yet." The Overview behind it has changed to "The only loop fails", with reading 2 as a suspect. That was true when she saved it, but she may leave the place without measuring again.
+
+### Bug 3: the report form reads back one marker and saves another
+- **Input.** Type From BM, To A and Difference 1700. Go back to To, type B over the A, and press Enter there.
+- **Right answer.** Before Enter, the sentence under the difference says "B is 1.700 m above BM", or names no marker. It's there for checking what will be saved.
+- **What it did.** It says "A is 1.700 m above BM" for as long as the cursor is in To, and Enter saves BM → B. The saved reading does match the fields.
+
+### For the owner to decide
+The first review's gaps still stand. I tried these too. README.md or NOTES.md names all but the first.
+- **A disabled chief's invitations still work.** Eve, a chief, invites a second address of hers as a chief, and is then disabled. Her link still lets her in as a chief. The invitation is listed on the Crews screen, but nothing says who sent it.
+- **A long loop can clear the wrong reading, and leave a right one as the only suspect.** With a rate of 12 and 3 mm allowed, report BM → A 1200 (really 1190) over 100 m, A → B 500 and B → BM −1690 over 450 m each, and A → BM −1190 over 100 m. Reading 1 is Checked, and reading 4 is the suspect. A and B are In doubt.
+- **Two readings can disagree by twice the allowed error.** With 5 mm allowed, report BM → A 1200, A → B 500, and B → BM as both −1705 and −1695. Both loops close, and A and B are Checked.
+- **The drawing shades only 100 failed loops, and doesn't say so.** With 120 failing, 20 have no shading.
+- **One surveyor can fill a survey for good.** After Ann's 5,000 readings, a chief can't add one, even once hers are all set aside.
+
+### What I tried
+All of it was on the built server, with real keys and clicks in Chromium.
+- **The report form.** A run by keyboard and by mouse, typing ahead of a slow save, a reply lost for over 30 s, a reload and an ended session. Also a move to another crew and renamed markers while it was open, and names such as O1 and Ö1. No reading was saved twice or at another marker.
+- **Other forms.** Back to another reading or survey with a form half filled in, a chief's decision made under a crew's open form, a lock over an unsaved setup, and pasting 450 markers. Nothing went to the wrong record. Typing `6" pipe, R2, 8" pipe` makes one marker of the three, though pasting such names a line at a time works.
+- **Accounts.** Inviting again, withdrawing, old links, an ADMIN_EMAIL that's a surveyor's, and shutting someone out with their page open. In 60 races of two chiefs demoting each other, both never succeeded.
+- **Tables and files.** Sorting and searching with negative and missing heights, and marker names such as 1.10 and 007. A search for "+1,200" or "#3" finds nothing, though the table shows just that. "1,200" works.
+- **Phones.** No screen of a survey scrolls sideways at 320 px, with the longest names and note. A ring's differences didn't overlap at 16 m a leg, and did at 412 m a leg.
