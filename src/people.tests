@@ -1,6 +1,6 @@
 import calls { ExportCall }
 import test_tabs { open_tab }
-import server/scenarios { TestClient, anonymous, checkpoint }
+import server/scenarios { TestClient, anonymous, checkpoint, kill, start, wait }
 import ./account { mailed_code, signed_in }
 import ./main { play }
 import ./people
@@ -9,10 +9,20 @@ import ./roles { Role }
 
 // Returns someone whom the chief has invited, and their account's id.
 pub fn invited(name: Str, role: Role = :surveyor) -> (TestClient, Text) {
-  (chief, since) = (signed_in("chief"), checkpoint())
-  chief.send(Server.people.invite(name, "{name}@example.com", role, none))
-  anonymous().send(Server.reset.set_password(mailed_code(name, since), "a-password"))
+  chief = signed_in("chief")
+  accept(send_invitation(chief, name, role))
   (signed_in(name), id_of(chief, name))
+}
+
+// Returns the code in the link that they're mailed.
+fn send_invitation(sender: TestClient, name: Str, role: Role, crew_id: Text? = none) -> Text {
+  since = checkpoint()
+  sender.send(Server.people.invite(name, "{name}@example.com", role, crew_id))
+  mailed_code(name, since)
+}
+
+fn accept(code: Str) {
+  anonymous().send(Server.reset.set_password(code, "a-password"))
 }
 
 // `account` is the start of their email address, which stays when their name changes.
@@ -140,5 +150,75 @@ test "an invitation can be accepted or withdrawn just while it's open" (events: 
       expect chief.send(Server.crews.list())[0].members.size
         == everyone.count(it => it.crew_id is not none)
     }
+  })
+}
+
+// ## The invitations of a chief who is disabled or demoted
+
+type Removal = disable | demote
+
+fn Removal.call(self, person: Seen<Named>) -> ExportCall<()> {
+  match self {
+    :disable => Server.people.set_disabled(person.value.id, true)
+    :demote => Server.people.set_role(person, :surveyor)
+  }
+}
+
+fn Removal.undoing(self, person: Seen<Named>) -> ExportCall<()> {
+  match self {
+    :disable => Server.people.set_disabled(person.value.id, false)
+    :demote => Server.people.set_role(person, :chief)
+  }
+}
+
+fn everyone(chief: TestClient) -> List<Text> {
+  chief.send(Server.people.list()).map(it => Text(it.name)).sorted()
+}
+
+fn is_mailed_a_new_link(name: Str) -> Bool {
+  wait(11m)  // Nobody is mailed twice in ten minutes.
+  since = checkpoint()
+  anonymous().send(Server.reset.send_link("{name}@example.com"))
+  wait(1m)
+  not since.outgoing_calls("MAIL {name}@example.com").is_empty()
+}
+
+test "a chief's open invitations end for good when they're disabled or demoted" with scenarios {
+  play(() => {
+    (chief, (eve, _)) = (signed_in("chief"), invited("eve", :chief))
+    accept(send_invitation(eve, "fay", :surveyor))
+    to_gus = send_invitation(eve, "gus", :chief)
+    to_hal = send_invitation(eve, "hal", :surveyor, crews.crew_named(chief, "Day shift"))
+    to_ida = send_invitation(chief, "ida", :surveyor)
+    kill()
+    start([])
+
+    removal = each(Removal.disable, Removal.demote)
+    for call in [removal.call(as_seen(chief, "eve")), removal.undoing(as_seen(chief, "eve"))] {
+      chief.send(call)
+      expect accept(to_gus) fails _
+      expect accept(to_hal) fails _
+      expect not is_mailed_a_new_link("gus") and not is_mailed_a_new_link("hal")
+      expect everyone(chief) == ["Chief surveyor", "eve", "fay", "ida"]
+      expect chief.send(Server.crews.list())[0].members.is_empty()
+    }
+
+    accept(to_ida)
+    accept(send_invitation(chief, "gus", :chief))
+    for name in ["fay", "gus", "ida"] {
+      expect signed_in(name).send(Server.account.me()).name == name
+    }
+  })
+}
+
+test "an invitation is its last sender's, and disabling a surveyor ends none" with scenarios {
+  play(() => {
+    (chief, (eve, eve_id)) = (signed_in("chief"), invited("eve", :chief))
+    (_, fay_id) = invited("fay")
+    _ = send_invitation(eve, "gus", :chief)
+    to_gus = send_invitation(chief, "gus", :chief)
+    chief.send(Server.people.set_disabled(eve_id, true))
+    chief.send(Server.people.set_disabled(fay_id, true))
+    expect accept(to_gus) succeeds
   })
 }
