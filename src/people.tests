@@ -1,4 +1,5 @@
 import calls { ExportCall }
+import tasks
 import test_tabs { open_tab }
 import server/scenarios { TestClient, anonymous, checkpoint, kill, start, wait }
 import ./account { mailed_code, signed_in }
@@ -220,5 +221,101 @@ test "an invitation is its last sender's, and disabling a surveyor ends none" wi
     chief.send(Server.people.set_disabled(eve_id, true))
     chief.send(Server.people.set_disabled(fay_id, true))
     expect accept(to_gus) succeeds
+  })
+}
+
+test "no invitation slips in while its sender is being disabled or demoted" with scenarios {
+  play(() => {
+    (chief, (eve, _)) = (signed_in("chief"), invited("eve", :chief))
+    removing = each(Removal.disable, Removal.demote).call(as_seen(chief, "eve"))
+    simulate(only: [], () => {
+      _ = tasks.map_index(4, i => {
+        if i == 2 { return chief.post_call(removing) }
+        eve.post_call(Server.people.invite("gus{i}", "gus{i}@example.com", :chief, none))
+      })
+
+      expect everyone(chief) == ["Chief surveyor", "eve"]
+    })
+  })
+}
+
+// A plain model of NOTES.md. `sender` is there until they accept, and `code` is from their latest
+// link, which is kept after it has stopped working.
+data Account {
+  role: Role,
+  sender: Text? = none,
+  code: Text = "",
+  is_link_good: Bool = false,
+  is_disabled: Bool = false,
+}
+
+fn Account.is_in_charge(self) -> Bool { @role is :chief and @sender is none and not @is_disabled }
+
+type Deed = invite(Role) | give(Role) | set_disabled(Bool) | open_link | restart
+type Someone = eve | flo | cy | di
+
+// `by` picks one of the chiefs who are in charge at the time.
+data Turn { by: u8, deed: Deed, to: Someone }
+
+type Turns = List<Turn> where 25 <= it.size <= 40
+
+fn Turn.take_in(self, edit accounts: Map<Text, Account>, by: Str) {
+  (actor, name) = (signed_in(by), @to.name)
+  if @deed is :invite(role) {
+    if accounts.get(name) is some(known) and (known.sender is none or known.is_disabled) { return }
+    code = send_invitation(actor, UserName.of(name) else never, role)
+    accounts[name] = Account { role, sender: by, code, is_link_good: true }
+    return
+  }
+
+  edit account = accounts.get(name) else return
+  match @deed {
+    :give(role) => {
+      actor.send(Server.people.set_role(as_seen(actor, name), role))
+      account.role = role
+    }
+    :set_disabled(is_disabled) => {
+      actor.send(Server.people.set_disabled(id_of(actor, name), is_disabled))
+      account.is_disabled = is_disabled
+      if is_disabled { account.is_link_good = false }
+    }
+    :open_link if account.is_link_good => {
+      accept(account.code)
+      (account.sender, account.is_link_good) = (none, false)
+    }
+    :restart => {
+      kill()
+      start([])
+    }
+    else => {}
+  }
+}
+
+test "an invitation lasts just as long as its last sender stays in charge" (turns: Turns)
+    with scenarios {
+  set_time_limit(5m)
+  play(() => {
+    chief = signed_in("chief")
+    var accounts = Map<Text, Account>()
+    for name in ["eve", "flo"] { _ = invited(name, :chief) }
+    for name in ["chief", "eve", "flo"] { accounts[name] = Account { role: :chief } }
+
+    for turn in turns {
+      actors = accounts.keys().filter(it => accounts[it].is_in_charge() and it != turn.to.name)
+      turn.take_in(edit accounts, by: actors[Int(turn.by) % actors.size])
+      for name, account in copy accounts {
+        if account.sender is some(sender) and not accounts[sender].is_in_charge() {
+          expect accept(account.code) fails _
+          _ = accounts.swap_remove(name)
+        }
+      }
+
+      expect chief.send(Server.people.list()).size == accounts.size
+      for name, account in accounts {
+        shown = listed(chief, name)
+        expect (shown.role, shown.is_invited, shown.is_disabled)
+          == (account.role, account.sender is not none, account.is_disabled)
+      }
+    }
   })
 }
