@@ -37,6 +37,7 @@ pub data Person {
   role: Role,
   crew_id: Text?,
   is_invited: Bool,
+  sender: UserName?,  // of their open invitation, if that's known
   is_disabled: Bool,
   is_waiting: Bool,
   may_change: Bool,
@@ -52,6 +53,9 @@ export query list(staff: Staff) -> List<Person> {
     role: roles.with_rank(member.role),
     crew_id: database.state().memberships.get(member.id),
     is_invited: member.invited,
+    sender: database.state().senders
+      .get(member.id)
+      .map(id => account.name_of(database.state(), id)),
     is_disabled: member.disabled,
     is_waiting: not (member.invited or member.disabled)
       and not access.is_let_in(database.state(), member.id, member.role),
@@ -79,6 +83,7 @@ Invitation is backend.Change {
   fn save(self, staff: Staff, edit db: State, edit tx: Tx) {
     member = password_reset.invite(edit tx, @email, members.as_staff(staff), database)
     members.set_role(edit tx, member.id, @role.rank(), members.as_staff(staff), database)
+    db.senders.put(member.id, tx.user_id)
     names.set(edit db, member.id, @name)
     if @role is :chief { names.hold(edit db, member.id) }
     crews.set_crew(edit db, member.id, @crew_id)
@@ -90,6 +95,7 @@ export mutation withdraw(staff: Staff, edit db: State, edit tx: Tx, id: Text) {
   members.withdraw_invitation(edit tx, id, members.as_staff(staff), database)
   db.names.remove(id)
   db.memberships.remove(id)
+  db.senders.remove(id)
 }
 
 export mutation rename(_: Staff, edit db: State, id: Text, name: Edit<UserName>) -> UserName {

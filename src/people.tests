@@ -1,6 +1,6 @@
 import calls { ExportCall }
 import tasks
-import test_tabs { open_tab }
+import test_tabs { css, open_tab }
 import server/scenarios { TestClient, anonymous, checkpoint, kill, start, wait }
 import ./account { mailed_code, signed_in }
 import ./main { play }
@@ -212,6 +212,20 @@ test "a chief's open invitations end for good when they're disabled or demoted" 
   })
 }
 
+test "the Crews screen says who sent each open invitation" with scenarios, test_tabs {
+  play(() => {
+    (chief, (eve, _)) = (signed_in("chief"), invited("eve", :chief))
+    accept(send_invitation(eve, "fay", :surveyor))
+    _ = send_invitation(eve, "gus", :chief)
+    _ = send_invitation(eve, "hal", :surveyor, crews.crew_named(chief, "Day shift"))
+    _ = send_invitation(chief, "ida", :surveyor)
+    _ = chief.send(renaming(chief, "eve", "Eve Ng"))
+
+    expect chief.open_tab("/people").texts(css(".sender"))
+      == ["Sent by Eve Ng", "Sent by Eve Ng", "Sent by Chief surveyor"]
+  })
+}
+
 test "an invitation is its last sender's, and disabling a surveyor ends none" with scenarios {
   play(() => {
     (chief, (eve, eve_id)) = (signed_in("chief"), invited("eve", :chief))
@@ -315,6 +329,7 @@ test "an invitation lasts just as long as its last sender stays in charge" (turn
         shown = listed(chief, name)
         expect (shown.role, shown.is_invited, shown.is_disabled)
           == (account.role, account.sender is not none, account.is_disabled)
+        expect shown.sender == account.sender.map(it => listed(chief, it).name)
       }
     }
   })

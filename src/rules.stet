@@ -40,6 +40,12 @@ pub fn makes_only_holders_chiefs(after: State, new_roles: [NewRole]) -> Bool {
   new_roles.all(it => not roles.is_chief(it.role) or holds_name(after, it.id))
 }
 
+pub fn invites_as_self(before: State, after: State, user_id: Str, is_chief: Bool) -> Bool {
+  after.senders.all_changes(before.senders, (_, _, sender_id) => {
+    sender_id is none or (is_chief and sender_id == user_id)
+  })
+}
+
 pub fn keeps_names_apart(before: State, after: State) -> Bool {
   stay_held = after.name_holders.all_old_rows(before.name_holders, id => not after.names.has(id))
   stay_holders = after.names.all_changes(before.names, (id, _, name) => {

@@ -19,6 +19,9 @@ pub type State {
   // The first release's people who were let in under a name that went to another, by user id. They
   // may hold no name, so once they're shut out, nothing else would tell them from newcomers.
   pub name_sharers: store.Table<Text, ()> = store.Table(),
+  // The id of the chief who last sent each open invitation, by the invitee's id. Earlier releases
+  // didn't keep this, so their invitations have no row.
+  pub senders: store.Table<Text, Text> = store.Table(),
   pub crews: store.Table<Text, Crew> = store.Table(),  // by id
   // The id of each person's crew, by user id.
   pub memberships: store.Table<Text, Text, store.InMemory, MembershipIndexes> = store.Table(),
@@ -113,6 +116,7 @@ pub State is saved_state.Stored {
       names: _,
       name_holders: _,
       name_sharers: _,
+      senders: _,
       crews: _,
       memberships: _,
       surveys: _,
@@ -154,6 +158,12 @@ pub State is saved_state.Stored {
       "whoever is made a chief holds their name",
       rules.makes_only_holders_chiefs(after, tx.members.new_roles()),
     )
+
+    kept_senders = tx.keeps_rule(
+      "only a chief sends an invitation, and in their own name",
+      rules.invites_as_self(before, after, user_id, is_chief),
+    )
+    proved require kept_senders
 
     kept_holders = tx.keeps_rule(
       "nobody takes a name that is or was someone else's",

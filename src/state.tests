@@ -141,6 +141,12 @@ test "whoever is put in a crew, or is made a chief, holds their name" {
     == (id == "mal" or role is :surveyor)
 }
 
+test "only a chief sends an invitation, and in their own name" {
+  expect is_allowed("chief", db => db.senders.put("cy", "chief"))
+  expect not is_allowed(each("ann", "chief"), db => db.senders.put("cy", "ann"))
+  expect not is_allowed("ann", db => db.senders.put("cy", "chief"))
+}
+
 test "nobody takes a name that is or was someone else's" {
   expect is_allowed("chief", db => take_name(edit db, "ann", "annie"))
   user_id = each("ann", "cy", "chief")

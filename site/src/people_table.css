@@ -1,1 +1,2 @@
 .role { margin-inline-end: 1rem }
+.sender { display: block }

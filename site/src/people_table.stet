@@ -45,6 +45,11 @@ view RoleCell(person: Person) {
   if person.is_invited { <span class="badge">"Invited"</span> }
   if person.is_disabled { <span class="badge danger">"Disabled"</span> }
   if person.is_waiting { <span class="badge warning">"Waiting"</span> }
+  if person.is_invited {
+    <small class="sender muted">
+      if person.sender is some(name) { "Sent by {name}" } else { "Sender unknown" }
+    </small>
+  }
 }
 
 // The choice lets someone in, so it's made by a press on an item, and not by a passing arrow key.
