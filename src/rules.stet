@@ -1,5 +1,5 @@
 // What each of the rules in state.stet means. `before` and `after` are the two sides of one change.
-import server/members { NewRole }
+import server/members { Member, NewRole }
 import server/private_rows
 import ./names
 import ./roles
@@ -43,6 +43,13 @@ pub fn makes_only_holders_chiefs(after: State, new_roles: [NewRole]) -> Bool {
 pub fn invites_as_self(before: State, after: State, user_id: Str, is_chief: Bool) -> Bool {
   after.senders.all_changes(before.senders, (_, _, sender_id) => {
     sender_id is none or (is_chief and sender_id == user_id)
+  })
+}
+
+// It looks at every open invitation, since a change to an account doesn't show in any table here.
+pub fn has_senders_in_charge(after: State, account_of: fn(Str) -> Member?) -> Bool {
+  after.senders.all().values().all(sender_id => {
+    account_of(sender_id) is some(sender) and roles.is_chief(sender.role) and not sender.disabled
   })
 }
 

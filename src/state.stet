@@ -165,6 +165,10 @@ pub State is saved_state.Stored {
     )
     proved require kept_senders
 
+    // The library also keeps who is disabled, so this one can't be proved either.
+    has_senders = rules.has_senders_in_charge(after, id => tx.members.get(id))
+    tx.guard_rule("no invitation outlasts its sender's being a chief", has_senders)
+
     kept_holders = tx.keeps_rule(
       "nobody takes a name that is or was someone else's",
       rules.keeps_names_apart(before, after),

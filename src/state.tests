@@ -142,9 +142,21 @@ test "whoever is put in a crew, or is made a chief, holds their name" {
 }
 
 test "only a chief sends an invitation, and in their own name" {
-  expect is_allowed("chief", db => db.senders.put("cy", "chief"))
-  expect not is_allowed(each("ann", "chief"), db => db.senders.put("cy", "ann"))
-  expect not is_allowed("ann", db => db.senders.put("cy", "chief"))
+  (user_id, sender_id) = (each("ann", "chief"), each("ann", "chief"))
+  var after = sample_state()
+  after.senders.put("cy", sender_id)
+  expect rules.invites_as_self(sample_state(), after, user_id, is_chief: user_id == "chief")
+    == (user_id == "chief" and sender_id == "chief")
+}
+
+test "no invitation outlasts its sender's being a chief" {
+  expect not is_allowed("chief", db => db.senders.put("cy", "chief"))  // It has no accounts.
+
+  var db = sample_state()
+  db.senders.put("cy", "eve")
+  (role, disabled) = (each(Role.surveyor, Role.chief), each(false, true))
+  eve = members.Member { id: "eve", name: "eve@example.com", role: role.rank(), disabled }
+  expect rules.has_senders_in_charge(db, _ => some(copy eve)) == (role is :chief and not disabled)
 }
 
 test "nobody takes a name that is or was someone else's" {
