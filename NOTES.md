@@ -1,7 +1,7 @@
 # Notes
 
 ## Open questions
-- **What should a surveyor's "Set aside its readings" do at a marker where one of them isn't theirs to set aside?** That's another crew's reading, one that a chief put back, or one that has had 6 decisions. The ticket gives the button to surveyors, but doesn't lift the rules that keep those for a chief. So for now the form lists them all and says which need a chief, and sending it is refused and changes nothing. Listing only the surveyor's own would let them do part of the job, but would leave the marker looking dealt with while bad readings still count.
+- **Should an old invitation end at once if a chief was removed before senders were kept?** Nothing that was saved says who sent it, or that anyone was ever demoted. So it stays open until a chief is next disabled or demoted, though it may be the removed chief's. README.md tells the operator to look through those. Ending them all at the first start would close that gap, but the good ones would have to be sent again.
 
 ## Rules that always hold
 
@@ -21,6 +21,7 @@
 - A newcomer, who has never been let in, is only put in a crew or made a chief under the name that the chief was shown.
 - Once someone has been let in, only a chief can change their name, even if they're shut out later.
 - Only a chief can set aside another crew's reading, and only a chief can overrule a chief.
+- Nobody gets in by an invitation once its sender has been disabled or demoted.
 
 ### The record
 - A reading is never changed or removed. One that's set aside stays on record, with who did that, whether they were a chief, when and why.
@@ -64,6 +65,8 @@
 - No two markers of a survey, and no two working crews, have the same name, ignoring case, the width of a space and invisible characters. Renaming a marker, a crew or a person renames them on their old readings too, though a locked survey only follows once it's unlocked.
 - People's names are compared by their letters and digits alone, ignoring case. One with a hidden mark that changes the direction of text is refused. Each person can have up to 20 names in all, and can go back to any of them. Withdrawing an invitation frees its name, and a chief who is added by a new ADMIN_EMAIL is "Chief surveyor 2", and so on.
 - A chief renames anyone from the Crews screen, and is refused if the name is no longer the one that the form began with. Renaming a newcomer doesn't let them in or reserve the name.
+- Disabling or demoting a chief withdraws each open invitation that they were the last to send, for any role, and restoring them brings none back. The Crews screen gives each one's sender, by the name that they have now.
+- An invitation from before senders were kept says "Sender unknown". It ends when any chief is disabled or demoted, even one who has only been invited. Sending it again gives it a sender.
 - A newcomer can have any name, so that a refusal doesn't tell them who works here, but can't be let in with one that's taken.
 - If someone else changes a name while a chief has the Crews screen open, their next press that puts that person in a crew or makes them a chief is stopped once, so that they look again. A change of name never stops a chief from shutting out, demoting or disabling someone.
 - A surveyor who has been let in is refused in the same way whatever name they try. Their account page shows their name, and says to ask a chief. A chief can rename themselves, until they're demoted.
@@ -77,6 +80,7 @@
 The brief is silent on these. The limits of 6 decisions and 20 names are settled too.
 
 - **Is a crew one account or several?** Several. A chief forms crews and puts each surveyor in one. A reading belongs to the crew, and stays with it if its reporter moves.
+- **Can a surveyor set aside a marker's readings if one of them needs a chief?** No. The form lists them all and says which need a chief, and sending it is refused and changes nothing.
 - **Does the allowed error grow with a loop's length?** Only if the survey has a rate, and then the allowed error is the least that any loop gets. A loop that's out by exactly its allowance closes.
 - **Can a reading that was set aside be put back?** Yes, in its old place in the order. Once a chief has set one aside or put it back, its crew can't change that.
 - **Is a loop checked if it has no connection to the known height?** Yes, since it can add up or fail to without any height.

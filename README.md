@@ -10,7 +10,9 @@ A height is In doubt while any reading that it rests on is in a loop that fails.
 
     ADMIN_EMAIL=you@example.com ADMIN_PASSWORD=a-long-password stet run --watch
 
-Open http://127.0.0.1:8081 and sign in with those, as the chief surveyor. Load the example, or start a survey. Anyone else can make an account, and sees nothing until a chief puts them in a crew. Mail is printed, and not sent. A chief can demote or disable any other chief.
+Open http://127.0.0.1:8081 and sign in with those, as the chief surveyor. Load the example, or start a survey. Anyone else can make an account, and sees nothing until a chief puts them in a crew. Mail is printed, and not sent.
+
+A chief can demote or disable any other chief, which withdraws the invitations that they were the last to send. **Accounts that have already accepted stay,** even a chief's, and so does any role that the removed chief gave. So look through the Crews screen afterward.
 
 Once someone has been let in, only a chief can change their name, from the Crews screen. Names that only look alike, such as "Bo" with a Latin o and with a Cyrillic one, still count as different. So a chief has to judge each name as they let someone in or rename them.
 
@@ -32,6 +34,7 @@ The sums, for any readings (share/findings.stet and share/survey.stet):
 Every change that the server can make (src/state.stet, where each rule is also checked at run time). To *hold* a name is to have it reserved, so that nobody else can be let in under it.
 - Only a chief forms crews, says who is in them, lists markers, sets the known height, the allowed error and the rate, or sets someone else's name.
 - Whoever is put in a crew holds their name. For whoever is made a chief, that's checked on every change, and isn't proved.
+- An invitation's sender is only ever recorded as the chief who made that change. That no invitation stays open once its recorded sender is disabled or demoted is checked on every change, and isn't proved.
 - Only a chief can change the name of someone who is in a crew, is on a reading's record or holds a name. That lasts once they're shut out.
 - A saved reading is never changed or removed. A new one takes the next number, and has the time that it was saved and the name of whoever entered it. Only a chief can enter one for another crew.
 - While a survey has a rate, no reading is added without a distance. Earlier readings may still have none.
@@ -59,6 +62,7 @@ What's saved and what's sent back:
 - That a rename is refused if the name has changed meanwhile, and that a surveyor who has been let in gets one refusal whatever name they try.
 - That someone in no crew can't download a file or tell what anyone is called, and that only a chief can tell an email address. Readings are also private rows, which the compiler lets only one function and the rules open.
 - Signing in, who is a chief, and that only an invitation that was never accepted can be withdrawn. Stet's library does those, and the proofs take its word for who is calling.
+- That each new invitation gets a sender, that removing a chief ends just theirs and those with no known sender, and that the links then stop working.
 - That no two markers or working crews have one name, and that only an empty crew is disbanded. The store also checks on every change that no two markers' names differ only in case.
 - What happens when people act at once, a reply is lost or the server restarts.
 - That a survey from an earlier release opens with no rate and no distances, and keeps its results.
@@ -82,5 +86,6 @@ For a hosting service, run `stet release --verify --target x86_64-linux-gnu` and
 - STET_BEHIND_PROXY=https says that a proxy in front of it handles TLS. With no proxy, as on a local network, set it to `none`. Passwords and cookies then travel unencrypted.
 - DATA is the folder that it saves in, which has to be on a disk that lasts. After the first start, set DATA_THERE=1, so that it won't start empty if that disk is missing. Back it up with `out/backup --from FOLDER --to NEW_FOLDER`, and never with cp.
 - Take a backup before you replace an earlier release, since that can't start on this one's data.
+- An invitation from an earlier release says "Sender unknown" on the Crews screen, and works until a chief is next disabled or demoted. If one was removed before the upgrade, withdraw any that may be theirs.
 - ADMIN_EMAIL and ADMIN_PASSWORD add a chief surveyor. Use an address that's yours, since its mail can reset the password. If no chief can sign in, a new address adds another.
 - SMTP is the mail relay's HOST:PORT, and SMTP_LOGIN is user:password@HOST if it needs a login. MAIL_FROM is the sender's address, and SITE_URL is where a mail's links lead.

@@ -98,6 +98,30 @@ export mutation withdraw(staff: Staff, edit db: State, edit tx: Tx, id: Text) {
   db.senders.remove(id)
 }
 
+// Call this when a chief is disabled or demoted, or they could come back by a link of their own. An
+// invitation from an earlier release has no known sender, so it may be theirs too.
+fn withdraw_sent_by(staff: Staff, edit db: State, edit tx: Tx, chief_id: Str) {
+  claim renames_nobody(old db, db)
+
+  for invitee in tx.members.list().items.filter(member => member.invited) {
+    invariant renames_nobody(old db, db)
+
+    if db.senders.get(invitee.id) is some(sender_id) and sender_id != chief_id { continue }
+    withdraw(staff, edit db, edit tx, invitee.id)
+  }
+}
+
+// For the proofs of `State.rules`.
+spec fn renames_nobody(before: State, after: State) -> Bool {
+  every id: Text {
+    after.names.row(id) is none or after.names.row(id) == before.names.row(id)
+  }
+}
+
+fn is_chief(tx: Tx, id: Str) -> Bool {
+  tx.members.get(id) is some(member) and roles.is_chief(member.role)
+}
+
 export mutation rename(_: Staff, edit db: State, id: Text, name: Edit<UserName>) -> UserName {
   new_name = name.over(names.find(db, id))
   names.set(edit db, id, new_name)
@@ -110,23 +134,27 @@ export mutation set_role(staff: Staff, edit db: State, edit tx: Tx, seen: Seen<N
   }
 
   id = seen.value.id
+  was_chief = is_chief(tx, id)
   members.set_role(edit tx, id, role.rank(), members.as_staff(staff), database)
   if role is :chief {
     names.check_as_seen(db, seen)
     names.hold(edit db, id)
+  } else if was_chief {
+    withdraw_sent_by(staff, edit db, edit tx, id)
   }
 }
 
 // For someone who has left. They're signed out and can't sign in, and their rows stay.
 export mutation set_disabled(
   staff: Staff,
-  edit _db: State,
+  edit db: State,
   edit tx: Tx,
   id: Text,
   is_disabled: Bool,
 ) {
   if is_disabled {
     members.disable(edit tx, id, members.as_staff(staff), database)
+    if is_chief(tx, id) { withdraw_sent_by(staff, edit db, edit tx, id) }
   } else {
     members.enable(edit tx, id, members.as_staff(staff), database)
   }

@@ -22,7 +22,7 @@ fn send_invitation(sender: TestClient, name: Str, role: Role, crew_id: Text? = n
   mailed_code(name, since)
 }
 
-fn accept(code: Str) {
+pub fn accept(code: Str) {
   anonymous().send(Server.reset.set_password(code, "a-password"))
 }
 
@@ -156,9 +156,9 @@ test "an invitation can be accepted or withdrawn just while it's open" (events: 
 
 // ## The invitations of a chief who is disabled or demoted
 
-type Removal = disable | demote
+pub type Removal = disable | demote
 
-fn Removal.call(self, person: Seen<Named>) -> ExportCall<()> {
+pub fn Removal.call(self, person: Seen<Named>) -> ExportCall<()> {
   match self {
     :disable => Server.people.set_disabled(person.value.id, true)
     :demote => Server.people.set_role(person, :surveyor)

@@ -1,12 +1,14 @@
 // Starts the real server on data that's saved as the first release saved it.
+import test_tabs { css }
 import server/members
+import server/password_reset
 import server/private_rows { Private }
 import server/saved_state
-import server/scenarios { TestClient, kill, start }
+import server/scenarios { TestClient, checkpoint, kill, start }
 import server/store
 import ../share/measures { AllowedError, Difference, Height }
 import ../share/survey { MarkerName, SurveyName }
-import ./account { signed_in }
+import ./account { mailed_code, signed_in }
 import ./distances { correcting }
 import ./downloads { downloaded, downloaded_by }
 import ./locks { rename }
@@ -18,7 +20,7 @@ import ./roles { Role }
 import ./rows { Crew, Decision, Marker, Note, UserName }
 import ./surveys
 import ./crews
-import ./people
+import ./people { Removal }
 
 with scenarios
 
@@ -62,7 +64,7 @@ FirstState is saved_state.Stored {
 const first_database = saved_state.Database<FirstState>.new()
 
 // In the order that they joined. Ann, Bo and Cy are in a crew, and Mal never was. Di and Ed have
-// been shut out, since she reported a reading and he set it aside.
+// been shut out, since she reported a reading and he set it aside. Gus has only been invited.
 const accounts: List<Text> = ["mal", "chief", "ann", "bo", "cy", "di", "ed"]
 
 // A program that `play` installs. NAMES has a name for each of `accounts`, with commas between.
@@ -94,6 +96,13 @@ fn save_first_mine(called: Str) {
         members.allowed_by_app(),
         first_database,
       )
+      gus = password_reset.invite(
+        edit tx,
+        "gus@example.com",
+        members.allowed_by_app(),
+        first_database,
+      )
+      db.names.insert(gus.id, "Gus")
       db.crews.insert("day", Crew { name: "Day shift" })
       for account in ["ann", "bo", "cy"] { db.memberships.insert(ids[account], "day") }
       add_surveys(edit db, reporter_id: ids["di"], decider_id: ids["ed"], at: tx.now)
@@ -306,6 +315,22 @@ test "someone who was still waiting can change their name, and hasn't used it up
     start_on_first_data(["Mal", "Chief surveyor", "Ann", "Bo", "Cy", "Di", "Ed"])
     expect rename(signed_in("mal"), "Mal Reed") succeeds
     expect chief_renames("ann", "Mal") succeeds
+  })
+}
+
+test "an old invitation has no known sender, and ends when any chief is disabled or demoted"
+    with test_tabs {
+  play(() => {
+    since = checkpoint()
+    start_on_first_data(["Mal", "Chief surveyor", "Ann", "Bo", "Cy", "Di", "Ed"])
+    (chief, code) = (signed_in("chief"), mailed_code("gus", since))
+    (removal, is_chief) = (each(Removal.disable, Removal.demote), each(false, true))
+    if is_chief { Move.make_chief.make(chief, "ann", 0) }
+    expect chief.open_tab("/people").texts(css(".sender")) == ["Sender unknown"]
+
+    chief.send(removal.call(people.as_seen(chief, "ann")))
+    expect chief.send(Server.people.list()).any(it => it.name == "Gus") == not is_chief
+    if is_chief { expect people.accept(code) fails _ } else { people.accept(code) }
   })
 }
 
