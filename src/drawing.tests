@@ -1,0 +1,69 @@
+// The network's drawing, as Chromium lays it out.
+import test_tabs { BoundingBox, BrowserTab, css }
+import server/scenarios
+import ./main { play }
+import ./readings { Mine, open_mine }
+
+with scenarios, test_tabs
+
+fn number_of(reading: Int) -> Text { css(".drawing .reading text", text: "{reading}") }
+
+// A number or a marker's tag.
+data Label { text: Text, box: BoundingBox }
+
+// In the order that they're painted, so the last is on top.
+fn labels(tab: BrowserTab) -> List<Label> {
+  texts = tab.texts(css(".drawing .reading text, .drawing .name"))
+  boxes = tab.bounding_boxes(css(".drawing rect"))
+  List.filled_by(texts.size, i => Label { text: texts[i], box: boxes[i] })
+}
+
+fn is_uncovered(tab: BrowserTab, reading: Int) -> Bool {
+  painted = labels(tab)
+  at = painted.find_where(it => it.text == "{reading}") else return false
+  not painted[at + 1..].any(it => it.box.overlaps(painted[at].box))
+}
+
+fn expect_click_opens(tab: BrowserTab, mine: Mine, reading: Int) {
+  tab.click(number_of(reading))
+  expect tab.address() == "/surveys/{mine.id}/readings/{reading}"
+}
+
+test "four markers with every pair measured show all six numbers, on a phone too" {
+  play(() => {
+    mine = open_mine(["BM", "A", "B", "C"])
+    mine.ann_reports("BM", "A", 1240)
+    mine.ann_reports("A", "B", 500)
+    mine.ann_reports("B", "C", 300)
+    mine.ann_reports("C", "BM", -2000)
+    mine.ann_reports("BM", "B", 1700)
+    mine.ann_reports("A", "C", 800)
+
+    tab = mine.ann.open_tab("/surveys/{mine.id}")
+    tab.resize(each(1280, 390, 320), 800)
+    expect tab.texts(css(".drawing .suspect text")) == ["1", "4", "5"]
+    painted = labels(tab)
+    expect painted.size == 10
+    for i, label in painted {
+      expect not painted[..i].any(it => it.box.overlaps(label.box))
+    }
+
+    for reading in 1..=6 { expect_click_opens(tab, mine, reading) }
+  })
+}
+
+test "among 30 repeats, the suspect's number and the open reading's can be read in full" {
+  play(() => {
+    mine = open_mine(["BM", "A"])
+    for number in 1..=30 {
+      mine.ann_reports("BM", "A", if number == 15 { 1240 } else { 1200 })
+    }
+
+    tab = mine.ann.open_tab("/surveys/{mine.id}")
+    tab.resize(each(1280, 390), 800)
+    expect tab.texts(css(".drawing .suspect text")) == ["15"] and is_uncovered(tab, 15)
+    expect_click_opens(tab, mine, 15)
+    tab.visit("/surveys/{mine.id}/readings/7")
+    expect is_uncovered(tab, 7)
+  })
+}
