@@ -67,3 +67,50 @@ test "among 30 repeats, the suspect's number and the open reading's can be read 
     expect is_uncovered(tab, 7)
   })
 }
+
+type End = Int where 0 <= it <= 5
+
+// Each has its ends, and whether it's 40 mm out.
+type Crowd = List<(End, End, Bool)> where 20 <= it.size <= 40
+
+// Each label may only lie on those of its own rank or a lower one.
+fn expect_in_order(tab: BrowserTab, suspects: [Text], opened: Int?) {
+  painted = labels(tab)
+  ranks = painted.map(it => {
+    if opened is not none and it.text.to_int() == opened { 2 } else { Int(suspects.has(it.text)) }
+  })
+
+  for i, label in painted {
+    for under in 0..i {
+      expect ranks[under] <= ranks[i] or not painted[under].box.overlaps(label.box)
+    }
+  }
+}
+
+test "in any crowd, suspects' numbers are on top, and the open reading's is over those" (
+  crowd: Crowd,
+  pick: u8,
+) {
+  set_time_limit(5m)
+  play(() => {
+    names: List<Text> = ["BM", "A", "B", "C", "D", "E"]
+    mine = open_mine(names)
+    for (from, step, is_out) in crowd {
+      mine.ann_reports(names[from], names[(from + 1 + step % 5) % 6], if is_out { 40 } else { 0 })
+    }
+
+    tab = mine.ann.open_tab("/surveys/{mine.id}")
+    suspects = tab.texts(css(".suspects .reading-number"))
+    expect_in_order(tab, suspects, opened: none)
+
+    opened = 1 + Int(pick) % crowd.size
+    tab.visit("/surveys/{mine.id}/readings/{opened}")
+    expect_in_order(tab, suspects, opened)
+
+    // No line takes a click from a number.
+    for reading in [1, opened, crowd.size] {
+      tab.visit("/surveys/{mine.id}")
+      if is_uncovered(tab, reading) { expect_click_opens(tab, mine, reading) }
+    }
+  })
+}

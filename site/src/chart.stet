@@ -56,7 +56,11 @@ fn curves_for(links: [(Size, Size)], points: Map<Size, Point>) -> List<Curve> {
 
 pub fn Curve.path(self) -> Text { "M {@start.text()} Q {@control.text()} {@end.text()}" }
 
-pub fn Curve.middle(self) -> Point { @start.halfway_to(@end).halfway_to(@control) }
+// `share` goes from 0 at its start to 1 at its end.
+pub fn Curve.point_at(self, share: F64) -> Point {
+  rest = 1.0 - share
+  @start.times(rest * rest).plus(@control.times(2.0 * rest * share)).plus(@end.times(share * share))
+}
 
 // A path round a loop, along the curves of its readings.
 pub fn Chart.outline(self, around: Loop) -> Text {

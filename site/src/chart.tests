@@ -2,7 +2,7 @@ import ../../share/routes { Leg }
 
 test "repeated readings are drawn apart, whichever way they point" {
   chart = Chart([(4, 2), (2, 4), (4, 2)], tag_width: 64.0, is_upright: false)
-  middles = chart.curves.map(curve => curve.middle())
+  middles = chart.curves.map(curve => curve.point_at(0.5))
   expect every i in 0..3 { middles[i].minus(middles[(i + 1) % 3]).length() > 24.0 }
   expect chart.points.keys() == [2, 4] and chart.curves[1].start == chart.points[2]
 }

@@ -1,4 +1,4 @@
-// Points in a drawing.
+// Points and rectangles in a drawing.
 
 pub data Point { x: F64, y: F64 }
 
@@ -15,3 +15,19 @@ pub fn Point.turned(self, angle: F64) -> Point {
 
 // As it's written in an SVG path.
 pub fn Point.text(self) -> Text { "{@x.to_fixed(1)} {@y.to_fixed(1)}" }
+
+// An upright rectangle.
+pub data Rect { center: Point, width: F64, height: F64 }
+
+pub fn Rect.left(self) -> F64 { @center.x - @width / 2.0 }
+pub fn Rect.top(self) -> F64 { @center.y - @height / 2.0 }
+
+// With `margin` added on every side.
+pub fn Rect.grown(self, margin: F64) -> Rect {
+  Rect { center: @center, width: @width + 2.0 * margin, height: @height + 2.0 * margin }
+}
+
+pub fn Rect.overlaps(self, other: Rect) -> Bool {
+  2.0 * (@center.x - other.center.x).abs() < @width + other.width
+    and 2.0 * (@center.y - other.center.y).abs() < @height + other.height
+}

@@ -5,7 +5,8 @@ import ../../share/findings { Findings, Standing }
 import ../../share/survey { Survey }
 import ./chart { Chart }
 import ./focus { Focus }
-import ./geometry { Point }
+import ./geometry { Point, Rect }
+import ./numbering
 import ./reading_line { LineSample, ReadingLine }
 
 // One early blunder can fail thousands of long loops, and shading them all would stall the page.
@@ -17,6 +18,10 @@ pub view NetworkMap(survey: Survey, found: Findings, focus: Focus?) {
   var is_upright = Window.matches_media("(max-width: 40rem)")
   live widest_tag = survey.markers.map(marker => tag_width(marker.name)).max() else 0.0
   live chart = Chart(@links, @widest_tag, @is_upright)
+  live tags = Map.of(@chart.points.keys(), marker => {
+    (marker, tag_rect(survey, found, marker, @chart.points[marker]))
+  })
+  live numbers = numbering.place(@chart.curves, @tags.values())
   live shaded = focus?.loops else found.failed_loops()
   live unmeasured = List
     .filled_by(survey.markers.size, marker => Size(marker))
@@ -40,15 +45,15 @@ pub view NetworkMap(survey: Survey, found: Findings, focus: Focus?) {
             aria-label="Reading {i + 1}"
             class.faded={focus?.readings.has(i) == false}
           >
-            <ReadingLine found={found} position={i} path={curve.path()} number_at={curve.middle()}/>
+            <ReadingLine found={found} position={i} path={curve.path()} number_at={@numbers[i]}/>
           </a>
         }
-        for marker, point in @chart.points key marker {
+        for marker, tag in @tags key marker {
           <a
             href="/surveys/{survey.id}/markers/{survey.markers[marker].id}"
             class.faded={focus?.markers.has(marker) == false}
           >
-            <MarkerTag survey={survey} found={found} position={marker} point={point}/>
+            <MarkerTag survey={survey} found={found} position={marker} tag={tag}/>
           </a>
         }
       </svg>
@@ -64,16 +69,23 @@ pub view NetworkMap(survey: Survey, found: Findings, focus: Focus?) {
   </figure>
 }
 
-view MarkerTag(survey: Survey, found: Findings, position: Size, point: Point) {
-  marker = survey.markers[position]
-  height = found.heights[position].map(figures.meters) else "no height"
-  width = max(tag_width(marker.name), 16.0 + 7.0 * F64(height.char_count()))
+view MarkerTag(survey: Survey, found: Findings, position: Size, tag: Rect) {
+  Point { x, y } = tag.center
 
   <g class="marker {found.footings[position].name}">
-    <rect x={point.x - width / 2.0} y={point.y - 20.0} width={width} height="40" rx="6"/>
-    <text class="name" x={point.x} y={point.y - 7.0}>{marker.name}</text>
-    <text class="height" x={point.x} y={point.y + 9.0}>{height}</text>
+    <rect x={tag.left()} y={tag.top()} width={tag.width} height={tag.height} rx="6"/>
+    <text class="name" x={x} y={y - 7.0}>{survey.markers[position].name}</text>
+    <text class="height" x={x} y={y + 9.0}>{height_text(found, position)}</text>
   </g>
+}
+
+fn height_text(found: Findings, marker: Size) -> Text {
+  found.heights[marker].map(figures.meters) else "no height"
+}
+
+fn tag_rect(survey: Survey, found: Findings, marker: Size, center: Point) -> Rect {
+  height_width = 16.0 + 7.0 * F64(height_text(found, marker).char_count())
+  Rect { center, width: max(tag_width(survey.markers[marker].name), height_width), height: 40.0 }
 }
 
 fn tag_width(name: Str) -> F64 { 16.0 + 8.0 * F64(name.char_count()) }

@@ -1,20 +1,19 @@
 // A reading as it looks in every drawing and list.
 import ../../share/findings { Findings, Standing }
 import ./geometry { Point }
+import ./numbering
 
 // Its line in an SVG, and its number if there's a place for that.
 pub view ReadingLine(found: Findings, position: Size, path: Str, number_at: Point?) {
-  number = "{position + 1}"
-  width = 15.0 + 7.0 * F64(number.size)
-
   <g
     class="reading {found.standings[position].name}"
     class.shared={found.is_shared_suspect(position)}
   >
     <path class="line" d={path}/>
     if number_at is some(at) {
-      <rect x={at.x - width / 2.0} y={at.y - 11.0} width={width} height="22" rx="11"/>
-      <text x={at.x} y={at.y}>{number}</text>
+      rect = numbering.rect_of(position, at)
+      <rect x={rect.left()} y={rect.top()} width={rect.width} height={rect.height} rx="11"/>
+      <text x={at.x} y={at.y}>{position + 1}</text>
     }
   </g>
 }
