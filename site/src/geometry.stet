@@ -19,6 +19,11 @@ pub fn Point.text(self) -> Text { "{@x.to_fixed(1)} {@y.to_fixed(1)}" }
 // An upright rectangle.
 pub data Rect { center: Point, width: F64, height: F64 }
 
+pub fn Rect.between(corner: Point, opposite: Point) -> Rect {
+  size = opposite.minus(corner)
+  Rect { center: corner.halfway_to(opposite), width: size.x.abs(), height: size.y.abs() }
+}
+
 pub fn Rect.left(self) -> F64 { @center.x - @width / 2.0 }
 pub fn Rect.top(self) -> F64 { @center.y - @height / 2.0 }
 
