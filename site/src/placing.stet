@@ -32,13 +32,17 @@ pub fn place(count: Size, links: [(Size, Size)]) -> List<Point> {
   laid_flat(points)
 }
 
+// The largest survey runs this five million times, so it makes no new points.
 fn relax(edit points: List<Point>, spring: Spring, strength: F64) {
-  gap = points[spring.b].minus(points[spring.a])
-  distance = max(gap.length(), 0.001)
-  share = min(strength / (spring.length * spring.length), 1.0)
-  step = gap.times(share * (distance - spring.length) / distance / 2.0)
-  points[spring.a] = points[spring.a].plus(step)
-  points[spring.b] = points[spring.b].minus(step)
+  Spring { a, b, length } = spring
+  (x, y) = (points[b].x - points[a].x, points[b].y - points[a].y)
+  distance = max((x * x + y * y).sqrt(), 0.001)
+  share = min(strength / (length * length), 1.0)
+  step = share * (distance - length) / distance / 2.0
+  points[a].x += x * step
+  points[a].y += y * step
+  points[b].x -= x * step
+  points[b].y -= y * step
 }
 
 // A group that isn't connected is tied to the marker that's listed before it, to keep it in sight.
