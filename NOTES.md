@@ -35,6 +35,9 @@
 - A marker that has a reading or the known height is never removed.
 - Nothing in a locked survey changes until a chief unlocks it. That includes its rate, its distances, and the names of its crews and people.
 
+### The screens
+- What a screen says of a reading, its number, direction and loops, is true of that reading now.
+
 ### The sums
 - A difference changes sign when it's followed backward.
 - Readings are taken in the order they were reported. One that joins two markers that no earlier readings connect is part of the network. Any other closes one loop, with the network's route between its markers.
@@ -73,6 +76,7 @@
 - An account from before names were kept apart holds its name, if it's let in or is on the record. If several had one name, the oldest account holds it, and each of the others is told to ask a chief for another before they next report, decide or correct a distance. One who holds no name, is on no record and was shut out by an earlier release counts as a newcomer, since nothing that was saved says otherwise.
 - A survey is never deleted. A chief locks one that's finished, and is refused if its readings, distances, markers, known height, allowed error or rate have changed since they were asked. Changes of name don't count, and nor does a change that has been undone.
 - Only an empty crew can be disbanded. Its readings keep its name, and only a chief can then set them aside.
+- A reading's number is at the middle of its line, or as near to that as it can be while clear of markers, other numbers and other lines. README.md says what's on top where there's no room. In a ring too, a suspect's number is above the others.
 - The drawing shades up to 100 loops at once. A ring names its markers and differences if it has up to 20 readings. Each name is given in full, on as many lines as it needs.
 - The example is offered while there are no surveys. It has a rate and distances, and its crews are disbanded from the start.
 

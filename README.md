@@ -6,6 +6,8 @@ A chief sets an allowed error, and can add a rate, which allows a long loop more
 
 If a marker is knocked out of place, its panel sets aside all of its readings in one go. A surveyor can only do that if each is theirs to set aside, so a marker that has another crew's reading takes a chief.
 
+In the drawing, each reading's number sits on its own line, clear of markers, other numbers and crossings where there's room, and a click on it opens that reading. A crowded drawing won't have room, so some numbers are hidden or lie across other lines. There, a suspect's number goes above markers and above the numbers of readings that aren't suspects, and the number of the reading whose panel is open goes above everything. One suspect can still cover another, so go by the list of suspects. A survey of over 500 readings is searched for room less closely.
+
 A height is In doubt while any reading that it rests on is in a loop that fails. Checked doesn't mean right, though: a mistake that makes no loop fail, such as one in both runs to a dead end, can still be Checked.
 
     ADMIN_EMAIL=you@example.com ADMIN_PASSWORD=a-long-password stet run --watch
@@ -57,6 +59,7 @@ What's saved and what's sent back:
 ## What's only tested
 - That a loop visits no marker twice, and that the sums don't panic. Also the order of the suspects, the route and the failed loop that are shown for a height, and the forecasts of what a reading should be or a decision would do. These are tried on generated surveys, mostly against a plain search.
 - Everything between the server's functions and a person: each form, screen, drawing and file, and the counts on them. src/routes.tests compares the server and the three files with a plain model of NOTES.md, over generated days.
+- Where the drawing's numbers go, and which is on top. Those are tried on generated networks, and in Chromium.
 - That a ring's names don't overlap and aren't cut off. That's measured in Chromium, from a phone's width to a desktop's, on names of up to 24 wide Latin letters.
 - That the other things that people may do are accepted, and that a setup or a name is saved as it was typed.
 - That a rename is refused if the name has changed meanwhile, and that a surveyor who has been let in gets one refusal whatever name they try.

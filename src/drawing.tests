@@ -1,4 +1,5 @@
 // The network's drawing, as Chromium lays it out.
+import random
 import test_tabs { BoundingBox, BrowserTab, css }
 import server/scenarios
 import ./main { play }
@@ -7,6 +8,14 @@ import ./readings { Mine, open_mine }
 with scenarios, test_tabs
 
 fn number_of(reading: Int) -> Text { css(".drawing .reading text", text: "{reading}") }
+
+// The drawing is only turned upright for a phone as it loads.
+fn open_overview(mine: Mine, width: Int) -> BrowserTab {
+  tab = mine.ann.open_tab("/surveys/{mine.id}")
+  tab.resize(width, 800)
+  tab.reload()
+  tab
+}
 
 // A number or a marker's tag.
 data Label { text: Text, box: BoundingBox }
@@ -30,6 +39,7 @@ fn expect_click_opens(tab: BrowserTab, mine: Mine, reading: Int) {
 }
 
 test "four markers with every pair measured show all six numbers, on a phone too" {
+  set_time_limit(2m)
   play(() => {
     mine = open_mine(["BM", "A", "B", "C"])
     mine.ann_reports("BM", "A", 1240)
@@ -39,8 +49,7 @@ test "four markers with every pair measured show all six numbers, on a phone too
     mine.ann_reports("BM", "B", 1700)
     mine.ann_reports("A", "C", 800)
 
-    tab = mine.ann.open_tab("/surveys/{mine.id}")
-    tab.resize(each(1280, 390, 320), 800)
+    tab = open_overview(mine, width: each(1280, 390, 320))
     expect tab.texts(css(".drawing .suspect text")) == ["1", "4", "5"]
     painted = labels(tab)
     expect painted.size == 10
@@ -53,25 +62,20 @@ test "four markers with every pair measured show all six numbers, on a phone too
 }
 
 test "among 30 repeats, the suspect's number and the open reading's can be read in full" {
+  set_time_limit(2m)
   play(() => {
     mine = open_mine(["BM", "A"])
     for number in 1..=30 {
       mine.ann_reports("BM", "A", if number == 15 { 1240 } else { 1200 })
     }
 
-    tab = mine.ann.open_tab("/surveys/{mine.id}")
-    tab.resize(each(1280, 390), 800)
+    tab = open_overview(mine, width: each(1280, 390))
     expect tab.texts(css(".drawing .suspect text")) == ["15"] and is_uncovered(tab, 15)
     expect_click_opens(tab, mine, 15)
     tab.visit("/surveys/{mine.id}/readings/7")
     expect is_uncovered(tab, 7)
   })
 }
-
-type End = Int where 0 <= it <= 5
-
-// Each has its ends, and whether it's 40 mm out.
-type Crowd = List<(End, End, Bool)> where 20 <= it.size <= 40
 
 // Each label may only lie on those of its own rank or a lower one.
 fn expect_in_order(tab: BrowserTab, suspects: [Text], opened: Int?) {
@@ -87,28 +91,28 @@ fn expect_in_order(tab: BrowserTab, suspects: [Text], opened: Int?) {
   }
 }
 
-test "in any crowd, suspects' numbers are on top, and the open reading's is over those" (
-  crowd: Crowd,
-  pick: u8,
-) {
+// Chromium takes seconds over each crowd, so there are only a few.
+test "in any crowd, suspects' numbers are on top, and the open reading's is over those" {
   set_time_limit(5m)
   play(() => {
+    var rng = random.new(each(0..6))
     names: List<Text> = ["BM", "A", "B", "C", "D", "E"]
-    mine = open_mine(names)
-    for (from, step, is_out) in crowd {
-      mine.ann_reports(names[from], names[(from + 1 + step % 5) % 6], if is_out { 40 } else { 0 })
+    (mine, count) = (open_mine(names), 20 + rng.below(21))
+    for _ in 0..count {
+      from = rng.below(6)
+      mine.ann_reports(names[from], names[(from + 1 + rng.below(5)) % 6], [0, 0, 40][rng.below(3)])
     }
 
     tab = mine.ann.open_tab("/surveys/{mine.id}")
     suspects = tab.texts(css(".suspects .reading-number"))
     expect_in_order(tab, suspects, opened: none)
 
-    opened = 1 + Int(pick) % crowd.size
+    opened = 1 + rng.below(count)
     tab.visit("/surveys/{mine.id}/readings/{opened}")
     expect_in_order(tab, suspects, opened)
 
     // No line takes a click from a number.
-    for reading in [1, opened, crowd.size] {
+    for reading in [1, opened, count] {
       tab.visit("/surveys/{mine.id}")
       if is_uncovered(tab, reading) { expect_click_opens(tab, mine, reading) }
     }

@@ -90,7 +90,7 @@ test "each failed loop is drawn as a ring, and can be followed leg by leg"
     expect tab.texts(css(".legs small")).map(it => it.contains("backward"))
       == [false, true, true, true, false]
     expect tab.has_text(css(".panel"), "80 mm beyond its allowance of 8 mm.")
-    expect tab.texts(css(".drawing :not(.faded) > .reading text")) == ["3", "8", "9", "10", "15"]
+    expect tab.texts(css(".drawing :not(.faded) > .reading text")) == ["3", "9", "10", "8", "15"]
     expect tab.count(css(".drawing .area")) == 1
   })
 }

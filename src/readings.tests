@@ -374,6 +374,7 @@ test "a ring names its markers and differences if it has up to 20 readings" with
     expect tab.texts(css(".ring .name")) == named
     expect tab.texts(css(".ring .rise")) == List<Text>.filled(named.size, "+7")
     expect tab.count(css(".ring .reading text")) == count
+    expect tab.count(css(".ring .reading:has(text) ~ .reading .line")) == 0  // None is run over.
   })
 }
 

@@ -3,7 +3,8 @@ import ../../share/figures
 import ../../share/findings { Findings }
 import ../../share/loops { Loop }
 import ./geometry { Point }
-import ./reading_line { ReadingLine }
+import ./numbering
+import ./reading_line { ReadingLine, ReadingTag }
 import ./track { Place, Track, radius }
 
 // A ring of more legs than these has no names and differences, or numbers only its shared suspects.
@@ -23,6 +24,7 @@ pub view LoopRing(names: [Text], found: Findings, shown: Loop) {
   ring = if is_labeled { Track.with_room_for(shown.legs.size, has_long_names) } else { Track {} }
   height = ring.side + if has_long_names { 400.0 } else { 320.0 }
   step = ring.length() / F64(shown.legs.size)
+  stacked = numbering.stack(shown.legs.map(leg => found.standings[leg.reading]), chosen: none)
 
   <svg
     class="ring"
@@ -40,18 +42,22 @@ pub view LoopRing(names: [Text], found: Findings, shown: Loop) {
     />
     for i, leg in shown.legs key i {
       middle = ring.place(step * (F64(i) + 0.5))
-      has_number = shown.legs.size <= most_numbered or found.is_shared_suspect(leg.reading)
       <ReadingLine
         found={found}
         position={leg.reading}
         path={ring.path(step * F64(i), step * F64(i + 1))}
-        number_at={if has_number { some(middle.point) } else { none }}
       />
       if is_labeled {
         // At the sides, a difference is beside its reading's number and has to clear that.
         clearance = 11.0 + 3.5 * F64("{leg.reading + 1}".size)
         at = middle.outward(-26.0 - clearance * middle.angle.sin().abs())
         <text class="rise" x={at.x} y={at.y}>{figures.signed(leg.rise)}</text>
+      }
+    }
+    for i in stacked.low + stacked.high key i {
+      position = shown.legs[i].reading
+      if shown.legs.size <= most_numbered or found.is_shared_suspect(position) {
+        <ReadingTag found={found} position={position} at={ring.place(step * (F64(i) + 0.5)).point}/>
       }
     }
     if is_labeled {

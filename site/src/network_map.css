@@ -14,8 +14,9 @@ text { text-anchor: middle; dominant-baseline: central; font-variant-numeric: ta
 .halo { fill: none; stroke: var(--chart-1); stroke-opacity: .35; stroke-width: 30; stroke-linecap: round }
 .area.failed { fill: var(--destructive) }
 
-/* A faded marker stays solid, so that the lines under it don't show through. */
-.faded :global(.reading), .faded .marker text { opacity: .3 }
+/* A faded marker or number stays solid, so that what's under it doesn't show through. */
+.faded :global(.line), .faded .marker text { opacity: .3 }
+.numbers .faded :global(.reading) { --ink: color-mix(in srgb, var(--tone) 30%, var(--card)) }
 .faded .marker.marker rect { fill: var(--card); stroke: var(--border) }
 .faded .marker.marker text { fill: var(--foreground) }
 

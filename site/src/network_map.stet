@@ -7,7 +7,7 @@ import ./chart { Chart }
 import ./focus { Focus }
 import ./geometry { Point, Rect }
 import ./numbering
-import ./reading_line { LineSample, ReadingLine }
+import ./reading_line { LineSample, ReadingLine, ReadingTag }
 
 // One early blunder can fail thousands of long loops, and shading them all would stall the page.
 const most_shaded = 100
@@ -21,7 +21,9 @@ pub view NetworkMap(survey: Survey, found: Findings, focus: Focus?) {
   live tags = Map.of(@chart.points.keys(), marker => {
     (marker, tag_rect(survey, found, marker, @chart.points[marker]))
   })
+
   live numbers = numbering.place(@chart.curves, @tags.values())
+  live stacked = numbering.stack(found.standings, focus?.chosen)
   live shaded = focus?.loops else found.failed_loops()
   live unmeasured = List
     .filled_by(survey.markers.size, marker => Size(marker))
@@ -40,14 +42,17 @@ pub view NetworkMap(survey: Survey, found: Findings, focus: Focus?) {
         </g>
         if focus?.chosen is some(chosen) { <path class="halo" d={@chart.curves[chosen].path()}/> }
         for i, curve in @chart.curves key i {
+          // allow(a11y): its number has the same link, and a keyboard or a screen reader stops there.
           <a
             href="/surveys/{survey.id}/readings/{i + 1}"
-            aria-label="Reading {i + 1}"
+            tabindex="-1"
+            aria-hidden="true"
             class.faded={focus?.readings.has(i) == false}
           >
-            <ReadingLine found={found} position={i} path={curve.path()} number_at={@numbers[i]}/>
+            <ReadingLine found={found} position={i} path={curve.path()}/>
           </a>
         }
+        <Numbers id={survey.id} found={found} focus={focus} shown={@stacked.low} at={@numbers}/>
         for marker, tag in @tags key marker {
           <a
             href="/surveys/{survey.id}/markers/{survey.markers[marker].id}"
@@ -56,6 +61,7 @@ pub view NetworkMap(survey: Survey, found: Findings, focus: Focus?) {
             <MarkerTag survey={survey} found={found} position={marker} tag={tag}/>
           </a>
         }
+        <Numbers id={survey.id} found={found} focus={focus} shown={@stacked.high} at={@numbers}/>
       </svg>
     </Zoomable>
     <figcaption>
@@ -67,6 +73,21 @@ pub view NetworkMap(survey: Survey, found: Findings, focus: Focus?) {
       }
     </figcaption>
   </figure>
+}
+
+// `id` is the survey's, and `at` has a point for each of its readings.
+view Numbers(id: Str, found: Findings, focus: Focus?, shown: [Size], at: [Point]) {
+  <g class="numbers">
+    for i in shown key i {
+      <a
+        href="/surveys/{id}/readings/{i + 1}"
+        aria-label="Reading {i + 1}"
+        class.faded={focus?.readings.has(i) == false}
+      >
+        <ReadingTag found={found} position={i} at={at[i]}/>
+      </a>
+    }
+  </g>
 }
 
 view MarkerTag(survey: Survey, found: Findings, position: Size, tag: Rect) {

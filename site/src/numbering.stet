@@ -1,22 +1,34 @@
-// Chooses where on its line each reading's number is drawn.
+// Chooses where on its line each reading's number is drawn, and which go on top.
+import ../../share/findings { Standing }
 import ./chart { Curve }
 import ./geometry { Point, Rect }
 import ./rect_grid { RectGrid }
 
-// Each line is taken as this many pieces, and its number goes at a joint between two.
-const piece_count = 32
-
 // The gap that a number keeps from anything else.
 const margin = 2.0
 
+// The gap that it would rather keep from another line, since a suspect's is thick.
+const wide_margin = 8.0
+
 // What other lines do to a number, from best to worst.
-type Clutter = clear | touched | on_crossing
+type Clutter = clear | near | touched | on_crossing
 
 data Spot { rect: Rect, clutter: Clutter }
 
 // The room that a reading's number takes.
 pub fn rect_of(position: Size, center: Point) -> Rect {
   Rect { center, width: 15.0 + 7.0 * F64("{position + 1}".size), height: 22.0 }
+}
+
+// The readings whose numbers are drawn under the markers, and over them. Each list goes upward.
+pub data Stack { low: List<Size>, high: List<Size> }
+
+// `chosen` is the reading whose panel is open.
+pub fn stack(standings: [Standing], chosen: Size?) -> Stack {
+  others = List.filled_by(standings.size, i => Size(i)).filter(i => i != chosen)
+  var high = others.filter(i => standings[i] is :suspect)
+  if chosen is some(position) { high.push(position) }
+  Stack { low: others.filter(i => standings[i] is not :suspect), high }
 }
 
 // Returns a point on each curve. `tags` are the markers'.
@@ -54,34 +66,62 @@ fn make_way(edit numbers: RectGrid, spots: [List<Spot>], worst: Clutter) -> Bool
 // For each curve, where its number would be clear of the tags. The least cluttered come first, and
 // then the nearest to its middle.
 fn spots_on(curves: [Curve], tags: RectGrid) -> List<List<Spot>> {
-  joints = curves.map(curve => {
-    List.filled_by(piece_count + 1, at => curve.point_at(F64(at) / F64(piece_count)))
-  })
+  lines = Lines(curves)
+  count = lines.piece_count
+  shares =
+    List.filled_by(count - 1, i => F64(i + 1) / F64(count)).sorted_by(share => (share - 0.5).abs())
 
-  pieces = joints.map(it => List.filled_by(piece_count, at => Rect.between(it[at], it[at + 1])))
-  lines = RectGrid(pieces.flat_map(it => it))
-  from_middle =
-    List.filled_by(piece_count + 1, at => at).sorted_by(at => (at - piece_count / 2).abs())
   List.filled_by(curves.size, i => {
     size = rect_of(i, curves[i].start)
-    off_tags = from_middle
-      .map(at => Rect { ..size, center: joints[i][at] })
+    off_tags = shares
+      .map(share => Rect { ..size, center: curves[i].point_at(share) })
       .filter(rect => not tags.hits(rect.grown(margin), _ => true))
     if off_tags.is_empty() { return [] }
 
-    crossings = pieces[i].filter(piece => lines.hits(piece, it => it / piece_count != i))
+    crossings = lines.crossings_of(i)
     off_tags
-      .map(rect => {
-        clutter: Clutter = if crossings.any(it => it.overlaps(rect.grown(margin))) {
-          :on_crossing
-        } else if lines.hits(rect.grown(margin), it => it / piece_count != i) {
-          :touched
-        } else {
-          :clear
-        }
-
-        Spot { rect, clutter }
-      })
+      .map(rect => Spot { rect, clutter: lines.clutter_at(rect, i, crossings) })
       .sorted_by(spot => Int(spot.clutter))
   })
+}
+
+// Each line in turn, cut into `piece_count` pieces. A number goes at a joint between two.
+type Lines { piece_count: Int, pieces: RectGrid }
+
+fn Lines.new(curves: [Curve]) -> Lines {
+  // The largest surveys have little room to find, and a fine search would hold up the page.
+  piece_count = match curves.size {
+    0..=500 => 64
+    501..=1000 => 32
+    1001..=2000 => 16
+    else => 8
+  }
+
+  var pieces = List<Rect>()
+  for curve in curves {
+    joints = List.filled_by(piece_count + 1, i => curve.point_at(F64(i) / F64(piece_count)))
+    for i in 0..piece_count { pieces.push(Rect.between(joints[i], joints[i + 1])) }
+  }
+
+  Lines { piece_count, pieces: RectGrid(pieces) }
+}
+
+fn Lines.has_another_in(self, rect: Rect, own: Int) -> Bool {
+  @pieces.hits(rect, piece => piece / @piece_count != own)
+}
+
+// The pieces of one line that another meets.
+fn Lines.crossings_of(self, own: Int) -> List<Rect> {
+  @pieces.rects[own * @piece_count..(own + 1) * @piece_count].filter(
+    piece => @has_another_in(piece, own)
+  )
+}
+
+fn Lines.clutter_at(self, number: Rect, own: Int, crossings: [Rect]) -> Clutter {
+  rect = number.grown(margin)
+  if @has_another_in(rect, own) {
+    return if crossings.any(it => it.overlaps(rect)) { :on_crossing } else { :touched }
+  }
+
+  if @has_another_in(number.grown(wide_margin), own) { :near } else { :clear }
 }

@@ -3,18 +3,26 @@ import ../../share/findings { Findings, Standing }
 import ./geometry { Point }
 import ./numbering
 
-// Its line in an SVG, and its number if there's a place for that.
-pub view ReadingLine(found: Findings, position: Size, path: Str, number_at: Point?) {
+// Its line in an SVG. Draw every line before any number, so that none runs over one.
+pub view ReadingLine(found: Findings, position: Size, path: Str) {
   <g
     class="reading {found.standings[position].name}"
     class.shared={found.is_shared_suspect(position)}
   >
     <path class="line" d={path}/>
-    if number_at is some(at) {
-      rect = numbering.rect_of(position, at)
-      <rect x={rect.left()} y={rect.top()} width={rect.width} height={rect.height} rx="11"/>
-      <text x={at.x} y={at.y}>{position + 1}</text>
-    }
+  </g>
+}
+
+// Its number in an SVG.
+pub view ReadingTag(found: Findings, position: Size, at: Point) {
+  rect = numbering.rect_of(position, at)
+
+  <g
+    class="reading {found.standings[position].name}"
+    class.shared={found.is_shared_suspect(position)}
+  >
+    <rect x={rect.left()} y={rect.top()} width={rect.width} height={rect.height} rx="11"/>
+    <text x={at.x} y={at.y}>{position + 1}</text>
   </g>
 }
 

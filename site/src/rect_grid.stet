@@ -3,6 +3,10 @@ import ./geometry { Rect }
 
 const cell_size = 32.0
 
+// A cell with this many rectangles counts as covered all over. Otherwise thousands of readings
+// between two markers would each be tested against all the rest.
+const full_cell = 500
+
 // Each rectangle goes by its position in `rects`.
 pub type RectGrid { pub readonly rects: List<Rect>, cells: Map<Int, List<Size>> = Map() }
 
@@ -22,11 +26,12 @@ pub fn RectGrid.move(edit self, position: Size, to: Rect) {
   }
 }
 
-// Whether `rect` overlaps any of them whose position `counts`.
+// Whether `rect` overlaps a full cell, or any rectangle whose position `counts`.
 pub fn RectGrid.hits(self, rect: Rect, counts: fn(Size) -> Bool) -> Bool {
   for column in cell_of(rect.left())..=cell_of(rect.left() + rect.width) {
     for row in cell_of(rect.top())..=cell_of(rect.top() + rect.height) {
       filed = @cells.get(key_of(column, row)) else continue
+      if filed.size >= full_cell { return true }
       if filed.any(position => @rects[position].overlaps(rect) and counts(position)) { return true }
     }
   }
