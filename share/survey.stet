@@ -74,10 +74,6 @@ pub fn Survey.position_of(self, marker_id: Str) -> Size? {
   @markers.find_where(marker => marker.id == marker_id)
 }
 
-pub fn Survey.course(self, reading: Reading) -> Text {
-  "{@markers[reading.from].name} → {@markers[reading.to].name}"
-}
-
 // The positions of the readings to and from a marker, without those that are set aside.
 pub fn Survey.still_counting_at(self, marker: Size) -> List<Size> {
   claim every i in 1..result.size { result[i - 1] < result[i] }

@@ -6,6 +6,7 @@ import ../../share/findings { Findings }
 import ../../share/survey { Marker, Survey }
 import ../../src/decisions { Subject }
 import ../../src/disturbed { Listing }
+import ./course { Course }
 import ./forms { Field, FormDialog }
 import ./preview { Preview }
 import ./reading_line { ReadingNumber }
@@ -83,7 +84,7 @@ view ListedReadings(survey: Survey, found: Findings, listed: [Size]) {
       <li>
         <ReadingNumber found={found} position={position}/>
         <div>
-          <span class="course">{survey.course(reading)}</span>
+          <Course survey={survey} from={reading.from} to={reading.to}/>
           <small>{reading.crew}</small>
           if reading.refusal is some(reason) { <small class="refusal">{reason}</small> }
         </div>

@@ -8,13 +8,16 @@ import ../../share/loops { Loop }
 import ../../share/survey { Survey }
 import ../../src/surveys
 import ./badges { LoopBadge }
+import ./course { Course }
 import ./loop_ring { LoopRing }
 import ./reading_line { ReadingNumber }
 import ./survey_layout { SurveyLayout }
 
 data Row {
   number: Int,
-  closed_by: Text,
+  from: Size,
+  to: Size,
+  closed_by: Text,  // only for sorting
   readings: Int,
   length: Int,
   length_text: Text,
@@ -74,7 +77,9 @@ view LoopCard(survey: Survey, found: Findings, shown: Loop) {
 view LoopTable(survey: Survey, found: Findings) {
   live rows = found.loops.map(it => Row {
     number: it.number(),
-    closed_by: survey.course(survey.readings[it.closing]),
+    from: it.legs[0].from,
+    to: it.legs[0].to,
+    closed_by: "{survey.markers[it.legs[0].from].name} → {survey.markers[it.legs[0].to].name}",
     readings: it.legs.size,
     length: it.length,
     length_text: it.length_text(),
@@ -109,6 +114,7 @@ view LoopTable(survey: Survey, found: Findings) {
         "number" => <a class="row-link" href="/surveys/{survey.id}/loops/{row.number}">
           "Loop {row.number}"
         </a>
+        "closed_by" => <Course survey={survey} from={row.from} to={row.to}/>
         "length" => "{row.length_text}"
         "misclosure" => "{figures.signed(row.misclosure)}"
         "allowance" => "{row.allowance.with_commas()}"

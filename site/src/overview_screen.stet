@@ -3,6 +3,7 @@ import ../../share/figures
 import ../../share/findings { Findings }
 import ../../share/survey { Survey, Totals }
 import ../../src/surveys
+import ./course { Course }
 import ./map_layout { MapLayout }
 import ./reading_line { ReadingNumber }
 import ./verdict { Verdict }
@@ -50,7 +51,9 @@ view Suspects(survey: Survey, found: Findings) {
         <li>
           <ReadingNumber found={found} position={position}/>
           <div>
-            <a href="/surveys/{survey.id}/readings/{reading.number}">{survey.course(reading)}</a>
+            <a href="/surveys/{survey.id}/readings/{reading.number}">
+              <Course survey={survey} from={reading.from} to={reading.to}/>
+            </a>
             <small>"{figures.signed(reading.difference)} mm · {reading.crew}"</small>
           </div>
           <span class="badge" class.danger={found.is_shared_suspect(position)}>

@@ -4,6 +4,7 @@ import ../../share/figures
 import ../../share/findings { Findings }
 import ../../share/routes { Leg }
 import ../../share/survey { Survey }
+import ./course { Course }
 import ./reading_line { ReadingNumber }
 
 pub view PanelHeading(survey: Survey, title: Str, children: view()) {
@@ -29,7 +30,7 @@ pub view Legs(
         <ReadingNumber found={found} position={leg.reading}/>
         <div>
           <a href="/surveys/{survey.id}/readings/{reading.number}">
-            "{survey.markers[leg.from].name} → {survey.markers[leg.to].name}"
+            <Course survey={survey} from={leg.from} to={leg.to}/>
           </a>
           <small>
             if has_distances {

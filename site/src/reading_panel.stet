@@ -7,6 +7,7 @@ import ../../share/survey { Reading, Survey }
 import ../../share/what_if
 import ../../src/surveys
 import ./badges { LoopBadge, StandingBadge }
+import ./course { Course }
 import ./decision_dialog { DecisionButton }
 import ./distance_dialog { DistanceButton }
 import ./map_layout { MapLayout }
@@ -23,7 +24,7 @@ view ReadingPanel(id: Text, number: Int) at "/surveys/{id}/readings/{number}" in
       <StandingBadge standing={@found.standings[position]}/>
     </PanelHeading>
     <p class="measured">
-      <span>{@survey.course(reading)}</span>
+      <Course survey={@survey} from={reading.from} to={reading.to}/>
       <strong class.struck={reading.is_set_aside}>"{figures.signed(reading.difference)} mm"</strong>
     </p>
     <p class="distance">

@@ -1,0 +1,50 @@
+// Which way the arrow between two markers points, as Chromium lays it out.
+import test_tabs { BoundingBox, BrowserTab, css }
+import server/scenarios
+import ./main { play }
+import ./readings { open_mine }
+import ./surveys { marker }
+
+with scenarios, test_tabs
+
+// It's to the left on the same line, or on a line above.
+fn comes_before(one: BoundingBox, other: BoundingBox) -> Bool {
+  if other.y + other.height <= one.y + 2.0 { return false }
+  one.y + one.height <= other.y + 2.0 or one.x + one.width <= other.x
+}
+
+// `within` has to hold one arrow, which is then drawn pointing away from `from` and toward `to`.
+fn expect_arrow(tab: BrowserTab, within: Str, from: Str, to: Str) {
+  names = css("{within} .marker-name")
+  expect tab.texts(names) == [from, to] and tab.texts(css("{within} .arrow")) == ["→"]
+  (ends, arrow) = (tab.bounding_boxes(names), tab.bounding_box(css("{within} .arrow")))
+  expect comes_before(ends[0], arrow) and comes_before(arrow, ends[1])
+}
+
+test "the arrow between right-to-left names points from start to end, on every screen" {
+  set_time_limit(2m)
+  play(() => {
+    (north, south) = each(("צפון", "דרום"), ("צפון", "12"), ("محطة شمال", "محطة جنوب"))
+    mine = open_mine(["BM", north, south])
+    mine.ann_reports("BM", north, 1200)
+    mine.ann_reports(north, south, 500)
+    mine.ann_reports("BM", south, 1740)
+
+    tab = mine.ann.open_tab("/surveys/{mine.id}/readings/2")
+    expect_arrow(tab, ".measured", north, south)
+    tab.visit("/surveys/{mine.id}")
+    expect_arrow(tab, ".suspects li:nth-child(2)", north, south)
+    tab.visit("/surveys/{mine.id}/loops/3")
+    expect_arrow(tab, ".legs li:nth-child(2)", south, north)
+    expect tab.texts(css(".legs li:nth-child(2) .number")) == ["−500"]
+    tab.visit("/surveys/{mine.id}/markers/{marker(mine.ann, mine.id, south).id}")
+    expect_arrow(tab, ".legs li:nth-child(2)", north, south)
+    tab.visit("/surveys/{mine.id}/markers/{marker(mine.ann, mine.id, north).id}")
+    tab.click("Set aside its readings")
+    expect_arrow(tab, ".listed li:nth-child(2)", north, south)
+
+    mine.ann_reports(south, north, -500)
+    tab.visit("/surveys/{mine.id}/loops")
+    expect_arrow(tab, "tbody tr:nth-child(2)", south, north)
+  })
+}
