@@ -1,5 +1,7 @@
 // Which way the arrow between two markers points, as Chromium lays it out.
+import random
 import test_tabs { BoundingBox, BrowserTab, css }
+import unicode
 import server/scenarios
 import ./main { play }
 import ./readings { open_mine }
@@ -46,5 +48,42 @@ test "the arrow between right-to-left names points from start to end, on every s
     mine.ann_reports(south, north, -500)
     tab.visit("/surveys/{mine.id}/loops")
     expect_arrow(tab, "tbody tr:nth-child(2)", south, north)
+  })
+}
+
+// Letters of each direction, what has none, and the hidden marks that begin or end one.
+const name_parts: List<Text> = [
+  "Ramp", "צפון", "شمال", "12", "١٢", "(", "→", "WWWWW", " ", "\u{200f}", "\u{202b}", "\u{202c}",
+  "\u{202e}", "\u{2067}", "\u{2069}", "\u{2029}",
+]
+
+// Chromium takes seconds over each survey, so there are only a few, with many names in each.
+test "the arrow points from start to end whatever is in the names, on a phone too" {
+  set_time_limit(2m)
+  play(() => {
+    var rng = random.new(each(0..3)), names = List<Text>()
+    for i in 0..60 {
+      var parts = List<Text>()
+      for _ in 0..=rng.below(4) { parts.push(name_parts[rng.below(name_parts.size)]) }
+      parts.insert(rng.below(parts.size + 1), "{10 + i}")
+      names.push(parts.join(""))
+    }
+
+    mine = open_mine(names.map(unicode.trim))
+    listed = mine.ann.send(Server.surveys.get(mine.id)).markers
+    for i in 0..60 {
+      mine.ann_reports(listed[i].name, listed[(i + 1) % 60].name, 7)
+    }
+
+    tab = mine.ann.open_tab("/surveys/{mine.id}/loops/60")
+    for width in [1280, 320] {
+      tab.resize(width, 800)
+      ends = tab.bounding_boxes(css(".legs .marker-name"))
+      arrows = tab.bounding_boxes(css(".legs .arrow"))
+      expect arrows.size == 60 and not tab.overflows_horizontally(css(".legs"))
+      for i, arrow in arrows {
+        expect comes_before(ends[2 * i], arrow) and comes_before(arrow, ends[2 * i + 1])
+      }
+    }
   })
 }
