@@ -37,6 +37,7 @@
 
 ### The screens
 - What a screen says of a reading, its number, direction and loops, is true of that reading now.
+- An arrow points from where a reading or a leg starts to where it ends, whatever is in the names.
 
 ### The sums
 - A difference changes sign when it's followed backward.
