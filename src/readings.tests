@@ -6,6 +6,7 @@ import ../share/measures { Height, Rate }
 import ../share/survey { Setup }
 import ./account { joined, signed_in }
 import ./crews { crew_named, surveyor }
+import ./decisions { deciding }
 import ./downloads { downloaded }
 import ./main { play }
 import ./markers { cells }
@@ -248,6 +249,59 @@ test "a crew reports a run, and is told how each reading fits" with test_tabs {
     expect cells(tab, 6) == ["Checked", "Suspect", "Checked"]
     expect cells(tab, 7) == ["Close a loop", "Close a loop", "Connect"]
     expect cells(tab, 8) == ["Day shift", "Day shift", "Day shift"]
+  })
+}
+
+// What the open form says of the reading that it last saved, once the page has caught up.
+fn outcome(tab: BrowserTab) -> Text {
+  wait(15s)
+  tone = ["danger", "success"].first_where(it => tab.count(css("dialog .alert.{it}")) == 1)
+  "{tone else "plain"}: {tab.texts(css("dialog .alert")).join("")}"
+}
+
+test "what an open form says of its last reading follows the other crews' work" with test_tabs {
+  play(() => {
+    mine = open_mine()
+    mine.ann_reports("BM", "A", 1200)
+    tab = open_form(mine.ann, mine.id)
+    fill_in(tab, "BM", "B", "1700")
+    tab.click("Save reading")
+    fill_in(tab, "B", "C", "-3")
+    tab.type("Note", "Wet floor")
+
+    saved = "Reading 2 is saved. It extends the network,"
+    expect outcome(tab) == "plain: {saved} and no loop checks it yet."
+    mine.bo_reports("BM", "B", 1740)
+    expect outcome(tab) == "danger: {saved} but loop 3 fails, and it's in that loop."
+    mine.bo.send(deciding(mine, 3, :set_aside))
+    expect outcome(tab) == "plain: {saved} and no loop checks it yet."
+    mine.bo_reports("BM", "B", 1702)
+    expect outcome(tab) == "success: {saved} and it's checked by a loop that closes."
+    mine.bo_reports("BM", "B", 1790)
+    expect outcome(tab) == "danger: {saved} but loop 5 fails, and it's in that loop."
+    mine.bo.send(deciding(mine, 3, :put_back))
+    expect outcome(tab) == "danger: {saved} but loop 3 fails, and it's in that loop."
+    mine.chief.send(deciding(mine, 2, :set_aside))
+    expect outcome(tab) == "plain: Reading 2 is saved. It has been set aside."
+    expect ["From", "To", "Difference (mm)", "Note"].map(field => tab.value(field))
+      == ["B", "C", "-3", "Wet floor"]
+  })
+}
+
+test "an open form follows a reading that closed a loop, as that loop goes" with test_tabs {
+  play(() => {
+    mine = open_mine()
+    mine.bo_reports("BM", "A", 1200)
+    tab = open_form(mine.ann, mine.id)
+    fill_in(tab, "BM", "A", "1240")
+    tab.click("Save reading")
+    expect outcome(tab)
+      == "danger: Reading 2 is saved. Its loop fails, at +40 mm, with 5 mm allowed."
+
+    (number, words) =
+      each((1, "It extends the network, and no loop checks it yet."), (2, "It has been set aside."))
+    mine.chief.send(deciding(mine, number, :set_aside))
+    expect outcome(tab) == "plain: Reading 2 is saved. {words}"
   })
 }
 
