@@ -6,6 +6,7 @@ import ../../share/survey { Marker, Survey }
 import ../../src/readings { CrewChoice, Report }
 import ./forms { Field, FormDialog }
 import ./marker_select { MarkerSelect }
+import ./outcome { Outcome }
 
 // `from` and `to` fill in the first reading's markers.
 pub view ReportButton(
@@ -60,7 +61,7 @@ view ReportForm(survey: Survey, crews: [CrewChoice], from: Marker?, to: Marker?,
       Window.focus("report-to")
     }
   >
-    if @last_saved is some(number) { <Outcome survey={survey} number={number}/> }
+    if @last_saved is some(number) { <Saved survey={survey} number={number}/> }
     <div class="pair">
       <MarkerSelect
         label="From"
@@ -121,24 +122,38 @@ fn read_back(from: Str, to: Str, typed: Str) -> Text {
 
 const how_to_sign = "Whole millimeters. Put a minus before a fall, as in -1250."
 
-// What the reading that was just saved has done to the survey.
-view Outcome(survey: Survey, number: Int) {
-  live found = survey.sheet().findings()
-  live its_loop = @found.loops.first_where(it => it.number() == number)
+// How the reading that was last saved fits now. The survey may not have it for a moment.
+view Saved(survey: Survey, number: Int) {
+  live fit = survey.readings
+    .find_where(it => it.number == number)
+    .map(position => Outcome(survey.sheet().findings(), position))
 
-  <p
-    role="status"
-    class="alert"
-    class.success={@its_loop?.passes == true}
-    class.danger={@its_loop?.passes == false}
-  >
+  <p role="status" class="alert {@fit.map(tone) else ""}">
     "Reading {number} is saved. "
-    if @its_loop is some(closed) {
-      verdict = if closed.passes { "closes" } else { "fails" }
-      "Its loop {verdict}, at {figures.signed(closed.misclosure)} mm, "
-      "with {closed.allowance.with_commas()} mm allowed."
-    } else if @found.is_connecting.get(number - 1) == true {
-      "It extends the network, and no loop checks it yet."
-    }
+    if @fit is some(fit) { {describe(fit)} }
   </p>
+}
+
+fn tone(fit: Outcome) -> Literal {
+  match fit {
+    :closes(own) => if own.passes { "success" } else { "danger" }
+    :in_failed_loop(_) => "danger"
+    :checked => "success"
+    :unchecked | :set_aside => ""
+  }
+}
+
+fn describe(fit: Outcome) -> Text {
+  match fit {
+    :set_aside => "It has been set aside."
+    :closes(own) => {
+      verdict = if own.passes { "closes" } else { "fails" }
+      allowed = own.allowance.with_commas()
+      "Its loop {verdict}, at {figures.signed(own.misclosure)} mm, with {allowed} mm allowed."
+    }
+    :in_failed_loop(failed) =>
+      "It extends the network, but loop {failed.number()} fails, and it's in that loop."
+    :checked => "It extends the network, and it's checked by a loop that closes."
+    :unchecked => "It extends the network, and no loop checks it yet."
+  }
 }
