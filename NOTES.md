@@ -54,6 +54,7 @@
 ## Other rules that a user would notice
 - A survey has up to 500 markers and 5,000 readings. A difference is within 10 km, the known height within 100 km of zero, and the allowed error from 0 to 10,000 mm. A distance is whole meters from 1 to 10,000, and a rate is whole mm per √km from 1 to 1,000.
 - The known height is entered in meters, to the millimeter. A difference with a decimal point is refused.
+- The report form's message about its last reading follows the survey. If that reading is set aside, it says so. If it closes a loop, it gives that loop's result. Otherwise it names in red the lowest-numbered failed loop that the reading is in, even if a passing loop has it too, or says that it's checked, or that no loop checks it yet.
 - A mistaken reading is corrected by setting it aside and reporting another. Setting one aside or putting it back takes a reason. Once a reading has 6 such decisions, only a chief can make more.
 - A marker's panel has "Set aside its readings" while the survey is unlocked and a reading to or from the marker isn't set aside. The form lists those in number order, and takes one reason. Each gets an ordinary decision, which counts toward its 6, and can be put back by itself. The marker stays listed, and the known one keeps its height.
 - That form's forecast counts the markers that would lose their heights, and also the heights that would change.

@@ -32,6 +32,7 @@ The sums, for any readings (share/findings.stet and share/survey.stet):
 - A height is In doubt exactly when a reading on its route from the known marker is in a failed loop. Otherwise it's Checked exactly when each of them is in a passing one. That route visits no marker twice.
 - A reading that's set aside connects nothing, is in no loop and is never a suspect.
 - The verdict is that a survey closes exactly when it has a loop and none fails (site/src/verdict.stet). Its wording is only tested.
+- The report form only calls a reading unchecked if it's in no loop, and checked if it's in a loop and none of its loops fails. Otherwise it picks the reading's own loop, or its lowest-numbered failed one, or that it's set aside (site/src/outcome.stet). The wording, and that an open form keeps up, are only tested.
 
 Every change that the server can make (src/state.stet, where each rule is also checked at run time). To *hold* a name is to have it reserved, so that nobody else can be let in under it.
 - Only a chief forms crews, says who is in them, lists markers, sets the known height, the allowed error and the rate, or sets someone else's name.

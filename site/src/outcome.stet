@@ -6,6 +6,7 @@ import ../../share/loops { Loop }
 pub type Outcome = set_aside | closes(Loop) | in_failed_loop(Loop) | checked | unchecked
 
 pub fn Outcome.new(found: Findings, position: Size) -> Outcome {
+  require every i in 1..found.loops.size { found.loops[i - 1].closing < found.loops[i].closing }
   spec is_set_aside = found.standings[position] is :set_aside
   claim (result is :set_aside) == is_set_aside
   claim (result is :closes(_))
@@ -26,5 +27,9 @@ pub fn Outcome.new(found: Findings, position: Size) -> Outcome {
 
   if found.standings[position] is :set_aside { return :set_aside }
   if found.loops.first_where(it => it.closing == position) is some(own) { return :closes(own) }
-  :unchecked
+  if found.loops.first_where(it => not it.passes and it.has(position)) is some(failed) {
+    return :in_failed_loop(failed)
+  }
+
+  if found.loops.any(it => it.has(position)) { :checked } else { :unchecked }
 }
