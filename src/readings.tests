@@ -305,6 +305,30 @@ test "an open form follows a reading that closed a loop, as that loop goes" with
   })
 }
 
+const how_to_sign = "Whole millimeters. Put a minus before a fall, as in -1250."
+
+fn read_back(tab: BrowserTab) -> Text { tab.texts(css("dialog .field > .muted")).join("") }
+
+test "the form reads back a marker that's typed over another, with the cursor still there"
+    with test_tabs {
+  play(() => {
+    mine = open_mine(["BM", "A", "B", "C"])
+    tab = open_form(mine.ann, mine.id)
+    fill_in(tab, "BM", "A", "1700")
+    (field, typed, sentence, saved) = each(
+      ("To", "B", "B is 1.700 m above BM.", "1: 0>2 1700, Day shift, ann"),
+      ("From", "C", "A is 1.700 m above C.", "1: 3>1 1700, Day shift, ann"),
+      ("To", "", how_to_sign, ""),
+      ("To", "Z", how_to_sign, ""),
+    )
+
+    tab.type(field, typed)
+    expect tab.is_focused(field) and read_back(tab) == sentence
+    tab.press("enter")
+    expect mine.record().join("") == saved
+  })
+}
+
 test "a difference in meters, or a marker that isn't listed, is refused at its field"
     with test_tabs {
   play(() => {
