@@ -329,6 +329,72 @@ test "the form reads back a marker that's typed over another, with the cursor st
   })
 }
 
+table End | label: Str {
+  from    | "From"
+  to      | "To"
+}
+
+table Word | text: Str {
+  bm       | "BM"
+  a        | "A"
+  b        | "B"
+  small_b  | "b"
+  spaced_b | " B "
+  unlisted | "Z"
+  nothing  | ""
+}
+
+type Key = down | escape | backspace | tab | m
+
+type Touch =
+  | enter_word(End, Word)
+  | press(End, Key)
+  | pick(End)
+  | swap_names  // The chief gives A and B each other's.
+  | save
+
+type Touches = List<Touch> where 4 <= it.size <= 12
+
+fn Mine.swap_names(self) {
+  (a, b) = (marker(@chief, @id, "A").id, marker(@chief, @id, "B").id)
+  _ = @chief.send(Server.markers.rename(@id, a, Edit.of("A", "Spare")))
+  _ = @chief.send(Server.markers.rename(@id, b, Edit.of("B", "A")))
+  _ = @chief.send(Server.markers.rename(@id, a, Edit.of("Spare", "B")))
+  wait(15s)
+}
+
+test "whatever was done to the form, it saves the markers that it reads back" (touches: Touches)
+    with test_tabs {
+  set_time_limit(5m)
+  play(() => {
+    mine = open_mine(["BM", "A", "B"])
+    tab = open_form(mine.ann, mine.id)
+    fill_in(tab, "BM", "A", "1700")
+    for touch in touches + [Touch.save] {
+      match touch {
+        :enter_word(end, word) => tab.type(end.label, word.text)
+        :press(end, key) => tab.press_in(end.label, key.name)
+        :pick(end) => for key in ["down", "enter"] { tab.press_in(end.label, key) }
+        :swap_names => mine.swap_names()
+        :save => {
+          (sentence, count) = (read_back(tab), mine.readings().size)
+          tab.click("Save reading")
+          survey = mine.ann.send(Server.surveys.get(mine.id))
+          if sentence != how_to_sign {
+            saved = survey.readings.get(count) else panic("nothing was saved for {sentence}")
+            (from, to) = (survey.markers[saved.from].name, survey.markers[saved.to].name)
+            expect sentence == "{to} is 1.700 m above {from}."
+          }
+
+          tab.type("Difference (mm)", "1700")
+        }
+      }
+
+      if tab.count(css("dialog")) == 0 { return }  // Escape has closed it.
+    }
+  })
+}
+
 test "a difference in meters, or a marker that isn't listed, is refused at its field"
     with test_tabs {
   play(() => {
