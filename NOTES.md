@@ -38,6 +38,7 @@
 ### The screens
 - What a screen says of a reading, its number, direction and loops, is true of that reading now.
 - An arrow points from where a reading or a leg starts to where it ends, whatever is in the names.
+- The report form's sentence under the difference names the two markers that would be saved, or names none.
 
 ### The sums
 - A difference changes sign when it's followed backward.

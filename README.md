@@ -61,6 +61,7 @@ What's saved and what's sent back:
 - That a loop visits no marker twice, and that the sums don't panic. Also the order of the suspects, the route and the failed loop that are shown for a height, and the forecasts of what a reading should be or a decision would do. These are tried on generated surveys, mostly against a plain search.
 - Everything between the server's functions and a person: each form, screen, drawing and file, and the counts on them. src/routes.tests compares the server and the three files with a plain model of NOTES.md, over generated days.
 - Where the drawing's numbers go, and which is on top. Those are tried on generated networks, and in Chromium.
+- That the report form reads back the two markers that it would save, or none. That's tried after generated typing, picking and renaming.
 - That an arrow points from start to end. That's measured in Chromium, on Hebrew and Arabic names and on ones with hidden direction marks.
 - That a ring's names don't overlap and aren't cut off. That's measured in Chromium, from a phone's width to a desktop's, on names of up to 24 wide Latin letters.
 - That the other things that people may do are accepted, and that a setup or a name is saved as it was typed.

@@ -51,6 +51,20 @@ test "the arrow between right-to-left names points from start to end, on every s
   })
 }
 
+test "a hidden mark in a name doesn't turn the report form's sentence round" {
+  play(() => {
+    (north, south) = ("צפון", "\u{202b}דרום")
+    mine = open_mine(["BM", north, south])
+    mine.ann_reports(north, south, 500)
+    tab = mine.ann.open_tab("/surveys/{mine.id}/readings/1")
+    tab.click("Measure again")
+    tab.type("Difference (mm)", "500")
+    expect tab.is_visible("{south} is 0.500 m above {north}.")
+    ends = tab.bounding_boxes(css("dialog .marker-name"))
+    expect comes_before(ends[0], ends[1])
+  })
+}
+
 // Letters of each direction, what has none, and the hidden marks that begin or end one.
 const name_parts: List<Text> = [
   "Ramp", "צפון", "شمال", "12", "١٢", "(", "→", "WWWWW", " ", "\u{200f}", "\u{202b}", "\u{202c}",

@@ -4,8 +4,13 @@ import ../../share/survey { Survey }
 // `from` and `to` are the markers' positions.
 pub view Course(survey: Survey, from: Size, to: Size) {
   <span class="course">
-    <span class="marker-name">{survey.markers[from].name}</span>
+    <MarkerName survey={survey} position={from}/>
     " " <span class="arrow">"→"</span> " "
-    <span class="marker-name">{survey.markers[to].name}</span>
+    <MarkerName survey={survey} position={to}/>
   </span>
+}
+
+// For wherever the order of two names gives a direction.
+pub view MarkerName(survey: Survey, position: Size) {
+  <span class="marker-name">{survey.markers[position].name}</span>
 }

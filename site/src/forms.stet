@@ -2,11 +2,12 @@
 import widgets/dialog
 
 // An input and its label. If what's typed is refused, Stet puts the reason after the label, inside
-// the div.
-pub view Field(label: Str, hint: Str = "", ...input) {
+// the div. `children` is for a hint that needs markup.
+pub view Field(label: Str, hint: Str = "", children: view(), ...input) {
   <div class="field">
     <label>{label} <input .../></label>
     if not hint.is_empty() { <small class="muted">{hint}</small> }
+    children()
   </div>
 }
 

@@ -1,8 +1,10 @@
 // A form's field for one of a survey's markers, which may be too many to scroll through.
+import browser
 import text_search
 import widgets/combobox { Option, SearchableSelect }
 import ../../share/survey { Marker }
 
+// `on.choose` is given the id that the form would send now, or "" if it would refuse this field.
 pub view MarkerSelect(
   label: Str,
   name: HtmlName,
@@ -13,6 +15,19 @@ pub view MarkerSelect(
 ) {
   var typed = ""
 
+  // The select's events don't tell all: `change` waits until the field is left, and none comes with
+  // a reset. So this follows the attributes that the form itself reads.
+  fn follow(field: HTMLElement) {
+    tell(field)
+    MutationObserver(_ => tell(field))
+      .observe(field, attribute_filter: ["form-value", "form-problem"])
+  }
+
+  fn tell(field: HTMLElement) {
+    is_refused = not (field.get_attribute("form-problem") else "").is_empty()
+    on.choose(if is_refused { "" } else { field.get_attribute("form-value") else "" })
+  }
+
   <div class="field">
     <label>
       {label}
@@ -22,7 +37,7 @@ pub view MarkerSelect(
         initial={initial.map(option_for)}
         not_an_option="Choose a marker from the list."
         on.search={@typed = value}
-        on.change={on.choose(value)}
+        on.mount={follow(element)}
         required
         ...
       />

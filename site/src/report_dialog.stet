@@ -4,6 +4,7 @@ import ../../share/figures
 import ../../share/measures { Difference }
 import ../../share/survey { Marker, Survey }
 import ../../src/readings { CrewChoice, Report }
+import ./course { MarkerName }
 import ./forms { Field, FormDialog }
 import ./marker_select { MarkerSelect }
 import ./outcome { Outcome }
@@ -40,8 +41,8 @@ view ReportForm(survey: Survey, crews: [CrewChoice], from: Marker?, to: Marker?,
   var first_from = from
   var first_to = to
   var crew_id = crews[0].id
-  var from_name = from?.name else ""
-  var to_name = to?.name else ""
+  var from_id = ""
+  var to_id = ""
   var typed_difference = ""
   var last_saved: Int? = none
 
@@ -49,7 +50,7 @@ view ReportForm(survey: Survey, crews: [CrewChoice], from: Marker?, to: Marker?,
     @last_saved = await Server.readings.report(survey.id, report)
     @first_from = survey.markers.first_where(marker => marker.id == report.to_id)
     @first_to = none
-    (@from_name, @to_name, @typed_difference) = (@first_from?.name else "", "", "")
+    @typed_difference = ""
     @crew_id = report.crew_id
   }
 
@@ -68,7 +69,7 @@ view ReportForm(survey: Survey, crews: [CrewChoice], from: Marker?, to: Marker?,
         name="from_id"
         markers={survey.markers}
         initial={@first_from}
-        on.choose={@from_name = value}
+        on.choose={@from_id = value}
       />
       <MarkerSelect
         label="To"
@@ -76,17 +77,18 @@ view ReportForm(survey: Survey, crews: [CrewChoice], from: Marker?, to: Marker?,
         id="report-to"
         markers={survey.markers}
         initial={@first_to}
-        on.choose={@to_name = value}
+        on.choose={@to_id = value}
       />
     </div>
     <Field
       label="Difference (mm)"
-      hint={read_back(@from_name, @to_name, @typed_difference)}
       name="difference"
       required
       autocomplete="off"
       on.input={@typed_difference = value}
-    />
+    >
+      <ReadBack survey={survey} from_id={@from_id} to_id={@to_id} typed={@typed_difference}/>
+    </Field>
     <Field
       label="Distance (m)"
       name="distance"
@@ -111,16 +113,27 @@ view ReportForm(survey: Survey, crews: [CrewChoice], from: Marker?, to: Marker?,
 }
 
 // Says in words what the sign means, since the wrong one is the commonest slip.
-fn read_back(from: Str, to: Str, typed: Str) -> Text {
-  number = figures.read_signed(typed) else return how_to_sign
-  difference = Difference.of(number) else return how_to_sign
-  if from.is_empty() or to.is_empty() { return how_to_sign }
-  if difference == 0 { return "{to} is level with {from}." }
-  side = if difference > 0 { "above" } else { "below" }
-  "{to} is {figures.meters(difference.abs())} m {side} {from}."
+view ReadBack(survey: Survey, from_id: Str, to_id: Str, typed: Str) {
+  <small class="muted">
+    if survey.position_of(from_id) is some(from)
+        and survey.position_of(to_id) is some(to)
+        and from != to
+        and relation(typed) is some(words) {
+      <MarkerName survey={survey} position={to}/>
+      " is {words} "
+      <MarkerName survey={survey} position={from}/>
+      "."
+    } else {
+      "Whole millimeters. Put a minus before a fall, as in -1250."
+    }
+  </small>
 }
 
-const how_to_sign = "Whole millimeters. Put a minus before a fall, as in -1250."
+fn relation(typed: Str) -> Text? {
+  difference = try Difference.of(try figures.read_signed(typed))
+  if difference == 0 { return "level with" }
+  "{figures.meters(difference.abs())} m {if difference > 0 { "above" } else { "below" }}"
+}
 
 // How the reading that was last saved fits now. The survey may not have it for a moment.
 view Saved(survey: Survey, number: Int) {
