@@ -43,7 +43,9 @@ pub data Findings {
   standings: List<Standing>,
 }
 
-spec fn is_in(found: Loop, reading: Size) -> Bool { found.legs.any(leg => leg.reading == reading) }
+pub spec fn is_in(found: Loop, reading: Size) -> Bool {
+  found.legs.any(leg => leg.reading == reading)
+}
 
 spec fn contradicts(found: Loop, route: [Leg]) -> Bool {
   not found.passes and route.any(leg => is_in(found, leg.reading))

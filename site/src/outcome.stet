@@ -1,5 +1,5 @@
 // How one reading fits its survey now, as the report form tells the crew that has just saved it.
-import ../../share/findings { Findings }
+import ../../share/findings { Findings, is_in }
 import ../../share/loops { Loop }
 
 // The last three are for a reading that extends the network.
@@ -17,12 +17,12 @@ pub fn Outcome.new(found: Findings, position: Size) -> Outcome {
     :set_aside => true
     :closes(own) => found.loops.has(own) and own.closing == position
     :in_failed_loop(named) => found.loops.has(named)
-      and named.has(position)
+      and is_in(named, position)
       and not named.passes
-      and found.loops.all(it => it.passes or not it.has(position) or named.closing <= it.closing)
-    :checked => found.loops.any(it => it.has(position))
-      and found.loops.all(it => it.passes or not it.has(position))
-    :unchecked => not found.loops.any(it => it.has(position))
+      and found.loops.all(it => it.passes or not is_in(it, position) or named.closing <= it.closing)
+    :checked => found.loops.any(it => is_in(it, position))
+      and found.loops.all(it => it.passes or not is_in(it, position))
+    :unchecked => not found.loops.any(it => is_in(it, position))
   }
 
   if found.standings[position] is :set_aside { return :set_aside }
