@@ -75,7 +75,7 @@ What's saved and what's sent back:
 - That a start gives holders to the first release's names, remembers who was let in under a shared one, and gives names to its locked surveys. src/upgrade.tests starts the server on data that's saved in that release's tables. The proofs about names don't cover what happened before then.
 
 ## Finding your way
-- NOTES.md has the rules in full, and the owner's answers to what the brief leaves open.
+- NOTES.md has the rules that always hold, and the others that a user would notice.
 - share/ has the sums, which both sides run: network, routes, allowance, loops and then findings.stet.
 - src/ is the server. Start with state.stet and access.stet. Its .tests files also drive the page.
 - site/ is the page, which starts in site/src/app.stet. Markers have no coordinates, so the drawing is a diagram and not a plan.
