@@ -4,16 +4,17 @@ import server/request_search
 import server/scenarios { anonymous }
 import server/two_worlds
 import ../share/survey { Setup }
-import ./account { joined, signed_in }
-import ./crews { crew_named, surveyor }
+import ./account
+import ./crews
 import ./decisions { deciding }
 import ./distances { correcting }
 import ./disturbed { Listing, setting_aside }
 import ./main { play }
 import ./markers
-import ./people { as_seen, invited, renaming }
+import ./people
 import ./readings { Mine, open_mine }
 import ./surveys { locking, marker, start_survey }
+import ./testing/accounts { as_seen, crew_named, invited, joined, renaming, signed_in, surveyor }
 
 with scenarios
 

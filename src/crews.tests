@@ -1,24 +1,11 @@
 import test_tabs { css }
-import server/scenarios { TestClient, anonymous, checkpoint }
-import ./account { joined, mailed_code, signed_in }
+import server/scenarios { anonymous, checkpoint }
 import ./main { play }
-import ./people { as_seen, id_of }
+import ./people
 import ./reset
+import ./testing/accounts { as_seen, crew_named, id_of, joined, mailed_code, signed_in, surveyor }
 
 with scenarios
-
-// Returns the id of the crew with this name, which is formed if there isn't one.
-pub fn crew_named(chief: TestClient, name: CrewName) -> Text {
-  chief.send(Server.crews.list()).first_where(crew => crew.name == name)?.id
-    else chief.send(Server.crews.add(name))
-}
-
-// Has someone join, and puts them in a crew.
-pub fn surveyor(chief: TestClient, name: Str, crew: CrewName) -> TestClient {
-  newcomer = joined(name)
-  chief.send(Server.crews.assign(as_seen(chief, name), crew_named(chief, crew)))
-  newcomer
-}
 
 test "a chief forms and renames crews, and no two have the same name" {
   play(() => {

@@ -2,13 +2,14 @@ import calls { ExportCall }
 import tasks
 import test_tabs { BrowserTab, css }
 import server/scenarios { TestClient, becomes_true, wait }
-import ./crews { crew_named, surveyor }
+import ../share/measures { Difference }
+import ./crews
 import ./downloads { downloaded }
 import ./main { play }
-import ./people { as_seen }
+import ./people
 import ./readings { Mine, Report, mine_with_two_loops, open_mine }
 import ./surveys { locking }
-import ../share/measures
+import ./testing/accounts { as_seen, crew_named, surveyor }
 
 with scenarios
 

@@ -5,9 +5,10 @@ import server/scenarios { TestClient, kill, start, wait }
 import ./decisions { deciding }
 import ./downloads { downloaded }
 import ./main { play }
-import ./people { as_seen }
+import ./people
 import ./readings { Mine, open_mine, rated_mine }
 import ./surveys { locking }
+import ./testing/accounts { as_seen }
 
 with scenarios
 

@@ -2,13 +2,13 @@ import calls { Edit, ExportCall }
 import tasks
 import test_tabs { BrowserTab, css }
 import server/scenarios { TestClient, kill, start, wait }
-import ./crews { surveyor }
 import ./decisions { deciding }
 import ./distances { correcting }
 import ./downloads { downloaded }
 import ./main { play }
 import ./readings { Mine, open_mine }
 import ./surveys { locking, marker }
+import ./testing/accounts { surveyor }
 
 with scenarios
 

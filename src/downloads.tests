@@ -1,9 +1,9 @@
 import test_tabs { css }
 import server/scenarios { TestClient, anonymous }
-import ./account { joined }
 import ./decisions { deciding }
 import ./main { play }
 import ./readings { Mine, mine_with_two_loops, open_mine }
+import ./testing/accounts { joined }
 
 with scenarios
 

@@ -1,11 +1,11 @@
 import test_tabs { css }
 import server/scenarios
 import ../share/survey { Totals }
-import ./account { signed_in }
-import ./crews { surveyor }
+import ./crews
 import ./main { play }
 import ./markers { cells }
 import ./surveys
+import ./testing/accounts { signed_in, surveyor }
 
 test "the example has one blunder, which both of its failed loops share" with scenarios {
   play(() => {

@@ -1,22 +1,18 @@
 import calls { Edit }
 import tasks
 import test_tabs { css }
-import server/scenarios { TestClient, kill, start, wait }
+import server/scenarios { kill, start, wait }
 import ../share/measures { Difference }
-import ./crews { crew_named }
+import ./crews
 import ./decisions { deciding }
 import ./distances { correcting }
 import ./downloads { downloaded }
 import ./main { play }
+import ./markers
 import ./readings { Mine, open_mine }
 import ./state { sample_state }
 import ./surveys { locking, marker, start_survey }
-import ./markers
-import ./people
-
-pub fn rename(client: TestClient, name: rows.UserName) {
-  _ = client.send(Server.account.rename(Edit.of(client.send(Server.account.me()).name, name)))
-}
+import ./testing/accounts { crew_named, renaming }
 
 // The first reading's crew, its reporter and whoever set it aside.
 pub fn names_on_record(mine: Mine) -> List<Text> {
@@ -53,7 +49,7 @@ test "a reading that races a lock is either in the locked survey or refused" wit
   play(() => {
     mine = open_mine()
     reporting = Server.readings.report(mine.id, mine.form("Day shift", "BM", "A", 1200))
-    renaming = people.renaming(mine.chief, "ann", "Ann Okafor")
+    renaming_ann = renaming(mine.chief, "ann", "Ann Okafor")
     locking_empty = locking(mine.chief, mine.id)
     simulate(only: [], () => {
       seen = tasks.map_index(3, i => match i {
@@ -71,7 +67,7 @@ test "a reading that races a lock is either in the locked survey or refused" wit
           []
         }
         else => {
-          _ = mine.chief.send(renaming)
+          _ = mine.chief.send(renaming_ann)
           []
         }
       })

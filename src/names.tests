@@ -2,23 +2,21 @@ import calls { Edit, ExportCall }
 import tasks
 import test_tabs { css }
 import server/scenarios { TestClient, kill, start, wait }
-import ./account { joined, signed_in }
-import ./crews { crew_named }
+import ./account
+import ./crews
 import ./decisions { deciding }
-import ./locks { names_on_record, rename }
+import ./locks { names_on_record }
 import ./main { play }
-import ./people { as_seen, id_of, invited, renaming }
+import ./people
 import ./readings { Mine, open_mine }
 import ./state { sample_state }
 import ./surveys { locking, start_survey }
-
-with scenarios
-
-pub fn is_taken(error: calls.CallError) -> Bool {
-  error.message.contains("needs a name of their own")
+import ./testing/accounts {
+  as_seen, ask_a_chief, crew_named, id_of, invited, is_taken, joined, rename_self, renaming,
+  signed_in,
 }
 
-pub const ask_a_chief = "Only a chief surveyor can change your name. Ask one if it's wrong."
+with scenarios
 
 // The o of the first two is Cyrillic. Then come one that's taken, one that's free and her own.
 test "a surveyor who has been let in is refused any name alike, even after she's shut out" {
@@ -31,7 +29,9 @@ test "a surveyor who has been let in is refused any name alike, even after she's
 
     wanted: List<UserName> = ["B\u{43e}", "Chief survey\u{43e}r", "Bo", "Ann Lee", "ann"]
     for name in wanted {
-      expect rename(mine.ann, name) fails e and e.kind is :forbidden and e.message == ask_a_chief
+      expect rename_self(mine.ann, name) fails e
+        and e.kind is :forbidden
+        and e.message == ask_a_chief
     }
 
     expect mine.readings()[0].reporter == "ann"
@@ -139,7 +139,7 @@ test "a newcomer may have any name, but isn't let in with someone else's" {
     (mine, mal) = (open_mine(), joined("mal"))
     chief = mine.chief
     day = crew_named(chief, "Day shift")
-    rename(mal, "cy")
+    rename_self(mal, "cy")
     mine.rename("ann", "cy")
     expect chief.send(Server.crews.assign(as_seen(chief, "mal"), day)) fails e and is_taken(e)
     expect chief.send(Server.people.set_role(as_seen(chief, "mal"), :chief)) fails e and is_taken(e)
@@ -150,7 +150,7 @@ test "a newcomer may have any name, but isn't let in with someone else's" {
     expect not mal.send(Server.account.me()).is_let_in
       and chief.send(Server.people.list()).size == 4
 
-    rename(mal, "Cy Moss")
+    rename_self(mal, "Cy Moss")
     chief.send(Server.crews.assign(as_seen(chief, "mal"), day))
     expect mine.rename("bo", "Cy Moss") fails e and is_taken(e)
   })
@@ -168,12 +168,12 @@ test "a request to let in a newcomer is refused until they have the name that wa
   play(() => {
     (chief, cy) = (open_mine().chief, joined("cy"))
     request = letting_in(chief, is_as_chief: each(false, true))
-    rename(cy, "B\u{43e}")
+    rename_self(cy, "B\u{43e}")
     expect chief.send(request) fails e
       and e.message == "This person's name has just changed. Look again before you let them in."
     expect cy.send(Server.surveys.list()) fails e and e.kind is :forbidden
 
-    rename(cy, "cy")
+    rename_self(cy, "cy")
     chief.send(request)
     expect cy.send(Server.surveys.list()).size == 1
   })
@@ -200,7 +200,7 @@ test "someone who has been shut out keeps the name that's on their readings" {
   play(() => {
     mine = open_mine()
     mine.chief.send(Server.crews.assign(as_seen(mine.chief, "ann"), none))
-    expect rename(mine.ann, each("bo", "cy")) fails e and e.kind is :forbidden
+    expect rename_self(mine.ann, each("bo", "cy")) fails e and e.kind is :forbidden
     expect mine.rename("bo", "ann") fails e and is_taken(e)
   })
 }
@@ -260,7 +260,7 @@ test "a newcomer whom a chief renames is still a newcomer, and hasn't used the n
     (mine, mal) = (open_mine(), joined("mal"))
     mine.rename("mal", "Cy")
     expect mal.send(Server.account.me()).name == "Cy"
-    expect mine.rename("ann", "Cy") succeeds and rename(mal, "bo") succeeds
+    expect mine.rename("ann", "Cy") succeeds and rename_self(mal, "bo") succeeds
   })
 }
 
@@ -350,7 +350,7 @@ test "a newcomer who changes name just before a chief lets them in is kept out" 
     (mine, cy) = (open_mine(), joined("cy"))
     tab = mine.chief.open_tab("/people")
     tab.click("Crew of cy")
-    rename(cy, "B\u{43e}")
+    rename_self(cy, "B\u{43e}")
     tab.click(css("[role=option]", text: "Day shift"))
     expect cy.send(Server.surveys.list()) fails e and e.kind is :forbidden
   })
@@ -366,7 +366,7 @@ test "a newcomer is let in just if they have the name that the chief was shown" 
     (name, delay, is_menu_open) =
       (each(UserName("cy"), "Cy", "B\u{43e}", "Zoe"), each(0s, 15s), each(true, false))
     if is_menu_open { tab.click("{menu} cy") }
-    rename(cy, name)
+    rename_self(cy, name)
     wait(delay)
     if not is_menu_open { tab.click("{menu} {if delay == 0s { "cy" } else { name }}") }
     tab.click(choice)
@@ -403,7 +403,7 @@ test "a chief can't put off being demoted or shut out by changing their name" wi
     tab = mine.chief.open_tab("/people")
     (menu, item) = each(("Crew of", "No crew"), ("Account of", "Make surveyor"))
     tab.click("{menu} ann")
-    rename(mine.ann, "Ann Lee")
+    rename_self(mine.ann, "Ann Lee")
     wait(each(0s, 15s))
     tab.click(css("[role=option], [role=menuitem]", text: item))
     me = mine.ann.send(Server.account.me())
@@ -414,7 +414,7 @@ test "a chief can't put off being demoted or shut out by changing their name" wi
 test "a chief is told why a newcomer wasn't put in a crew" with test_tabs {
   play(() => {
     mine = open_mine()
-    rename(joined("mal"), "BO")
+    rename_self(joined("mal"), "BO")
     tab = mine.chief.open_tab("/people")
     tab.click("Crew of BO")
     tab.click(css("[role=option]", text: "Day shift"))

@@ -1,48 +1,11 @@
-import calls { ExportCall }
 import tasks
-import test_tabs { css, open_tab }
+import test_tabs { css }
 import server/scenarios { TestClient, anonymous, checkpoint, kill, start, wait }
-import ./account { mailed_code, signed_in }
 import ./main { play }
-import ./people
 import ./reset
-import ./roles { Role }
-
-// Returns someone whom the chief has invited, and their account's id.
-pub fn invited(name: Str, role: Role = :surveyor) -> (TestClient, Text) {
-  chief = signed_in("chief")
-  accept(send_invitation(chief, name, role))
-  (signed_in(name), id_of(chief, name))
-}
-
-// Returns the code in the link that they're mailed.
-fn send_invitation(sender: TestClient, name: Str, role: Role, crew_id: Text? = none) -> Text {
-  since = checkpoint()
-  sender.send(Server.people.invite(name, "{name}@example.com", role, crew_id))
-  mailed_code(name, since)
-}
-
-pub fn accept(code: Str) {
-  anonymous().send(Server.reset.set_password(code, "a-password"))
-}
-
-// `account` is the start of their email address, which stays when their name changes.
-pub fn listed(chief: TestClient, account: Str) -> Person {
-  chief.send(Server.people.list()).first_where(it => it.email == "{account}@example.com")
-    else panic("not listed")
-}
-
-pub fn id_of(chief: TestClient, account: Str) -> Text { listed(chief, account).id }
-
-pub fn as_seen(chief: TestClient, account: Str) -> Seen<Named> {
-  person = listed(chief, account)
-  Seen.of(Named { id: person.id, name: person.name })
-}
-
-// The call that an up-to-date page would make.
-pub fn renaming(chief: TestClient, account: Str, name: UserName) -> ExportCall<UserName> {
-  person = listed(chief, account)
-  Server.people.rename(person.id, Edit.of(person.name, name))
+import ./testing/accounts {
+  Removal, accept, as_seen, crew_named, id_of, invited, listed_person, mailed_code, renaming,
+  send_invitation, signed_in,
 }
 
 test "a chief invites another, demotes them, and disables them" with scenarios, test_tabs {
@@ -106,7 +69,7 @@ test "an invitation can be accepted or withdrawn just while it's open" (events: 
   set_time_limit(5m)
   play(() => {
     chief = signed_in("chief")
-    crew_id = crews.crew_named(chief, "Days")
+    crew_id = crew_named(chief, "Days")
     var invitations = List.filled(2, Invited {})
     for event in events {
       match event {
@@ -156,22 +119,6 @@ test "an invitation can be accepted or withdrawn just while it's open" (events: 
 
 // ## The invitations of a chief who is disabled or demoted
 
-pub type Removal = disable | demote
-
-pub fn Removal.call(self, person: Seen<Named>) -> ExportCall<()> {
-  match self {
-    :disable => Server.people.set_disabled(person.value.id, true)
-    :demote => Server.people.set_role(person, :surveyor)
-  }
-}
-
-fn Removal.undoing(self, person: Seen<Named>) -> ExportCall<()> {
-  match self {
-    :disable => Server.people.set_disabled(person.value.id, false)
-    :demote => Server.people.set_role(person, :chief)
-  }
-}
-
 fn everyone(chief: TestClient) -> List<Text> {
   chief.send(Server.people.list()).map(it => Text(it.name)).sorted()
 }
@@ -189,7 +136,7 @@ test "a chief's open invitations end for good when they're disabled or demoted" 
     (chief, (eve, _)) = (signed_in("chief"), invited("eve", :chief))
     accept(send_invitation(eve, "fay", :surveyor))
     to_gus = send_invitation(eve, "gus", :chief)
-    to_hal = send_invitation(eve, "hal", :surveyor, crews.crew_named(chief, "Day shift"))
+    to_hal = send_invitation(eve, "hal", :surveyor, crew_named(chief, "Day shift"))
     to_ida = send_invitation(chief, "ida", :surveyor)
     kill()
     start([])
@@ -217,7 +164,7 @@ test "the Crews screen says who sent each open invitation" with scenarios, test_
     (chief, (eve, _)) = (signed_in("chief"), invited("eve", :chief))
     accept(send_invitation(eve, "fay", :surveyor))
     _ = send_invitation(eve, "gus", :chief)
-    _ = send_invitation(eve, "hal", :surveyor, crews.crew_named(chief, "Day shift"))
+    _ = send_invitation(eve, "hal", :surveyor, crew_named(chief, "Day shift"))
     _ = send_invitation(chief, "ida", :surveyor)
     _ = chief.send(renaming(chief, "eve", "Eve Ng"))
 
@@ -326,10 +273,10 @@ test "an invitation lasts just as long as its last sender stays in charge" (turn
 
       expect chief.send(Server.people.list()).size == accounts.size
       for name, account in accounts {
-        shown = listed(chief, name)
+        shown = listed_person(chief, name)
         expect (shown.role, shown.is_invited, shown.is_disabled)
           == (account.role, account.sender is not none, account.is_disabled)
-        expect shown.sender == account.sender.map(it => listed(chief, it).name)
+        expect shown.sender == account.sender.map(it => listed_person(chief, it).name)
       }
     }
   })

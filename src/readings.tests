@@ -4,14 +4,13 @@ import test_tabs { BrowserTab, css }
 import server/scenarios { TestClient, kill, start, wait }
 import ../share/measures { Height, Rate }
 import ../share/survey { Setup }
-import ./account { joined, signed_in }
-import ./crews { crew_named, surveyor }
 import ./decisions { deciding }
 import ./downloads { downloaded }
 import ./main { play }
 import ./markers { cells }
-import ./people { as_seen, renaming }
+import ./people
 import ./surveys { locking, marker, start_survey }
+import ./testing/accounts { as_seen, crew_named, joined, renaming, signed_in, surveyor }
 
 with scenarios
 

@@ -7,16 +7,14 @@ import ../share/loops { LowRate, Small }
 import ../share/measures { Distance, Height, Meters }
 import ../share/network { Measurement }
 import ../share/survey { Ruling, Setup }
-import ./crews { crew_named }
 import ./distances { correcting }
 import ./disturbed { setting_aside }
 import ./downloads { downloaded_by }
-import ./locks
 import ./main { play }
 import ./names
-import ./people { as_seen, renaming }
 import ./readings { Mine, Report, open_mine }
 import ./rows
+import ./testing/accounts { as_seen, crew_named, rename_self, renaming }
 
 type Person = chief | ann | bo
 type Surveyor = Int where 1 <= it <= 2  // a Person's position
@@ -208,7 +206,7 @@ fn Real.take_step(self, step: Step, words: Str) {
     :set_role(who, is_chief) => chief.send(
       Server.people.set_role(@first_seen[who], if is_chief { :chief } else { :surveyor })
     )
-    :rename_self(by, pick) => locks.rename(@clients[Int(by)], wanted_names[pick])
+    :rename_self(by, pick) => rename_self(@clients[Int(by)], wanted_names[pick])
     :rename(by, who, pick) =>
       _ = @clients[Int(by)].send(renaming(chief, who.name, wanted_names[pick]))
     :rename_crew(shift) => {

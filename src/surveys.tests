@@ -1,13 +1,12 @@
 import calls { ExportCall }
 import test_tabs { css }
 import server/scenarios { TestClient, becomes_true }
-import ./account { joined, signed_in }
-import ./crews { crew_named, surveyor }
+import ./crews
 import ./example
 import ./main { play }
 import ./names { chars_with }
-import ./people { as_seen }
 import ./readings { mine_with_two_loops }
+import ./testing/accounts { as_seen, crew_named, joined, signed_in, surveyor }
 
 with scenarios
 

@@ -8,19 +8,20 @@ import server/scenarios { TestClient, checkpoint, kill, start }
 import server/store
 import ../share/measures { AllowedError, Difference, Height }
 import ../share/survey { MarkerName, SurveyName }
-import ./account { mailed_code, signed_in }
+import ./account
+import ./crews
 import ./distances { correcting }
 import ./downloads { downloaded, downloaded_by }
-import ./locks { rename }
 import ./main { play }
 import ./markers { both_ways }
-import ./names { ask_a_chief }
+import ./people
 import ./readings { Mine, Report }
 import ./roles { Role }
 import ./rows { Crew, Decision, Marker, Note, UserName }
 import ./surveys
-import ./crews
-import ./people { Removal }
+import ./testing/accounts {
+  Removal, accept, as_seen, ask_a_chief, is_taken, mailed_code, rename_self, renaming, signed_in,
+}
 
 with scenarios
 
@@ -65,9 +66,10 @@ const first_database = saved_state.Database<FirstState>.new()
 
 // In the order that they joined. Ann, Bo and Cy are in a crew, and Mal never was. Di and Ed have
 // been shut out, since she reported a reading and he set it aside. Gus has only been invited.
-const accounts: List<Text> = ["mal", "chief", "ann", "bo", "cy", "di", "ed"]
+const first_accounts: List<Text> = ["mal", "chief", "ann", "bo", "cy", "di", "ed"]
 
-// A program that `play` installs. NAMES has a name for each of `accounts`, with commas between.
+// A program that `play` installs. NAMES has a name for each of `first_accounts`, with commas
+// between.
 pub fn first_release(_program: Str) -> u8 {
   save_first_mine(Env.get("NAMES") else "") catch e { panic("{e}") }
   0
@@ -81,12 +83,12 @@ fn save_first_mine(called: Str) {
       for i, name in called.split(',').list() {
         id = copy members.add_account(
           edit tx,
-          "{accounts[i]}@example.com",
+          "{first_accounts[i]}@example.com",
           password,
           first_database,
         ).id
         db.names.insert(id, UserName.of(name) else panic("that's no name"))
-        ids[accounts[i]] = id
+        ids[first_accounts[i]] = id
       }
 
       members.set_role(
@@ -194,7 +196,7 @@ fn start_on_first_data(called: [Text]) {
 
 fn chief_renames(account: Str, name: UserName) {
   chief = signed_in("chief")
-  _ = chief.send(people.renaming(chief, account, name))
+  _ = chief.send(renaming(chief, account, name))
 }
 
 // Who reported a survey's reading, and who set it aside.
@@ -210,7 +212,7 @@ test "a start keeps the first release's names apart, and its locked surveys as t
       and e.kind is :invalid
 
     chief = signed_in("chief")
-    chief.send(Server.crews.assign(people.as_seen(chief, "di"), "day"))
+    chief.send(Server.crews.assign(as_seen(chief, "di"), "day"))
     chief_renames("di", "Di Moss")
     expect on_record("open") == ["Di Moss", "Ed"] and on_record("locked") == ["Di", "Ed"]
   })
@@ -272,7 +274,7 @@ test "an old survey opens with no rate and no distances, and a chief can give it
 test "someone who shared a name and was shut out can't put their reading in the chief's name" {
   play(() => {
     start_on_first_data(["Mal", "Chief surveyor", "Ann", "Bo", "Cy", "Bo", "Ed"])
-    expect rename(signed_in("di"), each("Chief surveyor", "Di")) fails e
+    expect rename_self(signed_in("di"), each("Chief surveyor", "Di")) fails e
       and e.message == ask_a_chief
     expect chief_renames("di", "Chief surveyor") fails e and e.kind is :invalid
     expect on_record("open") == ["Bo", "Ed"]
@@ -280,7 +282,7 @@ test "someone who shared a name and was shut out can't put their reading in the 
     // She needs a name of her own to be let in again.
     chief_renames("di", "Di")
     chief = signed_in("chief")
-    expect chief.send(Server.crews.assign(people.as_seen(chief, "di"), "day")) succeeds
+    expect chief.send(Server.crews.assign(as_seen(chief, "di"), "day")) succeeds
   })
 }
 
@@ -294,7 +296,7 @@ test "someone who shared a name, and is on no record, isn't a newcomer once they
 
     for move in [Move.out_of_crew, Move.restart] {
       move.make(chief, "cy", 0)
-      expect rename(cy, "Cy") fails e and e.message == ask_a_chief
+      expect rename_self(cy, "Cy") fails e and e.message == ask_a_chief
     }
 
     chief_renames("cy", "Cy")
@@ -313,7 +315,7 @@ test "a third person can't take a name that two people shared" {
 test "someone who was still waiting can change their name, and hasn't used it up" {
   play(() => {
     start_on_first_data(["Mal", "Chief surveyor", "Ann", "Bo", "Cy", "Di", "Ed"])
-    expect rename(signed_in("mal"), "Mal Reed") succeeds
+    expect rename_self(signed_in("mal"), "Mal Reed") succeeds
     expect chief_renames("ann", "Mal") succeeds
   })
 }
@@ -328,9 +330,9 @@ test "an old invitation has no known sender, and ends when any chief is disabled
     if is_chief { Move.make_chief.make(chief, "ann", 0) }
     expect chief.open_tab("/people").texts(css(".sender")) == ["Sender unknown"]
 
-    chief.send(removal.call(people.as_seen(chief, "ann")))
+    chief.send(removal.call(as_seen(chief, "ann")))
     expect chief.send(Server.people.list()).any(it => it.name == "Gus") == not is_chief
-    if is_chief { expect people.accept(code) fails _ } else { people.accept(code) }
+    if is_chief { expect accept(code) fails _ } else { accept(code) }
   })
 }
 
@@ -346,17 +348,17 @@ test "whatever the first release's people were called, none takes a name that wa
   play(() => {
     start_on_first_data(first_picks.map(pick => "Name {pick}"))
     var known_as = List.filled_by(7, who => (Int(who), Int(first_picks[who])))
-    known_as.retain(((who, _)) => accounts[who] != "mal")
+    known_as.retain(((who, _)) => first_accounts[who] != "mal")
     chief = signed_in("chief")
     for who in turns {
       for pick in 0..=4 {
         name = UserName.of("Name {pick}") else never
-        _ = chief.send(people.renaming(chief, accounts[who], name)) catch refusal {
+        _ = chief.send(renaming(chief, first_accounts[who], name)) catch refusal {
           expect refusal.kind is :invalid
           continue
         }
 
-        if accounts[who] == "mal" { continue }
+        if first_accounts[who] == "mal" { continue }
         expect known_as.has((who, pick)) or known_as.all(((_, other)) => other != pick)
         known_as.push((who, pick))
       }
@@ -374,19 +376,19 @@ test "whatever becomes of the first release's people, just chiefs and newcomers 
   set_time_limit(5m)
   play(() => {
     start_on_first_data(first_picks.map(pick => "Name {pick}"))
-    (chief, clients) = (signed_in("chief"), accounts.map(account => signed_in(account)))
-    var was_let_in = accounts.map(account => account != "mal")
+    (chief, clients) = (signed_in("chief"), first_accounts.map(account => signed_in(account)))
+    var was_let_in = first_accounts.map(account => account != "mal")
     for i, (who, move) in moves {
-      if accounts[who] != "chief" {
-        _ = move.make(chief, accounts[who], i) catch refusal { expect names.is_taken(refusal) }
+      if first_accounts[who] != "chief" {
+        _ = move.make(chief, first_accounts[who], i) catch refusal { expect is_taken(refusal) }
       }
 
       me = clients[who].send(Server.account.me())
       was_let_in[who] = was_let_in[who] or me.is_let_in
       if me.is_chief or not was_let_in[who] {
-        expect rename(clients[who], UserName.of("Own {i}") else never) succeeds
+        expect rename_self(clients[who], UserName.of("Own {i}") else never) succeeds
       } else {
-        expect rename(clients[who], UserName.of("Own {i}") else never) fails e
+        expect rename_self(clients[who], UserName.of("Own {i}") else never) fails e
           and e.message == ask_a_chief
       }
     }
@@ -394,7 +396,7 @@ test "whatever becomes of the first release's people, just chiefs and newcomers 
 }
 
 fn Move.make(self, chief: TestClient, account: Str, number: Int) {
-  seen = people.as_seen(chief, account)
+  seen = as_seen(chief, account)
   match self {
     :into_crew => chief.send(Server.crews.assign(seen, "day"))
     :out_of_crew => chief.send(Server.crews.assign(seen, none))
