@@ -3,18 +3,19 @@ import server/access_test { Customer }
 import server/request_search
 import server/scenarios { anonymous }
 import server/two_worlds
-import ../share/survey { Setup }
 import ./account
 import ./crews
-import ./decisions { deciding }
-import ./distances { correcting }
-import ./disturbed { Listing, setting_aside }
+import ./decisions
+import ./disturbed { Listing }
 import ./main { play }
 import ./markers
 import ./people
-import ./readings { Mine, open_mine }
-import ./surveys { locking, marker, start_survey }
+import ./readings
+import ./surveys
 import ./testing/accounts { as_seen, crew_named, invited, joined, renaming, signed_in, surveyor }
+import ./testing/mines {
+  Mine, correcting, deciding, locking, marker, open_mine, setting_aside, start_survey,
+}
 
 with scenarios
 
@@ -148,8 +149,7 @@ fn set_up_users(name: Str) -> Customer {
 fn use_each_route(mine: Mine, crew: rows.CrewName) {
   Mine { chief, ann, id, .. } = mine
   _ = ann.send(Server.readings.report(id, mine.form(crew, "BM", "A", 1200)))
-  setup = chief.send(Server.surveys.get(id)).setup
-  _ = chief.send(Server.surveys.set_up(id, Edit.of(setup, Setup { ..setup, allowed_error: 9 })))
+  mine.set_up(setup => { setup.allowed_error = 9 })
   ann.send(deciding(mine, 1, :set_aside))
   ann.send(deciding(mine, 1, :put_back))
   ann.send(setting_aside(mine, "A"))

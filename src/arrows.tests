@@ -4,8 +4,8 @@ import test_tabs { BoundingBox, BrowserTab, css }
 import unicode
 import server/scenarios
 import ./main { play }
-import ./readings { open_mine }
-import ./surveys { marker }
+import ./surveys
+import ./testing/mines { marker, open_mine }
 
 with scenarios, test_tabs
 

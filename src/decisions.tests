@@ -1,29 +1,16 @@
-import calls { ExportCall }
 import tasks
 import test_tabs { BrowserTab, css }
 import server/scenarios { TestClient, becomes_true, wait }
 import ../share/measures { Difference }
 import ./crews
-import ./downloads { downloaded }
 import ./main { play }
 import ./people
-import ./readings { Mine, Report, mine_with_two_loops, open_mine }
-import ./surveys { locking }
+import ./readings { Report }
+import ./surveys
 import ./testing/accounts { as_seen, crew_named, surveyor }
+import ./testing/mines { Mine, deciding, downloaded, locking, mine_with_two_loops, open_mine }
 
 with scenarios
-
-// The call that an up-to-date page would make.
-pub fn deciding(
-  mine: Mine,
-  number: Int,
-  ruling: Ruling,
-  reason: Reason = "Staff was misread",
-) -> ExportCall<()> {
-  decision_count = mine.readings()[number - 1].decisions.size
-  seen = Seen.of(Subject { number, decision_count })
-  Server.decisions.decide(mine.id, seen, ruling, reason)
-}
 
 // Ann's crew has one reading.
 fn mine_with_reading() -> Mine {

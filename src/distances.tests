@@ -1,27 +1,13 @@
-import calls { ExportCall }
 import tasks
 import test_tabs { BrowserTab, css }
 import server/scenarios { TestClient, kill, start, wait }
-import ./decisions { deciding }
-import ./downloads { downloaded }
 import ./main { play }
 import ./people
-import ./readings { Mine, open_mine, rated_mine }
-import ./surveys { locking }
+import ./surveys
 import ./testing/accounts { as_seen }
+import ./testing/mines { Mine, correcting, deciding, downloaded, locking, open_mine, rated_mine }
 
 with scenarios
-
-// The call that an up-to-date page would make.
-pub fn correcting(
-  mine: Mine,
-  number: Int,
-  distance: Distance,
-  reason: Reason = "Extra zero",
-) -> ExportCall<()> {
-  correction_count = mine.readings().get(number - 1)?.corrections.size else 0
-  Server.distances.correct(mine.id, Seen.of(Subject { number, correction_count }), distance, reason)
-}
 
 // Ann's second reading should have been 100 m. Bo is a second chief.
 fn mine_with_extra_zero() -> Mine {

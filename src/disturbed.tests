@@ -1,40 +1,15 @@
-import calls { Edit, ExportCall }
+import calls { Edit }
 import tasks
 import test_tabs { BrowserTab, css }
 import server/scenarios { TestClient, kill, start, wait }
-import ./decisions { deciding }
-import ./distances { correcting }
-import ./downloads { downloaded }
 import ./main { play }
-import ./readings { Mine, open_mine }
-import ./surveys { locking, marker }
+import ./readings
 import ./testing/accounts { surveyor }
+import ./testing/mines {
+  Mine, correcting, deciding, downloaded, listing, locking, marker, open_mine, setting_aside,
+}
 
 with scenarios
-
-// The call that a form at this marker would make, if it listed these readings as they are now.
-fn listing(mine: Mine, name: Str, numbers: [Int], reason: Reason) -> ExportCall<()> {
-  saved = mine.readings()
-  readings =
-    numbers.map(number => Subject { number, decision_count: saved[number - 1].decisions.size })
-  seen = Seen.of(Listing { marker_id: marker(mine.chief, mine.id, name).id, readings })
-  Server.disturbed.set_aside(mine.id, seen, reason)
-}
-
-// The call that an up-to-date page would make.
-pub fn setting_aside(
-  mine: Mine,
-  name: Str,
-  reason: Reason = "Hit by the loader",
-) -> ExportCall<()> {
-  shown = mine.chief.send(Server.surveys.get(mine.id))
-  listed = shown.readings.filter(it => {
-    not it.is_set_aside
-      and (shown.markers[it.from].name == name or shown.markers[it.to].name == name)
-  })
-
-  listing(mine, name, listed.map(it => it.number), reason)
-}
 
 // Loop 3 closes, and loop 5 fails at +40 mm.
 fn mine_with_five() -> Mine {

@@ -1,20 +1,10 @@
 import test_tabs { css }
-import server/scenarios { TestClient, anonymous }
-import ./decisions { deciding }
+import server/scenarios { anonymous }
 import ./main { play }
-import ./readings { Mine, mine_with_two_loops, open_mine }
 import ./testing/accounts { joined }
+import ./testing/mines { deciding, downloaded, mine_with_two_loops, open_mine }
 
 with scenarios
-
-// The rows of the file "heights", "readings" or "loops", as Ann gets it.
-pub fn downloaded(mine: Mine, name: Str) -> List<Text> { downloaded_by(mine.ann, mine.id, name) }
-
-// The sheet may put any row's cells in quotes, and no test's need them.
-pub fn downloaded_by(client: TestClient, survey_id: Str, name: Str) -> List<Text> {
-  file = copy client.get("/downloads/{survey_id}/{name}.csv").body
-  file.replace("\u{feff}", "").replace("\"", "").lines().map(line => Text(line.trim()))
-}
 
 test "the files have every marker and reading, with no height for a marker that's cut off" {
   play(() => {

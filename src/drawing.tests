@@ -3,7 +3,7 @@ import random
 import test_tabs { BoundingBox, BrowserTab, css }
 import server/scenarios
 import ./main { play }
-import ./readings { Mine, open_mine }
+import ./testing/mines { Mine, open_mine }
 
 with scenarios, test_tabs
 

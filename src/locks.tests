@@ -4,20 +4,14 @@ import test_tabs { css }
 import server/scenarios { kill, start, wait }
 import ../share/measures { Difference }
 import ./crews
-import ./decisions { deciding }
-import ./distances { correcting }
-import ./downloads { downloaded }
 import ./main { play }
 import ./markers
-import ./readings { Mine, open_mine }
+import ./readings
 import ./state { sample_state }
-import ./surveys { locking, marker, start_survey }
+import ./surveys
 import ./testing/accounts { crew_named, renaming }
-
-// The first reading's crew, its reporter and whoever set it aside.
-pub fn names_on_record(mine: Mine) -> List<Text> {
-  reading = copy mine.readings()[0]
-  [reading.crew, reading.reporter, reading.decisions[0].by]
+import ./testing/mines {
+  Mine, correcting, deciding, downloaded, locking, marker, names_on_record, open_mine, start_survey,
 }
 
 test "no renaming changes a locked survey, until it's unlocked" with scenarios {
@@ -116,24 +110,25 @@ type Meanwhile =
 
 // Ann has three readings, and the last is set aside.
 fn Meanwhile.happen(self, mine: Mine) {
-  setup = mine.chief.send(Server.surveys.get(mine.id)).setup
-  var changed = copy setup
   match self {
     :reading => mine.bo_reports("C", "D", 5)
     :set_aside => mine.ann.send(deciding(mine, 1, :set_aside))
     :put_back => mine.ann.send(deciding(mine, 3, :put_back))
     :both => for part in [Meanwhile.set_aside, Meanwhile.put_back] { part.happen(mine) }
-    :known_height => changed.known_height = 7
-    :known_marker => changed.known_marker_id = marker(mine.chief, mine.id, "A").id
-    :allowed_error => changed.allowed_error = 6
-    :rate => changed.rate = 12
+    :known_height => mine.set_up(setup => { setup.known_height = 7 })
+    :known_marker => {
+      id = marker(mine.chief, mine.id, "A").id
+      mine.set_up(setup => { setup.known_marker_id = id })
+    }
+    :allowed_error => mine.set_up(setup => { setup.allowed_error = 6 })
+    :rate => mine.set_up(setup => { setup.rate = 12 })
     :distance => mine.chief.send(correcting(mine, each(1, 3), 80))
     :marker => mine.chief.send(Server.markers.add(mine.id, ["E"]))
     :other_survey => _ = start_survey(mine.chief, ["X", "Y"])
     :new_name => mine.rename("ann", "Ann Okafor")
   }
 
-  _ = mine.chief.send(Server.surveys.set_up(mine.id, Edit.of(setup, changed)))
+  mine.set_up(_ => {})  // Saving the setup as it is doesn't count as a change.
 }
 
 test "a lock goes through just if the sums have been given nothing new since the chief was asked"

@@ -1,12 +1,8 @@
 import test_tabs { BrowserTab, css }
 import server/scenarios
 import ../share/measures { Difference }
-import ../share/survey { Setup }
-import ./decisions { deciding }
-import ./downloads { downloaded }
 import ./main { play }
-import ./readings { Mine, open_mine }
-import ./surveys { marker }
+import ./testing/mines { Mine, both_ways, deciding, downloaded, marker, open_mine }
 
 with scenarios, test_tabs
 
@@ -108,7 +104,7 @@ test "a marker's panel says how far its height can be trusted" {
 test "a survey that's fixed below zero has its heights below zero, on the page and in the file" {
   play(() => {
     mine = open_mine(["BM", "A", "B"])
-    mine.fix_known_height(-100.500)
+    mine.set_up(setup => { setup.known_height = -100.500 })
     mine.ann_reports("BM", "A", 1200)
     mine.bo_reports("B", "A", -99_305)
     tab = mine.ann.open_tab("/surveys/{mine.id}/markers")
@@ -155,9 +151,7 @@ test "a loop that's out by 1 mm too much leaves a height in doubt, until that's 
     mine = mine_with_repeats([1200, 1200, 1206])
     expect downloaded(mine, "heights")[2] == "A,101.200,In doubt"
     if each(true, false) {
-      setup = mine.chief.send(Server.surveys.get(mine.id)).setup
-      looser = Edit.of(setup, Setup { ..setup, allowed_error: 6 })
-      _ = mine.chief.send(Server.surveys.set_up(mine.id, looser))
+      mine.set_up(setup => { setup.allowed_error = 6 })
     } else {
       mine.ann.send(deciding(mine, 3, :set_aside))
     }
@@ -165,12 +159,6 @@ test "a loop that's out by 1 mm too much leaves a height in doubt, until that's 
     expect downloaded(mine, "heights")[2] == "A,101.200,Checked"
   })
 }
-
-// Each leg round BM, A and B agrees with its back run, but the three don't add up.
-pub const both_ways: List<(Text, Text, Difference)> = [
-  ("BM", "A", 1200), ("A", "BM", -1201), ("A", "B", 500), ("B", "A", -500), ("B", "BM", -1790),
-  ("BM", "B", 1791), ("BM", "C", 300), ("C", "BM", -300), ("B", "D", 40), ("C", "E", 10),
-]
 
 test "each height that a failed loop contradicts is in doubt, wherever it's shown" {
   play(() => {

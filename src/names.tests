@@ -4,17 +4,15 @@ import test_tabs { css }
 import server/scenarios { TestClient, kill, start, wait }
 import ./account
 import ./crews
-import ./decisions { deciding }
-import ./locks { names_on_record }
 import ./main { play }
 import ./people
-import ./readings { Mine, open_mine }
 import ./state { sample_state }
-import ./surveys { locking, start_survey }
+import ./surveys
 import ./testing/accounts {
   as_seen, ask_a_chief, crew_named, id_of, invited, is_taken, joined, rename_self, renaming,
   signed_in,
 }
+import ./testing/mines { Mine, deciding, locking, names_on_record, open_mine, start_survey }
 
 with scenarios
 

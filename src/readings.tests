@@ -1,87 +1,18 @@
-import calls { Edit, ExportCall, Seen }
+import calls { Edit, Seen }
 import tasks
 import test_tabs { BrowserTab, css }
 import server/scenarios { TestClient, kill, start, wait }
-import ../share/measures { Height, Rate }
-import ../share/survey { Setup }
-import ./decisions { deciding }
-import ./downloads { downloaded }
 import ./main { play }
 import ./markers { cells }
 import ./people
-import ./surveys { locking, marker, start_survey }
-import ./testing/accounts { as_seen, crew_named, joined, renaming, signed_in, surveyor }
+import ./surveys
+import ./testing/accounts { as_seen, crew_named, joined, signed_in }
+import ./testing/mines {
+  Mine, deciding, downloaded, locking, marker, mine_with_two_loops, open_mine, rated_mine,
+  start_survey,
+}
 
 with scenarios
-
-// Ann is in the day shift, and Bo in the night shift. `id` is their survey's.
-pub type Mine { pub chief: TestClient, pub ann: TestClient, pub bo: TestClient, pub id: Text }
-
-pub fn open_mine(marker_names: [Text] = ["BM", "A", "B", "C", "D"]) -> Mine {
-  chief = signed_in("chief")
-  (ann, bo) = (surveyor(chief, "ann", "Day shift"), surveyor(chief, "bo", "Night shift"))
-  id = start_survey(chief, marker_names)
-  Mine { chief, ann, bo, id }
-}
-
-pub fn Mine.form(self, crew: rows.CrewName, from: Str, to: Str, difference: Difference) -> Report {
-  (from_id, to_id) = (marker(@chief, @id, from).id, marker(@chief, @id, to).id)
-  Report { crew_id: crew_named(@chief, crew), from_id, to_id, difference }
-}
-
-pub fn Mine.ann_reports(
-  self,
-  from: Str,
-  to: Str,
-  difference: Difference,
-  distance: Distance? = none,
-) {
-  report = Report { ..@form("Day shift", from, to, difference), distance }
-  _ = @ann.send(Server.readings.report(@id, report))
-}
-
-pub fn Mine.bo_reports(self, from: Str, to: Str, difference: Difference) {
-  _ = @bo.send(Server.readings.report(@id, @form("Night shift", from, to, difference)))
-}
-
-pub fn Mine.fix_known_height(self, known_height: Height) {
-  setup = @chief.send(Server.surveys.get(@id)).setup
-  _ = @chief.send(Server.surveys.set_up(@id, Edit.of(setup, Setup { ..setup, known_height })))
-}
-
-// The call that gives the survey this rate, and an allowed error of 3 mm.
-pub fn Mine.rating(self, rate: Rate?) -> ExportCall<Setup> {
-  setup = @chief.send(Server.surveys.get(@id)).setup
-  Server.surveys.set_up(@id, Edit.of(setup, Setup { ..setup, allowed_error: 3, rate }))
-}
-
-pub fn rated_mine() -> Mine {
-  mine = open_mine(["BM", "A", "B"])
-  _ = mine.chief.send(mine.rating(12))
-  mine
-}
-
-// Reading 1 is in loop 3, which is 1,000 m long, and in loop 4, which is 200 m. Unless other
-// differences are given, each is out by 10 mm.
-pub fn mine_with_two_loops(third: Difference = -1690, fourth: Difference = -1190) -> Mine {
-  mine = rated_mine()
-  mine.ann_reports("BM", "A", 1200, distance: 100)
-  mine.ann_reports("A", "B", 500, distance: 450)
-  mine.ann_reports("B", "BM", third, distance: 450)
-  mine.ann_reports("A", "BM", fourth, distance: 100)
-  mine
-}
-
-// The chief does the renaming.
-pub fn Mine.rename(self, account: Str, name: rows.UserName) {
-  _ = @chief.send(renaming(@chief, account, name))
-}
-
-pub fn Mine.readings(self) -> List<Reading> { @chief.send(Server.surveys.get(@id)).readings }
-
-fn Mine.record(self) -> List<Text> {
-  @readings().map(it => "{it.number}: {it.from}>{it.to} {it.difference}, {it.crew}, {it.reporter}")
-}
 
 test "readings are numbered in order, and a chief can enter one for a crew" {
   play(() => {

@@ -7,14 +7,12 @@ import ../share/loops { LowRate, Small }
 import ../share/measures { Distance, Height, Meters }
 import ../share/network { Measurement }
 import ../share/survey { Ruling, Setup }
-import ./distances { correcting }
-import ./disturbed { setting_aside }
-import ./downloads { downloaded_by }
 import ./main { play }
 import ./names
-import ./readings { Mine, Report, open_mine }
+import ./readings { Report }
 import ./rows
 import ./testing/accounts { as_seen, crew_named, rename_self, renaming }
+import ./testing/mines { Mine, correcting, downloaded_by, open_mine, setting_aside, setting_up }
 
 type Person = chief | ann | bo
 type Surveyor = Int where 1 <= it <= 2  // a Person's position
@@ -189,15 +187,10 @@ fn Real.take_step(self, step: Step, words: Str) {
     }
     :set_up(by, known, height, allowed_error, rate) => {
       known_height = Height.of(Meters.units(height)) else never
-      setup = Setup {
-        ..shown.setup,
-        known_marker_id: shown.markers[known].id,
-        known_height,
-        allowed_error,
-        rate,
-      }
-
-      _ = @clients[Int(by)].send(Server.surveys.set_up(id, Edit.of(shown.setup, setup)))
+      known_marker_id = shown.markers[known].id
+      _ = @clients[Int(by)].send(setting_up(chief, id, setup => {
+        setup = Setup { ..setup, known_marker_id, known_height, allowed_error, rate }
+      }))
     }
     :set_locked(by, true) => @clients[Int(by)].send(Server.surveys.lock(id, Seen.of(shown.sheet())))
     :set_locked(by, false) => @clients[Int(by)].send(Server.surveys.unlock(id))

@@ -1,34 +1,13 @@
-import calls { ExportCall }
 import test_tabs { css }
 import server/scenarios { TestClient, becomes_true }
 import ./crews
 import ./example
 import ./main { play }
 import ./names { chars_with }
-import ./readings { mine_with_two_loops }
 import ./testing/accounts { as_seen, crew_named, joined, signed_in, surveyor }
+import ./testing/mines { locking, marker, mine_with_two_loops, setting_up, start_survey }
 
 with scenarios
-
-// Starts "North ramp" with these markers, and returns its id. The first marker is at 100 m, and
-// the allowed error is 5 mm.
-pub fn start_survey(chief: TestClient, names: [Text]) -> Text {
-  known_marker = MarkerName.of(names[0]) else panic("that's no name for a marker")
-  start = NewSurvey { name: "North ramp", known_marker, known_height: 100, allowed_error: 5 }
-  id = chief.send(Server.surveys.create(start))
-  if names.size > 1 { chief.send(Server.markers.add(id, names[1..])) }
-  id
-}
-
-pub fn marker(client: TestClient, survey_id: Str, name: Str) -> survey.Marker {
-  client.send(Server.surveys.get(survey_id)).markers.first_where(it => it.name == name)
-    else panic("{name} isn't listed")
-}
-
-// The call that an up-to-date page would make.
-pub fn locking(client: TestClient, survey_id: Str) -> ExportCall<()> {
-  Server.surveys.lock(survey_id, Seen.of(client.send(Server.surveys.get(survey_id)).sheet()))
-}
 
 fn marker_names(client: TestClient, survey_id: Str) -> Text {
   client.send(Server.surveys.get(survey_id)).markers.map(it => it.name).join(" ")
@@ -119,12 +98,13 @@ test "the known height moves only to one of the survey's own markers" {
   play(() => {
     chief = signed_in("chief")
     (id, other_id) = (start_survey(chief, ["BM", "A"]), start_survey(chief, ["X"]))
-    setup = chief.send(Server.surveys.get(id)).setup
-    elsewhere = Setup { ..setup, known_marker_id: marker(chief, other_id, "X").id }
-    expect chief.send(Server.surveys.set_up(id, Edit.of(setup, elsewhere))) fails e
+    elsewhere = marker(chief, other_id, "X").id
+    expect chief.send(setting_up(chief, id, setup => { setup.known_marker_id = elsewhere })) fails e
       and e.message.starts_with("That marker isn't on this survey's list.")
-    moved = Setup { ..setup, known_marker_id: marker(chief, id, "A").id, known_height: -12.345 }
-    _ = chief.send(Server.surveys.set_up(id, Edit.of(setup, moved)))
+
+    first = chief.send(Server.surveys.get(id)).setup
+    moved = Setup { ..first, known_marker_id: marker(chief, id, "A").id, known_height: -12.345 }
+    _ = chief.send(setting_up(chief, id, setup => { setup = moved }))
     expect chief.send(Server.surveys.get(id)).setup == moved
   })
 }
@@ -134,11 +114,9 @@ test "a surveyor sees a survey's setup, but can't change any of it" {
     chief = signed_in("chief")
     (ann, id) = (surveyor(chief, "ann", "Day shift"), start_survey(chief, ["BM", "A"]))
     (survey, spare) = (ann.send(Server.surveys.get(id)), marker(ann, id, "A"))
-    looser = Edit.of(survey.setup, Setup { ..survey.setup, allowed_error: 500 })
-    rated = Edit.of(survey.setup, Setup { ..survey.setup, rate: 12 })
     replies = [
-      ann.post_call(Server.surveys.set_up(id, looser)),
-      ann.post_call(Server.surveys.set_up(id, rated)),
+      ann.post_call(setting_up(ann, id, setup => { setup.allowed_error = 500 })),
+      ann.post_call(setting_up(ann, id, setup => { setup.rate = 12 })),
       ann.post_call(locking(ann, id)),
       ann.post_call(Server.surveys.unlock(id)),
       ann.post_call(Server.markers.add(id, ["B"])),

@@ -10,18 +10,16 @@ import ../share/measures { AllowedError, Difference, Height }
 import ../share/survey { MarkerName, SurveyName }
 import ./account
 import ./crews
-import ./distances { correcting }
-import ./downloads { downloaded, downloaded_by }
 import ./main { play }
-import ./markers { both_ways }
 import ./people
-import ./readings { Mine, Report }
+import ./readings { Report }
 import ./roles { Role }
 import ./rows { Crew, Decision, Marker, Note, UserName }
 import ./surveys
 import ./testing/accounts {
   Removal, accept, as_seen, ask_a_chief, is_taken, mailed_code, rename_self, renaming, signed_in,
 }
+import ./testing/mines { Mine, both_ways, correcting, downloaded, downloaded_by }
 
 with scenarios
 
