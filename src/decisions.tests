@@ -1,6 +1,6 @@
 import tasks
-import test_tabs { BrowserTab, css }
-import server/scenarios { TestClient, becomes_true, wait }
+import test_tabs { css }
+import server/scenarios { becomes_true, wait }
 import ../share/measures { Difference }
 import ./crews
 import ./main { play }
@@ -9,6 +9,7 @@ import ./readings { Report }
 import ./surveys
 import ./testing/accounts { as_seen, crew_named, surveyor }
 import ./testing/mines { Mine, deciding, downloaded, locking, mine_with_two_loops, open_mine }
+import ./testing/screens { open_reading }
 
 with scenarios
 
@@ -19,7 +20,7 @@ fn mine_with_reading() -> Mine {
   mine
 }
 
-fn history(mine: Mine) -> List<Text> {
+fn decisions_made(mine: Mine) -> List<Text> {
   mine.readings()[0].decisions.map(it => "{it.ruling.name} by {it.by}")
 }
 
@@ -30,7 +31,7 @@ test "a crew sets aside its own reading, which stays on record, and puts it back
     expect mine.readings()[0].is_set_aside and mine.readings()[0].difference == 1200
     mine.ann.send(deciding(mine, 1, :put_back))
     expect not mine.readings()[0].is_set_aside
-    expect history(mine) == ["set_aside by al", "put_back by ann"]
+    expect decisions_made(mine) == ["set_aside by al", "put_back by ann"]
   })
 }
 
@@ -61,7 +62,7 @@ test "only a chief sets aside another crew's reading, and only a chief overrules
     expect mine.ann.send(deciding(mine, 1, :put_back)) fails e
       and e.message == "A chief surveyor decided on this reading, so only a chief can change that."
     mine.chief.send(deciding(mine, 1, :put_back))
-    expect history(mine) == ["set_aside by Chief surveyor", "put_back by Chief surveyor"]
+    expect decisions_made(mine) == ["set_aside by Chief surveyor", "put_back by Chief surveyor"]
   })
 }
 
@@ -78,7 +79,7 @@ test "a crew can't add to a reading's record without end, and a chief can still 
     expect mine.ann.send(deciding(mine, 1, :set_aside)) fails e and e.message == why
     expect mine.ann.send(Server.surveys.get(mine.id)).readings[0].refusal == why
     mine.chief.send(deciding(mine, 1, :set_aside))
-    expect history(mine).size == 7
+    expect decisions_made(mine).size == 7
   })
 }
 
@@ -117,7 +118,7 @@ test "a late decision doesn't undo newer ones" {
     expect mine.chief.send(late) fails e and e.code == "changed_elsewhere"
     expect mine.chief.send(deciding(mine, 1, :put_back)) fails e
       and e.message == "That reading is not set aside."
-    expect history(mine).size == 2
+    expect decisions_made(mine).size == 2
   })
 }
 
@@ -127,7 +128,7 @@ test "if a chief and a crew set a reading aside at once, it's recorded once" {
     (call, clients) = (deciding(mine, 1, :set_aside), [copy mine.ann, copy mine.chief])
     simulate(only: [], () => {
       replies = tasks.map_index(2, i => clients[i].post_call(call))
-      expect replies.count(reply => reply.status() == 200) == 1 and history(mine).size == 1
+      expect replies.count(reply => reply.status() == 200) == 1 and decisions_made(mine).size == 1
     })
   })
 }
@@ -141,10 +142,6 @@ fn mine_with_blunder(blunder: measures.Difference = 330) -> Mine {
   mine.bo_reports("B", "A", -301)
   mine.bo_reports("BM", "B", 1502)
   mine
-}
-
-fn open_reading(client: TestClient, mine: Mine, number: Int) -> BrowserTab {
-  client.open_tab("/surveys/{mine.id}/readings/{number}")
 }
 
 test "a chief follows a suspect from the drawing, sees the effect, and sets it aside"
@@ -317,7 +314,7 @@ test "a dialog that was opened to set a reading aside never puts it back" with t
     expect tab.has_text(css("dialog"), "changed")
     tab.click("Set aside reading")
     expect tab.is_visible("That reading is already set aside.")
-    expect history(mine) == ["set_aside by ann"]
+    expect decisions_made(mine) == ["set_aside by ann"]
   })
 }
 

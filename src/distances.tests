@@ -1,11 +1,12 @@
 import tasks
 import test_tabs { BrowserTab, css }
-import server/scenarios { TestClient, kill, start, wait }
+import server/scenarios { kill, start, wait }
 import ./main { play }
 import ./people
 import ./surveys
 import ./testing/accounts { as_seen }
 import ./testing/mines { Mine, correcting, deciding, downloaded, locking, open_mine, rated_mine }
+import ./testing/screens { open_distance_form }
 
 with scenarios
 
@@ -23,7 +24,7 @@ fn only_loop(mine: Mine) -> (Int, Bool) {
   (found.allowance, found.passes)
 }
 
-fn history(mine: Mine) -> List<Text> {
+fn corrections_made(mine: Mine) -> List<Text> {
   mine.readings()[1].corrections.map(it => "{it.distance} by {it.by}: {it.reason}")
 }
 
@@ -40,7 +41,8 @@ test "only a chief corrects a distance, the latest counts, and each stays on rec
     kill()
     start([])
     expect only_loop(mine) == (12, true) and mine.readings()[1].reported_distance == 1000
-    expect history(mine) == ["100 by Chief surveyor: Extra zero", "1000 by bo: It did go round"]
+    expect corrections_made(mine)
+      == ["100 by Chief surveyor: Extra zero", "1000 by bo: It did go round"]
   })
 }
 
@@ -53,7 +55,7 @@ test "a correction that changes nothing, or is of no reading, is refused" {
     expect mine.chief.send(correcting(mine, 2, 100)) fails e
       and e.message == "That's already its distance."
     expect mine.chief.send(correcting(mine, 3, 100)) fails e and e.kind is :not_found
-    expect history(mine).size == 1
+    expect corrections_made(mine).size == 1
   })
 }
 
@@ -74,7 +76,7 @@ test "if two chiefs correct a distance at once, only one of them does" {
       ([correcting(mine, 2, 100), correcting(mine, 2, 101)], [copy mine.chief, copy mine.bo])
     simulate(only: [], () => {
       saved = tasks.map_index(2, i => clients[i].post_call(corrections[i]).status() == 200)
-      expect saved[0] != saved[1] and history(mine).size == 1
+      expect saved[0] != saved[1] and corrections_made(mine).size == 1
       expect mine.readings()[1].distance == if saved[0] { 100 } else { 101 }
     })
   })
@@ -105,19 +107,13 @@ test "a locked survey keeps its rate, its distances and the name of whoever corr
     expect mine.ann.send(Server.surveys.get(mine.id)) == locked
 
     mine.chief.send(Server.surveys.unlock(mine.id))
-    expect history(mine) == ["100 by Bo Lund: Extra zero"]
+    expect corrections_made(mine) == ["100 by Bo Lund: Extra zero"]
   })
 }
 
 // ## Through the page
 
-fn open_form(client: TestClient, mine: Mine) -> BrowserTab {
-  tab = client.open_tab("/surveys/{mine.id}/readings/2")
-  tab.click("Correct distance")
-  tab
-}
-
-fn send_form(tab: BrowserTab, distance: Str, reason: Str) {
+fn send_distance(tab: BrowserTab, distance: Str, reason: Str) {
   tab.type("Distance (m)", distance)
   tab.type("Reason", reason)
   tab.click("Save distance")
@@ -129,10 +125,10 @@ test "a chief corrects a distance with a reason, and the record has all that hap
     mine = mine_with_extra_zero()
     mine.ann.send(deciding(mine, 2, :set_aside, reason: "Too far"))
     wait(1h)
-    tab = open_form(mine.chief, mine)
-    send_form(tab, "100", each("", " "))
-    expect tab.count(css(".field-error")) == 1 and history(mine).is_empty()
-    send_form(tab, "100", "Extra zero")
+    tab = open_distance_form(mine.chief, mine, 2)
+    send_distance(tab, "100", each("", " "))
+    expect tab.count(css(".field-error")) == 1 and corrections_made(mine).is_empty()
+    send_distance(tab, "100", "Extra zero")
     wait(1h)
     mine.ann.send(deciding(mine, 2, :put_back, reason: "Mended"))
     wait(15s)
@@ -151,14 +147,14 @@ test "a chief corrects a distance with a reason, and the record has all that hap
 test "a correction is whole meters from 1 to 10,000" with test_tabs {
   play(() => {
     mine = mine_with_extra_zero()
-    tab = open_form(mine.chief, mine)
+    tab = open_distance_form(mine.chief, mine, 2)
     for typed in ["0", "-5", "12.5", "10,001", "1,000"] {
-      send_form(tab, typed, "Taped again")
-      expect tab.count(css(".field-error")) == 1 and history(mine).is_empty()
+      send_distance(tab, typed, "Taped again")
+      expect tab.count(css(".field-error")) == 1 and corrections_made(mine).is_empty()
     }
 
     (typed, meters) = each(("1", 1), ("10,000", 10_000))
-    send_form(tab, typed, "Taped again")
+    send_distance(tab, typed, "Taped again")
     expect mine.readings()[1].distance == meters
   })
 }
@@ -167,17 +163,17 @@ test "a chief whose form was opened before another's correction is stopped, and 
     with test_tabs {
   play(() => {
     mine = mine_with_extra_zero()
-    tab = open_form(mine.bo, mine)
+    tab = open_distance_form(mine.bo, mine, 2)
     expect tab.is_visible("It has 1,000 m on record now.")
     mine.chief.send(correcting(mine, 2, 100))
     wait(each(0s, 15s))
-    send_form(tab, "110", "Taped again")
-    expect tab.has_text(css("dialog"), "changed") and history(mine).size == 1
+    send_distance(tab, "110", "Taped again")
+    expect tab.has_text(css("dialog"), "changed") and corrections_made(mine).size == 1
 
     wait(1s)
     expect tab.is_visible("It has 100 m on record now.")
     tab.click("Save distance")
-    expect history(mine)[1] == "110 by bo: Taped again"
+    expect corrections_made(mine)[1] == "110 by bo: Taped again"
   })
 }
 
@@ -190,7 +186,7 @@ test "only a chief is offered a distance to give, and only while the survey isn'
     expect not mine.ann.open_tab(address).is_visible("Give distance")
     tab = mine.chief.open_tab(address)
     tab.click("Give distance")
-    send_form(tab, "250", "From the field book")
+    send_distance(tab, "250", "From the field book")
     expect tab.texts(css(".record strong")) == ["Reported for Day shift", "Distance set to 250 m"]
 
     mine.chief.send(locking(mine.chief, mine.id))

@@ -1,13 +1,14 @@
 import calls { Edit }
 import tasks
 import test_tabs { BrowserTab, css }
-import server/scenarios { TestClient, kill, start, wait }
+import server/scenarios { kill, start, wait }
 import ./main { play }
 import ./readings
 import ./testing/accounts { surveyor }
 import ./testing/mines {
   Mine, correcting, deciding, downloaded, listing, locking, marker, open_mine, setting_aside,
 }
+import ./testing/screens { open_disturbed_form, open_marker }
 
 with scenarios
 
@@ -216,17 +217,7 @@ test "if two markers that share a reading are sent at once, one list goes and th
 
 const button = "Set aside its readings"
 
-fn open_panel(client: TestClient, mine: Mine, name: Str) -> BrowserTab {
-  client.open_tab("/surveys/{mine.id}/markers/{marker(client, mine.id, name).id}")
-}
-
-fn open_form(client: TestClient, mine: Mine, name: Str) -> BrowserTab {
-  tab = open_panel(client, mine, name)
-  tab.click(button)
-  tab
-}
-
-fn send_form(tab: BrowserTab, reason: Str = "Hit by the loader") {
+fn send_reason(tab: BrowserTab, reason: Str = "Hit by the loader") {
   tab.type("Reason", reason)
   tab.click("Set aside readings")
 }
@@ -236,7 +227,7 @@ fn listed_numbers(tab: BrowserTab) -> Text { tab.texts(css(".listed .reading-num
 test "a surveyor sees a marker's readings and the forecast, and sets them aside" with test_tabs {
   play(() => {
     mine = mine_with_five()
-    tab = open_form(mine.ann, mine, "A")
+    tab = open_disturbed_form(mine.ann, mine, "A")
     expect tab.is_visible("Set aside 3 readings at A?") and listed_numbers(tab) == "1 2 5"
     expect tab.texts(css(".listed .course")) == ["BM → A", "A → B", "A → C"]
     expect tab.texts(css(".listed .number")) == ["+1,200 mm", "+500 mm", "+840 mm"]
@@ -244,7 +235,7 @@ test "a surveyor sees a marker's readings and the forecast, and sets them aside"
     expect tab.texts(css(".effect")) == ["1 marker would be left with no height."]
     expect tab.count(css("dialog .alert")) == 0
 
-    send_form(tab)
+    send_reason(tab)
     expect records(mine) == [hit, hit, "", "", hit]
     expect tab.count(css("dialog")) == 0 and not tab.is_visible(button)
     expect tab.texts(css(".panel-heading .badge")) == ["Not connected"]
@@ -256,12 +247,12 @@ test "a surveyor sees a marker's readings and the forecast, and sets them aside"
 test "the form leaves out a reading that's set aside, even just before it's opened" with test_tabs {
   play(() => {
     mine = mine_with_five()
-    tab = open_panel(mine.ann, mine, "A")
+    tab = open_marker(mine.ann, mine, "A")
     mine.ann.send(deciding(mine, 2, :set_aside, reason: "Bad setup"))
     wait(15s)
     tab.click(button)
     expect listed_numbers(tab) == "1 5"
-    send_form(tab)
+    send_reason(tab)
     expect records(mine) == [hit, "set_aside by ann: Bad setup", "", "", hit]
   })
 }
@@ -269,11 +260,11 @@ test "the form leaves out a reading that's set aside, even just before it's open
 test "a chief sends the form at the known marker, and each record says so" with test_tabs {
   play(() => {
     mine = mine_with_five()
-    tab = open_form(mine.chief, mine, "BM")
+    tab = open_disturbed_form(mine.chief, mine, "BM")
     expect listed_numbers(tab) == "1 3"
     expect tab.texts(css(".preview dd")) == ["1 of 2 loops fails", "The only loop fails"]
     expect tab.texts(css(".effect")) == ["3 markers would be left with no height."]
-    send_form(tab)
+    send_reason(tab)
     expect tab.texts(css(".panel-heading .badge, .measured strong")) == ["Known", "100.000 m"]
     for number in [1, 3] {
       tab.visit("/surveys/{mine.id}/readings/{number}")
@@ -285,7 +276,7 @@ test "a chief sends the form at the known marker, and each record says so" with 
 test "the forecast tells of a height that would move, as well as one that would go" with test_tabs {
   play(() => {
     mine = mine_with_five()
-    expect open_form(mine.ann, mine, "B").texts(css(".effect"))
+    expect open_disturbed_form(mine.ann, mine, "B").texts(css(".effect"))
       == ["1 marker would be left with no height. 1 height would change."]
   })
 }
@@ -294,7 +285,7 @@ test "a form whose list has changed is stopped once, whether or not the page had
     with test_tabs {
   play(() => {
     mine = mine_with_five()
-    (al, tab) = (surveyor(mine.chief, "al", "Day shift"), open_form(mine.ann, mine, "A"))
+    (al, tab) = (surveyor(mine.chief, "al", "Day shift"), open_disturbed_form(mine.ann, mine, "A"))
     has_heard = each(false, true)
     if not has_heard { tab.set_network(:offline) }
     numbers = if each(false, true) {
@@ -307,7 +298,7 @@ test "a form whose list has changed is stopped once, whether or not the page had
 
     if has_heard { wait(15s) } else { tab.set_network(:ok) }
     before = records(mine)
-    send_form(tab)
+    send_reason(tab)
     expect tab.has_text(css("dialog"), "changed") and records(mine) == before
     expect listed_numbers(tab) == numbers
     tab.click("Set aside readings")
@@ -318,12 +309,12 @@ test "a form whose list has changed is stopped once, whether or not the page had
 test "a form whose readings have all gone says so, and adds to no record" with test_tabs {
   play(() => {
     mine = mine_with_five()
-    tab = open_form(mine.ann, mine, "A")
+    tab = open_disturbed_form(mine.ann, mine, "A")
     mine.chief.send(setting_aside(mine, "A"))
     wait(15s)
     expect tab.is_visible("They've all been set aside now.")
-    send_form(tab)
-    send_form(tab)
+    send_reason(tab)
+    send_reason(tab)
     expect tab.is_visible("A has no readings left to set aside.")
     expect mine.readings().map(it => it.decisions.size) == [1, 1, 0, 0, 1]
   })
@@ -333,11 +324,11 @@ test "a reading elsewhere doesn't stop an open form, and a lost reply saves it o
     with test_tabs {
   play(() => {
     mine = mine_with_five()
-    tab = open_form(mine.ann, mine, "A")
+    tab = open_disturbed_form(mine.ann, mine, "A")
     mine.bo_reports("B", "C", 301)
     wait(15s)
     tab.set_network(each(:ok, :lost_reply(1)))
-    send_form(tab)
+    send_reason(tab)
     wait(15s)
     expect records(mine) == [hit, hit, "", "", hit, ""] and tab.count(css("dialog")) == 0
   })
@@ -346,17 +337,17 @@ test "a reading elsewhere doesn't stop an open form, and a lost reply saves it o
 test "the form is refused with a blank reason, or once the survey is locked" with test_tabs {
   play(() => {
     mine = mine_with_five()
-    tab = open_form(mine.ann, mine, "A")
-    send_form(tab, reason: "  ")
+    tab = open_disturbed_form(mine.ann, mine, "A")
+    send_reason(tab, reason: "  ")
     expect tab.is_visible("Say why, in up to 200 characters.")
 
     mine.chief.send(locking(mine.chief, mine.id))
     wait(15s)
-    send_form(tab)
+    send_reason(tab)
     expect tab.is_visible("North ramp is locked. A chief surveyor can unlock it.")
     expect records(mine) == ["", "", "", "", ""]
     for client in [mine.ann, mine.chief] {
-      expect not open_panel(client, mine, "A").is_visible(button)
+      expect not open_marker(client, mine, "A").is_visible(button)
     }
   })
 }
@@ -365,11 +356,11 @@ test "the form tells a surveyor which readings need a chief, and is refused" wit
   play(() => {
     mine = mine_with_five()
     mine.bo_reports("C", "A", -800)
-    tab = open_form(mine.ann, mine, "A")
+    tab = open_disturbed_form(mine.ann, mine, "A")
     why = "Only a chief surveyor can set aside or put back another crew's reading."
     expect listed_numbers(tab) == "1 2 5 6" and tab.texts(css(".listed .refusal")) == [why]
     expect tab.has_text(css("dialog .alert"), "ask a chief surveyor")
-    send_form(tab)
+    send_reason(tab)
     expect tab.is_visible("Nothing was set aside, because of reading 6. {why}")
     expect set_aside_numbers(mine).is_empty()
   })

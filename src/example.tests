@@ -3,9 +3,9 @@ import server/scenarios
 import ../share/survey { Totals }
 import ./crews
 import ./main { play }
-import ./markers { cells }
 import ./surveys
 import ./testing/accounts { signed_in, surveyor }
+import ./testing/screens { cells }
 
 test "the example has one blunder, which both of its failed loops share" with scenarios {
   play(() => {

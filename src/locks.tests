@@ -7,12 +7,12 @@ import ./crews
 import ./main { play }
 import ./markers
 import ./readings
-import ./state { sample_state }
 import ./surveys
 import ./testing/accounts { crew_named, renaming }
 import ./testing/mines {
   Mine, correcting, deciding, downloaded, locking, marker, names_on_record, open_mine, start_survey,
 }
+import ./testing/samples { sample_state }
 
 test "no renaming changes a locked survey, until it's unlocked" with scenarios {
   play(() => {

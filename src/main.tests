@@ -1,9 +1,10 @@
 // Scenes run the real main on a simulated network, disk and clock.
 import server/scenarios
-import ./upgrade
 import ./testing/accounts { joined, signed_in }  // so that stet eval has them
+import ./testing/first_release
 
-// Starts the server and runs a scene.
+// Starts the server and runs a scene. The other helpers are in testing/, but only this file can
+// name `main`.
 pub fn play(scene: fn()) {
   settings: [Str] = [
     "ADMIN_EMAIL=chief@example.com",
@@ -13,5 +14,5 @@ pub fn play(scene: fn()) {
     "SITE_URL=https://app.example",
   ]
 
-  scenarios.run(main, settings: settings, other_programs: upgrade.first_release, scene)
+  scenarios.run(main, settings: settings, other_programs: first_release.run, scene)
 }

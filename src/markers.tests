@@ -1,15 +1,11 @@
-import test_tabs { BrowserTab, css }
+import test_tabs { css }
 import server/scenarios
 import ../share/measures { Difference }
 import ./main { play }
-import ./testing/mines { Mine, both_ways, deciding, downloaded, marker, open_mine }
+import ./testing/mines { Mine, both_ways, deciding, downloaded, open_mine }
+import ./testing/screens { cells, open_marker }
 
 with scenarios, test_tabs
-
-// The cells of a table's column, which counts from 1.
-pub fn cells(tab: BrowserTab, column: Int) -> List<Text> {
-  tab.texts(css("tbody td:nth-child({column})"))
-}
 
 test "each marker's height is shown in meters, and one that isn't connected has none" {
   play(() => {
@@ -95,7 +91,7 @@ test "a marker's panel says how far its height can be trusted" {
       ("C", "Unchecked", "It rests on a reading that no loop checks."),
       ("D", "In doubt", "It rests on a suspect reading, so don't rely on it yet."),
     )
-    tab = mine.ann.open_tab("/surveys/{mine.id}/markers/{marker(mine.ann, mine.id, name).id}")
+    tab = open_marker(mine.ann, mine, name)
     expect tab.texts(css(".panel-heading .badge")) == [badge] and tab.is_visible(words)
     expect tab.count(css(".panel > p a")) == 0
   })
@@ -124,7 +120,7 @@ fn mine_with_repeats(differences: [Difference]) -> Mine {
 
 // Opens a marker's panel, and follows its link to the loop.
 fn expect_doubted(mine: Mine, name: Str, by_loop: Int) {
-  tab = mine.ann.open_tab("/surveys/{mine.id}/markers/{marker(mine.ann, mine.id, name).id}")
+  tab = open_marker(mine.ann, mine, name)
   expect tab.texts(css(".panel-heading .badge")) == ["In doubt"]
   expect tab.is_visible(
     "It rests on a reading in a loop that fails, so don't rely on it yet. See loop {by_loop}."

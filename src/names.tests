@@ -6,13 +6,13 @@ import ./account
 import ./crews
 import ./main { play }
 import ./people
-import ./state { sample_state }
 import ./surveys
 import ./testing/accounts {
   as_seen, ask_a_chief, crew_named, id_of, invited, is_taken, joined, rename_self, renaming,
   signed_in,
 }
 import ./testing/mines { Mine, deciding, locking, names_on_record, open_mine, start_survey }
+import ./testing/samples { chars_with, sample_state }
 
 with scenarios
 
@@ -71,17 +71,6 @@ test "a surveyor can't be given a name that's drawn in another order" {
     expect open_mine().rename("ann", UserName.of(name) else never) fails e
       and e.message == "Each person needs a name that others can read."
   })
-}
-
-// The characters that have one of Unicode's properties.
-pub fn chars_with(property: Str) -> List<Char> {
-  ranges = unicode.property_ranges(property) else panic("there's no such property")
-  var chars = List<Char>()
-  for range in ranges.chunks(2) {
-    for code in range[0]..=range[1] { chars.push(Char.of(code) else never) }
-  }
-
-  chars
 }
 
 test "nobody is let in under, or changes to, a name with anything in it that reorders letters" {

@@ -1,9 +1,8 @@
 import calls { Edit, Seen }
 import tasks
 import test_tabs { BrowserTab, css }
-import server/scenarios { TestClient, kill, start, wait }
+import server/scenarios { kill, start, wait }
 import ./main { play }
-import ./markers { cells }
 import ./people
 import ./surveys
 import ./testing/accounts { as_seen, crew_named, joined, signed_in }
@@ -11,6 +10,7 @@ import ./testing/mines {
   Mine, deciding, downloaded, locking, marker, mine_with_two_loops, open_mine, rated_mine,
   start_survey,
 }
+import ./testing/screens { cells, fill_in_report, open_report_form }
 
 with scenarios
 
@@ -140,24 +140,12 @@ test "a reading is saved once, even if the server crashes and it's sent again" {
 
 // ## Through the page
 
-fn fill_in(tab: BrowserTab, from: Str, to: Str, difference: Str) {
-  tab.type("From", from)
-  tab.type("To", to)
-  tab.type("Difference (mm)", difference)
-}
-
-fn open_form(client: TestClient, survey_id: Str) -> BrowserTab {
-  tab = client.open_tab("/surveys/{survey_id}/readings")
-  tab.click("Report a reading")
-  tab
-}
-
 test "a crew reports a run, and is told how each reading fits" with test_tabs {
   play(() => {
     mine = open_mine()
-    tab = open_form(mine.ann, mine.id)
+    tab = open_report_form(mine.ann, mine.id)
     expect tab.texts(css("dialog option")) == ["Day shift"]
-    fill_in(tab, "BM", "A", "-1250")
+    fill_in_report(tab, "BM", "A", "-1250")
     expect tab.is_visible("A is 1.250 m below BM.")
     tab.click("Save reading")
     expect tab.is_visible("Reading 1 is saved. It extends the network, and no loop checks it yet.")
@@ -168,7 +156,7 @@ test "a crew reports a run, and is told how each reading fits" with test_tabs {
     expect tab.is_visible("BM is 1.256 m above A.")
     tab.click("Save reading")
     expect tab.is_visible("Reading 2 is saved. Its loop fails, at +6 mm, with 5 mm allowed.")
-    fill_in(tab, "A", "BM", "1245")
+    fill_in_report(tab, "A", "BM", "1245")
     tab.click("Save reading")
     expect tab.is_visible("Reading 3 is saved. Its loop closes, at −5 mm, with 5 mm allowed.")
 
@@ -193,10 +181,10 @@ test "what an open form says of its last reading follows the other crews' work" 
   play(() => {
     mine = open_mine()
     mine.ann_reports("BM", "A", 1200)
-    tab = open_form(mine.ann, mine.id)
-    fill_in(tab, "BM", "B", "1700")
+    tab = open_report_form(mine.ann, mine.id)
+    fill_in_report(tab, "BM", "B", "1700")
     tab.click("Save reading")
-    fill_in(tab, "B", "C", "-3")
+    fill_in_report(tab, "B", "C", "-3")
     tab.type("Note", "Wet floor")
 
     saved = "Reading 2 is saved. It extends the network,"
@@ -222,8 +210,8 @@ test "an open form follows a reading that closed a loop, as that loop goes" with
   play(() => {
     mine = open_mine()
     mine.bo_reports("BM", "A", 1200)
-    tab = open_form(mine.ann, mine.id)
-    fill_in(tab, "BM", "A", "1240")
+    tab = open_report_form(mine.ann, mine.id)
+    fill_in_report(tab, "BM", "A", "1240")
     tab.click("Save reading")
     expect outcome(tab)
       == "danger: Reading 2 is saved. Its loop fails, at +40 mm, with 5 mm allowed."
@@ -243,8 +231,8 @@ test "the form reads back a marker that's typed over another, with the cursor st
     with test_tabs {
   play(() => {
     mine = open_mine(["BM", "A", "B", "C"])
-    tab = open_form(mine.ann, mine.id)
-    fill_in(tab, "BM", "A", "1700")
+    tab = open_report_form(mine.ann, mine.id)
+    fill_in_report(tab, "BM", "A", "1700")
     (field, typed, sentence, saved) = each(
       ("To", "B", "B is 1.700 m above BM.", "1: 0>2 1700, Day shift, ann"),
       ("From", "C", "A is 1.700 m above C.", "1: 3>1 1700, Day shift, ann"),
@@ -298,8 +286,8 @@ test "whatever was done to the form, it saves the markers that it reads back" (t
   set_time_limit(5m)
   play(() => {
     mine = open_mine(["BM", "A", "B"])
-    tab = open_form(mine.ann, mine.id)
-    fill_in(tab, "BM", "A", "1700")
+    tab = open_report_form(mine.ann, mine.id)
+    fill_in_report(tab, "BM", "A", "1700")
     for touch in touches + [Touch.save] {
       match touch {
         :enter_word(end, word) => tab.type(end.label, word.text)
@@ -329,7 +317,7 @@ test "a difference in meters, or a marker that isn't listed, is refused at its f
     with test_tabs {
   play(() => {
     mine = open_mine()
-    tab = open_form(mine.ann, mine.id)
+    tab = open_report_form(mine.ann, mine.id)
     (to, difference) = each(
       ("A", "1.250"),
       ("A", "1,25"),
@@ -338,7 +326,7 @@ test "a difference in meters, or a marker that isn't listed, is refused at its f
       ("Z", "5"),
       ("BM", "0"),
     )
-    fill_in(tab, "BM", to, difference)
+    fill_in_report(tab, "BM", to, difference)
     tab.click("Save reading")
     expect tab.count(css(".field .field-error")) == 1 and mine.record().is_empty()
     expect tab.value("Difference (mm)") == difference
@@ -349,9 +337,9 @@ test "a reading can be reported with a distance, which its row, its panel and th
     with test_tabs {
   play(() => {
     mine = open_mine()
-    tab = open_form(mine.ann, mine.id)
+    tab = open_report_form(mine.ann, mine.id)
     for distance in ["1", "10,000", ""] {
-      fill_in(tab, "BM", "A", "7")
+      fill_in_report(tab, "BM", "A", "7")
       if not distance.is_empty() { tab.type("Distance (m)", distance) }
       tab.click("Save reading")
     }
@@ -370,8 +358,8 @@ test "a reading can be reported with a distance, which its row, its panel and th
 test "a distance that isn't whole meters from 1 to 10,000 is refused at its field" with test_tabs {
   play(() => {
     mine = open_mine()
-    tab = open_form(mine.ann, mine.id)
-    fill_in(tab, "BM", "A", "7")
+    tab = open_report_form(mine.ann, mine.id)
+    fill_in_report(tab, "BM", "A", "7")
     tab.type("Distance (m)", each("0", "-5", "12.5", "10,001"))
     tab.click("Save reading")
     expect tab.count(css(".field .field-error")) == 1 and mine.record().is_empty()
@@ -381,8 +369,8 @@ test "a distance that isn't whole meters from 1 to 10,000 is refused at its fiel
 test "a crew whose form was open before there was a rate is asked for the distance" with test_tabs {
   play(() => {
     mine = open_mine()
-    tab = open_form(mine.ann, mine.id)
-    fill_in(tab, "BM", "A", "7")
+    tab = open_report_form(mine.ann, mine.id)
+    fill_in_report(tab, "BM", "A", "7")
     _ = mine.chief.send(mine.rating(12))
     wait(each(0s, 15s))
     tab.click("Save reading")
@@ -403,8 +391,8 @@ test "a crew is told its loop's own allowance" with test_tabs {
       (10, "-1204", "fails, at −4 mm, with 3 mm allowed"),
     )
     mine.ann_reports("BM", "A", 1200, distance: Distance.of(distance))
-    tab = open_form(mine.ann, mine.id)
-    fill_in(tab, "A", "BM", back)
+    tab = open_report_form(mine.ann, mine.id)
+    fill_in_report(tab, "A", "BM", back)
     tab.type("Distance (m)", "{distance}")
     tab.click("Save reading")
     expect tab.is_visible("Reading 2 is saved. Its loop {outcome}.")
@@ -495,8 +483,8 @@ test "a ring has room for the widest names, whether or not they have spaces" wit
 test "a marker is picked from the list by part of its name" with test_tabs {
   play(() => {
     mine = open_mine(["BM", "Ramp 10", "Ramp 1"])
-    tab = open_form(mine.ann, mine.id)
-    fill_in(tab, "BM", "", "0")
+    tab = open_report_form(mine.ann, mine.id)
+    fill_in_report(tab, "BM", "", "0")
     tab.type("To", "ramp")
     expect tab.texts(css("[role=option]")) == ["Ramp 1", "Ramp 10"]
     tab.click(css("[role=option]", text: "Ramp 10"))
@@ -509,7 +497,7 @@ test "a marker is picked from the list by part of its name" with test_tabs {
 test "a chief who has no crews is sent to form one" with test_tabs {
   play(() => {
     chief = signed_in("chief")
-    tab = open_form(chief, start_survey(chief, ["BM", "A"]))
+    tab = open_report_form(chief, start_survey(chief, ["BM", "A"]))
     tab.click("Form a crew")
     expect tab.address() == "/people"
   })
@@ -518,10 +506,10 @@ test "a chief who has no crews is sent to form one" with test_tabs {
 test "a chief enters a crew's field book, and the crew stays chosen" with test_tabs {
   play(() => {
     mine = open_mine()
-    tab = open_form(mine.chief, mine.id)
+    tab = open_report_form(mine.chief, mine.id)
     tab.type(css("dialog select"), "Night shift")
     for (from, to) in [("BM", "A"), ("A", "B")] {
-      fill_in(tab, from, to, "7")
+      fill_in_report(tab, from, to, "7")
       tab.click("Save reading")
     }
 
@@ -532,8 +520,8 @@ test "a chief enters a crew's field book, and the crew stays chosen" with test_t
 test "a reading is saved once, whatever the network does" with test_tabs {
   play(() => {
     mine = open_mine()
-    tab = open_form(mine.ann, mine.id)
-    fill_in(tab, "BM", "A", "7")
+    tab = open_report_form(mine.ann, mine.id)
+    fill_in_report(tab, "BM", "A", "7")
     tab.set_network(each(:lost_request(1), :lost_reply(1), :repeat(5s)))
     tab.click("Save reading")
     wait(45s)
@@ -544,8 +532,8 @@ test "a reading is saved once, whatever the network does" with test_tabs {
 test "a reading that's being typed isn't lost if the survey is locked meanwhile" with test_tabs {
   play(() => {
     mine = open_mine()
-    tab = open_form(mine.ann, mine.id)
-    fill_in(tab, "BM", "A", "7")
+    tab = open_report_form(mine.ann, mine.id)
+    fill_in_report(tab, "BM", "A", "7")
     mine.chief.send(locking(mine.chief, mine.id))
     wait(15s)
     tab.click("Save reading")

@@ -1,87 +1,11 @@
 // These tests break each rule on purpose. The mutations never do, so nothing else would notice if
 // one were weakened.
-import ../share/measures { Distance }
-
-const unlocked_survey = Survey {
-  name: "Ramp",
-  known_marker_id: "bm",
-  known_height: 0,
-  allowed_error: 5,
-}
-
-fn reading_by(
-  reporter_id: Str,
-  crew_id: Str,
-  to_id: Str = "b",
-  distance: Distance? = none,
-) -> Private<Reading> {
-  reported_at = Moment.epoch()
-  Private(crew_id, Reading {
-    from_id: "a",
-    to_id,
-    difference: 7,
-    distance,
-    note: "",
-    reporter_id,
-    reported_at,
-  })
-}
-
-fn set_aside_by(by_id: Str) -> Decision {
-  is_by_chief = by_id == "chief"
-  Decision { ruling: :set_aside, reason: "Misread", by_id, is_by_chief, at: Moment.epoch() }
+import ./testing/samples {
+  name_for, names_in, older_names, reading_by, sample_state, set_aside_by, unlocked_survey,
 }
 
 fn corrected_by(by_id: Str) -> Correction {
   Correction { distance: 100, reason: "Extra zero", by_id, at: Moment.epoch() }
-}
-
-fn name_for(user_id: Str) -> UserName { UserName.of(user_id) else panic("an id is short") }
-
-fn names_in(db: State) -> Names {
-  Names { people: db.names.all().to_map(), crews: db.crews.all().to_map() }
-}
-
-fn older_names(db: State) -> Names {
-  var names = names_in(db)
-  names.people["ann"] = "Annie"
-  names
-}
-
-// Ann and Al are in the day crew, and Bo in the night crew. Mal has been shut out, and Cy has never
-// been let in. Each survey has three of Ann's readings. She has set aside the second, and the chief
-// the third.
-pub fn sample_state() -> State {
-  var sample = State {}
-  for crew_id in ["day", "night"] { sample.crews.insert(crew_id, Crew { name: "A crew" }) }
-  for (user_id, crew_id) in [("ann", "day"), ("al", "day"), ("bo", "night")] {
-    sample.memberships.insert(user_id, crew_id)
-  }
-
-  for user_id in ["ann", "al", "bo", "chief", "mal"] {
-    sample.names.insert(user_id, name_for(user_id))
-    sample.name_holders.insert(user_id, user_id)
-  }
-
-  sample.names.insert("cy", "cy")
-
-  sample.locked_names.insert("locked", older_names(sample))
-  sample.surveys.insert("open", unlocked_survey)
-  sample.surveys.insert("locked", Survey { ..unlocked_survey, is_locked: true })
-  for survey_id in ["open", "locked"] {
-    sample.markers.insert((survey_id, "bm"), Marker { name: "BM" })
-    sample.markers.insert((survey_id, "a"), Marker { name: "A" })
-    sample.markers.insert((survey_id, "b"), Marker { name: "B" })
-    sample.markers.insert((survey_id, "spare"), Marker { name: "Spare" })
-    for number in 1..=3 {
-      sample.readings.insert((survey_id, number), reading_by("ann", "day"))
-    }
-
-    sample.decisions.insert((survey_id, 2), [set_aside_by("ann")])
-    sample.decisions.insert((survey_id, 3), [set_aside_by("chief")])
-  }
-
-  sample
 }
 
 // Returns whether the rules let `user_id` make this edit. Only "chief" is a chief.

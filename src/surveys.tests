@@ -3,9 +3,9 @@ import server/scenarios { TestClient, becomes_true }
 import ./crews
 import ./example
 import ./main { play }
-import ./names { chars_with }
 import ./testing/accounts { as_seen, crew_named, joined, signed_in, surveyor }
 import ./testing/mines { locking, marker, mine_with_two_loops, setting_up, start_survey }
+import ./testing/samples { chars_with }
 
 with scenarios
 

@@ -1,196 +1,20 @@
 // Starts the real server on data that's saved as the first release saved it.
 import test_tabs { css }
-import server/members
-import server/password_reset
-import server/private_rows { Private }
-import server/saved_state
 import server/scenarios { TestClient, checkpoint, kill, start }
-import server/store
-import ../share/measures { AllowedError, Difference, Height }
-import ../share/survey { MarkerName, SurveyName }
 import ./account
 import ./crews
 import ./main { play }
 import ./people
 import ./readings { Report }
-import ./roles { Role }
-import ./rows { Crew, Decision, Marker, Note, UserName }
+import ./rows { UserName }
 import ./surveys
 import ./testing/accounts {
   Removal, accept, as_seen, ask_a_chief, is_taken, mailed_code, rename_self, renaming, signed_in,
 }
-import ./testing/mines { Mine, both_ways, correcting, downloaded, downloaded_by }
+import ./testing/first_release { first_accounts, names_with_second_bo, start_on_first_data }
+import ./testing/mines { Mine, correcting, downloaded, downloaded_by }
 
 with scenarios
-
-// These two rows have gained a field since.
-data Survey {
-  name: SurveyName,
-  known_marker_id: Text,
-  known_height: Height,
-  allowed_error: AllowedError,
-  is_locked: Bool = false,
-}
-
-data Reading {
-  from_id: Text,
-  to_id: Text,
-  difference: Difference,
-  note: Note,
-  reporter_id: Text,
-  reported_at: Moment,
-}
-
-type FirstState {
-  names: store.Table<Text, UserName> = store.Table(),
-  crews: store.Table<Text, Crew> = store.Table(),
-  memberships: store.Table<Text, Text> = store.Table(),
-  surveys: store.Table<Text, Survey> = store.Table(),
-  markers: store.Table<(Text, Text), Marker> = store.Table(),
-  readings: store.Table<(Text, Int), Private<Reading>> = store.Table(),
-  decisions: store.Table<(Text, Int), List<Decision>> = store.Table(),
-}
-
-FirstState is store.Tables
-
-FirstState is saved_state.Stored {
-  keeps_members = true
-  keeps_jobs = true
-
-  fn rules(_before: FirstState, _after: FirstState, edit _tx: saved_state.Tx) {}
-}
-
-const first_database = saved_state.Database<FirstState>.new()
-
-// In the order that they joined. Ann, Bo and Cy are in a crew, and Mal never was. Di and Ed have
-// been shut out, since she reported a reading and he set it aside. Gus has only been invited.
-const first_accounts: List<Text> = ["mal", "chief", "ann", "bo", "cy", "di", "ed"]
-
-// A program that `play` installs. NAMES has a name for each of `first_accounts`, with commas
-// between.
-pub fn first_release(_program: Str) -> u8 {
-  save_first_mine(Env.get("NAMES") else "") catch e { panic("{e}") }
-  0
-}
-
-fn save_first_mine(called: Str) {
-  with saved_state.Store = first_database.open(state.store_options) {
-    password = members.hash_password("a-password", first_database)
-    first_database.change(rules.no_caller(), (db, tx) => {
-      var ids = Map<Text, Text>()
-      for i, name in called.split(',').list() {
-        id = copy members.add_account(
-          edit tx,
-          "{first_accounts[i]}@example.com",
-          password,
-          first_database,
-        ).id
-        db.names.insert(id, UserName.of(name) else panic("that's no name"))
-        ids[first_accounts[i]] = id
-      }
-
-      members.set_role(
-        edit tx,
-        ids["chief"],
-        Role.chief.rank(),
-        members.allowed_by_app(),
-        first_database,
-      )
-      gus = password_reset.invite(
-        edit tx,
-        "gus@example.com",
-        members.allowed_by_app(),
-        first_database,
-      )
-      db.names.insert(gus.id, "Gus")
-      db.crews.insert("day", Crew { name: "Day shift" })
-      for account in ["ann", "bo", "cy"] { db.memberships.insert(ids[account], "day") }
-      add_surveys(edit db, reporter_id: ids["di"], decider_id: ids["ed"], at: tx.now)
-      add_failed_survey(edit db, reporter_id: ids["di"])
-      add_short_survey(edit db, reporter_id: ids["di"])
-    })
-  }
-}
-
-fn add_surveys(edit db: FirstState, reporter_id: Str, decider_id: Str, at: Moment) {
-  for id in ["open", "locked"] {
-    db.markers.insert((id, "bm"), Marker { name: "BM" })
-    db.markers.insert((id, "a"), Marker { name: "A" })
-    db.surveys.insert(id, Survey {
-      name: "Ramp",
-      known_marker_id: "bm",
-      known_height: 0,
-      allowed_error: 5,
-      is_locked: id == "locked",
-    })
-
-    db.readings.insert((id, 1), Private("day", Reading {
-      from_id: "bm",
-      to_id: "a",
-      difference: 7,
-      note: "",
-      reporter_id,
-      reported_at: at,
-    }))
-
-    db.decisions.insert((id, 1), [
-      Decision { ruling: :set_aside, reason: "Misread", by_id: decider_id, is_by_chief: false, at },
-    ])
-  }
-}
-
-// It was locked when all its heights but D's and E's were called Checked.
-fn add_failed_survey(edit db: FirstState, reporter_id: Str) {
-  marker_names: List<MarkerName> = ["BM", "A", "B", "C", "D", "E"]
-  for name in marker_names { db.markers.insert(("failed", name), Marker { name }) }
-
-  db.surveys.insert("failed", Survey {
-    name: "Decline",
-    known_marker_id: "BM",
-    known_height: 100,
-    allowed_error: 5,
-    is_locked: true,
-  })
-
-  for i, (from_id, to_id, difference) in both_ways {
-    reported_at = Moment.epoch()
-    reading = Reading { from_id, to_id, difference, note: "", reporter_id, reported_at }
-    db.readings.insert(("failed", i + 1), Private("day", reading))
-  }
-}
-
-// Its one loop is out by 8 mm.
-fn add_short_survey(edit db: FirstState, reporter_id: Str) {
-  marker_names: List<MarkerName> = ["BM", "A"]
-  for name in marker_names { db.markers.insert(("short", name), Marker { name }) }
-
-  db.surveys.insert("short", Survey {
-    name: "Crosscut",
-    known_marker_id: "BM",
-    known_height: 100,
-    allowed_error: 3,
-  })
-
-  out = Reading {
-    from_id: "BM",
-    to_id: "A",
-    difference: 1200,
-    note: "",
-    reporter_id,
-    reported_at: Moment.epoch(),
-  }
-
-  back = Reading { ..out, from_id: "A", to_id: "BM", difference: -1208 }
-  db.readings.insert(("short", 1), Private("day", out))
-  db.readings.insert(("short", 2), Private("day", back))
-}
-
-fn start_on_first_data(called: [Text]) {
-  kill()
-  expect scenarios.run_command("DATA=first NAMES='{called.join(",")}'", program: "first").exit_code
-    == 0
-  start(["DATA=first"])
-}
 
 fn chief_renames(account: Str, name: UserName) {
   chief = signed_in("chief")
@@ -205,7 +29,7 @@ fn on_record(survey_id: Str) -> List<Text> {
 
 test "a start keeps the first release's names apart, and its locked surveys as they were" {
   play(() => {
-    start_on_first_data(["Mal", "Chief surveyor", "Ann", "Bo", "Cy", "Di", "Ed"])
+    start_on_first_data()
     expect chief_renames("ann", each("Chief surveyor", "Bo", "Di", "Ed")) fails e
       and e.kind is :invalid
 
@@ -218,7 +42,7 @@ test "a start keeps the first release's names apart, and its locked surveys as t
 
 test "a survey that was already locked has its heights doubted, and keeps its figures and record" {
   play(() => {
-    start_on_first_data(["Mal", "Chief surveyor", "Ann", "Bo", "Cy", "Di", "Ed"])
+    start_on_first_data()
     ann = signed_in("ann")
     expect downloaded_by(ann, "failed", "heights")[1..] == [
       "A,101.200,In doubt",
@@ -251,7 +75,7 @@ fn short_survey() -> Mine {
 
 test "an old survey opens with no rate and no distances, and a chief can give it both" {
   play(() => {
-    start_on_first_data(["Mal", "Chief surveyor", "Ann", "Bo", "Cy", "Di", "Ed"])
+    start_on_first_data()
     mine = short_survey()
     expect mine.ann.send(Server.surveys.get(mine.id)).setup.rate is none
     expect downloaded(mine, "readings")[1..].all(row => row.ends_with("Z,,,"))
@@ -271,7 +95,7 @@ test "an old survey opens with no rate and no distances, and a chief can give it
 
 test "someone who shared a name and was shut out can't put their reading in the chief's name" {
   play(() => {
-    start_on_first_data(["Mal", "Chief surveyor", "Ann", "Bo", "Cy", "Bo", "Ed"])
+    start_on_first_data(names_with_second_bo("di"))
     expect rename_self(signed_in("di"), each("Chief surveyor", "Di")) fails e
       and e.message == ask_a_chief
     expect chief_renames("di", "Chief surveyor") fails e and e.kind is :invalid
@@ -286,7 +110,7 @@ test "someone who shared a name and was shut out can't put their reading in the 
 
 test "someone who shared a name, and is on no record, isn't a newcomer once they're shut out" {
   play(() => {
-    start_on_first_data(["Mal", "Chief surveyor", "Ann", "Bo", "Bo", "Di", "Ed"])
+    start_on_first_data(names_with_second_bo("cy"))
     (chief, cy) = (signed_in("chief"), signed_in("cy"))
     report = Report { crew_id: "day", from_id: "bm", to_id: "a", difference: 7 }
     expect cy.send(Server.readings.report("open", report)) fails e
@@ -305,14 +129,14 @@ test "someone who shared a name, and is on no record, isn't a newcomer once they
 
 test "a third person can't take a name that two people shared" {
   play(() => {
-    start_on_first_data(["Mal", "Chief surveyor", "Ann", "Bo", "Cy", "Bo", "Ed"])
+    start_on_first_data(names_with_second_bo("di"))
     expect chief_renames("ann", "Bo") fails e and e.kind is :invalid
   })
 }
 
 test "someone who was still waiting can change their name, and hasn't used it up" {
   play(() => {
-    start_on_first_data(["Mal", "Chief surveyor", "Ann", "Bo", "Cy", "Di", "Ed"])
+    start_on_first_data()
     expect rename_self(signed_in("mal"), "Mal Reed") succeeds
     expect chief_renames("ann", "Mal") succeeds
   })
@@ -322,7 +146,7 @@ test "an old invitation has no known sender, and ends when any chief is disabled
     with test_tabs {
   play(() => {
     since = checkpoint()
-    start_on_first_data(["Mal", "Chief surveyor", "Ann", "Bo", "Cy", "Di", "Ed"])
+    start_on_first_data()
     (chief, code) = (signed_in("chief"), mailed_code("gus", since))
     (removal, is_chief) = (each(Removal.disable, Removal.demote), each(false, true))
     if is_chief { Move.make_chief.make(chief, "ann", 0) }
