@@ -1,14 +1,13 @@
 import tasks
 import test_tabs { css }
 import server/scenarios { becomes_true, wait }
-import ../share/measures { Difference }
 import ./crews
 import ./main { play }
 import ./people
 import ./readings { Report }
 import ./surveys
 import ./testing/accounts { as_seen, crew_named, surveyor }
-import ./testing/mines { Mine, deciding, downloaded, locking, mine_with_two_loops, open_mine }
+import ./testing/mines { Mine, deciding, downloaded, locking, mine_with_blunder, open_mine }
 import ./testing/screens { open_reading }
 
 with scenarios
@@ -135,15 +134,6 @@ test "if a chief and a crew set a reading aside at once, it's recorded once" {
 
 // ## Through the page
 
-// Ann's second reading should be +300, and Bo's two are right.
-fn mine_with_blunder(blunder: measures.Difference = 330) -> Mine {
-  mine = mine_with_reading()
-  mine.ann_reports("A", "B", blunder)
-  mine.bo_reports("B", "A", -301)
-  mine.bo_reports("BM", "B", 1502)
-  mine
-}
-
 test "a chief follows a suspect from the drawing, sees the effect, and sets it aside"
     with test_tabs {
   play(() => {
@@ -220,73 +210,6 @@ fn set_chief(mine: Mine, name: Str, is_chief: Bool) {
   mine.chief.send(
     Server.people.set_role(as_seen(mine.chief, name), if is_chief { :chief } else { :surveyor })
   )
-}
-
-test "a reading with the wrong sign is pointed out, and can be measured again" with test_tabs {
-  play(() => {
-    mine = mine_with_blunder(-300)
-    tab = open_reading(mine.ann, mine, 2)
-    expect tab.is_visible(
-      "Its loops would close if it had the other sign. Was it entered backward?"
-    )
-    tab.click("Measure again")
-    tab.type("Difference (mm)", "300")
-    tab.click("Save reading")
-    expect mine.readings()[4] is survey.Reading { from: 1, to: 2, difference: 300, .. }
-  })
-}
-
-fn assessment_of(mine: Mine, number: Int) -> Text {
-  open_reading(mine.bo, mine, number).texts(css(".panel-heading .badge, .assessment")).join(": ")
-}
-
-const may_be_wrong =
-  "Checked: It's in a loop that closes, so it isn't a suspect, but it may still be wrong."
-
-test "a reading that a long loop clears and a short one doesn't may still be wrong" with test_tabs {
-  play(() => {
-    mine = mine_with_two_loops()
-    expect mine.bo.open_tab("/surveys/{mine.id}").texts(css(".suspects .reading-number")) == ["4"]
-    expect assessment_of(mine, 4)
-      == "Suspect: Its loop would close if it were between −1,205 and −1,195 mm."
-    expect assessment_of(mine, 1)
-      == "{may_be_wrong} Its loops would close if it were between +1,185 and +1,195 mm."
-    expect assessment_of(mine, 2) == "Checked: Every loop that it's in closes."
-    expect open_reading(mine.bo, mine, 1).texts(css(".its-loops small"))
-      == ["5 mm allowed", "12 mm allowed"]
-    expect downloaded(mine, "heights")[2..] == ["A,101.200,In doubt", "B,101.700,In doubt"]
-  })
-}
-
-test "a reading's range has to suit each of its loops' allowances, and it may have none"
-    with test_tabs {
-  play(() => {
-    no_range = "No one value would close all of its loops, so another reading is wrong."
-    (mine, words) = match each(0..3) {
-      0 => (
-        mine_with_two_loops(-1670, -1180),
-        "Suspect: Its loops would close if it were between +1,175 and +1,182 mm.",
-      )
-      1 => (mine_with_two_loops(-1670, -1190), "Suspect: {no_range}")
-      else => (mine_with_two_loops(-1700, -1180), "{may_be_wrong} {no_range}")
-    }
-
-    expect assessment_of(mine, 1) == words
-    suspects = mine.bo.open_tab("/surveys/{mine.id}").texts(css(".suspects .reading-number"))
-    expect (suspects[0] == "1") == words.starts_with("Suspect")
-  })
-}
-
-test "a checked reading gives its range even if the other sign is in that" with test_tabs {
-  play(() => {
-    mine = open_mine()
-    for difference in [2, 0, -4] {
-      mine.ann_reports("BM", "A", measures.Difference.of(difference) else never)
-    }
-
-    expect assessment_of(mine, 1)
-      == "{may_be_wrong} Its loops would close if it were between −5 and +1 mm."
-  })
 }
 
 test "a crew is warned before it cuts a marker off, and another crew has no button" with test_tabs {

@@ -1,20 +1,34 @@
 import calls { Edit }
 import tasks
 import test_tabs { css }
-import server/scenarios { kill, start, wait }
+import server/scenarios { becomes_true, kill, start, wait }
 import ../share/measures { Difference }
 import ./crews
 import ./main { play }
 import ./markers
 import ./readings
 import ./surveys
-import ./testing/accounts { crew_named, renaming }
+import ./testing/accounts { crew_named, renaming, signed_in, surveyor }
 import ./testing/mines {
   Mine, correcting, deciding, downloaded, locking, marker, names_on_record, open_mine, start_survey,
 }
 import ./testing/samples { sample_state }
 
-test "no renaming changes a locked survey, until it's unlocked" with scenarios {
+with scenarios
+
+test "a locked survey's setup can't change until it's unlocked" {
+  play(() => {
+    chief = signed_in("chief")
+    id = start_survey(chief, ["BM"])
+    chief.send(locking(chief, id))
+    expect chief.send(Server.markers.add(id, ["A"])) fails e
+      and e.message == "North ramp is locked. A chief surveyor can unlock it."
+    chief.send(Server.surveys.unlock(id))
+    chief.send(Server.markers.add(id, ["A"]))
+  })
+}
+
+test "no renaming changes a locked survey, until it's unlocked" {
   play(() => {
     mine = open_mine()
     mine.ann_reports("BM", "A", 1200)
@@ -39,7 +53,7 @@ test "no renaming changes a locked survey, until it's unlocked" with scenarios {
   })
 }
 
-test "a reading that races a lock is either in the locked survey or refused" with scenarios {
+test "a reading that races a lock is either in the locked survey or refused" {
   play(() => {
     mine = open_mine()
     reporting = Server.readings.report(mine.id, mine.form("Day shift", "BM", "A", 1200))
@@ -71,8 +85,26 @@ test "a reading that races a lock is either in the locked survey or refused" wit
   })
 }
 
+// ## Through the page
+
+test "a chief locks a survey and unlocks it, and a surveyor has no setup" with test_tabs {
+  play(() => {
+    chief = signed_in("chief")
+    address = "/surveys/{start_survey(chief, ["BM"])}/setup"
+    (office, field) = (chief.open_tab(address), surveyor(chief, "ann", "Days").open_tab(address))
+    expect field.texts(css(".sections a")) == ["Overview", "Loops", "Readings", "Markers"]
+    expect field.is_visible("Only a chief surveyor can change a survey's setup.")
+
+    office.click("Lock survey")
+    office.click("Lock it")
+    expect becomes_true(15s, () => not field.is_visible("Report a reading"))
+    office.click("Unlock survey")
+    expect becomes_true(15s, () => field.is_visible("Report a reading"))
+  })
+}
+
 test "a chief who was told that the loops close doesn't lock a survey that has failed since"
-    with scenarios, test_tabs {
+    with test_tabs {
   play(() => {
     mine = open_mine()
     mine.ann_reports("BM", "A", 1200)
@@ -132,7 +164,7 @@ fn Meanwhile.happen(self, mine: Mine) {
 }
 
 test "a lock goes through just if the sums have been given nothing new since the chief was asked"
-    with scenarios, test_tabs {
+    with test_tabs {
   play(() => {
     mine = open_mine()
     for difference in [1200, 1201, 1202] {

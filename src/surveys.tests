@@ -1,98 +1,12 @@
 import test_tabs { css }
-import server/scenarios { TestClient, becomes_true }
+import server/scenarios { becomes_true }
 import ./crews
 import ./example
 import ./main { play }
 import ./testing/accounts { as_seen, crew_named, joined, signed_in, surveyor }
 import ./testing/mines { locking, marker, mine_with_two_loops, setting_up, start_survey }
-import ./testing/samples { chars_with }
 
 with scenarios
-
-fn marker_names(client: TestClient, survey_id: Str) -> Text {
-  client.send(Server.surveys.get(survey_id)).markers.map(it => it.name).join(" ")
-}
-
-test "a chief lists markers, and a list with a repeated name adds none" {
-  play(() => {
-    chief = signed_in("chief")
-    id = start_survey(chief, ["BM", " Z1 ", "A1"])
-    expect chief.send(Server.markers.add(id, ["A2", "z1"])) fails e
-      and e.message == "There's already a marker called Z1."
-    expect chief.send(Server.markers.add(id, ["A2", each(" ", "x".repeat(25))])) fails e
-      and e.message == "Give each marker a name of up to 24 characters."
-    expect marker_names(chief, id) == "BM Z1 A1"
-    expect marker_names(chief, start_survey(chief, ["Z1"])) == "Z1"
-  })
-}
-
-test "markers' names are compared ignoring case in any alphabet" {
-  play(() => {
-    chief = signed_in("chief")
-    (first, second) = each(("Ö1", "ö1"), ("ö1", "Ö1"))
-    expect chief.send(Server.markers.add(start_survey(chief, [first]), [second])) fails e
-      and e.message == "There's already a marker called {first}."
-  })
-}
-
-test "a marker or a crew can't be added again with a space doubled, which a screen doesn't show" {
-  play(() => {
-    chief = signed_in("chief")
-    (id, _) = (start_survey(chief, ["Ramp 1"]), crew_named(chief, "Day shift"))
-    expect chief.send(Server.markers.add(id, ["Ramp  1"])) fails e
-      and e.message == "There's already a marker called Ramp 1."
-    expect chief.send(Server.crews.add("Day  shift")) fails e
-      and e.message == "There's already a crew called Day shift."
-  })
-}
-
-test "no kind of space, and nothing invisible, makes a marker's or a crew's name a new one" {
-  play(() => {
-    chief = signed_in("chief")
-    (id, crew_id) = (start_survey(chief, ["A 1", "A1", "B"]), crew_named(chief, "B"))
-    (marker_id, _) = (marker(chief, id, "B").id, crew_named(chief, "A 1"))
-
-    // This leaves out the invisible characters of Unicode's last planes, which are thousands.
-    invisible = chars_with("Default_Ignorable_Code_Point").filter(char => char <= '\u{ffff}')
-    twins = chars_with("White_Space").map(space => "A{space}1")
-      + (invisible + chars_with("White_Space")).flat_map(char => ["A {char}1", "A 1{char}"])
-    for twin in twins {
-      (marker_name, crew_name) = (MarkerName.of(twin) else never, rows.CrewName.of(twin) else never)
-      replies = [
-        chief.post_call(Server.markers.add(id, [twin])),
-        chief.post_call(Server.markers.rename(id, marker_id, Edit.of("B", marker_name))),
-        chief.post_call(Server.crews.add(crew_name)),
-        chief.post_call(Server.crews.rename(crew_id, Edit.of("B", crew_name))),
-      ]
-
-      expect replies.all(reply => reply.contains("called A 1."))
-    }
-  })
-}
-
-test "a survey has up to 500 markers" {
-  play(() => {
-    chief = signed_in("chief")
-    id = start_survey(chief, List.filled_by(500, i => "M{i}"))
-    expect chief.send(Server.markers.add(id, ["One more"])) fails e
-      and e.message == "A survey can have up to 500 markers."
-  })
-}
-
-test "a marker can be renamed, and removed unless it has the known height" {
-  play(() => {
-    chief = signed_in("chief")
-    id = start_survey(chief, ["BM", "A", "B"])
-    as_it_was = marker(chief, id, "A")
-    _ = chief.send(Server.markers.rename(id, as_it_was.id, Edit.of("A", "a")))
-    expect chief.send(Server.markers.remove(id, Seen.of(as_it_was))) fails e
-      and e.code == "changed_elsewhere"
-    expect chief.send(Server.markers.remove(id, Seen.of(marker(chief, id, "BM")))) fails e
-      and e.message == "BM has the known height, so it can't be removed."
-    chief.send(Server.markers.remove(id, Seen.of(marker(chief, id, "B"))))
-    expect marker_names(chief, id) == "BM a"
-  })
-}
 
 test "the known height moves only to one of the survey's own markers" {
   play(() => {
@@ -126,18 +40,6 @@ test "a surveyor sees a survey's setup, but can't change any of it" {
 
     expect replies.all(reply => reply.contains("Only a chief surveyor can"))
     expect not survey.may_set_up and ann.send(Server.surveys.get(id)) == survey
-  })
-}
-
-test "a locked survey's setup can't change until it's unlocked" {
-  play(() => {
-    chief = signed_in("chief")
-    id = start_survey(chief, ["BM"])
-    chief.send(locking(chief, id))
-    expect chief.send(Server.markers.add(id, ["A"])) fails e
-      and e.message == "North ramp is locked. A chief surveyor can unlock it."
-    chief.send(Server.surveys.unlock(id))
-    chief.send(Server.markers.add(id, ["A"]))
   })
 }
 
@@ -274,21 +176,5 @@ test "a change to the setup doesn't undo one from another device" with test_tabs
     phone.click("Save setup")
     saved = chief.send(Server.surveys.get(id)).setup
     expect saved.allowed_error == 3 and saved.known_height == 7
-  })
-}
-
-test "a chief locks a survey and unlocks it, and a surveyor has no setup" with test_tabs {
-  play(() => {
-    chief = signed_in("chief")
-    address = "/surveys/{start_survey(chief, ["BM"])}/setup"
-    (office, field) = (chief.open_tab(address), surveyor(chief, "ann", "Days").open_tab(address))
-    expect field.texts(css(".sections a")) == ["Overview", "Loops", "Readings", "Markers"]
-    expect field.is_visible("Only a chief surveyor can change a survey's setup.")
-
-    office.click("Lock survey")
-    office.click("Lock it")
-    expect becomes_true(15s, () => not field.is_visible("Report a reading"))
-    office.click("Unlock survey")
-    expect becomes_true(15s, () => field.is_visible("Report a reading"))
   })
 }

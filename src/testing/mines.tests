@@ -23,6 +23,16 @@ pub fn open_mine(marker_names: [Text] = ["BM", "A", "B", "C", "D"]) -> Mine {
   Mine { chief, ann, bo, id }
 }
 
+// Ann's second reading should be +300, and Bo's two are right.
+pub fn mine_with_blunder(blunder: Difference = 330) -> Mine {
+  mine = open_mine()
+  mine.ann_reports("BM", "A", 1200)
+  mine.ann_reports("A", "B", blunder)
+  mine.bo_reports("B", "A", -301)
+  mine.bo_reports("BM", "B", 1502)
+  mine
+}
+
 pub fn rated_mine() -> Mine {
   mine = open_mine(["BM", "A", "B"])
   _ = mine.chief.send(mine.rating(12))
