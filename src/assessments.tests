@@ -1,10 +1,12 @@
 // What a reading's panel says that it should have been.
 import test_tabs { css }
-import server/scenarios
+import server/scenarios { wait }
 import ../share/measures { Difference }
 import ../share/survey { Reading }
 import ./main { play }
-import ./testing/mines { Mine, downloaded, mine_with_blunder, mine_with_two_loops, open_mine }
+import ./testing/mines {
+  Mine, deciding, downloaded, mine_with_blunder, mine_with_two_loops, open_mine,
+}
 import ./testing/screens { open_reading }
 
 with scenarios, test_tabs
@@ -72,5 +74,24 @@ test "a checked reading gives its range even if the other sign is in that" {
 
     expect assessment_of(mine, 1)
       == "{may_be_wrong} Its loops would close if it were between −5 and +1 mm."
+  })
+}
+
+test "with no error allowed, a suspect is given one figure, and its forms forecast the heights" {
+  play(() => {
+    mine = open_mine(["BM", "A"])
+    mine.set_up(setup => { setup.allowed_error = 0 })
+    mine.ann_reports("BM", "A", 1200)
+    mine.ann_reports("BM", "A", 1201)
+    tab = open_reading(mine.ann, mine, 2)
+    expect tab.is_visible("Its loop would close if it were +1,200 mm.")
+    tab.click("Set aside")
+    expect tab.texts(css(".effect")) == ["No height would change."]
+    tab.click("Cancel")
+
+    for number in [1, 2] { mine.ann.send(deciding(mine, number, :set_aside)) }
+    wait(15s)
+    tab.click("Put back")
+    expect tab.texts(css(".effect")) == ["1 marker would get a height."]
   })
 }

@@ -1,8 +1,9 @@
 // What the Loops screen and a loop's panel say of each loop.
 import test_tabs { css }
 import server/scenarios
+import ../share/measures { Difference }
 import ./main { play }
-import ./testing/mines { mine_with_two_loops }
+import ./testing/mines { mine_with_two_loops, open_mine }
 import ./testing/screens { cells }
 
 with scenarios, test_tabs
@@ -29,5 +30,22 @@ test "each loop's row, ring and panel give its length and its allowance" {
       expect tab.is_visible("Reading {number} closes this loop, which is {words}")
       expect tab.texts(css(".legs .distance")).join(", ") == distances
     }
+  })
+}
+
+test "the table starts with the failed loops, and sorts by the names of the closing markers" {
+  play(() => {
+    mine = open_mine(["BM", "C", "B", "A"])
+    readings: List<(Text, Text, Difference)> = [
+      ("BM", "C", 300), ("BM", "B", 200), ("BM", "A", 100), ("C", "A", -200), ("A", "C", 200),
+      ("B", "A", -140), ("A", "B", 100),
+    ]
+    for (from, to, difference) in readings { mine.ann_reports(from, to, difference) }
+
+    tab = mine.ann.open_tab("/surveys/{mine.id}/loops")
+    expect cells(tab, 1) == ["Loop 6", "Loop 4", "Loop 5", "Loop 7"]
+    tab.click("Closed by")
+    expect cells(tab, 1) == ["Loop 7", "Loop 5", "Loop 6", "Loop 4"]
+    expect cells(tab, 2) == ["A → B", "A → C", "B → A", "C → A"]
   })
 }

@@ -1,10 +1,10 @@
-import test_tabs
-import server/scenarios { TestClient }
+import test_tabs { css }
+import server/scenarios { TestClient, wait }
 import ./main { play }
 import ./surveys
 import ./testing/accounts { signed_in }
 import ./testing/mines { marker, open_mine, start_survey }
-import ./testing/screens { cells }
+import ./testing/screens { cells, open_marker }
 
 with scenarios
 
@@ -79,5 +79,17 @@ test "a chief adds, renames and removes markers" with test_tabs {
     tab.click("Change Spare")
     tab.click("Remove")
     expect cells(tab, 1) == ["BM", "Ramp 1", "Ramp 2"]
+  })
+}
+
+test "an open panel says that its marker has been removed, and the drawing stays" with test_tabs {
+  play(() => {
+    mine = open_mine(["BM", "A", "B"])
+    mine.ann_reports("BM", "A", 1200)
+    tab = open_marker(mine.ann, mine, "B")
+    mine.chief.send(Server.markers.remove(mine.id, Seen.of(marker(mine.chief, mine.id, "B"))))
+    wait(15s)
+    expect tab.is_visible("This marker isn't on the survey's list. It may have been removed.")
+    expect tab.texts(css(".drawing .name")) == ["BM", "A"]
   })
 }
