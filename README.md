@@ -34,7 +34,7 @@ The sums, for any readings (share/findings.stet and share/survey.stet):
 - The verdict is that a survey closes exactly when it has a loop and none fails (site/src/verdict.stet). Its wording is only tested.
 - The report form only calls a reading unchecked if it's in no loop, and checked if it's in a loop and none of its loops fails. Otherwise it picks the reading's own loop, or its lowest-numbered failed one, or that it's set aside (site/src/outcome.stet). The wording, and that an open form keeps up, are only tested.
 
-Every change that the server can make (src/state.stet, where each rule is also checked at run time). To *hold* a name is to have it reserved, so that nobody else can be let in under it.
+Every change that the server can make (src/rules.stet, where each rule is also checked at run time). To *hold* a name is to have it reserved, so that nobody else can be let in under it.
 - Only a chief forms crews, says who is in them, lists markers, sets the known height, the allowed error and the rate, or sets someone else's name.
 - Whoever is put in a crew holds their name. For whoever is made a chief, that's checked on every change, and isn't proved.
 - An invitation's sender is only ever recorded as the chief who made that change. That no invitation stays open once its recorded sender is disabled or demoted is checked on every change, and isn't proved.

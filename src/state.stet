@@ -1,5 +1,5 @@
-// What the server saves, and the rules that every change has to follow. Rows are held in memory,
-// and each change is synced to a log on disk before the reply is sent.
+// What the server saves. Rows are held in memory, and each change is synced to a log on disk before
+// the reply is sent. It has to follow rules.stet.
 import unicode
 import server/members
 import server/private_rows { Private }
@@ -108,8 +108,7 @@ pub State is saved_state.Stored {
   keeps_jobs = true
   staff_role = Role.chief.rank()
 
-  // This runs after every change, and nothing is saved if a rule is broken. `stet prove` shows that
-  // no mutation breaks one that has a `proved require`.
+  // This runs after every change, and nothing is saved if a rule is broken.
   fn rules(before: State, after: State, edit tx: saved_state.Tx) {
     // A new table won't compile until it's listed here, which is the time to give it a rule.
     State {
@@ -127,149 +126,24 @@ pub State is saved_state.Stored {
       corrections: _,
     } = after
 
-    (user_id, is_chief, now) = (copy tx.user_id, roles.is_chief(tx.role), tx.now)
+    rules.check_names(before, after, edit tx)
+    rules.check_admissions(before, after, edit tx)
+    rules.check_surveys(before, after, edit tx)
+    rules.check_readings(before, after, edit tx)
+    rules.check_decisions(before, after, edit tx)
+    rules.check_corrections(before, after, edit tx)
 
-    kept_own_name = tx.keeps_rule(
-      "only a chief can set someone else's name",
-      is_chief or rules.sets_only_own_name(before, after, user_id),
-    )
-    proved require kept_own_name
-
-    kept_given_names = tx.keeps_rule(
-      "once someone has been let in, only a chief can change their name",
-      is_chief or rules.renames_only_newcomers(before, after),
-    )
-    proved require kept_given_names
-
-    kept_sharers = tx.keeps_rule(
-      "someone who was let in under a shared name never becomes a newcomer",
-      rules.remembers_sharers(before, after),
-    )
-    proved require kept_sharers
-
-    kept_admissions = tx.keeps_rule(
-      "whoever is put in a crew holds their name",
-      rules.puts_only_holders_in_crews(before, after),
-    )
-    proved require kept_admissions
-
-    // Stet's library keeps the roles, and a proof can't tell which changes leave them alone.
-    tx.guard_rule(
-      "whoever is made a chief holds their name",
-      rules.makes_only_holders_chiefs(after, tx.members.new_roles()),
-    )
-
-    kept_senders = tx.keeps_rule(
-      "only a chief sends an invitation, and in their own name",
-      rules.invites_as_self(before, after, user_id, is_chief),
-    )
-    proved require kept_senders
-
-    // The library also keeps who is disabled, so this one can't be proved either.
-    has_senders = rules.has_senders_in_charge(after, id => tx.members.get(id))
-    tx.guard_rule("no invitation outlasts its sender's being a chief", has_senders)
-
-    kept_holders = tx.keeps_rule(
-      "nobody takes a name that is or was someone else's",
-      rules.keeps_names_apart(before, after),
-    )
-    proved require kept_holders
-
-    kept_few_names =
-      tx.keeps_rule("no renaming takes anyone past 20 names", rules.has_few_names(before, after))
-    proved require kept_few_names
-
-    kept_old_signatures = tx.keeps_rule(
-      "someone who is on the record only changes to a name that they hold",
-      rules.renames_record_to_own_name(before, after),
-    )
-    proved require kept_old_signatures
-
-    kept_signatures = tx.keeps_rule(
-      "only the holder of a name reports, decides or corrects under it",
-      rules.records_under_own_name(before, after, user_id),
-    )
-    proved require kept_signatures
-
-    kept_crews = tx.keeps_rule(
-      "only a chief can form a crew, or say who is in it",
-      is_chief or rules.has_same_crews(before, after),
-    )
-    proved require kept_crews
-
-    kept_setups = tx.keeps_rule(
-      "only a chief can set up a survey",
-      is_chief or rules.has_same_setups(before, after),
-    )
-    proved require kept_setups
-
-    kept_locks =
-      tx.keeps_rule("nothing in a locked survey changes", rules.leaves_locked_alone(before, after))
-    proved require kept_locks
-
-    kept_locked_names = tx.keeps_rule(
-      "a locked survey keeps the names that it showed",
-      rules.keeps_locked_names(before, after),
-    )
-    proved require kept_locked_names
-
-    kept_record = tx.keeps_rule(
-      "a reading is only ever added, after the others",
-      rules.only_adds_readings(before, after),
-    )
-    proved require kept_record
-
-    kept_names = tx.keeps_rule(
-      "only a chief can enter a reading for another crew",
-      rules.reports_as_self(before, after, user_id, is_chief),
-    )
-    proved require kept_names
-
-    kept_distances = tx.keeps_rule(
-      "while a survey has a rate, a new reading has a distance",
-      rules.reports_needed_distances(before, after),
-    )
-    proved require kept_distances
-
-    kept_own_crew = tx.keeps_rule(
-      "only a chief can set aside another crew's reading",
-      is_chief or rules.decides_for_own_crew(before, after, user_id),
-    )
-    proved require kept_own_crew
-
-    kept_last_word = tx.keeps_rule(
-      "only a chief can overrule a chief",
-      is_chief or rules.overrules_no_chief(before, after),
-    )
-    proved require kept_last_word
-
-    kept_decisions = tx.keeps_rule(
-      "a decision stays on record, in its maker's name",
-      rules.only_adds_decisions(before, after, user_id, is_chief),
-    )
-    proved require kept_decisions
-
-    kept_reported_distances = tx.keeps_rule(
-      "only a chief can change a saved reading's distance",
-      is_chief or rules.has_same_corrections(before, after),
-    )
-    proved require kept_reported_distances
-
-    kept_corrections = tx.keeps_rule(
-      "a correction stays on record, in its maker's name",
-      rules.only_adds_corrections(before, after, user_id),
-    )
-    proved require kept_corrections
-
+    // These two are about the whole record. Keep at least one `proved require` here, since only a
+    // function that has its own leaves those of the groups above for each mutation to prove.
     kept_times = tx.keeps_rule(
       "a reading, a decision or a correction has the time that it was saved",
-      rules.records_the_time(before, after, now),
+      rules.records_the_time(before, after, tx.now),
     )
     proved require kept_times
 
     kept_limits = tx.keeps_rule(
       "only a chief can add without limit to what's never removed",
-      is_chief or rules.stays_within_limits(before, after),
+      roles.is_chief(tx.role) or rules.stays_within_limits(before, after),
     )
     proved require kept_limits
   }

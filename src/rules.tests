@@ -1,11 +1,10 @@
 // These tests break each rule on purpose. The mutations never do, so nothing else would notice if
 // one were weakened.
+import server/private_rows { Private }
+import ./roles { Role }
+import ./rows { Correction, Crew, Decision, Marker, Reading, UserName }
 import ./testing/samples {
   name_for, names_in, older_names, reading_by, sample_state, set_aside_by, unlocked_survey,
-}
-
-fn corrected_by(by_id: Str) -> Correction {
-  Correction { distance: 100, reason: "Extra zero", by_id, at: Moment.epoch() }
 }
 
 // Returns whether the rules let `user_id` make this edit. Only "chief" is a chief.
@@ -24,6 +23,12 @@ fn is_allowed_in(before: State, user_id: Str, make_edit: fn(edit State)) -> Bool
 fn is_only_for_chief(make_edit: fn(edit State)) -> Bool {
   is_allowed("chief", make_edit) and not is_allowed("ann", make_edit)
 }
+
+fn corrected_by(by_id: Str) -> Correction {
+  Correction { distance: 100, reason: "Extra zero", by_id, at: Moment.epoch() }
+}
+
+// ## People's names
 
 test "only a chief can set someone else's name" {
   expect is_allowed("cy", db => db.names.put("cy", "Cy"))
@@ -61,26 +66,8 @@ test "whoever is put in a crew, or is made a chief, holds their name" {
   expect not is_allowed("chief", db => db.memberships.put("cy", "day"))
 
   (db, id, role) = (sample_state(), each("mal", "cy"), each(Role.surveyor, Role.chief))
-  expect rules.makes_only_holders_chiefs(db, [members.NewRole { id, role: role.rank() }])
+  expect makes_only_holders_chiefs(db, [NewRole { id, role: role.rank() }])
     == (id == "mal" or role is :surveyor)
-}
-
-test "only a chief sends an invitation, and in their own name" {
-  (user_id, sender_id) = (each("ann", "chief"), each("ann", "chief"))
-  var after = sample_state()
-  after.senders.put("cy", sender_id)
-  expect rules.invites_as_self(sample_state(), after, user_id, is_chief: user_id == "chief")
-    == (user_id == "chief" and sender_id == "chief")
-}
-
-test "no invitation outlasts its sender's being a chief" {
-  expect not is_allowed("chief", db => db.senders.put("cy", "chief"))  // It has no accounts.
-
-  var db = sample_state()
-  db.senders.put("cy", "eve")
-  (role, disabled) = (each(Role.surveyor, Role.chief), each(false, true))
-  eve = members.Member { id: "eve", name: "eve@example.com", role: role.rank(), disabled }
-  expect rules.has_senders_in_charge(db, _ => some(copy eve)) == (role is :chief and not disabled)
 }
 
 test "nobody takes a name that is or was someone else's" {
@@ -130,6 +117,8 @@ test "only the holder of a name reports, decides or corrects under it" {
   }
 }
 
+// ## Who is let in
+
 test "only a chief can form a crew, or say who is in it" {
   crew_id = each("day", "new")
   expect is_only_for_chief(db => db.crews.put(crew_id, Crew { name: "Shaft crew" }))
@@ -137,6 +126,26 @@ test "only a chief can form a crew, or say who is in it" {
   expect is_only_for_chief(db => db.memberships.put(user_id, "shaft"))
   expect is_only_for_chief(db => db.memberships.remove("bo"))
 }
+
+test "only a chief sends an invitation, and in their own name" {
+  (user_id, sender_id) = (each("ann", "chief"), each("ann", "chief"))
+  var after = sample_state()
+  after.senders.put("cy", sender_id)
+  expect invites_as_self(sample_state(), after, user_id, is_chief: user_id == "chief")
+    == (user_id == "chief" and sender_id == "chief")
+}
+
+test "no invitation outlasts its sender's being a chief" {
+  expect not is_allowed("chief", db => db.senders.put("cy", "chief"))  // It has no accounts.
+
+  var db = sample_state()
+  db.senders.put("cy", "eve")
+  (role, disabled) = (each(Role.surveyor, Role.chief), each(false, true))
+  eve = Member { id: "eve", name: "eve@example.com", role: role.rank(), disabled }
+  expect has_senders_in_charge(db, _ => some(copy eve)) == (role is :chief and not disabled)
+}
+
+// ## Setups and locks
 
 test "only a chief can set up a survey" {
   expect is_only_for_chief(db => db.surveys.put("open", Survey {
@@ -174,12 +183,7 @@ test "a locked survey keeps the names that it showed" {
   expect not is_allowed("chief", db => db.locked_names.remove("locked"))
 }
 
-test "a survey's known height is at one of its markers" {
-  unlisted = Survey { ..unlocked_survey, known_marker_id: "c" }
-  expect not is_allowed("chief", db => db.surveys.put("open", unlisted))
-  expect not is_allowed("chief", db => db.markers.remove(("open", "bm")))
-  expect not is_allowed("chief", db => db.surveys.remove("open"))
-}
+// ## Readings
 
 test "a reading is only ever added, after the others" {
   another = reading_by("chief", "day")
@@ -210,16 +214,7 @@ test "while a survey has a rate, a new reading has a distance" {
   expect is_allowed_in(before, user_id, db => db.readings.put(("open", 4), measured))
 }
 
-test "a reading is between two of its survey's markers" {
-  expect not is_allowed("ann", db => db.readings.put(("open", 4), reading_by("ann", "day", "c")))
-  marker_id = each("a", "b")
-  expect not is_allowed("chief", db => db.markers.remove(("open", marker_id)))
-}
-
-test "a reading's crew stays on record" {
-  expect not is_allowed("chief", db => db.crews.remove("day"))
-  expect not is_allowed("chief", db => db.readings.put(("open", 4), reading_by("chief", "none")))
-}
+// ## Decisions
 
 fn may_decide(user_id: Str, number: Int) -> Bool {
   is_allowed(user_id, db => {
@@ -245,7 +240,7 @@ test "a decision stays on record, in its maker's name" {
   expect not is_allowed("ann", db => db.decisions.put(("open", 1), [as_chief]))
 }
 
-test "a decision is about a reading that's on record" { expect not may_decide("chief", 4) }
+// ## Corrections
 
 fn may_correct(user_id: Str, number: Int) -> Bool {
   is_allowed(user_id, db => db.corrections.put(("open", number), [corrected_by(user_id)]))
@@ -268,7 +263,7 @@ test "a correction stays on record, in its maker's name" {
   }
 }
 
-test "a correction is about a reading that's on record" { expect not may_correct("chief", 4) }
+// ## The whole record
 
 test "a reading, a decision or a correction has the time that it was saved" {
   at = Moment.epoch() + each(1ms, -1ms)
@@ -312,4 +307,28 @@ test "only a chief can add without limit to what's never removed" {
     "chief",
     db => db.decisions.put(("open", 1), history + [set_aside_by("chief")]),
   )
+}
+
+// ## How rows agree with one another
+
+test "a survey's known height is at one of its markers" {
+  unlisted = Survey { ..unlocked_survey, known_marker_id: "c" }
+  expect not is_allowed("chief", db => db.surveys.put("open", unlisted))
+  expect not is_allowed("chief", db => db.markers.remove(("open", "bm")))
+  expect not is_allowed("chief", db => db.surveys.remove("open"))
+}
+
+test "a reading is between two of its survey's markers" {
+  expect not is_allowed("ann", db => db.readings.put(("open", 4), reading_by("ann", "day", "c")))
+  marker_id = each("a", "b")
+  expect not is_allowed("chief", db => db.markers.remove(("open", marker_id)))
+}
+
+test "a decision is about a reading that's on record" { expect not may_decide("chief", 4) }
+
+test "a correction is about a reading that's on record" { expect not may_correct("chief", 4) }
+
+test "a reading's crew stays on record" {
+  expect not is_allowed("chief", db => db.crews.remove("day"))
+  expect not is_allowed("chief", db => db.readings.put(("open", 4), reading_by("chief", "none")))
 }
