@@ -9,7 +9,7 @@ import server/private_rows
 import server/saved_state { Tx }
 import ./names
 import ./roles
-import ./rows { Names, Survey }
+import ./rows { Names, Reading, Survey }
 import ./state { State }
 
 // ## People's names
@@ -271,18 +271,25 @@ fn only_adds_readings(before: State, after: State) -> Bool {
 }
 
 fn reports_as_self(before: State, after: State, user_id: Str, is_chief: Bool) -> Bool {
-  after.readings.all_changes(before.readings, (_, _, new_reading) => {
-    stored = new_reading else return true
-    reading = stored.read(private_rows.read_as(stored.owner)) else return false
-    reading.reporter_id == user_id and (is_chief or before.memberships.get(user_id) == stored.owner)
+  all_new_readings(before, after, (_, crew_id, reading) => {
+    reading.reporter_id == user_id and (is_chief or before.memberships.get(user_id) == crew_id)
   })
 }
 
 fn reports_needed_distances(before: State, after: State) -> Bool {
+  all_new_readings(before, after, (survey_id, _, reading) => {
+    reading.distance is not none or after.surveys.get(survey_id)?.rate is none
+  })
+}
+
+// Whether each reading that the change saves passes `holds`, which gets its survey's id and its
+// crew's too. A reading is private so that a query can't show it without a Viewer. A rule shows
+// nobody anything, and has to judge every crew's, so this opens each as its own crew would.
+fn all_new_readings(before: State, after: State, holds: fn(Str, Str, Reading) -> Bool) -> Bool {
   after.readings.all_changes(before.readings, (key, _, new_reading) => {
     stored = new_reading else return true
     reading = stored.read(private_rows.read_as(stored.owner)) else return false
-    reading.distance is not none or after.surveys.get(key.0)?.rate is none
+    holds(key.0, stored.owner, reading)
   })
 }
 
@@ -365,10 +372,7 @@ fn only_adds_corrections(before: State, after: State, user_id: Str) -> Bool {
 // `State.rules` states these two itself.
 
 pub fn records_the_time(before: State, after: State, now: Moment) -> Bool {
-  are_reported_now = after.readings.all_changes(before.readings, (_, _, new_reading) => {
-    stored = new_reading else return true
-    stored.read(private_rows.read_as(stored.owner))?.reported_at == now
-  })
+  are_reported_now = all_new_readings(before, after, (_, _, reading) => reading.reported_at == now)
 
   are_decided_now = after.decisions.all_changes(before.decisions, (_, _, new_history) => {
     history = new_history else return true
@@ -411,10 +415,9 @@ pub fn keeps_known_markers(before: State, after: State) -> Bool {
 }
 
 pub fn keeps_measured_markers(before: State, after: State) -> Bool {
-  are_listed = after.readings.all_changes(before.readings, (key, _, new_reading) => {
-    stored = new_reading else return true
-    reading = stored.read(private_rows.read_as(stored.owner)) else return false
-    after.markers.has((key.0, reading.from_id)) and after.markers.has((key.0, reading.to_id))
+  are_listed = all_new_readings(before, after, (survey_id, _, reading) => {
+    after.markers.has((survey_id, reading.from_id))
+      and after.markers.has((survey_id, reading.to_id))
   })
 
   stay_listed = after.markers.all_changes(before.markers, (key, _, marker) => {
