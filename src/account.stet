@@ -9,20 +9,12 @@ import ./roles
 import ./rows { UserName }
 import ./state { database, State }
 
-pub const no_name: UserName = "Someone who has left"
-
-pub fn name_of(db: State, user_id: Str) -> UserName { db.names.get(user_id) else no_name }
-
-pub fn crew_name(db: State, crew_id: Str) -> Text {
-  db.crews.get(crew_id)?.name else panic("a crew is never removed")
-}
-
 pub data Me { name: UserName, crew: Text?, is_chief: Bool, is_let_in: Bool, may_rename: Bool }
 
 export query me(user: User, db: State) -> Me {
   Me {
-    name: name_of(db, user.id),
-    crew: db.memberships.get(user.id).map(id => crew_name(db, id)),
+    name: names.of_person(db, user.id),
+    crew: db.memberships.get(user.id).map(id => names.of_crew(db, id)),
     is_chief: roles.is_chief(user.role),
     is_let_in: access.is_let_in(db, user.id, user.role),
     may_rename: access.may_rename_self(db, user),
@@ -31,7 +23,7 @@ export query me(user: User, db: State) -> Me {
 
 export mutation rename(user: User, edit db: State, name: Edit<UserName>) -> UserName {
   access.check_may_rename_self(db, user)
-  new_name = name.over(name_of(db, user.id))
+  new_name = name.over(names.of_person(db, user.id))
   names.set(edit db, user.id, new_name)
   new_name
 }

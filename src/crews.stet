@@ -4,7 +4,6 @@ import unicode
 import server/backend { Tx, User }
 import ./access
 import ./account
-import ./labels
 import ./names { Named }
 import ./rows { CrewName }
 import ./state { State }
@@ -17,7 +16,7 @@ export query list(user: User, db: State) -> List<Crew> {
   working_crews(db).map(((id, crew)) => Crew {
     id,
     name: crew.name,
-    members: member_ids(db, id).map(user_id => account.name_of(db, user_id)).sorted(),
+    members: member_ids(db, id).map(user_id => names.of_person(db, user_id)).sorted(),
   })
 }
 
@@ -83,7 +82,7 @@ fn member_ids(db: State, crew_id: Str) -> List<Text> {
 fn unused_name(db: State, typed: CrewName, crew_id: Str) -> CrewName {
   name = CrewName.of(unicode.trim(typed)) else fail calls.invalid("Enter a name.", field: "name")
   for (other_id, other) in working_crews(db) {
-    if other_id != crew_id and labels.key_of(other.name) == labels.key_of(name) {
+    if other_id != crew_id and names.label_key(other.name) == names.label_key(name) {
       fail calls.invalid("There's already a crew called {other.name}.", field: "name")
     }
   }

@@ -3,14 +3,14 @@ import calls { Seen }
 import server/backend { Tx, User }
 import ../share/survey { Decision, Ruling }
 import ./access
-import ./locks
+import ./locked_names
 import ./names
 import ./roles
 import ./rows { Names, Reason }
 import ./state { State }
 
 pub fn shown(db: State, kept: Names?, saved: rows.Decision) -> Decision {
-  by = locks.person_name(db, kept, saved.by_id)
+  by = locked_names.person_on_record(db, kept, saved.by_id)
   Decision {
     ruling: saved.ruling,
     reason: saved.reason,

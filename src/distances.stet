@@ -5,14 +5,14 @@ import server/private_rows
 import ../share/measures { Distance }
 import ../share/survey { Correction }
 import ./access
-import ./locks
+import ./locked_names
 import ./names
 import ./roles
 import ./rows { Names, Reason }
 import ./state { State }
 
 pub fn shown(db: State, kept: Names?, saved: rows.Correction) -> Correction {
-  by = locks.person_name(db, kept, saved.by_id)
+  by = locked_names.person_on_record(db, kept, saved.by_id)
   Correction { distance: saved.distance, reason: saved.reason, by, at: saved.at }
 }
 

@@ -1,9 +1,11 @@
+// Locking a survey, and what that keeps as it was.
 import calls { Edit }
 import tasks
 import test_tabs { css }
 import server/scenarios { becomes_true, kill, start, wait }
 import ../share/measures { Difference }
 import ./crews
+import ./locked_names
 import ./main { play }
 import ./markers
 import ./readings
@@ -186,9 +188,9 @@ test "a lock goes through just if the sums have been given nothing new since the
 test "a survey that the first release locked gets its names, once" {
   var db = sample_state()
   db.locked_names.remove("locked")
-  keep_missing_names(edit db)
+  locked_names.keep_missing_names(edit db)
   db.names.put("ann", "Ann Okafor")
-  keep_missing_names(edit db)
-  expect person_name(db, kept_names(db, "locked"), "ann") == "ann"
-  expect person_name(db, kept_names(db, "open"), "ann") == "Ann Okafor"
+  locked_names.keep_missing_names(edit db)
+  expect locked_names.person_on_record(db, locked_names.kept_by(db, "locked"), "ann") == "ann"
+  expect locked_names.person_on_record(db, locked_names.kept_by(db, "open"), "ann") == "Ann Okafor"
 }

@@ -5,7 +5,7 @@ import server/backend { Tx, User }
 import ../share/measures { max_markers }
 import ../share/survey { Marker, MarkerName }
 import ./access { Viewer }
-import ./labels
+import ./names
 import ./rows
 import ./state { State }
 
@@ -83,7 +83,7 @@ pub fn add_one(edit db: State, edit tx: Tx, survey_id: Str, name: Str) -> Text {
 fn unused_name(db: State, survey_id: Str, marker_id: Str, typed: Str) -> MarkerName {
   name = MarkerName.of(unicode.trim(typed))
     else fail calls.invalid("Give each marker a name of up to 24 characters.")
-  alike = db.markers.all_with_key(it => it.label, (survey_id, labels.key_of(name))).to_list()
+  alike = db.markers.all_with_key(it => it.label, (survey_id, names.label_key(name))).to_list()
   if alike.first_where(((key, _)) => key.1 != marker_id) is some((_, other)) {
     fail calls.invalid("There's already a marker called {other.name}.")
   }

@@ -1,20 +1,30 @@
-// The record says who did what by name, so a name has to mean one person. Someone holds their name
-// from when they're let in, and goes on holding each that they've had, since locked surveys and
-// downloaded files still show those. No comparison can tell which names look alike, so from then on
-// only a chief changes it.
-//
-// Before that they may call themselves anything, since a refusal would tell a stranger who works
-// here.
+// What people and crews are called now, when two names count as one, and who holds each person's.
+// locked_names.stet has what a locked survey calls them.
 import calls { Seen }
 import unicode
 import ./rows { UserName }
 import ./state { State }
 
-// None is ever given up, so without a limit one person could fill the server.
-const most_names = 20
+// ## Looking up a name
 
-// Names are compared by their letters and digits alone, ignoring case.
-pub fn key_of(name: Str) -> Text {
+pub const no_name: UserName = "Someone who has left"
+
+pub fn of_person(db: State, user_id: Str) -> UserName { db.names.get(user_id) else no_name }
+
+// For a change, which is refused if they've left.
+pub fn find(db: State, user_id: Str) -> UserName {
+  db.names.get(user_id) else fail calls.not_found("That person no longer has an account.")
+}
+
+pub fn of_crew(db: State, crew_id: Str) -> Text {
+  db.crews.get(crew_id)?.name else panic("a crew is never removed")
+}
+
+// ## Comparing names
+// Two names count as one if they have the same key. The store files names under these keys.
+
+// People's names are compared by their letters and digits alone, ignoring case.
+pub fn person_key(name: Str) -> Text {
   var letters = ""
   for char in unicode.nfkc(name).chars {
     if unicode.is_word_char(char) and not unicode.is_default_ignorable(char) {
@@ -25,12 +35,34 @@ pub fn key_of(name: Str) -> Text {
   unicode.name_key(letters)
 }
 
-pub fn find(db: State, user_id: Str) -> UserName {
-  db.names.get(user_id) else fail calls.not_found("That person no longer has an account.")
+// A label is a marker's name or a crew's. Those are compared ignoring case, how wide their spaces
+// are and what's invisible. Punctuation counts, since "1.10" and "11.0" are two markers.
+pub fn label_key(name: Str) -> Text {
+  var visible = ""
+  for char in name.chars {
+    if not unicode.is_default_ignorable(char) { visible.push_char(char) }
+  }
+
+  unicode.name_key(unicode.words(visible).join(" "))
 }
 
+expect label_key(" Ramp\u{a0} 1\u{200b}") == label_key("ramp 1")
+  and label_key("1.10") != label_key("11.0")
+
+// ## Holding a person's name
+// The record says who did what by name, so a name has to mean one person. Someone holds their name
+// from when they're let in, and goes on holding each that they've had, since locked surveys and
+// downloaded files still show those. No comparison can tell which names look alike, so from then on
+// only a chief changes it.
+//
+// Before that they may call themselves anything, since a refusal would tell a stranger who works
+// here.
+
+// None is ever given up, so without a limit one person could fill the server.
+const most_names = 20
+
 pub fn holds_own(db: State, user_id: Str) -> Bool {
-  db.names.get(user_id) is some(name) and db.name_holders.get(key_of(name)) == user_id
+  db.names.get(user_id) is some(name) and db.name_holders.get(person_key(name)) == user_id
 }
 
 // Whether someone has ever been in a crew or been a chief, even if they've been shut out since.
@@ -43,7 +75,7 @@ pub fn was_let_in(db: State, user_id: Str) -> Bool {
 
 // An invitation that's withdrawn leaves no account, and frees its name.
 fn is_free_for(db: State, user_id: Str, name: Str) -> Bool {
-  holder = db.name_holders.get(key_of(name)) else return true
+  holder = db.name_holders.get(person_key(name)) else return true
   holder == user_id or not db.names.has(holder)
 }
 
@@ -66,7 +98,7 @@ pub fn hold(edit db: State, user_id: Str) {
 }
 
 fn take_name(edit db: State, user_id: Str, name: Str) {
-  if key_of(name).is_empty() or name.chars.any(is_direction_mark) {
+  if person_key(name).is_empty() or name.chars.any(is_direction_mark) {
     fail calls.invalid("Each person needs a name that others can read.")
   }
 
@@ -76,14 +108,14 @@ fn take_name(edit db: State, user_id: Str, name: Str) {
     )
   }
 
-  if db.name_holders.get(key_of(name)) == user_id { return }
+  if db.name_holders.get(person_key(name)) == user_id { return }
   if db.count_names_held(user_id) >= most_names {
     fail calls.invalid(
       "Each person can have up to {most_names} names in all. Go back to an earlier one."
     )
   }
 
-  db.name_holders.put(key_of(name), user_id)
+  db.name_holders.put(person_key(name), user_id)
 }
 
 // Someone, as a chief was shown them.
@@ -116,7 +148,7 @@ pub fn give_first(edit db: State, user_id: Str, name: UserName) {
   }
 
   db.names.insert(user_id, free)
-  db.name_holders.put(key_of(free), user_id)
+  db.name_holders.put(person_key(free), user_id)
 }
 
 // The first release had no holders. Its newcomers get none now. If several others had one name, it
@@ -124,8 +156,8 @@ pub fn give_first(edit db: State, user_id: Str, name: UserName) {
 pub fn hold_earlier_names(edit db: State, let_in: Set<Text>) {
   for (user_id, name) in db.names.all().to_list() {
     if not let_in.has(user_id) and not db.is_on_record(user_id) { continue }
-    match db.name_holders.get(key_of(name)) {
-      none => db.name_holders.insert(key_of(name), user_id)
+    match db.name_holders.get(person_key(name)) {
+      none => db.name_holders.insert(person_key(name), user_id)
       some(holder) => if holder != user_id { db.name_sharers.put(user_id, ()) }
     }
   }

@@ -257,7 +257,7 @@ test "someone whose invitation was withdrawn can't be renamed" {
     chief.send(Server.people.invite("Cy", "cy@example.com", :surveyor, none))
     id = id_of(chief, "cy")
     chief.send(Server.people.withdraw(id))
-    change = Edit.of(each(UserName("Cy"), account.no_name), "Di")
+    change = Edit.of(each(UserName("Cy"), no_name), "Di")
     expect chief.send(Server.people.rename(id, change)) fails e and e.kind is :not_found
   })
 }

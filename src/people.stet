@@ -48,14 +48,14 @@ pub Person is fields.Fields
 export query list(staff: Staff) -> List<Person> {
   database.members().list().items.map(member => Person {
     id: member.id,
-    name: account.name_of(database.state(), member.id),
+    name: names.of_person(database.state(), member.id),
     email: member.name,
     role: roles.with_rank(member.role),
     crew_id: database.state().memberships.get(member.id),
     is_invited: member.invited,
     sender: database.state().senders
       .get(member.id)
-      .map(id => account.name_of(database.state(), id)),
+      .map(id => names.of_person(database.state(), id)),
     is_disabled: member.disabled,
     is_waiting: not (member.invited or member.disabled)
       and not access.is_let_in(database.state(), member.id, member.role),

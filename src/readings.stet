@@ -5,11 +5,10 @@ import server/private_rows { Private }
 import ../share/measures { Difference, Distance, max_readings }
 import ../share/survey { Marker, Reading }
 import ./access { Viewer }
-import ./account
-import ./locks
 import ./crews
 import ./decisions
 import ./distances
+import ./locked_names
 import ./markers
 import ./names
 import ./roles
@@ -65,10 +64,10 @@ spec fn has_distances(db: State, survey_id: Str, reported: Distance?, shown: Rea
 // In a locked survey, these two depend on nothing but the names that it has kept.
 spec fn person_called(db: State, survey_id: Str, user_id: Str) -> Str {
   if db.surveys.row(survey_id)?.is_locked == true and db.locked_names.row(survey_id) is some(kept) {
-    return kept.people.get(user_id) else account.no_name
+    return kept.people.get(user_id) else names.no_name
   }
 
-  db.names.row(user_id) else account.no_name
+  db.names.row(user_id) else names.no_name
 }
 
 spec fn crew_called(db: State, survey_id: Str, crew_id: Str) -> Text? {
@@ -98,7 +97,7 @@ pub fn listed(
     positions[marker.id] = position
   }
 
-  kept = locks.kept_names(db, survey_id)
+  kept = locked_names.kept_by(db, survey_id)
   access.readings(db, viewer, survey_id).map(((number, crew_id, saved)) => {
     history = access.history(db, viewer, survey_id, number)
     corrections = access.corrections(db, viewer, survey_id, number)
@@ -110,8 +109,8 @@ pub fn listed(
       distance: distances.latest(saved, corrections),
       reported_distance: saved.distance,
       note: saved.note,
-      crew: locks.crew_name(db, kept, crew_id),
-      reporter: locks.person_name(db, kept, saved.reporter_id),
+      crew: locked_names.crew_on_record(db, kept, crew_id),
+      reporter: locked_names.person_on_record(db, kept, saved.reporter_id),
       reported_at: saved.reported_at,
       is_set_aside: history.last()?.ruling == :set_aside,
       decisions: history.map(decision => decisions.shown(db, kept, decision)),

@@ -131,7 +131,7 @@ fn was_let_in(db: State, user_id: Str) -> Bool {
 
 fn holds_name(db: State, user_id: Str) -> Bool {
   name = db.names.get(user_id) else return false
-  db.name_holders.get(names.key_of(name)) == user_id
+  db.name_holders.get(names.person_key(name)) == user_id
 }
 
 // ## Who is let in

@@ -5,7 +5,7 @@ import server/members
 import server/private_rows { Private }
 import server/saved_state
 import server/store
-import ./labels
+import ./names
 import ./roles { Role }
 import ./rows { Correction, Crew, Decision, Marker, Names, Reading, Survey, UserName }
 import ./rules
@@ -14,7 +14,7 @@ import ./rules
 pub type State {
   // By user id. Show these to others, and not email addresses.
   pub names: store.Table<Text, UserName> = store.Table(),
-  // The id of whoever holds each name, by `names.key_of` it.
+  // The id of whoever holds each name, by `names.person_key` it.
   pub name_holders: store.Table<Text, Text, store.InMemory, HolderIndexes> = store.Table(),
   // The first release's people who were let in under a name that went to another, by user id. They
   // may hold no name, so once they're shut out, nothing else would tell them from newcomers.
@@ -61,7 +61,7 @@ pub data MarkerIndexes { name: store.Index<(Text, Text)>, label: store.Index<(Te
 pub MarkerIndexes is store.Indexes<(Text, Text), Marker> {
   fn add_keys(edit self, key: (Text, Text), marker: Marker) {
     @name.add_unique((key.0, unicode.name_key(marker.name)))
-    @label.add((key.0, labels.key_of(marker.name)))
+    @label.add((key.0, names.label_key(marker.name)))
   }
 }
 

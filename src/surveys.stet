@@ -5,7 +5,7 @@ import ../share/findings { Sheet }
 import ../share/measures { AllowedError, Height, Rate }
 import ../share/survey { MarkerName, Setup, Survey, SurveyName, Totals }
 import ./access { Viewer }
-import ./locks
+import ./locked_names
 import ./markers
 import ./readings
 import ./roles
@@ -123,7 +123,7 @@ export mutation lock(user: User, edit db: State, id: Text, seen: Seen<Sheet>) {
     message: "This survey has just changed. Look again before you lock it.",
   )
 
-  locks.keep_names(edit db, id)
+  locked_names.keep(edit db, id)
   db.surveys.put(id, rows.Survey { ..access.survey(db, viewer, id), is_locked: true })
 }
 
@@ -142,7 +142,7 @@ export mutation unlock(user: User, edit db: State, id: Text) {
 
   access.check_chief(user, "lock or unlock a survey")
   saved = access.survey(db, access.viewer(db, user), id)
-  db.locked_names.remove(id)
+  locked_names.forget(edit db, id)
   db.surveys.put(id, rows.Survey { ..saved, is_locked: false })
 }
 

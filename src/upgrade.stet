@@ -1,12 +1,12 @@
 // What a start does for data that an earlier release saved.
 import server/rules
 import ./access
-import ./locks
+import ./locked_names
 import ./names
 import ./state { database }
 
 pub fn fill_newer_tables() {
-  database.change(rules.no_caller(), (db, _) => locks.keep_missing_names(edit db))
+  database.change(rules.no_caller(), (db, _) => locked_names.keep_missing_names(edit db))
   let_in = database.members()
     .list().items
     .filter(member => access.is_let_in(database.state(), member.id, member.role))
