@@ -29,18 +29,3 @@ pub fn crew_on_record(db: State, kept: Names?, crew_id: Str) -> Text {
   then = kept else return names.of_crew(db, crew_id)
   then.crews.get(crew_id)?.name else panic("a locked survey gets no readings from a newer crew")
 }
-
-// The first release locked surveys without keeping any names. Those get today's.
-pub fn keep_missing_names(edit db: State) {
-  names = as_of_now(db)
-  for id in db.surveys.all().keys() {
-    invariant every key: Text {
-      db.locked_names.row(key) == (old db).locked_names.row(key)
-        or ((old db).locked_names.row(key) is none and db.locked_names.row(key) == names)
-    }
-
-    if db.surveys.get(id)?.is_locked == true and not db.locked_names.has(id) {
-      db.locked_names.insert(id, names)
-    }
-  }
-}

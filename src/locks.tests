@@ -5,7 +5,6 @@ import test_tabs { css }
 import server/scenarios { becomes_true, kill, start, wait }
 import ../share/measures { Difference }
 import ./crews
-import ./locked_names
 import ./main { play }
 import ./markers
 import ./readings
@@ -14,7 +13,6 @@ import ./testing/accounts { crew_named, renaming, signed_in, surveyor }
 import ./testing/mines {
   Mine, correcting, deciding, downloaded, locking, marker, names_on_record, open_mine, start_survey,
 }
-import ./testing/samples { sample_state }
 
 with scenarios
 
@@ -183,14 +181,4 @@ test "a lock goes through just if the sums have been given nothing new since the
     expect mine.bo.send(Server.surveys.get(mine.id)).is_locked
       == (meanwhile is :other_survey | :new_name)
   })
-}
-
-test "a survey that the first release locked gets its names, once" {
-  var db = sample_state()
-  db.locked_names.remove("locked")
-  locked_names.keep_missing_names(edit db)
-  db.names.put("ann", "Ann Okafor")
-  locked_names.keep_missing_names(edit db)
-  expect locked_names.person_on_record(db, locked_names.kept_by(db, "locked"), "ann") == "ann"
-  expect locked_names.person_on_record(db, locked_names.kept_by(db, "open"), "ann") == "Ann Okafor"
 }

@@ -150,15 +150,3 @@ pub fn give_first(edit db: State, user_id: Str, name: UserName) {
   db.names.insert(user_id, free)
   db.name_holders.put(person_key(free), user_id)
 }
-
-// The first release had no holders. Its newcomers get none now. If several others had one name, it
-// goes to the oldest account, and the rest have to be given another before they report or decide.
-pub fn hold_earlier_names(edit db: State, let_in: Set<Text>) {
-  for (user_id, name) in db.names.all().to_list() {
-    if not let_in.has(user_id) and not db.is_on_record(user_id) { continue }
-    match db.name_holders.get(person_key(name)) {
-      none => db.name_holders.insert(person_key(name), user_id)
-      some(holder) => if holder != user_id { db.name_sharers.put(user_id, ()) }
-    }
-  }
-}

@@ -408,18 +408,3 @@ test "a chief is told why a newcomer wasn't put in a crew" with test_tabs {
     expect tab.has_text(css("body"), "Someone else is or was called BO.")
   })
 }
-
-test "the first release's people hold their names, and one that's shared goes to the oldest" {
-  var db = sample_state()
-  db.name_holders.clear()
-  db.names.put("bo", "Ann")
-  hold_earlier_names(edit db, let_in: Set.of(["al", "bo"]))
-  expect ["ann", "al", "bo", "chief", "mal"].map(id => holds_own(db, id))
-    == [true, true, false, true, false]
-  expect check_holds_own(db, "bo") fails e
-    and e.message == "Someone else has your name too. Ask a chief surveyor for another."
-  expect hold(edit db, "bo") fails _
-
-  set(edit db, "bo", "bo")
-  expect holds_own(db, "bo")
-}

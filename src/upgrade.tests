@@ -1,4 +1,4 @@
-// Starts the real server on data that's saved as the first release saved it.
+// Most of these start the real server on data that's saved as the first release saved it.
 import test_tabs { css }
 import server/scenarios { TestClient, checkpoint, kill, start }
 import ./account
@@ -13,8 +13,36 @@ import ./testing/accounts {
 }
 import ./testing/first_release { first_accounts, names_with_second_bo, start_on_first_data }
 import ./testing/mines { Mine, correcting, downloaded, downloaded_by }
+import ./testing/samples { sample_state }
 
 with scenarios
+
+test "a survey that the first release locked gets its names, once" {
+  var db = sample_state()
+  db.locked_names.remove("locked")
+  keep_missing_names(edit db)
+  db.names.put("ann", "Ann Okafor")
+  keep_missing_names(edit db)
+  expect locked_names.person_on_record(db, locked_names.kept_by(db, "locked"), "ann") == "ann"
+  expect locked_names.person_on_record(db, locked_names.kept_by(db, "open"), "ann") == "Ann Okafor"
+}
+
+test "the first release's people hold their names, and one that's shared goes to the oldest" {
+  var db = sample_state()
+  db.name_holders.clear()
+  db.names.put("bo", "Ann")
+  hold_earlier_names(edit db, let_in: Set.of(["al", "bo"]))
+  expect ["ann", "al", "bo", "chief", "mal"].map(id => names.holds_own(db, id))
+    == [true, true, false, true, false]
+  expect names.check_holds_own(db, "bo") fails e
+    and e.message == "Someone else has your name too. Ask a chief surveyor for another."
+  expect names.hold(edit db, "bo") fails _
+
+  names.set(edit db, "bo", "bo")
+  expect names.holds_own(db, "bo")
+}
+
+// ## Through a start
 
 fn chief_renames(account: Str, name: UserName) {
   chief = signed_in("chief")
