@@ -1,10 +1,10 @@
 // A card for each crew, and one for forming another.
-import editing { Draft }
 import icons { Icon }
 import widgets/dialog
 import widgets/menus
 import ../../src/crews { Crew }
 import ./forms { Field, FormDialog }
+import ./rename_dialog { RenameCrew }
 
 pub view CrewCards(working_crews: [Crew]) {
   <div class="card-grid">
@@ -52,25 +52,7 @@ view CrewCard(crew: Crew) {
       if crew.members.is_empty() { "Nobody yet" } else { "{crew.members.join(", ")}" }
     </p>
     if @is_renaming {
-      <RenameDialog crew={crew} on.close={@is_renaming = false}/>
+      <RenameCrew crew={crew} on.close={@is_renaming = false}/>
     }
   </article>
-}
-
-view RenameDialog(crew: Crew, on.close) {
-  var draft = Draft.of(crew.name)
-
-  <FormDialog title="Rename {crew.name}" on.close={on.close()}>
-    <form
-      edits={edit @draft}
-      key={crew.id}
-      on.submit={
-        await Server.crews.rename(crew.id, form)
-        on.close()
-      }
-    >
-      <Field label="Name" value={edit @draft} required autofocus/>
-      <forms.Buttons submit="Save" on.cancel={on.close()}/>
-    </form>
-  </FormDialog>
 }

@@ -1,12 +1,11 @@
 // A chief's controls for the list of markers.
 import calls
-import editing { Draft }
 import icons { Icon }
 import widgets/combobox { MultiSelect }
 import widgets/menus
 import ../../share/survey { Marker }
 import ../../src/markers
-import ./forms { Field, FormDialog }
+import ./rename_dialog { RenameMarker }
 
 pub view AddMarkersForm(survey_id: Str) {
   var names = List<combobox.Option>()
@@ -50,24 +49,6 @@ pub view MarkerMenu(survey_id: Str, marker: Marker, is_spare: Bool) {
     }
   </menus.Menu>
   if @is_renaming {
-    <RenameDialog survey_id={survey_id} marker={marker} on.close={@is_renaming = false}/>
+    <RenameMarker survey_id={survey_id} marker={marker} on.close={@is_renaming = false}/>
   }
-}
-
-view RenameDialog(survey_id: Str, marker: Marker, on.close) {
-  var draft = Draft.of(marker.name)
-
-  <FormDialog title="Rename {marker.name}" on.close={on.close()}>
-    <form
-      edits={edit @draft}
-      key={marker.id}
-      on.submit={
-        await Server.markers.rename(survey_id, marker.id, form)
-        on.close()
-      }
-    >
-      <Field label="Name" hint="Its readings stay with it." value={edit @draft} required autofocus/>
-      <forms.Buttons submit="Save" on.cancel={on.close()}/>
-    </form>
-  </FormDialog>
 }

@@ -1,6 +1,5 @@
 // Everyone who has an account, with what a chief can do to each.
 import calls { Seen }
-import editing { Draft }
 import icons { Icon }
 import extra/data_table { column }
 import widgets/menus
@@ -8,7 +7,7 @@ import ../../src/crews { Crew }
 import ../../src/names { Named }
 import ../../src/people { Person }
 import ../../src/roles { Role }
-import ./forms { Field, FormDialog }
+import ./rename_dialog { RenamePerson }
 
 pub view PeopleTable(everyone: List<Person>, working_crews: [Crew]) {
   live columns = [
@@ -112,30 +111,6 @@ view AccountMenu(person: Person) {
     }
   </menus.Menu>
   if @is_renaming {
-    <RenameDialog person={person} on.close={@is_renaming = false}/>
+    <RenamePerson person={person} on.close={@is_renaming = false}/>
   }
-}
-
-view RenameDialog(person: Person, on.close) {
-  var draft = Draft.of(person.name)
-
-  <FormDialog title="Rename {person.name}" on.close={on.close()}>
-    <form
-      edits={edit @draft}
-      key={person.id}
-      on.submit={
-        await Server.people.rename(person.id, form)
-        on.close()
-      }
-    >
-      <Field
-        label="Name"
-        hint="It's shown beside their readings, old and new, except in surveys that are locked."
-        value={edit @draft}
-        required
-        autofocus
-      />
-      <forms.Buttons submit="Save" on.cancel={on.close()}/>
-    </form>
-  </FormDialog>
 }
