@@ -60,6 +60,22 @@ pub fn Reading.reason_set_aside(self) -> Text? {
   if @is_set_aside { @decisions.last()?.reason } else { none }
 }
 
+// What someone saw of a reading when they decided. Counting its decisions catches one that was set
+// aside and put back meanwhile.
+pub data ReadingToDecide { number: Int, decision_count: Int }
+
+pub fn Reading.to_decide(self) -> ReadingToDecide {
+  ReadingToDecide { number: @number, decision_count: @decisions.size }
+}
+
+// What a chief saw of a reading when they corrected it. Counting its corrections catches one that
+// was made and undone meanwhile.
+pub data ReadingToCorrect { number: Int, correction_count: Int }
+
+pub fn Reading.to_correct(self) -> ReadingToCorrect {
+  ReadingToCorrect { number: @number, correction_count: @corrections.size }
+}
+
 // Markers are in the order that they were listed, and readings in the order they were reported.
 pub data Survey {
   key id: Text,

@@ -3,6 +3,7 @@ import server/access_test { Customer }
 import server/request_search
 import server/scenarios { anonymous }
 import server/two_worlds
+import ../share/survey { ReadingToDecide }
 import ./account
 import ./crews
 import ./decisions
@@ -65,7 +66,7 @@ test "someone who is in no crew can't tell that a reading was reported" {
     )
 
     measured = marker(mine.chief, mine.id, "A")
-    first_reading = Seen.of(decisions.Subject { number: 1, decision_count: 0 })
+    first_reading = Seen.of(ReadingToDecide { number: 1, decision_count: 0 })
     _ = stranger.post_call(reporting)
     _ = stranger.post_call(locking_empty)
     _ = stranger.post_call(Server.markers.remove(mine.id, Seen.of(measured)))

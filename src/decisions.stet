@@ -1,7 +1,7 @@
 // Setting a reading aside, and putting it back. The reading itself is never touched.
 import calls { Seen }
 import server/backend { Tx, User }
-import ../share/survey { Decision, Ruling }
+import ../share/survey { Decision, ReadingToDecide, Ruling }
 import ./access
 import ./locked_names
 import ./names
@@ -20,10 +20,6 @@ pub fn shown(db: State, kept: Names?, saved: rows.Decision) -> Decision {
   }
 }
 
-// What someone saw of a reading when they decided. Counting its decisions catches one that was set
-// aside and put back meanwhile.
-pub data Subject { number: Int, decision_count: Int }
-
 pub spec fn is_theirs_to_make(db: State, user: User, survey_id: Str, number: Int) -> Bool {
   stored = db.readings.row((survey_id, number)) else return false
   history = db.decisions.row((survey_id, number)) else []
@@ -38,14 +34,14 @@ pub spec fn is_acceptable(
   db: State,
   user: User,
   survey_id: Str,
-  subject: Subject,
+  as_seen: ReadingToDecide,
   ruling: Ruling,
 ) -> Bool {
-  history = db.decisions.row((survey_id, subject.number)) else []
-  is_theirs_to_make(db, user, survey_id, subject.number)
+  history = db.decisions.row((survey_id, as_seen.number)) else []
+  is_theirs_to_make(db, user, survey_id, as_seen.number)
     and names.holds_own(db, user.id)
     and db.surveys.row(survey_id)?.is_locked == false
-    and subject.decision_count == history.size
+    and as_seen.decision_count == history.size
     and (ruling is :put_back) == (history.last()?.ruling == :set_aside)
 }
 
@@ -54,7 +50,7 @@ export mutation decide(
   edit db: State,
   edit tx: Tx,
   survey_id: Text,
-  seen: Seen<Subject>,
+  seen: Seen<ReadingToDecide>,
   ruling: Ruling,
   reason: Reason,
 ) {
@@ -72,7 +68,7 @@ export mutation decide(
   number = seen.value.number
   history = access.history_to_add_to(db, access.viewer(db, user), survey_id, number)
   seen.check_unchanged(
-    Subject { number, decision_count: history.size },
+    ReadingToDecide { number, decision_count: history.size },
     message: "Someone has just set this reading aside or put it back. Look again before you decide.",
   )
 

@@ -3,7 +3,7 @@ import calls { Seen }
 import server/backend { Tx, User }
 import server/private_rows
 import ../share/measures { Distance }
-import ../share/survey { Correction }
+import ../share/survey { Correction, ReadingToCorrect }
 import ./access
 import ./locked_names
 import ./names
@@ -21,20 +21,16 @@ pub fn latest(reading: rows.Reading, history: [rows.Correction]) -> Distance? {
   if history.last() is some(correction) { correction.distance } else { reading.distance }
 }
 
-// What a chief saw of a reading when they corrected it. Counting its corrections catches one that
-// was made and undone meanwhile.
-pub data Subject { number: Int, correction_count: Int }
-
 spec fn is_acceptable(
   db: State,
   user: User,
   survey_id: Str,
-  subject: Subject,
+  as_seen: ReadingToCorrect,
   distance: Distance,
 ) -> Bool {
-  stored = db.readings.row((survey_id, subject.number)) else return false
+  stored = db.readings.row((survey_id, as_seen.number)) else return false
   reported = stored.read(private_rows.read_as(stored.owner)) else return false
-  history = db.corrections.row((survey_id, subject.number)) else []
+  history = db.corrections.row((survey_id, as_seen.number)) else []
   is_same = if history.is_empty() {
     reported.distance == distance
   } else {
@@ -44,7 +40,7 @@ spec fn is_acceptable(
   roles.is_chief(user.role)
     and names.holds_own(db, user.id)
     and db.surveys.row(survey_id)?.is_locked == false
-    and subject.correction_count == history.size
+    and as_seen.correction_count == history.size
     and not is_same
 }
 
@@ -53,7 +49,7 @@ export mutation correct(
   edit db: State,
   edit tx: Tx,
   survey_id: Text,
-  seen: Seen<Subject>,
+  seen: Seen<ReadingToCorrect>,
   distance: Distance,
   reason: Reason,
 ) {
@@ -77,7 +73,7 @@ export mutation correct(
     else fail calls.not_found("There's no such reading.")
   var history = access.corrections(db, viewer, survey_id, number)
   seen.check_unchanged(
-    Subject { number, correction_count: history.size },
+    ReadingToCorrect { number, correction_count: history.size },
     message: "Someone has just changed this reading's distance. Look again before you correct it.",
   )
 

@@ -2,8 +2,9 @@
 import calls { Seen }
 import server/backend { Tx, User }
 import server/private_rows
+import ../share/survey { ReadingToDecide }
 import ./access { Viewer }
-import ./decisions { Subject }
+import ./decisions
 import ./markers
 import ./names
 import ./roles
@@ -11,7 +12,7 @@ import ./rows { Decision, Reason }
 import ./state { State }
 
 // What a form listed: a marker's readings that aren't set aside, in number order.
-pub data Listing { marker_id: Text, readings: List<Subject> }
+pub data Listing { marker_id: Text, readings: List<ReadingToDecide> }
 
 // Whether a reading is to or from the marker, and isn't set aside.
 spec fn counts_at(db: State, survey_id: Str, marker_id: Str, number: Int) -> Bool {
@@ -22,7 +23,12 @@ spec fn counts_at(db: State, survey_id: Str, marker_id: Str, number: Int) -> Boo
 }
 
 // It has all such readings and no others, in number order, and none has been decided on since.
-spec fn is_up_to_date(db: State, survey_id: Str, marker_id: Str, listed: [Subject]) -> Bool {
+spec fn is_up_to_date(
+  db: State,
+  survey_id: Str,
+  marker_id: Str,
+  listed: [ReadingToDecide],
+) -> Bool {
   (every i in 1..listed.size { listed[i - 1].number < listed[i].number })
     and (every it in listed {
       counts_at(db, survey_id, marker_id, it.number)
@@ -34,7 +40,13 @@ spec fn is_up_to_date(db: State, survey_id: Str, marker_id: Str, listed: [Subjec
 }
 
 // Only one list is up to date, so comparing a form's list with the server's refuses no good one.
-proof fn are_the_same(db: State, survey_id: Str, marker_id: Str, one: [Subject], other: [Subject]) {
+proof fn are_the_same(
+  db: State,
+  survey_id: Str,
+  marker_id: Str,
+  one: [ReadingToDecide],
+  other: [ReadingToDecide],
+) {
   claim if is_up_to_date(db, survey_id, marker_id, one)
       and is_up_to_date(db, survey_id, marker_id, other) {
     one == other
@@ -64,7 +76,12 @@ spec fn made_by(user: User, at: Moment, reason: Reason) -> Decision {
   }
 }
 
-spec fn touches_only(before: State, after: State, survey_id: Str, listed: [Subject]) -> Bool {
+spec fn touches_only(
+  before: State,
+  after: State,
+  survey_id: Str,
+  listed: [ReadingToDecide],
+) -> Bool {
   every key: (Text, Int) {
     after.decisions.row(key) == before.decisions.row(key)
       or (key.0 == survey_id and listed.any(it => it.number == key.1))
@@ -121,12 +138,12 @@ export mutation set_aside(
     fail calls.invalid("{name} has no readings left to set aside.")
   }
 
-  for done, subject in readings {
+  for done, reading in readings {
     invariant every i in 0..done {
       decisions.is_theirs_to_make(db, user, survey_id, readings[i].number)
     }
 
-    access.check_may_include(db, viewer, survey_id, subject.number)
+    access.check_may_include(db, viewer, survey_id, reading.number)
   }
 
   names.check_holds_own(db, user.id)
@@ -138,7 +155,7 @@ fn record_each(
   edit db: State,
   tx: Tx,
   survey_id: Str,
-  listed: [Subject],
+  listed: [ReadingToDecide],
   reason: Reason,
 ) {
   proved require every i in 1..listed.size { listed[i - 1].number < listed[i].number }
@@ -146,16 +163,21 @@ fn record_each(
   claim every it in listed { has_gained(old db, db, (survey_id, it.number), made) }
   claim touches_only(old db, db, survey_id, listed)
 
-  for done, subject in listed {
+  for done, reading in listed {
     invariant every i in 0..done { has_gained(old db, db, (survey_id, listed[i].number), made) }
     invariant touches_only(old db, db, survey_id, listed[..done])
 
-    prove every i in 0..done { listed[i].number != subject.number }
-    decisions.record(user, edit db, tx, survey_id, subject.number, :set_aside, reason)
+    prove every i in 0..done { listed[i].number != reading.number }
+    decisions.record(user, edit db, tx, survey_id, reading.number, :set_aside, reason)
   }
 }
 
-fn still_counting(db: State, viewer: Viewer, survey_id: Str, marker_id: Str) -> List<Subject> {
+fn still_counting(
+  db: State,
+  viewer: Viewer,
+  survey_id: Str,
+  marker_id: Str,
+) -> List<ReadingToDecide> {
   claim is_up_to_date(db, survey_id, marker_id, result)
 
   access.readings(db, viewer, survey_id)
@@ -163,7 +185,7 @@ fn still_counting(db: State, viewer: Viewer, survey_id: Str, marker_id: Str) -> 
       (saved.from_id == marker_id or saved.to_id == marker_id)
         and access.history(db, viewer, survey_id, number).last()?.ruling != :set_aside
     })
-    .map(((number, _, _)) => Subject {
+    .map(((number, _, _)) => ReadingToDecide {
       number,
       decision_count: access.history(db, viewer, survey_id, number).size,
     })

@@ -3,9 +3,9 @@ import calls { CallError, Edit, Seen }
 import server/backend { Tx, User }
 import ../share/findings { Sheet }
 import ../share/measures { Distance }
-import ../share/survey { Marker, MarkerName, Ruling, Setup }
+import ../share/survey { Marker, MarkerName, ReadingToCorrect, ReadingToDecide, Ruling, Setup }
 import ./crews
-import ./decisions { Subject }
+import ./decisions
 import ./distances
 import ./disturbed { Listing }
 import ./example
@@ -31,9 +31,9 @@ pub type Call =
   | remove_marker(survey_id: Text, seen: Seen<Marker>)
   | crews_to_report_for
   | report(survey_id: Text, report: Report)
-  | decide(survey_id: Text, seen: Seen<Subject>, ruling: Ruling, reason: Reason)
+  | decide(survey_id: Text, seen: Seen<ReadingToDecide>, ruling: Ruling, reason: Reason)
   | set_aside_at_marker(survey_id: Text, seen: Seen<Listing>, reason: Reason)
-  | correct(survey_id: Text, seen: Seen<distances.Subject>, distance: Distance, reason: Reason)
+  | correct(survey_id: Text, seen: Seen<ReadingToCorrect>, distance: Distance, reason: Reason)
   | list_crews
   | add_crew(name: CrewName)
   | rename_crew(id: Text, name: Edit<CrewName>)

@@ -6,7 +6,7 @@ import ../share/findings { Sheet, Standing, plain_findings }
 import ../share/loops { LowRate, Small }
 import ../share/measures { Distance, Height, Meters }
 import ../share/network { Measurement }
-import ../share/survey { Ruling, Setup }
+import ../share/survey { ReadingToDecide, Ruling, Setup }
 import ./main { play }
 import ./names
 import ./readings { Report }
@@ -172,7 +172,7 @@ fn Real.take_step(self, step: Step, words: Str) {
     }
     :decide(by, reading) => {
       decision_count = shown.readings.get(reading)?.decisions.size else 0
-      seen = Seen.of(decisions.Subject { number: reading + 1, decision_count })
+      seen = Seen.of(ReadingToDecide { number: reading + 1, decision_count })
       ruling: Ruling = if decision_count % 2 == 0 { :set_aside } else { :put_back }
       reason = rows.Reason.of(words) else never
       @clients[Int(by)].send(Server.decisions.decide(id, seen, ruling, reason))

@@ -1,15 +1,14 @@
 // Setting a reading aside or putting it back, after seeing what that would do.
 import calls { Seen }
 import icons { Icon }
-import ../../share/survey { Ruling, Survey }
-import ../../src/decisions { Subject }
+import ../../share/survey { ReadingToDecide, Ruling, Survey }
+import ../../src/decisions
 import ./forms { Field, FormDialog }
 import ./preview { Preview }
 
 pub view DecisionButton(survey: Survey, position: Size) {
   live reading = survey.readings[position]
-  live decision =
-    calls.deciding_on(Subject { number: @reading.number, decision_count: @reading.decisions.size })
+  live decision = calls.deciding_on(@reading.to_decide())
 
   // The dialog keeps the ruling that it was opened for, even if someone else makes that first.
   var intended: Ruling? = none
@@ -32,7 +31,13 @@ pub view DecisionButton(survey: Survey, position: Size) {
   }
 }
 
-view DecisionDialog(survey: Survey, position: Size, seen: Seen<Subject>, ruling: Ruling, on.close) {
+view DecisionDialog(
+  survey: Survey,
+  position: Size,
+  seen: Seen<ReadingToDecide>,
+  ruling: Ruling,
+  on.close,
+) {
   <FormDialog title="{ruling.label} reading {seen.value.number}?" on.close={on.close()}>
     <form
       on.submit={

@@ -3,7 +3,7 @@ import calls
 import icons { Icon }
 import ../../share/figures
 import ../../share/survey { Reading, Survey }
-import ../../src/distances { Subject }
+import ../../src/distances
 import ./forms { Field, FormDialog }
 
 pub view DistanceButton(survey: Survey, reading: Reading) {
@@ -21,10 +21,7 @@ pub view DistanceButton(survey: Survey, reading: Reading) {
 }
 
 view DistanceDialog(survey_id: Str, reading: Reading, on.close) {
-  live decision = calls.deciding_on(Subject {
-    number: reading.number,
-    correction_count: reading.corrections.size,
-  })
+  live decision = calls.deciding_on(reading.to_correct())
 
   <FormDialog title="Distance of reading {reading.number}" on.close={on.close()}>
     <form

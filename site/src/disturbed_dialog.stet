@@ -3,8 +3,7 @@ import calls
 import icons { Icon }
 import ../../share/figures
 import ../../share/findings { Findings }
-import ../../share/survey { Marker, Survey }
-import ../../src/decisions { Subject }
+import ../../share/survey { Marker, Reading, Survey }
 import ../../src/disturbed { Listing }
 import ./course { Course }
 import ./forms { Field, FormDialog }
@@ -39,10 +38,8 @@ pub view DisturbedButton(survey: Survey, found: Findings, position: Size) {
 // `listed` has the readings' positions.
 view DisturbedDialog(survey: Survey, found: Findings, marker: Marker, listed: [Size], on.close) {
   live readings = listed.map(position => copy survey.readings[position])
-  live decision = calls.deciding_on(Listing {
-    marker_id: marker.id,
-    readings: @readings.map(it => Subject { number: it.number, decision_count: it.decisions.size }),
-  })
+  live decision =
+    calls.deciding_on(Listing { marker_id: marker.id, readings: @readings.map(Reading.to_decide) })
 
   <FormDialog
     title="Set aside {listed.size.with_noun("reading", "readings")} at {marker.name}?"

@@ -3,7 +3,9 @@
 import calls { Edit, ExportCall, Seen }
 import server/scenarios { TestClient }
 import ../../share/measures { Difference, Distance, Rate }
-import ../../share/survey { Marker, MarkerName, Reading, Ruling, Setup }
+import ../../share/survey {
+  Marker, MarkerName, Reading, ReadingToCorrect, ReadingToDecide, Ruling, Setup,
+}
 import ../decisions
 import ../distances
 import ../disturbed { Listing }
@@ -132,7 +134,7 @@ pub fn deciding(
   reason: Reason = "Staff was misread",
 ) -> ExportCall<()> {
   decision_count = mine.readings()[number - 1].decisions.size
-  seen = Seen.of(decisions.Subject { number, decision_count })
+  seen = Seen.of(ReadingToDecide { number, decision_count })
   Server.decisions.decide(mine.id, seen, ruling, reason)
 }
 
@@ -153,7 +155,7 @@ pub fn setting_aside(
 // The call that a form at this marker would make, if it listed these readings as they are now.
 pub fn listing(mine: Mine, name: Str, numbers: [Int], reason: Reason) -> ExportCall<()> {
   saved = mine.readings()
-  readings = numbers.map(number => decisions.Subject {
+  readings = numbers.map(number => ReadingToDecide {
     number,
     decision_count: saved[number - 1].decisions.size,
   })
@@ -171,7 +173,7 @@ pub fn correcting(
   correction_count = mine.readings().get(number - 1)?.corrections.size else 0
   Server.distances.correct(
     mine.id,
-    Seen.of(distances.Subject { number, correction_count }),
+    Seen.of(ReadingToCorrect { number, correction_count }),
     distance,
     reason,
   )
