@@ -111,22 +111,22 @@ pub fn corrections(db: State, _viewer: Viewer, survey_id: Str, number: Int) -> L
 // Each is kept for good and sent with its survey, so without a limit one crew could swamp that.
 const most_crew_decisions = 6
 
-pub fn history(db: State, _viewer: Viewer, survey_id: Str, number: Int) -> List<Decision> {
+pub fn decisions(db: State, _viewer: Viewer, survey_id: Str, number: Int) -> List<Decision> {
   db.decisions.get((survey_id, number)) else []
 }
 
 // Returns why the viewer may not set aside or put back a reading of this crew's, or none if they
 // may. The page is sent this too, so it offers only what the server would allow.
-pub fn decision_refusal(viewer: Viewer, crew_id: Str, history: [Decision]) -> Str? {
+pub fn decision_refusal(viewer: Viewer, crew_id: Str, so_far: [Decision]) -> Str? {
   claim if viewer.is_chief { result is none }
   claim if not viewer.is_chief and viewer.crew_id != crew_id { result is not none }
-  claim if viewer.crew_id == crew_id and history.is_empty() { result is none }
+  claim if viewer.crew_id == crew_id and so_far.is_empty() { result is none }
 
   decision_rules(
     viewer.is_chief,
     is_own: viewer.crew_id == crew_id,
-    is_last_by_chief: history.last()?.is_by_chief else false,
-    is_long: history.size >= most_crew_decisions,
+    is_last_by_chief: so_far.last()?.is_by_chief else false,
+    is_long: so_far.size >= most_crew_decisions,
   )
 }
 
@@ -139,17 +139,22 @@ table decision_rules(is_chief: Bool, is_own: Bool, is_last_by_chief: Bool, is_lo
 }
 
 // Returns a reading's decisions, if the viewer may make another.
-pub fn history_to_add_to(db: State, viewer: Viewer, survey_id: Str, number: Int) -> List<Decision> {
+pub fn decisions_to_add_to(
+  db: State,
+  viewer: Viewer,
+  survey_id: Str,
+  number: Int,
+) -> List<Decision> {
   stored =
     db.readings.get((survey_id, number)) else fail calls.not_found("There's no such reading.")
-  so_far = history(db, viewer, survey_id, number)
+  so_far = decisions(db, viewer, survey_id, number)
   if decision_refusal(viewer, stored.owner, so_far) is some(reason) { fail calls.forbidden(reason) }
   so_far
 }
 
 // Refuses a list of readings for the sake of one that the viewer may not decide on, and says which.
 pub fn check_may_include(db: State, viewer: Viewer, survey_id: Str, number: Int) {
-  _ = history_to_add_to(db, viewer, survey_id, number) catch refusal {
+  _ = decisions_to_add_to(db, viewer, survey_id, number) catch refusal {
     fail calls.forbidden("Nothing was set aside, because of reading {number}. {refusal.message}")
   }
 }

@@ -66,7 +66,7 @@ export mutation decide(
 
   _ = access.unlocked_survey(db, user, survey_id)
   number = seen.value.number
-  history = access.history_to_add_to(db, access.viewer(db, user), survey_id, number)
+  history = access.decisions_to_add_to(db, access.viewer(db, user), survey_id, number)
   seen.check_unchanged(
     ReadingToDecide { number, decision_count: history.size },
     message: "Someone has just set this reading aside or put it back. Look again before you decide.",

@@ -183,10 +183,10 @@ fn still_counting(
   access.readings(db, viewer, survey_id)
     .filter(((number, _, saved)) => {
       (saved.from_id == marker_id or saved.to_id == marker_id)
-        and access.history(db, viewer, survey_id, number).last()?.ruling != :set_aside
+        and access.decisions(db, viewer, survey_id, number).last()?.ruling != :set_aside
     })
     .map(((number, _, _)) => ReadingToDecide {
       number,
-      decision_count: access.history(db, viewer, survey_id, number).size,
+      decision_count: access.decisions(db, viewer, survey_id, number).size,
     })
 }

@@ -99,26 +99,26 @@ pub fn listed(
 
   kept = locked_names.kept_by(db, survey_id)
   access.readings(db, viewer, survey_id).map(((number, crew_id, saved)) => {
-    history = access.history(db, viewer, survey_id, number)
-    corrections = access.corrections(db, viewer, survey_id, number)
+    saved_decisions = access.decisions(db, viewer, survey_id, number)
+    saved_corrections = access.corrections(db, viewer, survey_id, number)
     Reading {
       number,
       from: positions.get(saved.from_id) else panic("a measured marker is never removed"),
       to: positions.get(saved.to_id) else panic("a measured marker is never removed"),
       difference: saved.difference,
-      distance: distances.latest(saved, corrections),
+      distance: distances.latest(saved, saved_corrections),
       reported_distance: saved.distance,
       note: saved.note,
       crew: locked_names.crew_on_record(db, kept, crew_id),
       reporter: locked_names.person_on_record(db, kept, saved.reporter_id),
       reported_at: saved.reported_at,
-      is_set_aside: history.last()?.ruling == :set_aside,
-      decisions: history.map(decision => decisions.shown(db, kept, decision)),
-      corrections: corrections.map(correction => distances.shown(db, kept, correction)),
+      is_set_aside: saved_decisions.last()?.ruling == :set_aside,
+      decisions: saved_decisions.map(decision => decisions.shown(db, kept, decision)),
+      corrections: saved_corrections.map(correction => distances.shown(db, kept, correction)),
       refusal: if is_locked {
         "This survey is locked."
       } else {
-        access.decision_refusal(viewer, crew_id, history)
+        access.decision_refusal(viewer, crew_id, saved_decisions)
       },
     }
   })

@@ -11,6 +11,6 @@ pub view Course(survey: Survey, from: Size, to: Size) {
 }
 
 // For a sentence in which the order of two names gives a direction.
-pub view MarkerName(survey: Survey, position: Size) {
+pub view NameInSentence(survey: Survey, position: Size) {
   <span class="marker-name">{survey.markers[position].name}</span>
 }

@@ -8,7 +8,7 @@ import ./preview { Preview }
 
 pub view DecisionButton(survey: Survey, position: Size) {
   live reading = survey.readings[position]
-  live decision = calls.deciding_on(@reading.to_decide())
+  live on_screen = calls.deciding_on(@reading.to_decide())
 
   // The dialog keeps the ruling that it was opened for, even if someone else makes that first.
   var intended: Ruling? = none
@@ -24,7 +24,7 @@ pub view DecisionButton(survey: Survey, position: Size) {
     <DecisionDialog
       survey={survey}
       position={position}
-      seen={@decision.seen}
+      seen={@on_screen.seen}
       ruling={ruling}
       on.close={@intended = none}
     />

@@ -21,12 +21,12 @@ pub view DistanceButton(survey: Survey, reading: Reading) {
 }
 
 view DistanceDialog(survey_id: Str, reading: Reading, on.close) {
-  live decision = calls.deciding_on(reading.to_correct())
+  live on_screen = calls.deciding_on(reading.to_correct())
 
   <FormDialog title="Distance of reading {reading.number}" on.close={on.close()}>
     <form
       on.submit={
-        await Server.distances.correct(survey_id, @decision.seen, form)
+        await Server.distances.correct(survey_id, @on_screen.seen, form)
         on.close()
       }
     >

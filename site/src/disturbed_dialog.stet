@@ -38,7 +38,7 @@ pub view DisturbedButton(survey: Survey, found: Findings, position: Size) {
 // `listed` has the readings' positions.
 view DisturbedDialog(survey: Survey, found: Findings, marker: Marker, listed: [Size], on.close) {
   live readings = listed.map(position => copy survey.readings[position])
-  live decision =
+  live on_screen =
     calls.deciding_on(Listing { marker_id: marker.id, readings: @readings.map(Reading.to_decide) })
 
   <FormDialog
@@ -47,7 +47,7 @@ view DisturbedDialog(survey: Survey, found: Findings, marker: Marker, listed: [S
   >
     <form
       on.submit={
-        await Server.disturbed.set_aside(survey.id, @decision.seen, form)
+        await Server.disturbed.set_aside(survey.id, @on_screen.seen, form)
         on.close()
       }
     >

@@ -36,14 +36,14 @@ pub view AddMarkersForm(survey_id: Str) {
 
 // A marker is spare if it has no readings and isn't the known one.
 pub view MarkerMenu(survey_id: Str, marker: Marker, is_spare: Bool) {
-  live decision = calls.deciding_on(marker)
+  live on_screen = calls.deciding_on(marker)
   var is_renaming = false
 
   <menus.Menu class="ghost icon small" aria-label="Change {marker.name}">
     view label() { <Icon name={icons.ellipsis}/> }
     <menus.MenuItem on.click={@is_renaming = true}>"Rename"</menus.MenuItem>
     if is_spare {
-      <menus.MenuItem on.click={await Server.markers.remove(survey_id, @decision.seen)}>
+      <menus.MenuItem on.click={await Server.markers.remove(survey_id, @on_screen.seen)}>
         "Remove"
       </menus.MenuItem>
     }

@@ -53,7 +53,7 @@ view RoleCell(person: Person) {
 
 // The choice lets someone in, so it's made by a press on an item, and not by a passing arrow key.
 view CrewCell(person: Person, working_crews: [Crew]) {
-  live decision = calls.deciding_on(named(person))
+  live on_screen = calls.deciding_on(named(person))
 
   <menus.Select class="small" aria-label="Crew of {person.name}">
     view label() {
@@ -62,7 +62,7 @@ view CrewCell(person: Person, working_crews: [Crew]) {
     for crew in working_crews {
       <menus.Option
         selected={person.crew_id == crew.id}
-        on.click={await Server.crews.assign(@decision.seen, crew.id)}
+        on.click={await Server.crews.assign(@on_screen.seen, crew.id)}
       >
         {crew.name}
       </menus.Option>
@@ -80,7 +80,7 @@ view CrewCell(person: Person, working_crews: [Crew]) {
 }
 
 view AccountMenu(person: Person) {
-  live decision = calls.deciding_on(named(person))
+  live on_screen = calls.deciding_on(named(person))
   var is_renaming = false
 
   <menus.Menu class="ghost icon small" aria-label="Account of {person.name}">
@@ -91,7 +91,7 @@ view AccountMenu(person: Person) {
         <menus.MenuItem
           on.click={
             // allow(unchecked-edit): a chief mustn't put off being demoted by changing their name.
-            seen = if role is :chief { @decision.seen } else { Seen.of(named(person)) }
+            seen = if role is :chief { @on_screen.seen } else { Seen.of(named(person)) }
             await Server.people.set_role(seen, role)
           }
         >

@@ -4,7 +4,7 @@ import ../../share/figures
 import ../../share/measures { Difference }
 import ../../share/survey { Marker, Survey }
 import ../../src/readings { CrewChoice, Report }
-import ./course { MarkerName }
+import ./course { NameInSentence }
 import ./forms { Field, FormDialog }
 import ./marker_select { MarkerSelect }
 import ./outcome { Outcome }
@@ -119,9 +119,9 @@ view ReadBack(survey: Survey, from_id: Str, to_id: Str, typed: Str) {
         and survey.position_of(to_id) is some(to)
         and from != to
         and relation(typed) is some(words) {
-      <MarkerName survey={survey} position={to}/>
+      <NameInSentence survey={survey} position={to}/>
       " is {words} "
-      <MarkerName survey={survey} position={from}/>
+      <NameInSentence survey={survey} position={from}/>
       "."
     } else {
       "Whole millimeters. Put a minus before a fall, as in -1250."
