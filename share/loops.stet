@@ -94,4 +94,4 @@ pub fn Loop.length_text(self) -> Text {
 }
 
 // A loop goes by the number of the reading that closes it, so it keeps that as others come and go.
-pub fn Loop.number(self) -> Int { @closing + 1 }
+pub fn Loop.number(self) -> Int { network.reading_number(@closing) }

@@ -2,6 +2,10 @@
 // its position in the survey's list, and a reading by its position in the order of reporting.
 import ./measures { Difference, Distance }
 
+// The number that people know a reading by. A survey's count from 1 and have no gaps, which is one
+// of the store's rules.
+pub fn reading_number(position: Size) -> Int { position + 1 }
+
 // `difference` is how much higher `to` is than `from`.
 pub data Measurement {
   from: Size,

@@ -33,7 +33,7 @@ pub data Correction { distance: Distance, reason: Text, by: Text, at: Moment }
 
 // `from` and `to` are positions in the survey's list of markers.
 pub data Reading {
-  key number: Int,
+  key number: Int,  // `network.reading_number` of its position
   from: Size,
   to: Size,
   difference: Difference,
@@ -86,8 +86,12 @@ pub data Survey {
   may_set_up: Bool,
 }
 
-pub fn Survey.position_of(self, marker_id: Str) -> Size? {
+pub fn Survey.position_of_marker(self, marker_id: Str) -> Size? {
   @markers.find_where(marker => marker.id == marker_id)
+}
+
+pub fn Survey.position_of_reading(self, number: Int) -> Size? {
+  @readings.find_where(reading => reading.number == number)
 }
 
 // The positions of the readings to and from a marker, without those that are set aside.
@@ -120,7 +124,7 @@ pub fn Survey.sheet(self) -> Sheet {
 
   Sheet {
     marker_count: @markers.size,
-    known_marker: @position_of(@setup.known_marker_id) else panic("it's never removed"),
+    known_marker: @position_of_marker(@setup.known_marker_id) else panic("it's never removed"),
     known_height: @setup.known_height.units,
     allowed_error: @setup.allowed_error,
     rate: @setup.rate,

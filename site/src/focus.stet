@@ -14,13 +14,13 @@ pub fn at_address(survey: Survey, found: Findings, segments: [Text]) -> Focus? {
       on(survey, [shown], shown.legs.map(leg => leg.reading))
     }
     [_, _, "readings", number] => {
-      position = try survey.readings.find_where(it => it.number == number.to_int())
+      position = try survey.position_of_reading(try number.to_int())
       its_loops = found.loops.filter(it => it.has(position))
       companions = its_loops.flat_map(it => it.legs.map(leg => leg.reading))
       Focus { ..on(survey, its_loops, [position] + companions), chosen: position }
     }
     [_, _, "markers", marker_id] => {
-      position = try survey.position_of(marker_id)
+      position = try survey.position_of_marker(marker_id)
       route = survey.sheet().route_to(position) else []
       var focus = on(survey, [], route.map(leg => leg.reading))
       _ = focus.markers.add(position)

@@ -16,6 +16,9 @@ const longest_short_name = 11
 const line_height = 15.0
 const name_height = 6.0 * line_height
 
+// The gap between a reading's number and its difference.
+const rise_gap = 3.5
+
 // `names` are those of all the survey's markers.
 pub view LoopRing(names: [Text], found: Findings, shown: Loop) {
   is_labeled = shown.legs.size <= most_labeled
@@ -49,7 +52,7 @@ pub view LoopRing(names: [Text], found: Findings, shown: Loop) {
       />
       if is_labeled {
         // At the sides, a difference is beside its reading's number and has to clear that.
-        clearance = 11.0 + 3.5 * F64("{leg.reading + 1}".size)
+        clearance = numbering.width_of(leg.reading) / 2.0 + rise_gap
         at = middle.outward(-26.0 - clearance * middle.angle.sin().abs())
         <text class="rise" x={at.x} y={at.y}>{figures.signed(leg.rise)}</text>
       }

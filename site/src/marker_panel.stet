@@ -13,7 +13,7 @@ view MarkerPanel(id: Text, marker_id: Text) at "/surveys/{id}/markers/{marker_id
   live sheet = @survey.sheet()
   live found = @sheet.findings()
 
-  if @survey.position_of(marker_id) is some(position) {
+  if @survey.position_of_marker(marker_id) is some(position) {
     route = @sheet.route_to(position) else []
     <PanelHeading survey={@survey} title={@survey.markers[position].name}>
       <FootingBadge footing={@found.footings[position]}/>

@@ -2,6 +2,7 @@
 import extra/zoomable { Zoomable }
 import ../../share/figures
 import ../../share/findings { Findings, Standing }
+import ../../share/network { reading_number }
 import ../../share/survey { Survey }
 import ./chart { Chart }
 import ./focus { Focus }
@@ -44,7 +45,7 @@ pub view NetworkMap(survey: Survey, found: Findings, focus: Focus?) {
         for i, curve in @chart.curves key i {
           // allow(a11y): its number has the same link, and a keyboard or a screen reader stops there.
           <a
-            href="/surveys/{survey.id}/readings/{i + 1}"
+            href="/surveys/{survey.id}/readings/{reading_number(i)}"
             tabindex="-1"
             aria-hidden="true"
             class.faded={focus?.readings.has(i) == false}
@@ -80,8 +81,8 @@ view Numbers(id: Str, found: Findings, focus: Focus?, shown: [Size], at: [Point]
   <g class="numbers">
     for i in shown key i {
       <a
-        href="/surveys/{id}/readings/{i + 1}"
-        aria-label="Reading {i + 1}"
+        href="/surveys/{id}/readings/{reading_number(i)}"
+        aria-label="Reading {reading_number(i)}"
         class.faded={focus?.readings.has(i) == false}
       >
         <ReadingTag found={found} position={i} at={at[i]}/>

@@ -1,5 +1,6 @@
 // Chooses where on its line each reading's number is drawn, and which go on top.
 import ../../share/findings { Standing }
+import ../../share/network { reading_number }
 import ./chart { Curve }
 import ./geometry { Point, Rect }
 import ./rect_grid { RectGrid }
@@ -15,9 +16,18 @@ type Clutter = clear | near | touched | on_crossing
 
 data Spot { rect: Rect, clutter: Clutter }
 
+// A number is drawn in a pill, which is as wide as its digits and its two ends.
+const digit_width = 7.0
+const ends_width = 15.0
+const pill_height = 22.0
+
+pub fn width_of(position: Size) -> F64 {
+  ends_width + digit_width * F64("{reading_number(position)}".size)
+}
+
 // The room that a reading's number takes.
 pub fn rect_of(position: Size, center: Point) -> Rect {
-  Rect { center, width: 15.0 + 7.0 * F64("{position + 1}".size), height: 22.0 }
+  Rect { center, width: width_of(position), height: pill_height }
 }
 
 // The readings whose numbers are drawn under the markers, and over them. Each list goes upward.

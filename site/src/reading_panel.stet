@@ -18,7 +18,7 @@ view ReadingPanel(id: Text, number: Int) at "/surveys/{id}/readings/{number}" in
   live survey = await Server.surveys.get(id)
   live found = @survey.sheet().findings()
 
-  if @survey.readings.find_where(it => it.number == number) is some(position) {
+  if @survey.position_of_reading(number) is some(position) {
     reading = @survey.readings[position]
     <PanelHeading survey={@survey} title="Reading {number}">
       <StandingBadge standing={@found.standings[position]}/>

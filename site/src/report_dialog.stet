@@ -115,8 +115,8 @@ view ReportForm(survey: Survey, crews: [CrewChoice], from: Marker?, to: Marker?,
 // Says in words what the sign means, since the wrong one is the commonest slip.
 view ReadBack(survey: Survey, from_id: Str, to_id: Str, typed: Str) {
   <small class="muted">
-    if survey.position_of(from_id) is some(from)
-        and survey.position_of(to_id) is some(to)
+    if survey.position_of_marker(from_id) is some(from)
+        and survey.position_of_marker(to_id) is some(to)
         and from != to
         and relation(typed) is some(words) {
       <NameInSentence survey={survey} position={to}/>
@@ -137,9 +137,8 @@ fn relation(typed: Str) -> Text? {
 
 // How the reading that was last saved fits now. The survey may not have it for a moment.
 view Saved(survey: Survey, number: Int) {
-  live fit = survey.readings
-    .find_where(it => it.number == number)
-    .map(position => Outcome(survey.sheet().findings(), position))
+  live fit =
+    survey.position_of_reading(number).map(position => Outcome(survey.sheet().findings(), position))
 
   <p role="status" class="alert {@fit.map(tone) else ""}">
     "Reading {number} is saved. "
