@@ -24,7 +24,8 @@ pub view NetworkMap(survey: Survey, found: Findings, focus: Focus?) {
   })
 
   live numbers = numbering.place(@chart.curves, @tags.values())
-  live stacked = numbering.stack(found.standings, focus?.chosen)
+  live positions = List.filled_by(survey.readings.size, position => Size(position))
+  live stacked = numbering.stack(@positions, found.standings, focus?.chosen)
   live shaded = focus?.loops else found.failed_loops()
   live unmeasured = List
     .filled_by(survey.markers.size, marker => Size(marker))

@@ -33,9 +33,10 @@ pub fn rect_of(position: Size, center: Point) -> Rect {
 // The readings whose numbers are drawn under the markers, and over them. Each list goes upward.
 pub data Stack { low: List<Size>, high: List<Size> }
 
-// `chosen` is the reading whose panel is open.
-pub fn stack(standings: [Standing], chosen: Size?) -> Stack {
-  others = List.filled_by(standings.size, i => Size(i)).filter(i => i != chosen)
+// `readings` are the positions of those to draw, and `chosen` is the one whose panel is open.
+// `standings` are the whole survey's.
+pub fn stack(readings: [Size], standings: [Standing], chosen: Size?) -> Stack {
+  others = readings.filter(i => i != chosen)
   var high = others.filter(i => standings[i] is :suspect)
   if chosen is some(position) { high.push(position) }
   Stack { low: others.filter(i => standings[i] is not :suspect), high }
