@@ -1,12 +1,13 @@
-// Draws a survey's markers and readings, with its failed loops shaded.
+// Draws a survey's markers and readings, with its failed loops shaded. It's drawn in layers, where
+// chart.stet, marker_tags.stet and numbering.stet have put things.
 import extra/zoomable { Zoomable }
-import ../../share/figures
 import ../../share/findings { Findings, Standing }
 import ../../share/network { reading_number }
 import ../../share/survey { Survey }
-import ./chart { Chart }
+import ./chart { Chart, Curve }
 import ./focus { Focus }
 import ./geometry { Point, Rect }
+import ./marker_tags
 import ./numbering
 import ./reading_line { LineSample, ReadingLine, ReadingTag }
 
@@ -17,12 +18,9 @@ pub view NetworkMap(survey: Survey, found: Findings, focus: Focus?) {
   // Readings that are set aside count here too, so that setting one aside doesn't move anything.
   live links = survey.readings.map(reading => (reading.from, reading.to))
   var is_upright = Window.matches_media("(max-width: 40rem)")
-  live widest_tag = survey.markers.map(marker => tag_width(marker.name)).max() else 0.0
+  live widest_tag = marker_tags.widest(survey)
   live chart = Chart(@links, @widest_tag, @is_upright)
-  live tags = Map.of(@chart.points.keys(), marker => {
-    (marker, tag_rect(survey, found, marker, @chart.points[marker]))
-  })
-
+  live tags = marker_tags.place(survey, found, @chart.points)
   live numbers = numbering.place(@chart.curves, @tags.values())
   live positions = List.filled_by(survey.readings.size, position => Size(position))
   live stacked = numbering.stack(@positions, found.standings, focus?.chosen)
@@ -43,26 +41,9 @@ pub view NetworkMap(survey: Survey, found: Findings, focus: Focus?) {
           }
         </g>
         if focus?.chosen is some(chosen) { <path class="halo" d={@chart.curves[chosen].path()}/> }
-        for i, curve in @chart.curves key i {
-          // allow(a11y): its number has the same link, and a keyboard or a screen reader stops there.
-          <a
-            href="/surveys/{survey.id}/readings/{reading_number(i)}"
-            tabindex="-1"
-            aria-hidden="true"
-            class.faded={focus?.readings.has(i) == false}
-          >
-            <ReadingLine found={found} position={i} path={curve.path()}/>
-          </a>
-        }
+        <Lines id={survey.id} found={found} focus={focus} curves={@chart.curves}/>
         <Numbers id={survey.id} found={found} focus={focus} shown={@stacked.low} at={@numbers}/>
-        for marker, tag in @tags key marker {
-          <a
-            href="/surveys/{survey.id}/markers/{survey.markers[marker].id}"
-            class.faded={focus?.markers.has(marker) == false}
-          >
-            <MarkerTag survey={survey} found={found} position={marker} tag={tag}/>
-          </a>
-        }
+        <Markers survey={survey} found={found} focus={focus} tags={@tags}/>
         <Numbers id={survey.id} found={found} focus={focus} shown={@stacked.high} at={@numbers}/>
       </svg>
     </Zoomable>
@@ -75,6 +56,26 @@ pub view NetworkMap(survey: Survey, found: Findings, focus: Focus?) {
       }
     </figcaption>
   </figure>
+}
+
+// ## The layers
+// Each is in a <g>, since a link at the top of a view would be HTML's, which SVG doesn't draw.
+
+// `id` is the survey's, and `curves` has one for each of its readings.
+view Lines(id: Str, found: Findings, focus: Focus?, curves: [Curve]) {
+  <g>
+    for i, curve in curves key i {
+      // allow(a11y): its number has the same link, where a keyboard or a screen reader stops.
+      <a
+        href="/surveys/{id}/readings/{reading_number(i)}"
+        tabindex="-1"
+        aria-hidden="true"
+        class.faded={focus?.readings.has(i) == false}
+      >
+        <ReadingLine found={found} position={i} path={curve.path()}/>
+      </a>
+    }
+  </g>
 }
 
 // `id` is the survey's, and `at` has a point for each of its readings.
@@ -92,26 +93,30 @@ view Numbers(id: Str, found: Findings, focus: Focus?, shown: [Size], at: [Point]
   </g>
 }
 
+view Markers(survey: Survey, found: Findings, focus: Focus?, tags: Map<Size, Rect>) {
+  <g>
+    for marker, tag in tags key marker {
+      <a
+        href="/surveys/{survey.id}/markers/{survey.markers[marker].id}"
+        class.faded={focus?.markers.has(marker) == false}
+      >
+        <MarkerTag survey={survey} found={found} position={marker} tag={tag}/>
+      </a>
+    }
+  </g>
+}
+
 view MarkerTag(survey: Survey, found: Findings, position: Size, tag: Rect) {
   Point { x, y } = tag.center
 
   <g class="marker {found.footings[position].name}">
     <rect x={tag.left()} y={tag.top()} width={tag.width} height={tag.height} rx="6"/>
     <text class="name" x={x} y={y - 7.0}>{survey.markers[position].name}</text>
-    <text class="height" x={x} y={y + 9.0}>{height_text(found, position)}</text>
+    <text class="height" x={x} y={y + 9.0}>{marker_tags.height_text(found, position)}</text>
   </g>
 }
 
-fn height_text(found: Findings, marker: Size) -> Text {
-  found.heights[marker].map(figures.meters) else "no height"
-}
-
-fn tag_rect(survey: Survey, found: Findings, marker: Size, center: Point) -> Rect {
-  height_width = 16.0 + 7.0 * F64(height_text(found, marker).char_count())
-  Rect { center, width: max(tag_width(survey.markers[marker].name), height_width), height: 40.0 }
-}
-
-fn tag_width(name: Str) -> F64 { 16.0 + 8.0 * F64(name.char_count()) }
+// ## The caption
 
 view Legend() {
   <ul class="legend">
