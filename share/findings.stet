@@ -43,12 +43,12 @@ pub data Findings {
   standings: List<Standing>,
 }
 
-pub spec fn is_in(found: Loop, reading: Size) -> Bool {
-  found.legs.any(leg => leg.reading == reading)
+pub spec fn is_in(circuit: Loop, reading: Size) -> Bool {
+  circuit.legs.any(leg => leg.reading == reading)
 }
 
-spec fn contradicts(found: Loop, route: [Leg]) -> Bool {
-  not found.passes and route.any(leg => is_in(found, leg.reading))
+spec fn contradicts(circuit: Loop, route: [Leg]) -> Bool {
+  not circuit.passes and route.any(leg => is_in(circuit, leg.reading))
 }
 
 // Whether `route` leads from the known marker to this one, along the earliest connecting readings
@@ -63,9 +63,9 @@ spec fn Sheet.is_route_to(self, marker: Size, route: [Leg]) -> Bool {
 
 // Whether a height that's worked out along `route` deserves this footing. It goes by the loops
 // themselves, since a reading that's wrong in both runs is in a passing loop, and so is no suspect.
-spec fn suits(footing: Footing, route: [Leg], found: [Loop]) -> Bool {
-  is_contradicted = found.any(it => contradicts(it, route))
-  is_confirmed = route.all(leg => found.any(it => is_in(it, leg.reading) and it.passes))
+spec fn suits(footing: Footing, route: [Leg], circuits: [Loop]) -> Bool {
+  is_contradicted = circuits.any(it => contradicts(it, route))
+  is_confirmed = route.all(leg => circuits.any(it => is_in(it, leg.reading) and it.passes))
   match footing {
     :known => route.is_empty()
     :doubtful => is_contradicted
@@ -96,8 +96,8 @@ pub fn Sheet.findings(self) -> Findings {
   claim result.loops.map(it => it.closing) == range_list(0, @readings.size)
     .filter(i => not @readings[i].is_set_aside and not network.is_earliest(@readings, i))
   claim result.loops.all(it => loops.is_checked_loop(@readings, @allowed_error, @rate, it))
-  claim every one in result.loops {
-    every i in 1..one.legs.size { network.is_earliest(@readings, one.legs[i].reading) }
+  claim every circuit in result.loops {
+    every i in 1..circuit.legs.size { network.is_earliest(@readings, circuit.legs[i].reading) }
   }
 
   // The suspects are just the readings that are in a failed loop and in no passing one.
@@ -137,8 +137,8 @@ pub fn Sheet.findings(self) -> Findings {
   }
 
   built = network.build(@marker_count, @readings)
-  found = loops.check_all(@readings, built, @allowed_error, @rate)
-  tallies = count_loops(@readings.size, found)
+  circuits = loops.check_all(@readings, built, @allowed_error, @rate)
+  tallies = count_loops(@readings.size, circuits)
   standings = List.filled_by(@readings.size, i => standing(@readings[i], tallies[i]))
   heights = built.heights(@known_marker, @known_height)
   ways = Routes(@readings, built)
@@ -147,32 +147,32 @@ pub fn Sheet.findings(self) -> Findings {
     route = ways.between(@known_marker, marker)
     prove @is_route_to(marker, route)
     deserved = footing(route, tallies)
-    prove suits(deserved, route, found)
+    prove suits(deserved, route, circuits)
     deserved
   })
 
   Findings {
     heights,
     footings,
-    loops: found,
+    loops: circuits,
     is_connecting: built.is_connecting,
     tallies,
     standings,
   }
 }
 
-fn count_loops(reading_count: Size, found: [Loop]) -> List<Tally> {
+fn count_loops(reading_count: Size, circuits: [Loop]) -> List<Tally> {
   claim result.size == reading_count
   claim every i in 0..reading_count {
-    (result[i].failed > 0) == found.any(it => is_in(it, i) and not it.passes)
-      and (result[i].passed > 0) == found.any(it => is_in(it, i) and it.passes)
+    (result[i].failed > 0) == circuits.any(it => is_in(it, i) and not it.passes)
+      and (result[i].passed > 0) == circuits.any(it => is_in(it, i) and it.passes)
   }
 
   var tallies = List.filled(reading_count, Tally {})
-  for one in found {
-    for leg in one.legs {
+  for circuit in circuits {
+    for leg in circuit.legs {
       edit tally = tallies[leg.reading]
-      if one.passes { tally.passed += 1 } else { tally.failed += 1 }
+      if circuit.passes { tally.passed += 1 } else { tally.failed += 1 }
     }
   }
 
@@ -209,10 +209,10 @@ pub fn Findings.failed_loops(self) -> List<Loop> {
 // The lowest-numbered loop that fails and has one of the route's readings in it.
 pub fn Findings.first_failed_loop(self, route: [Leg]) -> Loop? {
   claim (result is none) == not @loops.any(it => contradicts(it, route))
-  claim if result is some(shown) {
+  claim if result is some(circuit) {
     any i in 0..@loops.size {
-      @loops[i] == shown
-        and contradicts(shown, route)
+      @loops[i] == circuit
+        and contradicts(circuit, route)
         and not @loops[..i].any(it => contradicts(it, route))
     }
   }
@@ -224,7 +224,7 @@ pub fn Findings.first_failed_loop(self, route: [Leg]) -> Loop? {
 // Those that the most failed loops share come first.
 pub fn Findings.suspects(self) -> List<Size> {
   // This is the list that crews measure again, so it has each suspect and nothing else.
-  claim every i, found in @standings { found is not :suspect or result.has(i) }
+  claim every i, its_standing in @standings { its_standing is not :suspect or result.has(i) }
   claim result.all(i => @standings.get(i) == :suspect)
 
   List

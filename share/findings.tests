@@ -176,5 +176,5 @@ test "distances and a rate never change the network or a height, and never fail 
   without = sheet(measurements(drawn).map(it => Measurement { ..it, distance: none })).findings()
   expect with_both.heights == without.heights and with_both.is_connecting == without.is_connecting
   expect with_both.loops.map(it => it.legs) == without.loops.map(it => it.legs)
-  for i, around in with_both.loops { expect around.passes or not without.loops[i].passes }
+  for i, circuit in with_both.loops { expect circuit.passes or not without.loops[i].passes }
 }

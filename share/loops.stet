@@ -7,6 +7,8 @@ import ./routes { Leg, Routes, follows, leads }
 // It goes forward along the `closing` reading, and comes back through the network. `misclosure` is
 // what its rises and falls add up to, and `allowance` is how far that may be from zero, both in
 // millimeters. `length` is in meters, and is short by any distances that are missing.
+//
+// `loop` is a reserved word, so a variable that holds one is called `circuit`.
 pub data Loop {
   key closing: Size,
   legs: List<Leg>,
@@ -21,19 +23,21 @@ pub spec fn is_checked_loop(
   readings: [Measurement],
   allowed_error: Int,
   rate: Rate?,
-  found: Loop,
+  circuit: Loop,
 ) -> Bool {
-  first = found.legs.first() else return false
-  first.reading == found.closing
-    and first.from == readings.get(found.closing)?.from
-    and leads(found.legs, first.from, first.from)
-    and found.legs.all(leg => follows(readings, leg))
-    and found.misclosure == found.legs.sum(leg => leg.rise)
-    and found.length == found.legs.sum(leg => Int(readings[leg.reading].distance else 0))
-    and found.missing_distances == found.legs.count(leg => readings[leg.reading].distance is none)
-    and found.allowance == allowance.for_length(allowed_error, rate, found.length)
-    and found.passes == (-found.allowance <= found.misclosure <= found.allowance)
-    and found.passes == allowance.tolerates(allowed_error, rate, found.length, found.misclosure)
+  first = circuit.legs.first() else return false
+  first.reading == circuit.closing
+    and first.from == readings.get(circuit.closing)?.from
+    and leads(circuit.legs, first.from, first.from)
+    and circuit.legs.all(leg => follows(readings, leg))
+    and circuit.misclosure == circuit.legs.sum(leg => leg.rise)
+    and circuit.length == circuit.legs.sum(leg => Int(readings[leg.reading].distance else 0))
+    and circuit.missing_distances
+      == circuit.legs.count(leg => readings[leg.reading].distance is none)
+    and circuit.allowance == allowance.for_length(allowed_error, rate, circuit.length)
+    and circuit.passes == (-circuit.allowance <= circuit.misclosure <= circuit.allowance)
+    and circuit.passes
+      == allowance.tolerates(allowed_error, rate, circuit.length, circuit.misclosure)
 }
 
 pub fn check_all(
@@ -42,23 +46,23 @@ pub fn check_all(
   allowed_error: Int,
   rate: Rate?,
 ) -> List<Loop> {
-  claim result.all(found => is_checked_loop(readings, allowed_error, rate, found))
-  claim every one in result {
-    every i in 1..one.legs.size { routes.is_in_network(readings, network, one.legs[i]) }
+  claim result.all(circuit => is_checked_loop(readings, allowed_error, rate, circuit))
+  claim every circuit in result {
+    every i in 1..circuit.legs.size { routes.is_in_network(readings, network, circuit.legs[i]) }
   }
 
-  claim result.map(found => found.closing) == range_list(0, readings.size)
+  claim result.map(circuit => circuit.closing) == range_list(0, readings.size)
     .filter(i => not readings[i].is_set_aside and not network.is_connecting[i])
 
   ways = Routes(readings, network)
-  var found = List<Loop>()
+  var circuits = List<Loop>()
   for closing, reading in readings {
     if reading.is_set_aside or network.is_connecting[closing] { continue }
     legs = [Leg.forward(readings, closing)] + ways.between(reading.to, reading.from)
     misclosure = legs.sum(leg => leg.rise)
     (length, missing_distances) = measure(readings, legs)
     allowed = allowance.for_length(allowed_error, rate, length)
-    found.push(Loop {
+    circuits.push(Loop {
       closing,
       legs,
       length,
@@ -69,7 +73,7 @@ pub fn check_all(
     })
   }
 
-  found
+  circuits
 }
 
 // The sum of the legs' distances, and how many have none. One pass does both, since the largest

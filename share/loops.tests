@@ -59,7 +59,7 @@ test "the longest loop has the largest allowance, at the highest rate" {
 
 test "a repeated reading is checked against the earliest, and not the latest" {
   readings = [reading(4, 5, 10), reading(4, 5, 14), reading(4, 5, 18)]
-  expect loops_of(readings).map(found => found.misclosure) == [4, 8]
+  expect loops_of(readings).map(circuit => circuit.misclosure) == [4, 8]
 }
 
 pub type Place = Int where 0 <= it <= 5
@@ -81,12 +81,12 @@ test "a loop visits no marker twice, and returns by earlier readings of the netw
 ) {
   readings = measurements(drawn)
   built = network.build(6, readings)
-  for found in loops_of(readings) {
-    expect Set.of(found.legs.map(leg => leg.from)).size == found.legs.size
-    expect found.legs[1..].all(
-      leg => built.is_connecting[leg.reading] and leg.reading < found.closing
+  for circuit in loops_of(readings) {
+    expect Set.of(circuit.legs.map(leg => leg.from)).size == circuit.legs.size
+    expect circuit.legs[1..].all(
+      leg => built.is_connecting[leg.reading] and leg.reading < circuit.closing
     )
-    closing = readings[found.closing]
-    expect built.rise(closing.from, closing.to) == closing.difference - found.misclosure
+    closing = readings[circuit.closing]
+    expect built.rise(closing.from, closing.to) == closing.difference - circuit.misclosure
   }
 }

@@ -10,11 +10,11 @@ pub fn Span.has(self, difference: Int) -> Bool { @low <= difference <= @high }
 // is in no loop, or if its loops disagree, and then it can't be the only one that's wrong.
 pub fn differences_that_fit(sheet: Sheet, found: Findings, position: Size) -> Span? {
   reading = sheet.readings[position]
-  spans = found.loops.filter_map(around => {
-    leg = try around.legs.first_where(it => it.reading == position)
-    correction = if leg.from == reading.from { -around.misclosure } else { around.misclosure }
+  spans = found.loops.filter_map(circuit => {
+    leg = try circuit.legs.first_where(it => it.reading == position)
+    correction = if leg.from == reading.from { -circuit.misclosure } else { circuit.misclosure }
     perfect = reading.difference + correction
-    Span { low: perfect - around.allowance, high: perfect + around.allowance }
+    Span { low: perfect - circuit.allowance, high: perfect + circuit.allowance }
   })
 
   low = try spans.map(it => it.low).max()

@@ -36,9 +36,9 @@ test "a difference fits just when it would make the reading's loops pass" (
   for position in 0..original.readings.size {
     var changed = copy original
     changed.readings[position].difference = other
-    its_loops = changed.findings().loops.filter(around => around.has(position))
+    its_loops = changed.findings().loops.filter(circuit => circuit.has(position))
     fits = differences_that_fit(original, original.findings(), position)?.has(other) else false
-    expect fits == (not its_loops.is_empty() and its_loops.all(around => around.passes))
+    expect fits == (not its_loops.is_empty() and its_loops.all(circuit => circuit.passes))
   }
 }
 

@@ -20,8 +20,8 @@ fn mine_with_extra_zero() -> Mine {
 }
 
 fn only_loop(mine: Mine) -> (Int, Bool) {
-  found = copy mine.ann.send(Server.surveys.get(mine.id)).sheet().findings().loops[0]
-  (found.allowance, found.passes)
+  circuit = copy mine.ann.send(Server.surveys.get(mine.id)).sheet().findings().loops[0]
+  (circuit.allowance, circuit.passes)
 }
 
 fn corrections_made(mine: Mine) -> List<Text> {

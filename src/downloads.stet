@@ -82,15 +82,15 @@ fn loops_sheet(survey: Survey) -> csv.Writer {
     "Result",
   ])
 
-  for around in survey.sheet().findings().loops {
+  for circuit in survey.sheet().findings().loops {
     sheet.write_row([
-      "{around.number()}",
-      "{around.legs.size}",
-      "{around.length}",
-      "{around.missing_distances}",
-      "{around.misclosure}",
-      "{around.allowance}",
-      if around.passes { "Closes" } else { "Fails" },
+      "{circuit.number()}",
+      "{circuit.legs.size}",
+      "{circuit.length}",
+      "{circuit.missing_distances}",
+      "{circuit.misclosure}",
+      "{circuit.allowance}",
+      if circuit.passes { "Closes" } else { "Fails" },
     ])
   }
 

@@ -92,7 +92,7 @@ pub fn listed(
 
   var positions = Map<Text, Size>()
   for position, marker in listed_markers {
-    invariant every id, found in positions { listed_markers.get(found)?.id == id }
+    invariant every id, at in positions { listed_markers.get(at)?.id == id }
 
     positions[marker.id] = position
   }

@@ -63,7 +63,8 @@ pub fn Curve.point_at(self, share: F64) -> Point {
 }
 
 // A path round a loop, along the curves of its readings.
-pub fn Chart.outline(self, around: Loop) -> Text {
-  steps = around.legs.map(leg => "Q {@curves[leg.reading].control.text()} {@points[leg.to].text()}")
-  "M {@points[around.legs[0].from].text()} {steps.join(" ")} Z"
+pub fn Chart.outline(self, circuit: Loop) -> Text {
+  steps =
+    circuit.legs.map(leg => "Q {@curves[leg.reading].control.text()} {@points[leg.to].text()}")
+  "M {@points[circuit.legs[0].from].text()} {steps.join(" ")} Z"
 }

@@ -28,7 +28,7 @@ test "a loop's outline follows each of its readings, and ends where it began" {
   ]
   (start, far) = (chart.points[0].text(), chart.points[1].text())
   (out, back) = (chart.curves[1].control.text(), chart.curves[0].control.text())
-  around = Loop {
+  circuit = Loop {
     closing: 1,
     legs,
     length: 0,
@@ -38,5 +38,5 @@ test "a loop's outline follows each of its readings, and ends where it began" {
     passes: false,
   }
 
-  expect chart.outline(around) == "M {start} Q {out} {far} Q {back} {start} Z"
+  expect chart.outline(circuit) == "M {start} Q {out} {far} Q {back} {start} Z"
 }

@@ -10,8 +10,8 @@ pub data Focus { loops: List<Loop>, readings: Set<Size>, markers: Set<Size>, cho
 pub fn at_address(survey: Survey, found: Findings, segments: [Text]) -> Focus? {
   match segments {
     [_, _, "loops", number] => {
-      shown = try found.loops.first_where(it => it.number() == number.to_int())
-      on(survey, [shown], shown.legs.map(leg => leg.reading))
+      circuit = try found.loops.first_where(it => it.number() == number.to_int())
+      on(survey, [circuit], circuit.legs.map(leg => leg.reading))
     }
     [_, _, "readings", number] => {
       position = try survey.position_of_reading(try number.to_int())
@@ -30,8 +30,8 @@ pub fn at_address(survey: Survey, found: Findings, segments: [Text]) -> Focus? {
   }
 }
 
-fn on(survey: Survey, shown: [Loop], readings: [Size]) -> Focus {
+fn on(survey: Survey, circuits: [Loop], readings: [Size]) -> Focus {
   ends =
     readings.flat_map(position => [survey.readings[position].from, survey.readings[position].to])
-  Focus { loops: shown, readings: Set.of(readings), markers: Set.of(ends) }
+  Focus { loops: circuits, readings: Set.of(readings), markers: Set.of(ends) }
 }

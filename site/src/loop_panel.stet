@@ -8,22 +8,22 @@ import ./panel { Legs, PanelHeading }
 view LoopPanel(id: Text, number: Int) at "/surveys/{id}/loops/{number}" in MapLayout {
   live survey = await Server.surveys.get(id)
   live found = @survey.sheet().findings()
-  live shown = @found.loops.first_where(it => it.number() == number)
+  live circuit = @found.loops.first_where(it => it.number() == number)
 
   <PanelHeading survey={@survey} title="Loop {number}">
-    if @shown is some(shown) { <LoopBadge passes={shown.passes}/> }
+    if @circuit is some(circuit) { <LoopBadge passes={circuit.passes}/> }
   </PanelHeading>
-  if @shown is some(shown) {
-    excess = shown.misclosure.abs() - shown.allowance
+  if @circuit is some(circuit) {
+    excess = circuit.misclosure.abs() - circuit.allowance
     <p>
-      "Reading {number} closes this loop, which is {shown.length_text()} m long. It's "
-      if shown.passes { "within" } else { "{excess.with_commas()} mm beyond" }
-      " its allowance of {shown.allowance.with_commas()} mm."
+      "Reading {number} closes this loop, which is {circuit.length_text()} m long. It's "
+      if circuit.passes { "within" } else { "{excess.with_commas()} mm beyond" }
+      " its allowance of {circuit.allowance.with_commas()} mm."
     </p>
-    <Legs survey={@survey} found={@found} legs={shown.legs} has_distances={true}>
+    <Legs survey={@survey} found={@found} legs={circuit.legs} has_distances={true}>
       <div>"Adds up to"</div>
-      <span class="number" class.danger={not shown.passes}>
-        "{figures.signed(shown.misclosure)} mm"
+      <span class="number" class.danger={not circuit.passes}>
+        "{figures.signed(circuit.misclosure)} mm"
       </span>
     </Legs>
   } else {

@@ -42,19 +42,19 @@ const most_name_lines = 6.0
 const name_height = most_name_lines * line_height
 
 // `names` are those of all the survey's markers.
-pub view LoopRing(names: [Text], found: Findings, shown: Loop) {
-  is_labeled = shown.legs.size <= most_labeled
+pub view LoopRing(names: [Text], found: Findings, circuit: Loop) {
+  is_labeled = circuit.legs.size <= most_labeled
   has_long_names =
-    is_labeled and shown.legs.any(leg => names[leg.from].char_count() > longest_short_name)
-  ring = if is_labeled { Track.with_room_for(shown.legs.size, has_long_names) } else { Track {} }
+    is_labeled and circuit.legs.any(leg => names[leg.from].char_count() > longest_short_name)
+  ring = if is_labeled { Track.with_room_for(circuit.legs.size, has_long_names) } else { Track {} }
   height = ring.side + if has_long_names { height_for_long_names } else { height_for_short_names }
-  step = ring.length() / F64(shown.legs.size)
-  middles = Map.of_pairs(List.filled_by(shown.legs.size, i => {
-    (shown.legs[i].reading, ring.place(step * (F64(i) + 0.5)))
+  step = ring.length() / F64(circuit.legs.size)
+  middles = Map.of_pairs(List.filled_by(circuit.legs.size, i => {
+    (circuit.legs[i].reading, ring.place(step * (F64(i) + 0.5)))
   }))
 
   numbered = middles.keys().filter(position => {
-    shown.legs.size <= most_numbered or found.is_shared_suspect(position)
+    circuit.legs.size <= most_numbered or found.is_shared_suspect(position)
   })
 
   stacked = numbering.stack(numbered, found.standings, chosen: none)
@@ -63,7 +63,7 @@ pub view LoopRing(names: [Text], found: Findings, shown: Loop) {
     class="ring"
     viewBox="{-drawing_width / 2} {-height / 2.0} {drawing_width} {height}"
     role="img"
-    aria-label="Loop {shown.number()}"
+    aria-label="Loop {circuit.number()}"
   >
     <rect
       class="inside"
@@ -73,7 +73,7 @@ pub view LoopRing(names: [Text], found: Findings, shown: Loop) {
       height={2.0 * radius + ring.side}
       rx={radius}
     />
-    for i, leg in shown.legs key i {
+    for i, leg in circuit.legs key i {
       <ReadingLine
         found={found}
         position={leg.reading}
@@ -85,11 +85,11 @@ pub view LoopRing(names: [Text], found: Findings, shown: Loop) {
       <ReadingTag found={found} position={position} at={middles[position].point}/>
     }
     if is_labeled {
-      for i, leg in shown.legs key i {
+      for i, leg in circuit.legs key i {
         <Corner name={names[leg.from]} place={ring.place(step * F64(i))}/>
       }
     }
-    <text class="misclosure" y={misclosure_y}>"{figures.signed(shown.misclosure)}"</text>
+    <text class="misclosure" y={misclosure_y}>"{figures.signed(circuit.misclosure)}"</text>
     <text class="unit" y={unit_y}>"mm"</text>
   </svg>
 }

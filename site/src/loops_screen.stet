@@ -43,8 +43,8 @@ view LoopsScreen(id: Text) at "/surveys/{id}/loops" in SurveyLayout {
       "another failed loop shares them."
     </p>
     <div class="card-grid rings">
-      for shown in @failed[..min(@ring_count, @failed.size)] {
-        <LoopCard survey={@survey} found={@found} shown={shown}/>
+      for circuit in @failed[..min(@ring_count, @failed.size)] {
+        <LoopCard survey={@survey} found={@found} circuit={circuit}/>
       }
     </div>
     if @ring_count < @failed.size {
@@ -54,15 +54,19 @@ view LoopsScreen(id: Text) at "/surveys/{id}/loops" in SurveyLayout {
   <LoopTable survey={@survey} found={@found}/>
 }
 
-view LoopCard(survey: Survey, found: Findings, shown: Loop) {
-  shared = shown.legs.filter(leg => found.is_shared_suspect(leg.reading))
+view LoopCard(survey: Survey, found: Findings, circuit: Loop) {
+  shared = circuit.legs.filter(leg => found.is_shared_suspect(leg.reading))
 
-  <a class="card loop-card" href="/surveys/{survey.id}/loops/{shown.number()}">
-    <h3>"Loop {shown.number()}"</h3>
+  <a class="card loop-card" href="/surveys/{survey.id}/loops/{circuit.number()}">
+    <h3>"Loop {circuit.number()}"</h3>
     <p class="extent">
-      "It's {shown.length_text()} m long, and is allowed {shown.allowance.with_commas()} mm."
+      "It's {circuit.length_text()} m long, and is allowed {circuit.allowance.with_commas()} mm."
     </p>
-    <LoopRing names={survey.markers.map(marker => Text(marker.name))} found={found} shown={shown}/>
+    <LoopRing
+      names={survey.markers.map(marker => Text(marker.name))}
+      found={found}
+      circuit={circuit}
+    />
     <p class="row muted">
       if shared.is_empty() {
         "Shares no suspect with another failed loop"

@@ -49,8 +49,8 @@ fn option_for(marker: Marker) -> Option { Option { value: marker.id, label: mark
 
 // The shortest names come first while someone types, so "A1" is never crowded out by "A10".
 fn matching(markers: [Marker], typed: Str) -> List<Option> {
-  var found = markers.filter(marker => text_search.contains(marker.name, typed))
-  if not typed.is_blank() { found.sort_by(marker => marker.name.size) }
-  found.truncate(100)
-  found.map(option_for)
+  var matches = markers.filter(marker => text_search.contains(marker.name, typed))
+  if not typed.is_blank() { matches.sort_by(marker => marker.name.size) }
+  matches.truncate(100)
+  matches.map(option_for)
 }

@@ -36,15 +36,15 @@ pub view NetworkMap(survey: Survey, found: Findings, focus: Focus?) {
         viewBox="{-@chart.width / 2.0} {-@chart.height / 2.0} {@chart.width} {@chart.height}"
       >
         <g class="areas">
-          for shown in @shaded[..min(@shaded.size, most_shaded)] {
-            <path class="area" class.failed={not shown.passes} d={@chart.outline(shown)}/>
+          for circuit in @shaded[..min(@shaded.size, most_shaded)] {
+            <path class="area" class.failed={not circuit.passes} d={@chart.outline(circuit)}/>
           }
         </g>
         if focus?.chosen is some(chosen) { <path class="halo" d={@chart.curves[chosen].path()}/> }
         <Lines id={survey.id} found={found} focus={focus} curves={@chart.curves}/>
-        <Numbers id={survey.id} found={found} focus={focus} shown={@stacked.low} at={@numbers}/>
+        <Numbers id={survey.id} found={found} focus={focus} readings={@stacked.low} at={@numbers}/>
         <Markers survey={survey} found={found} focus={focus} tags={@tags}/>
-        <Numbers id={survey.id} found={found} focus={focus} shown={@stacked.high} at={@numbers}/>
+        <Numbers id={survey.id} found={found} focus={focus} readings={@stacked.high} at={@numbers}/>
       </svg>
     </Zoomable>
     <figcaption>
@@ -78,10 +78,11 @@ view Lines(id: Str, found: Findings, focus: Focus?, curves: [Curve]) {
   </g>
 }
 
-// `id` is the survey's, and `at` has a point for each of its readings.
-view Numbers(id: Str, found: Findings, focus: Focus?, shown: [Size], at: [Point]) {
+// `id` is the survey's, and `at` has a point for each of its readings. `readings` are the positions
+// of those in this layer.
+view Numbers(id: Str, found: Findings, focus: Focus?, readings: [Size], at: [Point]) {
   <g class="numbers">
-    for i in shown key i {
+    for i in readings key i {
       <a
         href="/surveys/{id}/readings/{reading_number(i)}"
         aria-label="Reading {reading_number(i)}"

@@ -90,14 +90,14 @@ view ItsLoops(survey_id: Str, found: Findings, position: Size) {
     <div class="titled">
       <h3>"Loops"</h3>
       <ul class="rows scrolling its-loops">
-        for around in its_loops {
+        for circuit in its_loops {
           <li>
             <div>
-              <a href="/surveys/{survey_id}/loops/{around.number()}">"Loop {around.number()}"</a>
-              <small>"{around.allowance.with_commas()} mm allowed"</small>
+              <a href="/surveys/{survey_id}/loops/{circuit.number()}">"Loop {circuit.number()}"</a>
+              <small>"{circuit.allowance.with_commas()} mm allowed"</small>
             </div>
-            <span class="number">"{figures.signed(around.misclosure)} mm"</span>
-            <LoopBadge passes={around.passes}/>
+            <span class="number">"{figures.signed(circuit.misclosure)} mm"</span>
+            <LoopBadge passes={circuit.passes}/>
           </li>
         }
       </ul>

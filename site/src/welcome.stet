@@ -35,7 +35,7 @@ pub view Welcome() {
         "readings, see which loops don't, and know what to measure again."
       </p>
       <div class="wide-only">
-        <LoopRing names={marker_names} found={found} shown={found.loops[0]}/>
+        <LoopRing names={marker_names} found={found} circuit={found.loops[0]}/>
       </div>
     </div>
     <SignInForm/>
