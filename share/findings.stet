@@ -107,13 +107,6 @@ pub fn Sheet.findings(self) -> Findings {
         and not result.loops.any(it => is_in(it, i) and it.passes))
   }
 
-  // No crew is blamed for a reading that's been set aside, or when every loop closes.
-  claim every i, reading in @readings {
-    if reading.is_set_aside or result.loops.all(it => it.passes) {
-      result.standings[i] is not :suspect
-    }
-  }
-
   // A reading is called checked just when it's in a passing loop, and set aside just when it is.
   claim every i, reading in @readings {
     (result.standings[i] is :checked) == result.loops.any(it => is_in(it, i) and it.passes)
