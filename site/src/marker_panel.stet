@@ -40,25 +40,25 @@ view MarkerPanel(id: Text, marker_id: Text) at "/surveys/{id}/markers/{marker_id
   }
 }
 
-// If none of a doubtful height's readings is highlighted, it takes a loop to show what's wrong.
 view Explanation(survey_id: Str, found: Findings, position: Size, route: [Leg]) {
-  rests_on_suspect = route.any(leg => found.standings[leg.reading] is :suspect)
-
   <p>
-    if not rests_on_suspect and found.first_failed_loop(route) is some(failed) {
-      "It rests on a reading in a loop that fails, so don't rely on it yet. See "
-      <a href="/surveys/{survey_id}/loops/{failed.number()}">"loop {failed.number()}"</a>
-      "."
-    } else {
-      {explanation(found.footings[position])}
+    match found.footings[position] {
+      :known => "A chief surveyor fixed this height, and the others are worked out from it."
+      :checked => "Every reading that it rests on is in a loop that closes."
+      :unchecked => "It rests on a reading that no loop checks."
+      :doubtful => <Doubt survey_id={survey_id} found={found} route={route}/>
+      :no_height => "It has no height, since no readings connect it to the known one."
     }
   </p>
 }
 
-table explanation(footing: Footing) -> Str {
-  :known     => "A chief surveyor fixed this height, and the others are worked out from it."
-  :checked   => "Every reading that it rests on is in a loop that closes."
-  :unchecked => "It rests on a reading that no loop checks."
-  :doubtful  => "It rests on a suspect reading, so don't rely on it yet."
-  :no_height => "It has no height, since no readings connect it to the known one."
+// If none of a doubtful height's readings is highlighted, it takes a loop to show what's wrong.
+view Doubt(survey_id: Str, found: Findings, route: [Leg]) {
+  if route.any(leg => found.standings[leg.reading] is :suspect) {
+    "It rests on a suspect reading, so don't rely on it yet."
+  } else if found.first_failed_loop(route) is some(failed) {
+    "It rests on a reading in a loop that fails, so don't rely on it yet. See "
+    <a href="/surveys/{survey_id}/loops/{failed.number()}">"loop {failed.number()}"</a>
+    "."
+  }
 }
