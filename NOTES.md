@@ -53,8 +53,6 @@ Someone is *let in* when they're first put in a crew or made a chief. Until then
 ## Other rules that a user would notice
 
 ### Surveys
-- A survey has up to 500 markers and 5,000 readings, counting those that are set aside, so one crew can fill it. A difference is within 10 km, the known height within 100 km of zero, and the allowed error from 0 to 10,000 mm. A distance is whole meters from 1 to 10,000, and a rate is whole mm per √km from 1 to 1,000.
-- The first screen sums up every survey, locked or not, and again after each save. The largest survey takes about 20 ms, so some hundreds of those would stop the screen from loading.
 - The known height is entered in meters, to the millimeter. A difference with a decimal point is refused.
 - A chief can give a survey a rate, or clear it, whether or not its readings have distances. Those that have none count, and can be put back.
 - A lock is refused if the survey's readings, distances, markers, known height, allowed error or rate have changed since the chief was asked. Changes of name don't count, and nor does a change that has been undone.

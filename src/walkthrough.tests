@@ -1,4 +1,4 @@
-// The main job, from an empty server to a wrong reading that's set aside, all through the page.
+// README.md's example, from an empty server to a wrong reading that's set aside.
 import test_tabs { BrowserTab, css, open_tab }
 import server/scenarios
 import ./main { play }
